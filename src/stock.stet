@@ -1,0 +1,79 @@
+// The packets of stones in the safe, as the back office lists them in a CSV file.
+import csv
+import unicode
+
+pub type Mm = Decimal(2)
+pub type Diameter = Mm where 0.5 <= it <= 50, "must be from 0.5 to 50 mm"
+pub type Carats = Decimal(4)
+pub type StoneWeight = Carats where 0 < it <= 1000, "must be above 0, and at most 1000"
+pub type Name = Text where is_name(it), "can't be blank or hold a control character"
+
+fn is_name(text: Str) -> Bool {
+  not text.is_blank() and not text.chars.any(char => Int(char) < 32 or char.is_unsafe_to_print())
+}
+
+pub fn microns(length: Mm) -> Int { length.units * 10 }
+
+pub fn radius(diameter: Diameter) -> Int { diameter.units * 5 }
+
+// Round stones of one kind and size.
+pub data Packet {
+  label: Name,
+  kind: Name,
+  diameter: Diameter,
+  count: Size,
+  carats_each: StoneWeight? = none,
+}
+
+Packet is csv.Csv {
+  label as "packet"
+  diameter as "size_mm"
+}
+
+pub fn Packet.description(self) -> Text { "{@diameter} mm {@kind}" }
+
+pub data Stock { packets: List<Packet> }
+
+pub data RepeatedLabel { label: Text }
+
+RepeatedLabel is Shown {
+  fn text(self) -> LogLine { "the packet {@label} is listed twice" }
+}
+
+pub fn Stock.from_csv(text: Str) -> Stock {
+  options = csv.RecordOptions { allow_missing: ["carats_each"], trim_cells: true }
+  var packets = csv.decode<Packet>(text, ',', options), labels = Set<Text>()
+  for edit packet in packets {
+    if labels.has(packet.label) { fail RepeatedLabel { label: packet.label } }
+    labels.add(packet.label)
+
+    // "Ruby" and "ruby" are one kind.
+    packet.kind = unicode.lower(packet.kind)
+  }
+
+  Stock { packets }
+}
+
+pub fn Stock.find(self, label: Str) -> Size? {
+  @packets.find_where(packet => packet.label == label)
+}
+
+// In the order in which they're listed.
+pub fn Stock.kinds(self) -> List<Name> {
+  var kinds = List<Name>()
+  for packet in @packets {
+    if packet.count > 0 { kinds.push_unique(packet.kind) }
+  }
+
+  kinds
+}
+
+// The sizes that are in stock for this kind, from the largest down.
+pub fn Stock.sizes(self, kind: Str) -> List<Diameter> {
+  var sizes = List<Diameter>()
+  for packet in @packets {
+    if packet.kind == kind and packet.count > 0 { sizes.push_unique(packet.diameter) }
+  }
+
+  sizes.sorted().reversed()
+}
