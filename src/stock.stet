@@ -4,6 +4,7 @@ import unicode
 
 pub type Mm = Decimal(2)
 pub type Diameter = Mm where 0.5 <= it <= 50, "must be from 0.5 to 50 mm"
+pub type Radius = Int where 250 <= it <= 25_000  // in microns
 pub type Carats = Decimal(4)
 pub type StoneWeight = Carats where 0 < it <= 1000, "must be above 0, and at most 1000"
 pub type Name = Text where is_name(it), "can't be blank or hold a control character"
@@ -14,7 +15,7 @@ fn is_name(text: Str) -> Bool {
 
 pub fn microns(length: Mm) -> Int { length.units * 10 }
 
-pub fn radius(diameter: Diameter) -> Int { diameter.units * 5 }
+pub fn radius(diameter: Diameter) -> Radius { diameter.units * 5 }
 
 // Round stones of one kind and size.
 pub data Packet {
@@ -48,6 +49,7 @@ pub fn Stock.from_csv(text: Str) -> Stock {
     labels.add(packet.label)
 
     // "Ruby" and "ruby" are one kind.
+    // allow(slow-guard): a kind is a word or two.
     packet.kind = unicode.lower(packet.kind)
   }
 
