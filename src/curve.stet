@@ -1,11 +1,10 @@
 // Smooth curves through the points that a designer marks on the right half of the pendant.
-import ./geometry { Point, Vector }
+import ./geometry { Spot, Vector }
 
 // A curve is cut into straight pieces of about this many microns.
 const piece_length = 400.0
 
-pub data Knot { at: Point, is_corner: Bool = false }
-  where at.x >= 0, "must be on the center line or to its right"
+pub data Knot { at: Spot, is_corner: Bool = false }
 
 // Returns closely spaced positions along the curve, from its first knot to its last.
 pub fn trace(knots: [Knot]) -> List<Vector> {

@@ -19,6 +19,9 @@ pub type Vector = Vec2<F64>
 
 pub data Point { x: Coordinate, y: Coordinate }
 
+// A place where a designer can put something. The program supplies the left half.
+pub type Spot = Point where it.x >= 0, "must be on the center line or to its right"
+
 // Returns the nearest point, or none if that's off the worksheet.
 pub fn Point.near(position: Vector) -> Point? {
   x = try position.x.round().to_int(-worksheet_reach, worksheet_reach)

@@ -1,8 +1,12 @@
-// Short ways to write points and outlines in tests. Lengths here are in millimeters.
+// Short ways to write points, outlines and designs in tests. Lengths here are in millimeters.
 import vectors { vec2 }
 import ./curve { Knot }
 import ./geometry { Point }
 import ./outline { Outline }
+import ./arrange { arrange }
+import ./design { Design, Form, Part }
+import ./plan { Plan }
+import ./stock { Diameter, Stock }
 
 pub fn at(x: F64, y: F64) -> Point {
   Point.near(vec2(x, y) * 1000.0) else panic("that's off the worksheet")
@@ -17,3 +21,21 @@ pub fn square_knots(side: F64) -> List<Knot> {
 }
 
 pub fn square(side: F64) -> Outline { Outline.through(square_knots(side)) }
+
+// Each line is a packet's label, kind, size and count.
+pub fn stock_of(lines: [Str]) -> Stock {
+  Stock.from_csv("packet,kind,size_mm,count\n" + lines.join("\n"))
+}
+
+pub fn rubies(form: Form, largest: Diameter, smallest: Diameter) -> Part {
+  Part { form, kind: "ruby", largest, smallest }
+}
+
+// Arranges the parts on a plate of 40 by 40 mm, with a margin of 0.2 mm.
+pub fn on_plate(parts: List<Part>, packets: [Str]) -> Plan {
+  arrange(Design { outline: square_knots(40.0), margin: 0.2, parts }, stock_of(packets))
+}
+
+pub fn labels(plan: Plan) -> List<Text> {
+  plan.layout.stones.map(stone => plan.layout.stock.packets[stone.packet].label)
+}

@@ -1,0 +1,23 @@
+// What the designer has drawn and chosen. It holds no stones, since those are worked out from it
+// and from the day's stock.
+import ./curve { Knot }
+import ./geometry { Spot }
+import ./layout { Margin }
+import ./stock { Diameter, Name, Stock }
+
+pub data Design { outline: List<Knot> = [], margin: Margin = 0.2, parts: List<Part> = [] }
+
+// A group of stones of one kind, whose sizes the program picks from a range.
+pub data Part { form: Form, kind: Name, largest: Diameter, smallest: Diameter }
+  where smallest <= largest, "the smallest size is above the largest"
+
+pub type Form = | main_stone(Spot)
+
+// The sizes to pick from, from the largest down. If the stock has none in the range, it's the
+// largest that was asked for, so that the stones that are missing can be counted.
+pub fn Part.sizes(self, stock: Stock) -> List<Diameter> {
+  claim not result.is_empty()
+
+  sizes = stock.sizes(@kind).filter(size => @smallest <= size <= @largest)
+  if sizes.is_empty() { [@largest] } else { sizes }
+}
