@@ -1,9 +1,12 @@
 // Turns a design into stones.
-import ./design { Design, Part }
+import ./curve
+import ./design { Design, Form, Part, Taper }
+import ./geometry { Vector }
 import ./layout { Layout }
 import ./outline { Outline }
 import ./plan { Order, Plan }
-import ./stock { Stock }
+import ./rows { Track }
+import ./stock { Diameter, Stock }
 
 // Fails only if the outline has a flaw. What doesn't fit is recorded in the plan.
 pub fn arrange(design: Design, stock: Stock) -> Plan {
@@ -15,14 +18,43 @@ pub fn arrange(design: Design, stock: Stock) -> Plan {
   }
 
   var plan = Plan { layout: Layout.new(Outline.through(design.outline), design.margin, stock) }
-  for index, part in design.parts { add_part(edit plan, index, part) }
+  turns = List
+    .filled_by(design.parts.size, index => index)
+    .sorted_by(index => turn(design.parts[index].form))
+  for index in turns { add_part(edit plan, index, design.parts[index]) }
   plan
+}
+
+// The main stones get the first pick of the room and of the stock. Parts that have the same turn go
+// in the order in which they were added.
+table turn(form: Form) -> Int {
+  :main_stone(_) => 0
+  :row(_)        => 1
 }
 
 fn add_part(edit plan: Plan, index: Size, part: Part) {
   order = Order { part: index, kind: part.kind }
   sizes = part.sizes(plan.layout.stock)
   match part.form {
-    :main_stone(center) => plan.fill(order, center, sizes)
+    :main_stone(center) => plan.fill(order, center.vector(), sizes)
+    :row(row) => add_row(edit plan, order, curve.trace(row.knots), sizes, row.taper)
+  }
+}
+
+fn add_row(edit plan: Plan, order: Order, path: [Vector], sizes: [Diameter], taper: Taper) {
+  margin = plan.layout.margin
+  if taper == :even {
+    _ = plan.fill_evenly(
+      order,
+      sizes,
+      size => Track { path, sizes: [size], taper, margin }.seats().map(seat => seat.center),
+    )
+    return
+  }
+
+  // The largest go first, so that when a packet runs out, the taper still only steps down.
+  seats = Track { path, sizes, taper, margin }.seats()
+  for seat in seats.sorted_by(other => -other.size.units) {
+    plan.fill(order, seat.center, sizes.filter(size => size <= seat.size))
   }
 }

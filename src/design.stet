@@ -11,7 +11,16 @@ pub data Design { outline: List<Knot> = [], margin: Margin = 0.2, parts: List<Pa
 pub data Part { form: Form, kind: Name, largest: Diameter, smallest: Diameter }
   where smallest <= largest, "the smallest size is above the largest"
 
-pub type Form = | main_stone(Spot)
+pub type Form = main_stone(Spot) | row(Row)
+
+pub data Row { knots: List<Knot>, taper: Taper } where knots.size >= 2, "a row needs two points"
+
+// `tail` runs from the largest size at a row's first point to the smallest at its last.
+pub table Taper | title: Str {
+  even          | "one size"
+  ends          | "tapers to both ends"
+  tail          | "tapers to its last point"
+}
 
 // The sizes to pick from, from the largest down. If the stock has none in the range, it's the
 // largest that was asked for, so that the stones that are missing can be counted.

@@ -1,18 +1,31 @@
 // A layout, along with the places that the design wanted filled and that had to stay empty.
-import ./geometry { Point }
-import ./layout { Layout, Refusal }
-import ./stock { Diameter }
+import ./geometry { Point, Vector }
+import ./layout { Layout, Margin, Refusal }
+import ./stock { Diameter, microns, radius }
+
+// Proposals leave this many microns to spare, since a center moves when it's rounded to a point.
+const rounding_allowance = 2
 
 // A place that stayed empty, as did its mirror image.
-pub data Gap { center: Point, diameter: Diameter, reason: Refusal, part: Size }
+pub data Gap { center: Vector, diameter: Diameter, reason: Refusal, part: Size }
+
+pub fn Gap.stone_count(self) -> Size {
+  if @center.x.round() == 0.0 { 1 } else { 2 }
+}
 
 pub data Plan { layout: Layout, gaps: List<Gap> = [] }
 
-// Whom a stone is set for: a part's position in the design, and its kind of stone.
+// What a stone is set for: a part's position in the design, and its kind of stone.
 pub data Order { part: Size, kind: Str }
 
+// How far apart to propose the centers of two neighbors.
+pub fn pitch(first: Diameter, second: Diameter, margin: Margin) -> F64 {
+  F64(radius(first) + microns(margin) + radius(second) + rounding_allowance)
+}
+
 // Sets a stone of this size from the first packet that has enough, or says why it can't.
-pub fn Plan.set(edit self, order: Order, center: Point, size: Diameter) -> Refusal? {
+pub fn Plan.set(edit self, order: Order, position: Vector, size: Diameter) -> Refusal? {
+  center = Point.near(position) else return :near_edge
   for index in 0..@layout.stock.packets.size {
     packet = @layout.stock.packets[index]
     if packet.kind != order.kind or packet.diameter != size { continue }
@@ -24,7 +37,7 @@ pub fn Plan.set(edit self, order: Order, center: Point, size: Diameter) -> Refus
 }
 
 // Sets the first of these sizes that fits and is in stock, or else records a gap.
-pub fn Plan.fill(edit self, order: Order, center: Point, sizes: [Diameter]) {
+pub fn Plan.fill(edit self, order: Order, center: Vector, sizes: [Diameter]) {
   require not sizes.is_empty()
 
   var reason = Refusal.out_of_stock, is_short = false
@@ -37,11 +50,44 @@ pub fn Plan.fill(edit self, order: Order, center: Point, sizes: [Diameter]) {
   @gaps.push(Gap { center, diameter: sizes[0], reason, part: order.part })
 }
 
+// Fills a row or a ring in one size, and returns that size. `places` says where stones of a size
+// would go.
+pub fn Plan.fill_evenly(
+  edit self,
+  order: Order,
+  sizes: [Diameter],
+  places: fn(Diameter) -> List<Vector>,
+) -> Diameter {
+  size = @best_size(order, sizes, places)
+  for center in places(size) { @fill(order, center, [size]) }
+  size
+}
+
+// The largest size that leaves no gap. Failing that, it's the largest of which there are enough for
+// the places that have room, and failing that, the one that fills the greatest share of its places.
+fn Plan.best_size(
+  self,
+  order: Order,
+  sizes: [Diameter],
+  places: fn(Diameter) -> List<Vector>,
+) -> Diameter {
+  var in_stock: Diameter? = none, fullest = sizes[0], best_share = 0.0
+  for size in sizes {
+    var trial = Plan { layout: @layout }
+    centers = places(size)
+    for center in centers { trial.fill(order, center, [size]) }
+    if trial.gaps.is_empty() { return size }
+
+    share = 1.0 - F64(trial.gaps.size) / F64(centers.size)
+    is_enough = share > 0.0 and trial.missing(order.part, :out_of_stock) == 0
+    if is_enough and in_stock is none { in_stock = size }
+    if share > best_share { (fullest, best_share) = (size, share) }
+  }
+
+  in_stock else fullest
+}
+
 // How many stones a part is missing for this reason, counting both sides.
 pub fn Plan.missing(self, part: Size, reason: Refusal) -> Int {
-  @gaps.sum(gap => if gap.part == part and gap.reason == reason {
-    layout.stones_for(gap.center)
-  } else {
-    0
-  })
+  @gaps.filter(gap => gap.part == part and gap.reason == reason).sum(gap => gap.stone_count())
 }

@@ -1,0 +1,131 @@
+// Where the stones of a row go: one on each end of its path, and as many between as will fit.
+import ./design { Taper }
+import ./geometry { Vector }
+import ./layout { Margin }
+import ./plan { pitch }
+import ./stock { Diameter }
+
+pub data Seat { center: Vector, size: Diameter }
+
+// A path, and the sizes that may be set along it, from the largest down.
+pub data Track { path: [Vector], sizes: [Diameter], taper: Taper, margin: Margin }
+  where not path.is_empty() and not sizes.is_empty()
+
+// A straight taper is 1, a fuller one is above that, and a leaner one is below.
+const fullnesses = [1.0, 1.3, 0.75, 1.7, 0.6]
+
+// A taper is made fuller or leaner if that leaves less to spare, and what's still left over is
+// shared equally among the spaces between the stones.
+pub fn Track.seats(self) -> List<Seat> {
+  choices = fullnesses[..if @sizes.size == 1 { 1 } else { fullnesses.size }].map(
+    fullness => @graded(@most_stones(fullness), fullness)
+  )
+  sizes = choices.min_by(choice => @spare(choice)) else panic("there's a choice")
+  @string(sizes, @spare(sizes)) else panic("this many stones were seen to fit")
+}
+
+// How many microns have to be added to each space for these stones to reach the path's end.
+fn Track.spare(self, sizes: [Diameter]) -> F64 {
+  var fits = 0.0, overruns = @length() + 1.0
+  for _ in 0..50 {
+    extra = (fits + overruns) / 2.0
+    if @string(sizes, extra) is none { overruns = extra } else { fits = extra }
+  }
+
+  fits
+}
+
+fn Track.length(self) -> F64 {
+  var length = 0.0
+  for index in 1..@path.size { length += (@path[index] - @path[index - 1]).length() }
+  length
+}
+
+fn Track.most_stones(self, fullness: F64) -> Int {
+  smallest = @sizes[@sizes.size - 1]
+  spaces =
+    (@length() / pitch(smallest, smallest, @margin)).floor().to_int() else panic("a path is finite")
+  var fits = 1, overruns = spaces + 2
+  while overruns - fits > 1 {
+    count = (fits + overruns) / 2
+    if @string(@graded(count, fullness), 0.0) is none { overruns = count } else { fits = count }
+  }
+
+  fits
+}
+
+// The size of each of `count` stones: the one in stock that's nearest to the taper's line.
+fn Track.graded(self, count: Int, fullness: F64) -> List<Diameter> {
+  (largest, smallest) = (F64(@sizes[0].units), F64(@sizes[@sizes.size - 1].units))
+  last = max(count - 1, 1)
+  List.filled_by(count, index => {
+    wanted = largest - (largest - smallest) * (F64(@depth(index, last)) / F64(last)).pow(fullness)
+    @sizes.min_by(size => (F64(size.units) - wanted).abs()) else panic("a track has sizes")
+  })
+}
+
+// How far down the taper a stone is, from 0 for the largest to `last` for the smallest. An end on
+// the center line isn't a real end, since the row carries on into its mirror image there.
+fn Track.depth(self, index: Int, last: Int) -> Int {
+  is_upright = @path.all(position => position.x == 0.0)
+  match @taper {
+    :even => 0
+    :tail => index
+    :ends if not is_upright and @path[0].x == 0.0 => index
+    :ends if not is_upright and @path[@path.size - 1].x == 0.0 => last - index
+    :ends => (2 * index - last).abs()
+  }
+}
+
+// Threads stones of these sizes along the path, with `extra` microns more than the margin between
+// them. Returns none if they run off its end.
+fn Track.string(self, sizes: [Diameter], extra: F64) -> List<Seat>? {
+  var seats: List<Seat> = [Seat { center: @path[0], size: sizes[0] }], ahead = 1
+  for index in 1..sizes.size {
+    (before, size) = (sizes[index - 1], sizes[index])
+    var distance = pitch(before, size, @margin)
+    if sizes.size > 2 and index == 1 {
+      distance = max(distance, run_to_clear(@path, pitch(size, size, @margin) / 2.0))
+    }
+
+    if sizes.size > 2 and index == sizes.size - 1 {
+      distance = max(distance, run_to_clear(@path.reversed(), pitch(before, before, @margin) / 2.0))
+    }
+
+    center = try step_along(@path, edit ahead, seats[index - 1].center, distance + extra)
+    seats.push(Seat { center, size })
+  }
+
+  seats
+}
+
+// Where a path leaves the center line at a sharp angle, its second stone has to be further along to
+// clear its own twin. Returns how far it is to where the path is `clearance` from the center line.
+fn run_to_clear(path: [Vector], clearance: F64) -> F64 {
+  if path[0].x != 0.0 { return 0.0 }
+  index = path.find_where(position => position.x >= clearance) else return 0.0
+  (inside, outside) = (path[index - 1], path[index])
+  (inside.mix(outside, (clearance - inside.x) / (outside.x - inside.x)) - path[0]).length()
+}
+
+// The next place on the path that's `distance` from `from` in a straight line, as stones are
+// measured. `from` is on the piece that ends at `path[ahead]`, and so is the result.
+fn step_along(path: [Vector], edit ahead: Int, from: Vector, distance: F64) -> Vector? {
+  var inside = from
+  while ahead < path.size {
+    if (path[ahead] - from).length() >= distance {
+      // Solves |inside + share * piece - from| = distance.
+      (piece, offset) = (path[ahead] - inside, inside - from)
+      along = offset.dot(piece)
+      room = distance * distance - offset.length_squared()
+      share =
+        ((along * along + piece.length_squared() * room).sqrt() - along) / piece.length_squared()
+      return inside + piece * share
+    }
+
+    inside = path[ahead]
+    ahead += 1
+  }
+
+  none
+}
