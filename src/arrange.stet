@@ -1,4 +1,5 @@
 // Turns a design into stones.
+import ./clusters
 import ./curve
 import ./design { Design, Form, Part, Taper }
 import ./geometry { Vector }
@@ -28,8 +29,8 @@ pub fn arrange(design: Design, stock: Stock) -> Plan {
 // The main stones get the first pick of the room and of the stock. Parts that have the same turn go
 // in the order in which they were added.
 table turn(form: Form) -> Int {
-  :main_stone(_) => 0
-  :row(_)        => 1
+  :main_stone(_)         => 0
+  :row(_) or :cluster(_) => 1
 }
 
 fn add_part(edit plan: Plan, index: Size, part: Part) {
@@ -38,6 +39,7 @@ fn add_part(edit plan: Plan, index: Size, part: Part) {
   match part.form {
     :main_stone(center) => plan.fill(order, center.vector(), sizes)
     :row(row) => add_row(edit plan, order, curve.trace(row.knots), sizes, row.taper)
+    :cluster(cluster) => clusters.add(edit plan, order, cluster, sizes)
   }
 }
 

@@ -11,9 +11,13 @@ pub data Design { outline: List<Knot> = [], margin: Margin = 0.2, parts: List<Pa
 pub data Part { form: Form, kind: Name, largest: Diameter, smallest: Diameter }
   where smallest <= largest, "the smallest size is above the largest"
 
-pub type Form = main_stone(Spot) | row(Row)
+pub type Form = main_stone(Spot) | row(Row) | cluster(Cluster)
 
 pub data Row { knots: List<Knot>, taper: Taper } where knots.size >= 2, "a row needs two points"
+
+pub type Rings = Int where 1 <= it <= 9
+
+pub data Cluster { center: Spot, rings: Rings }
 
 // `tail` runs from the largest size at a row's first point to the smallest at its last.
 pub table Taper | title: Str {

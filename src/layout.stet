@@ -74,6 +74,11 @@ pub fn Layout.used(self, packet: Size) -> Size { @stones.count(stone => stone.pa
 
 pub fn Layout.left(self, packet: Size) -> Int { @stock.packets[packet].count - @used(packet) }
 
+// The stone that covers this point.
+pub fn Layout.stone_at(self, point: Point) -> Stone? {
+  @stones.first_where(stone => point.distance_squared(stone.center) <= stone.radius * stone.radius)
+}
+
 // Sets a stone and its twin, or sets neither and says why.
 pub fn Layout.set(edit self, center: Point, packet: Size, part: Size) -> Refusal? {
   claim if result is none {
