@@ -1,4 +1,5 @@
 // Turns a design into stones.
+import ./border
 import ./clusters
 import ./curve
 import ./design { Design, Form, Part, Taper }
@@ -7,7 +8,7 @@ import ./layout { Layout }
 import ./outline { Outline }
 import ./plan { Order, Plan }
 import ./rows { Track }
-import ./stock { Diameter, Stock }
+import ./stock { Diameter, Stock, microns, radius }
 
 // Fails only if the outline has a flaw. What doesn't fit is recorded in the plan.
 pub fn arrange(design: Design, stock: Stock) -> Plan {
@@ -29,8 +30,8 @@ pub fn arrange(design: Design, stock: Stock) -> Plan {
 // The main stones get the first pick of the room and of the stock. Parts that have the same turn go
 // in the order in which they were added.
 table turn(form: Form) -> Int {
-  :main_stone(_)         => 0
-  :row(_) or :cluster(_) => 1
+  :main_stone(_)                    => 0
+  :row(_) or :cluster(_) or :border => 1
 }
 
 fn add_part(edit plan: Plan, index: Size, part: Part) {
@@ -40,17 +41,14 @@ fn add_part(edit plan: Plan, index: Size, part: Part) {
     :main_stone(center) => plan.fill(order, center.vector(), sizes)
     :row(row) => add_row(edit plan, order, curve.trace(row.knots), sizes, row.taper)
     :cluster(cluster) => clusters.add(edit plan, order, cluster, sizes)
+    :border => add_border(edit plan, order, sizes)
   }
 }
 
 fn add_row(edit plan: Plan, order: Order, path: [Vector], sizes: [Diameter], taper: Taper) {
   margin = plan.layout.margin
   if taper == :even {
-    _ = plan.fill_evenly(
-      order,
-      sizes,
-      size => Track { path, sizes: [size], taper, margin }.seats().map(seat => seat.center),
-    )
+    _ = plan.fill_evenly(order, sizes, size => rows.even_places(path, size, margin))
     return
   }
 
@@ -59,4 +57,12 @@ fn add_row(edit plan: Plan, order: Order, path: [Vector], sizes: [Diameter], tap
   for seat in seats.sorted_by(other => -other.size.units) {
     plan.fill(order, seat.center, sizes.filter(size => size <= seat.size))
   }
+}
+
+fn add_border(edit plan: Plan, order: Order, sizes: [Diameter]) {
+  (outline, margin) = (plan.layout.outline, plan.layout.margin)
+  _ = plan.fill_evenly(order, sizes, size => {
+    path = border.path(outline, radius(size) + microns(margin))
+    if path.is_empty() { [] } else { rows.even_places(path, size, margin) }
+  })
 }

@@ -3,6 +3,7 @@ import ./curve { Knot }
 import ./geometry { Edge, Point, Reach }
 
 // A closed loop of edges that never meets itself, or no edges at all until one has been drawn.
+// The first half of the edges run down or up the right side, from the center line.
 pub type Outline { pub readonly edges: List<Edge> = [] }
 
 pub table Flaw  | message: Str {
@@ -59,9 +60,11 @@ pub fn Outline.has_room(self, point: Point, reach: Reach) -> Bool {
 }
 
 // In square microns.
-pub fn Outline.area(self) -> Int {
-  @edges.sum(edge => edge.side_of(Point { x: 0, y: 0 })).abs() / 2
-}
+pub fn Outline.area(self) -> Int { @twice_signed_area().abs() / 2 }
+
+pub fn Outline.is_clockwise(self) -> Bool { @twice_signed_area() > 0 }
+
+fn Outline.twice_signed_area(self) -> Int { @edges.sum(edge => edge.side_of(Point { x: 0, y: 0 })) }
 
 // The box around an outline, which reaches `half_width` to each side of the center line.
 pub data Bounds { half_width: Int, top: Int, bottom: Int }

@@ -73,8 +73,9 @@ fn Plan.best_size(
 ) -> Diameter {
   var in_stock: Diameter? = none, fullest = sizes[0], best_share = 0.0
   for size in sizes {
-    var trial = Plan { layout: @layout }
     centers = places(size)
+    if centers.is_empty() { continue }
+    var trial = Plan { layout: @layout }
     for center in centers { trial.fill(order, center, [size]) }
     if trial.gaps.is_empty() { return size }
 

@@ -11,6 +11,10 @@ pub data Seat { center: Vector, size: Diameter }
 pub data Track { path: [Vector], sizes: [Diameter], taper: Taper, margin: Margin }
   where not path.is_empty() and not sizes.is_empty()
 
+pub fn even_places(path: [Vector], size: Diameter, margin: Margin) -> List<Vector> {
+  Track { path, sizes: [size], taper: :even, margin }.seats().map(seat => seat.center)
+}
+
 // A straight taper is 1, a fuller one is above that, and a leaner one is below.
 const fullnesses = [1.0, 1.3, 0.75, 1.7, 0.6]
 

@@ -1,0 +1,27 @@
+import ./arrange { arrange }
+import ./curve { Knot }
+import ./design { Design }
+import ./plan { Plan }
+import ./samples { corner, rubies, smooth, square_knots, stock_of }
+
+fn bordered(outline: List<Knot>) -> Plan {
+  arrange(Design { outline, parts: [rubies(:border, 2, 1)] }, stock_of([
+    "B,ruby,2,999", "C,ruby,1,999",
+  ]))
+}
+
+test "a border hugs the edge all the way round, whichever way the outline was drawn" {
+  heart: List<Knot> = [corner(0.0, -6.0), smooth(7.0, -11.0), smooth(13.0, -3.0), corner(0.0, 14.0)]
+  drop: List<Knot> = [corner(0.0, -18.0), smooth(10.0, 6.0), smooth(0.0, 16.0)]
+  knots = each(heart, drop, square_knots(20.0))
+  plan = bordered(each(knots, knots.reversed()))
+  expect plan.gaps.is_empty() and plan.layout.stones.size >= 30
+  expect plan.layout.stones.all(
+    stone => stone.radius == 1000 and not plan.layout.outline.has_room(stone.center, 1300)
+  )
+}
+
+test "a small outline gets a smaller size, or no border at all" {
+  expect bordered(square_knots(2.0)).layout.stones.map(stone => stone.radius) == [500]
+  expect bordered(each(square_knots(1.0), [])).layout.stones.is_empty()
+}
