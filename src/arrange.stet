@@ -6,6 +6,7 @@ import ./design { Design, Form, Part, Taper }
 import ./geometry { Vector }
 import ./layout { Layout }
 import ./outline { Outline }
+import ./pave
 import ./plan { Order, Plan }
 import ./rows { Track }
 import ./stock { Diameter, Stock, microns, radius }
@@ -27,11 +28,12 @@ pub fn arrange(design: Design, stock: Stock) -> Plan {
   plan
 }
 
-// The main stones get the first pick of the room and of the stock. Parts that have the same turn go
-// in the order in which they were added.
+// The main stones get the first pick of the room and of the stock, and pavé the last. Parts that
+// have the same turn go in the order in which they were added.
 table turn(form: Form) -> Int {
   :main_stone(_)                    => 0
   :row(_) or :cluster(_) or :border => 1
+  :pave                             => 2
 }
 
 fn add_part(edit plan: Plan, index: Size, part: Part) {
@@ -42,6 +44,7 @@ fn add_part(edit plan: Plan, index: Size, part: Part) {
     :row(row) => add_row(edit plan, order, curve.trace(row.knots), sizes, row.taper)
     :cluster(cluster) => clusters.add(edit plan, order, cluster, sizes)
     :border => add_border(edit plan, order, sizes)
+    :pave => pave.add(edit plan, order, sizes)
   }
 }
 

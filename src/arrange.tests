@@ -1,4 +1,9 @@
-import ./samples { at, labels, on_plate, rubies }
+import ./curve { Knot }
+import ./design { Cluster, Rings, Row }
+import ./geometry { Edge, Point }
+import ./layout { Margin }
+import ./stock { Mm }
+import ./samples { at, corner, labels, on_plate, rubies, smooth, stock_of }
 
 test "a main stone is set where it was put, with its twin" {
   plan = on_plate(
@@ -27,4 +32,71 @@ test "a main stone that can't be set leaves a gap that says why" {
 test "a size that's no longer in stock isn't swapped for another" {
   plan = on_plate([rubies(:main_stone(at(0.0, 0.0)), 6, 6)], ["R,ruby,5,9"])
   expect plan.layout.stones.is_empty() and plan.missing(0, :out_of_stock) == 1
+}
+
+// A coarse grid over a small pendant, so that generated parts often collide.
+data Cell { across: Across, down: Down, is_corner: Bool }
+type Across = Int where 0 <= it <= 12
+type Down = Int where -12 <= it <= 12
+type Sketch = main_stone(Cell) | row(Cell, Cell, Cell, Taper) | cluster(Cell, Rings) | border | pave
+type Sketches = List<Sketch> where it.size <= 5
+type Few = Int where 0 <= it <= 60
+
+fn Cell.knot(self) -> Knot {
+  Knot { at: at(F64(@across) * 0.7, F64(@down) * 0.7), is_corner: @is_corner }
+}
+
+fn Sketch.part(self) -> Part {
+  match self {
+    :main_stone(cell) => rubies(:main_stone(cell.knot().at), 3, 3)
+    :row(a, b, c, taper) => rubies(:row(Row { knots: [a.knot(), b.knot(), c.knot()], taper }), 3, 1)
+    :cluster(cell, rings) =>
+      rubies(:cluster(Cluster { center: cell.knot().at, rings: min(rings, 3) }), 2, 1)
+    :border => rubies(:border, 2, 1)
+    :pave => rubies(:pave, 2, 1)
+  }
+}
+
+fn distance_to(edge: Edge, point: Point) -> F64 {
+  (run, offset) = (edge.to.vector() - edge.from.vector(), point.vector() - edge.from.vector())
+  (offset - run * (offset.dot(run) / run.length_squared()).clamp(0.0, 1.0)).length()
+}
+
+test "any design keeps the spec's rules, as measured with a ruler" (
+  sketches: Sketches,
+  counts: [Few; 4],
+  hundredths: Few,
+) {
+  margin: Margin = Mm.units(5 + hundredths)
+  stock = stock_of([
+    "A,ruby,3,{counts[0]}",
+    "B,ruby,2,{counts[1]}",
+    "C,ruby,2,{counts[2]}",
+    "D,ruby,1,{counts[3]}",
+  ])
+  heart: List<Knot> = [corner(0.0, -4.0), smooth(5.0, -8.0), smooth(9.0, -2.0), corner(0.0, 9.0)]
+  layout = arrange(
+    Design { outline: heart, margin, parts: sketches.map(sketch => sketch.part()) },
+    stock,
+  ).layout
+
+  metal = F64(50 + 10 * hundredths) - 1e-6
+  radii = [1500.0, 1000.0, 1000.0, 500.0]
+  for index, stone in layout.stones {
+    own = radii[stone.packet]
+    expect layout.outline.edges.all(edge => distance_to(edge, stone.center) - own >= metal)
+    expect layout.stones[..index].all(
+      other => (other.center.vector() - stone.center.vector()).length() - own - radii[other.packet]
+        >= metal
+    )
+    expect layout.stones.any(
+      twin => twin.center.x == -stone.center.x
+        and twin.center.y == stone.center.y
+        and twin.packet == stone.packet
+    )
+  }
+
+  for packet, count in counts {
+    expect layout.stones.count(stone => stone.packet == packet) <= count
+  }
 }

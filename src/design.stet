@@ -11,7 +11,7 @@ pub data Design { outline: List<Knot> = [], margin: Margin = 0.2, parts: List<Pa
 pub data Part { form: Form, kind: Name, largest: Diameter, smallest: Diameter }
   where smallest <= largest, "the smallest size is above the largest"
 
-pub type Form = main_stone(Spot) | row(Row) | cluster(Cluster) | border
+pub type Form = main_stone(Spot) | row(Row) | cluster(Cluster) | border | pave
 
 pub data Row { knots: List<Knot>, taper: Taper } where knots.size >= 2, "a row needs two points"
 
