@@ -2,10 +2,16 @@
 // and from the day's stock.
 import ./curve { Knot }
 import ./geometry { Spot }
+import ./gold { Plate }
 import ./layout { Margin }
 import ./stock { Diameter, Name, Stock }
 
-pub data Design { outline: List<Knot> = [], margin: Margin = 0.2, parts: List<Part> = [] }
+pub data Design {
+  outline: List<Knot> = [],
+  margin: Margin = 0.2,
+  plate: Plate = Plate {},
+  parts: List<Part> = [],
+}
 
 // A group of stones of one kind, whose sizes the program picks from a range.
 pub data Part { form: Form, kind: Name, largest: Diameter, smallest: Diameter }
