@@ -19,6 +19,14 @@ pub data Part { form: Form, kind: Name, largest: Diameter, smallest: Diameter }
 
 pub type Form = main_stone(Spot) | row(Row) | cluster(Cluster) | border | pave
 
+pub table Form.title(self) -> Str {
+  :main_stone(_) => "main stone"
+  :row(_)        => "row"
+  :cluster(_)    => "cluster"
+  :border        => "border"
+  :pave          => "pavé"
+}
+
 pub data Row { knots: List<Knot>, taper: Taper } where knots.size >= 2, "a row needs two points"
 
 pub type Rings = Int where 1 <= it <= 9

@@ -1,0 +1,158 @@
+// The job sheet: the setting map, the stones to issue and the metal estimate.
+import unicode
+import vectors { vec2 }
+import extra/tui { Frame, Style }
+import ./design { Design }
+import ./gold
+import ./layout { Layout, Refusal }
+import ./picture { Picture, dots_for_number }
+import ./plan { Plan }
+import ./requisition
+import ./stock { Carats }
+
+// The first row holds the headings, and the columns in `numeric` are aligned to the right.
+pub data Table { rows: List<List<Text>>, numeric: List<Size> }
+
+pub const metal_note = "The bail, collets and wastage are not included."
+
+// The map in text is at least this wide, and wider if its numbers need the room.
+const map_columns = 76
+
+pub fn mm_text(microns: Int) -> Text { (F64(microns) / 1000.0).to_fixed(2) }
+
+pub fn summary(layout: Layout) -> Text {
+  bounds = layout.outline.bounds() else return "No outline has been drawn."
+  size = "{mm_text(2 * bounds.half_width)} by {mm_text(bounds.bottom - bounds.top)} mm"
+  "{size}, {layout.stones.size.with_noun("stone", "stones")}, margin {layout.margin} mm"
+}
+
+// What a part had to leave out, and why.
+pub fn problems(plan: Plan, part: Size) -> List<Text> {
+  found = Refusal.all
+    .filter(refusal => plan.missing(part, refusal) > 0)
+    .map(refusal => "{plan.missing(part, refusal)} left out, {refusal.reason}")
+  is_bare = found.is_empty() and not plan.layout.stones.any(stone => stone.part == part)
+  if is_bare { ["no room for any stones"] } else { found }
+}
+
+pub fn warnings(design: Design, plan: Plan) -> List<Text> {
+  var lines = List<Text>()
+  for index, part in design.parts {
+    for problem in problems(plan, index) {
+      lines.push("Part {index + 1}, {part.kind} {part.form.title()}: {problem}")
+    }
+  }
+
+  lines
+}
+
+pub fn requisition_table(layout: Layout) -> Table {
+  var rows: List<List<Text>> = [
+    ["Packet", "Kind", "Size mm", "Issue", "Left", "Carats", "Settings"],
+  ]
+  for issue in requisition.issues(layout) {
+    packet = layout.stock.packets[issue.packet]
+    carats = carats_text(issue.carats(layout))
+    left = packet.count - issue.count
+    rows.push([
+      packet.label,
+      packet.kind,
+      "{packet.diameter}",
+      "{issue.count}",
+      "{left}",
+      carats,
+      issue.settings(layout),
+    ])
+  }
+
+  rows.push([
+    "Total",
+    "",
+    "",
+    "{layout.stones.size}",
+    "",
+    carats_text(requisition.total_carats(layout)),
+    "",
+  ])
+  Table { rows, numeric: [2, 3, 4, 5] }
+}
+
+fn carats_text(weight: Carats?) -> Text {
+  if weight is some(carats) { "{carats}" } else { "unknown" }
+}
+
+pub fn metal_table(design: Design, layout: Layout) -> Table {
+  plate = design.plate
+  weight = gold.estimate(layout, plate)
+  rows: List<List<Text>> = [
+    ["{plate.alloy.karats}K gold, {plate.alloy.density} g/cm³", "Grams"],
+    [
+      "Plate of {weight.area.to_fixed(1)} mm², {plate.thickness} mm thick",
+      weight.blank.to_fixed(3),
+    ],
+    ["Less the seats", weight.seats.to_fixed(3)],
+    ["Estimated metal weight", weight.net.to_fixed(3)],
+    ["Fine gold in that", weight.fine_gold.to_fixed(3)],
+  ]
+  Table { rows, numeric: [1] }
+}
+
+pub fn settings_table(layout: Layout) -> Table {
+  var rows: List<List<Text>> = [["No.", "Packet", "Stone", "Right mm", "Down mm"]]
+  bounds = layout.outline.bounds() else return Table { rows, numeric: [] }
+  for index, stone in layout.stones {
+    packet = layout.stock.packets[stone.packet]
+    rows.push([
+      "{index + 1}",
+      packet.label,
+      packet.description(),
+      mm_text(stone.center.x),
+      mm_text(stone.center.y - bounds.top),
+    ])
+  }
+
+  Table { rows, numeric: [0, 3, 4] }
+}
+
+fn Table.text(self) -> Text {
+  unicode.format_table(@rows, List.filled_by(@rows[0].size, column => if @numeric.has(column) {
+    unicode.Align.right
+  } else {
+    :left
+  }))
+}
+
+// The pendant from the front, large enough for every stone to show its number.
+fn map_text(layout: Layout) -> Text {
+  bounds = layout.outline.bounds() else return ""
+  (width, height) = (F64(2 * bounds.half_width), F64(bounds.bottom - bounds.top))
+  var dot = max(width, height) / F64(2 * map_columns)
+  if layout.stones.map(stone => stone.radius).min() is some(smallest) {
+    dot = min(dot, F64(2 * smallest - 1) / dots_for_number("{layout.stones.size}".size))
+  }
+
+  columns = (width / dot / 2.0 + 2.0).floor().to_int() else panic("an outline has a size")
+  rows = (height / dot / 4.0 + 2.0).floor().to_int() else panic("an outline has a size")
+  var map = Picture.new(columns, rows, vec2(0.0, F64(bounds.top + bounds.bottom) / 2.0), dot)
+  map.outline(layout, Style {})
+  for stone in layout.stones {
+    map.circle(stone.center.vector(), F64(stone.radius), Style {})
+  }
+
+  var frame = Frame.new((columns, rows))
+  map.paint(edit frame)
+  map.paint_numbers(edit frame, layout)
+  frame.text()
+}
+
+pub fn text(design: Design, plan: Plan) -> Text {
+  layout = plan.layout
+  var sections: List<Text> = ["PENDANT JOB SHEET\n{summary(layout)}"]
+  left_out = warnings(design, plan)
+  if not left_out.is_empty() { sections.push("NOT SET AS DRAWN\n{left_out.join("\n")}") }
+  sections.push("SETTING MAP, FROM THE FRONT\n{map_text(layout)}")
+  sections.push("STONES TO ISSUE\n{requisition_table(layout).text()}")
+  sections.push("METAL\n{metal_table(design, layout).text().trim_end()}\n{metal_note}")
+  sections.push("SETTINGS, FROM THE CENTER LINE AND THE TOP\n{settings_table(layout).text()}")
+  sections.map(section => "{section.trim_end()}\n").join("\n")
+}
