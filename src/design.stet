@@ -1,5 +1,6 @@
 // What the designer has drawn and chosen. It holds no stones, since those are worked out from it
 // and from the day's stock.
+import json { Json }
 import ./curve { Knot }
 import ./geometry { Spot }
 import ./gold { Plate }
@@ -12,6 +13,8 @@ pub data Design {
   plate: Plate = Plate {},
   parts: List<Part> = [],
 }
+
+pub Design is Json { is_saved = true }
 
 // A group of stones of one kind, whose sizes the program picks from a range.
 pub data Part { form: Form, kind: Name, largest: Diameter, smallest: Diameter }
