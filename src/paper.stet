@@ -1,0 +1,90 @@
+// The job sheet as a page to print, with the setting map drawn to scale.
+import markup
+import ./design { Design }
+import ./layout { Layout }
+import ./outline { Bounds }
+import ./plan { Plan }
+import ./sheet { Table }
+import ./tint { Tint }
+
+const style: Html = embed "paper.html"
+
+// The blank space around the outline, in microns.
+const padding = 1000
+
+pub fn page(design: Design, plan: Plan) -> Html {
+  layout = plan.layout
+  left_out: List<Html> = sheet.warnings(design, plan).map(line => "<li>{line}</li>")
+  warnings: Html = if left_out.is_empty() {
+    ""
+  } else {
+    "<h2>Not set as drawn</h2><ul>{left_out}</ul>"
+  }
+
+  drawing: Html = if layout.outline.bounds() is some(bounds) { map(layout, bounds) } else { "" }
+  """
+    <!doctype html>
+    <meta charset="utf-8">
+    <title>Pendant job sheet</title>
+    {style}
+    <h1>Pendant job sheet</h1>
+    <p>{sheet.summary(layout)}</p>
+    {warnings}
+    <h2>Setting map, from the front</h2>
+    {drawing}
+    <h2>Stones to issue</h2>
+    {table_html(sheet.requisition_table(layout))}
+    <h2>Metal</h2>
+    {table_html(sheet.metal_table(design, layout))}
+    <p>{sheet.metal_note}</p>
+    <h2>Settings, from the center line and the top</h2>
+    {table_html(sheet.settings_table(layout))}
+    """
+}
+
+// Its units are microns.
+fn map(layout: Layout, bounds: Bounds) -> Html {
+  (left, top) = (-bounds.half_width - padding, bounds.top - padding)
+  (width, height) = (-2 * left, bounds.bottom + padding - top)
+  corners = layout.outline.edges.map(edge => "{edge.from.x},{edge.from.y}").join(" ")
+  stones = List.filled_by(layout.stones.size, index => numbered_stone(layout, index))
+  """
+    <svg viewBox="{left} {top} {width} {height}" font-family="sans-serif" text-anchor="middle">
+    <polygon points="{corners}" fill="#f8e9b5" stroke="#000" stroke-width="60"/>
+    {stones}</svg>
+    """
+}
+
+fn numbered_stone(layout: Layout, index: Size) -> Html {
+  stone = layout.stones[index]
+  tint = Tint.of(layout.stock.packets[stone.packet].kind, layout.stock)
+  number = "{index + 1}"
+  font_size = min(stone.radius * 14 / (5 * max(number.size, 3)), 1800)
+  (x, y) = (stone.center.x, stone.center.y)
+  """
+    <circle cx="{x}" cy="{y}" r="{stone.radius}" fill="{tint.paper}" stroke="#000" stroke-width="30"/>
+    <text x="{x}" y="{y + font_size * 36 / 100}" font-size="{font_size}">{number}</text>
+
+    """
+}
+
+fn table_html(contents: Table) -> Html {
+  var rows = List<Html>()
+  for index, row in contents.rows {
+    var cells = List<Html>()
+    for column, cell in row {
+      class = if contents.numeric.has(column) { "number" } else { "words" }
+      cells.push(
+        if index == 0 {
+          "<th class=\"{class}\">{cell}</th>"
+        } else {
+          "<td class=\"{class}\">{cell}</td>"
+        }
+      )
+    }
+
+    rows.push("<tr>{cells}</tr>\n")
+  }
+
+  "<table>\n{rows}</table>"
+}
