@@ -51,3 +51,26 @@ pub fn Part.sizes(self, stock: Stock) -> List<Diameter> {
   sizes = stock.sizes(@kind).filter(size => @smallest <= size <= @largest)
   if sizes.is_empty() { [@largest] } else { sizes }
 }
+
+// Something that the designer can select.
+pub type Target = outline | part(Size)
+
+// The outline comes first, and then the parts.
+pub fn Target.position(self) -> Size {
+  if self is :part(index) { index + 1 } else { 0 }
+}
+
+pub fn Target.at(position: Size) -> Target {
+  if position == 0 { :outline } else { :part(position - 1) }
+}
+
+// The points by which it can be moved.
+pub fn Design.knots(self, target: Target) -> List<Knot> {
+  :part(index) = target else return @outline
+  match @parts[index].form {
+    :main_stone(center) => [Knot { at: center }]
+    :row(row) => row.knots
+    :cluster(cluster) => [Knot { at: cluster.center }]
+    :border | :pave => []
+  }
+}

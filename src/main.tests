@@ -2,13 +2,11 @@
 import sockets { FakeSignals }
 import system { FakeDisk, FakeEnv, FakeLog, FakeStdin, FakeStdout }
 import unix { FakeTerminal }
-
-const example_stock: [u8] = embed "../examples/stock.csv"
-const example_design: [u8] = embed "../examples/drop/design.json"
+import ./desk { example_design, example_stock }
 
 fn office_disk() -> FakeDisk {
   var disk = FakeDisk.new()
-  disk.files["stock.csv"] = copy example_stock
+  disk.files["stock.csv"] = copy example_stock.bytes
   disk
 }
 
@@ -23,10 +21,9 @@ with Env = FakeEnv { vars: Map(), arguments: ["job", "stock.csv"] },
 test "q quits, and the terminal is put back" {
   // If the q were lost, the program would rightly keep running.
   run_as_written()
-  Stdin.after(1s, "+")
   Stdin.after(2s, "q")
   expect main() == 0 and Terminal.mode is :normal
-  expect Stdout.out.contains("Count")
+  expect Stdout.out.contains("outline")
 }
 
 test "Ctrl-C isn't a success" {
@@ -50,7 +47,7 @@ test "it says so if there's no terminal" {
 test "--print prints the sheet without a terminal" {
   Terminal.attached = false
   Env.arguments.push("--print")
-  Fs.files["job/design.json"] = copy example_design
+  Fs.files["job/design.json"] = copy example_design.bytes
   expect main() == 0
     and Stdout.out.contains("STONES TO ISSUE")
     and not Stdout.out.contains("NOT SET")

@@ -2,16 +2,16 @@
 import vectors { vec2 }
 import extra/tui { Frame, Style }
 import ./geometry { Vector }
-import ./layout { Layout }
+import ./layout { Layout, Stone }
 
 // A cell has one style, which is that of the last dot drawn in it.
 data Cell { dots: u8 = 0, style: Style = Style {} }
 
 // `middle` is the position that's drawn in the middle, and `dot` is the microns from dot to dot.
 pub type Picture {
-  columns: Size,
-  rows: Size,
-  middle: Vector,
+  pub readonly columns: Size,
+  pub readonly rows: Size,
+  pub readonly middle: Vector,
   pub readonly dot: F64,
   cells: List<Cell>,
 }
@@ -91,11 +91,15 @@ pub fn Picture.paint(self, edit frame: Frame) {
 // Writes each stone's number on it, if the stone is wide enough to hold that with a space to spare.
 pub fn Picture.paint_numbers(self, edit frame: Frame, layout: Layout) {
   for index, stone in layout.stones {
+    if not @has_room_for_number(stone, index + 1) { continue }
     number = "{index + 1}"
-    if F64(2 * stone.radius) < dots_for_number(number.size) * @dot { continue }
     (column, row) = @cell_at(stone.center.vector() - vec2(F64(number.size - 1) * @dot, 0.0))
     frame.put(column, row, number, Style { bold: true })
   }
+}
+
+pub fn Picture.has_room_for_number(self, stone: Stone, number: Int) -> Bool {
+  F64(2 * stone.radius) >= dots_for_number("{number}".size) * @dot
 }
 
 // How many dots wide two stones have to be for numbers of this many digits never to touch.

@@ -5,6 +5,7 @@ import extra/tui { Frame, Style }
 import ./design { Design }
 import ./gold
 import ./layout { Layout, Refusal }
+import ./outline { Bounds }
 import ./picture { Picture, dots_for_number }
 import ./plan { Plan }
 import ./requisition
@@ -20,10 +21,13 @@ const map_columns = 76
 
 pub fn mm_text(microns: Int) -> Text { (F64(microns) / 1000.0).to_fixed(2) }
 
+pub fn size_text(bounds: Bounds) -> Text {
+  "{mm_text(2 * bounds.half_width)} by {mm_text(bounds.bottom - bounds.top)} mm"
+}
+
 pub fn summary(layout: Layout) -> Text {
   bounds = layout.outline.bounds() else return "No outline has been drawn."
-  size = "{mm_text(2 * bounds.half_width)} by {mm_text(bounds.bottom - bounds.top)} mm"
-  "{size}, {layout.stones.size.with_noun("stone", "stones")}, margin {layout.margin} mm"
+  "{size_text(bounds)}, {layout.stones.size.with_noun("stone", "stones")}, margin {layout.margin} mm"
 }
 
 // What a part had to leave out, and why.

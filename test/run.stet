@@ -30,9 +30,9 @@ fn main() {
   :started(child) = exec.start("{program} job stock.csv", options) else panic("it didn't start")
   terminal = Exec.stream(child, :input) else panic("it has no terminal")
   var screen = tui.Pane.new(80, 24, 0)
-  wait_for(terminal, edit screen, "Count: 0")
-  terminal.add("+".bytes)
-  wait_for(terminal, edit screen, "Count: 1")
+  wait_for(terminal, edit screen, "cursor 0.00, 0.00")
+  terminal.add("\x1b[C".bytes)
+  wait_for(terminal, edit screen, "cursor 0.50, 0.00")
   terminal.add("q".bytes)
 
   // Read to the end, since it can't end while the terminal's buffer is full.

@@ -1,0 +1,105 @@
+// The drawing of the pendant that the designer works on.
+import vectors { vec2 }
+import extra/tui { Frame, Style }
+import ./app { App }
+import ./geometry { Point, Vector }
+import ./picture { Picture }
+import ./stock { radius }
+import ./tint { Tint }
+
+const metal = Style { color: :yellow }
+const faint = Style { dim: true }
+const guide = Style { bold: true }
+pub const trouble = Style { color: :red, bold: true }
+
+// With no outline, the view reaches this many microns from the middle of the worksheet.
+const blank_reach = 22_000
+
+pub fn paint(edit frame: Frame, app: App) {
+  var picture = framed(app, frame.columns, frame.rows)
+  layout = app.plan.layout
+  draw_center_line(edit picture)
+  picture.outline(layout, metal)
+  draw_stones(edit picture, app)
+  draw_crosshair(edit picture, app.cursor.mirrored().vector(), faint)
+  draw_crosshair(edit picture, app.cursor.vector(), guide)
+  picture.paint(edit frame)
+  if app.zoom > 0 { picture.paint_numbers(edit frame, layout) }
+
+  for knot in app.design.knots(app.selected) {
+    mark(edit frame, picture, knot.at.vector(), if knot.is_corner { "◆" } else { "●" }, guide)
+  }
+
+  for gap in app.plan.gaps {
+    mark(edit frame, picture, gap.center, "×", trouble)
+    mark(edit frame, picture, vec2(-gap.center.x, gap.center.y), "×", trouble)
+  }
+
+  (column, row) = picture.cell_at(app.cursor.vector())
+  frame.cursor = (column, row)
+}
+
+// Takes in the outline and the cursor, or once it's zoomed in, follows the cursor.
+fn framed(app: App, columns: Size, rows: Size) -> Picture {
+  var points: List<Point> = app.plan.layout.outline.edges.map(edge => edge.from)
+  if points.is_empty() {
+    points = [Point { x: 0, y: -blank_reach }, Point { x: 0, y: blank_reach }]
+  }
+
+  if app.zoom == 0 { points.push(app.cursor) }
+
+  var low = points[0].vector(), high = low
+  for point in points {
+    (low, high) = (low.min(point.vector()), high.max(point.vector()))
+  }
+
+  // A cell is left free on each side.
+  across = 2.0 * high.x / F64(max(2 * columns - 4, 1))
+  down = (high.y - low.y) / F64(max(4 * rows - 8, 1))
+  middle = if app.zoom == 0 { vec2(0.0, (low.y + high.y) / 2.0) } else { app.cursor.vector() }
+  Picture.new(columns, rows, middle, max(across, down) / F64(1 << app.zoom))
+}
+
+fn draw_center_line(edit picture: Picture) {
+  for row in 0..picture.rows {
+    picture.point(
+      vec2(0.0, picture.middle.y + F64(4 * row - 2 * picture.rows) * picture.dot),
+      faint,
+    )
+  }
+}
+
+// The selected part's stones stand out, since the others are dimmed.
+fn draw_stones(edit picture: Picture, app: App) {
+  layout = app.plan.layout
+  colors = layout.stock.packets.map(packet => Tint.of(packet.kind, layout.stock).screen)
+  for index, stone in layout.stones {
+    style = Style {
+      color: colors[stone.packet],
+      dim: app.selected is :part(part) and part != stone.part,
+    }
+
+    if app.zoom > 0 and picture.has_room_for_number(stone, index + 1) {
+      picture.circle(stone.center.vector(), F64(stone.radius), style)
+    } else {
+      picture.disc(stone.center.vector(), F64(stone.radius), style)
+    }
+  }
+
+  for gap in app.plan.gaps {
+    if app.selected == :part(gap.part) {
+      picture.circle(gap.center, F64(radius(gap.diameter)), faint)
+    }
+  }
+}
+
+fn draw_crosshair(edit picture: Picture, center: Vector, style: Style) {
+  for arm in [vec2(2.0, 0.0), vec2(0.0, 2.0)] {
+    picture.line(center - arm * picture.dot, center + arm * picture.dot, style)
+  }
+}
+
+fn mark(edit frame: Frame, picture: Picture, position: Vector, symbol: Str, style: Style) {
+  (column, row) = picture.cell_at(position)
+  frame.put(column, row, symbol, style)
+}

@@ -1,0 +1,33 @@
+// Runs the editor with no terminal, for the tests that type into it.
+import json
+import extra/term_ui as ui
+import ./app { App }
+import ./arrange { arrange }
+import ./design { Design }
+import ./stock { Stock }
+import ./view
+
+pub const up = "\x1b[A"
+pub const down = "\x1b[B"
+pub const right = "\x1b[C"
+pub const left = "\x1b[D"
+pub const back_tab = "\x1b[Z"
+
+pub const example_stock: Str = embed "../examples/stock.csv"
+pub const example_design: Str = embed "../examples/drop/design.json"
+
+pub data Desk { app: App, session: ui.Session }
+
+pub fn Desk.new(design: Design, stock: Stock) -> Desk {
+  Desk { app: App.new(design, arrange(design, stock)), session: ui.Session.new((80, 24)) }
+}
+
+pub fn Desk.example() -> Desk {
+  Desk.new(json.decode<Design>(example_design), Stock.from_csv(example_stock))
+}
+
+// Returns the text on the screen afterward.
+pub fn Desk.press(edit self, keys: Str) -> Text {
+  @session.send_keys(keys, uses_alt: false)
+  @session.render((edit provider) => with ui.View = edit provider { view.show(edit @app) }).text()
+}
