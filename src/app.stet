@@ -1,7 +1,10 @@
 // The state of the editor, and what the designer can do to it. There's no screen or file here.
+import ./arrange { arrange }
+import ./curve { Knot }
 import ./design { Design, Part, Target }
 import ./geometry { Point, Spot, worksheet_reach }
 import ./plan { Plan }
+import ./shapes { Shape }
 
 // How far an arrow key moves the cursor.
 pub table Step | microns: Int {
@@ -13,11 +16,19 @@ pub table Step | microns: Int {
 // Each level doubles the size. At 0 the whole pendant is in view.
 pub type Zoom = Int where 0 <= it <= 4
 
+// A curve that's being drawn, and isn't in the design yet.
+pub data Sketch { knots: List<Knot> = [] }
+
+pub type Mode = choosing | drawing(Sketch)
+
 pub type App {
   pub readonly design: Design,
   pub readonly plan: Frozen<Plan>,
   pub readonly selected: Target = :outline,
   pub readonly cursor: Spot = Point { x: 0, y: 0 },
+  pub readonly mode: Mode = :choosing,
+  past: List<Frozen<Design>> = [],
+  future: List<Frozen<Design>> = [],
   pub step: Step = :medium,
   pub zoom: Zoom = 0,
   // What the designer is told about her last key.
@@ -44,3 +55,80 @@ pub fn App.select_next(edit self, direction: Int) {
   @selected = Target.at((@selected.position() + direction).floor_mod(@design.parts.size + 1))
   if @design.knots(@selected).first() is some(knot) { @cursor = knot.at }
 }
+
+// The one way in which the design changes, so that its stones are always arranged afresh. A design
+// whose outline has a flaw is refused, with a notice.
+fn App.show(edit self, take design: Design) -> Bool {
+  plan = arrange(design, @plan.layout.stock) catch flaw {
+    @notice = flaw.message
+    return false
+  }
+
+  if @selected.position() > design.parts.size { @selected = Target.at(design.parts.size) }
+  (@design, @plan) = (design, Frozen.of(plan))
+  true
+}
+
+// Makes a change that can be undone, and returns false if it's refused.
+fn App.change(edit self, take design: Design) -> Bool {
+  before = copy @design
+  if design == before { return true }
+  if not @show(design) { return false }
+  @remember(before)
+  true
+}
+
+fn App.remember(edit self, take before: Design) {
+  @past.push(Frozen.of(before))
+  @future.clear()
+}
+
+pub fn App.undo(edit self) {
+  earlier = @past.pop() else return @notice.add("There's nothing to undo.")
+  @future.push(Frozen.of(@design))
+  _ = @show(earlier.value)
+}
+
+pub fn App.redo(edit self) {
+  later = @future.pop() else return @notice.add("There's nothing to redo.")
+  @past.push(Frozen.of(@design))
+  _ = @show(later.value)
+}
+
+pub fn App.next_shape(edit self) {
+  current = Shape.all.find_where(shape => shape.knots() == @design.outline)
+  shape = Shape.all[if current is some(index) { (index + 1) % Shape.all.size } else { 0 }]
+  _ = @change(Design { ..@design, outline: shape.knots() })
+  @selected = :outline
+  @notice = "The outline is now the {shape.name}. Press O for another, or u to undo."
+}
+
+pub fn App.start_outline(edit self) { @mode = :drawing(Sketch {}) }
+
+// Marking the same place again only changes whether it's a corner.
+pub fn App.mark_point(edit self, is_corner: Bool) {
+  :drawing(sketch) = @mode else return
+  var knots = copy sketch.knots
+  if knots.last()?.at == @cursor { _ = knots.pop() }
+  knots.push(Knot { at: @cursor, is_corner })
+  @mode = :drawing(Sketch { ..sketch, knots })
+}
+
+pub fn App.unmark_point(edit self) {
+  if edit @mode is :drawing(sketch) { _ = sketch.knots.pop() }
+}
+
+// The curve as it's shown, which runs on to the cursor.
+pub fn Sketch.reaching(self, cursor: Spot) -> List<Knot> {
+  if @knots.last()?.at == cursor { @knots } else { @knots + [Knot { at: cursor }] }
+}
+
+// If the curve is refused, the drawing goes on.
+pub fn App.finish_drawing(edit self) {
+  :drawing(sketch) = @mode else return
+  if @change(Design { ..@design, outline: sketch.reaching(@cursor) }) {
+    (@mode, @selected) = (:choosing, :outline)
+  }
+}
+
+pub fn App.cancel(edit self) { @mode = :choosing }

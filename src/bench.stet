@@ -2,6 +2,7 @@
 import vectors { vec2 }
 import extra/tui { Frame, Style }
 import ./app { App }
+import ./curve { Knot }
 import ./geometry { Point, Vector }
 import ./picture { Picture }
 import ./stock { radius }
@@ -12,7 +13,7 @@ const faint = Style { dim: true }
 const guide = Style { bold: true }
 pub const trouble = Style { color: :red, bold: true }
 
-// With no outline, the view reaches this many microns from the middle of the worksheet.
+// Until there's an outline, the view reaches this many microns from the middle of the worksheet.
 const blank_reach = 22_000
 
 pub fn paint(edit frame: Frame, app: App) {
@@ -21,30 +22,37 @@ pub fn paint(edit frame: Frame, app: App) {
   draw_center_line(edit picture)
   picture.outline(layout, metal)
   draw_stones(edit picture, app)
+  if app.mode is :drawing(sketch) { draw_curve(edit picture, sketch.reaching(app.cursor)) }
   draw_crosshair(edit picture, app.cursor.mirrored().vector(), faint)
   draw_crosshair(edit picture, app.cursor.vector(), guide)
   picture.paint(edit frame)
   if app.zoom > 0 { picture.paint_numbers(edit frame, layout) }
 
-  for knot in app.design.knots(app.selected) {
+  for knot in shown_knots(app) {
     mark(edit frame, picture, knot.at.vector(), if knot.is_corner { "◆" } else { "●" }, guide)
   }
 
   for gap in app.plan.gaps {
     mark(edit frame, picture, gap.center, "×", trouble)
-    mark(edit frame, picture, vec2(-gap.center.x, gap.center.y), "×", trouble)
+    mark(edit frame, picture, mirrored(gap.center), "×", trouble)
   }
 
   (column, row) = picture.cell_at(app.cursor.vector())
   frame.cursor = (column, row)
 }
 
-// Takes in the outline and the cursor, or once it's zoomed in, follows the cursor.
+fn shown_knots(app: App) -> List<Knot> {
+  if app.mode is :drawing(sketch) { sketch.knots } else { app.design.knots(app.selected) }
+}
+
+// Takes in the outline, the points and the cursor, or once it's zoomed in, follows the cursor.
 fn framed(app: App, columns: Size, rows: Size) -> Picture {
   var points: List<Point> = app.plan.layout.outline.edges.map(edge => edge.from)
-  if points.is_empty() {
-    points = [Point { x: 0, y: -blank_reach }, Point { x: 0, y: blank_reach }]
+  if points.is_empty() or app.mode is :drawing(_) {
+    points.extend([Point { x: 0, y: -blank_reach }, Point { x: 0, y: blank_reach }])
   }
+
+  points.append(shown_knots(app).map(knot => knot.at))
 
   if app.zoom == 0 { points.push(app.cursor) }
 
@@ -92,6 +100,16 @@ fn draw_stones(edit picture: Picture, app: App) {
     }
   }
 }
+
+fn draw_curve(edit picture: Picture, knots: [Knot]) {
+  path = curve.trace(knots)
+  for index in 1..path.size {
+    picture.line(path[index - 1], path[index], guide)
+    picture.line(mirrored(path[index - 1]), mirrored(path[index]), faint)
+  }
+}
+
+fn mirrored(position: Vector) -> Vector { vec2(-position.x, position.y) }
 
 fn draw_crosshair(edit picture: Picture, center: Vector, style: Style) {
   for arm in [vec2(2.0, 0.0), vec2(0.0, 2.0)] {

@@ -11,6 +11,8 @@ pub const up = "\x1b[A"
 pub const down = "\x1b[B"
 pub const right = "\x1b[C"
 pub const left = "\x1b[D"
+pub const backspace = "\x7f"
+pub const escape = "\x1b"
 pub const back_tab = "\x1b[Z"
 
 pub const example_stock: Str = embed "../examples/stock.csv"
@@ -21,6 +23,8 @@ pub data Desk { app: App, session: ui.Session }
 pub fn Desk.new(design: Design, stock: Stock) -> Desk {
   Desk { app: App.new(design, arrange(design, stock)), session: ui.Session.new((80, 24)) }
 }
+
+pub fn Desk.blank() -> Desk { Desk.new(Design {}, Stock.from_csv(example_stock)) }
 
 pub fn Desk.example() -> Desk {
   Desk.new(json.decode<Design>(example_design), Stock.from_csv(example_stock))
