@@ -1,10 +1,16 @@
 // The state of the editor, and what the designer can do to it. There's no screen or file here.
 import ./arrange { arrange }
+import ./choices
 import ./curve { Knot }
-import ./design { Design, Part, Target }
+import ./design { Design, Form, Part, Row, Target }
 import ./geometry { Point, Spot, worksheet_reach }
+import ./gold { Alloy, Plate, Thickness }
+import ./layout { Margin }
 import ./plan { Plan }
 import ./shapes { Shape }
+import ./stock { Mm, Stock }
+
+pub const needs_outline = "Draw the outline first: press o, or O for a ready-made one."
 
 // How far an arrow key moves the cursor.
 pub table Step | microns: Int {
@@ -17,7 +23,8 @@ pub table Step | microns: Int {
 pub type Zoom = Int where 0 <= it <= 4
 
 // A curve that's being drawn, and isn't in the design yet.
-pub data Sketch { knots: List<Knot> = [] }
+pub data Sketch { purpose: Purpose, knots: List<Knot> = [] }
+pub type Purpose = outline | row
 
 pub type Mode = choosing | drawing(Sketch)
 
@@ -37,10 +44,6 @@ pub type App {
 
 pub fn App.new(take design: Design, take plan: Plan) -> App {
   App { design, plan: Frozen.of(plan) }
-}
-
-pub fn App.selected_part(self) -> Part? {
-  if @selected is :part(index) { @design.parts[index] } else { none }
 }
 
 // The cursor stops at the center line and at the edges of the worksheet.
@@ -103,7 +106,13 @@ pub fn App.next_shape(edit self) {
   @notice = "The outline is now the {shape.name}. Press O for another, or u to undo."
 }
 
-pub fn App.start_outline(edit self) { @mode = :drawing(Sketch {}) }
+pub fn App.start_outline(edit self) { @mode = :drawing(Sketch { purpose: :outline }) }
+
+// A row starts at the cursor.
+pub fn App.start_row(edit self) {
+  if @design.outline.is_empty() { return @notice.add(needs_outline) }
+  @mode = :drawing(Sketch { purpose: :row, knots: [Knot { at: @cursor }] })
+}
 
 // Marking the same place again only changes whether it's a corner.
 pub fn App.mark_point(edit self, is_corner: Bool) {
@@ -126,9 +135,63 @@ pub fn Sketch.reaching(self, cursor: Spot) -> List<Knot> {
 // If the curve is refused, the drawing goes on.
 pub fn App.finish_drawing(edit self) {
   :drawing(sketch) = @mode else return
-  if @change(Design { ..@design, outline: sketch.reaching(@cursor) }) {
-    (@mode, @selected) = (:choosing, :outline)
+  knots = sketch.reaching(@cursor)
+  match sketch.purpose {
+    :outline => {
+      if not @change(Design { ..@design, outline: knots }) { return }
+      @selected = :outline
+    }
+    :row => {
+      if knots.size < 2 {
+        return @notice.add("A row needs two points. Move the cursor to its other end.")
+      }
+
+      @add(:row(Row { knots, taper: :even }))
+    }
   }
+
+  @mode = :choosing
 }
 
 pub fn App.cancel(edit self) { @mode = :choosing }
+
+pub fn App.add(edit self, take form: Form) {
+  if @design.outline.is_empty() { return @notice.add(needs_outline) }
+  part =
+    choices.new_part(form, @plan.layout) else return @notice.add("There are no stones in stock.")
+  _ = @change(Design { ..@design, parts: @design.parts + [part] })
+  @selected = :part(@design.parts.size - 1)
+}
+
+pub fn App.remove_part(edit self) {
+  :part(index) = @selected else return @notice.add("Select a part with Tab first.")
+  var design = copy @design
+  design.parts.remove(index)
+  _ = @change(design)
+}
+
+// If `adjusted` returns none, the designer is told `refusal`.
+pub fn App.adjust_part(edit self, refusal: Str, adjusted: fn(Part, Stock) -> Part?) {
+  :part(index) = @selected else return @notice.add("Select a part with Tab first.")
+  var design = copy @design
+  design.parts[index] =
+    adjusted(@design.parts[index], @plan.layout.stock) else return @notice.add(refusal)
+  _ = @change(design)
+}
+
+pub fn App.add_to_margin(edit self, amount: Mm) {
+  margin =
+    Margin.of(@design.margin + amount) else return @notice.add("The margin is from 0.05 to 5 mm.")
+  _ = @change(Design { ..@design, margin })
+}
+
+pub fn App.add_to_thickness(edit self, amount: Mm) {
+  thickness = Thickness.of(@design.plate.thickness + amount)
+    else return @notice.add("The plate is from 0.3 to 10 mm thick.")
+  _ = @change(Design { ..@design, plate: Plate { ..@design.plate, thickness } })
+}
+
+pub fn App.next_alloy(edit self) {
+  alloy = Alloy.all[(Int(@design.plate.alloy) + 1) % Alloy.all.size]
+  _ = @change(Design { ..@design, plate: Plate { ..@design.plate, alloy } })
+}

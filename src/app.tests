@@ -1,5 +1,5 @@
 import ./desk { Desk, backspace, down, escape, left, right, up }
-import ./samples { corner, smooth }
+import ./samples { at, corner, smooth, stock_of }
 
 // Moves the cursor by this many half millimeters.
 fn by(across: Int, downward: Int) -> Text {
@@ -36,4 +36,68 @@ test "changes are undone and redone in order, and a new change ends the redoing"
   expect desk.app.design.outline == Shape.heart.knots()
   expect desk.press("uuu").contains("nothing to undo") and desk.app.design == Design {}
   expect desk.press("OU").contains("nothing to redo")
+}
+
+fn Desk.with_oval() -> Desk {
+  var desk = Desk.blank()
+  _ = desk.press("OOO")
+  desk
+}
+
+fn Desk.last_part(self) -> (Text, Mm, Mm) {
+  part = @app.design.parts.last() else panic("there are no parts")
+  (part.kind, part.largest, part.smallest)
+}
+
+test "stones need an outline, and a stock" {
+  var desk = Desk.blank(), empty = Desk.new(Design {}, stock_of([]))
+  key = each("m", "r", "c", "b", "f")
+  expect desk.press(key).contains("Draw the outline first") and desk.app.design.parts.is_empty()
+  expect empty.press(if key == "r" { "Or{down}\r" } else { "O{key}" })
+    .contains("no stones in stock")
+}
+
+test "a main stone starts as the largest that's left, counting its twin" {
+  var desk = Desk.with_oval()
+  _ = desk.press("{by(14, 0)}m")
+  expect desk.last_part() == ("ruby", 6, 6)
+  _ = desk.press("{by(-14, -18)}m")
+  expect desk.last_part() == ("emerald", 7, 7) and desk.app.plan.layout.stones.size == 3
+  expect desk.press("+").contains("no larger size")
+  _ = desk.press("k-")
+  expect desk.last_part() == ("sapphire", 2, 2)
+}
+
+test "a row is drawn from the cursor, and its kind, sizes and taper can be changed" {
+  var desk = Desk.with_oval()
+  expect desk.press("r\r").contains("needs two points")
+  expect desk.press("{by(16, -8)}\r").contains("set: 9×2.00")
+    and desk.last_part() == ("diamond", 2, 1)
+  expect desk.press("k++]t").contains("tapers to both ends")
+    and desk.last_part() == ("ruby", 3, 1.5)
+  expect desk.app.plan.layout.stone_at(at(0.0, 0.0))?.radius == 1500
+  expect desk.app.plan.layout.stone_at(at(-8.0, -4.0))?.radius == 750
+  _ = desk.press("-----")
+  expect desk.last_part() == ("ruby", 1.25, 1.25)
+}
+
+test "a digit sets a cluster's rings, and a part that's removed gives its stones back" {
+  var desk = Desk.with_oval()
+  expect desk.press("c2").contains("19 stones") and desk.press("t").contains("Only a row")
+  expect desk.press("x").contains("0 stones") and desk.app.selected == :outline
+}
+
+test "a wider margin arranges the stones again, and says what no longer fits" {
+  var desk = Desk.with_oval()
+  expect desk.press("m{by(0, 14)}m").contains("2 stones")
+  expect desk.press(">>>>>>").contains("2 stones") and desk.app.design.margin == 0.5
+  expect desk.press(">").contains("1 left out, too near another")
+  expect desk.press("<".repeat(11)).contains("The margin is from")
+    and desk.app.design.margin == 0.05
+}
+
+test "the alloy and the plate's thickness can be changed" {
+  var desk = Desk.with_oval()
+  screen = desk.press("a))(")
+  expect screen.contains("22K gold") and screen.contains("plate 1.30 mm")
 }

@@ -1,7 +1,7 @@
 // The drawing of the pendant that the designer works on.
 import vectors { vec2 }
 import extra/tui { Frame, Style }
-import ./app { App }
+import ./app { App, Sketch }
 import ./curve { Knot }
 import ./geometry { Point, Vector }
 import ./picture { Picture }
@@ -48,7 +48,7 @@ fn shown_knots(app: App) -> List<Knot> {
 // Takes in the outline, the points and the cursor, or once it's zoomed in, follows the cursor.
 fn framed(app: App, columns: Size, rows: Size) -> Picture {
   var points: List<Point> = app.plan.layout.outline.edges.map(edge => edge.from)
-  if points.is_empty() or app.mode is :drawing(_) {
+  if points.is_empty() or app.mode is :drawing(Sketch { purpose: :outline, .. }) {
     points.extend([Point { x: 0, y: -blank_reach }, Point { x: 0, y: blank_reach }])
   }
 

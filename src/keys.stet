@@ -1,7 +1,12 @@
 // What each key does.
 import extra/term_ui as ui
 import extra/tui { Event, Key, Mods }
-import ./app { App, Step, Zoom }
+import ./app { App, Purpose, Step, Zoom }
+import ./choices
+import ./design { Cluster }
+
+const no_larger = "There's no larger size of that kind in stock."
+const no_smaller = "There's no smaller size of that kind in stock."
 
 // Returns false for an event that isn't the editor's, such as Ctrl-C.
 pub fn handle(edit app: App, event: Event) -> Bool {
@@ -33,6 +38,31 @@ fn choose(edit app: App, key: Key, mods: Mods) {
     :tab => app.select_next(if mods == :shift { -1 } else { 1 })
     :char('o') => app.start_outline()
     :char('O') => app.next_shape()
+    :char('m') => app.add(:main_stone(app.cursor))
+    :char('r') => app.start_row()
+    :char('c') => app.add(:cluster(Cluster { center: app.cursor, rings: 1 }))
+    :char('b') => app.add(:border)
+    :char('f') => app.add(:pave)
+    :char('x') | :delete => app.remove_part()
+    :char('k') => app.adjust_part("There are no stones in stock.", choices.next_kind)
+    :char('+' | '=') =>
+      app.adjust_part(no_larger, (part, stock) => choices.step_largest(part, :larger, stock))
+    :char('-') =>
+      app.adjust_part(no_smaller, (part, stock) => choices.step_largest(part, :smaller, stock))
+    :char(']') =>
+      app.adjust_part(no_larger, (part, stock) => choices.step_smallest(part, :larger, stock))
+    :char('[') =>
+      app.adjust_part(no_smaller, (part, stock) => choices.step_smallest(part, :smaller, stock))
+    :char('t') => app.adjust_part("Only a row can taper.", (part, _) => choices.next_taper(part))
+    :char(digit) if digit is '1'..='9' => app.adjust_part(
+      "Only a cluster has rings.",
+      (part, _) => choices.with_rings(part, Int(digit) - Int('0')),
+    )
+    :char('>') => app.add_to_margin(0.05)
+    :char('<') => app.add_to_margin(-0.05)
+    :char(')') => app.add_to_thickness(0.1)
+    :char('(') => app.add_to_thickness(-0.1)
+    :char('a') => app.next_alloy()
     :char('u') => app.undo()
     :char('U') => app.redo()
     else => {}
@@ -52,14 +82,22 @@ fn draw(edit app: App, key: Key) {
 // The keys that matter most just now, in two lines.
 pub fn hints(app: App) -> Text {
   match app.mode {
-    :drawing(_) => """
-      Draw the right half of the outline, from the center line round to it again.
+    :drawing(sketch) => """
+      {instruction(sketch.purpose)}
       arrows move  Space point  v corner  Backspace unmark  Enter finish  Esc cancel
       """
     :choosing if app.design.outline.is_empty() => """
       Press o to draw the outline, or O for a ready-made one.
       q quit
       """
-    :choosing => "o outline  Tab select  u undo  z Z zoom  q quit"
+    :choosing => """
+      m main stone  r row  c cluster or halo  b border  f fill with pavé  o outline
+      Tab select  x remove  u undo  z Z zoom  q quit
+      """
   }
+}
+
+table instruction(purpose: Purpose) -> Str {
+  :outline => "Draw the right half of the outline, from the center line round to it again."
+  :row     => "Draw the row. An end on the center line flows on into its mirror image."
 }
