@@ -2,15 +2,18 @@
 import ./arrange { arrange }
 import ./choices
 import ./curve { Knot }
-import ./design { Design, Form, Part, Row, Target }
+import ./design { Cluster, Design, Form, Part, Row, Target }
 import ./geometry { Point, Spot, worksheet_reach }
 import ./gold { Alloy, Plate, Thickness }
 import ./layout { Margin }
 import ./plan { Plan }
+import ./reshape
 import ./shapes { Shape }
 import ./stock { Mm, Stock }
 
 pub const needs_outline = "Draw the outline first: press o, or O for a ready-made one."
+const no_points = "What's selected has no points to move."
+const no_curve = "Select the outline or a row with Tab first."
 
 // How far an arrow key moves the cursor.
 pub table Step | microns: Int {
@@ -26,7 +29,10 @@ pub type Zoom = Int where 0 <= it <= 4
 pub data Sketch { purpose: Purpose, knots: List<Knot> = [] }
 pub type Purpose = outline | row
 
-pub type Mode = choosing | drawing(Sketch)
+// A point of the selection that's following the cursor, and the design before it was picked up.
+pub data Grip { index: Size, before: Design }
+
+pub type Mode = choosing | drawing(Sketch) | moving(Grip)
 
 pub type App {
   pub readonly design: Design,
@@ -46,11 +52,17 @@ pub fn App.new(take design: Design, take plan: Plan) -> App {
   App { design, plan: Frozen.of(plan) }
 }
 
-// The cursor stops at the center line and at the edges of the worksheet.
+// The cursor stops at the center line, at the edges of the worksheet, and where the point that it's
+// carrying would put a flaw in the outline.
 pub fn App.move_cursor(edit self, right: Int, down: Int) {
   x = (@cursor.x + right * @step.microns).clamp(0, worksheet_reach)
   y = (@cursor.y + down * @step.microns).clamp(-worksheet_reach, worksheet_reach)
-  @cursor = Point { x, y }
+  to = Point { x, y }
+  if @mode is :moving(grip) and not @show(reshape.moved(grip.before, @selected, grip.index, to)) {
+    return
+  }
+
+  @cursor = to
 }
 
 // Goes round the outline and the parts, and takes the cursor to the first point of each.
@@ -153,7 +165,14 @@ pub fn App.finish_drawing(edit self) {
   @mode = :choosing
 }
 
-pub fn App.cancel(edit self) { @mode = :choosing }
+pub fn App.cancel(edit self) {
+  if @mode is :moving(grip) {
+    @cursor = grip.before.knots(@selected)[grip.index].at
+    _ = @show(grip.before)
+  }
+
+  @mode = :choosing
+}
 
 pub fn App.add(edit self, take form: Form) {
   if @design.outline.is_empty() { return @notice.add(needs_outline) }
@@ -161,6 +180,12 @@ pub fn App.add(edit self, take form: Form) {
     choices.new_part(form, @plan.layout) else return @notice.add("There are no stones in stock.")
   _ = @change(Design { ..@design, parts: @design.parts + [part] })
   @selected = :part(@design.parts.size - 1)
+}
+
+// On a stone, it goes exactly on that stone's center, so that the two can be moved together.
+pub fn App.add_cluster(edit self) {
+  center = @plan.layout.stone_at(@cursor)?.center else @cursor
+  @add(:cluster(Cluster { center, rings: 1 }))
 }
 
 pub fn App.remove_part(edit self) {
@@ -194,4 +219,53 @@ pub fn App.add_to_thickness(edit self, amount: Mm) {
 pub fn App.next_alloy(edit self) {
   alloy = Alloy.all[(Int(@design.plate.alloy) + 1) % Alloy.all.size]
   _ = @change(Design { ..@design, plate: Plate { ..@design.plate, alloy } })
+}
+
+// Takes the cursor to the selection's nearest point, or if it's on one, to the one after that.
+pub fn App.next_point(edit self) {
+  knots = @design.knots(@selected)
+  index = reshape.nearest(knots, @cursor) else return @notice.add(no_points)
+  onward = knots[index..] + knots[..index]
+  if onward.first_where(knot => knot.at != @cursor) is some(knot) { @cursor = knot.at }
+}
+
+pub fn App.grab(edit self) {
+  knots = @design.knots(@selected)
+  index = reshape.nearest(knots, @cursor) else return @notice.add(no_points)
+  (@cursor, @mode) = (knots[index].at, :moving(Grip { index, before: @design }))
+}
+
+// The whole move is one step to undo.
+pub fn App.release(edit self) {
+  if @mode is :moving(grip) and grip.before != @design { @remember(grip.before) }
+  @mode = :choosing
+}
+
+pub fn App.insert_point(edit self) {
+  if not reshape.is_curve(@design, @selected) { return @notice.add(no_curve) }
+  if @design.knots(@selected).any(knot => knot.at == @cursor) {
+    return @notice.add("There's a point here already.")
+  }
+
+  _ = @change(reshape.with_point(@design, @selected, @cursor))
+}
+
+pub fn App.delete_point(edit self) {
+  index = @nearest_on_curve() else return @notice.add(no_curve)
+  design = reshape.without_point(@design, @selected, index)
+    else return @notice.add("A curve needs two points.")
+  _ = @change(design)
+}
+
+pub fn App.toggle_corner(edit self) {
+  index = @nearest_on_curve() else return @notice.add(no_curve)
+  _ = @change(reshape.with_corner_toggled(@design, @selected, index))
+}
+
+fn App.nearest_on_curve(self) -> Size? {
+  if reshape.is_curve(@design, @selected) {
+    reshape.nearest(@design.knots(@selected), @cursor)
+  } else {
+    none
+  }
 }

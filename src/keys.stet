@@ -3,7 +3,6 @@ import extra/term_ui as ui
 import extra/tui { Event, Key, Mods }
 import ./app { App, Purpose, Step, Zoom }
 import ./choices
-import ./design { Cluster }
 
 const no_larger = "There's no larger size of that kind in stock."
 const no_smaller = "There's no smaller size of that kind in stock."
@@ -27,6 +26,7 @@ pub fn handle(edit app: App, event: Event) -> Bool {
     else => match app.mode {
       :choosing => choose(edit app, key, mods)
       :drawing(_) => draw(edit app, key)
+      :moving(_) => if key is :enter | :char(' ' | 'g') { app.release() }
     }
   }
 
@@ -40,10 +40,15 @@ fn choose(edit app: App, key: Key, mods: Mods) {
     :char('O') => app.next_shape()
     :char('m') => app.add(:main_stone(app.cursor))
     :char('r') => app.start_row()
-    :char('c') => app.add(:cluster(Cluster { center: app.cursor, rings: 1 }))
+    :char('c') => app.add_cluster()
     :char('b') => app.add(:border)
     :char('f') => app.add(:pave)
     :char('x') | :delete => app.remove_part()
+    :char('n') => app.next_point()
+    :char('g') => app.grab()
+    :char('i') => app.insert_point()
+    :char('d') => app.delete_point()
+    :char('v') => app.toggle_corner()
     :char('k') => app.adjust_part("There are no stones in stock.", choices.next_kind)
     :char('+' | '=') =>
       app.adjust_part(no_larger, (part, stock) => choices.step_largest(part, :larger, stock))
@@ -86,13 +91,14 @@ pub fn hints(app: App) -> Text {
       {instruction(sketch.purpose)}
       arrows move  Space point  v corner  Backspace unmark  Enter finish  Esc cancel
       """
+    :moving(_) => "arrows move the point  Enter put it down  Esc put it back"
     :choosing if app.design.outline.is_empty() => """
       Press o to draw the outline, or O for a ready-made one.
       q quit
       """
     :choosing => """
       m main stone  r row  c cluster or halo  b border  f fill with pavé  o outline
-      Tab select  x remove  u undo  z Z zoom  q quit
+      Tab select  g grab  x remove  u undo  z Z zoom  q quit
       """
   }
 }

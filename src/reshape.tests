@@ -1,0 +1,44 @@
+import ./desk { Desk, down, escape, left, right, up }
+import ./samples { at, corner, smooth }
+
+fn selected_knots(desk: Desk) -> List<Knot> { desk.app.design.knots(desk.app.selected) }
+
+test "a main stone takes its halo along, and the whole move is undone at once" {
+  var desk = Desk.blank()
+  _ = desk.press("OOOm{right}c\t\t")
+  before = copy desk.app.design
+  _ = desk.press("g{down}{down}\r")
+  expect [0, 1].all(index => desk.app.design.knots(:part(index))[0].at == at(0.0, 1.0))
+  expect desk.app.plan.layout.stones[0].center == at(0.0, 1.0) and desk.app.plan.gaps.is_empty()
+  _ = desk.press("u")
+  expect desk.app.design == before
+}
+
+test "Esc puts a point back, with its stones" {
+  var desk = Desk.example()
+  _ = desk.press("\tg{up}{right}{escape}")
+  expect desk.app.design == Desk.example().app.design and desk.app.cursor == at(0.0, 6.0)
+  expect desk.app.plan.layout == Desk.example().app.plan.layout
+}
+
+test "a point of the outline stops before it would pinch the pendant in two" {
+  var desk = Desk.example()
+  expect desk.press("ng..{left.repeat(5)}").contains("can't touch itself")
+  expect desk.app.cursor.x > 0 and selected_knots(desk)[1].at == desk.app.cursor
+}
+
+test "points are inserted, made corners and deleted" {
+  var desk = Desk.blank()
+  _ = desk.press("OOO..r{right}{right}\r{left}{down}iv{right}{right}{up}i")
+  expect selected_knots(desk)
+    == [smooth(0.0, 0.0), corner(2.0, 2.0), smooth(4.0, 0.0), smooth(6.0, 0.0)]
+  _ = desk.press("ndnd")
+  expect selected_knots(desk) == [smooth(4.0, 0.0), smooth(6.0, 0.0)]
+  expect desk.press("d").contains("needs two points")
+}
+
+test "a border has no points" {
+  var desk = Desk.blank()
+  expect desk.press("Ob{each("n", "g")}").contains("no points")
+  expect desk.press(each("i", "d", "v")).contains("Select the outline or a row")
+}
