@@ -46,6 +46,8 @@ pub type App {
   pub zoom: Zoom = 0,
   // What the designer is told about her last key.
   pub notice: Text = "",
+  // Stays on the screen until a save has worked.
+  pub save_problem: Text = "",
 }
 
 pub fn App.new(take design: Design, take plan: Plan) -> App {

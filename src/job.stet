@@ -4,20 +4,37 @@ import json
 import system
 import ./arrange { arrange }
 import ./design { Design }
+import ./paper
 import ./plan { Plan }
+import ./sheet
 import ./stock { Stock }
 
-pub data CantOpen { message: LogLine }
+pub data Failure { message: LogLine }
+
+pub fn read_stock(file: Path) -> Stock {
+  Stock.from_csv(io.read_text(file)) catch e {
+    fail Failure { message: "can't read the stock: {e}" }
+  }
+}
+
+// Keeps other windows from opening the job until the result is dropped, since each would save over
+// the other's work.
+pub fn reserve(folder: Path) -> io.Lock {
+  io.make_folders(folder) catch e { fail Failure { message: "can't make the job's folder: {e}" } }
+  io.lock("{folder}/", wait: 1s) catch e {
+    if e.reason is :busy {
+      fail Failure { message: "that job is open in another window" }
+    }
+
+    fail Failure { message: "can't open the job's folder: {e}" }
+  }
+}
 
 // A job that has no design yet starts with an empty one.
-pub fn open(folder: Path, stock_file: Path) -> (Design, Plan) {
-  stock = Stock.from_csv(io.read_text(stock_file)) catch e {
-    fail CantOpen { message: "can't read the stock: {e}" }
-  }
-
-  design = read_design(folder) catch e { fail CantOpen { message: "can't use design.json: {e}" } }
+pub fn open(folder: Path, stock: Stock) -> (Design, Plan) {
+  design = read_design(folder) catch e { fail Failure { message: "can't use design.json: {e}" } }
   plan = arrange(design, stock) catch flaw {
-    fail CantOpen { message: "can't use design.json: {system.unquoted_line(flaw.message)}" }
+    fail Failure { message: "can't use design.json: {system.unquoted_line(flaw.message)}" }
   }
 
   (design, plan)
@@ -30,4 +47,13 @@ fn read_design(folder: Path) -> Design {
   }
 
   json.decode_strict<Design>(saved)
+}
+
+pub fn save(folder: Path, design: Design) {
+  io.save("{folder}/design.json", json.encode(design) + "\n")
+}
+
+pub fn print_sheets(folder: Path, design: Design, plan: Plan) {
+  io.save("{folder}/sheet.html", paper.page(design, plan).text())
+  io.save("{folder}/sheet.txt", sheet.text(design, plan))
 }

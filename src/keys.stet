@@ -22,6 +22,7 @@ pub fn handle(edit app: App, event: Event) -> Bool {
     :char('z') => if Zoom.of(app.zoom + 1) is some(zoom) { app.zoom = zoom }
     :char('Z') => if Zoom.of(app.zoom - 1) is some(zoom) { app.zoom = zoom }
     :char('q') => ui.quit()
+    :char('p') => return false  // Printing writes files, so main does it.
     :escape => app.cancel()
     else => match app.mode {
       :choosing => choose(edit app, key, mods)
@@ -98,7 +99,7 @@ pub fn hints(app: App) -> Text {
       """
     :choosing => """
       m main stone  r row  c cluster or halo  b border  f fill with pavé  o outline
-      Tab select  g grab  x remove  u undo  z Z zoom  q quit
+      Tab select  g grab  x remove  u undo  z Z zoom  p print  q quit
       """
   }
 }

@@ -3,12 +3,15 @@
 // Lays out the stones of a pendant, and prints its job sheet.
 import cli
 import io
+import json
 import screen_io { ScreenIo }
 import terminal
 import extra/term_ui as ui
-import ./app { App }
-import ./job
+import ./app { App, needs_outline }
+import ./design { Design }
+import ./job { Failure }
 import ./sheet
+import ./stock { Stock }
 import ./view
 
 // Lays out the stones of a pendant. JOB is the folder that holds its design, and STOCK is a CSV
@@ -24,47 +27,84 @@ Options is cli.Cli { job as "JOB", stock as "STOCK" }
 // How long the program has to finish after a signal such as SIGTERM.
 const time_to_stop = 5s
 
-// Takes over the terminal, runs the view until it ends, and then puts the terminal back.
-fn run_on_screen(edit app: App) -> ui.Ending {
+const save_interval = 250ms
+
+// `saved` is the design that the job's folder holds.
+data State { app: App, saved: Design }
+
+fn save_changes(folder: Path, edit state: State) {
+  if state.app.design == state.saved { return }
+  job.save(folder, state.app.design)
+  state.saved = state.app.design
+}
+
+// After a failure the designer can go on working, and the save is tried again.
+fn autosave(folder: Path, edit state: State) {
+  is_behind = state.app.design != state.saved or not state.app.save_problem.is_empty()
+  if is_behind and ui.every("save", save_interval) {
+    state.app.save_problem.clear()
+    save_changes(folder, edit state) catch e { state.app.save_problem = "Not saved: {e}" }
+  }
+}
+
+fn print_to_files(folder: Path, edit app: App) {
+  if app.design.outline.is_empty() { return app.notice.add(needs_outline) }
+  job.print_sheets(folder, app.design, app.plan.value) catch e {
+    return app.notice.add("Not printed: {e}")
+  }
+
+  app.notice.add("Printed sheet.html and sheet.txt in the job's folder.")
+  if not sheet.warnings(app.design, app.plan.value).is_empty() {
+    app.notice.add(" Some stones are left out.")
+  }
+}
+
+fn run_editor(folder: Path, stock: Stock) -> ui.Ending {
+  _lock = job.reserve(folder)
+  (design, plan) = job.open(folder, stock)
+  var state = State { app: App.new(design, plan), saved: design }
+  options = ui.Options { uses_mouse: false, uses_alt: false }
   (ending, received) = terminal.full_screen(time_to_stop, screen => with ScreenIo = screen.io() {
-    ui.run(
-      edit app,
-      ui.Options { uses_mouse: false, uses_alt: false },
-      (edit draft, edit provider) => with ui.View = edit provider { view.show(edit draft) },
-    )
-  })
+    ui.run(edit state, options, (edit draft, edit provider) => with ui.View = edit provider {
+      view.show(edit draft.app)
+      if ui.is_pressed(:char('p')) { print_to_files(folder, edit draft.app) }
+      autosave(folder, edit draft)
+    })
+  }) catch e {
+    fail Failure { message: "can't use the terminal: {e}" }
+  }
 
   // If a signal stopped the program, it exits by that signal once main has returned.
   if received is some(signal) { Signals.exit_with_signal(signal) }
+
+  save_changes(folder, edit state) catch e {
+    Console.print(json.encode(state.app.design))
+    fail Failure { message: "can't save the design, so it's printed above: {e}" }
+  }
+
   ending
 }
 
-fn main() -> u8 {
-  options = cli.read<Options>("pendant") catch e { return cli.report(e) }
-  (design, plan) = job.open(options.job.path(), options.stock.path()) catch e {
-    return io.report(1, "pendant: {e.message}")
-  }
+fn print_to_output(folder: Path, stock: Stock) {
+  (design, plan) = job.open(folder, stock)
+  if design.outline.is_empty() { fail Failure { message: "that job has no outline yet" } }
+  io.write_stdout(sheet.text(design, plan)) catch e { fail Failure { message: "can't print: {e}" } }
+}
 
+fn run(options: Options) -> u8 {
+  stock = job.read_stock(options.stock.path())
   if options.print {
-    if not plan.layout.outline.is_drawn() {
-      return io.report(1, "pendant: that job has no outline yet")
-    }
-
-    io.write_stdout(sheet.text(design, plan)) catch e {
-      return io.report(1, "pendant: can't print: {e}")
-    }
-
+    print_to_output(options.job.path(), stock)
     return 0
   }
 
-  var app = App.new(design, plan)
-  ending = run_on_screen(edit app) catch e {
-    return io.report(1, "pendant: can't use the terminal: {e}")
-  }
-
-  // Save the user's work however it ended, but act on what they chose only after a quit.
-  match ending {
+  match run_editor(options.job.path(), stock) {
     :quit => 0
     :interrupted => 130  // as a shell reports Ctrl-C
   }
+}
+
+pub fn main() -> u8 {
+  options = cli.read<Options>("pendant") catch e { return cli.report(e) }
+  run(options) catch failure { io.report(1, "pendant: {failure.message}") }
 }

@@ -72,3 +72,35 @@ test "a mistake in the stock is reported with its line" {
   Stdin.after(1s, "q")
   expect main() == 1 and Log.lines.any(line => line.contains("stock") and line.contains("line 2"))
 }
+
+fn saved_parts() -> Size { job.open("job", job.read_stock("stock.csv")).0.parts.size }
+
+test "the design is saved however the program ends, even just after a key" {
+  run_as_written()
+  Stdin.after(1s, "Om{each("q", "\x03", "")}")
+  Signals.after(1050ms, :term)
+  _ = main()
+  expect saved_parts() == 1
+}
+
+test "p prints both sheets, and says if stones are left out" {
+  run_as_written()
+  Stdin.after(1s, "Ommp")
+  Stdin.after(2s, "q")
+  expect main() == 0 and Stdout.out.contains("Some stones are left out")
+  expect io.read_text("job/sheet.txt").contains("E-700")
+    and io.read_text("job/sheet.html").count("<circle") == 1
+}
+
+test "with a full disk nothing claims to have worked, and the design is printed at the end" {
+  run_as_written()
+  Fs.free_bytes = 0
+  Stdin.after(1s, "Omp")
+  Stdin.after(2s, "q")
+  expect main() == 1 and Stdout.out.contains("Not saved") and Stdout.out.contains("Not printed")
+  expect Stdout.out.contains(`"kind":"emerald"`)
+}
+
+test "any design reads back as it was saved" (design: Design) {
+  expect json.decode_strict<Design>(json.encode(design)) == design
+}

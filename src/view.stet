@@ -21,6 +21,7 @@ pub fn show(edit app: App) {
     ui.column(width: :fixed(sidebar_width), () => sidebar(app))
   })
 
+  if not app.save_problem.is_empty() { ui.label(app.save_problem, style: trouble) }
   status_line(app)
   ui.column(height: :fixed(2), () => ui.text(keys.hints(app), style: muted))
 }
