@@ -32,7 +32,9 @@ pub type Purpose = outline | row
 // A point of the selection that's following the cursor, and the design before it was picked up.
 pub data Grip { index: Size, before: Design }
 
-pub type Mode = choosing | drawing(Sketch) | moving(Grip)
+pub type Page = help | stock
+
+pub type Mode = choosing | drawing(Sketch) | moving(Grip) | reading(Page)
 
 pub type App {
   pub readonly design: Design,
@@ -166,6 +168,8 @@ pub fn App.finish_drawing(edit self) {
 
   @mode = :choosing
 }
+
+pub fn App.open_page(edit self, page: Page) { @mode = :reading(page) }
 
 pub fn App.cancel(edit self) {
   if @mode is :moving(grip) {

@@ -101,3 +101,29 @@ test "the alloy and the plate's thickness can be changed" {
   screen = desk.press("a))(")
   expect screen.contains("22K gold") and screen.contains("plate 1.30 mm")
 }
+
+// Every key but q and p, with the arrows in runs, so that the cursor gets somewhere.
+fn any_key(choice: u8) -> Text {
+  letters = "oOmrcbfxk+-[]t123><)(auUngidv .zZs?\t\r\r\x1b\x7f"
+  if choice < 64 {
+    return [up, down, left, right][choice % 4].repeat(1 + choice / 4)
+  }
+
+  "{Char(letters[choice % letters.size])}"
+}
+
+type Choices = List<u8> where it.size <= 40
+
+test "after any keys the stones are those of the design, and undo leads back to the start" (
+  choices: Choices,
+) {
+  stock = stock_of(["A,ruby,4,3", "B,ruby,3,31", "C,ruby,2,20", "D,opal,2.5,9"])
+  start = Design { outline: Shape.heart.knots() }
+  var desk = Desk.new(start, stock)
+  for choice in choices { _ = desk.press(any_key(choice)) }
+  expect desk.app.plan.layout == arrange(desk.app.design, stock).layout
+
+  _ = desk.press(escape)
+  _ = desk.press("u".repeat(choices.size))
+  expect desk.app.design == start
+}

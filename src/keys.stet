@@ -10,7 +10,7 @@ const no_smaller = "There's no smaller size of that kind in stock."
 // Returns false for an event that isn't the editor's, such as Ctrl-C.
 pub fn handle(edit app: App, event: Event) -> Bool {
   :key(key, mods) = event else return false
-  if mods is not :plain | :shift { return false }
+  if mods is not :plain | :shift or app.mode is :reading(_) { return false }
 
   app.notice.clear()
   match key {
@@ -28,6 +28,7 @@ pub fn handle(edit app: App, event: Event) -> Bool {
       :choosing => choose(edit app, key, mods)
       :drawing(_) => draw(edit app, key)
       :moving(_) => if key is :enter | :char(' ' | 'g') { app.release() }
+      :reading(_) => {}
     }
   }
 
@@ -69,6 +70,8 @@ fn choose(edit app: App, key: Key, mods: Mods) {
     :char(')') => app.add_to_thickness(0.1)
     :char('(') => app.add_to_thickness(-0.1)
     :char('a') => app.next_alloy()
+    :char('s') => app.open_page(:stock)
+    :char('?') => app.open_page(:help)
     :char('u') => app.undo()
     :char('U') => app.redo()
     else => {}
@@ -93,13 +96,14 @@ pub fn hints(app: App) -> Text {
       arrows move  Space point  v corner  Backspace unmark  Enter finish  Esc cancel
       """
     :moving(_) => "arrows move the point  Enter put it down  Esc put it back"
+    :reading(_) => ""
     :choosing if app.design.outline.is_empty() => """
       Press o to draw the outline, or O for a ready-made one.
-      q quit
+      s stock  ? all keys  q quit
       """
     :choosing => """
       m main stone  r row  c cluster or halo  b border  f fill with pavé  o outline
-      Tab select  g grab  x remove  u undo  z Z zoom  p print  q quit
+      Tab select  g grab  u undo  z Z zoom  s stock  p print  ? all keys  q quit
       """
   }
 }

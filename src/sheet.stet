@@ -118,7 +118,7 @@ pub fn settings_table(layout: Layout) -> Table {
   Table { rows, numeric: [0, 3, 4] }
 }
 
-fn Table.text(self) -> Text {
+pub fn Table.text(self) -> Text {
   unicode.format_table(@rows, List.filled_by(@rows[0].size, column => if @numeric.has(column) {
     unicode.Align.right
   } else {

@@ -6,6 +6,7 @@ import ./bench { trouble }
 import ./design { Part }
 import ./gold
 import ./keys
+import ./pages
 import ./requisition
 import ./sheet { mm_text }
 
@@ -24,6 +25,7 @@ pub fn show(edit app: App) {
   if not app.save_problem.is_empty() { ui.label(app.save_problem, style: trouble) }
   status_line(app)
   ui.column(height: :fixed(2), () => ui.text(keys.hints(app), style: muted))
+  if app.mode is :reading(page) { pages.show(edit app, page) }
 }
 
 fn sidebar(app: App) {

@@ -1,4 +1,4 @@
-import ./desk { Desk, back_tab, down, left, right, up }
+import ./desk { Desk, back_tab, down, escape, left, right, up }
 
 test "the screen shows the parts and the totals" {
   var desk = Desk.example()
@@ -27,4 +27,19 @@ test "the screen can be drawn at any size and zoom" {
   desk.session.resize(each((0, 0), (1, 1), (36, 4), (200, 60)))
   _ = desk.press(each("", "\tzzzzzz"))
   expect not desk.session.has_quit()
+}
+
+test "the stock shows what's used and left, and scrolls" {
+  var desk = Desk.example()
+  expect desk.press("s").contains("D-150   1.50 mm diamond    200    54   146")
+  expect desk.press(down.repeat(9)).contains("S-500") and desk.app.cursor.y == 0
+  expect not desk.press(escape).contains("S-500")
+}
+
+test "the list of keys fits a small terminal, and keys do nothing behind it" {
+  var desk = Desk.example()
+  screen = desk.press("?m")
+  expect screen.contains("You work on the right half")
+    and screen.contains("p    print      q  quit")
+  expect desk.app.design == Desk.example().app.design
 }
