@@ -33,9 +33,15 @@ fn main() {
   wait_for(terminal, edit screen, "cursor 0.00, 0.00")
   terminal.add("\x1b[C".bytes)
   wait_for(terminal, edit screen, "cursor 0.50, 0.00")
+  terminal.add("Ob".bytes)
+  wait_for(terminal, edit screen, "1 ruby border")
+  terminal.add("p".bytes)
+  wait_for(terminal, edit screen, "Printed")
   terminal.add("q".bytes)
 
   // Read to the end, since it can't end while the terminal's buffer is full.
   while tasks.limit_waits(10s, () => terminal.next()) is not none {}
   if not exec.wait_for_end(child) is :exited(0) { panic("it didn't end cleanly") }
+  if not io.read_text("job/design.json").contains("border") { panic("the design wasn't saved") }
+  if not io.read_text("job/sheet.html").contains("<circle") { panic("the map has no stones") }
 }
