@@ -13,3 +13,20 @@
 4. I'm never asked for more stones than a packet holds, counting both sides.
 5. The requisition lists exactly the stones on the map, and the sheet says what had to be left out.
 6. My design isn't lost: it's saved as I work, and a file that can't be read is left alone.
+
+## Other rules
+- A margin is measured between the stones' rims. One margin, from 0.05 to 5 mm, serves between stones and at the edge.
+- The worksheet is 200 mm square. Stones are from 0.5 to 50 mm, and the plate is from 0.3 to 10 mm thick.
+- An outline that touches itself is refused. An end that's off the center line is joined straight across.
+- Main stones get the first pick of room and stock, then rows, clusters and borders in the order they were added, and pavé last.
+- A stone that doesn't fit or isn't in stock is left out with its twin, and its neighbors don't close up. A main stone is never swapped for another size.
+- A mirrored pair comes from one packet, so a packet's last odd stone can only go on the center line. Packets of one kind and size are used in the order they're listed.
+- A row has a stone on each end, and spare length is shared among its spaces. An end on the center line flows into its mirror image, so a taper to both ends is largest there. A loop with both ends on the center line is largest at its first point.
+- A row of one size, a border and each ring of a cluster take the largest size in their range that leaves nothing out. Failing that, they take the largest of which there are enough, and failing that, the one that fills the most of their places.
+- In a tapering row, a stone that doesn't fit or has run out steps down to a smaller size in the range.
+- A cluster's rings never grow in stone size outward. A halo moves with its main stone.
+- Pavé uses its largest size until there's no room or none left, and then the next.
+- Stones are numbered in the order they were set, with each twin just after its partner, so a change can renumber them. The sheets are as of the last `p`.
+- A seat is a cone through the plate, as wide as its stone at the front and half as wide at the back. Gold weighs 13.1, 15.6 and 17.8 g/cm³ at 14K, 18K and 22K.
+- The stock is read at the start and never changed, so issuing stones is up to the office. Kinds ignore case, and packets' labels must differ. There's no total of carats if a packet that's used has no weight.
+- A job can be open in only one window. Undo goes back to when it was opened. If the design can't be saved on quitting, it's printed instead.
