@@ -40,27 +40,26 @@ proof fn nearest_place_decides(x: Int, y: Int, u: Int, v: Int, reach: Int, step:
 
   spec along = x * u + y * v
   spec length = u * u + v * v
-  spec side = u * y - v * x
   spec distance = (steps * x - step * u) * (steps * x - step * u)
     + (steps * y - step * v) * (steps * y - step * v)
   if along <= 0 {
+    // The start is nearest, since the last two terms aren't negative.
     prove distance
       == steps * steps * (x * x + y * y) + 2 * steps * step * (0 - along) + step * step * length
-    product_grows(steps * steps, reach * reach, x * x + y * y)
-    product_grows(steps * step, along, 0)
-    product_grows(step * step, 0, length)
   } else if along >= length {
     spec rest = steps - step
     spec from_end = (x - u) * (x - u) + (y - v) * (y - v)
+
+    // The end is nearest, for the same reason.
     prove distance
       == steps * steps * from_end + 2 * steps * rest * (along - length) + rest * rest * length
-    product_grows(steps * steps, reach * reach, from_end)
-    product_grows(steps * rest, length, along)
     product_grows(rest * rest, 0, length)
   } else {
+    spec side = u * y - v * x
     spec offset = steps * along - step * length
+
+    // Pythagoras: the distance to the edge's line, and the distance along it.
     prove length * distance == steps * steps * (side * side) + offset * offset
-    product_grows(steps * steps, reach * reach * length, side * side)
     prove offset * offset >= 0
     prove length * distance >= length * ((steps * reach) * (steps * reach))
   }
