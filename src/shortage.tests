@@ -1,0 +1,74 @@
+// What happens to a design when a packet runs short.
+import json
+import ./arrange { arrange }
+import ./design { Cluster, Design, Part }
+import ./desk { Desk, down, example_design, example_stock, right }
+import ./geometry { Point }
+import ./gold
+import ./plan { Plan }
+import ./requisition
+import ./samples { at, corner, rubies, stock_of }
+import ./shapes { Shape }
+import ./sheet
+import ./stock { Stock }
+
+fn on_rectangle(parts: List<Part>, packets: [Str]) -> Plan {
+  arrange(Design { outline: [corner(15.0, -20.0), corner(15.0, 20.0)], parts }, stock_of(packets))
+}
+
+// The center and radius of each stone, in the order of their numbers.
+fn settings(plan: Plan) -> List<(Point, Int)> {
+  plan.layout.stones.map(stone => (stone.center, Int(stone.radius)))
+}
+
+fn settings_of(plan: Plan, part: Size) -> List<(Point, Int)> {
+  plan.layout.stones
+    .filter(stone => stone.part == part)
+    .map(stone => (stone.center, Int(stone.radius)))
+}
+
+test "the example drop without its emerald has the other 215 stones where they were" {
+  design = json.decode<Design>(example_design)
+  whole = arrange(design, Stock.from_csv(example_stock))
+  packets =
+    example_stock.replace("E-700,emerald,7.00,1,1.280\n", each("E-700,emerald,7,0,1.28\n", ""))
+  short = arrange(design, Stock.from_csv(packets))
+  expect short.layout.stones.size == 215 and settings(short) == settings(whole)[1..]
+  expect requisition.total_carats(short.layout) == 3.241
+  expect gold.estimate(short.layout, design.plate).net.to_fixed(3) == "8.705"
+  expect sheet.warnings(design, short) == ["Part 1, emerald main stone: 1 left out, short of stock"]
+  expect not sheet.text(design, short).contains("E-700")
+}
+
+test "halos stay around a pair of main stones that are missing" {
+  halo = Cluster { center: at(8.0, 0.0), rings: 1 }
+  parts = [
+    rubies(:main_stone(at(8.0, 0.0)), 6, 6),
+    Part { form: :cluster(halo), kind: "diamond", largest: 2, smallest: 2 },
+  ]
+  plan = on_rectangle(parts, ["R,ruby,6,1", "D,diamond,2,80"])
+  right_side = plan.layout.stones.filter(stone => stone.center.x > 0)
+  expect plan.missing(0, :out_of_stock) == 2 and plan.layout.stones.size == 22
+  expect right_side.size == 11
+    and right_side.all(
+      stone => ((stone.center.vector() - halo.center.vector()).length() - 4200.0).abs() < 5.0
+    )
+}
+
+test "pavé stays out of the empty end of a short border" {
+  pave = Part { form: :pave, kind: "diamond", largest: 1.5, smallest: 1.5 }
+  design = Design { outline: Shape.drop.knots(), parts: [rubies(:border, 1.5, 1.5), pave] }
+  whole = arrange(design, stock_of(["R,ruby,1.5,80", "D,diamond,1.5,400"]))
+  short = arrange(design, stock_of(["R,ruby,1.5,40", "D,diamond,1.5,400"]))
+  expect short.missing(0, :out_of_stock) == 14
+  expect settings_of(short, 1).size == 180 and settings_of(short, 1) == settings_of(whole, 1)
+}
+
+test "c anywhere on a missing main stone's place adds a halo, and the place keeps its ×" {
+  design = Design { outline: Shape.oval.knots(), parts: [rubies(:main_stone(at(0.0, 0.0)), 6, 6)] }
+  var desk = Desk.new(design, stock_of(["D,diamond,2,80"]))
+  screen = desk.press("{right.repeat(4)}{down.repeat(4)}c")
+  expect desk.app.design.parts[1].form == :cluster(Cluster { center: at(0.0, 0.0), rings: 1 })
+  expect screen.contains("11 stones")
+    and screen.lines().any(line => line.cut_text("│").0.contains("×"))
+}
