@@ -3,7 +3,7 @@ import ./design { Cluster, Rings, Row }
 import ./geometry { Edge, Point }
 import ./layout { Margin }
 import ./stock { Mm }
-import ./samples { at, corner, labels, on_plate, rubies, smooth, stock_of }
+import ./samples { at, corner, labels, on_plate, rubies, settings_of, smooth, stock_of }
 
 test "a main stone is set where it was put, with its twin" {
   plan = on_plate(
@@ -57,6 +57,10 @@ fn Sketch.part(self) -> Part {
   }
 }
 
+fn heart() -> List<Knot> {
+  [corner(0.0, -4.0), smooth(5.0, -8.0), smooth(9.0, -2.0), corner(0.0, 9.0)]
+}
+
 fn distance_to(edge: Edge, point: Point) -> F64 {
   (run, offset) = (edge.to.vector() - edge.from.vector(), point.vector() - edge.from.vector())
   (offset - run * (offset.dot(run) / run.length_squared()).clamp(0.0, 1.0)).length()
@@ -74,9 +78,8 @@ test "any design keeps the spec's rules, as measured with a ruler" (
     "C,ruby,2,{counts[2]}",
     "D,ruby,1,{counts[3]}",
   ])
-  heart: List<Knot> = [corner(0.0, -4.0), smooth(5.0, -8.0), smooth(9.0, -2.0), corner(0.0, 9.0)]
   layout = arrange(
-    Design { outline: heart, margin, parts: sketches.map(sketch => sketch.part()) },
+    Design { outline: heart(), margin, parts: sketches.map(sketch => sketch.part()) },
     stock,
   ).layout
 
@@ -98,5 +101,65 @@ test "any design keeps the spec's rules, as measured with a ruler" (
 
   for packet, count in counts {
     expect layout.stones.count(stone => stone.packet == packet) <= count
+  }
+}
+
+// A packet's count, or none if it isn't listed.
+type Held = Handful?
+type Handful = Int where 0 <= it <= 12
+
+test "in any design, a place that's short of its stone still has room for it" (
+  sketches: Sketches,
+  counts: [Held; 3],
+) {
+  var packets: List<Text> = ["D,diamond,1,999"]
+  for index, held in counts {
+    if held is some(count) { packets.push("R{index},ruby,{index + 1},{count}") }
+  }
+
+  parts = sketches.map(sketch => sketch.part()) + [Part { ..rubies(:pave, 1, 1), kind: "diamond" }]
+  plan = arrange(Design { outline: heart(), parts }, stock_of(packets.map(line => line[..])))
+
+  var taken = plan.layout.stones.map(stone => (stone.center, F64(stone.radius)))
+  for gap in plan.gaps {
+    if gap.reason != :out_of_stock or parts[gap.part].form == :pave { continue }
+    center = Point.near(gap.center) else panic("it's off the worksheet")
+    own = F64(5 * gap.diameter.units)
+    metal = 200.0 - 1e-6
+    for place in if center.x == 0 { [center][..] } else { [center, center.mirrored()][..] } {
+      expect plan.layout.outline.surrounds(place)
+      expect plan.layout.outline.edges.all(edge => distance_to(edge, place) - own >= metal)
+      expect taken.all(
+        ((other, radius)) => (other.vector() - place.vector()).length() - own - radius >= metal
+      )
+      taken.push((place, own))
+    }
+  }
+}
+
+// Each part has a packet to itself, and no other size to turn to.
+test "in any design, short packets only leave stones out, and move no others" (
+  sketches: Sketches,
+  counts: [Held; 5],
+) {
+  var parts = List<Part>(), plenty = List<Text>(), few = List<Text>()
+  for index, sketch in sketches {
+    part = sketch.part()
+    parts.push(Part { ..part, kind: "kind {index}", smallest: part.largest })
+    packet = "P{index},kind {index},{part.largest}"
+    plenty.push("{packet},999")
+    held = if sketch == :pave { 999 } else { counts[index] else continue }
+    few.push("{packet},{held}")
+  }
+
+  design = Design { outline: heart(), parts }
+  whole = arrange(design, stock_of(plenty.map(line => line[..])))
+  short = arrange(design, stock_of(few.map(line => line[..])))
+  for index in 0..parts.size {
+    (wanted, given) = (settings_of(whole, index), settings_of(short, index))
+    expect given == wanted.filter(setting => given.has(setting))
+    expect short.missing(index, :out_of_stock) == wanted.size - given.size
+    expect short.missing(index, :near_stone) == whole.missing(index, :near_stone)
+    expect short.missing(index, :near_edge) == whole.missing(index, :near_edge)
   }
 }

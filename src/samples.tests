@@ -39,3 +39,10 @@ pub fn on_plate(parts: List<Part>, packets: [Str]) -> Plan {
 pub fn labels(plan: Plan) -> List<Text> {
   plan.layout.stones.map(stone => plan.layout.stock.packets[stone.packet].label)
 }
+
+// The center and radius of each of a part's stones, in the order of their numbers.
+pub fn settings_of(plan: Plan, part: Size) -> List<(Point, Int)> {
+  plan.layout.stones
+    .filter(stone => stone.part == part)
+    .map(stone => (stone.center, Int(stone.radius)))
+}

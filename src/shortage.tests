@@ -7,7 +7,7 @@ import ./geometry { Point }
 import ./gold
 import ./plan { Plan }
 import ./requisition
-import ./samples { at, corner, rubies, stock_of }
+import ./samples { at, corner, rubies, settings_of, stock_of }
 import ./shapes { Shape }
 import ./sheet
 import ./stock { Stock }
@@ -19,12 +19,6 @@ fn on_rectangle(parts: List<Part>, packets: [Str]) -> Plan {
 // The center and radius of each stone, in the order of their numbers.
 fn settings(plan: Plan) -> List<(Point, Int)> {
   plan.layout.stones.map(stone => (stone.center, Int(stone.radius)))
-}
-
-fn settings_of(plan: Plan, part: Size) -> List<(Point, Int)> {
-  plan.layout.stones
-    .filter(stone => stone.part == part)
-    .map(stone => (stone.center, Int(stone.radius)))
 }
 
 test "the example drop without its emerald has the other 215 stones where they were" {
