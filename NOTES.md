@@ -13,6 +13,7 @@
 4. I'm never asked for more stones than a packet holds, counting both sides.
 5. The requisition lists exactly the stones on the map, and the sheet says what had to be left out.
 6. My design isn't lost: it's saved as I work, and a file that can't be read is left alone.
+7. No stone is set in, or within the margin of, a place that's waiting for a stone.
 
 ## Other rules
 - A margin is measured between the stones' rims. One margin, from 0.05 to 5 mm, serves between stones and at the edge.
@@ -20,11 +21,14 @@
 - An outline that touches itself is refused. An end that's off the center line is joined straight across.
 - Main stones get the first pick of room and stock, then rows, clusters and borders in the order they were added, and pavé last.
 - A stone that doesn't fit or isn't in stock is left out with its twin, and its neighbors don't close up. A main stone is never swapped for another size.
+- A stone of a main stone, row, cluster or border that has room, and is left out only for want of stock, keeps its place and its twin's, at the largest size that was wanted there and fits. It's the same whether the packet is short or isn't listed. A stone that doesn't fit keeps no place, and neither does pavé that has run out.
+- A missing stone is reported as short of stock. It has no number, no line on the requisition and no seat in the gold estimate. A stone that's too near its place is reported as too near another stone.
+- A part picks among the sizes in its range of which the stock lists any stones. If there are none, its places are all kept at its largest size.
 - A mirrored pair comes from one packet, so a packet's last odd stone can only go on the center line. Packets of one kind and size are used in the order they're listed.
 - A row has a stone on each end, and spare length is shared among its spaces. An end on the center line flows into its mirror image, so a taper to both ends is largest there. A loop with both ends on the center line is largest at its first point.
 - A row of one size, a border and each ring of a cluster take the largest size in their range that leaves nothing out. Failing that, they take the largest of which there are enough, and failing that, the one that fills the most of their places.
 - In a tapering row, a stone that doesn't fit or has run out steps down to a smaller size in the range.
-- A cluster's rings never grow in stone size outward. A halo moves with its main stone.
+- A cluster's rings never grow in stone size outward. A halo moves with its main stone. It stays around a missing one just as if that were set, and `c` anywhere on the place adds one.
 - Pavé uses its largest size until there's no room or none left, and then the next.
 - Stones are numbered in the order they were set, with each twin just after its partner, so a change can renumber them. The sheets are as of the last `p`.
 - A seat is a cone through the plate, as wide as its stone at the front and half as wide at the back. Gold weighs 13.1, 15.6 and 17.8 g/cm³ at 14K, 18K and 22K.

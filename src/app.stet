@@ -188,9 +188,10 @@ pub fn App.add(edit self, take form: Form) {
   @selected = :part(@design.parts.size - 1)
 }
 
-// On a stone, it goes exactly on that stone's center, so that the two can be moved together.
+// On a stone, even a missing one, it goes exactly on that stone's center, so that the two can be
+// moved together.
 pub fn App.add_cluster(edit self) {
-  center = @plan.layout.stone_at(@cursor)?.center else @cursor
+  center = @plan.layout.place_at(@cursor)?.center else @cursor
   @add(:cluster(Cluster { center, rings: 1 }))
 }
 

@@ -7,8 +7,8 @@ import ./layout { Margin }
 import ./plan { Order, Plan, pitch }
 import ./stock { Diameter, radius }
 
-// A cluster on a stone that's already set becomes its halo. Elsewhere it gets a center of its own.
-// No ring has larger stones than the ring inside it.
+// A cluster on a stone, or on the place that's kept for one, becomes its halo. Elsewhere it gets a
+// center of its own. No ring has larger stones than the ring inside it.
 pub fn add(edit plan: Plan, order: Order, cluster: Cluster, sizes: [Diameter]) {
   margin = plan.layout.margin
   (center, core) = find_core(edit plan, order, cluster.center, sizes)
@@ -22,9 +22,9 @@ pub fn add(edit plan: Plan, order: Order, cluster: Cluster, sizes: [Diameter]) {
 
 // The center and radius of the stone in the middle.
 fn find_core(edit plan: Plan, order: Order, at: Point, sizes: [Diameter]) -> (Point, Int) {
-  if plan.layout.stone_at(at) is none { plan.fill(order, at.vector(), sizes) }
-  stone = plan.layout.stone_at(at) else return (at, radius(sizes[0]))
-  (stone.center, stone.radius)
+  if plan.layout.place_at(at) is none { plan.fill(order, at.vector(), sizes) }
+  place = plan.layout.place_at(at) else return (at, radius(sizes[0]))
+  (place.center, place.radius)
 }
 
 // As many stones as fit around a disc of radius `inner`, evenly spaced from the top. Those on the

@@ -1,5 +1,6 @@
-// The stones that have been set. Everything that arranges stones only proposes places, and
-// `Layout.set` is the one way in, so the rules below hold whatever is proposed.
+// The stones that have been set, and the places that are waiting for one. Everything that arranges
+// stones only proposes places, and `Layout.set` and `Layout.keep` are the only ways in, so the
+// rules below hold whatever is proposed.
 import ./geometry { Point }
 import ./outline { Outline }
 import ./stock { Mm, Radius, Stock, microns, radius }
@@ -7,8 +8,17 @@ import ./stock { Mm, Radius, Stock, microns, radius }
 // The least metal between two stones, and between a stone and the edge.
 pub type Margin = Mm where 0.05 <= it <= 5
 
+// The room that a stone takes up, whether or not it's there.
+pub data Place { center: Point, radius: Radius }
+
+pub fn Place.mirrored(self) -> Place { Place { ..self, center: @center.mirrored() } }
+
+fn Place.covers(self, point: Point) -> Bool { point.distance_squared(@center) <= @radius * @radius }
+
 // `packet` is a position in the stock, and `part` is a position in the design.
 pub data Stone { center: Point, radius: Radius, packet: Size, part: Size }
+
+pub fn Stone.place(self) -> Place { Place { center: @center, radius: @radius } }
 
 pub table Refusal | reason: Str {
   near_edge       | "outside the outline or too near its edge"
@@ -21,6 +31,8 @@ pub type Layout {
   pub readonly margin: Margin,
   pub readonly stock: Stock,
   pub readonly stones: List<Stone> = [],
+  // The places that are kept for stones that are short of stock.
+  pub readonly waiting: List<Place> = [],
 }
   // Each stone has the size of the packet that it comes from.
   claim every stone in @stones {
@@ -29,10 +41,12 @@ pub type Layout {
   }
   // Every two stones have the margin between them.
   claim every later in 0..@stones.size {
-    every earlier in 0..later { are_apart(@stones[earlier], @stones[later], @margin) }
+    every earlier in 0..later {
+      are_apart(@stones[earlier].place(), @stones[later].place(), @margin)
+    }
   }
   // Every stone is inside the outline, and has the margin between it and the edge.
-  claim every stone in @stones { is_within(stone, @outline, @margin) }
+  claim every stone in @stones { is_within(stone.place(), @outline, @margin) }
   // Every stone has a twin from the same packet. One on the center line is its own twin.
   claim every stone in @stones {
     any twin in @stones { are_twins(stone, twin) }
@@ -41,17 +55,34 @@ pub type Layout {
   claim every packet in 0..@stock.packets.size {
     @stones.count(stone => stone.packet == packet) <= @stock.packets[packet].count
   }
+  // No stone is set in, or within the margin of, a place that's waiting.
+  claim every place in @waiting {
+    every stone in @stones { are_apart(stone.place(), place, @margin) }
+  }
+  // The missing stones can all be set when they come, with the margin from one another and from
+  // the edge, and each with its twin.
+  claim every later in 0..@waiting.size {
+    every earlier in 0..later { are_apart(@waiting[earlier], @waiting[later], @margin) }
+  }
+  claim every place in @waiting { is_within(place, @outline, @margin) }
+  claim every place in @waiting {
+    any twin in @waiting {
+      twin.center.x == -place.center.x
+        and twin.center.y == place.center.y
+        and twin.radius == place.radius
+    }
+  }
 
-pub spec fn are_apart(first: Stone, second: Stone, margin: Margin) -> Bool {
+pub spec fn are_apart(first: Place, second: Place, margin: Margin) -> Bool {
   across = first.center.x - second.center.x
   down = first.center.y - second.center.y
   needed = first.radius + 10 * margin.units + second.radius
   across * across + down * down >= needed * needed
 }
 
-pub spec fn is_within(stone: Stone, outline: Outline, margin: Margin) -> Bool {
-  outline.surrounds(stone.center) and every edge in outline.edges {
-    edge.is_clear_of(stone.center, stone.radius + 10 * margin.units)
+pub spec fn is_within(place: Place, outline: Outline, margin: Margin) -> Bool {
+  outline.surrounds(place.center) and every edge in outline.edges {
+    edge.is_clear_of(place.center, place.radius + 10 * margin.units)
   }
 }
 
@@ -76,7 +107,15 @@ pub fn Layout.left(self, packet: Size) -> Int { @stock.packets[packet].count - @
 
 // The stone that covers this point.
 pub fn Layout.stone_at(self, point: Point) -> Stone? {
-  @stones.first_where(stone => point.distance_squared(stone.center) <= stone.radius * stone.radius)
+  @stones.first_where(stone => stone.place().covers(point))
+}
+
+// All the room that's taken, by stones that are set or missing.
+pub fn Layout.places(self) -> List<Place> { @stones.map(stone => stone.place()) + @waiting }
+
+// The place that covers this point, whether its stone is set or missing.
+pub fn Layout.place_at(self, point: Point) -> Place? {
+  @places().first_where(place => place.covers(point))
 }
 
 // Sets a stone and its twin, or sets neither and says why.
@@ -87,30 +126,60 @@ pub fn Layout.set(edit self, center: Point, packet: Size, part: Size) -> Refusal
     @stones == old @stones
   }
 
+  claim @waiting == old @waiting
+
   stone = Stone { center, radius: radius(@stock.packets[packet].diameter), packet, part }
-  twin = Stone { ..stone, center: center.mirrored() }
-  is_pair = not center.is_on_center_line()
-  if not (@is_inside(stone) and @is_inside(twin)) { return :near_edge }
-  if not (@is_clear(stone) and @is_clear(twin)) { return :near_stone }
-  if is_pair and not keep_margin(stone, twin, @margin) { return :near_stone }
+  if @obstacle(stone.place()) is some(refusal) { return refusal }
   if @left(packet) < stones_for(center) { return :out_of_stock }
 
   @stones.push(stone)
-  if is_pair { @stones.push(twin) }
+  if not center.is_on_center_line() { @stones.push(Stone { ..stone, center: center.mirrored() }) }
   none
 }
 
-fn Layout.is_inside(self, stone: Stone) -> Bool {
-  @outline.has_room(stone.center, stone.radius + microns(@margin))
+// Keeps a place and its twin's for stones that are missing, or keeps neither and says why.
+pub fn Layout.keep(edit self, place: Place) -> Refusal? {
+  claim if result is none {
+    @waiting
+      == old @waiting
+        + if place.center.x == 0 { [place][..] } else { [place, place.mirrored()][..] }
+  } else {
+    @waiting == old @waiting
+  }
+
+  claim @stones == old @stones
+
+  if @obstacle(place) is some(refusal) { return refusal }
+
+  @waiting.push(place)
+  if not place.center.is_on_center_line() { @waiting.push(place.mirrored()) }
+  none
 }
 
-fn Layout.is_clear(self, stone: Stone) -> Bool {
-  claim result == every other in @stones { are_apart(other, stone, @margin) }
-
-  @stones.all(other => keep_margin(other, stone, @margin))
+// Why there's no room for a stone here along with its twin, or none if there is.
+fn Layout.obstacle(self, place: Place) -> Refusal? {
+  twin = place.mirrored()
+  is_pair = not place.center.is_on_center_line()
+  if not (@is_inside(place) and @is_inside(twin)) { return :near_edge }
+  if not (@is_clear(place) and @is_clear(twin)) { return :near_stone }
+  if is_pair and not keep_margin(place, twin, @margin) { return :near_stone }
+  none
 }
 
-fn keep_margin(first: Stone, second: Stone, margin: Margin) -> Bool {
+fn Layout.is_inside(self, place: Place) -> Bool {
+  @outline.has_room(place.center, place.radius + microns(@margin))
+}
+
+fn Layout.is_clear(self, place: Place) -> Bool {
+  claim result
+    == (every stone in @stones { are_apart(stone.place(), place, @margin) }
+      and every other in @waiting { are_apart(other, place, @margin) })
+
+  @stones.all(stone => keep_margin(stone.place(), place, @margin))
+    and @waiting.all(other => keep_margin(other, place, @margin))
+}
+
+fn keep_margin(first: Place, second: Place, margin: Margin) -> Bool {
   claim result == are_apart(first, second, margin)
 
   needed = first.radius + microns(margin) + second.radius

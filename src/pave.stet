@@ -1,31 +1,28 @@
 // Pavé: filling all the metal that's still bare, with the largest size first.
 import ./geometry { Edge, Point }
-import ./layout { Margin }
-import ./plan { Order, Plan }
+import ./layout { Margin, Place }
+import ./plan { Gap, Order, Plan }
 import ./stock { Diameter, microns, radius }
 
 // The pendant is swept in lines that are this many microns apart.
 const step = 50
 
-// Room that's taken, by a stone or by a gap that's waiting for one.
-data Disc { center: Point, radius: Int }
-
-// Once even the smallest size has run out, each place that's left is recorded as a gap.
+// Once even the smallest size has run out, each place that's left is recorded as a gap. The
+// layout doesn't keep those places, so another pavé may fill them.
 pub fn add(edit plan: Plan, order: Order, sizes: [Diameter]) {
   bounds = plan.layout.outline.bounds() else return
-  var taken = plan.layout.stones.map(stone => Disc { center: stone.center, radius: stone.radius })
+  var taken = plan.layout.places()
   for size in sizes {
     is_smallest = size == sizes[sizes.size - 1]
     for y in bounds.top..bounds.bottom by step {
       var line = Line.new(plan.layout.outline.edges, taken, y, size, plan.layout.margin)
       while line.next_place(bounds.half_width) is some(center) {
-        if is_smallest {
-          plan.fill(order, center.vector(), [size])
-        } else if plan.set(order, center.vector(), size) is not none {
-          break
+        if plan.set(order, center.vector(), size) is some(reason) {
+          if not is_smallest { break }
+          plan.gaps.push(Gap { center: center.vector(), diameter: size, reason, part: order.part })
         }
 
-        disc = Disc { center, radius: radius(size) }
+        disc = Place { center, radius: radius(size) }
         taken.push(disc)
         line.discs.push(disc)
       }
@@ -34,9 +31,9 @@ pub fn add(edit plan: Plan, order: Order, sizes: [Diameter]) {
 }
 
 // One line of the sweep, from the center line outward, with just the edges and discs near it.
-type Line { y: Int, x: Int = 0, reach: Int, first_pair: Int, edges: List<Edge>, discs: List<Disc> }
+type Line { y: Int, x: Int = 0, reach: Int, first_pair: Int, edges: List<Edge>, discs: List<Place> }
 
-fn Line.new(edges: [Edge], discs: [Disc], y: Int, size: Diameter, margin: Margin) -> Line {
+fn Line.new(edges: [Edge], discs: [Place], y: Int, size: Diameter, margin: Margin) -> Line {
   reach = radius(size) + microns(margin)
   Line {
     y,

@@ -1,6 +1,6 @@
 // A layout, along with the places that the design wanted filled and that had to stay empty.
 import ./geometry { Point, Vector }
-import ./layout { Layout, Margin, Refusal }
+import ./layout { Layout, Margin, Place, Refusal }
 import ./stock { Diameter, microns, radius }
 
 // Proposals leave this many microns to spare, since a center moves when it's rounded to a point.
@@ -36,18 +36,28 @@ pub fn Plan.set(edit self, order: Order, position: Vector, size: Diameter) -> Re
   :out_of_stock
 }
 
-// Sets the first of these sizes that fits and is in stock, or else records a gap.
+// Sets the first of these sizes that fits and is in stock, or else leaves the stone out.
 pub fn Plan.fill(edit self, order: Order, center: Vector, sizes: [Diameter]) {
   require not sizes.is_empty()
 
-  var reason = Refusal.out_of_stock, is_short = false
   for size in sizes {
-    reason = @set(order, center, size) else return
-    is_short = is_short or reason == :out_of_stock
+    if @set(order, center, size) is none { return }
   }
 
-  if is_short { reason = :out_of_stock }
-  @gaps.push(Gap { center, diameter: sizes[0], reason, part: order.part })
+  @gaps.push(@leave_out(order, center, sizes))
+}
+
+// Keeps the place for the first of these sizes that fits, which is then only short of stock. If
+// none fits, no place is kept.
+fn Plan.leave_out(edit self, order: Order, center: Vector, sizes: [Diameter]) -> Gap {
+  var gap = Gap { center, diameter: sizes[0], reason: :near_edge, part: order.part }
+  point = Point.near(center) else return gap
+  for size in sizes {
+    gap.reason = @layout.keep(Place { center: point, radius: radius(size) })
+      else return Gap { ..gap, diameter: size, reason: :out_of_stock }
+  }
+
+  gap
 }
 
 // Fills a row or a ring in one size, and returns that size. `places` says where stones of a size
