@@ -26,7 +26,7 @@
 - A part picks among the sizes in its range of which the stock lists any stones. If there are none, its places are all kept at its largest size.
 - A mirrored pair comes from one packet, so a packet's last odd stone can only go on the center line. Packets of one kind and size are used in the order they're listed.
 - A row has a stone on each end, and spare length is shared among its spaces. An end on the center line flows into its mirror image, so a taper to both ends is largest there. A loop with both ends on the center line is largest at its first point.
-- A row of one size, a border and each ring of a cluster take the largest size in their range that leaves nothing out. Failing that, they take the largest of which there are enough, and failing that, the one that fills the most of their places.
+- A row of one size, a border and each ring of a cluster take the largest size in their range that leaves nothing out. Failing that, they take the largest of which there are enough, and failing that, the one that fills the most of their places. If no size fills any, they take the one that keeps the most.
 - In a tapering row, a stone that doesn't fit or has run out steps down to a smaller size in the range.
 - A cluster's rings never grow in stone size outward. A halo moves with its main stone. It stays around a missing one just as if that were set, and `c` anywhere on the place adds one.
 - Pavé uses its largest size until there's no room or none left, and then the next.

@@ -75,6 +75,7 @@ pub fn Plan.fill_evenly(
 
 // The largest size that leaves no gap. Failing that, it's the largest of which there are enough for
 // the places that have room, and failing that, the one that fills the greatest share of its places.
+// If no size fills any, it's the one that keeps the greatest share for stones that are missing.
 fn Plan.best_size(
   self,
   order: Order,
@@ -82,6 +83,7 @@ fn Plan.best_size(
   places: fn(Diameter) -> List<Vector>,
 ) -> Diameter {
   var in_stock: Diameter? = none, fullest = sizes[0], best_share = 0.0
+  var roomiest = sizes[0], most_kept = 0.0
   for size in sizes {
     centers = places(size)
     if centers.is_empty() { continue }
@@ -93,9 +95,12 @@ fn Plan.best_size(
     is_enough = share > 0.0 and trial.missing(order.part, :out_of_stock) == 0
     if is_enough and in_stock is none { in_stock = size }
     if share > best_share { (fullest, best_share) = (size, share) }
+
+    kept = F64(trial.gaps.count(gap => gap.reason == :out_of_stock)) / F64(centers.size)
+    if kept > most_kept { (roomiest, most_kept) = (size, kept) }
   }
 
-  in_stock else fullest
+  in_stock else if best_share > 0.0 { fullest } else { roomiest }
 }
 
 // How many stones a part is missing for this reason, counting both sides.

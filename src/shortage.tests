@@ -1,7 +1,7 @@
 // What happens to a design when a packet runs short.
 import json
 import ./arrange { arrange }
-import ./design { Cluster, Design, Part }
+import ./design { Cluster, Design, Part, Row }
 import ./desk { Desk, down, example_design, example_stock, right }
 import ./geometry { Point }
 import ./gold
@@ -88,4 +88,13 @@ test "a cluster's missing center keeps the largest size that fits" {
   plan = on_rectangle(parts, ["A,ruby,4,1", "B,ruby,2,1"])
   expect plan.gaps[0].diameter == 2 and plan.gaps[0].reason == :out_of_stock
   expect plan.layout.place_at(at(-13.0, 0.0))?.radius == 1000
+}
+
+test "a row with no pair in any size keeps the places of a size that fits" {
+  knots = [corner(13.6, 0.0), corner(13.6, 7.0)]
+  parts = [rubies(:row(Row { knots, taper: :even }), 3, 1)]
+  whole = on_rectangle(parts, ["A,ruby,3,99", "B,ruby,2,99", "C,ruby,1,99"])
+  short = on_rectangle(parts, ["A,ruby,3,99", "B,ruby,2,1", "C,ruby,1,1"])
+  expect short.missing(0, :out_of_stock) == 8 and short.missing(0, :near_edge) == 0
+  expect short.layout.waiting == whole.layout.places()
 }
