@@ -1,7 +1,8 @@
 // What happens to a design when a packet runs short.
 import json
 import ./arrange { arrange }
-import ./design { Cluster, Design, Part, Row }
+import ./curve { Knot }
+import ./design { Cluster, Design, Part, Row, Taper }
 import ./desk { Desk, down, example_design, example_stock, right }
 import ./geometry { Point }
 import ./gold
@@ -97,4 +98,43 @@ test "a row with no pair in any size keeps the places of a size that fits" {
   short = on_rectangle(parts, ["A,ruby,3,99", "B,ruby,2,1", "C,ruby,1,1"])
   expect short.missing(0, :out_of_stock) == 8 and short.missing(0, :near_edge) == 0
   expect short.layout.waiting == whole.layout.places()
+}
+
+fn ruby_row(from: Knot, to: Knot, taper: Taper) -> Part {
+  rubies(:row(Row { knots: [from, to], taper }), 2.5, 1.5)
+}
+
+fn with_two_mm(count: Int, row: Part) -> Plan {
+  on_rectangle([row], ["A,ruby,2.5,20", "B,ruby,2,{count}", "C,ruby,1.5,40"])
+}
+
+// The diameters on the right half, from the top down, and then from the outside in.
+fn reading(plan: Plan) -> Text {
+  plan.layout.stones
+    .filter(stone => stone.center.x >= 0)
+    .sorted_by(stone => (stone.center.y, -stone.center.x))
+    .map(stone => "{F64(stone.radius) / 500.0}")
+    .join(" ")
+}
+
+test "a short size goes beside the largest stones, and on a tie, nearer the first point" {
+  (top, bottom) = (corner(5.0, -12.0), corner(5.0, 12.0))
+  expect reading(with_two_mm(2, ruby_row(top, bottom, :ends)))
+    == "1.5 1.5 1.5 1.5 2 2.5 2.5 1.5 1.5 1.5 1.5 1.5"
+  expect reading(with_two_mm(4, ruby_row(top, bottom, :ends)))
+    == "1.5 1.5 1.5 1.5 2 2.5 2.5 2 1.5 1.5 1.5 1.5"
+  expect reading(with_two_mm(2, ruby_row(bottom, top, :ends)))
+    == "1.5 1.5 1.5 1.5 1.5 2.5 2.5 2 1.5 1.5 1.5 1.5"
+}
+
+test "a short size goes beside the largest stones in a row that's drawn in to the center line" {
+  row = ruby_row(corner(12.0, 0.0), corner(0.0, 0.0), :ends)
+  expect reading(with_two_mm(2, row)) == "1.5 1.5 1.5 2 2.5 2.5"
+}
+
+test "a packet's odd stone doesn't make a taper grow where it runs along the center line" {
+  knots = [corner(11.0, -10.0), corner(0.0, -10.0), corner(0.0, 0.0), corner(6.0, 0.0)]
+  row = rubies(:row(Row { knots, taper: :tail }), 2.5, 1.5)
+  expect reading(with_two_mm(40, row)) == "2.5 2.5 2 2 2 2 2 2 1.5 1.5 1.5 1.5"
+  expect reading(with_two_mm(1, row)) == "2.5 2.5{" 1.5".repeat(10)}"
 }
