@@ -1,0 +1,88 @@
+import ./curve
+import ./design { Part, Row, Taper }
+import ./geometry { Point }
+import ./plan { Plan }
+import ./rows { Track }
+import ./samples { at, on_plate, rubies, settings_of }
+
+// A coarse grid, so that rows often touch the center line, cross themselves or meet a stone.
+data Cell { across: Across, down: Down }
+type Across = Int where 0 <= it <= 3
+type Down = Int where -3 <= it <= 3
+type Few = Int where 1 <= it <= 12
+
+fn Cell.point(self) -> Point { at(F64(@across) * 6.0, F64(@down) * 6.0) }
+
+// A place in a row, how many half stones it is from the row's largest point, and the radius of its
+// stone with full packets and with short ones.
+data Outcome { center: Point, distance: Int, wanted: Int, given: Int? }
+
+fn radius_at(plan: Plan, center: Point) -> Int? {
+  settings_of(plan, 0).first_where(setting => setting.0 == center)?.1
+}
+
+test "in any tapering row, short packets serve the places nearest its largest point" (
+  cells: [Cell; 3],
+  is_tail: Bool,
+  obstacle: Cell?,
+  counts: [Few; 5],
+) {
+  knots = cells.map(cell => curve.Knot { at: cell.point(), is_corner: true })
+  taper: Taper = if is_tail { :tail } else { :ends }
+  var parts: List<Part> = [rubies(:row(Row { knots, taper }), 3, 1.5)]
+  if obstacle is some(cell) {
+    parts.push(Part { ..rubies(:main_stone(cell.point()), 1, 1), kind: "opal" })
+  }
+
+  packets = ["A,ruby,3", "B,ruby,2.5", "C,ruby,2", "D,ruby,2", "E,ruby,1.5"]
+  plenty = packets.map(packet => "{packet},999") + ["O,opal,1,2"]
+  few = List.filled_by(5, index => "{packets[index]},{counts[index]}") + ["O,opal,1,2"]
+  whole = on_plate(parts, plenty.map(line => line[..]))
+  short = on_plate(parts, few.map(line => line[..]))
+
+  // The stones that are set are in the same places, and numbered in the same order.
+  filled = settings_of(short, 0).map(setting => setting.0)
+  expect filled
+    == settings_of(whole, 0).map(setting => setting.0).filter(center => filled.has(center))
+
+  track = Track { path: curve.trace(knots), sizes: [3, 2.5, 2, 1.5], taper, margin: 0.2 }
+  centers = track.seats().filter_map(seat => Point.near(seat.center))
+  last = centers.size - 1
+  twice_largest = match cells.map(cell => cell.across)[..] {
+    _ if is_tail => 0
+    [0, 0, 0] => last
+    [0, _, _] => 0
+    [_, _, 0] => 2 * last
+    else => last
+  }
+
+  var outcomes = List<Outcome>()
+  for index, center in centers {
+    // Where a row doubles back onto the very same spot, there's no telling whose stone it is.
+    if centers.count(other => other == center) > 1 { continue }
+    wanted = radius_at(whole, center) else continue
+    distance = (2 * index - twice_largest).abs()
+    outcomes.push(Outcome { center, distance, wanted, given: radius_at(short, center) })
+  }
+
+  outcomes.sort_by(outcome => outcome.distance)
+  for rank, near in outcomes {
+    had = near.given else 0
+    expect had <= near.wanted
+    if near.given is none {
+      expect short.layout.place_at(near.center)?.radius == near.wanted
+    }
+
+    // A size that this place did without has no pair left.
+    for index, packet in short.layout.stock.packets[..5] {
+      if had < 5 * packet.diameter.units <= near.wanted { expect short.layout.left(index) < 2 }
+    }
+
+    // Nor did it go further out, so the taper doesn't grow again. Beyond a place that's empty, an
+    // odd stone may still go on the center line.
+    for far in outcomes[rank + 1..] {
+      is_odd_stone = near.given is none and near.center.x != 0 and far.center.x == 0
+      if far.given is some(radius) and not is_odd_stone { expect not (had < radius <= near.wanted) }
+    }
+  }
+}
