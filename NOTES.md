@@ -14,6 +14,7 @@
 5. The requisition lists exactly the stones on the map, and the sheet says what had to be left out.
 6. My design isn't lost: it's saved as I work, and a file that can't be read is left alone.
 7. No stone is set in, or within the margin of, a place that's waiting for a stone.
+8. A short packet never makes a taper grow again on the way from its largest point to an end.
 
 ## Other rules
 - A margin is measured between the stones' rims. One margin, from 0.05 to 5 mm, serves between stones and at the edge.
@@ -27,7 +28,8 @@
 - A mirrored pair comes from one packet, so a packet's last odd stone can only go on the center line. Packets of one kind and size are used in the order they're listed.
 - A row has a stone on each end, and spare length is shared among its spaces. An end on the center line flows into its mirror image, so a taper to both ends is largest there. A loop with both ends on the center line is largest at its first point.
 - A row of one size, a border and each ring of a cluster take the largest size in their range that leaves nothing out. Failing that, they take the largest of which there are enough, and failing that, the one that fills the most of their places. If no size fills any, they take the one that keeps the most.
-- In a tapering row, a stone that doesn't fit or has run out steps down to a smaller size in the range.
+- In a tapering row, a stone that doesn't fit or has run out steps down to a smaller size in the range. One that steps down only for want of room doesn't hold back those beyond it.
+- When a size runs short in a tapering row, its stones go to the places nearest the row's largest point, counted in stones, and the places further out step down. On a tie, the place nearer the row's first point gets the stone. An odd stone isn't used further out than a pair that stepped down for want of its size. The places stay where they are, and one that has no room with full packets stays empty.
 - A cluster's rings never grow in stone size outward. A halo moves with its main stone. It stays around a missing one just as if that were set, and `c` anywhere on the place adds one.
 - Pavé uses its largest size until there's no room or none left, and then the next.
 - Stones are numbered in the order they were set, with each twin just after its partner, so a change can renumber them. The sheets are as of the last `p`.

@@ -10,6 +10,7 @@ import ./pave
 import ./plan { Order, Plan }
 import ./rows { Track }
 import ./stock { Diameter, Stock, microns, radius }
+import ./tapers
 
 // Fails only if the outline has a flaw. What doesn't fit is recorded in the plan.
 pub fn arrange(design: Design, stock: Stock) -> Plan {
@@ -52,13 +53,8 @@ fn add_row(edit plan: Plan, order: Order, path: [Vector], sizes: [Diameter], tap
   margin = plan.layout.margin
   if taper == :even {
     _ = plan.fill_evenly(order, sizes, size => rows.even_places(path, size, margin))
-    return
-  }
-
-  // The largest go first, so that when a packet runs out, the taper still only steps down.
-  seats = Track { path, sizes, taper, margin }.seats()
-  for seat in seats.sorted_by(other => -other.size.units) {
-    plan.fill(order, seat.center, sizes.filter(size => size <= seat.size))
+  } else {
+    tapers.add(edit plan, order, Track { path, sizes, taper, margin })
   }
 }
 

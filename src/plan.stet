@@ -49,7 +49,7 @@ pub fn Plan.fill(edit self, order: Order, center: Vector, sizes: [Diameter]) {
 
 // Keeps the place for the first of these sizes that fits, which is then only short of stock. If
 // none fits, no place is kept.
-fn Plan.leave_out(edit self, order: Order, center: Vector, sizes: [Diameter]) -> Gap {
+pub fn Plan.leave_out(edit self, order: Order, center: Vector, sizes: [Diameter]) -> Gap {
   var gap = Gap { center, diameter: sizes[0], reason: :near_edge, part: order.part }
   point = Point.near(center) else return gap
   for size in sizes {

@@ -5,7 +5,8 @@ import ./layout { Margin }
 import ./plan { pitch }
 import ./stock { Diameter }
 
-pub data Seat { center: Vector, size: Diameter }
+// `depth` grows with the number of stones between the seat and the row's largest point.
+pub data Seat { center: Vector, size: Diameter, depth: Int }
 
 // A path, and the sizes that may be set along it, from the largest down.
 pub data Track { path: [Vector], sizes: [Diameter], taper: Taper, margin: Margin }
@@ -25,7 +26,12 @@ pub fn Track.seats(self) -> List<Seat> {
     fullness => @graded(@most_stones(fullness), fullness)
   )
   sizes = choices.min_by(choice => @spare(choice)) else panic("there's a choice")
-  @string(sizes, @spare(sizes)) else panic("this many stones were seen to fit")
+  centers = @string(sizes, @spare(sizes)) else panic("this many stones were seen to fit")
+  List.filled_by(sizes.size, index => Seat {
+    center: centers[index],
+    size: sizes[index],
+    depth: @depth(index, sizes.size - 1),
+  })
 }
 
 // How many microns have to be added to each space for these stones to reach the path's end.
@@ -82,9 +88,9 @@ fn Track.depth(self, index: Int, last: Int) -> Int {
 }
 
 // Threads stones of these sizes along the path, with `extra` microns more than the margin between
-// them. Returns none if they run off its end.
-fn Track.string(self, sizes: [Diameter], extra: F64) -> List<Seat>? {
-  var seats: List<Seat> = [Seat { center: @path[0], size: sizes[0] }], ahead = 1
+// them. Returns their centers, or none if they run off its end.
+fn Track.string(self, sizes: [Diameter], extra: F64) -> List<Vector>? {
+  var centers: List<Vector> = [@path[0]], ahead = 1
   for index in 1..sizes.size {
     (before, size) = (sizes[index - 1], sizes[index])
     var distance = pitch(before, size, @margin)
@@ -96,11 +102,10 @@ fn Track.string(self, sizes: [Diameter], extra: F64) -> List<Seat>? {
       distance = max(distance, run_to_clear(@path.reversed(), pitch(before, before, @margin) / 2.0))
     }
 
-    center = try step_along(@path, edit ahead, seats[index - 1].center, distance + extra)
-    seats.push(Seat { center, size })
+    centers.push(try step_along(@path, edit ahead, centers[index - 1], distance + extra))
   }
 
-  seats
+  centers
 }
 
 // Where a path leaves the center line at a sharp angle, its second stone has to be further along to

@@ -8,7 +8,7 @@ import ./geometry { Point }
 import ./gold
 import ./plan { Plan }
 import ./requisition
-import ./samples { at, corner, rubies, settings_of, stock_of }
+import ./samples { at, corner, labels, rubies, settings_of, stock_of }
 import ./shapes { Shape }
 import ./sheet
 import ./stock { Stock }
@@ -137,4 +137,22 @@ test "a packet's odd stone doesn't make a taper grow where it runs along the cen
   row = rubies(:row(Row { knots, taper: :tail }), 2.5, 1.5)
   expect reading(with_two_mm(40, row)) == "2.5 2.5 2 2 2 2 2 2 1.5 1.5 1.5 1.5"
   expect reading(with_two_mm(1, row)) == "2.5 2.5{" 1.5".repeat(10)}"
+}
+
+test "a taper whose packets hold just enough uses them in the order that they're listed" {
+  parts = [ruby_row(corner(12.0, 0.0), corner(0.0, 0.0), :ends)]
+  plan = on_rectangle(parts, [
+    "A,ruby,2.5,2", "B,ruby,2.5,1", "C,ruby,2,2", "D,ruby,2,4", "E,ruby,1.5,2",
+  ])
+  expect reading(plan) == "1.5 2 2 2 2.5 2.5" and labels(plan).join("") == "AABCCDDDDEE"
+}
+
+test "a stone that steps down for want of room doesn't hold back the rest of its taper" {
+  opal = Part { form: :main_stone(at(3.2, -9.3)), kind: "opal", largest: 1, smallest: 1 }
+  row = ruby_row(corner(5.0, -12.0), corner(5.0, 12.0), :tail)
+  plan = on_rectangle(
+    [opal, row],
+    ["O,opal,1,2", "A,ruby,2.5,20", "B,ruby,2,{each(40, 2)}", "C,ruby,1.5,40"],
+  )
+  expect labels(plan).join("").starts_with("OOAABBAA")
 }

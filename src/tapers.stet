@@ -1,0 +1,60 @@
+// Sets the stones of a tapering row, and shares out the sizes that run short.
+import ./geometry { Point }
+import ./layout { Layout }
+import ./plan { Order, Plan }
+import ./rows { Seat, Track }
+import ./stock { Diameter }
+
+pub fn add(edit plan: Plan, order: Order, track: Track) {
+  seats = seats_with_room(edit plan, order, track)
+  var in_full = Plan { layout: plan.layout }
+  if seats.all(seat => in_full.set(order, seat.center, seat.size) is none) {
+    plan.layout = in_full.layout
+    return
+  }
+
+  // The stones are still set in the seats' order, so a short packet doesn't shuffle their numbers.
+  shared_out = share_out(plan.layout, order, seats, track.sizes)
+  for seat in seats {
+    center = Point.near(seat.center) else panic("a seat with room is on the worksheet")
+    if shared_out.stone_at(center) is some(stone) {
+      none = plan.layout.set(center, stone.packet, order.part) else panic("it was set in the trial")
+    } else {
+      plan.gaps.push(plan.leave_out(order, seat.center, [seat.size]))
+    }
+  }
+}
+
+// The seats that have room, each in the largest size that fits, whatever is in stock. The others
+// are recorded as gaps. The largest get the first pick of the room, and are numbered first.
+fn seats_with_room(edit plan: Plan, order: Order, track: Track) -> List<Seat> {
+  var trial = Plan { layout: copy plan.layout }, seats = List<Seat>()
+  for seat in track.seats().sorted_by(other => -other.size.units) {
+    gap = trial.leave_out(order, seat.center, track.sizes.filter(size => size <= seat.size))
+    if gap.reason == :out_of_stock {
+      seats.push(Seat { ..seat, size: gap.diameter })
+    } else {
+      plan.gaps.push(gap)
+    }
+  }
+
+  seats
+}
+
+// Serves the seats from the row's largest point outward. The sort is stable, so a tie goes to the
+// seat nearer the first point.
+fn share_out(layout: Layout, order: Order, seats: [Seat], sizes: [Diameter]) -> Layout {
+  var trial = Plan { layout }, remaining = copy sizes
+  for seat in seats.sorted_by(other => other.depth) {
+    for given in remaining.filter(size => size <= seat.size) {
+      if trial.set(order, seat.center, given) is not none { continue }
+
+      // A size that this seat did without may have an odd stone left, which would make the taper
+      // grow again if it went on the center line further out.
+      remaining.retain(size => not (given < size <= seat.size))
+      break
+    }
+  }
+
+  trial.layout
+}
