@@ -6,6 +6,10 @@ import ./rows { Seat, Track }
 import ./stock { Diameter }
 
 pub fn add(edit plan: Plan, order: Order, track: Track) {
+  claim plan.layout.margin == old plan.layout.margin
+    and plan.layout.stock == old plan.layout.stock
+    and plan.layout.outline == old plan.layout.outline
+
   seats = seats_with_room(edit plan, order, track)
   var in_full = Plan { layout: plan.layout }
   if seats.all(seat => in_full.set(order, seat.center, seat.size) is none) {
