@@ -1,10 +1,7 @@
 # Notes
 
 ## Open questions about the spec
-- **Is every pendant symmetric?** The spec speaks of mirrored positions and "both sides", so every design is mirrored about its vertical center line. A paisley or a slanted leaf can't be drawn.
-- **Are all stones round?** The spec gives a stone a size and a kind, and no shape, so they are. For an oval or a pear, list a packet with its length as the size, which leaves more metal than it needs.
-- **Do main stones come from stock too?** They do, and are held to their packet's count like any other. List a customer's own stone as a packet of one, with a kind of its own, such as "customer's ruby".
-- **What does the metal weight cover?** A flat plate in the shape of the outline, less a seat for each stone. The spec gives no figures for a bail, collets or wastage, so they're left out, and the sheet says so.
+None.
 
 ## Rules that must always hold
 1. No two stones are closer than the margin that I chose.
@@ -17,13 +14,17 @@
 8. A short packet never makes a taper grow again on the way from its largest point to an end.
 
 ## Other rules
+- Every design is mirrored about its vertical center line, so a paisley or a slanted leaf can't be drawn.
+- All stones are round. For an oval or a pear, list a packet with its length as the size, which leaves more metal than it needs.
+- Main stones come from stock, and are held to their packet's count like any other. List a customer's own stone as a packet of one, with a kind of its own, such as "customer's ruby".
+- The metal weight covers a flat plate in the shape of the outline, less a seat for each stone. The bail, collets and wastage are left out, and the sheet says so.
 - A margin is measured between the stones' rims. One margin, from 0.05 to 5 mm, serves between stones and at the edge.
 - The worksheet is 200 mm square. Stones are from 0.5 to 50 mm, and the plate is from 0.3 to 10 mm thick.
 - An outline that touches itself is refused. An end that's off the center line is joined straight across.
 - Main stones get the first pick of room and stock, then rows, clusters and borders in the order they were added, and pavé last.
 - A stone that doesn't fit or isn't in stock is left out with its twin, and its neighbors don't close up. A main stone is never swapped for another size.
 - A stone of a main stone, row, cluster or border that has room, and is left out only for want of stock, keeps its place and its twin's, at the largest size that was wanted there and fits. It's the same whether the packet is short or isn't listed. A stone that doesn't fit keeps no place, and neither does pavé that has run out.
-- A missing stone is reported as short of stock. It has no number, no line on the requisition and no seat in the gold estimate. A stone that's too near its place is reported as too near another stone.
+- A missing stone is reported as short of stock. It has no number, no line on the requisition and no seat in the gold estimate. Its place is bare on the printed map, and a stone that would come too near it is reported as too near another stone.
 - A part picks among the sizes in its range of which the stock lists any stones. If there are none, its places are all kept at its largest size.
 - A mirrored pair comes from one packet, so a packet's last odd stone can only go on the center line. Packets of one kind and size are used in the order they're listed.
 - A row has a stone on each end, and spare length is shared among its spaces. An end on the center line flows into its mirror image, so a taper to both ends is largest there. A loop with both ends on the center line is largest at its first point.
