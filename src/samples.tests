@@ -36,6 +36,11 @@ pub fn on_plate(parts: List<Part>, packets: [Str]) -> Plan {
   arrange(Design { outline: square_knots(40.0), margin: 0.2, parts }, stock_of(packets))
 }
 
+// The same on a plate of 30 by 40 mm.
+pub fn on_rectangle(parts: List<Part>, packets: [Str]) -> Plan {
+  arrange(Design { outline: [corner(15.0, -20.0), corner(15.0, 20.0)], parts }, stock_of(packets))
+}
+
 pub fn labels(plan: Plan) -> List<Text> {
   plan.layout.stones.map(stone => plan.layout.stock.packets[stone.packet].label)
 }

@@ -8,14 +8,10 @@ import ./geometry { Point }
 import ./gold
 import ./plan { Plan }
 import ./requisition
-import ./samples { at, corner, labels, rubies, settings_of, stock_of }
+import ./samples { at, corner, labels, on_rectangle, rubies, settings_of, stock_of }
 import ./shapes { Shape }
 import ./sheet
 import ./stock { Stock }
-
-fn on_rectangle(parts: List<Part>, packets: [Str]) -> Plan {
-  arrange(Design { outline: [corner(15.0, -20.0), corner(15.0, 20.0)], parts }, stock_of(packets))
-}
 
 // The center and radius of each stone, in the order of their numbers.
 fn settings(plan: Plan) -> List<(Point, Int)> {
