@@ -96,3 +96,50 @@ test "one taper runs up a stem and on along its arms" {
     expect lower.center.y - upper.center.y - lower.radius - upper.radius < 1000
   }
 }
+
+// Half of the points are on the center line. A step down is half of what a 2 mm stone takes up, so
+// stems are often too short or an exact fit, and they may have no length or double back.
+data Cell { across: Across?, down: Down, is_corner: Bool }
+type Across = Int where 1 <= it <= 8
+type Down = Int where -12 <= it <= 12
+type Cells = List<Cell> where 3 <= it.size <= 7
+
+fn Cell.knot(self) -> Knot {
+  Knot { at: at(F64(@across else 0) * 1.5, F64(@down) * 1.1), is_corner: @is_corner }
+}
+
+// How far down each point of each stem is. A row that's wholly on the center line has no stems.
+fn stems_of(knots: [Knot]) -> List<List<Int>> {
+  knots
+    .split_where(knot => knot.at.x != 0)
+    .filter(run => 2 <= run.size < knots.size)
+    .map(run => run.map(knot => Int(knot.at.y)))
+}
+
+test "in any row, a stem is set from end to end, or what's left out of it is reported" (
+  cells: Cells,
+  taper: Taper,
+) {
+  knots = cells.map(cell => cell.knot())
+  plan = on_rectangle(
+    [if taper == :even { even_row(knots) } else { tapering_row(knots, taper) }],
+    plenty,
+  )
+  for stem in stems_of(knots) {
+    [top, .., bottom] = stem.sorted() else panic("a stem has two points")
+    if plan.gaps.any(gap => gap.center.x == 0.0 and F64(top) <= gap.center.y <= F64(bottom)) {
+      continue
+    }
+
+    stones = plan.layout.stones
+      .filter(stone => stone.center.x == 0 and top <= stone.center.y <= bottom)
+      .sorted_by(stone => stone.center.y)
+    expect stones.first()?.center.y == top and stones.last()?.center.y == bottom
+    if taper == :even { expect stones.size == (bottom - top) / 2200 + 1 }
+    for index in 1..stones.size {
+      (upper, lower) = (stones[index - 1], stones[index])
+      metal = lower.center.y - upper.center.y - lower.radius - upper.radius
+      expect stones.all(stone => metal < 200 + 2 * stone.radius + 200)
+    }
+  }
+}
