@@ -1,14 +1,12 @@
 // Turns a design into stones.
 import ./border
 import ./clusters
-import ./curve
-import ./design { Design, Form, Part, Taper }
-import ./geometry { Vector }
+import ./design { Design, Form, Part, Row }
 import ./layout { Layout }
 import ./outline { Outline }
 import ./pave
 import ./plan { Order, Plan }
-import ./rows { Track }
+import ./rows
 import ./stock { Diameter, Stock, microns, radius }
 import ./tapers
 
@@ -42,19 +40,23 @@ fn add_part(edit plan: Plan, index: Size, part: Part) {
   sizes = part.sizes(plan.layout.stock)
   match part.form {
     :main_stone(center) => plan.fill(order, center.vector(), sizes)
-    :row(row) => add_row(edit plan, order, curve.trace(row.knots), sizes, row.taper)
+    :row(row) => add_row(edit plan, order, row, sizes)
     :cluster(cluster) => clusters.add(edit plan, order, cluster, sizes)
     :border => add_border(edit plan, order, sizes)
     :pave => pave.add(edit plan, order, sizes)
   }
 }
 
-fn add_row(edit plan: Plan, order: Order, path: [Vector], sizes: [Diameter], taper: Taper) {
+fn add_row(edit plan: Plan, order: Order, row: Row, sizes: [Diameter]) {
   margin = plan.layout.margin
-  if taper == :even {
-    _ = plan.fill_evenly(order, sizes, size => rows.even_places(path, size, margin))
+  if row.taper == :even {
+    _ = plan.fill_evenly(
+      order,
+      sizes,
+      size => rows.seats(row.knots, [size], :even, margin).map(seat => seat.center),
+    )
   } else {
-    tapers.add(edit plan, order, Track { path, sizes, taper, margin })
+    tapers.add(edit plan, order, rows.seats(row.knots, sizes, row.taper, margin), sizes)
   }
 }
 

@@ -1,5 +1,5 @@
 import ./curve { Knot }
-import ./design { Cluster, Rings, Row }
+import ./design { Cluster, Rings, Row, Taper }
 import ./geometry { Edge, Point }
 import ./layout { Margin }
 import ./stock { Mm }

@@ -10,15 +10,18 @@ pub data Knot { at: Spot, is_corner: Bool = false }
 pub fn trace(knots: [Knot]) -> List<Vector> {
   first = knots.first() else return []
   var positions: List<Vector> = [first.at.vector()]
-  for index in 1..knots.size {
-    from = knots[index - 1].at.vector()
-    to = knots[index].at.vector()
-    if from != to {
-      positions.append(span(from, heading(knots, index - 1), to, heading(knots, index)))
-    }
-  }
-
+  for index in 1..knots.size { positions.append(trace_to(knots, index)) }
   positions
+}
+
+// The curve's positions after the knot before this one, up to and including this one.
+pub fn trace_to(knots: [Knot], index: Size) -> List<Vector> {
+  (from, to) = (knots[index - 1].at.vector(), knots[index].at.vector())
+  if from == to {
+    []
+  } else {
+    span(from, heading(knots, index - 1), to, heading(knots, index))
+  }
 }
 
 // The direction in which the curve passes through a knot. There's none at a corner or a free end.

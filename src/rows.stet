@@ -1,30 +1,45 @@
 // Where the stones of a row go: one on each end of its path, and as many between as will fit.
+part stems
+
+import ./curve { Knot }
 import ./design { Taper }
 import ./geometry { Vector }
 import ./layout { Margin }
 import ./plan { pitch }
-import ./stock { Diameter }
+import ./stock { Diameter, microns, radius }
+import ./stretches { Stretch }
 
 // `depth` grows with the number of stones between the seat and the row's largest point.
 pub data Seat { center: Vector, size: Diameter, depth: Int }
 
 // A path, and the sizes that may be set along it, from the largest down.
-pub data Track { path: [Vector], sizes: [Diameter], taper: Taper, margin: Margin }
+data Track { path: [Vector], sizes: [Diameter], taper: Taper, margin: Margin }
   where not path.is_empty() and not sizes.is_empty()
+
+// The seats of a row through these points, from its first to its last.
+pub fn seats(knots: [Knot], sizes: [Diameter], taper: Taper, margin: Margin) -> List<Seat> {
+  course = stretches.of(knots)
+  track = Track { path: stretches.joined(course), sizes, taper, margin }
+  if course.any(stretch => stretch.is_stem) {
+    track.seats_by_stretch(course)
+  } else {
+    track.seats()
+  }
+}
 
 pub fn even_places(path: [Vector], size: Diameter, margin: Margin) -> List<Vector> {
   Track { path, sizes: [size], taper: :even, margin }.seats().map(seat => seat.center)
 }
 
 // A straight taper is 1, a fuller one is above that, and a leaner one is below.
-const fullnesses = [1.0, 1.3, 0.75, 1.7, 0.6]
+fn Track.fullnesses(self) -> List<F64> {
+  if @sizes.size == 1 { [1.0] } else { [1.0, 1.3, 0.75, 1.7, 0.6] }
+}
 
 // A taper is made fuller or leaner if that leaves less to spare, and what's still left over is
 // shared equally among the spaces between the stones.
-pub fn Track.seats(self) -> List<Seat> {
-  choices = fullnesses[..if @sizes.size == 1 { 1 } else { fullnesses.size }].map(
-    fullness => @graded(@most_stones(fullness), fullness)
-  )
+fn Track.seats(self) -> List<Seat> {
+  choices = @fullnesses().map(fullness => @graded(@most_stones(fullness), fullness))
   sizes = choices.min_by(choice => @spare(choice)) else panic("there's a choice")
   centers = @string(sizes, @spare(sizes)) else panic("this many stones were seen to fit")
   List.filled_by(sizes.size, index => Seat {
@@ -55,10 +70,15 @@ fn Track.most_stones(self, fullness: F64) -> Int {
   smallest = @sizes[@sizes.size - 1]
   spaces =
     (@length() / pitch(smallest, smallest, @margin)).floor().to_int() else panic("a path is finite")
-  var fits = 1, overruns = spaces + 2
+  most_that_fit(1, spaces + 1, count => @string(@graded(count, fullness), 0.0) is not none)
+}
+
+// The highest count up to `most` that fits, or `least` if none above that does.
+fn most_that_fit(least: Int, most: Int, does_fit: fn(Int) -> Bool) -> Int {
+  var fits = least, overruns = most + 1
   while overruns - fits > 1 {
     count = (fits + overruns) / 2
-    if @string(@graded(count, fullness), 0.0) is none { overruns = count } else { fits = count }
+    if does_fit(count) { fits = count } else { overruns = count }
   }
 
   fits

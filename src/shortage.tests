@@ -129,10 +129,10 @@ test "a short size goes beside the largest stones in a row that's drawn in to th
 }
 
 test "a packet's odd stone doesn't make a taper grow where it runs along the center line" {
-  knots = [corner(11.0, -10.0), corner(0.0, -10.0), corner(0.0, 0.0), corner(6.0, 0.0)]
+  knots = [corner(12.0, -18.0), corner(0.0, -6.0), corner(0.0, 0.0), corner(4.0, 4.0)]
   row = rubies(:row(Row { knots, taper: :tail }), 2.5, 1.5)
-  expect reading(with_two_mm(40, row)) == "2.5 2.5 2 2 2 2 2 2 1.5 1.5 1.5 1.5"
-  expect reading(with_two_mm(1, row)) == "2.5 2.5{" 1.5".repeat(10)}"
+  expect reading(with_two_mm(40, row)) == "2.5 2.5 2.5 2 2 2 2 2 2 1.5 1.5 1.5 1.5 1.5"
+  expect reading(with_two_mm(1, row)) == "2.5 2.5 2.5{" 1.5".repeat(11)}"
 }
 
 test "a taper whose packets hold just enough uses them in the order that they're listed" {

@@ -2,15 +2,15 @@
 import ./geometry { Point }
 import ./layout { Layout }
 import ./plan { Order, Plan }
-import ./rows { Seat, Track }
+import ./rows { Seat }
 import ./stock { Diameter }
 
-pub fn add(edit plan: Plan, order: Order, track: Track) {
+pub fn add(edit plan: Plan, order: Order, wanted: [Seat], sizes: [Diameter]) {
   claim plan.layout.margin == old plan.layout.margin
     and plan.layout.stock == old plan.layout.stock
     and plan.layout.outline == old plan.layout.outline
 
-  seats = seats_with_room(edit plan, order, track)
+  seats = seats_with_room(edit plan, order, wanted, sizes)
   var in_full = Plan { layout: plan.layout }
   if seats.all(seat => in_full.set(order, seat.center, seat.size) is none) {
     plan.layout = in_full.layout
@@ -18,7 +18,7 @@ pub fn add(edit plan: Plan, order: Order, track: Track) {
   }
 
   // The stones are still set in the seats' order, so a short packet doesn't shuffle their numbers.
-  shared_out = share_out(plan.layout, order, seats, track.sizes)
+  shared_out = share_out(plan.layout, order, seats, sizes)
   for seat in seats {
     center = Point.near(seat.center) else panic("a seat with room is on the worksheet")
     if shared_out.stone_at(center) is some(stone) {
@@ -31,10 +31,10 @@ pub fn add(edit plan: Plan, order: Order, track: Track) {
 
 // The seats that have room, each in the largest size that fits, whatever is in stock. The others
 // are recorded as gaps. The largest get the first pick of the room, and are numbered first.
-fn seats_with_room(edit plan: Plan, order: Order, track: Track) -> List<Seat> {
+fn seats_with_room(edit plan: Plan, order: Order, wanted: [Seat], sizes: [Diameter]) -> List<Seat> {
   var trial = Plan { layout: copy plan.layout }, seats = List<Seat>()
-  for seat in track.seats().sorted_by(other => -other.size.units) {
-    gap = trial.leave_out(order, seat.center, track.sizes.filter(size => size <= seat.size))
+  for seat in wanted.sorted_by(other => -other.size.units) {
+    gap = trial.leave_out(order, seat.center, sizes.filter(size => size <= seat.size))
     if gap.reason == :out_of_stock {
       seats.push(Seat { ..seat, size: gap.diameter })
     } else {

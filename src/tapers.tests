@@ -2,7 +2,7 @@ import ./curve
 import ./design { Part, Row, Taper }
 import ./geometry { Point }
 import ./plan { Plan }
-import ./rows { Track }
+import ./rows
 import ./samples { at, on_plate, rubies, settings_of }
 
 // A coarse grid, so that rows often touch the center line, cross themselves or meet a stone.
@@ -45,8 +45,8 @@ test "in any tapering row, short packets serve the places nearest its largest po
   expect filled
     == settings_of(whole, 0).map(setting => setting.0).filter(center => filled.has(center))
 
-  track = Track { path: curve.trace(knots), sizes: [3, 2.5, 2, 1.5], taper, margin: 0.2 }
-  centers = track.seats().filter_map(seat => Point.near(seat.center))
+  centers =
+    rows.seats(knots, [3, 2.5, 2, 1.5], taper, 0.2).filter_map(seat => Point.near(seat.center))
   last = centers.size - 1
   twice_largest = match cells.map(cell => cell.across)[..] {
     _ if is_tail => 0

@@ -1,0 +1,132 @@
+// Where the stones go in a row that has a stem. The row is one taper, which is dealt out to its
+// stems and arms in turn. Two stretches that meet share the stone that's there.
+part of rows
+
+// One way to seat a row, with its faults from the worst down: the stretches that are too short for
+// their end stones, the stones that had to be added to the taper, and the most microns that a space
+// has to spare.
+data Deal { seats: List<Seat>, too_short: Int, added: Int, widest_spare: F64 }
+
+// The deal runs down the taper, so that a stretch that has no room for the next stone has none for
+// another of its own. A taper that's largest in the middle is tried from each end.
+fn Track.seats_by_stretch(self, course: [Stretch]) -> List<Seat> {
+  backward = Track { ..self, path: @path.reversed() }
+  course_backward = course.reversed().map(stretch => stretch.reversed())
+  (first_depth, last_depth) = (@depth(0, 1), @depth(1, 1))
+  var deals = List<Deal>()
+  for fullness in @fullnesses() {
+    if first_depth <= last_depth { deals.push(@deal(course, fullness)) }
+    if last_depth <= first_depth and @taper != :even {
+      deal = backward.deal(course_backward, fullness)
+      deals.push(Deal { ..deal, seats: deal.seats.reversed() })
+    }
+  }
+
+  best = deals.min_by(deal => (deal.too_short, deal.added, deal.widest_spare))
+    else panic("there's a choice")
+  best.seats
+}
+
+// Deals out the longest taper that there's room for. If the last stretch has room for more still,
+// it carries on in the smallest size.
+fn Track.deal(self, course: [Stretch], fullness: F64) -> Deal {
+  most = 1 + course.sum(stretch => @most_spaces(stretch))
+  tapered = most_that_fit(2, most, count => {
+    1 + @spaces_dealt(course, @graded_and_beyond(count, fullness, most)).sum() >= count
+  })
+
+  sizes = @graded_and_beyond(tapered, fullness, most)
+  var centers: List<Vector> = [@path[0]], too_short = 0, widest_spare = 0.0
+  for index, spaces in @spaces_dealt(course, sizes) {
+    (stretch, own) = (course[index], sizes[centers.size - 1..centers.size + spaces])
+    if @has_room(stretch, own) {
+      (places, spare) = @spread(stretch, own)
+      centers.extend(places[1..])
+      widest_spare = max(widest_spare, spare)
+    } else {
+      centers.push(stretch.last())
+      too_short += 1
+    }
+
+    // At a sharp bend, an arm's last stone can stop short of where the next stretch starts.
+    if index < course.size - 1 { centers[centers.size - 1] = stretch.last() }
+  }
+
+  seats = List.filled_by(centers.size, index => Seat {
+    center: centers[index],
+    size: sizes[index],
+    depth: @depth(index, tapered - 1),
+  })
+
+  Deal { seats, too_short, added: seats.size - tapered, widest_spare }
+}
+
+// A taper of `count` stones, followed by the smallest size up to `total`.
+fn Track.graded_and_beyond(self, count: Int, fullness: F64, total: Int) -> List<Diameter> {
+  @graded(count, fullness) + List.filled(total - count, @sizes[@sizes.size - 1])
+}
+
+// How many spaces each stretch has, when it takes as many of the next stones as fit. One that's too
+// short still has a place on each end, so that the stone that doesn't fit is reported.
+fn Track.spaces_dealt(self, course: [Stretch], sizes: [Diameter]) -> List<Int> {
+  var dealt = List<Int>(), first = 0
+  for stretch in course {
+    most = @most_spaces(stretch)
+    spaces =
+      most_that_fit(min(1, most), most, count => @has_room(stretch, sizes[first..=first + count]))
+    dealt.push(spaces)
+    first += spaces
+  }
+
+  dealt
+}
+
+fn Track.along(self, stretch: Stretch) -> Track { Track { ..self, path: stretch.path } }
+
+// A stem whose points are all in one place has no spaces, since one stone is on both of its ends.
+fn Track.most_spaces(self, stretch: Stretch) -> Int {
+  smallest = @sizes[@sizes.size - 1]
+  spaces = @along(stretch).length() / @stem_pitch(smallest, smallest)
+  spaces.ceil().to_int() else panic("a path is finite")
+}
+
+fn Track.has_room(self, stretch: Stretch, sizes: [Diameter]) -> Bool {
+  along = @along(stretch)
+  if stretch.is_stem {
+    along.stem_slack(sizes) >= 0.0
+  } else {
+    along.string(sizes, 0.0) is not none
+  }
+}
+
+// The centers of stones that the stretch has room for, and the spare microns in each space.
+fn Track.spread(self, stretch: Stretch, sizes: [Diameter]) -> (List<Vector>, F64) {
+  along = @along(stretch)
+  if not stretch.is_stem {
+    spare = along.spare(sizes)
+    return (along.string(sizes, spare) else panic("these stones were seen to fit"), spare)
+  }
+
+  heading = (stretch.last() - stretch.first()).normalize() else return ([stretch.first()], 0.0)
+  (slack, spaces) = (along.stem_slack(sizes), F64(sizes.size - 1))
+  var centers: List<Vector> = [stretch.first()], packed = 0.0
+  for index in 1..sizes.size {
+    packed += @stem_pitch(sizes[index - 1], sizes[index])
+    centers.push(stretch.first() + heading * (packed + slack * F64(index) / spaces))
+  }
+
+  (centers, slack / spaces)
+}
+
+// How much of a stem's length these stones leave over.
+fn Track.stem_slack(self, sizes: [Diameter]) -> F64 {
+  var slack = @length()
+  for index in 1..sizes.size { slack -= @stem_pitch(sizes[index - 1], sizes[index]) }
+  slack
+}
+
+// Along the center line, rounding can't bring two centers nearer than a whole number of microns. So
+// unlike `pitch`, this leaves nothing for it, and a stem that's an exact fit loses no stone.
+fn Track.stem_pitch(self, first: Diameter, second: Diameter) -> F64 {
+  F64(radius(first) + microns(@margin) + radius(second))
+}
