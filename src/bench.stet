@@ -3,9 +3,10 @@ import vectors { vec2 }
 import extra/tui { Frame, Style }
 import ./app { App, Sketch }
 import ./curve { Knot }
-import ./geometry { Point, Vector }
+import ./geometry { Point, Spot, Vector }
 import ./picture { Picture }
 import ./stock { radius }
+import ./stretches
 import ./tint { Tint }
 
 const metal = Style { color: :yellow }
@@ -22,7 +23,7 @@ pub fn paint(edit frame: Frame, app: App) {
   draw_center_line(edit picture)
   picture.outline(layout, metal)
   draw_stones(edit picture, app)
-  if app.mode is :drawing(sketch) { draw_curve(edit picture, sketch.reaching(app.cursor)) }
+  if app.mode is :drawing(sketch) { draw_sketch(edit picture, sketch, app.cursor) }
   draw_crosshair(edit picture, app.cursor.mirrored().vector(), faint)
   draw_crosshair(edit picture, app.cursor.vector(), guide)
   picture.paint(edit frame)
@@ -101,8 +102,13 @@ fn draw_stones(edit picture: Picture, app: App) {
   }
 }
 
-fn draw_curve(edit picture: Picture, knots: [Knot]) {
-  path = curve.trace(knots)
+fn draw_sketch(edit picture: Picture, sketch: Sketch, cursor: Spot) {
+  knots = sketch.reaching(cursor)
+  path = match sketch.purpose {
+    :outline => curve.trace(knots)
+    :row => stretches.joined(stretches.of(knots))
+  }
+
   for index in 1..path.size {
     picture.line(path[index - 1], path[index], guide)
     picture.line(mirrored(path[index - 1]), mirrored(path[index]), faint)

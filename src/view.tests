@@ -1,3 +1,6 @@
+import ./design { Design }
+import ./samples { stock_of }
+import ./shapes { Shape }
 import ./desk { Desk, back_tab, down, escape, left, right, up }
 
 test "the screen shows the parts and the totals" {
@@ -42,4 +45,17 @@ test "the list of keys fits a small terminal, and keys do nothing behind it" {
   expect screen.contains("You work on the right half")
     and screen.contains("p    print      q  quit")
   expect desk.app.design == Desk.example().app.design
+}
+
+// Draws a T as far as the foot of its stem, and returns the lines of the screen that only show
+// that.
+fn stem_as_drawn(start: Str, mark_joint: Str) -> List<Text> {
+  var desk = Desk.new(Design { outline: Shape.oval.knots() }, stock_of(["R,ruby,2,99"]))
+  screen = desk.press("{right.repeat(20)}{start}{left.repeat(20)}{mark_joint}{down.repeat(32)}")
+  screen.lines()[13..17].map(line => "{line}")
+}
+
+test "a stem is shown straight as it's drawn, even from a smooth point, but an outline is curved" {
+  expect stem_as_drawn("r", " ") == stem_as_drawn("r", "v")
+  expect stem_as_drawn("o ", " ") != stem_as_drawn("o ", "v")
 }
