@@ -50,11 +50,10 @@ fn add_part(edit plan: Plan, index: Size, part: Part) {
 fn add_row(edit plan: Plan, order: Order, row: Row, sizes: [Diameter]) {
   margin = plan.layout.margin
   if row.taper == :even {
-    _ = plan.fill_evenly(
-      order,
-      sizes,
-      size => rows.seats(row.knots, [size], :even, margin).map(seat => seat.center),
-    )
+    _ = plan.fill_evenly(order, sizes, size => {
+      seats = rows.seats(row.knots, [size], :even, margin)
+      rows.crowded_last(seats, margin).map(seat => seat.center)
+    })
   } else {
     tapers.add(edit plan, order, rows.seats(row.knots, sizes, row.taper, margin), sizes)
   }

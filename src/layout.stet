@@ -179,7 +179,7 @@ fn Layout.is_clear(self, place: Place) -> Bool {
     and @waiting.all(other => keep_margin(other, place, @margin))
 }
 
-fn keep_margin(first: Place, second: Place, margin: Margin) -> Bool {
+pub fn keep_margin(first: Place, second: Place, margin: Margin) -> Bool {
   claim result == are_apart(first, second, margin)
 
   needed = first.radius + microns(margin) + second.radius

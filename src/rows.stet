@@ -3,14 +3,18 @@ part stems
 
 import ./curve { Knot }
 import ./design { Taper }
-import ./geometry { Vector }
-import ./layout { Margin }
+import ./geometry { Point, Vector }
+import ./layout { Margin, Place, keep_margin }
 import ./plan { pitch }
 import ./stock { Diameter, microns, radius }
 import ./stretches { Stretch }
 
-// `depth` grows with the number of stones between the seat and the row's largest point.
-pub data Seat { center: Vector, size: Diameter, depth: Int }
+// `index` counts stones from the row's first point, and `depth` grows with the number of stones
+// between the seat and the row's largest point.
+pub data Seat { center: Vector, size: Diameter, index: Size, depth: Int, role: Role = :arm }
+
+// Where a row crowds itself, the earlier of these gets the room. A joint is where arms meet a stem.
+pub type Role = joint | stem | arm
 
 // A path, and the sizes that may be set along it, from the largest down.
 data Track { path: [Vector], sizes: [Diameter], taper: Taper, margin: Margin }
@@ -45,6 +49,7 @@ fn Track.seats(self) -> List<Seat> {
   List.filled_by(sizes.size, index => Seat {
     center: centers[index],
     size: sizes[index],
+    index,
     depth: @depth(index, sizes.size - 1),
   })
 }

@@ -18,7 +18,11 @@ fn Track.seats_by_stretch(self, course: [Stretch]) -> List<Seat> {
     if first_depth <= last_depth { deals.push(@deal(course, fullness)) }
     if last_depth <= first_depth and @taper != :even {
       deal = backward.deal(course_backward, fullness)
-      deals.push(Deal { ..deal, seats: deal.seats.reversed() })
+      last = deal.seats.size - 1
+      deals.push(Deal {
+        ..deal,
+        seats: deal.seats.reversed().map(seat => Seat { ..seat, index: last - seat.index }),
+      })
     }
   }
 
@@ -36,8 +40,9 @@ fn Track.deal(self, course: [Stretch], fullness: F64) -> Deal {
   })
 
   sizes = @graded_and_beyond(tapered, fullness, most)
+  dealt = @spaces_dealt(course, sizes)
   var centers: List<Vector> = [@path[0]], too_short = 0, widest_spare = 0.0
-  for index, spaces in @spaces_dealt(course, sizes) {
+  for index, spaces in dealt {
     (stretch, own) = (course[index], sizes[centers.size - 1..centers.size + spaces])
     if @has_room(stretch, own) {
       (places, spare) = @spread(stretch, own)
@@ -52,13 +57,60 @@ fn Track.deal(self, course: [Stretch], fullness: F64) -> Deal {
     if index < course.size - 1 { centers[centers.size - 1] = stretch.last() }
   }
 
+  roles = roles_along(course, dealt)
   seats = List.filled_by(centers.size, index => Seat {
     center: centers[index],
     size: sizes[index],
+    index,
     depth: @depth(index, tapered - 1),
+    role: roles[index],
   })
 
   Deal { seats, too_short, added: seats.size - tapered, widest_spare }
+}
+
+// The role of each stone, when the stretches have these numbers of spaces.
+fn roles_along(course: [Stretch], dealt: [Int]) -> List<Role> {
+  var roles = List<Role>()
+  for index, stretch in course {
+    role: Role = if stretch.is_stem { :stem } else { :arm }
+    if index == 0 {
+      roles.push(role)
+    } else if stretch.is_stem != course[index - 1].is_stem {
+      roles[roles.size - 1] = :joint
+    }
+
+    roles.grow_by(dealt[index], role)
+  }
+
+  roles
+}
+
+// Moves the seats that have to give way to the end, so that a stem gets its room whichever way the
+// row was drawn. The rest keep their order, in which they're numbered and take from the packets.
+pub fn crowded_last(seats: [Seat], margin: Margin) -> List<Seat> {
+  on_stems = seats.filter(seat => seat.role != :arm)
+  var clear = List<Seat>(), crowded = List<Seat>()
+  for seat in seats {
+    if on_stems.any(other => seat.gives_way_to(other, margin)) {
+      crowded.push(seat)
+    } else {
+      clear.push(seat)
+    }
+  }
+
+  clear + crowded
+}
+
+fn Seat.gives_way_to(self, other: Seat, margin: Margin) -> Bool {
+  Int(other.role) < Int(@role)
+    and @place() is some(own)
+    and other.place() is some(theirs)
+    and not keep_margin(own, theirs, margin)
+}
+
+fn Seat.place(self) -> Place? {
+  Place { center: try Point.near(@center), radius: radius(@size) }
 }
 
 // A taper of `count` stones, followed by the smallest size up to `total`.

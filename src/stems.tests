@@ -97,6 +97,65 @@ test "one taper runs up a stem and on along its arms" {
   }
 }
 
+// Both ways round, and with any taper.
+fn any_row_through(knots: List<Knot>) -> Part {
+  rubies(:row(Row { knots: each(knots, knots.reversed()), taper: each(Taper.all) }), 2, 2)
+}
+
+test "an arm that folds back onto its stem gives way to it" {
+  anchor = [corner(0.0, -16.0), corner(0.0, 0.0), corner(10.0, -10.0)]
+  plan = on_rectangle([any_row_through(anchor)], plenty)
+  expect on_center_line(plan) == spaced(at(0.0, -16.0), at(0.0, 0.0), 8)
+  expect on_right(plan).size == 5 and plan.gaps.size == 1 and plan.missing(0, :near_stone) == 2
+}
+
+test "a stem that's too short keeps the stone where its arms meet" {
+  plan = on_rectangle(
+    [any_row_through([corner(10.0, -15.0), corner(0.0, 0.0), corner(0.0, 2.0)])],
+    plenty,
+  )
+  expect on_center_line(plan) == [at(0.0, 0.0)] and on_right(plan).size == 8
+  expect plan.gaps.size == 1 and plan.missing(0, :near_stone) == 1
+}
+
+test "an arm that's too short loses its tip" {
+  plan = on_rectangle(
+    [any_row_through([corner(1.5, -1.0), corner(0.0, 0.0), corner(0.0, 16.0)])],
+    plenty,
+  )
+  expect on_center_line(plan) == spaced(at(0.0, 0.0), at(0.0, 16.0), 8)
+    and on_right(plan).is_empty()
+  expect plan.gaps.size == 1 and plan.missing(0, :near_stone) == 2
+}
+
+test "a stem with no length is one stone, and nothing is left out" {
+  knots = [corner(10.0, -15.0), corner(0.0, 0.0), corner(0.0, 0.0), corner(10.0, 15.0)]
+  plan = on_rectangle([any_row_through(knots)], plenty)
+  expect on_center_line(plan) == [at(0.0, 0.0)]
+    and on_right(plan).size == 16
+    and plan.gaps.is_empty()
+}
+
+test "a stem that doubles back is set to where it turns, and the way back is reported" {
+  plan = on_rectangle([even_row(letter_y() + [corner(0.0, 10.0)])], plenty)
+  expect on_center_line(plan) == spaced(at(0.0, 0.0), at(0.0, 16.0), 8)
+  expect plan.gaps.size == 2 and plan.missing(0, :near_stone) == 2
+}
+
+test "a row may have several stems" {
+  knots = [
+    corner(0.0, -18.0),
+    corner(0.0, -7.0),
+    smooth(7.0, 0.0),
+    corner(0.0, 7.0),
+    corner(0.0, 12.0),
+  ]
+  plan = on_rectangle([any_row_through(knots)], plenty)
+  expect on_center_line(plan)
+    == spaced(at(0.0, -18.0), at(0.0, -7.0), 6) + spaced(at(0.0, 7.0), at(0.0, 12.0), 3)
+  expect on_right(plan).size == 8 and plan.gaps.is_empty()
+}
+
 // Half of the points are on the center line. A step down is half of what a 2 mm stone takes up, so
 // stems are often too short or an exact fit, and they may have no length or double back.
 data Cell { across: Across?, down: Down, is_corner: Bool }
@@ -142,4 +201,21 @@ test "in any row, a stem is set from end to end, or what's left out of it is rep
       expect stones.all(stone => metal < 200 + 2 * stone.radius + 200)
     }
   }
+}
+
+test "whatever its arms do, a stem that has room is set in full" (
+  before: [Cell; 2],
+  ends: [Down; 2],
+  after: [Cell; 2],
+  taper: Taper,
+) {
+  stem = ends.map(down => corner(0.0, F64(down) * 1.1))
+  knots = before.map(cell => cell.knot()) + stem + after.map(cell => cell.knot())
+  [top, bottom] =
+    stem.map(knot => knot.at).sorted_by(point => point.y) else panic("it has two ends")
+  if stems_of(knots) != [stem.map(knot => Int(knot.at.y))] or bottom.y - top.y < 2200 { return }
+
+  plan = on_rectangle([rubies(:row(Row { knots, taper }), 2, 2)], plenty)
+  expect on_center_line(plan).filter(center => top.y <= center.y <= bottom.y)
+    == spaced(top, bottom, (bottom.y - top.y) / 2200 + 1)
 }

@@ -30,10 +30,11 @@ pub fn add(edit plan: Plan, order: Order, wanted: [Seat], sizes: [Diameter]) {
 }
 
 // The seats that have room, each in the largest size that fits, whatever is in stock. The others
-// are recorded as gaps. The largest get the first pick of the room, and are numbered first.
+// are recorded as gaps. The largest get the first pick of the room, and are numbered first, unless
+// they would crowd a stem.
 fn seats_with_room(edit plan: Plan, order: Order, wanted: [Seat], sizes: [Diameter]) -> List<Seat> {
   var trial = Plan { layout: copy plan.layout }, seats = List<Seat>()
-  for seat in wanted.sorted_by(other => -other.size.units) {
+  for seat in rows.crowded_last(wanted.sorted_by(other => -other.size.units), plan.layout.margin) {
     gap = trial.leave_out(order, seat.center, sizes.filter(size => size <= seat.size))
     if gap.reason == :out_of_stock {
       seats.push(Seat { ..seat, size: gap.diameter })
@@ -45,11 +46,11 @@ fn seats_with_room(edit plan: Plan, order: Order, wanted: [Seat], sizes: [Diamet
   seats
 }
 
-// Serves the seats from the row's largest point outward. The sort is stable, so a tie goes to the
-// seat nearer the first point.
+// Serves the seats from the row's largest point outward. A tie goes to the seat nearer the first
+// point.
 fn share_out(layout: Layout, order: Order, seats: [Seat], sizes: [Diameter]) -> Layout {
   var trial = Plan { layout }, remaining = copy sizes
-  for seat in seats.sorted_by(other => other.depth) {
+  for seat in seats.sorted_by(other => (other.depth, other.index)) {
     for given in remaining.filter(size => size <= seat.size) {
       if trial.set(order, seat.center, given) is not none { continue }
 
