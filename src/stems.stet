@@ -39,8 +39,10 @@ fn Track.deal(self, course: [Stretch], fullness: F64) -> Deal {
     1 + @spaces_dealt(course, @graded_and_beyond(count, fullness, most)).sum() >= count
   })
 
-  sizes = @graded_and_beyond(tapered, fullness, most)
-  dealt = @spaces_dealt(course, sizes)
+  var sizes = @graded_and_beyond(tapered, fullness, most)
+  var dealt = @spaces_dealt(course, sizes)
+  @top_up_stems(course, edit dealt, edit sizes)
+
   var centers: List<Vector> = [@path[0]], too_short = 0, widest_spare = 0.0
   for index, spaces in dealt {
     (stretch, own) = (course[index], sizes[centers.size - 1..centers.size + spaces])
@@ -62,7 +64,7 @@ fn Track.deal(self, course: [Stretch], fullness: F64) -> Deal {
     center: centers[index],
     size: sizes[index],
     index,
-    depth: @depth(index, tapered - 1),
+    depth: @depth(index, centers.size - 1),
     role: roles[index],
   })
 
@@ -131,6 +133,21 @@ fn Track.spaces_dealt(self, course: [Stretch], sizes: [Diameter]) -> List<Int> {
   }
 
   dealt
+}
+
+// On the way up to a taper's middle, a stem that has no room for the next stone may still have room
+// for another like its first.
+fn Track.top_up_stems(self, course: [Stretch], edit dealt: List<Int>, edit sizes: List<Diameter>) {
+  var first = 0
+  for index, stretch in course {
+    while stretch.is_stem
+        and @has_room(stretch, sizes[first..=first] + sizes[first..=first + dealt[index]]) {
+      sizes.insert(first, sizes[first])
+      dealt[index] += 1
+    }
+
+    first += dealt[index]
+  }
 }
 
 fn Track.along(self, stretch: Stretch) -> Track { Track { ..self, path: stretch.path } }

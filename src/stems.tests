@@ -1,6 +1,7 @@
 import ./curve { Knot }
 import ./design { Part, Row, Taper }
 import ./geometry { Point }
+import ./layout { Stone }
 import ./plan { Plan }
 import ./samples { at, corner, on_rectangle, rubies, smooth }
 
@@ -156,6 +157,23 @@ test "a row may have several stems" {
   expect on_right(plan).size == 8 and plan.gaps.is_empty()
 }
 
+const wide_range = ["A,ruby,4,200", "B,ruby,3,200", "C,ruby,2,200", "D,ruby,1,200"]
+
+test "a stem that has no room for a taper's next larger stone takes another of its own" {
+  knots = [
+    (13.0, 15.4),
+    (0.0, 15.4),
+    (0.0, 10.4),
+    (8.0, 2.4),
+    (0.0, -5.6),
+    (0.0, -12.0),
+    (9.0, -15.0),
+  ].map(((x, y)) => corner(x, y))
+  plan = on_rectangle([rubies(:row(Row { knots, taper: :ends }), 4, 1)], wide_range)
+  expect plan.gaps.is_empty()
+    and stems_of(knots).all(stem => not has_bare_stretch(stones_on(plan, stem)))
+}
+
 // Half of the points are on the center line. A step down is half of what a 2 mm stone takes up, so
 // stems are often too short or an exact fit, and they may have no length or double back.
 data Cell { across: Across?, down: Down, is_corner: Bool }
@@ -175,6 +193,25 @@ fn stems_of(knots: [Knot]) -> List<List<Int>> {
     .map(run => run.map(knot => Int(knot.at.y)))
 }
 
+// The stones on a stem, from the top down.
+fn stones_on(plan: Plan, stem: [Int]) -> List<Stone> {
+  [top, .., bottom] = stem.sorted() else panic("a stem has two points")
+  plan.layout.stones
+    .filter(stone => stone.center.x == 0 and top <= stone.center.y <= bottom)
+    .sorted_by(stone => stone.center.y)
+}
+
+// Whether another of these stones would go between two of them, with 0.2 mm on each side.
+fn has_bare_stretch(stones: [Stone]) -> Bool {
+  for index in 1..stones.size {
+    (upper, lower) = (stones[index - 1], stones[index])
+    metal = lower.center.y - upper.center.y - lower.radius - upper.radius
+    if stones.any(stone => metal >= 200 + 2 * stone.radius + 200) { return true }
+  }
+
+  false
+}
+
 test "in any row, a stem is set from end to end, or what's left out of it is reported" (
   cells: Cells,
   taper: Taper,
@@ -190,16 +227,10 @@ test "in any row, a stem is set from end to end, or what's left out of it is rep
       continue
     }
 
-    stones = plan.layout.stones
-      .filter(stone => stone.center.x == 0 and top <= stone.center.y <= bottom)
-      .sorted_by(stone => stone.center.y)
+    stones = stones_on(plan, stem)
     expect stones.first()?.center.y == top and stones.last()?.center.y == bottom
     if taper == :even { expect stones.size == (bottom - top) / 2200 + 1 }
-    for index in 1..stones.size {
-      (upper, lower) = (stones[index - 1], stones[index])
-      metal = lower.center.y - upper.center.y - lower.radius - upper.radius
-      expect stones.all(stone => metal < 200 + 2 * stone.radius + 200)
-    }
+    expect not has_bare_stretch(stones)
   }
 }
 
@@ -218,4 +249,26 @@ test "whatever its arms do, a stem that has room is set in full" (
   plan = on_rectangle([rubies(:row(Row { knots, taper }), 2, 2)], plenty)
   expect on_center_line(plan).filter(center => top.y <= center.y <= bottom.y)
     == spaced(top, bottom, (bottom.y - top.y) / 2200 + 1)
+}
+
+test "any row is one taper, which is largest where a row with no stem would be" (
+  cells: Cells,
+  is_tail: Bool,
+) {
+  knots = cells.map(cell => cell.knot())
+  if stems_of(knots).is_empty() { return }
+
+  sizes =
+    seats(knots, [2.5, 2, 1.5], if is_tail { :tail } else { :ends }, 0.2).map(seat => seat.size)
+  (inward, outward) = if is_tail or knots[0].at.x == 0 {
+    (sizes[..0], sizes[..])
+  } else if knots[knots.size - 1].at.x == 0 {
+    (sizes[..], sizes[..0])
+  } else {
+    (sizes[..(sizes.size + 1) / 2], sizes[sizes.size / 2..])
+  }
+
+  for half in [inward.reversed(), copy outward] {
+    expect half.reversed().is_sorted() and (half.last() else 1.5) == 1.5
+  }
 }
