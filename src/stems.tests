@@ -1,9 +1,10 @@
 import ./curve { Knot }
-import ./design { Part, Row, Taper }
+import ./design { Design, Part, Row, Taper }
 import ./geometry { Point }
 import ./layout { Stone }
 import ./plan { Plan }
 import ./samples { at, corner, on_rectangle, rubies, smooth }
+import ./sheet
 
 const plenty = ["A,ruby,2.5,200", "B,ruby,2,200", "C,ruby,1.5,200"]
 
@@ -174,6 +175,34 @@ test "a stem that has no room for a taper's next larger stone takes another of i
     and stems_of(knots).all(stem => not has_bare_stretch(stones_on(plan, stem)))
 }
 
+fn warnings_of(parts: List<Part>, packets: [Str]) -> List<Text> {
+  sheet.warnings(Design { parts }, on_rectangle(parts, packets))
+}
+
+const bare_warning = "Part 1, ruby row: smaller stones leave part of a stem bare"
+
+test "the sheet says if a short packet leaves room for another stone on a stem" {
+  row = rubies(:row(Row { knots: letter_y().reversed(), taper: :tail }), 4, 1)
+  expect warnings_of([row], ["A,ruby,4,200", "D,ruby,1,200"]).is_empty()
+  expect warnings_of([row], ["A,ruby,4,1", "D,ruby,1,200"]) == [bare_warning]
+
+  // A step of one size doesn't leave that much.
+  expect warnings_of(
+    [tapering_row(letter_y().reversed(), :tail)],
+    ["A,ruby,2.5,1", "B,ruby,2,2", "C,ruby,1.5,200"],
+  ).is_empty()
+}
+
+test "a stem isn't bare where a main stone takes the room that its stones gave up" {
+  knots = [corner(0.0, 16.0), corner(0.0, 11.8), corner(10.0, -15.0)]
+  row = rubies(:row(Row { knots, taper: :tail }), 4, 1)
+  opal = Part { ..rubies(:main_stone(at(0.0, 13.9)), 2, 2), kind: "opal" }
+  packets = ["A,ruby,4,200", "D,ruby,1,200", "O,opal,2,2"]
+  expect stones_on(on_rectangle([row, opal], packets), [11_800, 16_000]).map(stone => stone.radius)
+    == [500, 1000, 500]
+  expect warnings_of([row, opal], packets).is_empty()
+}
+
 // Half of the points are on the center line. A step down is half of what a 2 mm stone takes up, so
 // stems are often too short or an exact fit, and they may have no length or double back.
 data Cell { across: Across?, down: Down, is_corner: Bool }
@@ -231,6 +260,22 @@ test "in any row, a stem is set from end to end, or what's left out of it is rep
     expect stones.first()?.center.y == top and stones.last()?.center.y == bottom
     if taper == :even { expect stones.size == (bottom - top) / 2200 + 1 }
     expect not has_bare_stretch(stones)
+  }
+}
+
+type Few = Int where 0 <= it <= 6
+
+test "in any taper with short packets, a stem that has room for another stone is reported" (
+  cells: Cells,
+  is_tail: Bool,
+  counts: [Few; 3],
+) {
+  knots = cells.map(cell => cell.knot())
+  row = rubies(:row(Row { knots, taper: if is_tail { :tail } else { :ends } }), 4, 1)
+  packets = ["A,ruby,4,{counts[0]}", "B,ruby,3,{counts[1]}", "C,ruby,2,{counts[2]}", "D,ruby,1,200"]
+  plan = on_rectangle([row], packets.map(line => line[..]))
+  if stems_of(knots).any(stem => has_bare_stretch(stones_on(plan, stem))) {
+    expect not sheet.problems(plan, 0).is_empty()
   }
 }
 
