@@ -8,6 +8,7 @@ import ./pave
 import ./plan { Order, Plan }
 import ./rows
 import ./stock { Diameter, Stock, microns, radius }
+import ./stretches
 import ./tapers
 
 // Fails only if the outline has a flaw. What doesn't fit is recorded in the plan.
@@ -56,6 +57,9 @@ fn add_row(edit plan: Plan, order: Order, row: Row, sizes: [Diameter]) {
     })
   } else {
     tapers.add(edit plan, order, rows.seats(row.knots, sizes, row.taper, margin), sizes)
+    if stretches.of(row.knots).any(stretch => tapers.is_left_bare(plan, order, stretch)) {
+      plan.bare_stems.push(order.part)
+    }
   }
 }
 

@@ -157,7 +157,7 @@ pub fn Layout.keep(edit self, place: Place) -> Refusal? {
 }
 
 // Why there's no room for a stone here along with its twin, or none if there is.
-fn Layout.obstacle(self, place: Place) -> Refusal? {
+pub fn Layout.obstacle(self, place: Place) -> Refusal? {
   twin = place.mirrored()
   is_pair = not place.center.is_on_center_line()
   if not (@is_inside(place) and @is_inside(twin)) { return :near_edge }

@@ -13,7 +13,8 @@ pub fn Gap.stone_count(self) -> Size {
   if @center.x.round() == 0.0 { 1 } else { 2 }
 }
 
-pub data Plan { layout: Layout, gaps: List<Gap> = [] }
+// `bare_stems` lists the parts whose stones stepped down so far that a stem could take another.
+pub data Plan { layout: Layout, gaps: List<Gap> = [], bare_stems: List<Size> = [] }
 
 // What a stone is set for: a part's position in the design, and its kind of stone.
 pub data Order { part: Size, kind: Str }

@@ -32,11 +32,12 @@ pub fn summary(layout: Layout) -> Text {
 
 // What a part had to leave out, and why.
 pub fn problems(plan: Plan, part: Size) -> List<Text> {
-  found = Refusal.all
+  var found = Refusal.all
     .filter(refusal => plan.missing(part, refusal) > 0)
     .map(refusal => "{plan.missing(part, refusal)} left out, {refusal.reason}")
-  is_bare = found.is_empty() and not plan.layout.stones.any(stone => stone.part == part)
-  if is_bare { ["no room for any stones"] } else { found }
+  if plan.bare_stems.has(part) { found.push("smaller stones leave part of a stem bare") }
+  has_nothing = found.is_empty() and not plan.layout.stones.any(stone => stone.part == part)
+  if has_nothing { ["no room for any stones"] } else { found }
 }
 
 pub fn warnings(design: Design, plan: Plan) -> List<Text> {

@@ -9,6 +9,10 @@ pub fn Stretch.first(self) -> Vector { @path[0] }
 
 pub fn Stretch.last(self) -> Vector { @path[@path.size - 1] }
 
+pub fn Stretch.is_stem_through(self, position: Vector) -> Bool {
+  @is_stem and position.x == 0.0 and (position - @first()).dot(position - @last()) <= 0.0
+}
+
 pub fn Stretch.reversed(self) -> Stretch { Stretch { ..self, path: @path.reversed() } }
 
 // A row that's wholly on the center line has no stem. A stem that doubles back is cut in two where

@@ -1,9 +1,10 @@
 // Sets the stones of a tapering row, and shares out the sizes that run short.
 import ./geometry { Point }
-import ./layout { Layout }
+import ./layout { Layout, Place }
 import ./plan { Order, Plan }
 import ./rows { Seat }
-import ./stock { Diameter }
+import ./stock { Diameter, microns }
+import ./stretches { Stretch }
 
 pub fn add(edit plan: Plan, order: Order, wanted: [Seat], sizes: [Diameter]) {
   claim plan.layout.margin == old plan.layout.margin
@@ -62,4 +63,30 @@ fn share_out(layout: Layout, order: Order, seats: [Seat], sizes: [Diameter]) -> 
   }
 
   trial.layout
+}
+
+// Room on a stem is looked for at every hundredth of a millimeter, to which the sheet is printed.
+const search_step = 10
+
+// Stones that step down keep their places, so they can leave room between them. Returns whether
+// this is a stem that could take another of its stones, though none is reported as left out of it.
+pub fn is_left_bare(plan: Plan, order: Order, stretch: Stretch) -> Bool {
+  if plan.gaps.any(gap => gap.part == order.part and stretch.is_stem_through(gap.center)) {
+    return false
+  }
+
+  stones = plan.layout.stones
+    .filter(stone => stone.part == order.part and stretch.is_stem_through(stone.center.vector()))
+    .sorted_by(stone => stone.center.y)
+  radius = stones.map(stone => stone.radius).min() else return false
+  reach = radius + microns(plan.layout.margin)
+  for index in 1..stones.size {
+    (upper, lower) = (stones[index - 1], stones[index])
+    (top, bottom) = (upper.center.y + upper.radius + reach, lower.center.y - lower.radius - reach)
+    for y in top..=bottom by search_step {
+      if plan.layout.obstacle(Place { center: Point { x: 0, y }, radius }) is none { return true }
+    }
+  }
+
+  false
 }
