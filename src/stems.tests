@@ -203,6 +203,15 @@ test "a stem isn't bare where a main stone takes the room that its stones gave u
   expect warnings_of([row, opal], packets).is_empty()
 }
 
+test "a stem isn't bare where its own arms take the room beside it" {
+  knots = [smooth(0.0, 3.3), smooth(0.0, 13.2), smooth(4.5, 6.6), corner(0.0, 11.0)]
+  row = rubies(:row(Row { knots, taper: :ends }), 4, 1)
+  plan = on_rectangle([row], ["A,ruby,4,1", "B,ruby,3,1", "D,ruby,1,200"])
+  stem = stems_of(knots)[0]
+  expect has_bare_stretch(stones_on(plan, stem)) and not has_room_for_another(plan, stem)
+  expect sheet.problems(plan, 0).is_empty()
+}
+
 // Half of the points are on the center line. A step down is half of what a 2 mm stone takes up, so
 // stems are often too short or an exact fit, and they may have no length or double back.
 data Cell { across: Across?, down: Down, is_corner: Bool }
@@ -263,6 +272,21 @@ test "in any row, a stem is set from end to end, or what's left out of it is rep
   }
 }
 
+// Whether another of a stem's stones would go somewhere on it, 0.2 mm clear of every stone.
+fn has_room_for_another(plan: Plan, stem: [Int]) -> Bool {
+  own = stones_on(plan, stem)
+  radius = own.map(stone => stone.radius).min() else return false
+  for y in own[0].center.y..own[own.size - 1].center.y by 10 {
+    is_clear = plan.layout.stones.all(
+      stone => stone.center.distance_squared(Point { x: 0, y })
+        >= (stone.radius + 200 + radius).pow(2)
+    )
+    if is_clear { return true }
+  }
+
+  false
+}
+
 type Few = Int where 0 <= it <= 6
 
 test "in any taper with short packets, a stem that has room for another stone is reported" (
@@ -274,7 +298,7 @@ test "in any taper with short packets, a stem that has room for another stone is
   row = rubies(:row(Row { knots, taper: if is_tail { :tail } else { :ends } }), 4, 1)
   packets = ["A,ruby,4,{counts[0]}", "B,ruby,3,{counts[1]}", "C,ruby,2,{counts[2]}", "D,ruby,1,200"]
   plan = on_rectangle([row], packets.map(line => line[..]))
-  if stems_of(knots).any(stem => has_bare_stretch(stones_on(plan, stem))) {
+  if stems_of(knots).any(stem => has_room_for_another(plan, stem)) {
     expect not sheet.problems(plan, 0).is_empty()
   }
 }

@@ -65,9 +65,6 @@ fn share_out(layout: Layout, order: Order, seats: [Seat], sizes: [Diameter]) -> 
   trial.layout
 }
 
-// Room on a stem is looked for at every hundredth of a millimeter, to which the sheet is printed.
-const search_step = 10
-
 // Stones that step down keep their places, so they can leave room between them. Returns whether
 // this is a stem that could take another of its stones, though none is reported as left out of it.
 pub fn is_left_bare(plan: Plan, order: Order, stretch: Stretch) -> Bool {
@@ -83,7 +80,7 @@ pub fn is_left_bare(plan: Plan, order: Order, stretch: Stretch) -> Bool {
   for index in 1..stones.size {
     (upper, lower) = (stones[index - 1], stones[index])
     (top, bottom) = (upper.center.y + upper.radius + reach, lower.center.y - lower.radius - reach)
-    for y in top..=bottom by search_step {
+    for y in top..=bottom {
       if plan.layout.obstacle(Place { center: Point { x: 0, y }, radius }) is none { return true }
     }
   }
