@@ -2,7 +2,7 @@
 // stems and arms in turn. Two stretches that meet share the stone that's there.
 part of rows
 
-// One way to seat a row, with its faults from the worst down: the stretches that are too short for
+// One way to seat a row, and what it's judged by: the stretches that are too short for
 // their end stones, the stones that had to be added to the taper, and the most microns that a space
 // has to spare.
 data Deal { seats: List<Seat>, too_short: Int, added: Int, widest_spare: F64 }
@@ -26,9 +26,13 @@ fn Track.seats_by_stretch(self, course: [Stretch]) -> List<Seat> {
     }
   }
 
-  best = deals.min_by(deal => (deal.too_short, deal.added, deal.widest_spare))
+  // Worst of all is to add two stones, which can move a taper's largest off its middle.
+  best = deals.min_by(deal => (deal.added > 1, deal.too_short, deal.added, deal.widest_spare))
     else panic("there's a choice")
-  best.seats
+
+  // If every deal is that lopsided, the stones that are larger than the middle one step down.
+  peak = best.seats.min_by(seat => (seat.depth, -seat.size.units)) else panic("a row has seats")
+  best.seats.map(seat => Seat { ..seat, size: min(seat.size, peak.size) })
 }
 
 // Deals out the longest taper that there's room for. If the last stretch has room for more still,

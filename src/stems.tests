@@ -175,6 +175,19 @@ test "a stem that has no room for a taper's next larger stone takes another of i
     and stems_of(knots).all(stem => not has_bare_stretch(stones_on(plan, stem)))
 }
 
+test "a taper stays largest in the middle, though a lopsided one would suit its short stem" {
+  knots = [smooth(7.5, 2.2), smooth(0.0, 3.3), corner(0.0, 5.5), smooth(10.5, 2.2)]
+  sizes = seats(knots, [2.5, 2, 1.5], :ends, 0.2).map(seat => seat.size)
+  expect sizes == sizes.reversed() and sizes[sizes.size / 2] == 2.5
+}
+
+test "a taper stays largest in the middle, though a steep arm only has room for small stones" {
+  knots = [smooth(1.5, -11.0), smooth(0.0, -12.1), smooth(0.0, -12.1), smooth(1.5, 8.8)]
+  sizes = seats(knots, [2.5, 2, 1.5], :ends, 0.2).map(seat => seat.size)
+  expect sizes[..(sizes.size + 1) / 2].is_sorted()
+    and sizes[sizes.size / 2..].reversed().is_sorted()
+}
+
 fn warnings_of(parts: List<Part>, packets: [Str]) -> List<Text> {
   sheet.warnings(Design { parts }, on_rectangle(parts, packets))
 }
