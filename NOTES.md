@@ -1,7 +1,8 @@
 # Notes
 
 ## Open questions about the spec
-None.
+- In a taper, is "another of a stem's stones" (rule 9) the smallest stone on that stem, or the smallest in the row's range? It's taken as the smallest on the stem, since a smaller one would make a dip.
+- Should a stem that doubles back, as when a cross is drawn as one row, be set once with no warning? For now the way back is reported as too near another stone.
 
 ## Rules that must always hold
 1. No two stones are closer than the margin that I chose.
@@ -12,6 +13,7 @@ None.
 6. My design isn't lost: it's saved as I work, and a file that can't be read is left alone.
 7. No stone is set in, or within the margin of, a place that's waiting for a stone.
 8. A short packet never makes a taper grow again on the way from its largest point to an end.
+9. No stretch of a stem that could take another of its stones is left bare without a warning.
 
 ## Other rules
 - Every design is mirrored about its vertical center line, so a paisley or a slanted leaf can't be drawn.
@@ -28,6 +30,12 @@ None.
 - A part picks among the sizes in its range of which the stock lists any stones. If there are none, its places are all kept at its largest size.
 - A mirrored pair comes from one packet, so a packet's last odd stone can only go on the center line. Packets of one kind and size are used in the order they're listed.
 - A row has a stone on each end, and spare length is shared among its spaces. An end on the center line flows into its mirror image, so a taper to both ends is largest there. A loop with both ends on the center line is largest at its first point.
+- Where two or more neighboring points of a row are on the center line, that stretch is a stem, and the rest are its arms. A row may have several. One that's wholly on the center line has none, and nor does a border.
+- A stem is straight, whether its points are corners or smooth, and the arms keep their curves. It has single stones, with one on each end, so the arms meet in a stone that's counted once. A stem whose points are all in one place is one stone.
+- Each stem and each arm takes as many stones as fit, and shares out its own spare length. An arm leaves the center line as any row does.
+- A row with stems has one size, or one taper that's counted in stones from end to end, and is largest where any row would be. To fill a stem or an arm, one side of a taper to both ends may have more small stones than the other.
+- Where a stem or an arm is too short for a stone on both ends, or an arm folds back onto a stem, the stone where the arms meet gets the room first, then the stem, then the arms. What doesn't fit is reported as too near another stone. A stem that doubles back has a stone where it turns.
+- If a taper's stones step down so far that a stem has room for another, and none is left out of that stem, the sheet says that part of a stem is bare. No stone is added, and no place is kept.
 - A row of one size, a border and each ring of a cluster take the largest size in their range that leaves nothing out. Failing that, they take the largest of which there are enough, and failing that, the one that fills the most of their places. If no size fills any, they take the one that keeps the most.
 - In a tapering row, a stone that doesn't fit or has run out steps down to a smaller size in the range. One that steps down only for want of room doesn't hold back those beyond it.
 - When a size runs short in a tapering row, its stones go to the places nearest the row's largest point, counted in stones, and the places further out step down. On a tie, the place nearer the row's first point gets the stone. An odd stone isn't used further out than a pair that stepped down for want of its size. The places stay where they are, and one that has no room with full packets stays empty.

@@ -12,6 +12,8 @@ For a first pendant, press `O` for a drop, `m` for a main stone, `c` for a halo 
 
 You work on the right half, and the left is its mirror image. A red × marks a stone that had to be left out, and selecting its part says why. A stone that's only short of stock keeps its place, unless it's pavé, so you can quote before the center stone is bought.
 
+To draw a Y, a T or an anchor as one row, put two neighboring points on the center line. That stretch is a straight stem of single stones, and the arms meet in the stone at its end.
+
 | Keys | |
 |-|-|
 | arrows, `.`, `z` `Z` | Move the cursor, change its step, zoom. Zoomed in, stones show their numbers |
@@ -43,6 +45,7 @@ For every design and stock, of the stones that are arranged from them:
 - That a stone is inside the outline rather than outside. Each stone is proved to have passed that test, and the test is compared with another method.
 - That each stone that's short of stock does get its place kept, at the right size, and that a halo stays around it.
 - That a size that runs short goes to the places nearest a taper's largest point, and never makes the taper grow again.
+- That a stem has a stone on each end, and no room for another of its stones unless the sheet warns of it.
 - That stones are set at all, and well: spacing, tapers, the choice of sizes and the report of what's left out.
 - The gold and carat weights, and the wording and drawing of the sheets and the screen.
 - The keys, undo, that the stones shown are those of the latest design, reading the stock, and saving, including with a full disk, a power cut and two windows.
