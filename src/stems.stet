@@ -2,9 +2,8 @@
 // stems and arms in turn. Two stretches that meet share the stone that's there.
 part of rows
 
-// One way to seat a row, and what it's judged by: the stretches that are too short for
-// their end stones, the stones that had to be added to the taper, and the most microns that a space
-// has to spare.
+// One way to seat a row, and what it's judged by: the stretches that are too short for their end
+// stones, the stones that had to be added to the taper, and the most spare microns in a space.
 data Deal { seats: List<Seat>, too_short: Int, added: Int, widest_spare: F64 }
 
 // The deal runs down the taper, so that a stretch that has no room for the next stone has none for
