@@ -1,7 +1,8 @@
 import ./curve { Knot }
 import ./design { Cluster, Rings, Row, Taper }
-import ./geometry { Edge, Point }
+import ./geometry { Point }
 import ./layout { Margin }
+import ./ruler { distance_to }
 import ./stock { Mm }
 import ./samples { at, corner, labels, on_plate, rubies, settings_of, smooth, stock_of }
 
@@ -61,11 +62,6 @@ fn heart() -> List<Knot> {
   [corner(0.0, -4.0), smooth(5.0, -8.0), smooth(9.0, -2.0), corner(0.0, 9.0)]
 }
 
-fn distance_to(edge: Edge, point: Point) -> F64 {
-  (run, offset) = (edge.to.vector() - edge.from.vector(), point.vector() - edge.from.vector())
-  (offset - run * (offset.dot(run) / run.length_squared()).clamp(0.0, 1.0)).length()
-}
-
 test "any design keeps the spec's rules, as measured with a ruler" (
   sketches: Sketches,
   counts: [Few; 4],
@@ -87,7 +83,7 @@ test "any design keeps the spec's rules, as measured with a ruler" (
   radii = [1500.0, 1000.0, 1000.0, 500.0]
   for index, stone in layout.stones {
     own = radii[stone.packet]
-    expect layout.outline.edges.all(edge => distance_to(edge, stone.center) - own >= metal)
+    expect layout.outline.edges.all(edge => distance_to(edge, stone.center.vector()) - own >= metal)
     expect layout.stones[..index].all(
       other => (other.center.vector() - stone.center.vector()).length() - own - radii[other.packet]
         >= metal
@@ -128,7 +124,7 @@ test "in any design, a place that's short of its stone still has room for it" (
     metal = 200.0 - 1e-6
     for place in if center.x == 0 { [center][..] } else { [center, center.mirrored()][..] } {
       expect plan.layout.outline.surrounds(place)
-      expect plan.layout.outline.edges.all(edge => distance_to(edge, place) - own >= metal)
+      expect plan.layout.outline.edges.all(edge => distance_to(edge, place.vector()) - own >= metal)
       expect taken.all(
         ((other, radius)) => (other.vector() - place.vector()).length() - own - radius >= metal
       )

@@ -1,4 +1,5 @@
 import math { pi }
+import ./ruler { winds_around }
 import ./samples { at, corner, smooth, square }
 
 fn heart() -> Outline {
@@ -22,24 +23,13 @@ test "there's room up to exactly the reach from the edge, and none outside" {
   expect not Outline.through([]).has_room(at(0.0, 0.0), 0)
 }
 
-// The edge turns a full circle around a point that's inside, and doesn't around one that's outside.
-fn winds_around(outline: Outline, point: Point) -> Bool {
-  var angle = 0.0
-  for edge in outline.edges {
-    (from, to) = (edge.from.vector() - point.vector(), edge.to.vector() - point.vector())
-    angle += from.cross(to).atan2(from.dot(to))
-  }
-
-  angle.abs() > pi
-}
-
 test "inside and outside agree with the winding angle, even level with a corner" {
   outline = heart()
   for x in -15..=15 {
     for y in -15..=15 {
       point = at(F64(x), F64(y))
       if outline.edges.all(edge => edge.is_clear_of(point, 1)) {
-        expect outline.surrounds(point) == winds_around(outline, point)
+        expect outline.surrounds(point) == winds_around(outline, point.vector())
       }
     }
   }

@@ -1,0 +1,125 @@
+// The rules, on jobs with any outline and several kinds of stone. The first test says that nothing
+// is set wrongly, and the others that nothing is left out wrongly.
+import vectors { vec2 }
+import ./arrange { arrange }
+import ./design { Design, Part, Row }
+import ./geometry { Vector }
+import ./plan { Plan }
+import ./ruler { Disc, hair }
+import ./sketches { any_job }
+import ./stock { Packet, Stock }
+
+test "in any job, each stone has its margins, its twin, and its part's kind and size" (seed: u64) {
+  (design, stock) = any_job(seed)
+  layout = arrange(design, stock).layout
+  (discs, margin) = (ruler.taken(layout), ruler.length(design.margin))
+  for index, disc in discs {
+    expect disc.metal_to_edge(layout.outline) >= margin - hair
+    expect disc.metal_among(discs[..index]) >= margin - hair
+  }
+
+  for stone in layout.stones {
+    expect layout.stones.any(
+      twin => twin.center.x == -stone.center.x
+        and twin.center.y == stone.center.y
+        and twin.packet == stone.packet
+    )
+
+    (packet, part) = (stock.packets[stone.packet], design.parts[stone.part])
+    expect packet.kind == part.kind and part.smallest <= packet.diameter <= part.largest
+  }
+
+  for index, packet in stock.packets {
+    expect layout.stones.count(stone => stone.packet == index) <= packet.count
+  }
+}
+
+fn in_plenty(stock: Stock) -> Stock {
+  Stock { packets: stock.packets.map(packet => Packet { ..packet, count: 9999 }) }
+}
+
+fn is_tapering(part: Part) -> Bool { part.form is :row(row) and row.taper != :even }
+
+test "in any job, the reason that's given for leaving a stone out is true" (
+  seed: u64,
+  is_full: Bool,
+) {
+  (design, listed) = any_job(seed)
+  stock = if is_full { in_plenty(listed) } else { listed }
+  plan = arrange(design, stock)
+  (layout, margin) = (plan.layout, ruler.length(design.margin))
+  taken = ruler.taken(layout)
+  for gap in plan.gaps {
+    part = design.parts[gap.part]
+    disc = Disc.of(vec2(gap.center.x.round(), gap.center.y.round()), gap.diameter)
+    expect part.smallest <= gap.diameter <= part.largest
+    match gap.reason {
+      :near_edge => expect disc.metal_to_edge(layout.outline) < margin + hair
+      // In a taper, the stone that was too near may since have stepped down for want of stock.
+      :near_stone => if is_full or not is_tapering(part) {
+        expect disc.metal_among(taken) < margin + hair
+      }
+      :out_of_stock => {
+        for index, packet in stock.packets {
+          if packet.kind != part.kind or packet.diameter != gap.diameter { continue }
+          left = packet.count - layout.stones.count(stone => stone.packet == index)
+          expect left < if disc.center.x == 0.0 { 1 } else { 2 }
+        }
+
+        expect disc.metal_to_edge(layout.outline) >= margin - hair
+        if part.form != :pave { expect taken.has(disc) and taken.has(disc.mirrored()) }
+      }
+    }
+  }
+}
+
+// The places that a part has set or reported, on the right half.
+fn places_of(plan: Plan, part: Size) -> List<Vector> {
+  set = plan.layout.stones.filter(stone => stone.part == part and stone.center.x >= 0)
+  reported = plan.gaps.filter(gap => gap.part == part)
+  set.map(stone => stone.center.vector()) + reported.map(gap => on_right(gap.center))
+}
+
+fn on_right(position: Vector) -> Vector { vec2(position.x.abs(), position.y) }
+
+fn is_near(places: [Vector], position: Vector, distance: F64) -> Bool {
+  places.any(place => (place - on_right(position)).length() < distance)
+}
+
+test "in any job, each part is set or reported wherever it was drawn" (seed: u64) {
+  (design, stock) = any_job(seed)
+  plan = arrange(design, stock)
+  for index, part in design.parts {
+    (places, pitch) = (places_of(plan, index), ruler.length(part.largest + design.margin))
+    match part.form {
+      :main_stone(center) => expect places == [center.vector()]
+      :row(row) => expect is_near(places, row.knots[0].at.vector(), 1.0)
+      // The smallest ring has three stones, and the next ones at least seven.
+      :cluster(cluster) => expect places.size >= 4 * cluster.rings - 2
+      :border => {
+        disc = Disc.of(vec2(0.0, 0.0), part.largest + design.margin)
+        if disc.metal_to_edge(plan.layout.outline) >= pitch { expect places.size >= 3 }
+      }
+      :pave => {}  // The next test covers it.
+    }
+  }
+}
+
+test "in any job, pavé leaves no room for another of its stones" (seed: u64) {
+  (design, stock) = any_job(seed)
+  pave = Part { form: :pave, kind: "topaz", largest: 1.2, smallest: 1.2 }
+  topaz = Packet { label: "T", kind: "topaz", diameter: 1.2, count: 999 }
+  layout = arrange(
+    Design { ..design, parts: design.parts + [pave] },
+    Stock { packets: stock.packets + [topaz] },
+  ).layout
+
+  // Pavé is swept in steps of 0.05 mm, so it can miss a place that has less than that to spare.
+  (taken, enough) = (ruler.taken(layout), ruler.length(design.margin) + 75.0)
+  for x in 0..=12_000 by 300 {
+    for y in -13_000..=13_000 by 300 {
+      disc = Disc.of(vec2(F64(x), F64(y)), 1.2)
+      expect disc.metal_among(taken) < enough or disc.metal_to_edge(layout.outline) < enough
+    }
+  }
+}
