@@ -134,12 +134,14 @@ fn Track.string(self, sizes: [Diameter], extra: F64) -> List<Vector>? {
 }
 
 // Where a path leaves the center line at a sharp angle, its second stone has to be further along to
-// clear its own twin. Returns how far it is to where the path is `clearance` from the center line.
+// clear its own twin. Returns how far it is to where the path is `clearance` from the center line,
+// on either side, since a curve can swing over to the left.
 fn run_to_clear(path: [Vector], clearance: F64) -> F64 {
   if path[0].x != 0.0 { return 0.0 }
-  index = path.find_where(position => position.x >= clearance) else return 0.0
+  index = path.find_where(position => position.x.abs() >= clearance) else return 0.0
   (inside, outside) = (path[index - 1], path[index])
-  (inside.mix(outside, (clearance - inside.x) / (outside.x - inside.x)) - path[0]).length()
+  across = if outside.x > 0.0 { clearance } else { -clearance }
+  (inside.mix(outside, (across - inside.x) / (outside.x - inside.x)) - path[0]).length()
 }
 
 // The next place on the path that's `distance` from `from` in a straight line, as stones are

@@ -80,3 +80,11 @@ test "a row gives way to a main stone, even one that's added later" {
 test "a row with no length has one stone on each side" {
   expect on_plate([upright(0.0, each(Taper.all))], plenty).layout.stones.size == 2
 }
+
+test "a row that swings to the left of the center line is set there too" {
+  // The curve to the second point bulges about 2 mm to the left.
+  knots = [corner(0.0, 0.0), smooth(2.8, -8.4), corner(3.5, 5.6)]
+  plan = on_plate([row(each(knots, knots.reversed()), :even)], ["C,ruby,1,99"])
+  expect plan.layout.stones.count(stone => 0 < stone.center.x < 3000 and -7000 < stone.center.y < 0)
+    >= 4
+}

@@ -217,7 +217,7 @@ test "a stem isn't bare where a main stone takes the room that its stones gave u
 }
 
 test "a stem isn't bare where its own arms take the room beside it" {
-  knots = [smooth(0.0, 3.3), smooth(0.0, 13.2), smooth(4.5, 6.6), corner(0.0, 11.0)]
+  knots = [corner(0.0, 0.0), corner(0.0, 7.0), smooth(10.0, 8.0), corner(0.0, 4.0)]
   row = rubies(:row(Row { knots, taper: :ends }), 4, 1)
   plan = on_rectangle([row], ["A,ruby,4,1", "B,ruby,3,1", "D,ruby,1,200"])
   stem = stems_of(knots)[0]
