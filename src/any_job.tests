@@ -93,7 +93,11 @@ test "in any job, each part is set or reported wherever it was drawn" (seed: u64
     (places, pitch) = (places_of(plan, index), ruler.length(part.largest + design.margin))
     match part.form {
       :main_stone(center) => expect places == [center.vector()]
-      :row(row) => expect is_near(places, row.knots[0].at.vector(), 1.0)
+      :row(row) => {
+        // A row that's too short for two stones has just the first.
+        expect is_near(places, row.knots[0].at.vector(), 1.0)
+        expect places.size == 1 or is_near(places, row.knots[row.knots.size - 1].at.vector(), 1.0)
+      }
       // The smallest ring has three stones, and the next ones at least seven.
       :cluster(cluster) => expect places.size >= 4 * cluster.rings - 2
       :border => {

@@ -45,13 +45,23 @@ fn Track.fullnesses(self) -> List<F64> {
 fn Track.seats(self) -> List<Seat> {
   choices = @fullnesses().map(fullness => @graded(@most_stones(fullness), fullness))
   sizes = choices.min_by(choice => @spare(choice)) else panic("there's a choice")
-  centers = @string(sizes, @spare(sizes)) else panic("this many stones were seen to fit")
+  (centers, _) = @strung_out(sizes)
   List.filled_by(sizes.size, index => Seat {
     center: centers[index],
     size: sizes[index],
     index,
     depth: @depth(index, sizes.size - 1),
   })
+}
+
+// The centers of stones that fit on the path, from end to end, and the spare microns in each space.
+fn Track.strung_out(self, sizes: [Diameter]) -> (List<Vector>, F64) {
+  spare = @spare(sizes)
+  var centers = @string(sizes, spare) else panic("these stones were seen to fit")
+
+  // The last stone stops short if a little more space would make a stone jump across a sharp bend.
+  if sizes.size > 1 { centers[sizes.size - 1] = @path[@path.size - 1] }
+  (centers, spare)
 }
 
 // How many microns have to be added to each space for these stones to reach the path's end.

@@ -88,3 +88,10 @@ test "a row that swings to the left of the center line is set there too" {
   expect plan.layout.stones.count(stone => 0 < stone.center.x < 3000 and -7000 < stone.center.y < 0)
     >= 4
 }
+
+test "a row with a hairpin has a stone on its last point, with or without a stem" {
+  hairpin = [corner(6.3, 8.4), corner(0.7, -2.8), corner(2.8, 4.2), corner(2.8, -8.4)]
+  knots = each(hairpin[..], [corner(0.0, 15.0), corner(0.0, 12.0)][..] + hairpin)
+  plan = on_plate([rubies(:row(Row { knots, taper: :even }), 1.5, 1.5)], ["C,ruby,1.5,99"])
+  expect plan.layout.stones.any(stone => stone.center == at(2.8, -8.4))
+}

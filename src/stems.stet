@@ -58,8 +58,8 @@ fn Track.deal(self, course: [Stretch], fullness: F64) -> Deal {
       too_short += 1
     }
 
-    // At a sharp bend, an arm's last stone can stop short of where the next stretch starts.
-    if index < course.size - 1 { centers[centers.size - 1] = stretch.last() }
+    // Exactly, since a stone that's left out here has to count as on the stem.
+    centers[centers.size - 1] = stretch.last()
   }
 
   roles = roles_along(course, dealt)
@@ -174,10 +174,7 @@ fn Track.has_room(self, stretch: Stretch, sizes: [Diameter]) -> Bool {
 // The centers of stones that the stretch has room for, and the spare microns in each space.
 fn Track.spread(self, stretch: Stretch, sizes: [Diameter]) -> (List<Vector>, F64) {
   along = @along(stretch)
-  if not stretch.is_stem {
-    spare = along.spare(sizes)
-    return (along.string(sizes, spare) else panic("these stones were seen to fit"), spare)
-  }
+  if not stretch.is_stem { return along.strung_out(sizes) }
 
   heading = (stretch.last() - stretch.first()).normalize() else return ([stretch.first()], 0.0)
   (slack, spaces) = (along.stem_slack(sizes), F64(sizes.size - 1))
