@@ -8,6 +8,7 @@ import ./plan { Plan }
 import ./ruler { Disc, hair }
 import ./sketches { any_job }
 import ./stock { Packet, Stock }
+import ./stretches
 
 test "in any job, each stone has its margins, its twin, and its part's kind and size" (seed: u64) {
   (design, stock) = any_job(seed)
@@ -97,6 +98,11 @@ test "in any job, each part is set or reported wherever it was drawn" (seed: u64
         // A row that's too short for two stones has just the first.
         expect is_near(places, row.knots[0].at.vector(), 1.0)
         expect places.size == 1 or is_near(places, row.knots[row.knots.size - 1].at.vector(), 1.0)
+
+        // Close beside the center line there's no place for a stone and its twin.
+        for position in stretches.joined(stretches.of(row.knots)) {
+          expect position.x.abs() < pitch / 2.0 + 2.0 or is_near(places, position, 2.0 * pitch)
+        }
       }
       // The smallest ring has three stones, and the next ones at least seven.
       :cluster(cluster) => expect places.size >= 4 * cluster.rings - 2
@@ -110,6 +116,7 @@ test "in any job, each part is set or reported wherever it was drawn" (seed: u64
 }
 
 test "in any job, pavé leaves no room for another of its stones" (seed: u64) {
+  set_time_limit(120s)
   (design, stock) = any_job(seed)
   pave = Part { form: :pave, kind: "topaz", largest: 1.2, smallest: 1.2 }
   topaz = Packet { label: "T", kind: "topaz", diameter: 1.2, count: 999 }
@@ -120,8 +127,9 @@ test "in any job, pavé leaves no room for another of its stones" (seed: u64) {
 
   // Pavé is swept in steps of 0.05 mm, so it can miss a place that has less than that to spare.
   (taken, enough) = (ruler.taken(layout), ruler.length(design.margin) + 75.0)
-  for x in 0..=12_000 by 300 {
-    for y in -13_000..=13_000 by 300 {
+  bounds = layout.outline.bounds() else panic("a job has an outline")
+  for x in 0..bounds.half_width by 300 {
+    for y in bounds.top..bounds.bottom by 300 {
       disc = Disc.of(vec2(F64(x), F64(y)), 1.2)
       expect disc.metal_among(taken) < enough or disc.metal_to_edge(layout.outline) < enough
     }

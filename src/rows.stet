@@ -134,7 +134,14 @@ fn Track.string(self, sizes: [Diameter], extra: F64) -> List<Vector>? {
     }
 
     if sizes.size > 2 and index == sizes.size - 1 {
-      distance = max(distance, run_to_clear(@path.reversed(), pitch(before, before, @margin) / 2.0))
+      // Until the row comes in to the center line, its end may be near only because it doubles
+      // back.
+      clearance = pitch(before, before, @margin) / 2.0
+      var probe = ahead
+      next = try step_along(@path, edit probe, centers[index - 1], distance + extra)
+      if next.x.abs() < clearance {
+        distance = max(distance, run_to_clear(@path.reversed(), clearance))
+      }
     }
 
     centers.push(try step_along(@path, edit ahead, centers[index - 1], distance + extra))

@@ -95,3 +95,9 @@ test "a row with a hairpin has a stone on its last point, with or without a stem
   plan = on_plate([rubies(:row(Row { knots, taper: :even }), 1.5, 1.5)], ["C,ruby,1.5,99"])
   expect plan.layout.stones.any(stone => stone.center == at(2.8, -8.4))
 }
+
+test "a row that doubles back along the center line is set up to there" {
+  knots = [smooth(0.0, 7.0), smooth(2.8, -7.0), corner(0.7, -7.7), corner(0.0, 5.6)]
+  plan = on_plate([row(knots, :even)], ["B,ruby,2,99"])
+  expect plan.layout.stones.count(stone => stone.center.x > 2000 and stone.center.y < 0) >= 3
+}
