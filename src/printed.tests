@@ -1,0 +1,221 @@
+// Reads the printed sheets of any job as the office would, and checks them against its stones.
+import math { pi }
+import vectors { vec2 }
+import ./arrange { arrange }
+import ./design { Design }
+import ./paper
+import ./plan { Plan }
+import ./ruler
+import ./sheet
+import ./sketches { any_job }
+import ./stock { Carats }
+
+fn arranged(seed: u64) -> (Design, Plan) {
+  (design, stock) = any_job(seed)
+  (design, arrange(design, stock))
+}
+
+// The text between each `open` and the `close` after it.
+fn between(text: Str, open: Str, close: Str) -> List<Text> {
+  text.split_text(open).list()[1..].map(rest => "{rest.cut_text(close).0}")
+}
+
+// The lines under a heading, or none if there's no such section.
+fn section(text: Str, heading: Str) -> List<Text> {
+  body = between(text, "{heading}\n", "\n\n").first() else return []
+  body.lines().map(line => "{line}")
+}
+
+// The cells of each line that aren't empty. Two spaces set them apart.
+fn cells(lines: [Text]) -> List<List<Text>> {
+  lines.map(line => line.split_text("  ").map(cell => "{cell.trim()}").filter(cell => cell != ""))
+}
+
+fn number(text: Str) -> F64 { text.to_float() else panic("{text} isn't a number") }
+
+// The numbers in a list such as "1-3, 7".
+fn numbers_in(runs: Str) -> List<Int> {
+  var numbers = List<Int>()
+  for run in runs.split_text(", ") {
+    (first, last) = run.cut('-')
+    (some(low), some(high)) = (first.to_int(), (last else first).to_int()) else panic("{run}")
+    for value in low..=high { numbers.push(value) }
+  }
+
+  numbers
+}
+
+test "in any job, the list of settings has each stone, with its packet and its place" (seed: u64) {
+  (design, plan) = arranged(seed)
+  layout = plan.layout
+  rows = cells(section(sheet.text(design, plan), "AND THE TOP"))[1..]
+  top = layout.outline.edges.map(edge => edge.from.y).min() else panic("a job has an outline")
+  expect rows.size == layout.stones.size
+  for index, stone in layout.stones {
+    (row, packet) = (rows[index], layout.stock.packets[stone.packet])
+    expect row[..3] == ["{index + 1}", packet.label, "{packet.diameter} mm {packet.kind}"]
+    expect (number(row[3]) * 1000.0 - F64(stone.center.x)).abs() < 5.1
+    expect (number(row[4]) * 1000.0 - F64(stone.center.y - top)).abs() < 5.1
+  }
+}
+
+test "in any job, the stones to issue are exactly those in the list of settings" (seed: u64) {
+  (design, plan) = arranged(seed)
+  text = sheet.text(design, plan)
+  settings = cells(section(text, "AND THE TOP"))[1..]
+  issues = cells(section(text, "STONES TO ISSUE"))[1..]
+
+  var line = 0, total: Carats? = 0
+  for packet in plan.layout.stock.packets {
+    own = settings.filter(row => row[1] == packet.label).filter_map(row => row[0].to_int())
+    if own.is_empty() { continue }
+
+    carats = packet.carats_each.map(weight => Carats.units(weight.units * own.size))
+    total = if (total, carats) is (some(before), some(more)) { before + more } else { none }
+    expect own.size <= packet.count and numbers_in(issues[line][6]) == own
+    expect issues[line][..3] == [packet.label, packet.kind, "{packet.diameter}"]
+    expect issues[line][3..6] == ["{own.size}", "{packet.count - own.size}", weight_text(carats)]
+    line += 1
+  }
+
+  expect issues[line..] == [["Total", "{settings.size}", weight_text(total)]]
+  expect text.lines()[1].contains(" mm, {settings.size} stone")
+}
+
+fn weight_text(carats: Carats?) -> Text { carats.map(weight => "{weight}") else "unknown" }
+
+test "in any job, the gold is a plate less a cone for each stone that's listed" (seed: u64) {
+  (design, plan) = arranged(seed)
+  text = sheet.text(design, plan)
+  (karats, density) = [(14.0, 13.1), (18.0, 15.6), (22.0, 17.8)][Int(design.plate.alloy)]
+  thickness = ruler.length(design.plate.thickness) / 1000.0
+
+  // In millimeters, by the trapezoid rule and by the volume of a cone that's cut short.
+  var area = 0.0, hollow = 0.0
+  for edge in plan.layout.outline.edges {
+    area += F64(edge.from.x + edge.to.x) / 2e3 * F64(edge.to.y - edge.from.y) / 1e3
+  }
+
+  for row in cells(section(text, "AND THE TOP"))[1..] {
+    front = number(row[2].cut(' ').0) / 2.0
+    back = front / 2.0
+    hollow += pi * thickness / 3.0 * (front * front + front * back + back * back)
+  }
+
+  (blank, seats) = (area.abs() * thickness * density / 1000.0, hollow * density / 1000.0)
+  rows = cells(section(text, "\nMETAL"))
+  expect rows[0][0] == "{karats}K gold, {density} g/cm³" and seats < blank
+  for index, grams in [blank, seats, blank - seats, (blank - seats) * karats / 24.0] {
+    expect (number(rows[index + 1][1]) - grams).abs() < 0.000_51
+  }
+}
+
+test "in any job, the warnings count each stone that's left out, and no others" (seed: u64) {
+  (design, plan) = arranged(seed)
+  var expected = List<Text>()
+  for index, part in design.parts {
+    (name, before) = ("Part {index + 1}, {part.kind} {part.form.title()}", expected.size)
+    var counts = Map<Text, Int>()
+    for gap in plan.gaps {
+      if gap.part != index { continue }
+      counts.get_or_insert(gap.reason.reason, 0) += if gap.center.x.abs() < 0.5 { 1 } else { 2 }
+    }
+
+    for reason, count in counts { expected.push("{name}: {count} left out, {reason}") }
+    if plan.bare_stems.has(index) {
+      expected.push("{name}: smaller stones leave part of a stem bare")
+    }
+
+    if expected.size == before and plan.layout.stones.all(stone => stone.part != index) {
+      expected.push("{name}: no room for any stones")
+    }
+  }
+
+  expect section(sheet.text(design, plan), "NOT SET AS DRAWN").sorted() == expected.sorted()
+}
+
+// A number on the map in text, and the column and row of its middle.
+data Label { number: Int, column: F64, row: F64 }
+
+// The numbers on the map, and the first and last columns and rows that the drawing reaches.
+fn read_map(lines: [Text]) -> (List<Label>, List<Int>, List<Int>) {
+  var labels = List<Label>(), columns = List<Int>(), rows = List<Int>()
+  for row, line in lines {
+    var digits = ""
+    for column, char in "{line} ".char_list() {
+      if char != ' ' {
+        columns.push(column)
+        rows.push(row)
+      }
+
+      if char.is_digit() {
+        digits.push_char(char)
+      } else if digits.to_int() is some(value) {
+        labels.push(Label {
+          number: value,
+          column: F64(column) - F64(digits.size + 1) / 2.0,
+          row: F64(row),
+        })
+
+        digits.clear()
+      }
+    }
+  }
+
+  (labels, columns.sorted(), rows.sorted())
+}
+
+test "in any job, the map in text has each stone's number once, on that stone" (seed: u64) {
+  (design, plan) = arranged(seed)
+  map = between(sheet.text(design, plan), "FROM THE FRONT\n", "STONES TO ISSUE")[0]
+  (labels, columns, rows) = read_map(map.lines().map(line => "{line}"))
+  stones = plan.layout.stones
+  expect labels.map(label => label.number).sorted()
+    == List.filled_by(stones.size, index => index + 1)
+
+  // The outline gives the scale.
+  bounds = plan.layout.outline.bounds() else panic("a job has an outline")
+  [left, .., right] = columns else panic("the outline is drawn")
+  [top, .., bottom] = rows else panic("the outline is drawn")
+  for label in labels {
+    center = stones[label.number - 1].center
+    across = F64(center.x + bounds.half_width) / F64(2 * bounds.half_width)
+    down = F64(center.y - bounds.top) / F64(bounds.bottom - bounds.top)
+    expect (F64(left) + across * F64(right - left) - label.column).abs() <= 1.0
+    expect (F64(top) + down * F64(bottom - top) - label.row).abs() <= 1.0
+  }
+}
+
+fn attribute(element: Str, name: Str) -> F64 { number(between(element, " {name}=\"", "\"")[0]) }
+
+test "in any job, the map on the page has the outline, and each stone with its number" (seed: u64) {
+  (design, plan) = arranged(seed)
+  (html, layout) = (paper.page(design, plan).into_text(), plan.layout)
+  [left, top, width, height] =
+    between(html, "viewBox=\"", "\"")[0].words().map(number) else panic("a box has four numbers")
+  corners = layout.outline.edges.map(edge => edge.from)
+  expect between(html, "points=\"", "\"") == [corners.map(at => "{at.x},{at.y}").join(" ")]
+  expect corners.all(at => left < F64(at.x) < left + width and top < F64(at.y) < top + height)
+
+  (circles, labels) = (between(html, "<circle", "/>"), between(html, "<text", "</text>"))
+  expect circles.size == layout.stones.size and labels.size == layout.stones.size
+  for index, disc in ruler.stones(layout) {
+    (circle, label) = (circles[index], labels[index])
+    expect vec2(attribute(circle, "cx"), attribute(circle, "cy")) == disc.center
+    expect attribute(circle, "r") == disc.radius and label.ends_with(">{index + 1}")
+    expect (vec2(attribute(label, "x"), attribute(label, "y")) - disc.center).length()
+      < disc.radius / 2.0
+  }
+}
+
+test "in any job, the page has the same tables and warnings as the text" (seed: u64) {
+  (design, plan) = arranged(seed)
+  (html, text) = (paper.page(design, plan).into_text(), sheet.text(design, plan))
+  expect between(html, "<li>", "</li>") == section(text, "NOT SET AS DRAWN")
+  expect between(html, "<p>", "</p>") == [text.lines()[1], sheet.metal_note]
+
+  rows =
+    between(html, "<tr>", "</tr>").map(row => between(row, "\">", "</t").filter(cell => cell != ""))
+  metal = section(text, "\nMETAL").filter(line => line != sheet.metal_note)
+  expect rows == cells(section(text, "STONES TO ISSUE") + metal + section(text, "AND THE TOP"))
+}
