@@ -1,5 +1,5 @@
 // The state of the editor, and what the designer can do to it. There's no screen or file here.
-import ./arrange { arrange }
+import ./arrange { arrange, is_arranged }
 import ./choices
 import ./curve { Knot }
 import ./design { Cluster, Design, Form, Part, Row, Target }
@@ -51,8 +51,14 @@ pub type App {
   // Stays on the screen until a save has worked.
   pub save_problem: Text = "",
 }
+  // The stones that are shown and printed are those of the latest design.
+  claim is_arranged(@design, @plan.value)
+  // No key changes the stock.
+  claim every method { @plan.layout.stock == old @plan.layout.stock }
 
 pub fn App.new(take design: Design, take plan: Plan) -> App {
+  proved require is_arranged(design, plan)
+
   App { design, plan: Frozen.of(plan) }
 }
 

@@ -28,6 +28,11 @@ pub fn arrange(design: Design, stock: Stock) -> Plan {
   plan
 }
 
+// Whether this is the plan that the design gives, with the plan's own stock.
+pub spec fn is_arranged(design: Design, plan: Plan) -> Bool {
+  arrange(design, plan.layout.stock) returns fresh and identical(fresh, plan)
+}
+
 // The main stones get the first pick of the room and of the stock, and pavé the last. Parts that
 // have the same turn go in the order in which they were added.
 table turn(form: Form) -> Int {

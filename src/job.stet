@@ -2,7 +2,7 @@
 import io
 import json
 import system
-import ./arrange { arrange }
+import ./arrange { arrange, is_arranged }
 import ./design { Design }
 import ./paper
 import ./plan { Plan }
@@ -32,6 +32,10 @@ pub fn reserve(folder: Path) -> io.Lock {
 
 // A job that has no design yet starts with an empty one.
 pub fn open(folder: Path, stock: Stock) -> (Design, Plan) {
+  claim if succeeds {
+    is_arranged(result.0, result.1) and result.1.layout.stock == stock
+  }
+
   design = read_design(folder) catch e { fail Failure { message: "can't use design.json: {e}" } }
   plan = arrange(design, stock) catch flaw {
     fail Failure { message: "can't use design.json: {system.unquoted_line(flaw.message)}" }
@@ -54,6 +58,8 @@ pub fn save(folder: Path, design: Design) {
 }
 
 pub fn print_sheets(folder: Path, design: Design, plan: Plan) {
+  proved require is_arranged(design, plan)
+
   io.save("{folder}/sheet.html", paper.page(design, plan).text())
   io.save("{folder}/sheet.txt", sheet.text(design, plan))
 }

@@ -48,6 +48,8 @@ fn autosave(folder: Path, edit state: State) {
 }
 
 fn print_to_files(folder: Path, edit app: App) {
+  claim before job.print_sheets(_, design, _) { design == old app.design }
+
   if app.design.outline.is_empty() { return app.notice.add(needs_outline) }
   job.print_sheets(folder, app.design, app.plan.value) catch e {
     return app.notice.add("Not printed: {e}")

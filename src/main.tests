@@ -92,6 +92,15 @@ test "p prints both sheets, and says if stones are left out" {
     and io.read_text("job/sheet.html").count("<circle") == 1
 }
 
+test "p prints the design as it is just then, even in a burst of keys" {
+  run_as_written()
+  (keys, stones) = each(("Ompcp", 14), ("Ompc", 1), ("Omcpup", 1), ("OmcuUp", 14))
+  Stdin.after(1s, keys)
+  Stdin.after(2s, "q")
+  expect main() == 0 and io.read_text("job/sheet.txt").contains(" mm, {stones} stone")
+  expect io.read_text("job/sheet.html").count("<circle") == stones
+}
+
 test "with a full disk nothing claims to have worked, and the design is printed at the end" {
   run_as_written()
   Fs.free_bytes = 0

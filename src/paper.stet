@@ -1,5 +1,6 @@
 // The job sheet as a page to print, with the setting map drawn to scale.
 import markup
+import ./arrange { is_arranged }
 import ./design { Design }
 import ./layout { Layout }
 import ./outline { Bounds }
@@ -13,6 +14,8 @@ const style: Html = embed "paper.html"
 const padding = 1000
 
 pub fn page(design: Design, plan: Plan) -> Html {
+  proved require is_arranged(design, plan)
+
   layout = plan.layout
   left_out: List<Html> = sheet.warnings(design, plan).map(line => "<li>{line}</li>")
   warnings: Html = if left_out.is_empty() {

@@ -2,6 +2,7 @@
 import unicode
 import vectors { vec2 }
 import extra/tui { Frame, Style }
+import ./arrange { is_arranged }
 import ./design { Design }
 import ./gold
 import ./layout { Layout, Refusal }
@@ -151,6 +152,8 @@ fn map_text(layout: Layout) -> Text {
 }
 
 pub fn text(design: Design, plan: Plan) -> Text {
+  proved require is_arranged(design, plan)
+
   layout = plan.layout
   var sections: List<Text> = ["PENDANT JOB SHEET\n{summary(layout)}"]
   left_out = warnings(design, plan)
