@@ -36,6 +36,8 @@ pub fn open(folder: Path, stock: Stock) -> (Design, Plan) {
     is_arranged(result.0, result.1) and result.1.layout.stock == stock
   }
 
+  claim if succeeds { last read_design returned saved and saved == result.0 }
+
   design = read_design(folder) catch e { fail Failure { message: "can't use design.json: {e}" } }
   plan = arrange(design, stock) catch flaw {
     fail Failure { message: "can't use design.json: {system.unquoted_line(flaw.message)}" }
@@ -46,6 +48,11 @@ pub fn open(folder: Path, stock: Stock) -> (Design, Plan) {
 
 // Strict, since a misspelled field would otherwise be dropped at the next save.
 fn read_design(folder: Path) -> Design {
+  // Only a file that's missing counts as an empty design.
+  claim if succeeds {
+    json.decode_strict<Design> returned _ or io.read failed io.Error { reason: :missing, .. }
+  }
+
   saved = io.read("{folder}/design.json") catch io.Error { reason: :missing, .. } {
     return Design {}
   }
@@ -54,6 +61,9 @@ fn read_design(folder: Path) -> Design {
 }
 
 pub fn save(folder: Path, design: Design) {
+  claim if succeeds { io.save returned _ }
+  claim before io.save(_, contents, _) { contents == json.encode(design) + "\n" }
+
   io.save("{folder}/design.json", json.encode(design) + "\n")
 }
 

@@ -24,6 +24,11 @@ data Options {
 
 Options is cli.Cli { job as "JOB", stock as "STOCK" }
 
+// The design is only saved by the one window that holds the job, and only if what was there could
+// be read. Nothing else writes to it, or to the stock.
+claim before job.save(_, _) { job.reserve returned _ and job.open returned _ }
+claim never uses files except [files.read, job.reserve, job.save, job.print_sheets]
+
 // How long the program has to finish after a signal such as SIGTERM.
 const time_to_stop = 5s
 
@@ -33,6 +38,10 @@ const save_interval = 250ms
 data State { app: App, saved: Design }
 
 fn save_changes(folder: Path, edit state: State) {
+  // A design only counts as saved once it has been.
+  claim if succeeds { state.saved == state.app.design } else { state.saved == old state.saved }
+  claim state.saved == old state.saved or job.save(design: state.saved) returned _
+
   if state.app.design == state.saved { return }
   job.save(folder, state.app.design)
   state.saved = state.app.design
