@@ -2,7 +2,7 @@
 import ./border
 import ./clusters
 import ./design { Design, Form, Part, Row }
-import ./layout { Layout }
+import ./layout { Layout, Stone }
 import ./outline { Outline }
 import ./pave
 import ./plan { Order, Plan }
@@ -20,12 +20,24 @@ pub fn arrange(design: Design, stock: Stock) -> Plan {
       and result.layout.outline == Outline.through(design.outline)
   }
 
+  // Each stone is of its part's kind, and its size is in that part's range.
+  claim if succeeds {
+    every stone in result.layout.stones { is_as_designed(stone, design, stock) }
+  }
+
   var plan = Plan { layout: Layout.new(Outline.through(design.outline), design.margin, stock) }
   turns = List
     .filled_by(design.parts.size, index => index)
     .sorted_by(index => turn(design.parts[index].form))
   for index in turns { add_part(edit plan, index, design.parts[index]) }
   plan
+}
+
+pub spec fn is_as_designed(stone: Stone, design: Design, stock: Stock) -> Bool {
+  design.parts.get(stone.part) is some(part)
+    and stock.packets.get(stone.packet) is some(packet)
+    and packet.kind == part.kind
+    and part.smallest <= packet.diameter <= part.largest
 }
 
 // Whether this is the plan that the design gives, with the plan's own stock.
@@ -42,6 +54,12 @@ table turn(form: Form) -> Int {
 }
 
 fn add_part(edit plan: Plan, index: Size, part: Part) {
+  claim plan.adds_to(
+    old plan,
+    Order { part: index, kind: part.kind },
+    part.sizes(old plan.layout.stock),
+  )
+
   order = Order { part: index, kind: part.kind }
   sizes = part.sizes(plan.layout.stock)
   match part.form {
@@ -54,6 +72,8 @@ fn add_part(edit plan: Plan, index: Size, part: Part) {
 }
 
 fn add_row(edit plan: Plan, order: Order, row: Row, sizes: [Diameter]) {
+  claim plan.adds_to(old plan, order, sizes)
+
   margin = plan.layout.margin
   if row.taper == :even {
     _ = plan.fill_evenly(order, sizes, size => {
@@ -69,6 +89,8 @@ fn add_row(edit plan: Plan, order: Order, row: Row, sizes: [Diameter]) {
 }
 
 fn add_border(edit plan: Plan, order: Order, sizes: [Diameter]) {
+  claim plan.adds_to(old plan, order, sizes)
+
   (outline, margin) = (plan.layout.outline, plan.layout.margin)
   _ = plan.fill_evenly(order, sizes, size => {
     path = border.path(outline, radius(size) + microns(margin))

@@ -10,6 +10,8 @@ import ./stock { Diameter, radius }
 // A cluster on a stone, or on the place that's kept for one, becomes its halo. Elsewhere it gets a
 // center of its own. No ring has larger stones than the ring inside it.
 pub fn add(edit plan: Plan, order: Order, cluster: Cluster, sizes: [Diameter]) {
+  claim plan.adds_to(old plan, order, sizes)
+
   margin = plan.layout.margin
   (center, core) = find_core(edit plan, order, cluster.center, sizes)
   var inner = F64(core), largest = sizes[0]
@@ -22,6 +24,8 @@ pub fn add(edit plan: Plan, order: Order, cluster: Cluster, sizes: [Diameter]) {
 
 // The center and radius of the stone in the middle.
 fn find_core(edit plan: Plan, order: Order, at: Point, sizes: [Diameter]) -> (Point, Int) {
+  claim plan.adds_to(old plan, order, sizes)
+
   if plan.layout.place_at(at) is none { plan.fill(order, at.vector(), sizes) }
   place = plan.layout.place_at(at) else return (at, radius(sizes[0]))
   (place.center, place.radius)

@@ -47,6 +47,7 @@ pub table Taper | title: Str {
 // largest that was asked for, so that the stones that are missing can be counted.
 pub fn Part.sizes(self, stock: Stock) -> List<Diameter> {
   claim not result.is_empty()
+  claim every size in result { @smallest <= size <= @largest }
 
   sizes = stock.sizes(@kind).filter(size => @smallest <= size <= @largest)
   if sizes.is_empty() { [@largest] } else { sizes }

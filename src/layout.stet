@@ -92,6 +92,15 @@ pub spec fn are_twins(first: Stone, second: Stone) -> Bool {
     and first.packet == second.packet
 }
 
+// Whether this is `before`, with any more stones and places after the ones that it had.
+pub spec fn Layout.extends(self, before: Layout) -> Bool {
+  @margin == before.margin
+    and @stock == before.stock
+    and @outline == before.outline
+    and before.stones.is_prefix_of(@stones)
+    and before.waiting.is_prefix_of(@waiting)
+}
+
 pub fn Layout.new(take outline: Outline, margin: Margin, take stock: Stock) -> Layout {
   Layout { outline, margin, stock }
 }
@@ -122,11 +131,13 @@ pub fn Layout.place_at(self, point: Point) -> Place? {
 pub fn Layout.set(edit self, center: Point, packet: Size, part: Size) -> Refusal? {
   claim if result is none {
     @stones.size == old @stones.size + stones_for(center)
+      and @stones[old @stones.size].center == center
   } else {
     @stones == old @stones
   }
 
-  claim @waiting == old @waiting
+  claim every stone in @stones[old @stones.size..] { stone.packet == packet and stone.part == part }
+  claim @extends(old self) and @waiting == old @waiting
 
   stone = Stone { center, radius: radius(@stock.packets[packet].diameter), packet, part }
   if @obstacle(stone.place()) is some(refusal) { return refusal }
@@ -147,7 +158,7 @@ pub fn Layout.keep(edit self, place: Place) -> Refusal? {
     @waiting == old @waiting
   }
 
-  claim @stones == old @stones
+  claim @extends(old self) and @stones == old @stones
 
   if @obstacle(place) is some(refusal) { return refusal }
 

@@ -10,6 +10,8 @@ const step = 50
 // Once even the smallest size has run out, each place that's left is recorded as a gap. The
 // layout doesn't keep those places, so another pavé may fill them.
 pub fn add(edit plan: Plan, order: Order, sizes: [Diameter]) {
+  claim plan.adds_to(old plan, order, sizes)
+
   bounds = plan.layout.outline.bounds() else return
   var taken = plan.layout.places()
   for size in sizes {

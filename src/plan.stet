@@ -1,7 +1,7 @@
 // A layout, along with the places that the design wanted filled and that had to stay empty.
 import ./geometry { Point, Vector }
-import ./layout { Layout, Margin, Place, Refusal }
-import ./stock { Diameter, microns, radius }
+import ./layout { Layout, Margin, Place, Refusal, Stone }
+import ./stock { Diameter, Stock, microns, radius }
 
 // Proposals leave this many microns to spare, since a center moves when it's rounded to a point.
 const rounding_allowance = 2
@@ -19,6 +19,26 @@ pub data Plan { layout: Layout, gaps: List<Gap> = [], bare_stems: List<Size> = [
 // What a stone is set for: a part's position in the design, and its kind of stone.
 pub data Order { part: Size, kind: Str }
 
+pub spec fn Order.is_met_by(self, stone: Stone, stock: Stock, sizes: [Diameter]) -> Bool {
+  stone.part == @part
+    and stock.packets.get(stone.packet) is some(packet)
+    and packet.kind == @kind
+    and sizes.has(packet.diameter)
+}
+
+// Whether this is `before`, with any more stones and gaps for just this order, in these sizes.
+pub spec fn Plan.adds_to(self, before: Plan, order: Order, sizes: [Diameter]) -> Bool {
+  @layout.extends(before.layout)
+    and every index in before.layout.stones.size..@layout.stones.size {
+      order.is_met_by(@layout.stones[index], @layout.stock, sizes)
+    }
+    and before.gaps.size <= @gaps.size
+    and every index in 0..before.gaps.size { identical(@gaps[index], before.gaps[index]) }
+    and every index in before.gaps.size..@gaps.size {
+      @gaps[index].part == order.part and sizes.has(@gaps[index].diameter)
+    }
+}
+
 // How far apart to propose the centers of two neighbors.
 pub fn pitch(first: Diameter, second: Diameter, margin: Margin) -> F64 {
   F64(radius(first) + microns(margin) + radius(second) + rounding_allowance)
@@ -26,6 +46,14 @@ pub fn pitch(first: Diameter, second: Diameter, margin: Margin) -> F64 {
 
 // Sets a stone of this size from the first packet that has enough, or says why it can't.
 pub fn Plan.set(edit self, order: Order, position: Vector, size: Diameter) -> Refusal? {
+  claim @adds_to(old self, order, [size]) and identical(@gaps, old @gaps)
+  claim if result is none {
+    Point.near(position) is some(center)
+      and @layout.stones.get(old @layout.stones.size)?.center == center
+  } else {
+    @layout.stones == old @layout.stones
+  }
+
   center = Point.near(position) else return :near_edge
   for index in 0..@layout.stock.packets.size {
     packet = @layout.stock.packets[index]
@@ -37,20 +65,38 @@ pub fn Plan.set(edit self, order: Order, position: Vector, size: Diameter) -> Re
   :out_of_stock
 }
 
+// Sets the first of these sizes that fits and is in stock, and returns that stone.
+pub fn Plan.set_first(edit self, order: Order, center: Vector, sizes: [Diameter]) -> Stone? {
+  claim @adds_to(old self, order, sizes) and identical(@gaps, old @gaps)
+  claim if result is some(stone) {
+    @layout.stones.has(stone)
+      and Point.near(center) == stone.center
+      and order.is_met_by(stone, @layout.stock, sizes)
+  }
+
+  next = @layout.stones.size
+  for size in sizes {
+    if @set(order, center, size) is none { return @layout.stones[next] }
+  }
+
+  none
+}
+
 // Sets the first of these sizes that fits and is in stock, or else leaves the stone out.
 pub fn Plan.fill(edit self, order: Order, center: Vector, sizes: [Diameter]) {
   require not sizes.is_empty()
+  claim @adds_to(old self, order, sizes)
 
-  for size in sizes {
-    if @set(order, center, size) is none { return }
-  }
-
-  @gaps.push(@leave_out(order, center, sizes))
+  if @set_first(order, center, sizes) is none { @gaps.push(@leave_out(order, center, sizes)) }
 }
 
 // Keeps the place for the first of these sizes that fits, which is then only short of stock. If
 // none fits, no place is kept.
 pub fn Plan.leave_out(edit self, order: Order, center: Vector, sizes: [Diameter]) -> Gap {
+  claim @layout.extends(old @layout) and @layout.stones == old @layout.stones
+  claim identical(@gaps, old @gaps)
+  claim result.part == order.part and sizes.has(result.diameter)
+
   var gap = Gap { center, diameter: sizes[0], reason: :near_edge, part: order.part }
   point = Point.near(center) else return gap
   for size in sizes {
@@ -69,6 +115,8 @@ pub fn Plan.fill_evenly(
   sizes: [Diameter],
   places: fn(Diameter) -> List<Vector>,
 ) -> Diameter {
+  claim sizes.has(result) and @adds_to(old self, order, sizes)
+
   size = @best_size(order, sizes, places)
   for center in places(size) { @fill(order, center, [size]) }
   size
@@ -83,6 +131,8 @@ fn Plan.best_size(
   sizes: [Diameter],
   places: fn(Diameter) -> List<Vector>,
 ) -> Diameter {
+  claim sizes.has(result)
+
   var in_stock: Diameter? = none, fullest = sizes[0], best_share = 0.0
   var roomiest = sizes[0], most_kept = 0.0
   for size in sizes {

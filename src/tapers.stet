@@ -1,15 +1,13 @@
 // Sets the stones of a tapering row, and shares out the sizes that run short.
 import ./geometry { Point }
-import ./layout { Layout, Place }
+import ./layout { Layout, Place, Stone }
 import ./plan { Order, Plan }
 import ./rows { Seat }
-import ./stock { Diameter, microns }
+import ./stock { Diameter, microns, radius }
 import ./stretches { Stretch }
 
 pub fn add(edit plan: Plan, order: Order, wanted: [Seat], sizes: [Diameter]) {
-  claim plan.layout.margin == old plan.layout.margin
-    and plan.layout.stock == old plan.layout.stock
-    and plan.layout.outline == old plan.layout.outline
+  claim plan.adds_to(old plan, order, sizes)
 
   seats = seats_with_room(edit plan, order, wanted, sizes)
   var in_full = Plan { layout: plan.layout }
@@ -19,11 +17,13 @@ pub fn add(edit plan: Plan, order: Order, wanted: [Seat], sizes: [Diameter]) {
   }
 
   // The stones are still set in the seats' order, so a short packet doesn't shuffle their numbers.
-  shared_out = share_out(plan.layout, order, seats, sizes)
-  for seat in seats {
-    center = Point.near(seat.center) else panic("a seat with room is on the worksheet")
-    if shared_out.stone_at(center) is some(stone) {
-      none = plan.layout.set(center, stone.packet, order.part) else panic("it was set in the trial")
+  given = share_out(plan.layout, order, seats, sizes)
+  for at, seat in seats {
+    invariant plan.adds_to(old plan, order, sizes)
+
+    if given[at] is some(stone) {
+      none = plan.layout.set(stone.center, stone.packet, order.part)
+        else panic("it was set in the trial")
     } else {
       plan.gaps.push(plan.leave_out(order, seat.center, [seat.size]))
     }
@@ -34,6 +34,9 @@ pub fn add(edit plan: Plan, order: Order, wanted: [Seat], sizes: [Diameter]) {
 // are recorded as gaps. The largest get the first pick of the room, and are numbered first, unless
 // they would crowd a stem.
 fn seats_with_room(edit plan: Plan, order: Order, wanted: [Seat], sizes: [Diameter]) -> List<Seat> {
+  claim plan.adds_to(old plan, order, sizes)
+  claim every seat in result { sizes.has(seat.size) }
+
   var trial = Plan { layout: copy plan.layout }, seats = List<Seat>()
   for seat in rows.crowded_last(wanted.sorted_by(other => -other.size.units), plan.layout.margin) {
     gap = trial.leave_out(order, seat.center, sizes.filter(size => size <= seat.size))
@@ -47,22 +50,38 @@ fn seats_with_room(edit plan: Plan, order: Order, wanted: [Seat], sizes: [Diamet
   seats
 }
 
-// Serves the seats from the row's largest point outward. A tie goes to the seat nearer the first
-// point.
-fn share_out(layout: Layout, order: Order, seats: [Seat], sizes: [Diameter]) -> Layout {
-  var trial = Plan { layout }, remaining = copy sizes
-  for seat in seats.sorted_by(other => (other.depth, other.index)) {
-    for given in remaining.filter(size => size <= seat.size) {
-      if trial.set(order, seat.center, given) is not none { continue }
-
-      // A size that this seat did without may have an odd stone left, which would make the taper
-      // grow again if it went on the center line further out.
-      remaining.retain(size => not (given < size <= seat.size))
-      break
+// The stone that each seat gets, when they're served from the row's largest point outward. A tie
+// goes to the seat nearer the first point.
+fn share_out(layout: Layout, order: Order, seats: [Seat], sizes: [Diameter]) -> List<Stone?> {
+  claim result.size == seats.size
+  claim every at, seat in seats {
+    if result[at] is some(stone) {
+      Point.near(seat.center) == stone.center and order.is_met_by(stone, layout.stock, sizes)
     }
   }
 
-  trial.layout
+  var trial = Plan { layout }, remaining = copy sizes, given = List<Stone?>.filled(seats.size, none)
+  turns = List.filled_by(seats.size, at => at).sorted_by(at => (seats[at].depth, seats[at].index))
+  for at in turns {
+    invariant trial.layout.stock == layout.stock and given.size == seats.size
+    invariant every size in remaining { sizes.has(size) }
+    invariant every done, seat in seats {
+      if given[done] is some(stone) {
+        Point.near(seat.center) == stone.center and order.is_met_by(stone, layout.stock, sizes)
+      }
+    }
+
+    seat = seats[at]
+    stone =
+      trial.set_first(order, seat.center, remaining.filter(size => size <= seat.size)) else continue
+    given[at] = stone
+
+    // A size that this seat did without may have an odd stone left, which would make the taper grow
+    // again if it went on the center line further out.
+    remaining.retain(size => not (stone.radius < radius(size) and size <= seat.size))
+  }
+
+  given
 }
 
 // Stones that step down keep their places, so they can leave room between them. Returns whether
@@ -75,13 +94,15 @@ pub fn is_left_bare(plan: Plan, order: Order, stretch: Stretch) -> Bool {
   stones = plan.layout.stones
     .filter(stone => stone.part == order.part and stretch.is_stem_through(stone.center.vector()))
     .sorted_by(stone => stone.center.y)
-  radius = stones.map(stone => stone.radius).min() else return false
-  reach = radius + microns(plan.layout.margin)
+  least = stones.map(stone => stone.radius).min() else return false
+  reach = least + microns(plan.layout.margin)
   for index in 1..stones.size {
     (upper, lower) = (stones[index - 1], stones[index])
     (top, bottom) = (upper.center.y + upper.radius + reach, lower.center.y - lower.radius - reach)
     for y in top..=bottom {
-      if plan.layout.obstacle(Place { center: Point { x: 0, y }, radius }) is none { return true }
+      if plan.layout.obstacle(Place { center: Point { x: 0, y }, radius: least }) is none {
+        return true
+      }
     }
   }
 
