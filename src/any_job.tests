@@ -60,11 +60,12 @@ test "in any job, the reason that's given for leaving a stone out is true" (
       :near_stone => if is_full or not is_tapering(part) {
         expect disc.metal_among(taken) < margin + hair
       }
+      // A taper may hold back a packet's odd stone, so as not to grow again.
       :out_of_stock => {
         for index, packet in stock.packets {
           if packet.kind != part.kind or packet.diameter != gap.diameter { continue }
           left = packet.count - layout.stones.count(stone => stone.packet == index)
-          expect left < if disc.center.x == 0.0 { 1 } else { 2 }
+          expect left < if disc.center.x == 0.0 and not is_tapering(part) { 1 } else { 2 }
         }
 
         expect disc.metal_to_edge(layout.outline) >= margin - hair

@@ -25,6 +25,13 @@ pub fn arrange(design: Design, stock: Stock) -> Plan {
     every stone in result.layout.stones { is_as_designed(stone, design, stock) }
   }
 
+  // Each stone that's reported as short of stock has its place kept, unless it's pavé.
+  claim if succeeds {
+    every gap in result.gaps {
+      design.parts.get(gap.part)?.form == :pave or gap.is_kept_in(result.layout)
+    }
+  }
+
   var plan = Plan { layout: Layout.new(Outline.through(design.outline), design.margin, stock) }
   turns = List
     .filled_by(design.parts.size, index => index)
@@ -60,6 +67,8 @@ fn add_part(edit plan: Plan, index: Size, part: Part) {
     part.sizes(old plan.layout.stock),
   )
 
+  claim part.form == :pave or plan.keeps_places_since(old plan)
+
   order = Order { part: index, kind: part.kind }
   sizes = part.sizes(plan.layout.stock)
   match part.form {
@@ -72,7 +81,7 @@ fn add_part(edit plan: Plan, index: Size, part: Part) {
 }
 
 fn add_row(edit plan: Plan, order: Order, row: Row, sizes: [Diameter]) {
-  claim plan.adds_to(old plan, order, sizes)
+  claim plan.adds_to(old plan, order, sizes) and plan.keeps_places_since(old plan)
 
   margin = plan.layout.margin
   if row.taper == :even {
@@ -89,7 +98,7 @@ fn add_row(edit plan: Plan, order: Order, row: Row, sizes: [Diameter]) {
 }
 
 fn add_border(edit plan: Plan, order: Order, sizes: [Diameter]) {
-  claim plan.adds_to(old plan, order, sizes)
+  claim plan.adds_to(old plan, order, sizes) and plan.keeps_places_since(old plan)
 
   (outline, margin) = (plan.layout.outline, plan.layout.margin)
   _ = plan.fill_evenly(order, sizes, size => {

@@ -10,7 +10,7 @@ import ./stock { Diameter, radius }
 // A cluster on a stone, or on the place that's kept for one, becomes its halo. Elsewhere it gets a
 // center of its own. No ring has larger stones than the ring inside it.
 pub fn add(edit plan: Plan, order: Order, cluster: Cluster, sizes: [Diameter]) {
-  claim plan.adds_to(old plan, order, sizes)
+  claim plan.adds_to(old plan, order, sizes) and plan.keeps_places_since(old plan)
 
   margin = plan.layout.margin
   (center, core) = find_core(edit plan, order, cluster.center, sizes)
@@ -24,7 +24,7 @@ pub fn add(edit plan: Plan, order: Order, cluster: Cluster, sizes: [Diameter]) {
 
 // The center and radius of the stone in the middle.
 fn find_core(edit plan: Plan, order: Order, at: Point, sizes: [Diameter]) -> (Point, Int) {
-  claim plan.adds_to(old plan, order, sizes)
+  claim plan.adds_to(old plan, order, sizes) and plan.keeps_places_since(old plan)
 
   if plan.layout.place_at(at) is none { plan.fill(order, at.vector(), sizes) }
   place = plan.layout.place_at(at) else return (at, radius(sizes[0]))

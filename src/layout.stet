@@ -101,6 +101,28 @@ pub spec fn Layout.extends(self, before: Layout) -> Bool {
     and before.waiting.is_prefix_of(@waiting)
 }
 
+// Whether a stone here and its twin would have the margin from the edge, from everything that's set
+// or kept, and from each other.
+pub spec fn Layout.has_room_for(self, place: Place) -> Bool {
+  twin = place.mirrored()
+  is_within(place, @outline, @margin)
+    and is_within(twin, @outline, @margin)
+    and every stone in @stones {
+      are_apart(stone.place(), place, @margin) and are_apart(stone.place(), twin, @margin)
+    }
+    and every other in @waiting {
+      are_apart(other, place, @margin) and are_apart(other, twin, @margin)
+    }
+    and (place.center.x == 0 or are_apart(place, twin, @margin))
+}
+
+// Whether this packet has enough left for a stone here and its twin.
+pub spec fn Layout.can_supply(self, center: Point, packet: Size) -> Bool {
+  @stock.packets.get(packet) is some(listed)
+    and @stones.count(stone => stone.packet == packet) + (if center.x == 0 { 1 } else { 2 })
+      <= listed.count
+}
+
 pub fn Layout.new(take outline: Outline, margin: Margin, take stock: Stock) -> Layout {
   Layout { outline, margin, stock }
 }
@@ -139,6 +161,12 @@ pub fn Layout.set(edit self, center: Point, packet: Size, part: Size) -> Refusal
   claim every stone in @stones[old @stones.size..] { stone.packet == packet and stone.part == part }
   claim @extends(old self) and @waiting == old @waiting
 
+  // It's only refused for a reason.
+  spec has_room =
+    (old self).has_room_for(Place { center, radius: radius(old @stock.packets[packet].diameter) })
+  claim (result is none) == (has_room and (old self).can_supply(center, packet))
+  claim (result == :out_of_stock) == (has_room and not (old self).can_supply(center, packet))
+
   stone = Stone { center, radius: radius(@stock.packets[packet].diameter), packet, part }
   if @obstacle(stone.place()) is some(refusal) { return refusal }
   if @left(packet) < stones_for(center) { return :out_of_stock }
@@ -159,6 +187,7 @@ pub fn Layout.keep(edit self, place: Place) -> Refusal? {
   }
 
   claim @extends(old self) and @stones == old @stones
+  claim (result is none) == (old self).has_room_for(place) and result != :out_of_stock
 
   if @obstacle(place) is some(refusal) { return refusal }
 
@@ -169,6 +198,8 @@ pub fn Layout.keep(edit self, place: Place) -> Refusal? {
 
 // Why there's no room for a stone here along with its twin, or none if there is.
 pub fn Layout.obstacle(self, place: Place) -> Refusal? {
+  claim (result is none) == @has_room_for(place) and result != :out_of_stock
+
   twin = place.mirrored()
   is_pair = not place.center.is_on_center_line()
   if not (@is_inside(place) and @is_inside(twin)) { return :near_edge }

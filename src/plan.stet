@@ -39,6 +39,31 @@ pub spec fn Plan.adds_to(self, before: Plan, order: Order, sizes: [Diameter]) ->
     }
 }
 
+// Whether a stone of this size would have room here.
+pub spec fn fits(layout: Layout, position: Vector, size: Diameter) -> Bool {
+  Point.near(position) is some(center)
+    and layout.has_room_for(Place { center, radius: radius(size) })
+}
+
+// Whether some packet has enough of this kind and size left for a stone here and its twin.
+pub spec fn is_in_stock(layout: Layout, kind: Str, position: Vector, size: Diameter) -> Bool {
+  Point.near(position) is some(center) and any index, packet in layout.stock.packets {
+    packet.kind == kind and packet.diameter == size and layout.can_supply(center, index)
+  }
+}
+
+// Whether the layout keeps this gap's place, at its size, if it's only short of stock.
+pub spec fn Gap.is_kept_in(self, layout: Layout) -> Bool {
+  @reason != :out_of_stock
+    or (Point.near(@center) is some(center)
+      and layout.waiting.has(Place { center, radius: radius(@diameter) }))
+}
+
+// The same for each gap that's been added since `before`.
+pub spec fn Plan.keeps_places_since(self, before: Plan) -> Bool {
+  every index in before.gaps.size..@gaps.size { @gaps[index].is_kept_in(@layout) }
+}
+
 // How far apart to propose the centers of two neighbors.
 pub fn pitch(first: Diameter, second: Diameter, margin: Margin) -> F64 {
   F64(radius(first) + microns(margin) + radius(second) + rounding_allowance)
@@ -51,8 +76,11 @@ pub fn Plan.set(edit self, order: Order, position: Vector, size: Diameter) -> Re
     Point.near(position) is some(center)
       and @layout.stones.get(old @layout.stones.size)?.center == center
   } else {
-    @layout.stones == old @layout.stones
+    @layout == old @layout
   }
+
+  claim (result is none)
+    == (fits(old @layout, position, size) and is_in_stock(old @layout, order.kind, position, size))
 
   center = Point.near(position) else return :near_edge
   for index in 0..@layout.stock.packets.size {
@@ -74,6 +102,12 @@ pub fn Plan.set_first(edit self, order: Order, center: Vector, sizes: [Diameter]
       and order.is_met_by(stone, @layout.stock, sizes)
   }
 
+  claim if result is none {
+    @layout == old @layout and every size in sizes {
+      not (fits(@layout, center, size) and is_in_stock(@layout, order.kind, center, size))
+    }
+  }
+
   next = @layout.stones.size
   for size in sizes {
     if @set(order, center, size) is none { return @layout.stones[next] }
@@ -85,7 +119,19 @@ pub fn Plan.set_first(edit self, order: Order, center: Vector, sizes: [Diameter]
 // Sets the first of these sizes that fits and is in stock, or else leaves the stone out.
 pub fn Plan.fill(edit self, order: Order, center: Vector, sizes: [Diameter]) {
   require not sizes.is_empty()
-  claim @adds_to(old self, order, sizes)
+  claim @adds_to(old self, order, sizes) and @keeps_places_since(old self)
+
+  // A stone that has room and is in stock is never left out.
+  claim if any size in sizes {
+    fits(old @layout, center, size) and is_in_stock(old @layout, order.kind, center, size)
+  } {
+    @gaps.size == old @gaps.size
+  }
+
+  // One that has room and is left out is reported as short of stock, and so has its place kept.
+  claim if @gaps.get(old @gaps.size) is some(gap) {
+    (gap.reason == :out_of_stock) == any size in sizes { fits(old @layout, center, size) }
+  }
 
   if @set_first(order, center, sizes) is none { @gaps.push(@leave_out(order, center, sizes)) }
 }
@@ -96,6 +142,18 @@ pub fn Plan.leave_out(edit self, order: Order, center: Vector, sizes: [Diameter]
   claim @layout.extends(old @layout) and @layout.stones == old @layout.stones
   claim identical(@gaps, old @gaps)
   claim result.part == order.part and sizes.has(result.diameter)
+
+  // Its place is kept whenever there's room for it, at the first size that fits.
+  claim (result.reason == :out_of_stock) == any size in sizes { fits(old @layout, center, size) }
+  claim result.is_kept_in(@layout)
+  claim if result.reason == :out_of_stock {
+    any first, size in sizes {
+      size == result.diameter
+        and every other in sizes[..first] { not fits(old @layout, center, other) }
+    }
+  } else {
+    @layout == old @layout
+  }
 
   var gap = Gap { center, diameter: sizes[0], reason: :near_edge, part: order.part }
   point = Point.near(center) else return gap
@@ -115,7 +173,7 @@ pub fn Plan.fill_evenly(
   sizes: [Diameter],
   places: fn(Diameter) -> List<Vector>,
 ) -> Diameter {
-  claim sizes.has(result) and @adds_to(old self, order, sizes)
+  claim sizes.has(result) and @adds_to(old self, order, sizes) and @keeps_places_since(old self)
 
   size = @best_size(order, sizes, places)
   for center in places(size) { @fill(order, center, [size]) }

@@ -7,7 +7,7 @@ import ./stock { Diameter, microns, radius }
 import ./stretches { Stretch }
 
 pub fn add(edit plan: Plan, order: Order, wanted: [Seat], sizes: [Diameter]) {
-  claim plan.adds_to(old plan, order, sizes)
+  claim plan.adds_to(old plan, order, sizes) and plan.keeps_places_since(old plan)
 
   seats = seats_with_room(edit plan, order, wanted, sizes)
   var in_full = Plan { layout: plan.layout }
@@ -19,7 +19,7 @@ pub fn add(edit plan: Plan, order: Order, wanted: [Seat], sizes: [Diameter]) {
   // The stones are still set in the seats' order, so a short packet doesn't shuffle their numbers.
   given = share_out(plan.layout, order, seats, sizes)
   for at, seat in seats {
-    invariant plan.adds_to(old plan, order, sizes)
+    invariant plan.adds_to(old plan, order, sizes) and plan.keeps_places_since(old plan)
 
     if given[at] is some(stone) {
       none = plan.layout.set(stone.center, stone.packet, order.part)
@@ -34,7 +34,7 @@ pub fn add(edit plan: Plan, order: Order, wanted: [Seat], sizes: [Diameter]) {
 // are recorded as gaps. The largest get the first pick of the room, and are numbered first, unless
 // they would crowd a stem.
 fn seats_with_room(edit plan: Plan, order: Order, wanted: [Seat], sizes: [Diameter]) -> List<Seat> {
-  claim plan.adds_to(old plan, order, sizes)
+  claim plan.adds_to(old plan, order, sizes) and plan.keeps_places_since(old plan)
   claim every seat in result { sizes.has(seat.size) }
 
   var trial = Plan { layout: copy plan.layout }, seats = List<Seat>()
