@@ -1,8 +1,11 @@
 // Turns a design into stones.
+part arrange_proofs
+
 import ./border
 import ./clusters
 import ./design { Design, Form, Part, Row }
-import ./layout { Layout, Stone }
+import ./geometry { Vector }
+import ./layout { Layout, Margin, Stone }
 import ./outline { Outline }
 import ./pave
 import ./plan { Order, Plan }
@@ -32,11 +35,41 @@ pub fn arrange(design: Design, stock: Stock) -> Plan {
     }
   }
 
+  // Each place that a part wants is either set or reported as left out.
+  claim if succeeds {
+    every index, part in design.parts { is_accounted_for(result, index, part) }
+  }
+
   var plan = Plan { layout: Layout.new(Outline.through(design.outline), design.margin, stock) }
   turns = List
     .filled_by(design.parts.size, index => index)
     .sorted_by(index => turn(design.parts[index].form))
-  for index in turns { add_part(edit plan, index, design.parts[index]) }
+  for at, index in turns {
+    invariant plan.layout.margin == design.margin and plan.layout.stock == stock
+    invariant every done in turns[..at] { is_accounted_for(plan, done, design.parts[done]) }
+    invariant every ahead in turns[at..] { plan.tally(ahead) == 0 }
+
+    spec before = plan
+    add_part(edit plan, index, design.parts[index])
+    prove every other in 0..design.parts.size {
+      if other != index {
+        plan.tally(other) == before.tally(other)
+          and if is_accounted_for(before, other, design.parts[other]) {
+            is_accounted_for(plan, other, design.parts[other])
+          }
+      }
+    } by {
+      others_stay(
+        before,
+        plan,
+        Order { part: index, kind: design.parts[index].kind },
+        design.parts[index].sizes(stock),
+        other,
+        design.parts[other],
+      )
+    }
+  }
+
   plan
 }
 
@@ -45,6 +78,34 @@ pub spec fn is_as_designed(stone: Stone, design: Design, stock: Stock) -> Bool {
     and stock.packets.get(stone.packet) is some(packet)
     and packet.kind == part.kind
     and part.smallest <= packet.diameter <= part.largest
+}
+
+// A row or a border has exactly as many stones set or reported as it has places, in one of its
+// sizes. Pavé has no places of its own, since it takes whatever room is left.
+pub spec fn is_accounted_for(plan: Plan, index: Size, part: Part) -> Bool {
+  sizes = part.sizes(plan.layout.stock)
+  match part.form {
+    :main_stone(center) => plan.accounts_for(index, [center.vector()], 0)
+    :row(row) => has_row(plan, index, row, sizes)
+    :cluster(cluster) => clusters.is_accounted_for(plan, index, cluster, sizes)
+    :border => has_border(plan, index, sizes)
+    :pave => true
+  }
+}
+
+spec fn has_row(plan: Plan, index: Size, row: Row, sizes: [Diameter]) -> Bool {
+  margin = plan.layout.margin
+  if row.taper == :even {
+    any size in sizes { plan.accounts_for(index, even_places(row, size, margin), 0) }
+  } else {
+    plan.accounts_for(index, tapers.centers(rows.seats(row.knots, sizes, row.taper, margin)), 0)
+  }
+}
+
+spec fn has_border(plan: Plan, index: Size, sizes: [Diameter]) -> Bool {
+  any size in sizes {
+    plan.accounts_for(index, border_places(plan.layout.outline, size, plan.layout.margin), 0)
+  }
 }
 
 // Whether this is the plan that the design gives, with the plan's own stock.
@@ -68,6 +129,7 @@ fn add_part(edit plan: Plan, index: Size, part: Part) {
   )
 
   claim part.form == :pave or plan.keeps_places_since(old plan)
+  claim if (old plan).tally(index) == 0 { is_accounted_for(plan, index, part) }
 
   order = Order { part: index, kind: part.kind }
   sizes = part.sizes(plan.layout.stock)
@@ -82,13 +144,11 @@ fn add_part(edit plan: Plan, index: Size, part: Part) {
 
 fn add_row(edit plan: Plan, order: Order, row: Row, sizes: [Diameter]) {
   claim plan.adds_to(old plan, order, sizes) and plan.keeps_places_since(old plan)
+  claim if (old plan).tally(order.part) == 0 { has_row(plan, order.part, row, sizes) }
 
   margin = plan.layout.margin
   if row.taper == :even {
-    _ = plan.fill_evenly(order, sizes, size => {
-      seats = rows.seats(row.knots, [size], :even, margin)
-      rows.crowded_last(seats, margin).map(seat => seat.center)
-    })
+    _ = plan.fill_evenly(order, sizes, size => even_places(row, size, margin))
   } else {
     tapers.add(edit plan, order, rows.seats(row.knots, sizes, row.taper, margin), sizes)
     if stretches.of(row.knots).any(stretch => tapers.is_left_bare(plan, order, stretch)) {
@@ -97,12 +157,19 @@ fn add_row(edit plan: Plan, order: Order, row: Row, sizes: [Diameter]) {
   }
 }
 
+fn even_places(row: Row, size: Diameter, margin: Margin) -> List<Vector> {
+  rows.crowded_last(rows.seats(row.knots, [size], :even, margin), margin).map(seat => seat.center)
+}
+
 fn add_border(edit plan: Plan, order: Order, sizes: [Diameter]) {
   claim plan.adds_to(old plan, order, sizes) and plan.keeps_places_since(old plan)
+  claim if (old plan).tally(order.part) == 0 { has_border(plan, order.part, sizes) }
 
   (outline, margin) = (plan.layout.outline, plan.layout.margin)
-  _ = plan.fill_evenly(order, sizes, size => {
-    path = border.path(outline, radius(size) + microns(margin))
-    if path.is_empty() { [] } else { rows.even_places(path, size, margin) }
-  })
+  _ = plan.fill_evenly(order, sizes, size => border_places(outline, size, margin))
+}
+
+fn border_places(outline: Outline, size: Diameter, margin: Margin) -> List<Vector> {
+  path = border.path(outline, radius(size) + microns(margin))
+  if path.is_empty() { [] } else { rows.even_places(path, size, margin) }
 }

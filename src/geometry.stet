@@ -24,6 +24,8 @@ pub type Spot = Point where it.x >= 0, "must be on the center line or to its rig
 
 // Returns the nearest point, or none if that's off the worksheet.
 pub fn Point.near(position: Vector) -> Point? {
+  claim if result is some(point) { (point.x == 0) == (position.x.round() == 0.0) }
+
   x = try position.x.round().to_int(-worksheet_reach, worksheet_reach)
   y = try position.y.round().to_int(-worksheet_reach, worksheet_reach)
   Point { x, y }

@@ -116,6 +116,11 @@ pub spec fn Layout.has_room_for(self, place: Place) -> Bool {
     and (place.center.x == 0 or are_apart(place, twin, @margin))
 }
 
+pub spec fn Layout.is_taken_at(self, point: Point) -> Bool {
+  any stone in @stones { stone.place().covers(point) }
+    or any place in @waiting { place.covers(point) }
+}
+
 // Whether this packet has enough left for a stone here and its twin.
 pub spec fn Layout.can_supply(self, center: Point, packet: Size) -> Bool {
   @stock.packets.get(packet) is some(listed)
@@ -146,6 +151,8 @@ pub fn Layout.places(self) -> List<Place> { @stones.map(stone => stone.place()) 
 
 // The place that covers this point, whether its stone is set or missing.
 pub fn Layout.place_at(self, point: Point) -> Place? {
+  claim (result is not none) == @is_taken_at(point)
+
   @places().first_where(place => place.covers(point))
 }
 
@@ -159,6 +166,11 @@ pub fn Layout.set(edit self, center: Point, packet: Size, part: Size) -> Refusal
   }
 
   claim every stone in @stones[old @stones.size..] { stone.packet == packet and stone.part == part }
+  claim if result is none {
+    @stones.count(stone => stone.part == part)
+      == (old @stones).count(stone => stone.part == part) + stones_for(center)
+  }
+
   claim @extends(old self) and @waiting == old @waiting
 
   // It's only refused for a reason.

@@ -10,6 +10,8 @@ const rounding_allowance = 2
 pub data Gap { center: Vector, diameter: Diameter, reason: Refusal, part: Size }
 
 pub fn Gap.stone_count(self) -> Size {
+  claim result == stones_at(@center)
+
   if @center.x.round() == 0.0 { 1 } else { 2 }
 }
 
@@ -64,6 +66,30 @@ pub spec fn Plan.keeps_places_since(self, before: Plan) -> Bool {
   every index in before.gaps.size..@gaps.size { @gaps[index].is_kept_in(@layout) }
 }
 
+// Whether this part has a stone here, or reports one as left out.
+pub spec fn Plan.answers(self, part: Size, position: Vector) -> Bool {
+  any stone in @layout.stones { stone.part == part and Point.near(position) == stone.center }
+    or any gap in @gaps { gap.part == part and identical(gap.center, position) }
+}
+
+// How many stones a part has set or reported as left out, counting both sides.
+pub spec fn Plan.tally(self, part: Size) -> Int {
+  @layout.stones.count(stone => stone.part == part)
+    + @gaps.filter(gap => gap.part == part).sum(gap => stones_at(gap.center))
+}
+
+// How many stones it takes to fill a place and its mirror image.
+pub spec fn stones_at(position: Vector) -> Int {
+  if position.x.round() == 0.0 { 1 } else { 2 }
+}
+
+// Whether each of these places is set or reported, and the part has just that many stones more than
+// the `earlier` ones.
+pub spec fn Plan.accounts_for(self, part: Size, wanted: [Vector], earlier: Int) -> Bool {
+  @tally(part) == earlier + wanted.sum(position => stones_at(position))
+    and every position in wanted { @answers(part, position) }
+}
+
 // How far apart to propose the centers of two neighbors.
 pub fn pitch(first: Diameter, second: Diameter, margin: Margin) -> F64 {
   F64(radius(first) + microns(margin) + radius(second) + rounding_allowance)
@@ -77,6 +103,11 @@ pub fn Plan.set(edit self, order: Order, position: Vector, size: Diameter) -> Re
       and @layout.stones.get(old @layout.stones.size)?.center == center
   } else {
     @layout == old @layout
+  }
+
+  claim if result is none {
+    @tally(order.part) == (old self).tally(order.part) + stones_at(position)
+      and @answers(order.part, position)
   }
 
   claim (result is none)
@@ -97,7 +128,8 @@ pub fn Plan.set(edit self, order: Order, position: Vector, size: Diameter) -> Re
 pub fn Plan.set_first(edit self, order: Order, center: Vector, sizes: [Diameter]) -> Stone? {
   claim @adds_to(old self, order, sizes) and identical(@gaps, old @gaps)
   claim if result is some(stone) {
-    @layout.stones.has(stone)
+    @tally(order.part) == (old self).tally(order.part) + stones_at(center)
+      and @layout.stones.has(stone)
       and Point.near(center) == stone.center
       and order.is_met_by(stone, @layout.stock, sizes)
   }
@@ -120,6 +152,8 @@ pub fn Plan.set_first(edit self, order: Order, center: Vector, sizes: [Diameter]
 pub fn Plan.fill(edit self, order: Order, center: Vector, sizes: [Diameter]) {
   require not sizes.is_empty()
   claim @adds_to(old self, order, sizes) and @keeps_places_since(old self)
+  claim @tally(order.part) == (old self).tally(order.part) + stones_at(center)
+    and @answers(order.part, center)
 
   // A stone that has room and is in stock is never left out.
   claim if any size in sizes {
@@ -141,7 +175,9 @@ pub fn Plan.fill(edit self, order: Order, center: Vector, sizes: [Diameter]) {
 pub fn Plan.leave_out(edit self, order: Order, center: Vector, sizes: [Diameter]) -> Gap {
   claim @layout.extends(old @layout) and @layout.stones == old @layout.stones
   claim identical(@gaps, old @gaps)
-  claim result.part == order.part and sizes.has(result.diameter)
+  claim result.part == order.part
+    and sizes.has(result.diameter)
+    and identical(result.center, center)
 
   // Its place is kept whenever there's room for it, at the first size that fits.
   claim (result.reason == :out_of_stock) == any size in sizes { fits(old @layout, center, size) }
@@ -174,9 +210,17 @@ pub fn Plan.fill_evenly(
   places: fn(Diameter) -> List<Vector>,
 ) -> Diameter {
   claim sizes.has(result) and @adds_to(old self, order, sizes) and @keeps_places_since(old self)
+  claim @accounts_for(order.part, places(result), (old self).tally(order.part))
 
   size = @best_size(order, sizes, places)
-  for center in places(size) { @fill(order, center, [size]) }
+  centers = places(size)
+  for at, center in centers {
+    invariant @adds_to(old self, order, sizes) and @keeps_places_since(old self)
+    invariant @accounts_for(order.part, centers[..at], (old self).tally(order.part))
+
+    @fill(order, center, [size])
+  }
+
   size
 }
 

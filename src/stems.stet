@@ -94,6 +94,8 @@ fn roles_along(course: [Stretch], dealt: [Int]) -> List<Role> {
 // Moves the seats that have to give way to the end, so that a stem gets its room whichever way the
 // row was drawn. The rest keep their order, in which they're numbered and take from the packets.
 pub fn crowded_last(seats: [Seat], margin: Margin) -> List<Seat> {
+  claim is_permutation(result, seats)
+
   on_stems = seats.filter(seat => seat.role != :arm)
   var clear = List<Seat>(), crowded = List<Seat>()
   for seat in seats {

@@ -1,25 +1,64 @@
 // Sets the stones of a tapering row, and shares out the sizes that run short.
-import ./geometry { Point }
+import ./geometry { Point, Vector }
 import ./layout { Layout, Place, Stone }
-import ./plan { Order, Plan }
+import ./plan { Order, Plan, stones_at }
 import ./rows { Seat }
 import ./stock { Diameter, microns, radius }
 import ./stretches { Stretch }
 
 pub fn add(edit plan: Plan, order: Order, wanted: [Seat], sizes: [Diameter]) {
   claim plan.adds_to(old plan, order, sizes) and plan.keeps_places_since(old plan)
+  claim plan.accounts_for(order.part, centers(wanted), (old plan).tally(order.part))
 
   seats = seats_with_room(edit plan, order, wanted, sizes)
-  var in_full = Plan { layout: plan.layout }
-  if seats.all(seat => in_full.set(order, seat.center, seat.size) is none) {
-    plan.layout = in_full.layout
-    return
+  if not set_in_full(edit plan, order, seats, sizes) { set_short(edit plan, order, seats, sizes) }
+}
+
+pub spec fn centers(seats: [Seat]) -> [Vector] {
+  claim result.sum(center => stones_at(center)) == stones_in(seats)
+
+  seats.map(seat => seat.center)
+}
+
+spec fn stones_in(seats: [Seat]) -> Int { seats.sum(seat => stones_at(seat.center)) }
+
+spec fn has_seat_at(seats: [Seat], center: Vector) -> Bool {
+  any seat in seats { identical(seat.center, center) }
+}
+
+// Sets each seat in its own size. If the stock can't do that, it sets none and returns false.
+fn set_in_full(edit plan: Plan, order: Order, seats: [Seat], sizes: [Diameter]) -> Bool {
+  proved require every seat in seats { sizes.has(seat.size) }
+  claim if result {
+    plan.adds_to(old plan, order, sizes)
+      and plan.keeps_places_since(old plan)
+      and plan.accounts_for(order.part, centers(seats), (old plan).tally(order.part))
+  } else {
+    identical(plan, old plan)
   }
 
-  // The stones are still set in the seats' order, so a short packet doesn't shuffle their numbers.
+  var trial = copy plan
+  for at, seat in seats {
+    invariant trial.adds_to(plan, order, sizes) and identical(trial.gaps, plan.gaps)
+    invariant trial.accounts_for(order.part, centers(seats[..at]), plan.tally(order.part))
+
+    if trial.set(order, seat.center, seat.size) is not none { return false }
+  }
+
+  plan = trial
+  true
+}
+
+// The stones are still set in the seats' order, so a short packet doesn't shuffle their numbers.
+fn set_short(edit plan: Plan, order: Order, seats: [Seat], sizes: [Diameter]) {
+  proved require every seat in seats { sizes.has(seat.size) }
+  claim plan.adds_to(old plan, order, sizes) and plan.keeps_places_since(old plan)
+  claim plan.accounts_for(order.part, centers(seats), (old plan).tally(order.part))
+
   given = share_out(plan.layout, order, seats, sizes)
   for at, seat in seats {
     invariant plan.adds_to(old plan, order, sizes) and plan.keeps_places_since(old plan)
+    invariant plan.accounts_for(order.part, centers(seats[..at]), (old plan).tally(order.part))
 
     if given[at] is some(stone) {
       none = plan.layout.set(stone.center, stone.packet, order.part)
@@ -36,9 +75,23 @@ pub fn add(edit plan: Plan, order: Order, wanted: [Seat], sizes: [Diameter]) {
 fn seats_with_room(edit plan: Plan, order: Order, wanted: [Seat], sizes: [Diameter]) -> List<Seat> {
   claim plan.adds_to(old plan, order, sizes) and plan.keeps_places_since(old plan)
   claim every seat in result { sizes.has(seat.size) }
+  claim plan.tally(order.part) + stones_in(result)
+    == (old plan).tally(order.part) + stones_in(wanted)
+  claim every seat in wanted {
+    plan.answers(order.part, seat.center) or has_seat_at(result, seat.center)
+  }
 
   var trial = Plan { layout: copy plan.layout }, seats = List<Seat>()
-  for seat in rows.crowded_last(wanted.sorted_by(other => -other.size.units), plan.layout.margin) {
+  turns = rows.crowded_last(wanted.sorted_by(other => -other.size.units), plan.layout.margin)
+  for at, seat in turns {
+    invariant plan.adds_to(old plan, order, sizes) and plan.keeps_places_since(old plan)
+    invariant every done in seats { sizes.has(done.size) }
+    invariant plan.tally(order.part) + stones_in(seats)
+      == (old plan).tally(order.part) + stones_in(turns[..at])
+    invariant every done in turns[..at] {
+      plan.answers(order.part, done.center) or has_seat_at(seats, done.center)
+    }
+
     gap = trial.leave_out(order, seat.center, sizes.filter(size => size <= seat.size))
     if gap.reason == :out_of_stock {
       seats.push(Seat { ..seat, size: gap.diameter })
