@@ -3,12 +3,13 @@ import ./geometry { Point, Vector }
 import ./layout { Layout, Place, Stone }
 import ./plan { Order, Plan, stones_at }
 import ./rows { Seat }
-import ./stock { Diameter, microns, radius }
+import ./stock { Diameter, Radius, Stock, microns, radius }
 import ./stretches { Stretch }
 
 pub fn add(edit plan: Plan, order: Order, wanted: [Seat], sizes: [Diameter]) {
   claim plan.adds_to(old plan, order, sizes) and plan.keeps_places_since(old plan)
   claim plan.accounts_for(order.part, centers(wanted), (old plan).tally(order.part))
+  claim last seats_with_room returned seats and never_grows_again(plan, order.part, seats)
 
   seats = seats_with_room(edit plan, order, wanted, sizes)
   if not set_in_full(edit plan, order, seats, sizes) { set_short(edit plan, order, seats, sizes) }
@@ -26,6 +27,36 @@ spec fn has_seat_at(seats: [Seat], center: Vector) -> Bool {
   any seat in seats { identical(seat.center, center) }
 }
 
+// If a seat's stone steps down, no seat that's further from the row's largest point gets a size
+// that it did without. Nor does that further seat get a larger stone than it has with full packets.
+spec fn never_grows_again(plan: Plan, part: Size, seats: [Seat]) -> Bool {
+  every near in seats {
+    every far in seats {
+      near.depth >= far.depth
+        or has_gap(plan, part, near)
+        or has_gap(plan, part, far)
+        or any inner: Radius {
+          any outer: Radius {
+            has_stone(plan, part, near, inner)
+              and has_stone(plan, part, far, outer)
+              and outer <= radius(far.size)
+              and not (inner < outer <= radius(near.size))
+          }
+        }
+    }
+  }
+}
+
+spec fn has_stone(plan: Plan, part: Size, seat: Seat, radius: Radius) -> Bool {
+  any stone in plan.layout.stones {
+    stone.part == part and Point.near(seat.center) == stone.center and stone.radius == radius
+  }
+}
+
+spec fn has_gap(plan: Plan, part: Size, seat: Seat) -> Bool {
+  any gap in plan.gaps { gap.part == part and identical(gap.center, seat.center) }
+}
+
 // Sets each seat in its own size. If the stock can't do that, it sets none and returns false.
 fn set_in_full(edit plan: Plan, order: Order, seats: [Seat], sizes: [Diameter]) -> Bool {
   proved require every seat in seats { sizes.has(seat.size) }
@@ -33,6 +64,7 @@ fn set_in_full(edit plan: Plan, order: Order, seats: [Seat], sizes: [Diameter]) 
     plan.adds_to(old plan, order, sizes)
       and plan.keeps_places_since(old plan)
       and plan.accounts_for(order.part, centers(seats), (old plan).tally(order.part))
+      and never_grows_again(plan, order.part, seats)
   } else {
     identical(plan, old plan)
   }
@@ -41,6 +73,7 @@ fn set_in_full(edit plan: Plan, order: Order, seats: [Seat], sizes: [Diameter]) 
   for at, seat in seats {
     invariant trial.adds_to(plan, order, sizes) and identical(trial.gaps, plan.gaps)
     invariant trial.accounts_for(order.part, centers(seats[..at]), plan.tally(order.part))
+    invariant every done in seats[..at] { has_stone(trial, order.part, done, radius(done.size)) }
 
     if trial.set(order, seat.center, seat.size) is not none { return false }
   }
@@ -54,11 +87,19 @@ fn set_short(edit plan: Plan, order: Order, seats: [Seat], sizes: [Diameter]) {
   proved require every seat in seats { sizes.has(seat.size) }
   claim plan.adds_to(old plan, order, sizes) and plan.keeps_places_since(old plan)
   claim plan.accounts_for(order.part, centers(seats), (old plan).tally(order.part))
+  claim never_grows_again(plan, order.part, seats)
 
   given = share_out(plan.layout, order, seats, sizes)
   for at, seat in seats {
     invariant plan.adds_to(old plan, order, sizes) and plan.keeps_places_since(old plan)
     invariant plan.accounts_for(order.part, centers(seats[..at]), (old plan).tally(order.part))
+    invariant every done in 0..at {
+      if given[done] is some(stone) {
+        has_stone(plan, order.part, seats[done], stone.radius)
+      } else {
+        has_gap(plan, order.part, seats[done])
+      }
+    }
 
     if given[at] is some(stone) {
       none = plan.layout.set(stone.center, stone.packet, order.part)
@@ -113,9 +154,20 @@ fn share_out(layout: Layout, order: Order, seats: [Seat], sizes: [Diameter]) -> 
     }
   }
 
+  claim is_shared_in_order(layout.stock, seats, result)
+
   var trial = Plan { layout }, remaining = copy sizes, given = List<Stone?>.filled(seats.size, none)
   turns = List.filled_by(seats.size, at => at).sorted_by(at => (seats[at].depth, seats[at].index))
-  for at in turns {
+  for turn, at in turns {
+    invariant is_shared_in_order(layout.stock, seats, given)
+    invariant every ahead in turns[turn..] { given[ahead] is none }
+    invariant every done, seat in seats {
+      if given[done] is some(stone) {
+        every ahead in turns[turn..] { seat.depth <= seats[ahead].depth }
+          and every size in remaining { not (stone.radius < radius(size) and size <= seat.size) }
+      }
+    }
+
     invariant trial.layout.stock == layout.stock and given.size == seats.size
     invariant every size in remaining { sizes.has(size) }
     invariant every done, seat in seats {
@@ -135,6 +187,21 @@ fn share_out(layout: Layout, order: Order, seats: [Seat], sizes: [Diameter]) -> 
   }
 
   given
+}
+
+spec fn is_shared_in_order(stock: Stock, seats: [Seat], given: [Stone?]) -> Bool {
+  given.size == seats.size and every far, far_seat in seats {
+    if given[far] is some(outer) {
+      stock.packets.get(outer.packet) is some(packet)
+        and outer.radius == radius(packet.diameter)
+        and outer.radius <= radius(far_seat.size)
+        and every near, near_seat in seats {
+          if near_seat.depth < far_seat.depth and given[near] is some(inner) {
+            not (inner.radius < outer.radius <= radius(near_seat.size))
+          }
+        }
+    }
+  }
 }
 
 // Stones that step down keep their places, so they can leave room between them. Returns whether
