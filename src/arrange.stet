@@ -11,7 +11,7 @@ import ./pave
 import ./plan { Order, Plan }
 import ./rows
 import ./stock { Diameter, Stock, microns, radius }
-import ./stretches
+import ./stretches { Stretch }
 import ./tapers
 
 // Fails only if the outline has a flaw. What doesn't fit is recorded in the plan.
@@ -40,6 +40,11 @@ pub fn arrange(design: Design, stock: Stock) -> Plan {
     every index, part in design.parts { is_accounted_for(result, index, part) }
   }
 
+  // A tapering row's stem that could take another of its stones is reported.
+  claim if succeeds {
+    every index, part in design.parts { has_no_bare_stem(result, index, part.form) }
+  }
+
   var plan = Plan { layout: Layout.new(Outline.through(design.outline), design.margin, stock) }
   turns = List
     .filled_by(design.parts.size, index => index)
@@ -47,27 +52,18 @@ pub fn arrange(design: Design, stock: Stock) -> Plan {
   for at, index in turns {
     invariant plan.layout.margin == design.margin and plan.layout.stock == stock
     invariant every done in turns[..at] { is_accounted_for(plan, done, design.parts[done]) }
+    invariant every done in turns[..at] { has_no_bare_stem(plan, done, design.parts[done].form) }
     invariant every ahead in turns[at..] { plan.tally(ahead) == 0 }
 
     spec before = plan
     add_part(edit plan, index, design.parts[index])
-    prove every other in 0..design.parts.size {
-      if other != index {
-        plan.tally(other) == before.tally(other)
-          and if is_accounted_for(before, other, design.parts[other]) {
-            is_accounted_for(plan, other, design.parts[other])
-          }
-      }
-    } by {
-      others_stay(
-        before,
-        plan,
-        Order { part: index, kind: design.parts[index].kind },
-        design.parts[index].sizes(stock),
-        other,
-        design.parts[other],
-      )
+    proof others_stay(before, plan, design.parts, index)
+    prove every done in turns[..at] {
+      done != index and stays(before, plan, done, design.parts[done])
     }
+
+    prove every done in turns[..at] { has_no_bare_stem(plan, done, design.parts[done].form) }
+    prove has_no_bare_stem(plan, index, design.parts[index].form)
   }
 
   plan
@@ -108,6 +104,13 @@ spec fn has_border(plan: Plan, index: Size, sizes: [Diameter]) -> Bool {
   }
 }
 
+pub spec fn has_no_bare_stem(plan: Plan, index: Size, form: Form) -> Bool {
+  :row(row) = form else return true
+  row.taper == :even
+    or plan.bare_stems.has(index)
+    or every stretch in stretches.of(row.knots) { tapers.is_full_or_reported(plan, index, stretch) }
+}
+
 // Whether this is the plan that the design gives, with the plan's own stock.
 pub spec fn is_arranged(design: Design, plan: Plan) -> Bool {
   arrange(design, plan.layout.stock) returns fresh and identical(fresh, plan)
@@ -130,6 +133,7 @@ fn add_part(edit plan: Plan, index: Size, part: Part) {
 
   claim part.form == :pave or plan.keeps_places_since(old plan)
   claim if (old plan).tally(index) == 0 { is_accounted_for(plan, index, part) }
+  claim has_no_bare_stem(plan, index, part.form)
 
   order = Order { part: index, kind: part.kind }
   sizes = part.sizes(plan.layout.stock)
@@ -145,16 +149,25 @@ fn add_part(edit plan: Plan, index: Size, part: Part) {
 fn add_row(edit plan: Plan, order: Order, row: Row, sizes: [Diameter]) {
   claim plan.adds_to(old plan, order, sizes) and plan.keeps_places_since(old plan)
   claim if (old plan).tally(order.part) == 0 { has_row(plan, order.part, row, sizes) }
+  claim has_no_bare_stem(plan, order.part, :row(row))
 
   margin = plan.layout.margin
   if row.taper == :even {
     _ = plan.fill_evenly(order, sizes, size => even_places(row, size, margin))
   } else {
     tapers.add(edit plan, order, rows.seats(row.knots, sizes, row.taper, margin), sizes)
-    if stretches.of(row.knots).any(stretch => tapers.is_left_bare(plan, order, stretch)) {
-      plan.bare_stems.push(order.part)
-    }
+    if has_bare_stem(plan, order, stretches.of(row.knots)) { plan.bare_stems.push(order.part) }
   }
+}
+
+fn has_bare_stem(plan: Plan, order: Order, course: [Stretch]) -> Bool {
+  claim result or every stretch in course { tapers.is_full_or_reported(plan, order.part, stretch) }
+
+  for stretch in course {
+    if tapers.is_left_bare(plan, order, stretch) { return true }
+  }
+
+  false
 }
 
 fn even_places(row: Row, size: Diameter, margin: Margin) -> List<Vector> {

@@ -1,7 +1,27 @@
 part of arrange
 
 // Adding one part leaves the others' stones and gaps as they were.
-proof fn others_stay(
+proof fn others_stay(before: Plan, after: Plan, parts: [Part], index: Size) {
+  require index < parts.size
+
+  spec order = Order { part: index, kind: parts[index].kind }
+  spec sizes = parts[index].sizes(before.layout.stock)
+
+  require after.adds_to(before, order, sizes)
+
+  claim every other, part in parts { other == index or stays(before, after, other, part) } by {
+    if other != index { other_stays(before, after, order, sizes, other, part) }
+  }
+}
+
+spec fn stays(before: Plan, after: Plan, index: Size, part: Part) -> Bool {
+  after.tally(index) == before.tally(index)
+    and (not is_accounted_for(before, index, part) or is_accounted_for(after, index, part))
+    and (not has_no_bare_stem(before, index, part.form)
+      or has_no_bare_stem(after, index, part.form))
+}
+
+proof fn other_stays(
   before: Plan,
   after: Plan,
   order: Order,
@@ -12,6 +32,15 @@ proof fn others_stay(
   require after.adds_to(before, order, sizes) and other != order.part
   claim after.tally(other) == before.tally(other)
   claim if is_accounted_for(before, other, part) { is_accounted_for(after, other, part) }
+  claim if has_no_bare_stem(before, other, part.form) { has_no_bare_stem(after, other, part.form) }
+
+  prove every stretch: Stretch {
+    if tapers.is_full_or_reported(before, other, stretch) {
+      tapers.is_full_or_reported(after, other, stretch)
+    }
+  } by {
+    tapers.stays_full(before, after, order, sizes, other, stretch)
+  }
 
   tally_stays(before, after, order, sizes, other)
   if part.form is :cluster(cluster) {

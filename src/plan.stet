@@ -34,6 +34,7 @@ pub spec fn Plan.adds_to(self, before: Plan, order: Order, sizes: [Diameter]) ->
     and every index in before.layout.stones.size..@layout.stones.size {
       order.is_met_by(@layout.stones[index], @layout.stock, sizes)
     }
+    and before.bare_stems.is_prefix_of(@bare_stems)
     and before.gaps.size <= @gaps.size
     and every index in 0..before.gaps.size { identical(@gaps[index], before.gaps[index]) }
     and every index in before.gaps.size..@gaps.size {

@@ -3,7 +3,7 @@ import ./curve { Knot }
 import ./geometry { Vector }
 
 // Each stretch starts where the one before it ends. A stem's path is just its two ends.
-pub data Stretch { path: List<Vector>, is_stem: Bool }
+pub data Stretch { path: List<Vector>, is_stem: Bool } where not path.is_empty()
 
 pub fn Stretch.first(self) -> Vector { @path[0] }
 

@@ -1,5 +1,7 @@
 // Sets the stones of a tapering row, and shares out the sizes that run short.
-import ./geometry { Point, Vector }
+part tapers_proofs
+
+import ./geometry { Point, Vector, worksheet_reach }
 import ./layout { Layout, Place, Stone }
 import ./plan { Order, Plan, stones_at }
 import ./rows { Seat }
@@ -207,6 +209,8 @@ spec fn is_shared_in_order(stock: Stock, seats: [Seat], given: [Stone?]) -> Bool
 // Stones that step down keep their places, so they can leave room between them. Returns whether
 // this is a stem that could take another of its stones, though none is reported as left out of it.
 pub fn is_left_bare(plan: Plan, order: Order, stretch: Stretch) -> Bool {
+  claim result or is_full_or_reported(plan, order.part, stretch)
+
   if plan.gaps.any(gap => gap.part == order.part and stretch.is_stem_through(gap.center)) {
     return false
   }
@@ -217,14 +221,49 @@ pub fn is_left_bare(plan: Plan, order: Order, stretch: Stretch) -> Bool {
   least = stones.map(stone => stone.radius).min() else return false
   reach = least + microns(plan.layout.margin)
   for index in 1..stones.size {
+    invariant is_full_between(plan.layout, stones[0], stones[index - 1], least)
+
     (upper, lower) = (stones[index - 1], stones[index])
     (top, bottom) = (upper.center.y + upper.radius + reach, lower.center.y - lower.radius - reach)
-    for y in top..=bottom {
+    for y in top..bottom + 1 {
+      invariant every above in top..y { not has_room_at(plan.layout, above, least) }
+
       if plan.layout.obstacle(Place { center: Point { x: 0, y }, radius: least }) is none {
         return true
       }
     }
+
+    proof stones_take_room(plan.layout, upper, least)
+    proof stones_take_room(plan.layout, lower, least)
   }
 
   false
+}
+
+// Whether this stem has a stone that's reported as left out, or else has no room for another of its
+// smallest stones anywhere between two of its own.
+pub spec fn is_full_or_reported(plan: Plan, part: Size, stretch: Stretch) -> Bool {
+  opaque
+  own = stones_on(plan.layout, part, stretch)
+  any gap in plan.gaps { gap.part == part and stretch.is_stem_through(gap.center) }
+    or every smallest in own {
+      any other in own { other.radius < smallest.radius } or every upper in own {
+        every lower in own { is_full_between(plan.layout, upper, lower, smallest.radius) }
+      }
+    }
+}
+
+spec fn stones_on(layout: Layout, part: Size, stretch: Stretch) -> [Stone] {
+  layout.stones.filter(
+    stone => stone.part == part and stretch.is_stem_through(stone.center.vector())
+  )
+}
+
+spec fn is_full_between(layout: Layout, upper: Stone, lower: Stone, radius: Radius) -> Bool {
+  every y in upper.center.y..lower.center.y { not has_room_at(layout, y, radius) }
+}
+
+spec fn has_room_at(layout: Layout, y: Int, radius: Radius) -> Bool {
+  -worksheet_reach <= y <= worksheet_reach
+    and layout.has_room_for(Place { center: Point { x: 0, y }, radius })
 }
