@@ -259,5 +259,19 @@ fn Plan.best_size(
 
 // How many stones a part is missing for this reason, counting both sides.
 pub fn Plan.missing(self, part: Size, reason: Refusal) -> Int {
+  claim result == @gaps
+    .filter(gap => gap.part == part and gap.reason == reason)
+    .sum(gap => stones_at(gap.center))
+  claim (result > 0) == any gap in @gaps { gap.part == part and gap.reason == reason }
+
   @gaps.filter(gap => gap.part == part and gap.reason == reason).sum(gap => gap.stone_count())
+}
+
+// The counts that the sheet gives add up to all the stones that a part wanted.
+pub proof fn nothing_goes_uncounted(plan: Plan, part: Size) {
+  claim plan.tally(part)
+    == plan.layout.stones.count(stone => stone.part == part)
+      + plan.missing(part, :near_edge)
+      + plan.missing(part, :near_stone)
+      + plan.missing(part, :out_of_stock)
 }

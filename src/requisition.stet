@@ -53,8 +53,25 @@ pub fn total_carats(layout: Layout) -> Carats? {
 // The numbers on the map of the stones from this packet, as in "1-4, 9". Stones are numbered from 1
 // in the order in which they were set.
 pub fn Issue.settings(self, layout: Layout) -> Text {
+  @runs(layout)
+    .map(((first, last)) => if first == last { "{first}" } else { "{first}-{last}" })
+    .join(", ")
+}
+
+// The first and last number of each run of this packet's stones.
+fn Issue.runs(self, layout: Layout) -> List<(Int, Int)> {
+  claim every run in result { 1 <= run.0 <= run.1 <= layout.stones.size }
+  claim every index, stone in layout.stones {
+    (stone.packet == @packet) == any run in result { run.0 <= index + 1 <= run.1 }
+  }
+
   var runs = List<(Int, Int)>()
   for index, stone in layout.stones {
+    invariant every run in runs { 1 <= run.0 <= run.1 <= index }
+    invariant every done in 0..index {
+      (layout.stones[done].packet == @packet) == any run in runs { run.0 <= done + 1 <= run.1 }
+    }
+
     if stone.packet != @packet { continue }
     if runs.last() is some((first, last)) and last == index {
       runs[runs.size - 1] = (first, index + 1)
@@ -63,5 +80,5 @@ pub fn Issue.settings(self, layout: Layout) -> Text {
     }
   }
 
-  runs.map(((first, last)) => if first == last { "{first}" } else { "{first}-{last}" }).join(", ")
+  runs
 }

@@ -3,7 +3,7 @@ import unicode
 import vectors { vec2 }
 import extra/tui { Frame, Style }
 import ./arrange { is_arranged }
-import ./design { Design }
+import ./design { Design, Part }
 import ./gold
 import ./layout { Layout, Refusal }
 import ./outline { Bounds }
@@ -31,28 +31,61 @@ pub fn summary(layout: Layout) -> Text {
   "{size_text(bounds)}, {layout.stones.size.with_noun("stone", "stones")}, margin {layout.margin} mm"
 }
 
+const bare_stem_text = "smaller stones leave part of a stem bare"
+
+fn left_out_text(count: Int, refusal: Refusal) -> Text { "{count} left out, {refusal.reason}" }
+
 // What a part had to leave out, and why.
 pub fn problems(plan: Plan, part: Size) -> List<Text> {
+  claim every gap in plan.gaps {
+    gap.part != part or result.has(left_out_text(plan.missing(part, gap.reason), gap.reason))
+  }
+
+  claim if plan.bare_stems.has(part) { result.has(bare_stem_text) }
+
+  // There's nothing to say of just those parts that have stones, and all that they wanted.
+  claim result.is_empty()
+    == (plan.layout.stones.any(stone => stone.part == part)
+      and not plan.gaps.any(gap => gap.part == part)
+      and not plan.bare_stems.has(part))
+
   var found = Refusal.all
     .filter(refusal => plan.missing(part, refusal) > 0)
-    .map(refusal => "{plan.missing(part, refusal)} left out, {refusal.reason}")
-  if plan.bare_stems.has(part) { found.push("smaller stones leave part of a stem bare") }
+    .map(refusal => left_out_text(plan.missing(part, refusal), refusal))
+  if plan.bare_stems.has(part) { found.push(bare_stem_text) }
   has_nothing = found.is_empty() and not plan.layout.stones.any(stone => stone.part == part)
   if has_nothing { ["no room for any stones"] } else { found }
 }
 
 pub fn warnings(design: Design, plan: Plan) -> List<Text> {
+  claim every index, part in design.parts {
+    every problem in problems(plan, index) { result.has(warning(index, part, problem)) }
+  }
+
   var lines = List<Text>()
   for index, part in design.parts {
-    for problem in problems(plan, index) {
-      lines.push("Part {index + 1}, {part.kind} {part.form.title()}: {problem}")
-    }
+    for problem in problems(plan, index) { lines.push(warning(index, part, problem)) }
   }
 
   lines
 }
 
+fn warning(index: Size, part: Part, problem: Str) -> Text {
+  "Part {index + 1}, {part.kind} {part.form.title()}: {problem}"
+}
+
 pub fn requisition_table(layout: Layout) -> Table {
+  // Between the headings and the total, there's just a row for each line of the requisition.
+  spec issues = requisition.issues(layout)
+  claim result.rows.size == issues.size + 2
+  claim every index, issue in issues {
+    result.rows[index + 1][0] == layout.stock.packets[issue.packet].label
+      and result.rows[index + 1][3] == "{issue.count}"
+      and result.rows[index + 1][6] == issue.settings(layout)
+  }
+
+  claim result.rows[issues.size + 1][3] == "{layout.stones.size}"
+
   var rows: List<List<Text>> = [
     ["Packet", "Kind", "Size mm", "Issue", "Left", "Carats", "Settings"],
   ]
@@ -104,6 +137,13 @@ pub fn metal_table(design: Design, layout: Layout) -> Table {
 }
 
 pub fn settings_table(layout: Layout) -> Table {
+  // After the headings, there's just a row for each stone, with its number and its packet.
+  claim result.rows.size == layout.stones.size + 1
+  claim every index, stone in layout.stones {
+    result.rows[index + 1][0] == "{index + 1}"
+      and result.rows[index + 1][1] == layout.stock.packets[stone.packet].label
+  }
+
   var rows: List<List<Text>> = [["No.", "Packet", "Stone", "Right mm", "Down mm"]]
   bounds = layout.outline.bounds() else return Table { rows, numeric: [] }
   for index, stone in layout.stones {
