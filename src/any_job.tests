@@ -5,7 +5,9 @@ import ./arrange { arrange }
 import ./design { Design, Part, Row }
 import ./geometry { Vector }
 import ./plan { Plan }
+import ./rows
 import ./ruler { Disc, hair }
+import ./sheet
 import ./sketches { any_job }
 import ./stock { Packet, Stock }
 import ./stretches
@@ -133,6 +135,44 @@ test "in any job, pavé leaves no room for another of its stones" (seed: u64) {
     for y in bounds.top..bounds.bottom by 300 {
       disc = Disc.of(vec2(F64(x), F64(y)), 1.2)
       expect disc.metal_among(taken) < enough or disc.metal_to_edge(layout.outline) < enough
+    }
+  }
+}
+
+test "in any job, a stem that has room for another of its stones has a warning" (seed: u64) {
+  (design, stock) = any_job(seed)
+  plan = arrange(design, stock)
+  (taken, margin) = (ruler.taken(plan.layout), ruler.length(design.margin))
+  for index, part in design.parts {
+    :row(row) = part.form else continue
+    if not sheet.problems(plan, index).is_empty() { continue }
+    own = plan.layout.stones.filter(stone => stone.part == index and stone.center.x == 0)
+    for stem in row.knots.split_where(knot => knot.at.x != 0) {
+      if stem.size < 2 or stem.size == row.knots.size { continue }
+      [top, .., bottom] = stem.map(knot => knot.at.y).sorted() else panic("a stem has two points")
+      on_stem = own.filter(stone => top <= stone.center.y <= bottom)
+      expect [top, bottom].all(end => on_stem.any(stone => stone.center.y == end))
+
+      radius = on_stem.map(stone => stone.radius).min() else panic("it has its end stones")
+      for y in top..bottom by 20 {
+        disc = Disc { center: vec2(0.0, F64(y)), radius: F64(radius) }
+        expect disc.metal_among(taken) < margin + hair
+          or disc.metal_to_edge(plan.layout.outline) < margin + hair
+      }
+    }
+  }
+}
+
+// That a short packet keeps this order is proved, so this is about the seats.
+test "in any job, a taper's seats only shrink on the way from its largest point" (seed: u64) {
+  (design, stock) = any_job(seed)
+  for part in design.parts {
+    :row(row) = part.form else continue
+    seats = rows.seats(row.knots, part.sizes(stock), row.taper, design.margin)
+    peak = seats.find_min_by(seat => (seat.depth, -seat.size.units)) else panic("a row has seats")
+    for side in [seats[..=peak].reversed(), copy seats[peak..]] {
+      expect side.map(seat => seat.depth).is_sorted()
+      expect side.map(seat => -seat.size.units).is_sorted()
     }
   }
 }

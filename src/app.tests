@@ -1,5 +1,7 @@
+import random
 import ./desk { Desk, backspace, down, escape, left, right, up }
 import ./samples { at, corner, smooth, stock_of }
+import ./sketches { any_job }
 
 // Moves the cursor by this many half millimeters.
 fn by(across: Int, downward: Int) -> Text {
@@ -125,5 +127,29 @@ test "after any keys the stones are those of the design, and undo leads back to 
 
   _ = desk.press(escape)
   _ = desk.press("u".repeat(choices.size))
+  expect desk.app.design == start
+}
+
+// Generated choices are mostly small, and so mostly arrows. A seed reaches the other keys as well.
+test "after each key in any job, the screen has the totals of the design as it is" (seed: u64) {
+  set_time_limit(120s)
+  (start, stock) = any_job(seed)
+  var desk = Desk.new(start, stock), rng = random.new(seed)
+  for _ in 0..12 {
+    // A ready-made outline is so much larger that paving it would be slow.
+    screen = desk.press(any_key(u8(rng.below(256))).replace("O", "\t"))
+    if desk.app.mode is :reading(_) { continue }
+
+    (design, fresh) = (desk.app.design, arrange(desk.app.design, stock))
+    grams = gold.estimate(fresh.layout, design.plate).net.to_fixed(3)
+    expect screen.contains("│ {fresh.layout.stones.size} stone")
+      and screen.contains("gold, {grams} g")
+    expect design.parts.all(
+      part => part.form is not :main_stone(_) or part.smallest == part.largest
+    )
+  }
+
+  _ = desk.press(escape)
+  _ = desk.press("u".repeat(12))
   expect desk.app.design == start
 }
