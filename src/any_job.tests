@@ -7,6 +7,7 @@ import ./geometry { Vector }
 import ./plan { Plan }
 import ./rows
 import ./ruler { Disc, hair }
+import ./samples { settings_of }
 import ./sheet
 import ./sketches { any_job }
 import ./stock { Packet, Stock }
@@ -118,15 +119,28 @@ test "in any job, each part is set or reported wherever it was drawn" (seed: u64
   }
 }
 
+// The job with a last part, which is pavé from a packet of its own.
+fn paved(design: Design, stock: Stock, count: Size) -> Plan {
+  pave = Part { form: :pave, kind: "topaz", largest: 1.2, smallest: 1.2 }
+  topaz = Packet { label: "T", kind: "topaz", diameter: 1.2, count }
+  arrange(
+    Design { ..design, parts: design.parts + [pave] },
+    Stock { packets: stock.packets + [topaz] },
+  )
+}
+
+test "in any job, pavé that runs out reports just the stones that would finish it" (seed: u64) {
+  (design, stock) = any_job(seed)
+  (count, last) = (Int(seed % 40), design.parts.size)
+  (whole, short) = (paved(design, stock, 999), paved(design, stock, count))
+  (wanted, given) = (settings_of(whole, last).size, settings_of(short, last).size)
+  expect short.missing(last, :out_of_stock) == wanted - given and given >= min(count - 1, wanted)
+}
+
 test "in any job, pavé leaves no room for another of its stones" (seed: u64) {
   set_time_limit(120s)
   (design, stock) = any_job(seed)
-  pave = Part { form: :pave, kind: "topaz", largest: 1.2, smallest: 1.2 }
-  topaz = Packet { label: "T", kind: "topaz", diameter: 1.2, count: 999 }
-  layout = arrange(
-    Design { ..design, parts: design.parts + [pave] },
-    Stock { packets: stock.packets + [topaz] },
-  ).layout
+  layout = paved(design, stock, 999).layout
 
   // Pavé is swept in steps of 0.05 mm, so it can miss a place that has less than that to spare.
   (taken, enough) = (ruler.taken(layout), ruler.length(design.margin) + 75.0)
