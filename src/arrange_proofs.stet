@@ -66,8 +66,6 @@ proof fn tally_stays(before: Plan, after: Plan, order: Order, sizes: [Diameter],
 
   spec new_stones = after.layout.stones[before.layout.stones.size..]
   spec new_gaps = after.gaps[before.gaps.size..]
-  prove after.layout.stones == before.layout.stones + new_stones
   prove new_stones.count(stone => stone.part == other) == 0
   prove identical(after.gaps[..], before.gaps + new_gaps)
-  prove new_gaps.filter(gap => gap.part == other).size == 0
 }

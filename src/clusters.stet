@@ -59,10 +59,6 @@ pub proof fn stays_accounted_for(
     is_accounted_for(after, part, cluster, sizes)
   }
 
-  prove every position: Vector {
-    if before.answers(part, position) { after.answers(part, position) }
-  }
-
   prove every center: Point {
     every core: Radius {
       every ring_sizes: List<Diameter> {

@@ -19,12 +19,8 @@ pub fn add(edit plan: Plan, order: Order, sizes: [Diameter]) {
 
     is_smallest = size == sizes[sizes.size - 1]
     for y in bounds.top..bounds.bottom by step {
-      invariant plan.adds_to(old plan, order, sizes)
-
       var line = Line.new(plan.layout.outline.edges, taken, y, size, plan.layout.margin)
       while line.next_place(bounds.half_width) is some(center) {
-        invariant plan.adds_to(old plan, order, sizes)
-
         if plan.set(order, center.vector(), size) is some(reason) {
           if not is_smallest { break }
           plan.gaps.push(Gap { center: center.vector(), diameter: size, reason, part: order.part })

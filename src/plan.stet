@@ -215,9 +215,8 @@ pub fn Plan.fill_evenly(
 
   size = @best_size(order, sizes, places)
   centers = places(size)
-  for at, center in centers {
+  for center in centers {
     invariant @adds_to(old self, order, sizes) and @keeps_places_since(old self)
-    invariant @accounts_for(order.part, centers[..at], (old self).tally(order.part))
 
     @fill(order, center, [size])
   }

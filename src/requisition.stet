@@ -68,6 +68,8 @@ fn Issue.runs(self, layout: Layout) -> List<(Int, Int)> {
   var runs = List<(Int, Int)>()
   for index, stone in layout.stones {
     invariant every run in runs { 1 <= run.0 <= run.1 <= index }
+
+    // The runs cover just this packet's stones so far.
     invariant every done in 0..index {
       (layout.stones[done].packet == @packet) == any run in runs { run.0 <= done + 1 <= run.1 }
     }

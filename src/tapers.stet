@@ -162,7 +162,6 @@ fn share_out(layout: Layout, order: Order, seats: [Seat], sizes: [Diameter]) -> 
   turns = List.filled_by(seats.size, at => at).sorted_by(at => (seats[at].depth, seats[at].index))
   for turn, at in turns {
     invariant is_shared_in_order(layout.stock, seats, given)
-    invariant every ahead in turns[turn..] { given[ahead] is none }
     invariant every done, seat in seats {
       if given[done] is some(stone) {
         every ahead in turns[turn..] { seat.depth <= seats[ahead].depth }
@@ -170,7 +169,6 @@ fn share_out(layout: Layout, order: Order, seats: [Seat], sizes: [Diameter]) -> 
       }
     }
 
-    invariant trial.layout.stock == layout.stock and given.size == seats.size
     invariant every size in remaining { sizes.has(size) }
     invariant every done, seat in seats {
       if given[done] is some(stone) {

@@ -26,14 +26,7 @@ pub proof fn stays_full(
     if after.layout.has_room_for(place) { before.layout.has_room_for(place) }
   }
 
-  prove every y: Int {
-    every radius: Radius {
-      if has_room_at(after.layout, y, radius) { has_room_at(before.layout, y, radius) }
-    }
-  }
-
   spec added = after.layout.stones[before.layout.stones.size..]
-  prove after.layout.stones == before.layout.stones + added
   prove added.filter(
     stone => stone.part == part and stretch.is_stem_through(stone.center.vector())
   ).size == 0
