@@ -23,7 +23,8 @@ pub fn arrange(design: Design, stock: Stock) -> Plan {
       and result.layout.outline == Outline.through(design.outline)
   }
 
-  // Each stone is of its part's kind, and its size is in that part's range.
+  // Each stone is of its part's kind, and its size is in that part's range. A main stone is never
+  // swapped for another size.
   claim if succeeds {
     every stone in result.layout.stones { is_as_designed(stone, design, stock) }
   }
@@ -74,6 +75,7 @@ pub spec fn is_as_designed(stone: Stone, design: Design, stock: Stock) -> Bool {
     and stock.packets.get(stone.packet) is some(packet)
     and packet.kind == part.kind
     and part.smallest <= packet.diameter <= part.largest
+    and (part.form is not :main_stone(_) or packet.diameter == part.largest)
 }
 
 // A row or a border has exactly as many stones set or reported as it has places, in one of its

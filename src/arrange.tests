@@ -31,7 +31,7 @@ test "a main stone that can't be set leaves a gap that says why" {
 }
 
 test "a size that's no longer in stock isn't swapped for another" {
-  plan = on_plate([rubies(:main_stone(at(0.0, 0.0)), 6, 6)], ["R,ruby,5,9"])
+  plan = on_plate([rubies(:main_stone(at(0.0, 0.0)), 6, each<Mm>(6, 5))], ["R,ruby,5,9"])
   expect plan.layout.stones.is_empty() and plan.missing(0, :out_of_stock) == 1
 }
 

@@ -44,11 +44,14 @@ pub table Taper | title: Str {
 }
 
 // The sizes to pick from, from the largest down. If the stock has none in the range, it's the
-// largest that was asked for, so that the stones that are missing can be counted.
+// largest that was asked for, so that the stones that are missing can be counted. A main stone
+// has just the size that the screen shows, even if its file gives a range.
 pub fn Part.sizes(self, stock: Stock) -> List<Diameter> {
   claim not result.is_empty()
   claim every size in result { @smallest <= size <= @largest }
+  claim @form is not :main_stone(_) or result == [@largest]
 
+  if @form is :main_stone(_) { return [@largest] }
   sizes = stock.sizes(@kind).filter(size => @smallest <= size <= @largest)
   if sizes.is_empty() { [@largest] } else { sizes }
 }
