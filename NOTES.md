@@ -3,6 +3,7 @@
 ## Open questions about the spec
 - In a taper, is "another of a stem's stones" (rule 9) the smallest stone on that stem, or the smallest in the row's range? It's taken as the smallest on the stem, since a smaller one would make a dip.
 - Should a stem that doubles back, as when a cross is drawn as one row, be set once with no warning? For now the way back is reported as too near another stone.
+- Should the sheet warn of a row that runs beside the center line at one end, too near it for a pair? For now that stretch has no places and no warning, as at the point of a narrow V.
 
 ## Rules that must always hold
 1. No two stones are closer than the margin that I chose.
@@ -29,7 +30,8 @@
 - A missing stone is reported as short of stock. It has no number, no line on the requisition and no seat in the gold estimate. Its place is bare on the printed map, and a stone that would come too near it is reported as too near another stone.
 - A part picks among the sizes in its range of which the stock lists any stones. If there are none, its places are all kept at its largest size.
 - A mirrored pair comes from one packet, so a packet's last odd stone can only go on the center line. Packets of one kind and size are used in the order they're listed.
-- A row has a stone on each end, and spare length is shared among its spaces. An end on the center line flows into its mirror image, so a taper to both ends is largest there. A loop with both ends on the center line is largest at its first point.
+- A row has a stone on each end, and spare length is shared among its spaces. After a hairpin the last space may be wider, and a row with no stem that's too short for two stones has just the first. An end on the center line flows into its mirror image, so a taper to both ends is largest there. A loop with both ends on the center line is largest at its first point.
+- A row that leaves or reaches the center line at a sharp angle has no places until a stone would clear its twin. A curve that swings to the left of the line is set there, and mirrored as usual.
 - Where two or more neighboring points of a row are on the center line, that stretch is a stem, and the rest are its arms. A row may have several. One that's wholly on the center line has none, and nor does a border.
 - A stem is straight, whether its points are corners or smooth, and the arms keep their curves. It has single stones, with one on each end, so the arms meet in a stone that's counted once. A stem whose points are all in one place is one stone.
 - Each stem and each arm takes as many stones as fit, and shares out its own spare length. An arm leaves the center line as any row does.
@@ -39,7 +41,7 @@
 - A row of one size, a border and each ring of a cluster take the largest size in their range that leaves nothing out. Failing that, they take the largest of which there are enough, and failing that, the one that fills the most of their places. If no size fills any, they take the one that keeps the most.
 - In a tapering row, a stone that doesn't fit or has run out steps down to a smaller size in the range. One that steps down only for want of room doesn't hold back those beyond it.
 - When a size runs short in a tapering row, its stones go to the places nearest the row's largest point, counted in stones, and the places further out step down. On a tie, the place nearer the row's first point gets the stone. An odd stone isn't used further out than a pair that stepped down for want of its size. The places stay where they are, and one that has no room with full packets stays empty.
-- A cluster's rings never grow in stone size outward. A halo moves with its main stone. It stays around a missing one just as if that were set, and `c` anywhere on the place adds one.
+- A cluster's rings never grow in stone size outward. The part of a ring that's left of the center line is neither set nor reported, since the mirror image takes its place. A halo moves with its main stone. It stays around a missing one just as if that were set, and `c` anywhere on the place adds one.
 - Pavé uses its largest size until there's no room or none left, and then the next.
 - Stones are numbered in the order they were set, with each twin just after its partner, so a change can renumber them. The sheets are as of the last `p`.
 - A seat is a cone through the plate, as wide as its stone at the front and half as wide at the back. Gold weighs 13.1, 15.6 and 17.8 g/cm³ at 14K, 18K and 22K.

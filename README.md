@@ -39,15 +39,32 @@ For every design and stock, of the stones that are arranged from them:
 - Every stone has a twin in the mirrored place, or is on the center line, and stones in mirrored places are from the same packet, so they have the same size and kind.
 - Every stone is at least the margin from every place that's been kept for a missing stone. Those places come in mirrored pairs or are on the center line, and have the margin from one another and from the outline.
 - No packet gives more stones than it holds, counting both sides.
-- The requisition has one line for each packet that's used, with exactly the number of its stones that are set.
+- Every stone is of its part's kind, and its size is in that part's range. A main stone has exactly its size.
+- Each place that's worked out for a main stone, a row, a border or a cluster has a stone or is reported as left out. Except in a cluster, the stones that are set and reported also add up to exactly the number wanted. Working out the places, and choosing a size for them, is only tested.
+- Each stone that's reported as short of stock has its place kept, at the reported size, unless it's pavé.
+- Unless a tapering row's stem has a warning, it has no room between its stones for another of its smallest. Finding a row's stems is only tested.
+
+Of the steps on the way:
+- Setting a stone is only refused if it has no room, or no packet of its kind and size has enough left. Leaving one out keeps its place whenever it has room. That the parts take these steps when they should is only tested.
+- When a taper's stone steps down for want of stock, no place further from the largest point gets a size that it did without. How far each place is from that point, and the sizes with full packets, are only tested.
+
+Of the sheets and the editor:
+- The requisition has one line for each packet that's used, with exactly the number of its stones that are set, and the runs of numbers cover exactly those stones.
+- The table of stones to issue has those lines' labels and counts, the table of settings has each stone's number and packet, and the warnings count each part's stones that are left out, for each reason. Laying these out as text and as a page is only tested.
+- The stones that the editor holds are always those of its latest design, and a sheet is only made from a design and its own stones. `p` prints the editor's design.
+- The design is only saved after the job's folder has been locked and its design has been read or found missing. It only counts as saved once a save has worked.
+
+A proof says nothing about a run that stops with an internal error, and it isn't proved that none does.
 
 ## What's only tested
+Most of these are tried on jobs drawn at random, with any outline and several kinds of stone.
 - That a stone is inside the outline rather than outside. Each stone is proved to have passed that test, and the test is compared with another method.
-- That each stone that's short of stock does get its place kept, at the right size, and that a halo stays around it.
-- That a size that runs short goes to the places nearest a taper's largest point, and never makes the taper grow again.
-- That a stem has a stone on each end, and no room for another of its stones unless the sheet warns of it.
-- That stones are set at all, and well: spacing, tapers, the choice of sizes and the report of what's left out.
-- The gold and carat weights, and the wording and drawing of the sheets and the screen.
-- The keys, undo, that the stones shown are those of the latest design, reading the stock, and saving, including with a full disk, a power cut and two windows.
+- That the reason that's given for leaving a stone out is true, and that a halo stays around a missing stone.
+- That a row has a place on each end and all along it, and the spacing, the tapers and the choice of sizes.
+- That pavé leaves no room, and reports how many stones would finish it.
+- That a size that runs short goes to the places nearest a taper's largest point.
+- That a stem has a stone on each end, and that one in a row of one size has no room for another.
+- That the printed text and page match the stones: both maps and their numbers, the tables, the gold, the carats and the warnings.
+- The keys, undo, what the screen draws, reading the stock, and that saves happen, including with a full disk, a power cut and two windows.
 
 A pendant of a few hundred stones is arranged in about 25 ms. The largest possible, with 140,000, takes about half a minute for each change.
