@@ -25,3 +25,25 @@ test "a small outline gets a smaller size, or no border at all" {
   expect bordered(square_knots(2.0)).layout.stones.map(stone => stone.radius) == [500]
   expect bordered(each(square_knots(1.0), [])).layout.stones.is_empty()
 }
+
+// It's 20 by 30 mm, and the foot of its shaft is 15 mm down.
+fn cross(width: F64) -> List<Knot> {
+  half = width / 2.0
+  [
+    corner(half, -15.0),
+    corner(half, -5.0 - half),
+    corner(10.0, -5.0 - half),
+    corner(10.0, -5.0 + half),
+    corner(half, -5.0 + half),
+    corner(half, 15.0),
+  ]
+}
+
+test "a border reports a shaft that's too narrow for a pair, and prefers a size that fills it" {
+  stock = stock_of(["B,ruby,1.2,999", "C,ruby,1,999"])
+  large = arrange(Design { outline: cross(3.0), parts: [rubies(:border, 1.2, 1.2)] }, stock)
+  expect large.gaps.count(gap => gap.reason == :near_stone and gap.center.y > 0.0) >= 9
+
+  either = arrange(Design { outline: cross(3.0), parts: [rubies(:border, 1.2, 1)] }, stock)
+  expect either.layout.stones.count(stone => stone.center.y > 0) >= 22
+}

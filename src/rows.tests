@@ -101,3 +101,9 @@ test "a row that doubles back along the center line is set up to there" {
   plan = on_plate([row(knots, :even)], ["B,ruby,2,99"])
   expect plan.layout.stones.count(stone => stone.center.x > 2000 and stone.center.y < 0) >= 3
 }
+
+test "a row whose end runs too near the center line for a pair reports that stretch" {
+  knots = [corner(0.0, -15.0), corner(0.5, 10.0), corner(10.0, 10.0)]
+  plan = on_plate([row(each(knots, knots.reversed()), each(Taper.all))], ["B,ruby,2,99"])
+  expect plan.gaps.count(gap => gap.reason == :near_stone and gap.center.y < 9000.0) >= 10
+}
