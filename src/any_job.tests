@@ -1,15 +1,16 @@
 // The rules, on jobs with any outline and several kinds of stone. The first test says that nothing
 // is set wrongly, and the others that nothing is left out wrongly.
+import random
 import vectors { vec2 }
 import ./arrange { arrange }
-import ./design { Design, Part, Row }
+import ./design { Design, Part, Row, Taper }
 import ./geometry { Vector }
 import ./plan { Plan }
 import ./rows
 import ./ruler { Disc, hair }
-import ./samples { settings_of }
+import ./samples { on_plate, rubies, settings_of }
 import ./sheet
-import ./sketches { any_job }
+import ./sketches { any_job, any_slim_curve }
 import ./stock { Packet, Stock }
 import ./stretches
 
@@ -91,6 +92,18 @@ fn is_near(places: [Vector], position: Vector, distance: F64) -> Bool {
   places.any(place => (place - on_right(position)).length() < distance)
 }
 
+// A path's positions, with more between them, since a straight piece may be long.
+fn all_along(path: [Vector]) -> List<Vector> {
+  var positions = copy path
+  for end in 1..path.size {
+    for step in 1..10 {
+      positions.push(path[end - 1].mix(path[end], F64(step) / 10.0))
+    }
+  }
+
+  positions
+}
+
 test "in any job, each part is set or reported wherever it was drawn" (seed: u64) {
   (design, stock) = any_job(seed)
   plan = arrange(design, stock)
@@ -103,9 +116,8 @@ test "in any job, each part is set or reported wherever it was drawn" (seed: u64
         expect is_near(places, row.knots[0].at.vector(), 1.0)
         expect places.size == 1 or is_near(places, row.knots[row.knots.size - 1].at.vector(), 1.0)
 
-        // Close beside the center line there's no place for a stone and its twin.
-        for position in stretches.joined(stretches.of(row.knots)) {
-          expect position.x.abs() < pitch / 2.0 + 2.0 or is_near(places, position, 2.0 * pitch)
+        for position in all_along(stretches.joined(stretches.of(row.knots))) {
+          expect is_near(places, position, 2.0 * pitch)
         }
       }
       // The smallest ring has three stones, and the next ones at least seven.
@@ -116,6 +128,16 @@ test "in any job, each part is set or reported wherever it was drawn" (seed: u64
       }
       :pave => {}  // The next test covers it.
     }
+  }
+}
+
+test "any row that hugs the center line is set or reported all along" (seed: u64) {
+  var rng = random.new(seed)
+  (knots, taper) = (any_slim_curve(edit rng), Taper.all[rng.below(3)])
+  plan = on_plate([rubies(:row(Row { knots, taper }), 2, 1.5)], ["B,ruby,2,999", "C,ruby,1.5,999"])
+  places = places_of(plan, 0)
+  for position in all_along(stretches.joined(stretches.of(knots))) {
+    expect is_near(places, position, 2.0 * ruler.length(2.2))
   }
 }
 

@@ -54,6 +54,14 @@ fn any_knot(edit rng: Rng) -> Knot {
   Knot { at: at(F64(across) * 0.7, F64(rng.below(25) - 12) * 0.7), is_corner: rng.below(2) == 0 }
 }
 
+// Up to 36 mm long, with each point on the center line or within 3 mm of it.
+pub fn any_slim_curve(edit rng: Rng) -> List<Knot> {
+  List.filled_by(2 + rng.below(3), _ => {
+    across = if rng.below(3) == 0 { 0 } else { 1 + rng.below(30) }
+    Knot { at: at(F64(across) / 10.0, F64(rng.below(37) - 18)), is_corner: rng.below(2) == 0 }
+  })
+}
+
 fn any_part(edit rng: Rng) -> Part {
   form: Form = match rng.below(7) {
     0 => :main_stone(any_knot(edit rng).at)
