@@ -3,7 +3,7 @@
 ## Open questions about the spec
 - In a taper, is "another of a stem's stones" (rule 9) the smallest stone on that stem, or the smallest in the row's range? It's taken as the smallest on the stem, since a smaller one would make a dip.
 - Should a stem that doubles back, as when a cross is drawn as one row, be set once with no warning? For now the way back is reported as too near another stone.
-- Should the sheet warn of a row that runs beside the center line at one end, too near it for a pair? For now that stretch has no places and no warning, as at the point of a narrow V.
+- Where a row or a border runs too near the center line for a pair, as down the shaft of a slim cross, should it be set with single stones on the line? For now that stretch is reported as too near another stone, and a row drawn on the line fills it.
 
 ## Rules that must always hold
 1. No two stones are closer than the margin that I chose.
@@ -31,7 +31,7 @@
 - A part picks among the sizes in its range of which the stock lists any stones. If there are none, its places are all kept at its largest size.
 - A mirrored pair comes from one packet, so a packet's last odd stone can only go on the center line. Packets of one kind and size are used in the order they're listed.
 - A row has a stone on each end, and spare length is shared among its spaces. After a hairpin the last space may be wider, and a row with no stem that's too short for two stones has just the first. An end on the center line flows into its mirror image, so a taper to both ends is largest there. A loop with both ends on the center line is largest at its first point.
-- A row that leaves or reaches the center line at a sharp angle has no places until a stone would clear its twin. A curve that swings to the left of the line is set there, and mirrored as usual.
+- Where a row or a border leaves or reaches the center line at a sharp angle, that space is widened until a stone clears its twin. If that would make it twice as wide, as at under about 15° to the line, the places are spaced as usual, and those that don't fit are reported. A curve that swings to the left of the line is set there, and mirrored as usual.
 - Where two or more neighboring points of a row are on the center line, that stretch is a stem, and the rest are its arms. A row may have several. One that's wholly on the center line has none, and nor does a border.
 - A stem is straight, whether its points are corners or smooth, and the arms keep their curves. It has single stones, with one on each end, so the arms meet in a stone that's counted once. A stem whose points are all in one place is one stone.
 - Each stem and each arm takes as many stones as fit, and shares out its own spare length. An arm leaves the center line as any row does.

@@ -130,7 +130,7 @@ fn Track.string(self, sizes: [Diameter], extra: F64) -> List<Vector>? {
     (before, size) = (sizes[index - 1], sizes[index])
     var distance = pitch(before, size, @margin)
     if sizes.size > 2 and index == 1 {
-      distance = max(distance, run_to_clear(@path, pitch(size, size, @margin) / 2.0))
+      distance = widened(distance, run_to_clear(@path, pitch(size, size, @margin) / 2.0))
     }
 
     if sizes.size > 2 and index == sizes.size - 1 {
@@ -140,7 +140,7 @@ fn Track.string(self, sizes: [Diameter], extra: F64) -> List<Vector>? {
       var probe = ahead
       next = try step_along(@path, edit probe, centers[index - 1], distance + extra)
       if next.x.abs() < clearance {
-        distance = max(distance, run_to_clear(@path.reversed(), clearance))
+        distance = widened(distance, run_to_clear(@path.reversed(), clearance))
       }
     }
 
@@ -148,6 +148,12 @@ fn Track.string(self, sizes: [Diameter], extra: F64) -> List<Vector>? {
   }
 
   centers
+}
+
+// A space is widened to `wanted`, unless that would pass over a whole place. Such a place has to
+// stay, so that its stone is reported as left out.
+fn widened(space: F64, wanted: F64) -> F64 {
+  if space < wanted < 2.0 * space { wanted } else { space }
 }
 
 // Where a path leaves the center line at a sharp angle, its second stone has to be further along to
