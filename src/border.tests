@@ -47,3 +47,12 @@ test "a border reports a shaft that's too narrow for a pair, and prefers a size 
   either = arrange(Design { outline: cross(3.0), parts: [rubies(:border, 1.2, 1)] }, stock)
   expect either.layout.stones.count(stone => stone.center.y > 0) >= 22
 }
+
+test "a border reports the limbs that are too thin for its stones" {
+  plan = arrange(Design { outline: cross(1.8), parts: [rubies(:border, 1.5, 1.5)] }, stock_of([
+    "B,ruby,1.5,999",
+  ]))
+  too_thin = plan.gaps.filter(gap => gap.reason == :near_edge)
+  expect too_thin.count(gap => gap.center.y > 0.0) >= 8
+  expect too_thin.count(gap => gap.center.x > 3000.0) >= 6
+}
