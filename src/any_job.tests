@@ -8,9 +8,9 @@ import ./geometry { Vector }
 import ./plan { Plan }
 import ./rows
 import ./ruler { Disc, hair }
-import ./samples { on_plate, rubies, settings_of }
+import ./samples { on_plate, rubies, settings_of, stock_of }
 import ./sheet
-import ./sketches { any_job, any_slim_curve }
+import ./sketches { any_job, any_slim_curve, any_spindly_outline }
 import ./stock { Packet, Stock }
 import ./stretches
 
@@ -139,6 +139,21 @@ test "any row that hugs the center line is set or reported all along" (seed: u64
   for position in all_along(stretches.joined(stretches.of(knots))) {
     expect is_near(places, position, 2.0 * ruler.length(2.2))
   }
+}
+
+test "a border on any outline is set or reported all round, thin limbs included" (seed: u64) {
+  var rng = random.new(seed)
+  design = Design { outline: any_spindly_outline(edit rng), parts: [rubies(:border, 1.25, 1)] }
+  plan = arrange(design, stock_of(["B,ruby,1.25,999", "C,ruby,1,999"]))
+  places = places_of(plan, 0)
+  if places.is_empty() {
+    expect sheet.problems(plan, 0) == ["no room for any stones"]
+    return
+  }
+
+  // A stone can't reach far into a sharp point.
+  corners = plan.layout.outline.edges.map(edge => edge.from.vector())
+  for position in all_along(corners) { expect is_near(places, position, 4.0 * ruler.length(1.45)) }
 }
 
 // The job with a last part, which is pavé from a packet of its own.

@@ -48,6 +48,21 @@ fn any_outline(edit rng: Rng) -> List<Knot> {
   }
 }
 
+// Half of its points are near the center line, and half of its steps down are short, so it often
+// has a thin shaft, a thin arm or a long point.
+pub fn any_spindly_outline(edit rng: Rng) -> List<Knot> {
+  loop {
+    var knots = List<Knot>(), down = -200
+    for _ in 0..2 + rng.below(5) {
+      across = rng.below([20, 150][rng.below(2)])
+      down += rng.below([20, 150][rng.below(2)])
+      knots.push(Knot { at: Point { x: 100 * across, y: 100 * down }, is_corner: rng.below(4) > 0 })
+    }
+
+    if Outline.through(knots) succeeds { return knots }
+  }
+}
+
 // A third of the points are on the center line, so rows often have stems.
 fn any_knot(edit rng: Rng) -> Knot {
   across = if rng.below(3) == 0 { 0 } else { 1 + rng.below(10) }
