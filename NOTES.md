@@ -32,6 +32,7 @@
 - A mirrored pair comes from one packet, so a packet's last odd stone can only go on the center line. Packets of one kind and size are used in the order they're listed.
 - A row has a stone on each end, and spare length is shared among its spaces. After a hairpin the last space may be wider, and a row with no stem that's too short for two stones has just the first. An end on the center line flows into its mirror image, so a taper to both ends is largest there. A loop with both ends on the center line is largest at its first point.
 - Where a row or a border leaves or reaches the center line at a sharp angle, that space is widened until a stone clears its twin. If that would make it twice as wide, as at under about 15° to the line, the places are spaced as usual, and those that don't fit are reported. A curve that swings to the left of the line is set there, and mirrored as usual.
+- A border can't enter a limb or a point that's too thin for its stones. Where that runs on for more than two stones' length, as in a point sharper than about 30°, its places along there are reported as too near the edge. A thin tab for the bail is reported too.
 - Where two or more neighboring points of a row are on the center line, that stretch is a stem, and the rest are its arms. A row may have several. One that's wholly on the center line has none, and nor does a border.
 - A stem is straight, whether its points are corners or smooth, and the arms keep their curves. It has single stones, with one on each end, so the arms meet in a stone that's counted once. A stem whose points are all in one place is one stone.
 - Each stem and each arm takes as many stones as fit, and shares out its own spare length. An arm leaves the center line as any row does.

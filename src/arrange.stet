@@ -10,7 +10,7 @@ import ./outline { Outline }
 import ./pave
 import ./plan { Order, Plan }
 import ./rows
-import ./stock { Diameter, Stock, microns, radius }
+import ./stock { Diameter, Stock }
 import ./stretches { Stretch }
 import ./tapers
 
@@ -102,7 +102,7 @@ spec fn has_row(plan: Plan, index: Size, row: Row, sizes: [Diameter]) -> Bool {
 
 spec fn has_border(plan: Plan, index: Size, sizes: [Diameter]) -> Bool {
   any size in sizes {
-    plan.accounts_for(index, border_places(plan.layout.outline, size, plan.layout.margin), 0)
+    plan.accounts_for(index, border.places(plan.layout.outline, size, plan.layout.margin), 0)
   }
 }
 
@@ -181,10 +181,5 @@ fn add_border(edit plan: Plan, order: Order, sizes: [Diameter]) {
   claim if (old plan).tally(order.part) == 0 { has_border(plan, order.part, sizes) }
 
   (outline, margin) = (plan.layout.outline, plan.layout.margin)
-  _ = plan.fill_evenly(order, sizes, size => border_places(outline, size, margin))
-}
-
-fn border_places(outline: Outline, size: Diameter, margin: Margin) -> List<Vector> {
-  path = border.path(outline, radius(size) + microns(margin))
-  if path.is_empty() { [] } else { rows.even_places(path, size, margin) }
+  _ = plan.fill_evenly(order, sizes, size => border.places(outline, size, margin))
 }

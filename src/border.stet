@@ -1,22 +1,43 @@
-// The path of a row that follows the edge of the pendant.
+// The places of a row that follows the edge of the pendant.
 import vectors { vec2 }
-import ./geometry { Edge, Point, Reach, Vector }
+import ./geometry { Edge, Point, Vector }
+import ./layout { Margin }
 import ./outline { Outline }
+import ./plan { pitch }
+import ./rows
+import ./stock { Diameter, microns, radius }
 
 // How closely the path is sampled: in microns along an edge, and in radians around a notch.
 const sample_length = 100.0
 const sample_angle = 0.1
 
-// Runs down the right half, `reach` inside the edge, from the center line to the center line. It's
-// empty if the outline is too small for that.
-pub fn path(outline: Outline, reach: Reach) -> List<Vector> {
+// The places for stones of this size, down the right half. There are none if the outline is too
+// small for any.
+pub fn places(outline: Outline, size: Diameter, margin: Margin) -> List<Vector> {
+  reach = radius(size) + microns(margin)
+
   // A little more than the reach, since the path cuts straight from one sample to the next.
-  inset = F64(reach) * 1.003 + 3.0
-  samples = inset_half(outline, inset).filter(
+  samples = inset_half(outline, F64(reach) * 1.003 + 3.0)
+  clear = samples.filter(
     sample => Point.near(sample) is some(point) and point.x > 0 and outline.has_room(point, reach)
   )
-  [first, .., last] = samples else return []
-  [vec2(0.0, first.y)] + samples + [vec2(0.0, last.y)]
+  [first, .., last] = clear else return []
+
+  // The path runs from the center line to the center line.
+  on_path = rows.even_places([vec2(0.0, first.y)] + clear + [vec2(0.0, last.y)], size, margin)
+  on_path + passed_over(samples, on_path + clear, pitch(size, size, margin))
+}
+
+// The path can't enter a limb that's too thin for a stone. These are the places along such limbs,
+// so that their stones are reported as left out. A point that's under two spaces long has none.
+fn passed_over(samples: [Vector], reached: [Vector], space: F64) -> List<Vector> {
+  var found = List<Vector>()
+  for sample in samples {
+    if found.last() is some(before) and (sample - before).length() < space { continue }
+    if reached.all(position => (sample - position).length() >= 2.0 * space) { found.push(sample) }
+  }
+
+  found
 }
 
 // Each edge of the right half, moved inward. Near a sharp point these overshoot one another.
