@@ -42,3 +42,25 @@ test "a border has no points" {
   expect desk.press("Ob{each("n", "g")}").contains("no points")
   expect desk.press(each("i", "d", "v")).contains("Select the outline or a row")
 }
+
+fn centers(desk: Desk) -> List<Point> {
+  List.filled_by(desk.app.design.parts.size, index => desk.app.design.knots(:part(index))[0].at)
+}
+
+test "a main stone that's added on top of another doesn't take that one's halo away" {
+  var desk = Desk.blank()
+  _ = desk.press("OOOmcmg{down.repeat(20)}\r")
+  expect centers(desk) == [at(0.0, 0.0), at(0.0, 0.0), at(0.0, 10.0)]
+}
+
+test "a main stone takes along a halo that wasn't put on its very center" {
+  var desk = Desk.blank()
+  _ = desk.press("OOOc{down}mg{down.repeat(10)}\r")
+  expect centers(desk) == [at(0.0, 5.5), at(0.0, 5.5)]
+}
+
+test "a main stone that has no room keeps its halo, and can be brought back with it" {
+  var desk = Desk.blank()
+  _ = desk.press("OOOmc\t\tg{right.repeat(24)}\rg{left.repeat(24)}\r")
+  expect centers(desk) == [at(0.0, 0.0), at(0.0, 0.0)] and desk.app.plan.gaps.is_empty()
+}
