@@ -1,5 +1,7 @@
+import random
+import ./arrange { arrange }
 import ./desk { Desk, down, escape, left, right, up }
-import ./samples { at, corner, smooth }
+import ./samples { at, corner, rubies, smooth, square_knots, stock_of }
 
 fn selected_knots(desk: Desk) -> List<Knot> { desk.app.design.knots(desk.app.selected) }
 
@@ -63,4 +65,43 @@ test "a main stone that has no room keeps its halo, and can be brought back with
   var desk = Desk.blank()
   _ = desk.press("OOOmc\t\tg{right.repeat(24)}\rg{left.repeat(24)}\r")
   expect centers(desk) == [at(0.0, 0.0), at(0.0, 0.0)] and desk.app.plan.gaps.is_empty()
+}
+
+test "moving any main stone moves the halos around it and nothing else, even if it's missing" (
+  seed: u64,
+) {
+  var rng = random.new(seed)
+  parts = List.filled_by(5, index => {
+    center = at(F64(3 * rng.below(2)), F64(rng.below(4)))
+    if index == 2 or rng.below(2) == 0 {
+      rubies(:main_stone(center), 3, 3)
+    } else {
+      rubies(:cluster(Cluster { center, rings: 1 }), 1, 1)
+    }
+  })
+
+  design = Design { outline: square_knots(30.0), parts }
+  stones = arrange(design, stock_of(["M,ruby,3,99", "S,ruby,1,999"])).layout
+  var desk = Desk.new(design, stock_of(["M,ruby,3,{rng.below(6)}", "S,ruby,1,999"]))
+  before = centers(desk)
+  desk.app.select_next(3)
+  desk.app.grab()
+  desk.app.move_cursor(0, 16)
+
+  after = centers(desk)
+  for index, part in parts {
+    if index == 2 { continue }
+    under = stones.stone_at(before[index]).map(stone => stone.part)
+    is_on_main_stone = under is some(owner) and parts[owner].form is :main_stone(_)
+
+    // A main stone that has no room still has a halo that's centered on it, if no other has.
+    is_halo = part.form is :cluster(_)
+      and if is_on_main_stone {
+        under == 2
+      } else {
+        before[index] == before[2] and not parts[..2].has(parts[2])
+      }
+
+    expect after[index] == if is_halo { after[2] } else { before[index] }
+  }
 }
