@@ -42,7 +42,7 @@
 - A row of one size, a border and each ring of a cluster take the largest size in their range that leaves nothing out. Failing that, they take the largest of which there are enough, and failing that, the one that fills the most of their places. If no size fills any, they take the one that keeps the most.
 - In a tapering row, a stone that doesn't fit or has run out steps down to a smaller size in the range. One that steps down only for want of room doesn't hold back those beyond it.
 - When a size runs short in a tapering row, its stones go to the places nearest the row's largest point, counted in stones, and the places further out step down. On a tie, the place nearer the row's first point gets the stone. An odd stone isn't used further out than a pair that stepped down for want of its size. The places stay where they are, and one that has no room with full packets stays empty.
-- A cluster's rings never grow in stone size outward. The part of a ring that's left of the center line is neither set nor reported, since the mirror image takes its place. A halo moves with its main stone. It stays around a missing one just as if that were set, and `c` anywhere on the place adds one.
+- A cluster's rings never grow in stone size outward. The part of a ring that's left of the center line is neither set nor reported, since the mirror image takes its place. A halo moves with the main stone that its point is on, and with no other. It stays around a missing one just as if that were set, and `c` anywhere on the place adds one.
 - Pavé uses its largest size until there's no room or none left, and then the next.
 - Stones are numbered in the order they were set, with each twin just after its partner, so a change can renumber them. The sheets are as of the last `p`.
 - A seat is a cone through the plate, as wide as its stone at the front and half as wide at the back. Gold weighs 13.1, 15.6 and 17.8 g/cm³ at 14K, 18K and 22K.

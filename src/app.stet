@@ -29,8 +29,9 @@ pub type Zoom = Int where 0 <= it <= 4
 pub data Sketch { purpose: Purpose, knots: List<Knot> = [] }
 pub type Purpose = outline | row
 
-// A point of the selection that's following the cursor, and the design before it was picked up.
-pub data Grip { index: Size, before: Design }
+// A point of the selection that's following the cursor, the halos that go with it, and the design
+// before it was picked up.
+pub data Grip { index: Size, halos: List<Size>, before: Design }
 
 pub type Page = help | stock
 
@@ -68,8 +69,8 @@ pub fn App.move_cursor(edit self, right: Int, down: Int) {
   x = (@cursor.x + right * @step.microns).clamp(0, worksheet_reach)
   y = (@cursor.y + down * @step.microns).clamp(-worksheet_reach, worksheet_reach)
   to = Point { x, y }
-  if @mode is :moving(grip) and not @show(reshape.moved(grip.before, @selected, grip.index, to)) {
-    return
+  if @mode is :moving(grip) {
+    if not @show(reshape.moved(grip.before, @selected, grip.index, grip.halos, to)) { return }
   }
 
   @cursor = to
@@ -194,8 +195,7 @@ pub fn App.add(edit self, take form: Form) {
   @selected = :part(@design.parts.size - 1)
 }
 
-// On a stone, even a missing one, it goes exactly on that stone's center, so that the two can be
-// moved together.
+// On a stone, even a missing one, it goes exactly on that stone's center.
 pub fn App.add_cluster(edit self) {
   center = @plan.layout.place_at(@cursor)?.center else @cursor
   @add(:cluster(Cluster { center, rings: 1 }))
@@ -245,7 +245,8 @@ pub fn App.next_point(edit self) {
 pub fn App.grab(edit self) {
   knots = @design.knots(@selected)
   index = reshape.nearest(knots, @cursor) else return @notice.add(no_points)
-  (@cursor, @mode) = (knots[index].at, :moving(Grip { index, before: @design }))
+  halos = reshape.halos(@design, @plan.value, @selected)
+  (@cursor, @mode) = (knots[index].at, :moving(Grip { index, halos, before: @design }))
 }
 
 // The whole move is one step to undo.

@@ -13,7 +13,9 @@ pub data Place { center: Point, radius: Radius }
 
 pub fn Place.mirrored(self) -> Place { Place { ..self, center: @center.mirrored() } }
 
-fn Place.covers(self, point: Point) -> Bool { point.distance_squared(@center) <= @radius * @radius }
+pub fn Place.covers(self, point: Point) -> Bool {
+  point.distance_squared(@center) <= @radius * @radius
+}
 
 // `packet` is a position in the stock, and `part` is a position in the design.
 pub data Stone { center: Point, radius: Radius, packet: Size, part: Size }

@@ -2,23 +2,45 @@
 import ./curve { Knot }
 import ./design { Cluster, Design, Row, Target }
 import ./geometry { Point, Spot }
+import ./layout { Place }
+import ./plan { Plan }
+import ./stock { radius }
 
 pub fn nearest(knots: [Knot], cursor: Point) -> Size? {
   knots.find_min_by(knot => knot.at.distance_squared(cursor))
 }
 
-// A main stone takes its halos with it.
-pub fn moved(design: Design, target: Target, index: Size, to: Spot) -> Design {
+// The clusters that are around this part, if it's a main stone.
+pub fn halos(design: Design, plan: Plan, target: Target) -> List<Size> {
+  :part(moving) = target else return []
+  var found = List<Size>()
+  for index, part in design.parts {
+    :cluster(cluster) = part.form else continue
+    if main_stone_at(design, plan, cluster.center) == moving { found.push(index) }
+  }
+
+  found
+}
+
+// The main stone whose place covers this point, whether it's set or missing. Failing that, it's the
+// first that's centered here and has no room, so that it can be brought back with its halo.
+fn main_stone_at(design: Design, plan: Plan, point: Point) -> Size? {
+  for index, part in design.parts {
+    :main_stone(center) = part.form else continue
+    has_room = plan.gaps.all(gap => gap.part != index or gap.reason == :out_of_stock)
+    if has_room and Place { center, radius: radius(part.largest) }.covers(point) { return index }
+  }
+
+  design.parts.find_where(part => part.form is :main_stone(center) and center == point)
+}
+
+// The `followers` are clusters, which are centered on the point as it moves.
+pub fn moved(design: Design, target: Target, index: Size, followers: [Size], to: Spot) -> Design {
   var knots = design.knots(target)
-  from = knots[index].at
   knots[index].at = to
   var changed = with_knots(design, target, knots)
-  if target is :part(moving) and design.parts[moving].form is :main_stone(_) {
-    for edit part in changed.parts {
-      if part.form is :cluster(halo) and halo.center == from {
-        part.form = :cluster(Cluster { ..halo, center: to })
-      }
-    }
+  for halo in followers {
+    changed = with_knots(changed, :part(halo), [Knot { at: to }])
   }
 
   changed
