@@ -56,3 +56,16 @@ test "a border reports the limbs that are too thin for its stones" {
   expect too_thin.count(gap => gap.center.y > 0.0) >= 8
   expect too_thin.count(gap => gap.center.x > 3000.0) >= 6
 }
+
+test "a border of large stones has one under the notch of a heart" {
+  heart = [
+    corner(0.0, -10.3),
+    smooth(8.0, -14.0),
+    smooth(16.0, -5.0),
+    smooth(10.0, 6.0),
+    corner(0.0, 15.0),
+  ]
+  design = Design { outline: heart, margin: 0.3, parts: [rubies(:border, 3, each<Diameter>(3, 2))] }
+  plan = arrange(design, stock_of(["A,ruby,3,999", "B,ruby,2,999"]))
+  expect plan.gaps.is_empty() and plan.layout.stones.all(stone => stone.radius == 1500)
+}
