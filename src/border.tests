@@ -1,8 +1,10 @@
+import random
 import ./arrange { arrange }
 import ./curve { Knot }
 import ./design { Design }
 import ./plan { Plan }
 import ./samples { corner, rubies, smooth, square_knots, stock_of }
+import ./stock { Mm }
 
 fn bordered(outline: List<Knot>) -> Plan {
   arrange(Design { outline, parts: [rubies(:border, 2, 1)] }, stock_of([
@@ -68,4 +70,13 @@ test "a border of large stones has one under the notch of a heart" {
   design = Design { outline: heart, margin: 0.3, parts: [rubies(:border, 3, each<Diameter>(3, 2))] }
   plan = arrange(design, stock_of(["A,ruby,3,999", "B,ruby,2,999"]))
   expect plan.gaps.is_empty() and plan.layout.stones.all(stone => stone.radius == 1500)
+}
+
+test "a border goes round any notch in a wide plate without coming too near the edge" (seed: u64) {
+  var rng = random.new(seed)
+  (depth, width) = (F64(rng.below(100)) / 10.0, F64(1 + rng.below(100)) / 10.0)
+  outline = [corner(0.0, depth), corner(width, 0.0), corner(20.0, 0.0), corner(20.0, 25.0)]
+  (size, margin) = (Mm.units(100 + rng.below(500)), Mm.units(5 + rng.below(100)))
+  design = Design { outline, margin, parts: [rubies(:border, size, size)] }
+  expect arrange(design, stock_of(["A,ruby,{size},999"])).missing(0, :near_edge) == 0
 }
