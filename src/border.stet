@@ -9,15 +9,19 @@ import ./stock { Diameter, microns, radius }
 
 // How closely the path is sampled: in microns along an edge, and in radians around a notch.
 const sample_length = 100.0
-const sample_angle = 0.1
+const sample_angle = 0.05
+
+// The path is this much further in than it has to be. It cuts straight from one sample to the next,
+// and from as much as a whole sample's angle around a notch to the center line.
+const inset_ratio = 1.003
+
+expect inset_ratio * sample_angle.cos() > 1.0
 
 // The places for stones of this size, down the right half. There are none if the outline is too
 // small for any.
 pub fn places(outline: Outline, size: Diameter, margin: Margin) -> List<Vector> {
   reach = radius(size) + microns(margin)
-
-  // A little more than the reach, since the path cuts straight from one sample to the next.
-  samples = inset_half(outline, F64(reach) * 1.003 + 3.0)
+  samples = inset_half(outline, F64(reach) * inset_ratio + 3.0)
   clear = samples.filter(
     sample => Point.near(sample) is some(point) and point.x > 0 and outline.has_room(point, reach)
   )
