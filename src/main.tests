@@ -53,6 +53,12 @@ test "--print prints the sheet without a terminal" {
     and not Stdout.out.contains("NOT SET")
 }
 
+test "a kind in the design matches the stock's, whatever its case" {
+  Env.arguments.push("--print")
+  Fs.files["job/design.json"] = copy example_design.replace("emerald", "Emerald").bytes
+  expect main() == 0 and Stdout.out.contains("E-700") and not Stdout.out.contains("NOT SET")
+}
+
 test "there's nothing to print for a job that hasn't been drawn" {
   Env.arguments.push("--print")
   expect main() == 1 and Log.lines.any(line => line.contains("no outline"))
