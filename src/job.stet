@@ -7,7 +7,7 @@ import ./design { Design }
 import ./paper
 import ./plan { Plan }
 import ./sheet
-import ./stock { Stock }
+import ./stock { Stock, kind_named }
 
 pub data Failure { message: LogLine }
 
@@ -57,7 +57,9 @@ fn read_design(folder: Path) -> Design {
     return Design {}
   }
 
-  json.decode_strict<Design>(saved)
+  var design = json.decode_strict<Design>(saved)
+  for edit part in design.parts { part.kind = kind_named(part.kind) }
+  design
 }
 
 pub fn save(folder: Path, design: Design) {

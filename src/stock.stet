@@ -13,6 +13,9 @@ fn is_name(text: Str) -> Bool {
   not text.is_blank() and not text.chars.any(char => Int(char) < 32 or char.is_unsafe_to_print())
 }
 
+// "Ruby" and "ruby" are one kind, so each that's read from a file goes through this.
+pub fn kind_named(name: Name) -> Name { unicode.lower(name) }
+
 pub fn microns(length: Mm) -> Int { length.units * 10 }
 
 pub fn radius(diameter: Diameter) -> Radius { diameter.units * 5 }
@@ -47,10 +50,7 @@ pub fn Stock.from_csv(text: Str) -> Stock {
   for edit packet in packets {
     if labels.has(packet.label) { fail RepeatedLabel { label: packet.label } }
     labels.add(packet.label)
-
-    // "Ruby" and "ruby" are one kind.
-    // allow(slow-guard): a kind is a word or two.
-    packet.kind = unicode.lower(packet.kind)
+    packet.kind = kind_named(packet.kind)
   }
 
   Stock { packets }
