@@ -3,7 +3,11 @@
 ## Open questions about the spec
 - In a taper, is "another of a stem's stones" (rule 9) the smallest stone on that stem, or the smallest in the row's range? It's taken as the smallest on the stem, since a smaller one would make a dip.
 - Should a stem that doubles back, as when a cross is drawn as one row, be set once with no warning? For now the way back is reported as too near another stone.
-- Where a row or a border runs too near the center line for a pair, as down the shaft of a slim cross, should it be set with single stones on the line? For now that stretch is reported as too near another stone, and a row drawn on the line fills it.
+- Where a row or a border runs too near the center line for a pair, as down the shaft of a slim cross, should it be set with single stones on the line? For now that stretch is reported as too near another stone.
+- Should the sheet warn when a short packet spreads out a taper that isn't on a stem? With one 4 mm stone and plenty of 1 mm, the small ones take the large ones' places, with over 3 mm between them. For now only a stem gets a warning, and an arm or a row that's wholly on the center line doesn't.
+- Should a row that ends where it began, off the center line, be a closed ring with no warning? For now its last place is on top of its first, and is reported as too near another stone.
+- Should the sheet give the size of the stones that are short, so that they can be priced? For now it gives only their part, kind and number.
+- Should `q` ask first while a curve is being drawn? For now the points that were marked are dropped, since a curve isn't in the design until Enter.
 
 ## Rules that must always hold
 1. No two stones are closer than the margin that I chose.

@@ -59,8 +59,9 @@ A proof says nothing about a run that stops with an internal error, and it isn't
 ## What's only tested
 Most of these are tried on jobs drawn at random, with any outline and several kinds of stone.
 - That a stone is inside the outline rather than outside. Each stone is proved to have passed that test, and the test is compared with another method.
-- That the reason that's given for leaving a stone out is true, and that a halo stays around a missing stone.
-- That a row has a place on each end and all along it, and the spacing, the tapers and the choice of sizes.
+- That the reason that's given for leaving a stone out is true, and that a halo stays around a missing stone and moves with its main stone.
+- That a row has a place on each end and all along it, and that a border has places all round, even where they can only be reported.
+- The spacing, the tapers and the choice of sizes.
 - That pavé leaves no room, and reports how many stones would finish it.
 - That a size that runs short goes to the places nearest a taper's largest point.
 - That a stem has a stone on each end, and that one in a row of one size has no room for another.
