@@ -1,13 +1,9 @@
 # Notes
 
 ## Open questions about the spec
-- In a taper, is "another of a stem's stones" (rule 9) the smallest stone on that stem, or the smallest in the row's range? It's taken as the smallest on the stem, since a smaller one would make a dip.
-- Should a stem that doubles back, as when a cross is drawn as one row, be set once with no warning? For now the way back is reported as too near another stone.
-- Where a row or a border runs too near the center line for a pair, as down the shaft of a slim cross, should it be set with single stones on the line? For now that stretch is reported as too near another stone.
 - Should the sheet warn when a short packet spreads out a taper that isn't on a stem? With one 4 mm stone and plenty of 1 mm, the small ones take the large ones' places, with over 3 mm between them. For now only a stem gets a warning, and an arm or a row that's wholly on the center line doesn't.
 - Should a row that ends where it began, off the center line, be a closed ring with no warning? For now its last place is on top of its first, and is reported as too near another stone.
 - Should the sheet give the size of the stones that are short, so that they can be priced? For now it gives only their part, kind and number.
-- Should `q` ask first while a curve is being drawn? For now the points that were marked are dropped, since a curve isn't in the design until Enter.
 
 ## Rules that must always hold
 1. No two stones are closer than the margin that I chose.
@@ -18,7 +14,7 @@
 6. My design isn't lost: it's saved as I work, and a file that can't be read is left alone.
 7. No stone is set in, or within the margin of, a place that's waiting for a stone.
 8. A short packet never makes a taper grow again on the way from its largest point to an end.
-9. No stretch of a stem that could take another of its stones is left bare without a warning.
+9. No stretch of a stem that could take another of the smallest stones on it is left bare without a warning.
 
 ## Other rules
 - Every design is mirrored about its vertical center line, so a paisley or a slanted leaf can't be drawn.
@@ -35,13 +31,13 @@
 - A part picks among the sizes in its range of which the stock lists any stones. If there are none, its places are all kept at its largest size.
 - A mirrored pair comes from one packet, so a packet's last odd stone can only go on the center line. Packets of one kind and size are used in the order they're listed.
 - A row has a stone on each end, and spare length is shared among its spaces. After a hairpin the last space may be wider, and a row with no stem that's too short for two stones has just the first. An end on the center line flows into its mirror image, so a taper to both ends is largest there. A loop with both ends on the center line is largest at its first point.
-- Where a row or a border leaves or reaches the center line at a sharp angle, that space is widened until a stone clears its twin. If that would make it twice as wide, as at under about 15° to the line, the places are spaced as usual, and those that don't fit are reported. A curve that swings to the left of the line is set there, and mirrored as usual.
+- Where a row or a border leaves or reaches the center line at a sharp angle, that space is widened until a stone clears its twin. If that would make it twice as wide, as at under about 15° to the line, the places are spaced as usual, and those that don't fit are reported, with no single stones on the line in their place. A curve that swings to the left of the line is set there, and mirrored as usual.
 - A border can't enter a limb or a point that's too thin for its stones. Where that runs on for more than two stones' length, as in a point sharper than about 30°, its places along there are reported as too near the edge. A thin tab for the bail is reported too.
 - Where two or more neighboring points of a row are on the center line, that stretch is a stem, and the rest are its arms. A row may have several. One that's wholly on the center line has none, and nor does a border.
 - A stem is straight, whether its points are corners or smooth, and the arms keep their curves. It has single stones, with one on each end, so the arms meet in a stone that's counted once. A stem whose points are all in one place is one stone.
 - Each stem and each arm takes as many stones as fit, and shares out its own spare length. An arm leaves the center line as any row does.
 - A row with stems has one size, or one taper that's counted in stones from end to end, and is largest where any row would be. To fill a stem or an arm, one side of a taper to both ends may have more small stones than the other.
-- Where a stem or an arm is too short for a stone on both ends, or an arm folds back onto a stem, the stone where the arms meet gets the room first, then the stem, then the arms. What doesn't fit is reported as too near another stone. A stem that doubles back has a stone where it turns.
+- Where a stem or an arm is too short for a stone on both ends, or an arm folds back onto a stem, the stone where the arms meet gets the room first, then the stem, then the arms. What doesn't fit is reported as too near another stone. A stem that doubles back has a stone where it turns, and the way back is reported.
 - If a taper's stones step down so far that a stem has room for another, and none is left out of that stem, the sheet says that part of a stem is bare. No stone is added, and no place is kept.
 - A row of one size, a border and each ring of a cluster take the largest size in their range that leaves nothing out. Failing that, they take the largest of which there are enough, and failing that, the one that fills the most of their places. If no size fills any, they take the one that keeps the most.
 - In a tapering row, a stone that doesn't fit or has run out steps down to a smaller size in the range. One that steps down only for want of room doesn't hold back those beyond it.
@@ -51,4 +47,4 @@
 - Stones are numbered in the order they were set, with each twin just after its partner, so a change can renumber them. The sheets are as of the last `p`.
 - A seat is a cone through the plate, as wide as its stone at the front and half as wide at the back. Gold weighs 13.1, 15.6 and 17.8 g/cm³ at 14K, 18K and 22K.
 - The stock is read at the start and never changed, so issuing stones is up to the office. Kinds ignore case, and packets' labels must differ. There's no total of carats if a packet that's used has no weight.
-- A job can be open in only one window. Undo goes back to when it was opened. If the design can't be saved on quitting, it's printed instead.
+- A job can be open in only one window. Undo goes back to when it was opened. Quitting drops a curve that isn't finished. If the design can't be saved on quitting, it's printed instead.
