@@ -77,6 +77,14 @@ pub fn any_slim_curve(edit rng: Rng) -> List<Knot> {
   })
 }
 
+// Up to 36 mm long and 18 mm wide, with a third of its points on the center line.
+pub fn any_wide_curve(edit rng: Rng) -> List<Knot> {
+  List.filled_by(2 + rng.below(3), _ => {
+    across = if rng.below(3) == 0 { 0 } else { 1 + rng.below(18) }
+    Knot { at: at(F64(across), F64(rng.below(37) - 18)), is_corner: rng.below(2) == 0 }
+  })
+}
+
 fn any_part(edit rng: Rng) -> Part {
   form: Form = match rng.below(7) {
     0 => :main_stone(any_knot(edit rng).at)

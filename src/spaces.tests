@@ -1,11 +1,18 @@
 // The warning for a taper whose stones step down so far that there's room between them.
+import random
+import vectors { vec2 }
 import ./arrange { arrange }
 import ./curve { Knot }
 import ./design { Design, Part, Row }
 import ./desk { Desk, example_stock }
-import ./samples { corner, smooth, square_knots, stock_of }
+import ./geometry { Vector }
+import ./plan { Plan }
+import ./ruler { Disc }
+import ./samples { corner, on_plate, rubies, settings_of, smooth, square_knots, stock_of }
 import ./sheet
+import ./sketches { any_slim_curve, any_wide_curve }
 import ./stock { Diameter, Stock }
+import ./stretches
 
 const bare_row = "smaller stones leave part of the row bare"
 
@@ -40,4 +47,60 @@ test "stones that step down and leave no room for another get no warning" {
   design = taper_through([smooth(8.0, -15.0), smooth(8.0, 15.0)], 1.5)
   plan = arrange(design, Stock.from_csv(example_stock))
   expect plan.layout.stones.size == 24 and sheet.warnings(design, plan).is_empty()
+}
+
+// A row is tried at positions that are at most this many microns apart.
+const sample_step = 25.0
+
+// Positions all along a row, except on its stems.
+fn off_stems(knots: [Knot]) -> List<Vector> {
+  var positions = List<Vector>()
+  for stretch in stretches.of(knots).filter(stretch => not stretch.is_stem) {
+    for end in 1..stretch.path.size {
+      (from, to) = (stretch.path[end - 1], stretch.path[end])
+      steps = ((to - from).length() / sample_step).ceil().to_int() else panic("a path is finite")
+      positions.append(List.filled_by(steps, step => from.mix(to, (F64(step) + 0.5) / F64(steps))))
+    }
+  }
+
+  positions
+}
+
+// Those of these positions where a stone and its twin would have this much metal all round.
+fn with_room(plan: Plan, positions: [Vector], radius: Int, metal: F64) -> List<Vector> {
+  taken = ruler.taken(plan.layout)
+  positions.filter(center => {
+    disc = Disc { center, radius: F64(radius) }
+    disc.metal_among(taken) >= metal and disc.metal_to_edge(plan.layout.outline) >= metal
+  })
+}
+
+test "in any taper, room that short packets leave for another stone has a warning" (seed: u64) {
+  var rng = random.new(seed)
+  knots = if rng.below(4) == 0 { any_slim_curve(edit rng) } else { any_wide_curve(edit rng) }
+  row = Row { knots, taper: if rng.below(2) == 0 { :tail } else { :ends } }
+  var parts: List<Part> = [rubies(:row(row), 4, 1)]
+  if rng.below(3) == 0 {
+    parts.push(Part { ..rubies(:main_stone(any_wide_curve(edit rng)[0].at), 2, 2), kind: "opal" })
+  }
+
+  packets = ["A,ruby,4", "B,ruby,3", "C,ruby,2", "D,ruby,1.5"]
+  others = ["E,ruby,1,{[999, 999, 1 + rng.below(40)][rng.below(3)]}", "O,opal,2,2"]
+  few = packets.map(packet => "{packet},{[999, 1 + rng.below(9), 1][rng.below(3)]}") + others
+  plenty = packets.map(packet => "{packet},999") + ["E,ruby,1,999", "O,opal,2,2"]
+  short = on_plate(parts, few.map(line => line[..]))
+  whole = on_plate(parts, plenty.map(line => line[..]))
+  expect not sheet.problems(whole, 0).has(bare_row)
+
+  least = settings_of(short, 0).map(setting => setting.1).min() else return
+  (positions, problems) = (off_stems(knots), sheet.problems(short, 0))
+  if problems.has(bare_row) {
+    // The room may be between two samples, or just for a single stone on the center line.
+    centered = positions.filter(at => at.x.abs() < sample_step).map(at => vec2(0.0, at.y))
+    expect not with_room(short, positions + centered, least, 200.0 - sample_step).is_empty()
+  } else if short.gaps.all(gap => gap.part != 0) {
+    // A center moves by up to a micron when it's rounded.
+    room = with_room(short, positions, least, 202.0)
+    expect with_room(whole, room, least, 198.0) == room
+  }
 }
