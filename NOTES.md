@@ -1,7 +1,6 @@
 # Notes
 
 ## Open questions about the spec
-- Should the sheet warn when a short packet spreads out a taper that isn't on a stem? With one 4 mm stone and plenty of 1 mm, the small ones take the large ones' places, with over 3 mm between them. For now only a stem gets a warning, and an arm or a row that's wholly on the center line doesn't.
 - Should a row that ends where it began, off the center line, be a closed ring with no warning? For now its last place is on top of its first, and is reported as too near another stone.
 - Should the sheet give the size of the stones that are short, so that they can be priced? For now it gives only their part, kind and number.
 
@@ -15,6 +14,7 @@
 7. No stone is set in, or within the margin of, a place that's waiting for a stone.
 8. A short packet never makes a taper grow again on the way from its largest point to an end.
 9. No stretch of a stem that could take another of the smallest stones on it is left bare without a warning.
+10. A short packet never leaves room in a row for another of its stones without a warning. On a stem, rule 9 says which stone counts.
 
 ## Other rules
 - Every design is mirrored about its vertical center line, so a paisley or a slanted leaf can't be drawn.
@@ -39,6 +39,8 @@
 - A row with stems has one size, or one taper that's counted in stones from end to end, and is largest where any row would be. To fill a stem or an arm, one side of a taper to both ends may have more small stones than the other.
 - Where a stem or an arm is too short for a stone on both ends, or an arm folds back onto a stem, the stone where the arms meet gets the room first, then the stem, then the arms. What doesn't fit is reported as too near another stone. A stem that doubles back has a stone where it turns, and the way back is reported.
 - If a taper's stones step down so far that a stem has room for another, and none is left out of that stem, the sheet says that part of a stem is bare. No stone is added, and no place is kept.
+- Off its stems, if a stone steps down for want of stock and leaves room on the row for another of the smallest that are set in it, the sheet says once that part of the row is bare. The room has to be between two neighbors, which have no left-out place between them, or after a row's only stone. It also counts if it was given up by a third stone, where the row comes back near itself.
+- A row or a stem is judged bare when it's set, so the warning stays if a later part, such as pavé, fills the room.
 - A row of one size, a border and each ring of a cluster take the largest size in their range that leaves nothing out. Failing that, they take the largest of which there are enough, and failing that, the one that fills the most of their places. If no size fills any, they take the one that keeps the most.
 - In a tapering row, a stone that doesn't fit or has run out steps down to a smaller size in the range. One that steps down only for want of room doesn't hold back those beyond it.
 - When a size runs short in a tapering row, its stones go to the places nearest the row's largest point, counted in stones, and the places further out step down. On a tie, the place nearer the row's first point gets the stone. An odd stone isn't used further out than a pair that stepped down for want of its size. The places stay where they are, and one that has no room with full packets stays empty.

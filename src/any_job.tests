@@ -196,7 +196,7 @@ test "in any job, a stem that has room for another of its stones has a warning" 
   (taken, margin) = (ruler.taken(plan.layout), ruler.length(design.margin))
   for index, part in design.parts {
     :row(row) = part.form else continue
-    if not sheet.problems(plan, index).is_empty() { continue }
+    if sheet.problems(plan, index).any(problem => not problem.ends_with("row bare")) { continue }
     own = plan.layout.stones.filter(stone => stone.part == index and stone.center.x == 0)
     for stem in row.knots.split_where(knot => knot.at.x != 0) {
       if stem.size < 2 or stem.size == row.knots.size { continue }

@@ -157,7 +157,7 @@ fn add_row(edit plan: Plan, order: Order, row: Row, sizes: [Diameter]) {
   if row.taper == :even {
     _ = plan.fill_evenly(order, sizes, size => even_places(row, size, margin))
   } else {
-    tapers.add(edit plan, order, rows.seats(row.knots, sizes, row.taper, margin), sizes)
+    tapers.add(edit plan, order, row.knots, rows.seats(row.knots, sizes, row.taper, margin), sizes)
     if has_bare_stem(plan, order, stretches.of(row.knots)) { plan.bare_stems.push(order.part) }
   }
 }

@@ -15,8 +15,14 @@ pub fn Gap.stone_count(self) -> Size {
   if @center.x.round() == 0.0 { 1 } else { 2 }
 }
 
-// `bare_stems` lists the parts whose stones stepped down so far that a stem could take another.
-pub data Plan { layout: Layout, gaps: List<Gap> = [], bare_stems: List<Size> = [] }
+pub data Plan {
+  layout: Layout,
+  gaps: List<Gap> = [],
+  // The parts whose stones stepped down so far that a stem could take another.
+  bare_stems: List<Size> = [],
+  // Those in which an arm could, or a row that has no stem.
+  bare_rows: List<Size> = [],
+}
 
 // What a stone is set for: a part's position in the design, and its kind of stone.
 pub data Order { part: Size, kind: Str }
@@ -35,6 +41,7 @@ pub spec fn Plan.adds_to(self, before: Plan, order: Order, sizes: [Diameter]) ->
       order.is_met_by(@layout.stones[index], @layout.stock, sizes)
     }
     and before.bare_stems.is_prefix_of(@bare_stems)
+    and before.bare_rows.is_prefix_of(@bare_rows)
     and before.gaps.size <= @gaps.size
     and every index in 0..before.gaps.size { identical(@gaps[index], before.gaps[index]) }
     and every index in before.gaps.size..@gaps.size {

@@ -126,6 +126,10 @@ test "in any job, the warnings count each stone that's left out, and no others" 
       expected.push("{name}: smaller stones leave part of a stem bare")
     }
 
+    if plan.bare_rows.has(index) {
+      expected.push("{name}: smaller stones leave part of the row bare")
+    }
+
     if expected.size == before and plan.layout.stones.all(stone => stone.part != index) {
       expected.push("{name}: no room for any stones")
     }

@@ -32,6 +32,7 @@ pub fn summary(layout: Layout) -> Text {
 }
 
 const bare_stem_text = "smaller stones leave part of a stem bare"
+const bare_row_text = "smaller stones leave part of the row bare"
 
 fn left_out_text(count: Int, refusal: Refusal) -> Text { "{count} left out, {refusal.reason}" }
 
@@ -42,17 +43,20 @@ pub fn problems(plan: Plan, part: Size) -> List<Text> {
   }
 
   claim if plan.bare_stems.has(part) { result.has(bare_stem_text) }
+  claim if plan.bare_rows.has(part) { result.has(bare_row_text) }
 
   // There's nothing to say of just those parts that have stones, and all that they wanted.
   claim result.is_empty()
     == (plan.layout.stones.any(stone => stone.part == part)
       and not plan.gaps.any(gap => gap.part == part)
-      and not plan.bare_stems.has(part))
+      and not plan.bare_stems.has(part)
+      and not plan.bare_rows.has(part))
 
   var found = Refusal.all
     .filter(refusal => plan.missing(part, refusal) > 0)
     .map(refusal => left_out_text(plan.missing(part, refusal), refusal))
   if plan.bare_stems.has(part) { found.push(bare_stem_text) }
+  if plan.bare_rows.has(part) { found.push(bare_row_text) }
   has_nothing = found.is_empty() and not plan.layout.stones.any(stone => stone.part == part)
   if has_nothing { ["no room for any stones"] } else { found }
 }

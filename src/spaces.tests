@@ -8,7 +8,7 @@ import ./desk { Desk, example_stock }
 import ./geometry { Vector }
 import ./plan { Plan }
 import ./ruler { Disc }
-import ./samples { corner, on_plate, rubies, settings_of, smooth, square_knots, stock_of }
+import ./samples { at, corner, on_plate, rubies, settings_of, smooth, square_knots, stock_of }
 import ./sheet
 import ./sketches { any_slim_curve, any_wide_curve }
 import ./stock { Diameter, Stock }
@@ -47,6 +47,29 @@ test "stones that step down and leave no room for another get no warning" {
   design = taper_through([smooth(8.0, -15.0), smooth(8.0, 15.0)], 1.5)
   plan = arrange(design, Stock.from_csv(example_stock))
   expect plan.layout.stones.size == 24 and sheet.warnings(design, plan).is_empty()
+}
+
+test "two stones with a left-out place between them aren't neighbors" {
+  // Of the two places for 4 mm stones, the first steps down, and the opal takes the second.
+  var design = taper_through([smooth(8.0, 0.0), smooth(8.0, 8.2)])
+  design.parts.push(Part { form: :main_stone(at(8.0, 4.2)), kind: "opal", largest: 1, smallest: 1 })
+  plan = arrange(design, stock_of(["L,diamond,4,1", "S,diamond,1,400", "O,opal,1,2"]))
+  expect settings_of(plan, 0).map(setting => setting.1) == List.filled(6, 500)
+  expect sheet.problems(plan, 0) == ["2 left out, too near another stone"]
+}
+
+test "a row's only stone can leave room after it" {
+  design = taper_through([smooth(8.0, 0.0), smooth(8.0, 2.5)])
+  expect sheet.problems(arrange(design, with_large(2)), 0).is_empty()
+  expect sheet.problems(arrange(design, with_large(1)), 0) == [bare_row]
+}
+
+test "a stem's stone that steps down can leave room on the arm beside it" {
+  design = taper_through([corner(9.0, -9.0), corner(0.0, 18.0), corner(0.0, -6.0)])
+  packets =
+    ["A,diamond,4,99", "C,diamond,2,99", "D,diamond,1.5,99", "E,diamond,1,99"].map(line => line[..])
+  expect sheet.problems(arrange(design, stock_of(packets + ["B,diamond,3,99"])), 0).is_empty()
+  expect sheet.problems(arrange(design, stock_of(packets + ["B,diamond,3,2"])), 0) == [bare_row]
 }
 
 // A row is tried at positions that are at most this many microns apart.
@@ -96,7 +119,7 @@ test "in any taper, room that short packets leave for another stone has a warnin
   (positions, problems) = (off_stems(knots), sheet.problems(short, 0))
   if problems.has(bare_row) {
     // The room may be between two samples, or just for a single stone on the center line.
-    centered = positions.filter(at => at.x.abs() < sample_step).map(at => vec2(0.0, at.y))
+    centered = positions.filter(near => near.x.abs() < sample_step).map(near => vec2(0.0, near.y))
     expect not with_room(short, positions + centered, least, 200.0 - sample_step).is_empty()
   } else if short.gaps.all(gap => gap.part != 0) {
     // A center moves by up to a micron when it's rounded.

@@ -193,11 +193,19 @@ fn warnings_of(parts: List<Part>, packets: [Str]) -> List<Text> {
 }
 
 const bare_warning = "Part 1, ruby row: smaller stones leave part of a stem bare"
+const bare_arm_warning = "Part 1, ruby row: smaller stones leave part of the row bare"
 
 test "the sheet says if a short packet leaves room for another stone on a stem" {
   row = rubies(:row(Row { knots: letter_y().reversed(), taper: :tail }), 4, 1)
   expect warnings_of([row], ["A,ruby,4,200", "D,ruby,1,200"]).is_empty()
-  expect warnings_of([row], ["A,ruby,4,1", "D,ruby,1,200"]) == [bare_warning]
+  expect warnings_of([row], ["A,ruby,4,1", "D,ruby,1,200"]) == [bare_warning, bare_arm_warning]
+
+  // With a longer stem, all the stones that step down are on it.
+  long = [corner(0.0, 17.0), corner(0.0, -15.0), corner(5.0, -17.0)]
+  expect warnings_of(
+    [rubies(:row(Row { knots: long, taper: :tail }), 4, 1)],
+    ["A,ruby,4,1", "D,ruby,1,200"],
+  ) == [bare_warning]
 
   // A step of one size doesn't leave that much.
   expect warnings_of(
@@ -222,7 +230,7 @@ test "a stem isn't bare where its own arms take the room beside it" {
   plan = on_rectangle([row], ["A,ruby,4,1", "B,ruby,3,1", "D,ruby,1,200"])
   stem = stems_of(knots)[0]
   expect has_bare_stretch(stones_on(plan, stem)) and not has_room_for_another(plan, stem)
-  expect sheet.problems(plan, 0).is_empty()
+  expect sheet.problems(plan, 0) == ["smaller stones leave part of the row bare"]
 }
 
 // Half of the points are on the center line. A step down is half of what a 2 mm stone takes up, so
@@ -312,7 +320,7 @@ test "in any taper with short packets, a stem that has room for another stone is
   packets = ["A,ruby,4,{counts[0]}", "B,ruby,3,{counts[1]}", "C,ruby,2,{counts[2]}", "D,ruby,1,200"]
   plan = on_rectangle([row], packets.map(line => line[..]))
   if stems_of(knots).any(stem => has_room_for_another(plan, stem)) {
-    expect not sheet.problems(plan, 0).is_empty()
+    expect plan.bare_stems.has(0) or not plan.gaps.is_empty()
   }
 }
 

@@ -1,20 +1,28 @@
 // Sets the stones of a tapering row, and shares out the sizes that run short.
 part tapers_proofs
 
+import ./curve { Knot }
 import ./geometry { Point, Vector, worksheet_reach }
 import ./layout { Layout, Place, Stone }
 import ./plan { Order, Plan, stones_at }
 import ./rows { Seat }
+import ./spaces
 import ./stock { Diameter, Radius, Stock, microns, radius }
 import ./stretches { Stretch }
 
-pub fn add(edit plan: Plan, order: Order, wanted: [Seat], sizes: [Diameter]) {
+// `wanted` are the seats of the row through `knots`.
+pub fn add(edit plan: Plan, order: Order, knots: [Knot], wanted: [Seat], sizes: [Diameter]) {
   claim plan.adds_to(old plan, order, sizes) and plan.keeps_places_since(old plan)
   claim plan.accounts_for(order.part, centers(wanted), (old plan).tally(order.part))
   claim last seats_with_room returned seats and never_grows_again(plan, order.part, seats)
 
   seats = seats_with_room(edit plan, order, wanted, sizes)
-  if not set_in_full(edit plan, order, seats, sizes) { set_short(edit plan, order, seats, sizes) }
+  if set_in_full(edit plan, order, seats, sizes) { return }
+
+  given = set_short(edit plan, order, seats, sizes)
+  if spaces.is_left_bare(plan.layout, knots, wanted, seats, given) {
+    plan.bare_rows.push(order.part)
+  }
 }
 
 pub spec fn centers(seats: [Seat]) -> [Vector] {
@@ -84,8 +92,9 @@ fn set_in_full(edit plan: Plan, order: Order, seats: [Seat], sizes: [Diameter]) 
   true
 }
 
-// The stones are still set in the seats' order, so a short packet doesn't shuffle their numbers.
-fn set_short(edit plan: Plan, order: Order, seats: [Seat], sizes: [Diameter]) {
+// Returns the stone that each seat got. The stones are still set in the seats' order, so a short
+// packet doesn't shuffle their numbers.
+fn set_short(edit plan: Plan, order: Order, seats: [Seat], sizes: [Diameter]) -> List<Stone?> {
   proved require every seat in seats { sizes.has(seat.size) }
   claim plan.adds_to(old plan, order, sizes) and plan.keeps_places_since(old plan)
   claim plan.accounts_for(order.part, centers(seats), (old plan).tally(order.part))
@@ -110,6 +119,8 @@ fn set_short(edit plan: Plan, order: Order, seats: [Seat], sizes: [Diameter]) {
       plan.gaps.push(plan.leave_out(order, seat.center, [seat.size]))
     }
   }
+
+  given
 }
 
 // The seats that have room, each in the largest size that fits, whatever is in stock. The others
