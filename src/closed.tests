@@ -1,13 +1,18 @@
 // Rows that end on their first point.
+import random { Rng }
 import ./arrange { arrange }
 import ./curve { Knot }
 import ./design { Design, Part, Row, Taper }
 import ./desk { example_stock }
 import ./plan { Plan }
-import ./ruler
-import ./samples { at, corner, smooth, square_knots }
+import ./geometry { Edge, Point }
+import ./rows
+import ./ruler { Disc }
+import ./samples { at, corner, on_plate, rubies, smooth, square_knots }
 import ./sheet
+import ./sketches { any_slim_curve, any_wide_curve }
 import ./stock { Diameter, Stock }
+import ./stretches
 
 fn ring() -> List<Knot> {
   [smooth(10.0, -5.0), smooth(15.0, 0.0), smooth(10.0, 5.0), smooth(5.0, 0.0), smooth(10.0, -5.0)]
@@ -60,4 +65,125 @@ test "a ring that tapers to its last point ends with its smallest stone beside i
   expect first.center == at(10.0, -5.0).vector() and first.radius == 1250.0
   expect round.map(disc => -disc.radius).is_sorted()
   expect last.radius == 500.0 and last.metal_to(first) < 500.0
+}
+
+// A loop with no sharp corner: a window on the center line, an oval, or a lozenge with points of
+// about 70°. It's drawn either way round, from any of its points or from partway along a side.
+fn any_roomy_loop(edit rng: Rng) -> List<Knot> {
+  (wide, high) = (5.0 + 3.0 * rng.float(), 7.0 + 3.0 * rng.float())
+  var knots: List<Knot> = match rng.below(3) {
+    0 => [
+      corner(0.0, -high),
+      corner(0.0, high),
+      corner(2.0 * wide, high),
+      corner(2.0 * wide, -high),
+    ]
+    1 => [
+      smooth(10.0, -high),
+      smooth(10.0 + wide, 0.0),
+      smooth(10.0, high),
+      smooth(10.0 - wide, 0.0),
+    ]
+    else => [
+      corner(10.0, -high),
+      corner(10.0 + 0.7 * high, 0.0),
+      corner(10.0, high),
+      corner(10.0 - 0.7 * high, 0.0),
+    ]
+  }
+
+  if rng.below(2) == 0 { knots.reverse() }
+  start = rng.below(4)
+  knots = knots[start..] + knots[..start]
+  if knots[0].is_corner and rng.below(2) == 0 {
+    // Each stem and each arm needs the length for a stone on both ends.
+    has_stem = knots.any(knot => knot.at.x == 0)
+    share = if has_stem { 0.3 + 0.4 * rng.float() } else { rng.float() }
+    partway = knots[3].at.vector().mix(knots[0].at.vector(), share)
+    knots.insert(0, corner(partway.x / 1000.0, partway.y / 1000.0))
+  }
+
+  knots + [knots[0]]
+}
+
+test "any closed row that has room is set all round, and its last space is like the rest" (
+  seed: u64,
+) {
+  var rng = random.new(seed)
+  row = Row { knots: any_roomy_loop(edit rng), taper: Taper.all[rng.below(3)] }
+  plan =
+    on_plate([rubies(:row(row), 2, 1.5)], ["A,ruby,2,999", "B,ruby,1.75,999", "C,ruby,1.5,999"])
+  expect sheet.problems(plan, 0).is_empty()
+
+  // The stones, in order along the row.
+  sizes: List<Diameter> = if row.taper == :even { [2] } else { [2, 1.75, 1.5] }
+  seats = rows.seats(row.knots, sizes, row.taper, 0.2)
+  round = seats.map(seat => Disc.of(seat.center, seat.size))
+  expect plan.layout.stones.filter(stone => stone.center.x >= 0).size == round.size
+  for disc in round {
+    expect Point.near(disc.center) is some(center)
+      and plan.layout.stone_at(center)?.radius == disc.radius.to_int()
+  }
+
+  [first, .., last_but_one, last] = round else panic("it has stones")
+  expect first.center == row.knots[0].at.vector()
+  if row.taper == :tail or (row.taper == :ends and first.center.x == 0.0) {
+    expect first.radius == 1000.0 and last.radius == 750.0
+    expect round.map(disc => -disc.radius).is_sorted()
+  } else if row.taper == :ends {
+    expect first.radius == 750.0 and round[round.size / 2].radius == 1000.0
+  }
+
+  // A stem or an arm shares out its own spare length. As in any row, the last space can be wider if
+  // a stone is on a sharp point.
+  (closing, before) = (last.metal_to(first), last.metal_to(last_but_one))
+  is_joint = last.center.x == 0.0 and (first.center.x != 0.0 or last_but_one.center.x != 0.0)
+  is_on_point = round[1..].any(disc => is_on_sharp_point(row.knots, disc))
+  expect 200.0 <= closing < 200.0 + 2000.0 + 200.0
+  if not is_joint {
+    expect closing > before - 1.0 and (closing < before + 1.0 or is_on_point)
+  }
+}
+
+// Whether this is at the top or the bottom of a lozenge.
+fn is_on_sharp_point(knots: [Knot], disc: Disc) -> Bool {
+  knots.any(
+    knot => knot.is_corner
+      and knot.at.x == 10_000
+      and (knot.at.vector() - disc.center).length() < 1.0
+  )
+}
+
+test "in any closed row, the first stone is set or short of stock, and is counted once" (
+  seed: u64,
+) {
+  var rng = random.new(seed)
+  drawn = if rng.below(2) == 0 { any_slim_curve(edit rng) } else { any_wide_curve(edit rng) }
+  (knots, first) = (drawn + [drawn[0]], drawn[0].at)
+  if knots.all(knot => knot.at.x == 0) { return }
+
+  row = rubies(:row(Row { knots, taper: Taper.all[rng.below(3)] }), 3, 1)
+  plan = on_plate(
+    [row],
+    ["A,ruby,3,{rng.below(9)}", "B,ruby,2,{rng.below(40)}", "C,ruby,1,{rng.below(99)}"],
+  )
+
+  // Any nearer to the center line, it may be too near its own twin.
+  if first.x == 0 or first.x >= 1600 { expect plan.layout.place_at(first)?.center == first }
+  if not is_crossed(knots) {
+    reported = plan.gaps.count(gap => (gap.center - first.vector()).length() < 1.0)
+    expect plan.layout.stones.count(stone => stone.center == first) + reported == 1
+  }
+}
+
+// Whether a closed row also goes over its first point on the way round.
+fn is_crossed(knots: [Knot]) -> Bool {
+  var corners = stretches.joined(stretches.of(knots)).filter_map(Point.near)
+  corners.dedup()
+  for end in 2..corners.size - 1 {
+    edge = Edge { from: corners[end - 1], to: corners[end] }
+    if ruler.distance_to(edge, knots[0].at.vector()) < 2.0 { return true }
+  }
+
+  false
 }

@@ -69,20 +69,29 @@ fn any_knot(edit rng: Rng) -> Knot {
   Knot { at: at(F64(across) * 0.7, F64(rng.below(25) - 12) * 0.7), is_corner: rng.below(2) == 0 }
 }
 
+// A quarter of the curves go back to their first point.
+fn maybe_closed(edit rng: Rng, knots: List<Knot>) -> List<Knot> {
+  if rng.below(4) == 0 { knots + [knots[0]] } else { knots }
+}
+
 // Up to 36 mm long, with each point on the center line or within 3 mm of it.
 pub fn any_slim_curve(edit rng: Rng) -> List<Knot> {
-  List.filled_by(2 + rng.below(3), _ => {
+  knots = List.filled_by(2 + rng.below(3), _ => {
     across = if rng.below(3) == 0 { 0 } else { 1 + rng.below(30) }
     Knot { at: at(F64(across) / 10.0, F64(rng.below(37) - 18)), is_corner: rng.below(2) == 0 }
   })
+
+  maybe_closed(edit rng, knots)
 }
 
 // Up to 36 mm long and 18 mm wide, with a third of its points on the center line.
 pub fn any_wide_curve(edit rng: Rng) -> List<Knot> {
-  List.filled_by(2 + rng.below(3), _ => {
+  knots = List.filled_by(2 + rng.below(3), _ => {
     across = if rng.below(3) == 0 { 0 } else { 1 + rng.below(18) }
     Knot { at: at(F64(across), F64(rng.below(37) - 18)), is_corner: rng.below(2) == 0 }
   })
+
+  maybe_closed(edit rng, knots)
 }
 
 fn any_part(edit rng: Rng) -> Part {
@@ -93,7 +102,7 @@ fn any_part(edit rng: Rng) -> Part {
     3 => :pave
     else => {
       knots = List.filled_by(2 + rng.below(3), _ => any_knot(edit rng))
-      :row(Row { knots, taper: Taper.all[rng.below(3)] })
+      :row(Row { knots: maybe_closed(edit rng, knots), taper: Taper.all[rng.below(3)] })
     }
   }
 
