@@ -1,7 +1,8 @@
 # Notes
 
 ## Open questions about the spec
-- Should a row that ends where it began, off the center line, be a closed ring with no warning? For now its last place is on top of its first, and is reported as too near another stone.
+- Where a closed row's first stone and another of its own can't both fit, which should give way? Rule 11 is taken to mean the other one, even if that's a joint, a stem's stone or a taper's largest.
+- Should a short arm or open row that goes out and back within about a stone's width of the center line be set or reported all along? Very rarely its far end gets no place and no warning. It's left, since rows that aren't closed have to be arranged as before.
 - Should the sheet give the size of the stones that are short, so that they can be priced? For now it gives only their part, kind and number.
 
 ## Rules that must always hold
@@ -15,6 +16,7 @@
 8. A short packet never makes a taper grow again on the way from its largest point to an end.
 9. No stretch of a stem that could take another of the smallest stones on it is left bare without a warning.
 10. A short packet never leaves room in a row for another of its stones without a warning. On a stem, rule 9 says which stone counts.
+11. A closed row never reports its own first stone as missing, unless the edge, another part, its twin or the stock keeps that stone out.
 
 ## Other rules
 - Every design is mirrored about its vertical center line, so a paisley or a slanted leaf can't be drawn.
@@ -30,7 +32,9 @@
 - A missing stone is reported as short of stock. It has no number, no line on the requisition and no seat in the gold estimate. Its place is bare on the printed map, and a stone that would come too near it is reported as too near another stone.
 - A part picks among the sizes in its range of which the stock lists any stones. If there are none, its places are all kept at its largest size.
 - A mirrored pair comes from one packet, so a packet's last odd stone can only go on the center line. Packets of one kind and size are used in the order they're listed.
-- A row has a stone on each end, and spare length is shared among its spaces. After a hairpin the last space may be wider, and a row with no stem that's too short for two stones has just the first. An end on the center line flows into its mirror image, so a taper to both ends is largest there. A loop with both ends on the center line is largest at its first point.
+- A row has a stone on each end, and spare length is shared among its spaces. After a hairpin, or a corner that's sharper than a right angle, the last space may be wider, and a row with no stem that's too short for two stones has just the first. An end on the center line flows into its mirror image, so a taper to both ends is largest there. A loop with both ends on the center line is largest at its first point.
+- A row whose last point is exactly on its first is closed, and has one stone there, which gets the room before the row's others. The space that closes it keeps the margin and shares the spare length. A taper that runs one way ends with its smallest stone beside its largest, and one to both ends is largest halfway round if its first point is off the center line. A closed row that's too short for two stones has just the first.
+- A row that's wholly on the center line is never closed, and its way back is reported. So is a stone that doesn't fit at a sharp join, or where a closed row crosses itself, even at its first point.
 - Where a row or a border leaves or reaches the center line at a sharp angle, that space is widened until a stone clears its twin. If that would make it twice as wide, as at under about 15° to the line, the places are spaced as usual, and those that don't fit are reported, with no single stones on the line in their place. A curve that swings to the left of the line is set there, and mirrored as usual.
 - A border can't enter a limb or a point that's too thin for its stones. Where that runs on for more than two stones' length, as in a point sharper than about 30°, its places along there are reported as too near the edge. A thin tab for the bail is reported too.
 - Where two or more neighboring points of a row are on the center line, that stretch is a stem, and the rest are its arms. A row may have several. One that's wholly on the center line has none, and nor does a border.

@@ -8,7 +8,7 @@ import ./plan { Plan }
 import ./geometry { Edge, Point }
 import ./rows
 import ./ruler { Disc }
-import ./samples { at, corner, on_plate, rubies, smooth, square_knots }
+import ./samples { at, corner, on_plate, rubies, smooth, square_knots, stock_of }
 import ./sheet
 import ./sketches { any_slim_curve, any_wide_curve }
 import ./stock { Diameter, Stock }
@@ -186,4 +186,77 @@ fn is_crossed(knots: [Knot]) -> Bool {
   }
 
   false
+}
+
+test "a first point that's just past a sharp corner keeps the margin from the last stone" {
+  (top, side) = (corner(10.0, -8.0), corner(15.6, 0.0))
+  start = top.at.vector().mix(side.at.vector(), F64(each(1..10)) / 50.0) / 1000.0
+  knots = [corner(start.x, start.y), side, corner(10.0, 8.0), corner(4.4, 0.0), top]
+  plan = from_example_stock(diamonds(knots + [knots[0]], :even, 2, 2))
+  expect sheet.problems(plan, 0).is_empty()
+}
+
+test "a stone that doesn't fit at a sharp join is still reported" {
+  knots = [corner(10.0, -10.0), corner(14.0, 10.0), corner(6.0, 10.0), corner(10.0, -10.0)]
+  plan = from_example_stock(diamonds(knots, :even, 2, 2))
+  expect plan.layout.stones[0].center == at(10.0, -10.0)
+  expect sheet.problems(plan, 0) == ["4 left out, too near another stone"]
+}
+
+test "a closed row that's too short for three stones has two, or just its first" {
+  (length, count) = each((0.0, 2), (2.0, 2), (2.5, 4), (3.3, 4), (4.0, 4))
+  knots = [corner(8.0, 0.0), corner(8.0, length), corner(8.0, 0.0)]
+  plan = from_example_stock(diamonds(knots, each(Taper.all), 2, 2))
+  expect plan.layout.stones.size == count and sheet.problems(plan, 0).is_empty()
+}
+
+test "a loop that's too thin for its stones reports them, and isn't just its first stone" {
+  teardrop: List<Knot> = [corner(0.0, 8.4), smooth(0.7, 7.7), corner(1.4, 2.1)]
+  sliver: List<Knot> = [corner(0.0, 2.1), corner(1.4, -4.9), corner(2.1, -3.5)]
+  hook: List<Knot> = [smooth(0.0, 7.7), corner(0.7, 2.1), corner(0.0, -0.7), corner(0.7, 6.3)]
+  knots = each(teardrop, sliver, hook)
+  row = rubies(:row(Row { knots: knots + [knots[0]], taper: :even }), 3, 3)
+  plan = arrange(Design { outline: square_knots(40.0), margin: 0.13, parts: [row] }, stock_of([
+    "A,ruby,3,99",
+  ]))
+  places = plan.layout.stones.map(stone => stone.center.vector()) + plan.gaps.map(gap => gap.center)
+  expect knots.all(knot => places.any(place => (place - knot.at.vector()).length() < 3130.0))
+}
+
+test "a row that's wholly on the center line still reports its way back" {
+  knots = [corner(0.0, 0.0), corner(0.0, 10.0), corner(0.0, 0.0)]
+  plan = from_example_stock(diamonds(knots, :even, 2, 2))
+  expect plan.gaps.any(gap => gap.center == at(0.0, 0.0).vector())
+}
+
+test "a closed row's first stone gets the room before a joint that's beside it" {
+  knots = [
+    corner(0.0, 0.0),
+    corner(0.0, -6.0),
+    corner(10.0, 0.0),
+    corner(0.0, 1.0),
+    corner(0.0, 0.0),
+  ]
+  plan = from_example_stock(diamonds(each(knots, knots.reversed()), each(Taper.all), 2, 2))
+  expect plan.layout.stones[0].center == at(0.0, 0.0)
+  expect plan.gaps.any(gap => gap.center == at(0.0, 1.0).vector())
+}
+
+test "a short packet can leave room in the space that closes a row" {
+  // Two seats are 4 mm. The opal takes the second, so the first's only neighbor is the
+  // last.
+  knots = [
+    corner(8.0, 0.0),
+    corner(12.2, 0.0),
+    corner(12.2, 2.7),
+    corner(8.0, 2.7),
+    corner(8.0, 0.0),
+  ]
+  opal = Part { ..rubies(:main_stone(at(12.2, 0.4)), 1, 1), kind: "opal" }
+  plan = on_plate(
+    [rubies(:row(Row { knots, taper: :tail }), 4, 1), opal],
+    ["A,ruby,4,1", "B,ruby,1,99", "O,opal,1,2"],
+  )
+  expect sheet.problems(plan, 0)
+    == ["2 left out, too near another stone", "smaller stones leave part of the row bare"]
 }

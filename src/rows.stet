@@ -9,26 +9,39 @@ import ./plan { pitch }
 import ./stock { Diameter, microns, radius }
 import ./stretches { Stretch }
 
+// Two ways of working out a length can differ by this many microns.
+pub const float_error = 1e-6
+
 // `index` counts stones from the row's first point, and `depth` grows with the number of stones
 // between the seat and the row's largest point.
 pub data Seat { center: Vector, size: Diameter, index: Size, depth: Int, role: Role = :arm }
 
-// Where a row crowds itself, the earlier of these gets the room. A joint is where arms meet a stem.
-pub type Role = joint | stem | arm
+// Where a row crowds itself, the earlier of these gets the room. A clasp is where a closed row's
+// ends meet, and a joint is where arms meet a stem.
+pub type Role = clasp | joint | stem | arm
 
-// A path, and the sizes that may be set along it, from the largest down.
-data Track { path: [Vector], sizes: [Diameter], taper: Taper, margin: Margin }
+// A path, and the sizes that may be set along it, from the largest down. One that `closes` its row
+// ends on the row's first stone, which is strung on again there so that the last space is measured.
+data Track { path: [Vector], sizes: [Diameter], taper: Taper, margin: Margin, closes: Bool = false }
   where not path.is_empty() and not sizes.is_empty()
 
 // The seats of a row through these points, from its first to its last.
 pub fn seats(knots: [Knot], sizes: [Diameter], taper: Taper, margin: Margin) -> List<Seat> {
   course = stretches.of(knots)
-  track = Track { path: stretches.joined(course), sizes, taper, margin }
-  if course.any(stretch => stretch.is_stem) {
+  closes = stretches.is_closed(knots)
+  track = Track { path: stretches.joined(course), sizes, taper, margin, closes }
+  var found = if course.any(stretch => stretch.is_stem) {
     track.seats_by_stretch(course)
   } else {
     track.seats()
   }
+
+  if closes and found.size > 1 {
+    _ = found.pop()
+    found[0].role = :clasp
+  }
+
+  found
 }
 
 pub fn even_places(path: [Vector], size: Diameter, margin: Margin) -> List<Vector> {
@@ -43,7 +56,7 @@ fn Track.fullnesses(self) -> List<F64> {
 // A taper is made fuller or leaner if that leaves less to spare, and what's still left over is
 // shared equally among the spaces between the stones.
 fn Track.seats(self) -> List<Seat> {
-  choices = @fullnesses().map(fullness => @graded(@most_stones(fullness), fullness))
+  choices = @fullnesses().map(fullness => @end_to_end(@most_stones(fullness), fullness))
   sizes = choices.min_by(choice => @spare(choice)) else panic("there's a choice")
   (centers, _) = @strung_out(sizes)
   List.filled_by(sizes.size, index => Seat {
@@ -85,7 +98,7 @@ fn Track.most_stones(self, fullness: F64) -> Int {
   smallest = @sizes[@sizes.size - 1]
   spaces =
     (@length() / pitch(smallest, smallest, @margin)).floor().to_int() else panic("a path is finite")
-  most_that_fit(1, spaces + 1, count => @string(@graded(count, fullness), 0.0) is not none)
+  most_that_fit(1, spaces + 1, count => @string(@end_to_end(count, fullness), 0.0) is not none)
 }
 
 // The highest count up to `most` that fits, or `least` if none above that does.
@@ -99,10 +112,22 @@ fn most_that_fit(least: Int, most: Int, does_fit: fn(Int) -> Bool) -> Int {
   fits
 }
 
-// The size of each of `count` stones: the one in stock that's nearest to the taper's line.
+// The sizes to string at `count` places. A closed row's only stone has no space to measure.
+fn Track.end_to_end(self, count: Int, fullness: F64) -> List<Diameter> {
+  if not @closes { return @graded(count, fullness) }
+  if count <= 2 { return @graded(1, fullness) }
+
+  var sizes = @graded(count, fullness)
+  sizes[count - 1] = sizes[0]
+  sizes
+}
+
+// The size at each of `count` places: the one in stock that's nearest to the taper's line. A closed
+// row's last place is its first stone's, so a taper that runs one way ends at the place before.
 fn Track.graded(self, count: Int, fullness: F64) -> List<Diameter> {
   (largest, smallest) = (F64(@sizes[0].units), F64(@sizes[@sizes.size - 1].units))
-  last = max(count - 1, 1)
+  ends_early = @closes and @depth(0, 1) < @depth(1, 1)
+  last = max(if ends_early { count - 2 } else { count - 1 }, 1)
   List.filled_by(count, index => {
     wanted = largest - (largest - smallest) * (F64(@depth(index, last)) / F64(last)).pow(fullness)
     @sizes.min_by(size => (F64(size.units) - wanted).abs()) else panic("a track has sizes")
@@ -125,6 +150,11 @@ fn Track.depth(self, index: Int, last: Int) -> Int {
 // Threads stones of these sizes along the path, with `extra` microns more than the margin between
 // them. Returns their centers, or none if they run off its end.
 fn Track.string(self, sizes: [Diameter], extra: F64) -> List<Vector>? {
+  end = @path[@path.size - 1]
+
+  // The second of a loop's two stones has the same space on both sides, so that's widened just
+  // once.
+  widens_last = sizes.size > if @closes and @path[0] == end { 3 } else { 2 }
   var centers: List<Vector> = [@path[0]], ahead = 1
   for index in 1..sizes.size {
     (before, size) = (sizes[index - 1], sizes[index])
@@ -133,7 +163,7 @@ fn Track.string(self, sizes: [Diameter], extra: F64) -> List<Vector>? {
       distance = widened(distance, run_to_clear(@path, pitch(size, size, @margin) / 2.0))
     }
 
-    if sizes.size > 2 and index == sizes.size - 1 {
+    if widens_last and index == sizes.size - 1 {
       // Until the row comes in to the center line, its end may be near only because it doubles
       // back.
       clearance = pitch(before, before, @margin) / 2.0
@@ -142,6 +172,15 @@ fn Track.string(self, sizes: [Diameter], extra: F64) -> List<Vector>? {
       if next.x.abs() < clearance {
         distance = widened(distance, run_to_clear(@path.reversed(), clearance))
       }
+    }
+
+    if @closes and index == sizes.size - 1 {
+      // The closing space is measured straight to the first stone, which may be just past a bend.
+      // A stone that's nearer than that may only be passing by, with the row going on beyond it.
+      is_clear = (end - centers[index - 1]).length() >= distance + extra - float_error
+      goes_on =
+        has_two_steps(@path, ahead, centers[index - 1], pitch(before, size, @margin) + extra)
+      return if is_clear or goes_on { centers + [end] } else { none }
     }
 
     centers.push(try step_along(@path, edit ahead, centers[index - 1], distance + extra))
@@ -165,6 +204,12 @@ fn run_to_clear(path: [Vector], clearance: F64) -> F64 {
   (inside, outside) = (path[index - 1], path[index])
   across = if outside.x > 0.0 { clearance } else { -clearance }
   (inside.mix(outside, (across - inside.x) / (outside.x - inside.x)) - path[0]).length()
+}
+
+fn has_two_steps(path: [Vector], ahead: Int, from: Vector, distance: F64) -> Bool {
+  var probe = ahead
+  next = step_along(path, edit probe, from, distance) else return false
+  step_along(path, edit probe, next, distance) is not none
 }
 
 // The next place on the path that's `distance` from `from` in a straight line, as stones are

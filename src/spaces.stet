@@ -3,7 +3,7 @@
 import ./curve { Knot }
 import ./geometry { Point, Vector }
 import ./layout { Layout, Margin, Place, Stone, keep_margin }
-import ./rows { Seat }
+import ./rows { Seat, float_error }
 import ./stock { Radius, radius }
 import ./stretches
 
@@ -37,9 +37,11 @@ pub fn is_left_bare(
   set = settings.filter_map(setting => setting)
   least = set.map(setting => setting.place.radius).min() else return false
   course = stretches.of(knots)
+
+  // An open row's last stone has no next one, though if it's the only one, it has a space after it.
+  after_last = if stretches.is_closed(knots) { 0 } else { wanted.size - 1 }
   for index, space in cut_at(wanted, stretches.joined(course)) {
-    // A row that's too short for two stones has just one, which can leave room after it.
-    next = min(index + 1, wanted.size - 1)
+    next = if index + 1 < wanted.size { index + 1 } else { after_last }
     (some(one), some(other)) = (settings[index], settings[next]) else continue
     if course.any(stretch => space.all(position => stretch.is_stem_through(position))) { continue }
 
@@ -72,7 +74,7 @@ fn cut_at(seats: [Seat], path: [Vector]) -> List<List<Vector>> {
 
 // Whether it's on the straight piece, as nearly as floats can tell.
 fn is_between(from: Vector, position: Vector, to: Vector) -> Bool {
-  (position - from).length() + (to - position).length() - (to - from).length() < 1e-6
+  (position - from).length() + (to - position).length() - (to - from).length() < float_error
 }
 
 // A place at each micron of the path that has the margin from these neighbors.

@@ -48,7 +48,8 @@ fn Track.deal(self, course: [Stretch], fullness: F64) -> Deal {
 
   var centers: List<Vector> = [@path[0]], too_short = 0, widest_spare = 0.0
   for index, spaces in dealt {
-    (stretch, own) = (course[index], sizes[centers.size - 1..centers.size + spaces])
+    stretch = course[index]
+    own = @sizes_on(stretch, sizes, centers.size - 1, spaces)
     if @has_room(stretch, own) {
       (places, spare) = @spread(stretch, own)
       centers.extend(places[1..])
@@ -91,15 +92,16 @@ fn roles_along(course: [Stretch], dealt: [Int]) -> List<Role> {
   roles
 }
 
-// Moves the seats that have to give way to the end, so that a stem gets its room whichever way the
-// row was drawn. The rest keep their order, in which they're numbered and take from the packets.
+// Moves the seats that have to give way to the end, so that a stem or a clasp gets its room
+// whichever way the row was drawn. The rest keep their order, in which they're numbered and take
+// from the packets.
 pub fn crowded_last(seats: [Seat], margin: Margin) -> List<Seat> {
   claim is_permutation(result, seats)
 
-  on_stems = seats.filter(seat => seat.role != :arm)
+  firmer = seats.filter(seat => seat.role != :arm)
   var clear = List<Seat>(), crowded = List<Seat>()
   for seat in seats {
-    if on_stems.any(other => seat.gives_way_to(other, margin)) {
+    if firmer.any(other => seat.gives_way_to(other, margin)) {
       crowded.push(seat)
     } else {
       clear.push(seat)
@@ -113,7 +115,7 @@ fn Seat.gives_way_to(self, other: Seat, margin: Margin) -> Bool {
   Int(other.role) < Int(@role)
     and @place() is some(own)
     and other.place() is some(theirs)
-    and not keep_margin(own, theirs, margin)
+    and not (keep_margin(own, theirs, margin) and keep_margin(own.mirrored(), theirs, margin))
 }
 
 fn Seat.place(self) -> Place? {
@@ -131,8 +133,11 @@ fn Track.spaces_dealt(self, course: [Stretch], sizes: [Diameter]) -> List<Int> {
   var dealt = List<Int>(), first = 0
   for stretch in course {
     most = @most_spaces(stretch)
-    spaces =
-      most_that_fit(min(1, most), most, count => @has_room(stretch, sizes[first..=first + count]))
+    spaces = most_that_fit(
+      min(1, most),
+      most,
+      count => @has_room(stretch, @sizes_on(stretch, sizes, first, count)),
+    )
     dealt.push(spaces)
     first += spaces
   }
@@ -146,7 +151,10 @@ fn Track.top_up_stems(self, course: [Stretch], edit dealt: List<Int>, edit sizes
   var first = 0
   for index, stretch in course {
     while stretch.is_stem
-        and @has_room(stretch, sizes[first..=first] + sizes[first..=first + dealt[index]]) {
+        and @has_room(
+          stretch,
+          sizes[first..=first] + @sizes_on(stretch, sizes, first, dealt[index]),
+        ) {
       sizes.insert(first, sizes[first])
       dealt[index] += 1
     }
@@ -155,7 +163,24 @@ fn Track.top_up_stems(self, course: [Stretch], edit dealt: List<Int>, edit sizes
   }
 }
 
-fn Track.along(self, stretch: Stretch) -> Track { Track { ..self, path: stretch.path } }
+// The sizes from end to end of a stretch that starts with the row's stone at `first`.
+fn Track.sizes_on(
+  self,
+  stretch: Stretch,
+  sizes: [Diameter],
+  first: Int,
+  spaces: Int,
+) -> List<Diameter> {
+  var own = copy sizes[first..=first + spaces]
+  if @is_closed_by(stretch) { own[spaces] = sizes[0] }
+  own
+}
+
+fn Track.is_closed_by(self, stretch: Stretch) -> Bool { @closes and stretch.last() == @path[0] }
+
+fn Track.along(self, stretch: Stretch) -> Track {
+  Track { ..self, path: stretch.path, closes: @is_closed_by(stretch) }
+}
 
 // A stem whose points are all in one place has no spaces, since one stone is on both of its ends.
 fn Track.most_spaces(self, stretch: Stretch) -> Int {

@@ -1,8 +1,9 @@
 import ./curve { Knot }
 import ./design { Design, Part, Row, Taper }
-import ./geometry { Point }
+import ./geometry { Edge, Point }
 import ./layout { Stone }
 import ./plan { Plan }
+import ./ruler
 import ./samples { at, corner, on_rectangle, rubies, smooth }
 import ./sheet
 
@@ -336,6 +337,12 @@ test "whatever its arms do, a stem that has room is set in full" (
     stem.map(knot => knot.at).sorted_by(point => point.y) else panic("it has two ends")
   if stems_of(knots) != [stem.map(knot => Int(knot.at.y))] or bottom.y - top.y < 2200 { return }
 
+  // A closed row's first stone is the one thing that a stem gives way to.
+  (first, line) = (knots[0].at, Edge { from: top, to: bottom })
+  if first == knots[knots.size - 1].at and ruler.distance_to(line, first.vector()) < 2200.0 {
+    return
+  }
+
   plan = on_rectangle([rubies(:row(Row { knots, taper }), 2, 2)], plenty)
   expect on_center_line(plan).filter(center => top.y <= center.y <= bottom.y)
     == spaced(top, bottom, (bottom.y - top.y) / 2200 + 1)
@@ -348,8 +355,19 @@ test "any row is one taper, which is largest where a row with no stem would be" 
   knots = cells.map(cell => cell.knot())
   if stems_of(knots).is_empty() { return }
 
-  sizes =
+  var sizes =
     seats(knots, [2.5, 2, 1.5], if is_tail { :tail } else { :ends }, 0.2).map(seat => seat.size)
+
+  // A closed row's way back from its middle ends in its first stone. One that tapers one way may
+  // have room for just that stone.
+  if knots[0].at == knots[knots.size - 1].at {
+    if not is_tail and knots[0].at.x != 0 {
+      sizes.push(sizes[0])
+    } else if sizes.size == 1 {
+      return
+    }
+  }
+
   (inward, outward) = if is_tail or knots[0].at.x == 0 {
     (sizes[..0], sizes[..])
   } else if knots[knots.size - 1].at.x == 0 {

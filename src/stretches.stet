@@ -15,14 +15,19 @@ pub fn Stretch.is_stem_through(self, position: Vector) -> Bool {
 
 pub fn Stretch.reversed(self) -> Stretch { Stretch { ..self, path: @path.reversed() } }
 
+fn has_arm(knots: [Knot]) -> Bool { knots.any(knot => not knot.at.is_on_center_line()) }
+
+// Whether a row ends on its first point. One that's wholly on the center line only doubles back.
+pub fn is_closed(knots: [Knot]) -> Bool { has_arm(knots) and knots.first()?.at == knots.last()?.at }
+
 // A row that's wholly on the center line has no stem. A stem that doubles back is cut in two where
 // it turns, so that it's set all the way to there.
 pub fn of(knots: [Knot]) -> List<Stretch> {
-  has_arm = knots.any(knot => not knot.at.is_on_center_line())
+  can_have_stem = has_arm(knots)
   var stretches = List<Stretch>()
   for index in 1..knots.size {
     (from, to) = (knots[index - 1].at.vector(), knots[index].at.vector())
-    is_stem = has_arm and from.x == 0.0 and to.x == 0.0
+    is_stem = can_have_stem and from.x == 0.0 and to.x == 0.0
     carries_on = stretches.last() is some(before)
       and before.is_stem == is_stem
       and not (is_stem and (from - before.first()).dot(to - from) < 0.0)

@@ -53,6 +53,7 @@ test "in any tapering row, short packets serve the places nearest its largest po
     [0, 0, 0] => last
     [0, _, _] => 0
     [_, _, 0] => 2 * last
+    _ if cells[0] == cells[2] => last + 1  // A closed row runs on to its first stone.
     else => last
   }
 
