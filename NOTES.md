@@ -3,7 +3,6 @@
 ## Open questions about the spec
 - Where a closed row's first stone and another of its own can't both fit, which should give way? Rule 11 is taken to mean the other one, even if that's a joint, a stem's stone or a taper's largest.
 - Should a short arm or open row that goes out and back within about a stone's width of the center line be set or reported all along? Very rarely its far end gets no place and no warning. It's left, since rows that aren't closed have to be arranged as before.
-- Should the sheet give the size of the stones that are short, so that they can be priced? For now it gives only their part, kind and number.
 
 ## Rules that must always hold
 1. No two stones are closer than the margin that I chose.
@@ -17,6 +16,7 @@
 9. No stretch of a stem that could take another of the smallest stones on it is left bare without a warning.
 10. A short packet never leaves room in a row for another of its stones without a warning. On a stem, rule 9 says which stone counts.
 11. A closed row never reports its own first stone as missing, unless the edge, another part, its twin or the stock keeps that stone out.
+12. The sizes in a warning are those of the stones that are missing, and their counts add up to its number.
 
 ## Other rules
 - Every design is mirrored about its vertical center line, so a paisley or a slanted leaf can't be drawn.
@@ -29,7 +29,7 @@
 - Main stones get the first pick of room and stock, then rows, clusters and borders in the order they were added, and pavé last.
 - A stone that doesn't fit or isn't in stock is left out with its twin, and its neighbors don't close up. A main stone is never swapped for another size.
 - A stone of a main stone, row, cluster or border that has room, and is left out only for want of stock, keeps its place and its twin's, at the largest size that was wanted there and fits. It's the same whether the packet is short or isn't listed. A stone that doesn't fit keeps no place, and neither does pavé that has run out.
-- A missing stone is reported as short of stock. It has no number, no line on the requisition and no seat in the gold estimate. Its place is bare on the printed map, and a stone that would come too near it is reported as too near another stone.
+- A missing stone is reported as short of stock, and the warning ends with how many there are of each size, largest first and counting both sides. Its size is that of its kept place, or for pavé, the smallest that the part picks among. It has no number, no line on the requisition and no seat in the gold estimate. Its place is bare on the printed map, and a stone that would come too near it is reported as too near another stone.
 - A part picks among the sizes in its range of which the stock lists any stones. If there are none, its places are all kept at its largest size.
 - A mirrored pair comes from one packet, so a packet's last odd stone can only go on the center line. Packets of one kind and size are used in the order they're listed.
 - A row has a stone on each end, and spare length is shared among its spaces. After a hairpin, or a corner that's sharper than a right angle, the last space may be wider, and a row with no stem that's too short for two stones has just the first. An end on the center line flows into its mirror image, so a taper to both ends is largest there. A loop with both ends on the center line is largest at its first point.

@@ -21,8 +21,9 @@ test "the map has the outline, and each stone at its true place and size with it
 }
 
 test "the page says what was left out, and a name can't add markup to it" {
-  expect page_with("<b>opal", 1)
-    .contains("<li>Part 1, &lt;b&gt;opal main stone: 2 left out, short of stock</li>")
+  expect page_with("<b>opal", 1).contains(
+    "<li>Part 1, &lt;b&gt;opal main stone: 2 left out, short of stock (2 of 3.00 mm)</li>"
+  )
 }
 
 test "kinds that have no usual color get different ones" {

@@ -273,6 +273,61 @@ pub fn Plan.missing(self, part: Size, reason: Refusal) -> Int {
   @gaps.filter(gap => gap.part == part and gap.reason == reason).sum(gap => gap.stone_count())
 }
 
+// How many stones of one size are short of stock, counting both sides.
+pub data Shortage { size: Diameter, count: Int }
+
+// What has to be ordered to finish a part, from the largest size down.
+pub fn Plan.shortages(self, part: Size) -> List<Shortage> {
+  spec missing = @gaps.filter(gap => gap.part == part and gap.reason == :out_of_stock)
+  claim every shortage in result { shortage.count == stones_of_size(missing, shortage.size) > 0 }
+  claim every gap in missing {
+    any shortage in result { shortage.size == gap.diameter }
+  }
+
+  claim is_largest_first(result)
+  claim result.sum(shortage => shortage.count) == @missing(part, :out_of_stock)
+
+  gaps = @gaps
+    .filter(gap => gap.part == part and gap.reason == :out_of_stock)
+    .sorted_by(gap => -gap.diameter.units)
+  var found = List<Shortage>()
+  for at, gap in gaps {
+    invariant every shortage in found {
+      shortage.count == stones_of_size(gaps[..at], shortage.size) > 0
+    }
+
+    invariant every done in gaps[..at] {
+      any shortage in found { shortage.size == done.diameter }
+    }
+
+    invariant is_largest_first(found)
+    invariant at == 0 or found.last()?.size == gaps[at - 1].diameter
+    invariant found.sum(shortage => shortage.count)
+      == gaps[..at].sum(done => stones_at(done.center))
+
+    prove every size: Diameter {
+      stones_of_size(gaps[..at + 1], size)
+        == stones_of_size(gaps[..at], size)
+          + if size == gap.diameter { stones_at(gap.center) } else { 0 }
+    }
+
+    if found.last()?.size != gap.diameter { found.push(Shortage { size: gap.diameter, count: 0 }) }
+    found[found.size - 1].count += gap.stone_count()
+  }
+
+  found
+}
+
+spec fn stones_of_size(gaps: [Gap], size: Diameter) -> Int {
+  gaps.filter(gap => gap.diameter == size).sum(gap => stones_at(gap.center))
+}
+
+spec fn is_largest_first(shortages: [Shortage]) -> Bool {
+  every later in 0..shortages.size {
+    every earlier in 0..later { shortages[earlier].size > shortages[later].size }
+  }
+}
+
 // The counts that the sheet gives add up to all the stones that a part wanted.
 pub proof fn nothing_goes_uncounted(plan: Plan, part: Size) {
   claim plan.tally(part)

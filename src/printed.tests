@@ -110,6 +110,28 @@ test "in any job, the gold is a plate less a cone for each stone that's listed" 
   }
 }
 
+// Measures a part's kept places, on both sides. Pavé keeps none, and ends in its smallest size.
+fn missing_sizes(design: Design, plan: Plan, index: Size) -> Text {
+  (part, layout) = (design.parts[index], plan.layout)
+  if part.form == :pave {
+    return "{plan.missing(index, :out_of_stock)} of {part.sizes(layout.stock).min() else 50} mm"
+  }
+
+  own = layout.waiting.filter(
+    place => plan.gaps.any(
+      gap => gap.part == index
+        and gap.reason == :out_of_stock
+        and (
+          vec2(gap.center.x.abs(), gap.center.y)
+            - vec2(F64(place.center.x.abs()), F64(place.center.y))
+        ).length() < 1.0
+    )
+  )
+  var counts = Map<Int, Int>()
+  for place in own.sorted_by(place => -place.radius) { counts.increment(place.radius) }
+  counts.map((radius, count) => "{count} of {(F64(radius) / 500.0).to_fixed(2)} mm").join(", ")
+}
+
 test "in any job, the warnings count each stone that's left out, and no others" (seed: u64) {
   (design, plan) = arranged(seed)
   var expected = List<Text>()
@@ -121,7 +143,16 @@ test "in any job, the warnings count each stone that's left out, and no others" 
       counts.get_or_insert(gap.reason.reason, 0) += if gap.center.x.abs() < 0.5 { 1 } else { 2 }
     }
 
-    for reason, count in counts { expected.push("{name}: {count} left out, {reason}") }
+    for reason, count in counts {
+      sizes = if reason == "short of stock" {
+        " ({missing_sizes(design, plan, index)})"
+      } else {
+        ""
+      }
+
+      expected.push("{name}: {count} left out, {reason}{sizes}")
+    }
+
     if plan.bare_stems.has(index) {
       expected.push("{name}: smaller stones leave part of a stem bare")
     }

@@ -46,7 +46,7 @@ test "the sheet says what was left out" {
     rubies(:border, 30, 30),
   ]
   expect section(sheet_of(parts, ["S,ruby,2,4"]), "NOT SET AS DRAWN") == """
-    Part 1, ruby cluster: 3 left out, short of stock
+    Part 1, ruby cluster: 3 left out, short of stock (3 of 2.00 mm)
     Part 2, ruby main stone: 2 left out, outside the outline or too near its edge
     Part 3, ruby border: no room for any stones
     """

@@ -8,7 +8,7 @@ import ./geometry { Point }
 import ./gold
 import ./plan { Plan }
 import ./requisition
-import ./samples { at, corner, labels, on_rectangle, rubies, settings_of, stock_of }
+import ./samples { at, corner, labels, on_plate, on_rectangle, rubies, settings_of, stock_of }
 import ./shapes { Shape }
 import ./sheet
 import ./stock { Stock }
@@ -27,8 +27,23 @@ test "the example drop without its emerald has the other 215 stones where they w
   expect short.layout.stones.size == 215 and settings(short) == settings(whole)[1..]
   expect requisition.total_carats(short.layout) == 3.241
   expect gold.estimate(short.layout, design.plate).net.to_fixed(3) == "8.705"
-  expect sheet.warnings(design, short) == ["Part 1, emerald main stone: 1 left out, short of stock"]
+  expect sheet.warnings(design, short)
+    == ["Part 1, emerald main stone: 1 left out, short of stock (1 of 7.00 mm)"]
   expect not sheet.text(design, short).contains("E-700")
+}
+
+test "a taper that's short of two sizes gives them both, largest first" {
+  row = Row { knots: [corner(8.0, -15.0), corner(8.0, 15.0)], taper: :tail }
+  parts: List<Part> = [rubies(:row(row), 3, 2)]
+  expect sheet.warnings(Design { parts }, on_plate(parts, ["A,ruby,3,2", "B,ruby,2,4"]))
+    == ["Part 1, ruby row: 20 left out, short of stock (2 of 3.00 mm, 18 of 2.00 mm)"]
+}
+
+test "pavé gives the size in which its missing stones were counted" {
+  pave = Part { form: :pave, kind: "sapphire", largest: 2, smallest: 1.5 }
+  design = Design { ..json.decode<Design>(example_design), parts: [pave] }
+  expect sheet.warnings(design, arrange(design, Stock.from_csv(example_stock)))
+    == ["Part 1, sapphire pavé: 103 left out, short of stock (103 of 1.50 mm)"]
 }
 
 test "halos stay around a pair of main stones that are missing" {
