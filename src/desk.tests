@@ -11,6 +11,7 @@ pub const up = "\x1b[A"
 pub const down = "\x1b[B"
 pub const right = "\x1b[C"
 pub const left = "\x1b[D"
+pub const page_down = "\x1b[6~"
 pub const backspace = "\x7f"
 pub const escape = "\x1b"
 pub const back_tab = "\x1b[Z"

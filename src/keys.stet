@@ -7,6 +7,10 @@ import ./choices
 const no_larger = "There's no larger size of that kind in stock."
 const no_smaller = "There's no smaller size of that kind in stock."
 
+// The part of the sidebar that scrolls, when a warning is too long even for the whole screen.
+pub const details = "details"
+const scroll_rows = 10
+
 // Returns false for an event that isn't the editor's, such as Ctrl-C.
 pub fn handle(edit app: App, event: Event) -> Bool {
   :key(key, mods) = event else return false
@@ -21,6 +25,8 @@ pub fn handle(edit app: App, event: Event) -> Bool {
     :char('.') => app.step = Step.all[(Int(app.step) + 1) % Step.all.size]
     :char('z') => if Zoom.of(app.zoom + 1) is some(zoom) { app.zoom = zoom }
     :char('Z') => if Zoom.of(app.zoom - 1) is some(zoom) { app.zoom = zoom }
+    :page_up => ui.scroll_by(details, -scroll_rows)
+    :page_down => ui.scroll_by(details, scroll_rows)
     :char('q') => ui.quit()
     :char('p') => return false  // Printing writes files, so main does it.
     :escape => app.cancel()

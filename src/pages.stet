@@ -15,7 +15,7 @@ const help = """
 
   k    kind of stone                 - +  largest size
   t    a row's taper                 [ ]  smallest size
-  1-9  a cluster's rings
+  1-9  a cluster's rings             PgDn PgUp  scroll long warnings
 
   n  go to the next point            g    grab the nearest and move it
   i  insert a point                  d    delete the nearest

@@ -1,6 +1,6 @@
 // What the screen shows: the pendant, and beside it the parts, their settings and the totals.
 import extra/term_ui as ui
-import extra/tui { Style }
+import extra/tui { Run, Style }
 import ./app { App }
 import ./bench { trouble }
 import ./design { Part }
@@ -11,16 +11,24 @@ import ./requisition
 import ./sheet { mm_text }
 
 const sidebar_width = 32
+const divider_width = 3
+
+// The most that a part's settings, the totals and their separators take, with a row of the list.
+const rows_besides_outcome = 11
+
+// A terminal that's too short even for these keeps its drawing.
+const least_outcome_rows = 8
+
 const heading = Style { bold: true }
 const muted = Style { dim: true }
 
 pub fn show(edit app: App) {
   ui.intercept_keys(event => keys.handle(edit app, event))
-  ui.row(height: :fill, gap: 1, () => {
+  ui.with_size((columns, rows) => ui.row(height: :fill, gap: 1, () => {
     ui.canvas((edit frame) => bench.paint(edit frame, app))
     ui.separator()
-    ui.column(width: :fixed(sidebar_width), () => sidebar(app))
-  })
+    sidebar(app, columns, rows)
+  }))
 
   if not app.save_problem.is_empty() { ui.label(app.save_problem, style: trouble) }
   status_line(app)
@@ -28,7 +36,34 @@ pub fn show(edit app: App) {
   if app.mode is :reading(page) { pages.show(edit app, page) }
 }
 
-fn sidebar(app: App) {
+// It takes room from the drawing if the selected part's outcome wouldn't otherwise fit, and scrolls
+// if even that isn't enough.
+fn sidebar(app: App, columns: Size, rows: Size) {
+  paragraphs = if app.selected is :part(index) { outcome(app, index) } else { List<Run>() }
+  room = max(rows - rows_besides_outcome, least_outcome_rows)
+  var width = sidebar_width
+  while width < columns - divider_width and rows_for(paragraphs, width) > room { width += 1 }
+
+  ui.column(width: :fixed(width), () => {
+    part_list(app)
+    if rows_for(paragraphs, width) <= room {
+      details(app, paragraphs)
+    } else {
+      ui.scroll(
+        keys.details,
+        takes_focus: false,
+        height: :at_most(max(rows - 1, 0)),
+        () => details(app, paragraphs),
+      )
+    }
+  })
+}
+
+fn rows_for(paragraphs: [Run], width: Size) -> Int {
+  paragraphs.sum(run => tui.wrap([run], width).size)
+}
+
+fn part_list(app: App) {
   _ = ui.list(
     "parts",
     app.design.parts.size + 1,
@@ -36,10 +71,13 @@ fn sidebar(app: App) {
     takes_focus: false,
     position => if position == 0 { ui.label("  outline") } else { part_line(app, position - 1) },
   )
+}
+
+fn details(app: App, paragraphs: [Run]) {
   if app.selected is :part(index) {
     ui.separator()
     part_settings(app.design.parts[index])
-    part_outcome(app, index)
+    for run in paragraphs { ui.text(run.text, style: run.style) }
   }
 
   ui.separator()
@@ -75,17 +113,17 @@ fn part_settings(part: Part) {
 }
 
 // The sizes that were picked, and what was left out.
-fn part_outcome(app: App, index: Size) {
+fn outcome(app: App, index: Size) -> List<Run> {
   var counts = Map<Int, Int>()
   for stone in app.plan.layout.stones {
     if stone.part == index { counts.increment(2 * stone.radius) }
   }
 
-  if counts.size > 0 {
-    ui.text("set: {counts.map((size, count) => "{count}×{mm_text(size)}").join(" ")}")
-  }
+  problems = sheet.problems(app.plan, index).map(text => Run { text, style: trouble })
+  if counts.size == 0 { return problems }
 
-  for problem in sheet.problems(app.plan, index) { ui.text(problem, style: trouble) }
+  [Run { text: "set: {counts.map((size, count) => "{count}×{mm_text(size)}").join(" ")}" }]
+    + problems
 }
 
 fn totals(app: App) {

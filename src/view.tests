@@ -1,7 +1,8 @@
-import ./design { Design }
-import ./samples { stock_of }
+import ./design { Design, Row }
+import ./samples { corner, rubies, square_knots, stock_of }
+import ./stock { Mm }
 import ./shapes { Shape }
-import ./desk { Desk, back_tab, down, escape, left, right, up }
+import ./desk { Desk, back_tab, down, escape, left, page_down, right, up }
 
 test "the screen shows the parts and the totals" {
   var desk = Desk.example()
@@ -58,4 +59,64 @@ fn stem_as_drawn(start: Str, mark_joint: Str) -> List<Text> {
 test "a stem is shown straight as it's drawn, even from a smooth point, but an outline is curved" {
   expect stem_as_drawn("r", " ") == stem_as_drawn("r", "v")
   expect stem_as_drawn("o ", " ") != stem_as_drawn("o ", "v")
+}
+
+// A long taper that's selected, with one pair in each of this many sizes. It runs off the plate and
+// crosses itself, so it has other warnings too.
+fn short_of_sizes(count: Int) -> Desk {
+  knots = [
+    (6.0, -100.0),
+    (6.0, 90.0),
+    (30.0, 90.0),
+    (30.0, -90.0),
+    (60.0, -90.0),
+    (60.0, 80.0),
+    (20.0, 80.0),
+  ].map(((x, y)) => corner(x, y))
+  row = rubies(:row(Row { knots, taper: :tail }), 5, 1)
+  packets = List.filled_by(count, index => "R{index},ruby,{Mm.units(100 + 400 * index / count)},2")
+  var desk = Desk.new(
+    Design { outline: square_knots(196.0), parts: [row] },
+    stock_of(packets.map(line => line[..])),
+  )
+  _ = desk.press("\t")
+  desk
+}
+
+// The words to the right of the drawing, as one line.
+fn sidebar_words(screen: Str) -> Text {
+  screen.replace("┃", "")
+    .lines()
+    .filter_map(line => line.cut_text("│").1)
+    .flat_map(rest => rest.words().list())
+    .join(" ")
+}
+
+test "all of the selected part's warnings can be read at 80 by 24, even with dozens of sizes" {
+  count = each(1..=36)
+  var desk = short_of_sizes(count)
+  (words, problems) = (sidebar_words(desk.press("")), sheet.problems(desk.app.plan.value, 0))
+  expect problems.size >= 3 and problems.all(problem => words.contains(problem))
+  expect words.contains("1 ruby row") and words.contains("largest 5.00 mm")
+  if count <= 20 {
+    expect words.ends_with("{desk.app.plan.layout.stones.size} stones")
+  }
+}
+
+test "a warning that's too long for the whole screen can be scrolled to its end" {
+  var desk = short_of_sizes(90)
+  problems = sheet.problems(desk.app.plan.value, 0)
+  at_first = sidebar_words(desk.press(""))
+  expect not problems.all(problem => at_first.contains(problem))
+  words = sidebar_words(desk.press(page_down))
+  expect problems.all(problem => words.contains(problem))
+}
+
+test "a warning of a few sizes leaves the drawing its room" {
+  row = rubies(:row(Row { knots: [corner(8.0, -15.0), corner(8.0, 15.0)], taper: :tail }), 3, 2)
+  design = Design { outline: square_knots(40.0), parts: [row] }
+  var desk = Desk.new(design, stock_of(["A,ruby,3,2", "B,ruby,2,4"]))
+  screen = desk.press("\t")
+  expect sidebar_words(screen).contains("20 left out, short of stock (2 of 3.00 mm, 18 of 2.00 mm)")
+  expect screen.lines()[0].cut_text("│").0.char_count() == 46
 }
