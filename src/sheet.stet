@@ -8,7 +8,7 @@ import ./gold
 import ./layout { Layout, Refusal }
 import ./outline { Bounds }
 import ./picture { Picture, dots_for_number }
-import ./plan { Plan }
+import ./plan { Plan, Shortage }
 import ./requisition
 import ./stock { Carats }
 
@@ -34,18 +34,19 @@ pub fn summary(layout: Layout) -> Text {
 const bare_stem_text = "smaller stones leave part of a stem bare"
 const bare_row_text = "smaller stones leave part of the row bare"
 
-fn left_out_text(plan: Plan, part: Size, refusal: Refusal) -> Text {
-  text = "{plan.missing(part, refusal)} left out, {refusal.reason}"
+fn left_out_text(count: Int, refusal: Refusal, shortages: [Shortage]) -> Text {
+  text = "{count} left out, {refusal.reason}"
   if refusal != :out_of_stock { return text }
 
-  sizes = plan.shortages(part).map(shortage => "{shortage.count} of {shortage.size} mm")
+  sizes = shortages.map(shortage => "{shortage.count} of {shortage.size} mm")
   "{text} ({sizes.join(", ")})"
 }
 
 // What a part had to leave out, and why.
 pub fn problems(plan: Plan, part: Size) -> List<Text> {
   claim every gap in plan.gaps {
-    gap.part != part or result.has(left_out_text(plan, part, gap.reason))
+    gap.part != part
+      or result.has(left_out_text(plan.missing(part, gap.reason), gap.reason, plan.shortages(part)))
   }
 
   claim if plan.bare_stems.has(part) { result.has(bare_stem_text) }
@@ -58,9 +59,10 @@ pub fn problems(plan: Plan, part: Size) -> List<Text> {
       and not plan.bare_stems.has(part)
       and not plan.bare_rows.has(part))
 
+  shortages = plan.shortages(part)
   var found = Refusal.all
     .filter(refusal => plan.missing(part, refusal) > 0)
-    .map(refusal => left_out_text(plan, part, refusal))
+    .map(refusal => left_out_text(plan.missing(part, refusal), refusal, shortages))
   if plan.bare_stems.has(part) { found.push(bare_stem_text) }
   if plan.bare_rows.has(part) { found.push(bare_row_text) }
   has_nothing = found.is_empty() and not plan.layout.stones.any(stone => stone.part == part)
