@@ -10,9 +10,9 @@ A job is a folder. The design is saved there as you work, and `p` writes `sheet.
 
 For a first pendant, press `O` for a drop, `m` for a main stone, `c` for a halo around it, `k` to make that rubies, `b` for a border, `f` to pavé the rest and `p` to print.
 
-You work on the right half, and the left is its mirror image. A red × marks a stone that had to be left out, and selecting its part says why. A stone that's only short of stock keeps its place, unless it's pavé, so you can quote before the center stone is bought.
+You work on the right half, and the left is its mirror image. A red × marks a stone that had to be left out, and selecting its part says why. A stone that's only short of stock keeps its place, unless it's pavé, so you can quote before the center stone is bought. Its warning gives the sizes to order.
 
-To draw a Y, a T or an anchor as one row, put two neighboring points on the center line. That stretch is a straight stem of single stones, and the arms meet in the stone at its end.
+To draw a Y, a T or an anchor as one row, put two neighboring points on the center line. That stretch is a straight stem of single stones, and the arms meet in the stone at its end. To draw a ring, end a row exactly on its first point.
 
 | Keys | |
 |-|-|
@@ -25,6 +25,7 @@ To draw a Y, a T or an anchor as one row, put two neighboring points on the cent
 | `t`, `1` to `9` | A row's taper, a cluster's rings |
 | `n` `g` `i` `d` `v` | The selection's points: go to the next, grab and move, insert, delete, corner or smooth |
 | `<` `>`, `(` `)`, `a` | The margin, the plate's thickness, the gold's karats |
+| Page Down, Page Up | Scroll a warning that's too long for the screen |
 | `u` `U`, `s`, `p`, `?`, `q` | Undo and redo, stock, print, all the keys, quit |
 
 The stock is a CSV file with a line for each packet. `carats_each` may be left out.
@@ -51,6 +52,7 @@ Of the steps on the way:
 Of the sheets and the editor:
 - The requisition has one line for each packet that's used, with exactly the number of its stones that are set, and the runs of numbers cover exactly those stones.
 - The table of stones to issue has those lines' labels and counts, the table of settings has each stone's number and packet, and the warnings count each part's stones that are left out, for each reason. Laying these out as text and as a page is only tested.
+- The sizes that are worked out for a warning are exactly those of the part's stones that are short of stock, largest first, and their counts add up to its number. Wording the warning is only tested.
 - The stones that the editor holds are always those of its latest design, and a sheet is only made from a design and its own stones. `p` prints the editor's design.
 - The design is only saved after the job's folder has been locked and its design has been read or found missing. It only counts as saved once a save has worked.
 
@@ -61,11 +63,13 @@ Most of these are tried on jobs drawn at random, with any outline and several ki
 - That a stone is inside the outline rather than outside. Each stone is proved to have passed that test, and the test is compared with another method.
 - That the reason that's given for leaving a stone out is true, and that a halo stays around a missing stone and moves with its main stone.
 - That a row has a place on each end and all along it, and that a border has places all round, even where they can only be reported.
+- That a closed row has one stone on its first point, and that the space that closes it is like the others.
+- That a short packet that leaves room in a row, off its stems, gets a warning, and that the warning isn't given where there's no room.
 - The spacing, the tapers and the choice of sizes.
 - That pavé leaves no room, and reports how many stones would finish it.
 - That a size that runs short goes to the places nearest a taper's largest point.
 - That a stem has a stone on each end, and that one in a row of one size has no room for another.
 - That the printed text and page match the stones: both maps and their numbers, the tables, the gold, the carats and the warnings.
-- The keys, undo, what the screen draws, reading the stock, and that saves happen, including with a full disk, a power cut and two windows.
+- The keys, undo, what the screen draws and that long warnings fit it, reading the stock, and that saves happen, including with a full disk, a power cut and two windows.
 
 A pendant of a few hundred stones is arranged in about 25 ms. The largest possible, with 140,000, takes about half a minute for each change.
