@@ -1,8 +1,9 @@
 # Notes
 
 ## Open questions about the spec
-- Where a closed row's first stone and another of its own can't both fit, which should give way? Rule 11 is taken to mean the other one, even if that's a joint, a stem's stone or a taper's largest.
-- Should a short arm or open row that goes out and back within about a stone's width of the center line be set or reported all along? Very rarely its far end gets no place and no warning. It's left, since rows that aren't closed have to be arranged as before.
+- Should an earlier pavé's missing stones be charged where the last pavé doesn't take their room, as when its stones are too large? They aren't, so the quote's picture is bare there, though the job sheet lists them as short of stock.
+- Should a stone to buy be free if its first packet has a rate of 0, as when a customer's one stone is placed as a pair? It is, and the line shows how many are to buy.
+- Should a `least_making` of ₹3,000.40 be charged as ₹3,001? It's rounded like any amount, to ₹3,000.
 
 ## Rules that must always hold
 1. No two stones are closer than the margin that I chose.
@@ -17,23 +18,28 @@
 10. A short packet never leaves room in a row for another of its stones without a warning. On a stem, rule 9 says which stone counts.
 11. A closed row never reports its own first stone as missing, unless the edge, another part, its twin or the stock keeps that stone out.
 12. The sizes in a warning are those of the stones that are missing, and their counts add up to its number.
+13. Every stone of the finished piece is charged exactly once, and the printed amounts add up to the total.
+14. No total is given while any stone's price is unknown.
+15. Rates never change the stones or the job sheet.
 
 ## Other rules
 - Every design is mirrored about its vertical center line, so a paisley or a slanted leaf can't be drawn.
 - All stones are round. For an oval or a pear, list a packet with its length as the size, which leaves more metal than it needs.
 - Main stones come from stock, and are held to their packet's count like any other. List a customer's own stone as a packet of one, with a kind of its own, such as "customer's ruby".
-- The metal weight covers a flat plate in the shape of the outline, less a seat for each stone. The bail, collets and wastage are left out, and the sheet says so.
+- The job sheet's metal weight covers a flat plate in the shape of the outline, less a seat for each stone. The bail, collets and wastage are left out, and the sheet says so.
 - A margin is measured between the stones' rims. One margin, from 0.05 to 5 mm, serves between stones and at the edge.
 - The worksheet is 200 mm square. Stones are from 0.5 to 50 mm, and the plate is from 0.3 to 10 mm thick.
 - An outline that touches itself is refused. An end that's off the center line is joined straight across.
 - Main stones get the first pick of room and stock, then rows, clusters and borders in the order they were added, and pavé last.
 - A stone that doesn't fit or isn't in stock is left out with its twin, and its neighbors don't close up. A main stone is never swapped for another size.
 - A stone of a main stone, row, cluster or border that has room, and is left out only for want of stock, keeps its place and its twin's, at the largest size that was wanted there and fits. It's the same whether the packet is short or isn't listed. A stone that doesn't fit keeps no place, and neither does pavé that has run out.
-- A missing stone is reported as short of stock, and the warning ends with how many there are of each size, largest first and counting both sides. Its size is that of its kept place, or for pavé, the smallest that the part picks among. It has no number, no line on the requisition and no seat in the gold estimate. Its place is bare on the printed map, and a stone that would come too near it is reported as too near another stone.
+- A missing stone is reported as short of stock, and the warning ends with how many there are of each size, largest first and counting both sides. Its size is that of its kept place, or for pavé, the smallest that the part picks among. It has no number, no line on the requisition and no seat in the job sheet's gold. Its place is bare on the setting map, and a stone that would come too near it is reported as too near another stone.
+- The keys for a main stone's kind and size reach empty packets, so `k` gives the next kind's largest listed size. `m`, and the keys for other parts, skip empty packets.
 - A part picks among the sizes in its range of which the stock lists any stones. If there are none, its places are all kept at its largest size.
 - A mirrored pair comes from one packet, so a packet's last odd stone can only go on the center line. Packets of one kind and size are used in the order they're listed.
 - A row has a stone on each end, and spare length is shared among its spaces. After a hairpin, or a corner that's sharper than a right angle, the last space may be wider, and a row with no stem that's too short for two stones has just the first. An end on the center line flows into its mirror image, so a taper to both ends is largest there. A loop with both ends on the center line is largest at its first point.
-- A row whose last point is exactly on its first is closed, and has one stone there, which gets the room before the row's others. The space that closes it keeps the margin and shares the spare length. A taper that runs one way ends with its smallest stone beside its largest, and one to both ends is largest halfway round if its first point is off the center line. A closed row that's too short for two stones has just the first.
+- A row whose last point is exactly on its first is closed, and has one stone there, which gets the room before the row's others, even a joint, a stem's stone or a taper's largest. The space that closes it keeps the margin and shares the spare length. A taper that runs one way ends with its smallest stone beside its largest, and one to both ends is largest halfway round if its first point is off the center line. A closed row that's too short for two stones has just the first.
+- A short arm or open row that doubles back should have its far end set or reported. Within about a stone's width of the center line it very rarely gets neither, which the owner has left for another ticket.
 - A row that's wholly on the center line is never closed, and its way back is reported. So is a stone that doesn't fit at a sharp join, or where a closed row crosses itself, even at its first point.
 - Where a row or a border leaves or reaches the center line at a sharp angle, that space is widened until a stone clears its twin. If that would make it twice as wide, as at under about 15° to the line, the places are spaced as usual, and those that don't fit are reported, with no single stones on the line in their place. A curve that swings to the left of the line is set there, and mirrored as usual.
 - A border can't enter a limb or a point that's too thin for its stones. Where that runs on for more than two stones' length, as in a point sharper than about 30°, its places along there are reported as too near the edge. A thin tab for the bail is reported too.
@@ -55,3 +61,12 @@
 - A seat is a cone through the plate, as wide as its stone at the front and half as wide at the back. Gold weighs 13.1, 15.6 and 17.8 g/cm³ at 14K, 18K and 22K.
 - The stock is read at the start and never changed, so issuing stones is up to the office. Kinds ignore case, and packets' labels must differ. There's no total of carats if a packet that's used has no weight.
 - A job can be open in only one window. Undo goes back to when it was opened. Quitting drops a curve that isn't finished. If the design can't be saved on quitting, it's printed instead.
+- The rates are read at the start and never changed. A value that's blank or out of range, an item that's unknown or repeated, and a packet's bad rate are refused by name before the job is opened. A packet's rate is checked even without `--rates`.
+- The quote is for the finished piece: the stones that are set, and those short of stock, which are to buy. Stones that don't fit aren't charged, and missing pavé is charged only for the last pavé in the design.
+- A stone to buy counts under the first listed packet of its kind and size, even an empty one. It's still to buy if that packet has an odd stone left. Stones with no packet come last, with a line for each kind and size.
+- The quote's gold is the job sheet's, to the milligram, with seats for the stones to buy, plus the bail. Its rate is fine gold's times karats/24, to the paisa. Wastage is a percentage of the gold's amount, making is by that weight but at least `least_making`, and GST is on the subtotal.
+- Only a part that's a main stone is set at the main stones' charge, and not a cluster's own center. Every charge has its line, even at ₹0.
+- Each amount is worked from the printed figures and rounded to the rupee, with halves going up. Money is written as ₹1,23,456, and a rate shows paise only if it has any.
+- If a charged stone lacks a packet, a rate or a weight, its amount, the subtotal, the GST and the total are unknown, and the quote says what's lacking. A rate of 0 needs no weight.
+- The quote has no packet labels or stock counts. The job's name is that of its folder. There's no quote or total until there's an outline.
+- Without rates, `p` leaves any earlier quote alone, and always says that the quote wasn't reprinted. `--quote` without `--rates`, or with `--print`, is refused with exit code 1.
