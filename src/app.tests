@@ -1,5 +1,5 @@
 import random
-import ./desk { Desk, backspace, down, escape, left, right, up }
+import ./desk { Desk, backspace, down, escape, example_stock, left, right, up }
 import ./samples { at, corner, smooth, stock_of }
 import ./sketches { any_job }
 
@@ -68,6 +68,28 @@ test "a main stone starts as the largest that's left, counting its twin" {
   expect desk.press("+").contains("no larger size")
   _ = desk.press("k-")
   expect desk.last_part() == ("sapphire", 2, 2)
+}
+
+test "a main stone's size keys reach an empty packet, and a row's skip it" {
+  stock = Stock.from_csv(example_stock.replace("emerald,7.00,1", "emerald,7.00,0"))
+  var desk = Desk.new(Desk.example().app.design, stock)
+  _ = desk.press("\t{each("-", "[")}")
+  expect desk.app.design.parts[0].largest == 2.5
+  _ = desk.press(each("+", "]"))
+  expect desk.app.design == Desk.example().app.design
+
+  _ = desk.press("\t\t\tk+")
+  expect desk.press("+").contains("no larger size")
+  expect desk.app.design.parts[3].kind == "emerald" and desk.app.design.parts[3].largest == 2.5
+}
+
+test "only a main stone's kind reaches an empty packet, and a new one starts from stock" {
+  stock = stock_of(["A,ruby,2,99", "B,opal,6,0", "C,onyx,2,9", "D,onyx,5,0"])
+  var desk = Desk.new(Design { outline: Shape.oval.knots() }, stock)
+  for step in [("m", "ruby", 2), ("k", "opal", 6), ("k", "onyx", 5), ("bk", "onyx", 2)] {
+    _ = desk.press(step.0)
+    expect desk.last_part().0 == step.1 and desk.last_part().1 == Mm(step.2)
+  }
 }
 
 test "a row is drawn from the cursor, and its kind, sizes and taper can be changed" {

@@ -10,6 +10,9 @@ table usual_size(form: Form) -> Diameter {
   :border or :pave       => 1.5
 }
 
+// A main stone can be chosen from an empty packet, so that it can be quoted before it's bought.
+fn reaches_empty(form: Form) -> Bool { form is :main_stone(_) }
+
 // A main stone starts as the largest that's left, and a fill as the kind of which most are left.
 // Returns none if the stock is empty.
 pub fn new_part(take form: Form, layout: Layout) -> Part? {
@@ -27,7 +30,7 @@ pub fn new_part(take form: Form, layout: Layout) -> Part? {
 
 // Returns none if the stock has none of this kind.
 fn of_kind(form: Form, kind: Name, stock: Stock) -> Part? {
-  sizes = stock.sizes(kind)
+  sizes = stock.sizes(kind, with_empty: reaches_empty(form))
   least = try sizes.last()
   largest = sizes.first_where(size => size <= usual_size(form)) else least
   Part { form, kind, largest, smallest: if form is :main_stone(_) { largest } else { least } }
@@ -35,15 +38,15 @@ fn of_kind(form: Form, kind: Name, stock: Stock) -> Part? {
 
 // The next kind in the stock, in its usual sizes.
 pub fn next_kind(part: Part, stock: Stock) -> Part? {
-  kinds = stock.kinds()
+  kinds = stock.kinds(with_empty: reaches_empty(part.form))
   next = if kinds.find(part.kind) is some(index) { (index + 1) % kinds.size } else { 0 }
   of_kind(part.form, try kinds.get(next), stock)
 }
 
 pub type Way = larger | smaller
 
-fn next_size(size: Diameter, way: Way, kind: Str, stock: Stock) -> Diameter? {
-  sizes = stock.sizes(kind)
+fn next_size(size: Diameter, way: Way, part: Part, stock: Stock) -> Diameter? {
+  sizes = stock.sizes(part.kind, with_empty: reaches_empty(part.form))
   match way {
     :larger => sizes.last_where(other => other > size)
     :smaller => sizes.first_where(other => other < size)
@@ -52,14 +55,14 @@ fn next_size(size: Diameter, way: Way, kind: Str, stock: Stock) -> Diameter? {
 
 // Each end of the range pushes the other along. These return none if there's no further size.
 pub fn step_largest(part: Part, way: Way, stock: Stock) -> Part? {
-  largest = try next_size(part.largest, way, part.kind, stock)
+  largest = try next_size(part.largest, way, part, stock)
   smallest = if part.form is :main_stone(_) { largest } else { min(part.smallest, largest) }
   Part { ..part, largest, smallest }
 }
 
 pub fn step_smallest(part: Part, way: Way, stock: Stock) -> Part? {
   if part.form is :main_stone(_) { return step_largest(part, way, stock) }
-  smallest = try next_size(part.smallest, way, part.kind, stock)
+  smallest = try next_size(part.smallest, way, part, stock)
   Part { ..part, largest: max(part.largest, smallest), smallest }
 }
 

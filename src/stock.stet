@@ -61,20 +61,22 @@ pub fn Stock.find(self, label: Str) -> Size? {
 }
 
 // In the order in which they're listed.
-pub fn Stock.kinds(self) -> List<Name> {
+pub fn Stock.kinds(self, with_empty: Bool = false) -> List<Name> {
   var kinds = List<Name>()
   for packet in @packets {
-    if packet.count > 0 { kinds.push_unique(packet.kind) }
+    if with_empty or packet.count > 0 { kinds.push_unique(packet.kind) }
   }
 
   kinds
 }
 
 // The sizes that are in stock for this kind, from the largest down.
-pub fn Stock.sizes(self, kind: Str) -> List<Diameter> {
+pub fn Stock.sizes(self, kind: Str, with_empty: Bool = false) -> List<Diameter> {
   var sizes = List<Diameter>()
   for packet in @packets {
-    if packet.kind == kind and packet.count > 0 { sizes.push_unique(packet.diameter) }
+    if packet.kind == kind and (with_empty or packet.count > 0) {
+      sizes.push_unique(packet.diameter)
+    }
   }
 
   sizes.sorted().reversed()
