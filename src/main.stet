@@ -15,7 +15,8 @@ import ./stock { Stock }
 import ./view
 
 // Lays out the stones of a pendant. JOB is the folder that holds its design, and STOCK is a CSV
-// file with the columns packet, kind, size_mm, count and, if it's known, carats_each.
+// file with the columns packet, kind, size_mm, count and, if they're known, carats_each and
+// rate_per_carat.
 data Options {
   job: cli.File,
   stock: cli.File,

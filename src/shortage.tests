@@ -21,8 +21,10 @@ fn settings(plan: Plan) -> List<(Point, Int)> {
 test "the example drop without its emerald has the other 215 stones where they were" {
   design = json.decode<Design>(example_design)
   whole = arrange(design, Stock.from_csv(example_stock))
-  packets =
-    example_stock.replace("E-700,emerald,7.00,1,1.280\n", each("E-700,emerald,7,0,1.28\n", ""))
+  packets = example_stock.replace(
+    "E-700,emerald,7.00,1,1.280,25000\n",
+    each("E-700,emerald,7,0,1.28,25000\n", ""),
+  )
   short = arrange(design, Stock.from_csv(packets))
   expect short.layout.stones.size == 215 and settings(short) == settings(whole)[1..]
   expect requisition.total_carats(short.layout) == 3.241

@@ -1,6 +1,9 @@
 // The packets of stones in the safe, as the back office lists them in a CSV file.
 import csv
+import system
 import unicode
+import ./listing
+import ./money { Rate }
 
 pub type Mm = Decimal(2)
 pub type Diameter = Mm where 0.5 <= it <= 50, "must be from 0.5 to 50 mm"
@@ -27,6 +30,7 @@ pub data Packet {
   diameter: Diameter,
   count: Size,
   carats_each: StoneWeight? = none,
+  rate_per_carat: Rate? = none,
 }
 
 Packet is csv.Csv {
@@ -44,9 +48,28 @@ RepeatedLabel is Shown {
   fn text(self) -> LogLine { "the packet {@label} is listed twice" }
 }
 
+pub data BadPacket { label: Text, problem: Text }
+
+BadPacket is Shown {
+  fn text(self) -> LogLine { "the packet {@label}, {system.unquoted_line(@problem)}" }
+}
+
+fn read_packets(text: Str) -> List<Packet> {
+  options = csv.RecordOptions { allow_missing: ["carats_each", "rate_per_carat"], trim_cells: true }
+  csv.decode<Packet>(text, ',', options) catch e {
+    line = match e {
+      csv.RecordError { column: "rate_per_carat", line, .. } => line
+      csv.ParseError { kind: :wrong_cell_count, line } => line
+      else => fail e
+    }
+
+    label = listing.name_on_line(text, line, "packet") else fail e
+    fail BadPacket { label, problem: "{e}" }
+  }
+}
+
 pub fn Stock.from_csv(text: Str) -> Stock {
-  options = csv.RecordOptions { allow_missing: ["carats_each"], trim_cells: true }
-  var packets = csv.decode<Packet>(text, ',', options), labels = Set<Text>()
+  var packets = read_packets(text), labels = Set<Text>()
   for edit packet in packets {
     if labels.has(packet.label) { fail RepeatedLabel { label: packet.label } }
     labels.add(packet.label)

@@ -26,3 +26,18 @@ test "a packet that makes no sense is refused, with its line" {
 test "a label can't be used twice" {
   expect Stock.from_csv(header + "A,ruby,2,4\nA,opal,3,4") fails RepeatedLabel { label: "A" }
 }
+
+const priced = "packet,kind,size_mm,count,rate_per_carat\n"
+
+test "a packet's rate may be blank, or from 0 to 10,000,000" {
+  stock =
+    Stock.from_csv(priced + "A,ruby,2,4, \nB,ruby,2,4,0\nC,ruby,2,4, 7.25\nD,ruby,2,4,10000000")
+  expect stock.packets.map(packet => packet.rate_per_carat) == [none, 0, 7.25, 10_000_000]
+}
+
+test "any other rate is refused, by its packet's name" {
+  rate = each("abc", "-0.01", "10000000.01", "1.005", "₹5", "30,000", `"30,000"`, "9".repeat(30))
+  expect Stock.from_csv(
+    priced + "A,ruby,2,4,1\n\n B ,ruby,2,4,{rate}\nC,ruby,2,4,1"
+  ) fails BadPacket { label: "B", .. }
+}

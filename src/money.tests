@@ -1,0 +1,17 @@
+test "money is written in lakhs and crores, with paise only if there are any" {
+  amounts: List<Rupees> = [0, 0.05, 999, 1000, 11_000.92, 123_456, 1_234_567.5, 1_000_000_000]
+  expect amounts.map(text) == [
+    "₹0",
+    "₹0.05",
+    "₹999",
+    "₹1,000",
+    "₹11,000.92",
+    "₹1,23,456",
+    "₹12,34,567.50",
+    "₹1,00,00,00,000",
+  ]
+}
+
+test "any rate reads back as it's written" (rate: Rate) {
+  expect Rupees.read(text(rate).replace("₹", "").replace(",", "")) == rate
+}
