@@ -17,6 +17,7 @@ pub const escape = "\x1b"
 pub const back_tab = "\x1b[Z"
 
 pub const example_stock: Str = embed "../examples/stock.csv"
+pub const example_rates: Str = embed "../examples/rates.csv"
 pub const example_design: Str = embed "../examples/drop/design.json"
 
 pub data Desk { app: App, session: ui.Session }
