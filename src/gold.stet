@@ -1,6 +1,7 @@
 // The weight of the metal: a flat plate in the shape of the outline, less a seat for each stone.
 import math { pi }
-import ./layout { Layout }
+import ./layout { Layout, Place }
+import ./outline { Outline }
 import ./stock { Mm, microns }
 
 // The densities are typical of yellow gold, in grams for each cubic centimeter.
@@ -21,9 +22,14 @@ pub data Estimate { area: F64, blank: F64, seats: F64, net: F64, fine_gold: F64 
 // back. That removes this share of a straight hole.
 const seat_share = 7.0 / 12.0
 
+// With seats for just the stones that are set.
 pub fn estimate(layout: Layout, plate: Plate) -> Estimate {
-  area = F64(layout.outline.area()) / 1e6
-  stone_area = pi * F64(layout.stones.sum(stone => stone.radius * stone.radius)) / 1e6
+  with_seats(layout.outline, layout.stones.map(stone => stone.place()), plate)
+}
+
+pub fn with_seats(outline: Outline, places: [Place], plate: Plate) -> Estimate {
+  area = F64(outline.area()) / 1e6
+  stone_area = pi * F64(places.sum(place => place.radius * place.radius)) / 1e6
   grams_per_square_mm = F64(microns(plate.thickness)) / 1e3 * plate.alloy.density / 1e3
 
   blank = area * grams_per_square_mm

@@ -3,11 +3,26 @@ pub type Rupees = Decimal(2)
 
 pub type Rate = Rupees where 0 <= it <= 10_000_000, "must be from 0 to 10,000,000"
 
-// As in ₹1,23,456, with paise only if there are any.
-pub fn text(amount: Rupees) -> Text {
-  require amount >= 0
+// `rate` times `quantity / per`, to the nearest rupee.
+pub fn amount(rate: Rupees, quantity: Int, per: Int = 1) -> Rupees {
+  require per >= 1
+  claim if rate >= 0 and quantity >= 0 { is_rounded(result, rate.units * quantity, per) }
 
-  (whole, paise) = (amount.units / 100, amount.units % 100)
+  Rupees(
+    rate.units.mul_div(quantity, 100 * per, :half_up) else panic("the limits keep it in range")
+  )
+}
+
+// Whether this is the whole rupee that's nearest to `paise / per`, with a half going up.
+pub spec fn is_rounded(rounded: Rupees, paise: Int, per: Int) -> Bool {
+  rounded.units % 100 == 0 and (rounded.units - 50) * per <= paise < (rounded.units + 50) * per
+}
+
+// As in ₹1,23,456, with paise only if there are any.
+pub fn text(sum: Rupees) -> Text {
+  require sum >= 0
+
+  (whole, paise) = (sum.units / 100, sum.units % 100)
   if paise == 0 { "₹{grouped(whole)}" } else { "₹{grouped(whole)}.{paise.zero_pad(2)}" }
 }
 

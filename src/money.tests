@@ -15,3 +15,8 @@ test "money is written in lakhs and crores, with paise only if there are any" {
 test "any rate reads back as it's written" (rate: Rate) {
   expect Rupees.read(text(rate).replace("₹", "").replace(",", "")) == rate
 }
+
+test "an amount is rounded once, and a half goes up" {
+  expect amount(0.49, 1) == 0 and amount(0.5, 1) == 1 and amount(2.5, 1) == 3
+  expect amount(0.01, 49_999, per: 1000) == 0 and amount(900, 8785, per: 1000) == 7907
+}

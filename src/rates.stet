@@ -5,7 +5,7 @@ import ./listing
 import ./money { Rate }
 
 // Every item is written with two decimals at most, whatever its unit.
-type Value = Decimal(2)
+pub type Value = Decimal(2)
 
 pub type Percent = Value where 0 <= it <= 100
 pub type Grams = Decimal(3)

@@ -8,7 +8,9 @@ import ./design { Cluster, Design, Form, Part, Row, Taper }
 import ./geometry { Point }
 import ./gold { Alloy, Plate }
 import ./layout { Refusal }
+import ./money { Rate, Rupees }
 import ./outline { Outline }
+import ./rates { Grams, Percent, Rates }
 import ./samples { at, square_knots }
 import ./shapes { Shape }
 import ./stock { Carats, Diameter, Mm, Packet, Stock }
@@ -128,6 +130,33 @@ fn any_stock(edit rng: Rng) -> Stock {
 
   rng.shuffle(edit packets)
   Stock { packets }
+}
+
+// From nothing to the most that's allowed, with many that end in half a rupee.
+fn any_rate(edit rng: Rng) -> Rate {
+  Rupees.units([0, 50 * rng.below(99), rng.below(5_000_000), 1_000_000_000][rng.below(4)])
+}
+
+// The same job as `any_job` gives, with rates. Now and then a packet's is blank.
+pub fn any_priced_job(seed: u64) -> (Design, Stock, Rates) {
+  (design, stock) = any_job(seed)
+  var rng = random.new(seed), packets = copy stock.packets
+  for edit packet in packets {
+    if rng.below(20) > 0 { packet.rate_per_carat = any_rate(edit rng) }
+  }
+
+  rates = Rates {
+    fine_gold_per_gram: any_rate(edit rng),
+    bail_grams: Grams.units(10 * rng.below(300)),
+    wastage_percent: Percent.units(rng.below(10_001)),
+    making_per_gram: any_rate(edit rng),
+    least_making: any_rate(edit rng),
+    setting_per_stone: any_rate(edit rng),
+    setting_per_main_stone: any_rate(edit rng),
+    gst_percent: Percent.units(rng.below(10_001)),
+  }
+
+  (design, Stock { packets }, rates)
 }
 
 test "the jobs that are drawn have plenty of stones, and leave some out for each reason" {
