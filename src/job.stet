@@ -1,11 +1,13 @@
 // A job's folder, which holds its design and the sheets that are printed from it.
 import io
 import json
+import printf
 import system
 import ./arrange { arrange, is_arranged }
 import ./design { Design }
 import ./paper
 import ./plan { Plan }
+import ./rates { Rates }
 import ./sheet
 import ./stock { Stock, kind_named }
 
@@ -15,6 +17,18 @@ pub fn read_stock(file: Path) -> Stock {
   Stock.from_csv(io.read_text(file)) catch e {
     fail Failure { message: "can't read the stock: {e}" }
   }
+}
+
+pub fn read_rates(file: Path) -> Rates {
+  Rates.from_csv(io.read_text(file)) catch e {
+    fail Failure { message: "can't read the rates: {e}" }
+  }
+}
+
+// The folder's own name, even if it was given as "." or with a slash at its end.
+pub fn name(folder: Path) -> Text {
+  path = io.real_path(folder) catch e { fail Failure { message: "can't find the job's name: {e}" } }
+  printf.replace_control_chars(path.cut_last('/').1 else path)
 }
 
 // Keeps other windows from opening the job until the result is dropped, since each would save over

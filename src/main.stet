@@ -1,6 +1,6 @@
-// pendant JOB STOCK
+// pendant JOB STOCK [--rates FILE]
 //
-// Lays out the stones of a pendant, and prints its job sheet.
+// Lays out the stones of a pendant, and prints its job sheet and its quote.
 import cli
 import io
 import json
@@ -8,8 +8,10 @@ import screen_io { ScreenIo }
 import terminal
 import extra/term_ui as ui
 import ./app { App, needs_outline }
+import ./bill { Bill, Pricing }
 import ./design { Design }
 import ./job { Failure }
+import ./rates { Rates }
 import ./sheet
 import ./stock { Stock }
 import ./view
@@ -20,13 +22,15 @@ import ./view
 data Options {
   job: cli.File,
   stock: cli.File,
-  print: Bool,  // print the job sheet instead of opening the design
+  rates: cli.File?,  // price the design, from a CSV file with the columns item and value
+  print: Bool,       // print the job sheet instead of opening the design
+  quote: Bool,       // print the quote instead of opening the design
 }
 
-Options is cli.Cli { job as "JOB", stock as "STOCK" }
+Options is cli.Cli { job as "JOB", stock as "STOCK", rates as "--rates FILE" }
 
 // The design is only saved by the one window that holds the job, and only if what was there could
-// be read. Nothing else writes to it, or to the stock.
+// be read. Nothing else writes to it, or to the stock or the rates.
 claim before job.save(_, _) { job.reserve returned _ and job.open returned _ }
 claim never uses files except [files.read, job.reserve, job.save, job.print_sheets]
 
@@ -97,16 +101,30 @@ fn run_editor(folder: Path, stock: Stock) -> ui.Ending {
   ending
 }
 
-fn print_to_output(folder: Path, stock: Stock) {
+// Prints the quote if there are `quoted` rates, and otherwise the job sheet.
+fn print_to_output(folder: Path, stock: Stock, quoted: Rates?) {
   (design, plan) = job.open(folder, stock)
   if design.outline.is_empty() { fail Failure { message: "that job has no outline yet" } }
-  io.write_stdout(sheet.text(design, plan)) catch e { fail Failure { message: "can't print: {e}" } }
+  text = if quoted is some(rates) {
+    Bill.of(design, plan, Pricing { job_name: job.name(folder), rates }).text()
+  } else {
+    sheet.text(design, plan)
+  }
+
+  io.write_stdout(text) catch e { fail Failure { message: "can't print: {e}" } }
 }
 
 fn run(options: Options) -> u8 {
+  if options.quote and options.print {
+    fail Failure { message: "--quote can't be combined with --print" }
+  }
+
+  if options.quote and options.rates is none { fail Failure { message: "--quote needs --rates" } }
+
   stock = job.read_stock(options.stock.path())
-  if options.print {
-    print_to_output(options.job.path(), stock)
+  rates = if options.rates is some(file) { job.read_rates(file.path()) } else { none }
+  if options.print or options.quote {
+    print_to_output(options.job.path(), stock, if options.quote { rates } else { none })
     return 0
   }
 

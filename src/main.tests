@@ -2,11 +2,12 @@
 import sockets { FakeSignals }
 import system { FakeDisk, FakeEnv, FakeLog, FakeStdin, FakeStdout }
 import unix { FakeTerminal }
-import ./desk { example_design, example_stock }
+import ./desk { example_design, example_rates, example_stock }
 
 fn office_disk() -> FakeDisk {
   var disk = FakeDisk.new()
   disk.files["stock.csv"] = copy example_stock.bytes
+  disk.files["rates.csv"] = copy example_rates.bytes
   disk
 }
 
@@ -77,6 +78,56 @@ test "a mistake in the stock is reported with its line" {
   Fs.files["stock.csv"] = copy "packet,kind,size_mm,count\nA,ruby,2,many".bytes
   Stdin.after(1s, "q")
   expect main() == 1 and Log.lines.any(line => line.contains("stock") and line.contains("line 2"))
+}
+
+test "--quote prints the quote under the name of the job's folder, and writes nothing" {
+  Terminal.attached = false
+  Env.arguments = [
+    each("shah/drop", "shah/drop/", "shah/drop/."),
+    "stock.csv",
+    "--rates",
+    "rates.csv",
+    "--quote",
+  ]
+  Fs.files["shah/drop/design.json"] = copy example_design.bytes
+  before = copy Fs.files
+  expect main() == 0 and Fs.files == before
+  expect Stdout.out.starts_with("Quote for drop\n") and Stdout.out.contains("₹2,14,802")
+}
+
+test "--print gives the same sheet with rates as without" {
+  Fs.files["job/design.json"] = copy example_design.bytes
+  Env.arguments.push("--print")
+  expect main() == 0
+  without = copy Stdout.out
+  Env.arguments.append(["--rates", "rates.csv"])
+  expect main() == 0 and Stdout.out == without + without and not without.contains("₹")
+}
+
+test "--quote is refused without rates, with --print, or with no outline" {
+  (more, reason) = each(
+    ("job stock.csv --quote", "needs --rates"),
+    ("job stock.csv --rates rates.csv --quote --print", "can't be combined"),
+    ("new stock.csv --rates rates.csv --quote", "no outline"),
+  )
+  Fs.files["job/design.json"] = copy example_design.bytes
+  Env.arguments = more.words().map(word => "{word}")
+  expect main() == 1 and Stdout.out.is_empty() and Log.lines.any(line => line.contains(reason))
+}
+
+test "a bad rate is refused by name, before the job is made" {
+  (file, listed, changed, name) = each(
+    ("rates.csv", "fine_gold_per_gram,12000\n", "", "fine_gold_per_gram"),
+    ("rates.csv", "gst_percent,3", "gst_percent,3\ngst_percent,3", "gst_percent"),
+    ("rates.csv", "wastage_percent,8", "wastage_percent,101", "wastage_percent"),
+    ("rates.csv", "making_per_gram,900", "making_per_gram,-5", "making_per_gram"),
+    ("rates.csv", "gst_percent,3", "gst_percent,3\npolish,5", "polish"),
+    ("stock.csv", "0.029,8000", "0.029,abc", "R-175"),
+  )
+  Fs.files[file] = Fs.files[file].replace(listed, changed)
+  Env.arguments.append(["--rates", "rates.csv"])
+  Stdin.after(1s, "q")
+  expect main() == 1 and Log.lines.any(line => line.contains(name)) and not io.exists("job")
 }
 
 fn saved_parts() -> Size { job.open("job", job.read_stock("stock.csv")).0.parts.size }
