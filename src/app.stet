@@ -1,5 +1,6 @@
 // The state of the editor, and what the designer can do to it. There's no screen or file here.
 import ./arrange { arrange, is_arranged }
+import ./bill { Pricing }
 import ./choices
 import ./curve { Knot }
 import ./design { Cluster, Design, Form, Part, Row, Target }
@@ -12,6 +13,7 @@ import ./shapes { Shape }
 import ./stock { Mm, Stock }
 
 pub const needs_outline = "Draw the outline first: press o, or O for a ready-made one."
+const needs_rates = "Rates are needed for a quote. Start the program with --rates FILE."
 const no_points = "What's selected has no points to move."
 const no_curve = "Select the outline or a row with Tab first."
 
@@ -33,13 +35,14 @@ pub type Purpose = outline | row
 // before it was picked up.
 pub data Grip { index: Size, halos: List<Size>, before: Design }
 
-pub type Page = help | stock
+pub type Page = help | stock | quote
 
 pub type Mode = choosing | drawing(Sketch) | moving(Grip) | reading(Page)
 
 pub type App {
   pub readonly design: Design,
   pub readonly plan: Frozen<Plan>,
+  pub readonly pricing: Pricing?,
   pub readonly selected: Target = :outline,
   pub readonly cursor: Spot = Point { x: 0, y: 0 },
   pub readonly mode: Mode = :choosing,
@@ -57,10 +60,10 @@ pub type App {
   // No key changes the stock.
   claim every method { @plan.layout.stock == old @plan.layout.stock }
 
-pub fn App.new(take design: Design, take plan: Plan) -> App {
+pub fn App.new(take design: Design, take plan: Plan, take pricing: Pricing?) -> App {
   proved require is_arranged(design, plan)
 
-  App { design, plan: Frozen.of(plan) }
+  App { design, plan: Frozen.of(plan), pricing }
 }
 
 // The cursor stops at the center line, at the edges of the worksheet, and where the point that it's
@@ -177,6 +180,12 @@ pub fn App.finish_drawing(edit self) {
 }
 
 pub fn App.open_page(edit self, page: Page) { @mode = :reading(page) }
+
+pub fn App.open_quote(edit self) {
+  if @pricing is none { return @notice.add(needs_rates) }
+  if @design.outline.is_empty() { return @notice.add(needs_outline) }
+  @open_page(:quote)
+}
 
 pub fn App.cancel(edit self) {
   if @mode is :moving(grip) {

@@ -1,7 +1,8 @@
 import random
 import ./desk { Desk, backspace, down, escape, example_stock, left, right, up }
+import ./quote { Quote }
 import ./samples { at, corner, smooth, stock_of }
-import ./sketches { any_job }
+import ./sketches { any_priced_job }
 
 // Moves the cursor by this many half millimeters.
 fn by(across: Int, downward: Int) -> Text {
@@ -128,7 +129,7 @@ test "the alloy and the plate's thickness can be changed" {
 
 // Every key but q and p, with the arrows in runs, so that the cursor gets somewhere.
 fn any_key(choice: u8) -> Text {
-  letters = "oOmrcbfxk+-[]t123><)(auUngidv .zZs?\t\r\r\x1b\x7f"
+  letters = "oOmrcbfxk+-[]t123><)(auUngidv .zZs$?\t\r\r\x1b\x7f"
   if choice < 64 {
     return [up, down, left, right][choice % 4].repeat(1 + choice / 4)
   }
@@ -155,8 +156,8 @@ test "after any keys the stones are those of the design, and undo leads back to 
 // Generated choices are mostly small, and so mostly arrows. A seed reaches the other keys as well.
 test "after each key in any job, the screen has the totals of the design as it is" (seed: u64) {
   set_time_limit(120s)
-  (start, stock) = any_job(seed)
-  var desk = Desk.new(start, stock), rng = random.new(seed)
+  (start, stock, rates) = any_priced_job(seed)
+  var desk = Desk.new(start, stock, rates), rng = random.new(seed)
   for _ in 0..12 {
     // A ready-made outline is so much larger that paving it would be slow.
     screen = desk.press(any_key(u8(rng.below(256))).replace("O", "\t"))
@@ -166,6 +167,9 @@ test "after each key in any job, the screen has the totals of the design as it i
     grams = gold.estimate(fresh.layout, design.plate).net.to_fixed(3)
     expect screen.contains("│ {fresh.layout.stones.size} stone")
       and screen.contains("gold, {grams} g")
+    expect screen.contains(
+      "total {bill.amount_text(Quote.of(design, fresh, rates).totals?.total)} "
+    )
     expect design.parts.all(
       part => part.form is not :main_stone(_) or part.smallest == part.largest
     )

@@ -3,7 +3,9 @@ import json
 import extra/term_ui as ui
 import ./app { App }
 import ./arrange { arrange }
+import ./bill { Pricing }
 import ./design { Design }
+import ./rates { Rates }
 import ./stock { Stock }
 import ./view
 
@@ -22,14 +24,24 @@ pub const example_design: Str = embed "../examples/drop/design.json"
 
 pub data Desk { app: App, session: ui.Session }
 
-pub fn Desk.new(design: Design, stock: Stock) -> Desk {
-  Desk { app: App.new(design, arrange(design, stock)), session: ui.Session.new((80, 24)) }
+pub fn Desk.new(design: Design, stock: Stock, rates: Rates? = none) -> Desk {
+  pricing = rates.map(given => Pricing { job_name: "drop", rates: given })
+  Desk { app: App.new(design, arrange(design, stock), pricing), session: ui.Session.new((80, 24)) }
 }
 
 pub fn Desk.blank() -> Desk { Desk.new(Design {}, Stock.from_csv(example_stock)) }
 
 pub fn Desk.example() -> Desk {
   Desk.new(json.decode<Design>(example_design), Stock.from_csv(example_stock))
+}
+
+// The example drop with the example's rates.
+pub fn Desk.priced(packets: Str = example_stock) -> Desk {
+  Desk.new(
+    json.decode<Design>(example_design),
+    Stock.from_csv(packets),
+    Rates.from_csv(example_rates),
+  )
 }
 
 // Returns the text on the screen afterward.

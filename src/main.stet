@@ -75,10 +75,16 @@ fn print_to_files(folder: Path, edit app: App) {
   }
 }
 
-fn run_editor(folder: Path, stock: Stock) -> ui.Ending {
+fn run_editor(folder: Path, stock: Stock, rates: Rates?) -> ui.Ending {
   _lock = job.reserve(folder)
   (design, plan) = job.open(folder, stock)
-  var state = State { app: App.new(design, plan), saved: design }
+  pricing = if rates is some(given) {
+    Pricing { job_name: job.name(folder), rates: given }
+  } else {
+    none
+  }
+
+  var state = State { app: App.new(design, plan, pricing), saved: design }
   options = ui.Options { uses_mouse: false, uses_alt: false }
   (ending, received) = terminal.full_screen(time_to_stop, screen => with ScreenIo = screen.io() {
     ui.run(edit state, options, (edit draft, edit provider) => with ui.View = edit provider {
@@ -128,7 +134,7 @@ fn run(options: Options) -> u8 {
     return 0
   }
 
-  match run_editor(options.job.path(), stock) {
+  match run_editor(options.job.path(), stock, rates) {
     :quit => 0
     :interrupted => 130  // as a shell reports Ctrl-C
   }

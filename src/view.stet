@@ -3,10 +3,12 @@ import extra/term_ui as ui
 import extra/tui { Run, Style }
 import ./app { App }
 import ./bench { trouble }
+import ./bill
 import ./design { Part }
 import ./gold
 import ./keys
 import ./pages
+import ./quote { Quote }
 import ./requisition
 import ./sheet { mm_text }
 
@@ -40,7 +42,8 @@ pub fn show(edit app: App) {
 // if even that isn't enough.
 fn sidebar(app: App, columns: Size, rows: Size) {
   paragraphs = if app.selected is :part(index) { outcome(app, index) } else { List<Run>() }
-  room = max(rows - rows_besides_outcome, least_outcome_rows)
+  price_rows = if app.pricing is none { 0 } else { 1 }
+  room = max(rows - rows_besides_outcome - price_rows, least_outcome_rows)
   var width = sidebar_width
   while width < columns - divider_width and rows_for(paragraphs, width) > room { width += 1 }
 
@@ -133,6 +136,10 @@ fn totals(app: App) {
   setting("{plate.alloy.karats}K gold, {gold.estimate(layout, plate).net.to_fixed(3)} g", "a")
   carats = if requisition.total_carats(layout) is some(total) { ", {total} ct" } else { "" }
   ui.label("{layout.stones.size.with_noun("stone", "stones")}{carats}", style: heading)
+  if app.pricing is some(pricing) and layout.outline.is_drawn() {
+    total = Quote.of(app.design, app.plan, pricing.rates).totals?.total
+    setting("total {bill.amount_text(total)}", "$")
+  }
 }
 
 fn status_line(app: App) {

@@ -1,8 +1,10 @@
-import ./design { Design, Row }
-import ./samples { corner, rubies, square_knots, stock_of }
-import ./stock { Mm }
+import ./bill { Bill, Pricing }
+import ./design { Design, Part, Row }
+import ./rates { Rates }
+import ./samples { at, corner, rubies, square_knots, stock_of }
+import ./stock { Mm, Stock }
 import ./shapes { Shape }
-import ./desk { Desk, back_tab, down, escape, left, page_down, right, up }
+import ./desk { Desk, back_tab, down, escape, example_stock, left, page_down, right, up }
 
 test "the screen shows the parts and the totals" {
   var desk = Desk.example()
@@ -63,7 +65,7 @@ test "a stem is shown straight as it's drawn, even from a smooth point, but an o
 
 // A long taper that's selected, with one pair in each of this many sizes. It runs off the plate and
 // crosses itself, so it has other warnings too.
-fn short_of_sizes(count: Int) -> Desk {
+fn short_of_sizes(count: Int, rates: Rates? = none) -> Desk {
   knots = [
     (6.0, -100.0),
     (6.0, 90.0),
@@ -78,6 +80,7 @@ fn short_of_sizes(count: Int) -> Desk {
   var desk = Desk.new(
     Design { outline: square_knots(196.0), parts: [row] },
     stock_of(packets.map(line => line[..])),
+    rates,
   )
   _ = desk.press("\t")
   desk
@@ -119,4 +122,73 @@ test "a warning of a few sizes leaves the drawing its room" {
   screen = desk.press("\t")
   expect sidebar_words(screen).contains("20 left out, short of stock (2 of 3.00 mm, 18 of 2.00 mm)")
   expect screen.lines()[0].cut_text("│").0.char_count() == 46
+}
+
+test "with rates, the total follows each change and undo" {
+  var desk = Desk.priced()
+  expect desk.press("").contains("total ₹2,14,802")
+  expect desk.press("a").contains("total ₹2,49,722")
+  expect desk.press("u").contains("total ₹2,14,802")
+}
+
+test "the screen gives no total while a stone's price is unknown, and the quote says why" {
+  var desk = Desk.priced(example_stock.replace("E-700,emerald,7.00,1,1.280,25000\n", ""))
+  expect desk.press("").contains("total unknown")
+  _ = desk.press("$")
+  expect desk.press(page_down).contains("no 7.00 mm emerald is listed")
+}
+
+test "there's no total or quote without rates, or without an outline" {
+  var desk = Desk.example()
+  var blank = Desk.new(Design {}, stock_of([]), Rates { fine_gold_per_gram: 1 })
+  (screen, empty) = (desk.press("$"), blank.press("$"))
+  expect screen.contains("Rates are needed") and not screen.contains("total")
+  expect empty.contains("Draw the outline first") and not empty.contains("total")
+  expect desk.app.mode == :choosing and blank.app.mode == :choosing
+}
+
+fn Desk.bill(self) -> Bill {
+  Bill.of(@app.design, @app.plan.value, @app.pricing else panic("it has rates"))
+}
+
+test "$ shows all of the example's quote at once at 80 by 24" {
+  var desk = Desk.priced()
+  screen = desk.press("$")
+  expect desk.bill().text().lines().all(line => screen.contains(line))
+  expect not desk.press(escape).contains("Subtotal")
+}
+
+test "nothing is cut from a quote that has long names, large amounts and many lines" {
+  (kind, weight_and_rate) = each(
+    ("customer's unheated burmese pigeon blood ruby", "0.5,8000"),
+    ("x".repeat(90), "1000,10000000"),
+  )
+  sizes = List.filled_by(30, index => Mm.units(50 + index))
+  var parts = List<Part>(), packets = "packet,kind,size_mm,count,carats_each,rate_per_carat\n"
+  for index, size in sizes {
+    parts.push(Part {
+      form: :main_stone(at(5.0, F64(index - 15))),
+      kind,
+      largest: size,
+      smallest: size,
+    })
+
+    packets.add("P{index},{kind},{size},1,{weight_and_rate}\n")
+  }
+
+  rates = Rates { fine_gold_per_gram: 9_999_999.99, least_making: 9_999_999.99 }
+  var desk = Desk.new(Design { outline: square_knots(40.0), parts }, Stock.from_csv(packets), rates)
+  var seen = desk.press("$")
+  for _ in 0..15 { seen.add(desk.press(page_down)) }
+  expect not seen.contains("…") and seen.contains("Weights are estimates")
+  expect desk.bill().charges.rows.all(row => row[1..].all(cell => seen.contains(cell)))
+  expect seen.contains(kind[kind.size - 4..])
+}
+
+test "the total leaves the selected part's warnings readable at 80 by 24" {
+  count = each(1, 8, 14, 20, 36)
+  var desk = short_of_sizes(count, Rates { fine_gold_per_gram: 1 })
+  words = sidebar_words(desk.press(""))
+  expect sheet.problems(desk.app.plan.value, 0).all(problem => words.contains(problem))
+  expect words.contains("1 ruby row") and (count > 20 or words.ends_with("total unknown $"))
 }
