@@ -3,7 +3,7 @@ import markup
 import ./arrange { is_arranged }
 import ./design { Design }
 import ./layout { Layout }
-import ./outline { Bounds }
+import ./outline { Bounds, Outline }
 import ./plan { Plan }
 import ./sheet { Table }
 import ./tint { Tint }
@@ -45,15 +45,21 @@ pub fn page(design: Design, plan: Plan) -> Html {
     """
 }
 
+pub fn view_box(bounds: Bounds) -> Text {
+  (left, top) = (-bounds.half_width - padding, bounds.top - padding)
+  "{left} {top} {-2 * left} {bounds.bottom + padding - top}"
+}
+
+pub fn corners(outline: Outline) -> Text {
+  outline.edges.map(edge => "{edge.from.x},{edge.from.y}").join(" ")
+}
+
 // Its units are microns.
 fn map(layout: Layout, bounds: Bounds) -> Html {
-  (left, top) = (-bounds.half_width - padding, bounds.top - padding)
-  (width, height) = (-2 * left, bounds.bottom + padding - top)
-  corners = layout.outline.edges.map(edge => "{edge.from.x},{edge.from.y}").join(" ")
   stones = List.filled_by(layout.stones.size, index => numbered_stone(layout, index))
   """
-    <svg viewBox="{left} {top} {width} {height}" font-family="sans-serif" text-anchor="middle">
-    <polygon points="{corners}" fill="#f8e9b5" stroke="#000" stroke-width="60"/>
+    <svg viewBox="{view_box(bounds)}" font-family="sans-serif" text-anchor="middle">
+    <polygon points="{corners(layout.outline)}" fill="#f8e9b5" stroke="#000" stroke-width="60"/>
     {stones}</svg>
     """
 }
@@ -71,7 +77,7 @@ fn numbered_stone(layout: Layout, index: Size) -> Html {
     """
 }
 
-fn table_html(contents: Table) -> Html {
+pub fn table_html(contents: Table) -> Html {
   var rows = List<Html>()
   for index, row in contents.rows {
     var cells = List<Html>()
