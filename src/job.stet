@@ -1,9 +1,11 @@
-// A job's folder, which holds its design and the sheets that are printed from it.
+// A job's folder, which holds its design and the sheets and quote that are printed from it.
 import io
 import json
 import printf
 import system
 import ./arrange { arrange, is_arranged }
+import ./bill { Bill, Pricing }
+import ./bill_page
 import ./design { Design }
 import ./paper
 import ./plan { Plan }
@@ -88,4 +90,11 @@ pub fn print_sheets(folder: Path, design: Design, plan: Plan) {
 
   io.save("{folder}/sheet.html", paper.page(design, plan).text())
   io.save("{folder}/sheet.txt", sheet.text(design, plan))
+}
+
+pub fn print_quote(folder: Path, design: Design, plan: Plan, pricing: Pricing) {
+  proved require is_arranged(design, plan)
+
+  io.save("{folder}/quote.html", bill_page.page(design, plan, pricing).text())
+  io.save("{folder}/quote.txt", Bill.of(design, plan, pricing).text())
 }

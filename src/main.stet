@@ -11,6 +11,7 @@ import ./app { App, needs_outline }
 import ./bill { Bill, Pricing }
 import ./design { Design }
 import ./job { Failure }
+import ./quote { Quote }
 import ./rates { Rates }
 import ./sheet
 import ./stock { Stock }
@@ -32,7 +33,7 @@ Options is cli.Cli { job as "JOB", stock as "STOCK", rates as "--rates FILE" }
 // The design is only saved by the one window that holds the job, and only if what was there could
 // be read. Nothing else writes to it, or to the stock or the rates.
 claim before job.save(_, _) { job.reserve returned _ and job.open returned _ }
-claim never uses files except [files.read, job.reserve, job.save, job.print_sheets]
+claim never uses files except [files.read, job.reserve, job.save, job.print_sheets, job.print_quote]
 
 // How long the program has to finish after a signal such as SIGTERM.
 const time_to_stop = 5s
@@ -63,6 +64,9 @@ fn autosave(folder: Path, edit state: State) {
 
 fn print_to_files(folder: Path, edit app: App) {
   claim before job.print_sheets(_, design, _) { design == old app.design }
+  claim before job.print_quote(_, design, _, pricing) {
+    design == old app.design and old app.pricing == pricing
+  }
 
   if app.design.outline.is_empty() { return app.notice.add(needs_outline) }
   job.print_sheets(folder, app.design, app.plan.value) catch e {
@@ -72,6 +76,17 @@ fn print_to_files(folder: Path, edit app: App) {
   app.notice.add("Printed sheet.html and sheet.txt in the job's folder.")
   if not sheet.warnings(app.design, app.plan.value).is_empty() {
     app.notice.add(" Some stones are left out.")
+  }
+
+  pricing =
+    app.pricing else return app.notice.add("\nThe quote wasn't reprinted, since it needs --rates.")
+  job.print_quote(folder, app.design, app.plan.value, pricing) catch e {
+    return app.notice.add("\nThe quote wasn't printed: {e}")
+  }
+
+  app.notice.add("\nPrinted quote.html and quote.txt too.")
+  if Quote.of(app.design, app.plan, pricing.rates).totals is none {
+    app.notice.add(" The total is unknown: $ says why.")
   }
 }
 

@@ -2,7 +2,7 @@
 import sockets { FakeSignals }
 import system { FakeDisk, FakeEnv, FakeLog, FakeStdin, FakeStdout }
 import unix { FakeTerminal }
-import ./desk { example_design, example_rates, example_stock }
+import ./desk { back_tab, example_design, example_rates, example_stock }
 
 fn office_disk() -> FakeDisk {
   var disk = FakeDisk.new()
@@ -156,6 +156,48 @@ test "p prints the design as it is just then, even in a burst of keys" {
   Stdin.after(2s, "q")
   expect main() == 0 and io.read_text("job/sheet.txt").contains(" mm, {stones} stone")
   expect io.read_text("job/sheet.html").count("<circle") == stones
+}
+
+test "p prints the quote with rates, and without them leaves it alone and says so" {
+  run_as_written()
+  Fs.files["job/design.json"] = copy example_design.bytes
+  Env.arguments.append(["--rates", "rates.csv"])
+  Stdin.after(1s, "apupq")
+  expect main() == 0
+  (page, text) = (io.read_text("job/quote.html"), io.read_text("job/quote.txt"))
+  expect page.contains("₹2,14,802") and text.starts_with("Quote for job\n")
+  expect ["job/sheet.html", "job/sheet.txt"].all(name => not Fs.files[name].contains("₹"))
+
+  Stdout.out.clear()
+  Env.arguments.push("--quote")
+  expect main() == 0 and Stdout.out == text
+
+  Stdout.out.clear()
+  Env.arguments.truncate(2)
+  Stdin.after(1s, "{back_tab}xp")
+  Stdin.after(2s, "q")
+  expect main() == 0 and Stdout.out.contains("reprinted") and not Stdout.out.contains("₹")
+  expect io.read_text("job/sheet.txt").contains(" mm, 91 stones")
+  expect io.read_text("job/quote.html") == page and io.read_text("job/quote.txt") == text
+}
+
+test "p says if the quote that it printed has no total" {
+  run_as_written()
+  Fs.files["stock.csv"] = copy example_stock.replace("1.280,25000", "1.280,").bytes
+  Env.arguments.append(["--rates", "rates.csv"])
+  Stdin.after(1s, "Omp")
+  Stdin.after(2s, "q")
+  expect main() == 0 and Stdout.out.contains("says why")
+  expect io.read_text("job/quote.txt").contains("no rate is listed for the 7.00 mm emerald")
+}
+
+test "p says if only the quote couldn't be written" {
+  run_as_written()
+  io.make_folders("job/quote.txt")
+  Env.arguments.append(["--rates", "rates.csv"])
+  Stdin.after(1s, "Omp")
+  Stdin.after(2s, "q")
+  expect main() == 0 and Stdout.out.contains("wasn't printed") and io.exists("job/sheet.txt")
 }
 
 test "with a full disk nothing claims to have worked, and the design is printed at the end" {
