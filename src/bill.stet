@@ -35,6 +35,23 @@ pub fn amount_text(amount: Rupees?) -> Text {
 fn percent_text(percent: Percent) -> Text { "{percent.text().without_trailing_zeros()}%" }
 
 fn charges(priced: Quote, rates: Rates, alloy: Alloy) -> Table {
+  // After the headings, the last column has each amount once, and then the totals.
+  spec after = priced.lines.size + 1
+  claim result.rows.size == after + 8
+  claim every index, line in priced.lines {
+    result.rows[index + 1][1] == "{line.count}"
+      and result.rows[index + 1][5] == amount_text(line.amount)
+  }
+
+  claim result.rows[after][5] == amount_text(priced.work.gold)
+    and result.rows[after + 1][5] == amount_text(priced.work.wastage)
+    and result.rows[after + 2][5] == amount_text(priced.work.making)
+    and result.rows[after + 3][5] == amount_text(priced.work.main_setting)
+    and result.rows[after + 4][5] == amount_text(priced.work.other_setting)
+    and result.rows[after + 5][5] == amount_text(priced.totals?.subtotal)
+    and result.rows[after + 6][5] == amount_text(priced.totals?.gst)
+    and result.rows[after + 7][5] == amount_text(priced.totals?.total)
+
   (work, totals) = (priced.work, priced.totals)
   weight = "{work.weight} g"
   gold = "{alloy.karats}K gold{if rates.bail_grams > 0 { ", with the bail" } else { "" }}"

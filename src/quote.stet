@@ -1,7 +1,7 @@
 // The price of the finished piece. Each amount is worked from figures that the quote prints.
 import ./design { Design }
 import ./gold
-import ./money { Rate, Rupees, amount }
+import ./money { Rate, Rupees, amount, is_rounded }
 import ./piece { Gem, Source }
 import ./plan { Plan }
 import ./rates { Grams, Percent, Rates }
@@ -37,20 +37,90 @@ pub data Totals { subtotal: Rupees, gst: Rupees, total: Rupees }
 pub data Quote { lines: List<Line>, work: Work, totals: Totals? }
 
 pub fn Quote.of(design: Design, plan: Plan, rates: Rates) -> Quote {
+  spec stones = piece.gems(design, plan)
+
+  // Every stone is on just one line, and a line counts just its own stones.
+  claim every gem in stones {
+    any line in result.lines { line.source == gem.source }
+  }
+
+  claim every later in 0..result.lines.size {
+    every earlier in 0..later { result.lines[earlier].source != result.lines[later].source }
+  }
+
+  claim every line in result.lines {
+    line.count == stones.count(gem => gem.source == line.source) > 0
+      and line.to_buy == stones.count(gem => gem.source == line.source and gem.is_to_buy)
+  }
+
+  // Its setting is charged once too.
+  claim result.work.main_stones + result.work.other_stones == stones.size
+
+  // There's a total just when every stone's price is known.
+  claim (result.totals is not none)
+    == every gem in stones { has_price(gem.source, plan.layout.stock) }
+
+  // The amounts add up to it.
+  claim if result.totals is some(totals) { adds_up(result.lines, result.work, totals) }
+
   gems = piece.gems(design, plan)
-  lines = sources(gems).map(source => line_for(source, gems, plan.layout.stock))
+  var lines = List<Line>()
+  for source in sources(gems) { lines.push(line_for(source, gems, plan.layout.stock)) }
   work = work_for(design, plan, gems, rates)
   Quote { lines, work, totals: add_up(lines, work, rates.gst_percent) }
 }
 
+spec fn has_price(source: Source, stock: Stock) -> Bool {
+  source is :packet(index)
+    and stock.packets.get(index) is some(packet)
+    and packet.rate_per_carat is some(rate)
+    and (rate == 0 or packet.carats_each is not none)
+}
+
+spec fn adds_up(lines: [Line], work: Work, totals: Totals) -> Bool {
+  every line in lines { line.amount is not none }
+    and totals.subtotal.units
+      == lines.sum(line => line.amount?.units else 0)
+        + work.gold.units
+        + work.wastage.units
+        + work.making.units
+        + work.main_setting.units
+        + work.other_setting.units
+    and totals.total.units == totals.subtotal.units + totals.gst.units
+}
+
 // In the stock's order, and then those that have no packet.
 fn sources(gems: [Gem]) -> List<Source> {
+  claim every gem in gems { result.has(gem.source) }
+  claim every source in result {
+    any gem in gems { gem.source == source }
+  }
+
+  claim every later in 0..result.size {
+    every earlier in 0..later { result[earlier] != result[later] }
+  }
+
   var found = List<Source>()
   for gem in gems { found.push_unique(gem.source) }
   found.sorted_by(source => if source is :packet(index) { index } else { Int.max_value() })
 }
 
 fn line_for(source: Source, gems: [Gem], stock: Stock) -> Line {
+  claim result.source == source
+    and result.count == gems.count(gem => gem.source == source)
+    and result.to_buy == gems.count(gem => gem.source == source and gem.is_to_buy)
+  claim (result.amount is not none) == has_price(source, stock)
+
+  // The amount is the packet's rate for the weight of all the line's stones.
+  claim if source is :packet(index) and result.amount is some(charged) {
+    stock.packets[index].rate_per_carat is some(rate)
+      and is_rounded(
+        charged,
+        rate.units * ((stock.packets[index].carats_each?.units else 0) * result.count),
+        10_000,
+      )
+  }
+
   (kind, size) = source.kind_and_size(stock)
   count = gems.count(gem => gem.source == source)
   to_buy = gems.count(gem => gem.source == source and gem.is_to_buy)
@@ -101,6 +171,9 @@ fn share(whole: Rupees, percent: Percent) -> Rupees { amount(whole, percent.unit
 
 // None unless every stone's price is known, since a partial total would be too low.
 fn add_up(lines: [Line], work: Work, gst_percent: Percent) -> Totals? {
+  claim (result is not none) == every line in lines { line.amount is not none }
+  claim if result is some(totals) { adds_up(lines, work, totals) }
+
   var subtotal = work.gold + work.wastage + work.making + work.main_setting + work.other_setting
   for line in lines { subtotal += try line.amount }
   gst = share(subtotal, gst_percent)
