@@ -1,5 +1,6 @@
 #!/usr/bin/env python3
 """Paves a square with the smallest stones, and checks the printed sheet with a ruler.
+Then it quotes that at the highest weight and rates that are allowed.
 
 The argument is half of the square's side in millimeters. slow/largest.sh passes the largest.
 """
@@ -13,11 +14,13 @@ import sys
 REACH = int(sys.argv[1]) if len(sys.argv) > 1 else 40
 HELD = 14 * REACH * REACH + 1  # A little fewer than would fit, and odd.
 SIZE, MARGIN = 0.5, 0.05
+CARATS, MOST = 1000, 10_000_000
 ROUNDING = 0.015  # The sheet gives positions to a hundredth of a millimeter.
 
 os.mkdir("job")
 with open("stock.csv", "w") as file:
-    file.write(f"packet,kind,size_mm,count\nD,diamond,{SIZE},{HELD}\n")
+    file.write("packet,kind,size_mm,count,carats_each,rate_per_carat\n")
+    file.write(f"D,diamond,{SIZE},{HELD},{CARATS},{MOST}\n")
 with open("job/design.json", "w") as file:
     json.dump({
         "outline": [{"at": {"x": 1000 * REACH, "y": 1000 * y}} for y in (-REACH, REACH)],
@@ -43,3 +46,20 @@ for x, y in stones:
         for other in squares.get(near, []):
             assert math.dist((x, y), other) >= SIZE + MARGIN - ROUNDING, (x, y, other)
     squares.setdefault((column, row), []).append((x, y))
+
+with open("rates.csv", "w") as file:
+    file.write("item,value\nwastage_percent,100\ngst_percent,100\n")
+    for item in ("fine_gold_per_gram", "bail_grams", "making_per_gram", "least_making",
+                 "setting_per_stone", "setting_per_main_stone"):
+        file.write(f"{item},{MOST}\n")
+
+command[-1:] = ["--rates", "rates.csv", "--quote"]
+quote = subprocess.run(command, check=True, capture_output=True, encoding="utf-8").stdout
+*amounts, subtotal, gst, total = [
+    int(amount.replace(",", "")) for amount in re.findall(r"₹([\d,]+)$", quote, re.M)]
+count, to_buy = map(int, re.search(r"mm diamond +(\d+) +(\d+)", quote).groups())
+
+assert to_buy == sum(map(int, re.findall(r"(\d+) left out, short of stock", sheet)))
+assert count == len(stones) + to_buy
+assert amounts[0] == count * CARATS * MOST and amounts[-1] == count * MOST
+assert sum(amounts) == subtotal == gst and total == 2 * subtotal
