@@ -1,16 +1,18 @@
 # Pendant Stone Layout
-A full-screen terminal program that turns a sketch of a pendant into the makings of a quote. You draw the outline, place the main stones and lay curves. It sets rows, clusters, borders and pavé from the packets in stock, and prints a numbered setting map, the stones to issue and an estimate of the gold.
+A full-screen terminal program that turns a sketch of a pendant into a quote. You draw the outline, place the main stones and lay curves. It sets rows, clusters, borders and pavé from the packets in stock, and prints a numbered setting map, the stones to issue and an estimate of the gold. With your rates, it also prices the piece and prints a quote for the customer.
 
 ## Running it
     stet build
     tmp/main my-job examples/stock.csv                   # starts a job, or carries on with it
     tmp/main examples/drop examples/stock.csv --print    # prints a finished job's sheet
+    tmp/main my-job examples/stock.csv --rates examples/rates.csv                  # with the price
+    tmp/main examples/drop examples/stock.csv --rates examples/rates.csv --quote   # prints its quote
 
-A job is a folder. The design is saved there as you work, and `p` writes `sheet.html`, to print from a browser, and `sheet.txt`. The terminal needs braille characters and 80 by 24 cells, and a larger one shows more detail.
+A job is a folder. The design is saved there as you work, and `p` writes `sheet.html`, to print from a browser, and `sheet.txt`. Those are for the setter, and have no money in them. With rates, the screen shows the total, and `p` also writes `quote.html` and `quote.txt` for the customer. The terminal needs braille characters and 80 by 24 cells, and a larger one shows more detail.
 
 For a first pendant, press `O` for a drop, `m` for a main stone, `c` for a halo around it, `k` to make that rubies, `b` for a border, `f` to pavé the rest and `p` to print.
 
-You work on the right half, and the left is its mirror image. A red × marks a stone that had to be left out, and selecting its part says why. A stone that's only short of stock keeps its place, unless it's pavé, so you can quote before the center stone is bought. Its warning gives the sizes to order.
+You work on the right half, and the left is its mirror image. A red × marks a stone that had to be left out, and selecting its part says why. A stone that's only short of stock keeps its place, unless it's pavé, so you can quote before the center stone is bought. Its warning gives the sizes to order, and the quote charges it as "to buy". To price a main stone that you don't have yet, list it as a packet with a count of 0, which its keys for kind and size can reach.
 
 To draw a Y, a T or an anchor as one row, put two neighboring points on the center line. That stretch is a straight stem of single stones, and the arms meet in the stone at its end. To draw a ring, end a row exactly on its first point.
 
@@ -26,12 +28,15 @@ To draw a Y, a T or an anchor as one row, put two neighboring points on the cent
 | `n` `g` `i` `d` `v` | The selection's points: go to the next, grab and move, insert, delete, corner or smooth |
 | `<` `>`, `(` `)`, `a` | The margin, the plate's thickness, the gold's karats |
 | Page Down, Page Up | Scroll a warning that's too long for the screen |
+| `$` | The whole quote |
 | `u` `U`, `s`, `p`, `?`, `q` | Undo and redo, stock, print, all the keys, quit |
 
-The stock is a CSV file with a line for each packet. `carats_each` may be left out.
+The stock is a CSV file with a line for each packet. `carats_each` and `rate_per_carat` may be blank or left out, but a quote has no total until it has both for each stone that it charges. A rate of 0, as for a customer's own stone, needs no weight.
 
-    packet,kind,size_mm,count,carats_each
-    D-150,diamond,1.50,200,0.015
+    packet,kind,size_mm,count,carats_each,rate_per_carat
+    D-150,diamond,1.50,200,0.015,30000
+
+The rates are a CSV file with the columns `item` and `value`, as in examples/rates.csv. `fine_gold_per_gram` is required, and these are 0 unless they're given: `bail_grams`, `wastage_percent`, `making_per_gram`, `least_making`, `setting_per_stone`, `setting_per_main_stone` and `gst_percent`. Money is in rupees. A value or a rate is from 0 to 10,000,000, or 100 for a percentage, with two decimals at most and no commas.
 
 ## What's proved
 For every design and stock, of the stones that are arranged from them:
@@ -56,6 +61,13 @@ Of the sheets and the editor:
 - The stones that the editor holds are always those of its latest design, and a sheet is only made from a design and its own stones. `p` prints the editor's design.
 - The design is only saved after the job's folder has been locked and its design has been read or found missing. It only counts as saved once a save has worked.
 
+Of the quote:
+- Each stone that's set is counted once, under its packet. So is each that's reported as short of stock, counting both sides, unless it's pavé and there's a later pavé. No other stone is counted. Which packet a stone to buy counts under is only tested.
+- A line's amount is its packet's rate for the weight of its stones, to the nearest rupee, with a half going up.
+- The two counts for setting add up to the number of stones. Which of them are main stones is only tested.
+- There's a total exactly when every stone that's counted has a packet, a rate and, unless that rate is 0, a weight.
+- The subtotal is the sum of the amounts, and the total is that plus the GST. The table's last column has each of those figures once. Writing them out in rupees, and laying the table out, are only tested.
+
 A proof says nothing about a run that stops with an internal error, and it isn't proved that none does.
 
 ## What's only tested
@@ -70,6 +82,10 @@ Most of these are tried on jobs drawn at random, with any outline and several ki
 - That a size that runs short goes to the places nearest a taper's largest point.
 - That a stem has a stone on each end, and that one in a row of one size has no room for another.
 - That the printed text and page match the stones: both maps and their numbers, the tables, the gold, the carats and the warnings.
-- The keys, undo, what the screen draws and that long warnings fit it, reading the stock, and that saves happen, including with a full disk, a power cut and two windows.
+- The quote's gold, wastage, making, setting and GST. Each is worked out again from the printed figures.
+- That the quote's stones are those that the job sheet sets or says are short, that they all fit together, and that its picture has them all.
+- The order of the quote's lines, what it says is lacking, and that it has no packet labels.
+- That rates don't change the stones or the job sheet, and that the total on the screen follows each key.
+- The keys, undo, what the screen draws and that long warnings fit it, reading the stock and the rates, and that saves happen, including with a full disk, a power cut and two windows.
 
 A pendant of a few hundred stones is arranged in about 25 ms. The largest possible, with 140,000, takes about half a minute for each change.
