@@ -1,15 +1,13 @@
 # Notes
 
 ## Open questions about the spec
-- Should an earlier pavé's missing stones be charged where the last pavé doesn't take their room, as when its stones are too large? They aren't, so the quote's picture is bare there, though the job sheet lists them as short of stock.
-- Should a stone to buy be free if its first packet has a rate of 0, as when a customer's one stone is placed as a pair? It is, and the line shows how many are to buy.
-- Should a `least_making` of ₹3,000.40 be charged as ₹3,001? It's rounded like any amount, to ₹3,000.
+- What should happen when a packet has too few left for its spares, as when pavé has used it up? The ticket gives every small packet its percentage, but rule 4 outranks that. So it gives only what it has left, and the sheet says how many it's short. Should the rest come from another packet of that kind and size? They don't.
 
 ## Rules that must always hold
 1. No two stones are closer than the margin that I chose.
 2. Every stone is inside the outline, and at least that margin from its edge.
 3. Whatever is set on the right is set on the left too, in the same size and kind.
-4. I'm never asked for more stones than a packet holds, counting both sides.
+4. I'm never asked for more stones than a packet holds, counting both sides and the spares.
 5. The requisition lists exactly the stones on the map, and the sheet says what had to be left out.
 6. My design isn't lost: it's saved as I work, and a file that can't be read is left alone.
 7. No stone is set in, or within the margin of, a place that's waiting for a stone.
@@ -21,6 +19,8 @@
 13. Every stone of the finished piece is charged exactly once, and the printed amounts add up to the total.
 14. No total is given while any stone's price is unknown.
 15. Rates never change the stones or the job sheet.
+16. Spares never change the map, the gold or the quote.
+17. The job sheet and the stock page give the same spares, and the same number left.
 
 ## Other rules
 - Every design is mirrored about its vertical center line, so a paisley or a slanted leaf can't be drawn.
@@ -60,13 +60,15 @@
 - Stones are numbered in the order they were set, with each twin just after its partner, so a change can renumber them. The sheets are as of the last `p`.
 - A seat is a cone through the plate, as wide as its stone at the front and half as wide at the back. Gold weighs 13.1, 15.6 and 17.8 g/cm³ at 14K, 18K and 22K.
 - The stock is read at the start and never changed, so issuing stones is up to the office. Kinds ignore case, and packets' labels must differ. There's no total of carats if a packet that's used has no weight.
+- With `--spares`, each packet of 2.00 mm or smaller has that percentage of its stones that are set as spares, rounded up, or all that it has left if that's fewer. Stones that are left out have none. "Left" is what stays once the spares have gone too. At 0, spares aren't mentioned anywhere.
+- A `--spares` that isn't a whole number from 0 to 25 is refused with exit code 2, like any mistake in the command line, even with `--quote`.
 - A job can be open in only one window. Undo goes back to when it was opened. Quitting drops a curve that isn't finished. If the design can't be saved on quitting, it's printed instead.
 - The rates are read at the start and never changed. A value that's blank or out of range, an item that's unknown or repeated, and a packet's bad rate are refused by name before the job is opened. A packet's rate is checked even without `--rates`.
-- The quote is for the finished piece: the stones that are set, and those short of stock, which are to buy. Stones that don't fit aren't charged, and missing pavé is charged only for the last pavé in the design.
-- A stone to buy counts under the first listed packet of its kind and size, even an empty one. It's still to buy if that packet has an odd stone left. Stones with no packet come last, with a line for each kind and size.
+- The quote is for the finished piece: the stones that are set, and those short of stock, which are to buy. Stones that don't fit aren't charged, and missing pavé is charged only for the last pavé in the design, even where that doesn't take an earlier one's room.
+- A stone to buy counts under the first listed packet of its kind and size, even an empty one. It's still to buy if that packet has an odd stone left. It's free if that packet's rate is 0. Stones with no packet come last, with a line for each kind and size.
 - The quote's gold is the job sheet's, to the milligram, with seats for the stones to buy, plus the bail. Its rate is fine gold's times karats/24, to the paisa. Wastage is a percentage of the gold's amount, making is by that weight but at least `least_making`, and GST is on the subtotal.
 - Only a part that's a main stone is set at the main stones' charge, and not a cluster's own center. Every charge has its line, even at ₹0.
-- Each amount is worked from the printed figures and rounded to the rupee, with halves going up. Money is written as ₹1,23,456, and a rate shows paise only if it has any.
+- Each amount is worked from the printed figures and rounded to the rupee, with halves going up, and so is `least_making`. Money is written as ₹1,23,456, and a rate shows paise only if it has any.
 - If a charged stone lacks a packet, a rate or a weight, its amount, the subtotal, the GST and the total are unknown, and the quote says what's lacking. A rate of 0 needs no weight.
 - The quote has no packet labels or stock counts. The job's name is that of its folder. There's no quote or total until there's an outline.
 - Without rates, `p` leaves any earlier quote alone, and always says that the quote wasn't reprinted. `--quote` without `--rates`, or with `--print`, is refused with exit code 1.
