@@ -1,0 +1,38 @@
+// The spare stones that are issued for breakage. They're worked out from a finished layout, and
+// only the job sheet and the stock page ask for them.
+import ./layout { Layout }
+import ./stock { Diameter }
+
+// At 0 there are no spares, and they aren't mentioned.
+pub type SparePercent = Int where 0 <= it <= 25, "must be a whole number from 0 to 25"
+
+const largest_with_spares: Diameter = 2
+
+// What becomes of the stones in a packet that aren't set. `count` is fewer than `wanted` if the
+// packet runs out.
+pub data Spares { wanted: Size, count: Size, left: Int }
+
+// `packet` is a position in the stock.
+pub fn Spares.of(layout: Layout, packet: Size, percent: SparePercent) -> Spares {
+  spec set = layout.stones.count(stone => stone.packet == packet)
+  spec listed = layout.stock.packets[packet]
+
+  // A packet of 2 mm or smaller wants the percentage of its stones that are set, rounded up.
+  claim if listed.diameter.units <= 200 {
+    100 * (result.wanted - 1) < set * percent <= 100 * result.wanted
+  } else {
+    result.wanted == 0
+  }
+
+  // It only gives fewer than that if it has no more.
+  claim result.count == result.wanted or (result.count < result.wanted and result.left == 0)
+
+  // No packet is asked for more than it holds, and each of its stones is set, spare or left.
+  claim result.left >= 0 and set + result.count + result.left == listed.count
+
+  is_small = layout.stock.packets[packet].diameter <= largest_with_spares
+  wanted = if is_small { (layout.used(packet) * percent).ceil_div(100) } else { 0 }
+  unset = layout.left(packet)
+  count = min(wanted, unset)
+  Spares { wanted, count, left: unset - count }
+}
