@@ -6,6 +6,7 @@ import ./layout { Layout }
 import ./outline { Bounds, Outline }
 import ./plan { Plan }
 import ./sheet { Table }
+import ./spares { SparePercent }
 import ./tint { Tint }
 
 const style: Html = embed "paper.html"
@@ -13,7 +14,7 @@ const style: Html = embed "paper.html"
 // The blank space around the outline, in microns.
 const padding = 1000
 
-pub fn page(design: Design, plan: Plan) -> Html {
+pub fn page(design: Design, plan: Plan, percent: SparePercent = 0) -> Html {
   proved require is_arranged(design, plan)
 
   layout = plan.layout
@@ -25,6 +26,7 @@ pub fn page(design: Design, plan: Plan) -> Html {
   }
 
   drawing: Html = if layout.outline.bounds() is some(bounds) { map(layout, bounds) } else { "" }
+  notes: List<Html> = sheet.spares_notes(layout, percent).map(line => "\n<p>{line}</p>")
   """
     <!doctype html>
     <meta charset="utf-8">
@@ -36,7 +38,7 @@ pub fn page(design: Design, plan: Plan) -> Html {
     <h2>Setting map, from the front</h2>
     {drawing}
     <h2>Stones to issue</h2>
-    {table_html(sheet.requisition_table(layout))}
+    {table_html(sheet.requisition_table(layout, percent))}{notes}
     <h2>Metal</h2>
     {table_html(sheet.metal_table(design, layout))}
     <p>{sheet.metal_note}</p>

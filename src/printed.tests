@@ -1,14 +1,18 @@
 // Reads the printed sheets of any job as the office would, and checks them against its stones.
+import json
 import math { pi }
 import vectors { vec2 }
 import ./arrange { arrange }
-import ./design { Design }
+import ./design { Design, Part, Row }
+import ./desk { example_design, example_stock }
 import ./paper
 import ./plan { Plan }
 import ./ruler
+import ./samples { at, corner, rubies, square_knots }
 import ./sheet
 import ./sketches { any_job }
-import ./stock { Carats }
+import ./spares { SparePercent }
+import ./stock { Carats, Stock }
 
 fn arranged(seed: u64) -> (Design, Plan) {
   (design, stock) = any_job(seed)
@@ -243,14 +247,116 @@ test "in any job, the map on the page has the outline, and each stone with its n
   }
 }
 
+// The cells of each row that aren't empty.
+fn table_rows(html: Str) -> List<List<Text>> {
+  between(html, "<tr>", "</tr>").map(row => between(row, "\">", "</t").filter(cell => cell != ""))
+}
+
 test "in any job, the page has the same tables and warnings as the text" (seed: u64) {
   (design, plan) = arranged(seed)
   (html, text) = (paper.page(design, plan).into_text(), sheet.text(design, plan))
   expect between(html, "<li>", "</li>") == section(text, "NOT SET AS DRAWN")
   expect between(html, "<p>", "</p>") == [text.lines()[1], sheet.metal_note]
 
-  rows =
-    between(html, "<tr>", "</tr>").map(row => between(row, "\">", "</t").filter(cell => cell != ""))
   metal = section(text, "\nMETAL").filter(line => line != sheet.metal_note)
-  expect rows == cells(section(text, "STONES TO ISSUE") + metal + section(text, "AND THE TOP"))
+  expect table_rows(html)
+    == cells(section(text, "STONES TO ISSUE") + metal + section(text, "AND THE TOP"))
+}
+
+// The rows of the table of stones to issue, and the notes under it.
+fn requisition_in(text: Str) -> (List<List<Text>>, List<Text>) {
+  lines = section(text, "STONES TO ISSUE")
+  total = lines.find_where(line => line.starts_with("Total ")) else panic("it has a total")
+  (cells(lines[..=total]), copy lines[total + 1..])
+}
+
+// Each packet's label, with its numbers to issue, spare and left, and then the totals.
+fn spares_in(design: Design, percent: SparePercent) -> List<Text> {
+  text = sheet.text(design, arrange(design, Stock.from_csv(example_stock)), percent)
+  requisition_in(text).0[1..]
+    .map(row => if row[0] == "Total" { row.join(" ") } else { "{row[0]} {row[3..6].join(" ")}" })
+}
+
+test "the example drop has 15 spares at 5%, 25 at 10% and 56 at 25%" {
+  drop = json.decode<Design>(example_design)
+  expect spares_in(drop, 5) == [
+    "D-100 5 1 394",
+    "D-135 120 6 114",
+    "D-150 54 3 143",
+    "D-175 14 1 105",
+    "R-125 5 1 84",
+    "R-150 4 1 75",
+    "R-175 3 1 46",
+    "R-200 6 1 33",
+    "R-250 3 0 12",
+    "R-300 1 0 6",
+    "E-700 1 0 0",
+    "Total 216 15 4.5210",
+  ]
+  expect ["D-135 120 12 108", "D-150 54 6 140", "D-175 14 2 104", "Total 216 25 4.5210"].all(
+    row => spares_in(drop, 10).has(row)
+  )
+  expect spares_in(drop, 25).last() == "Total 216 56 4.5210"
+}
+
+test "a main stone of 2 mm has a spare, and one of 2.5 mm has none" {
+  parts = [
+    rubies(:row(Row { knots: [corner(8.0, -15.0), corner(8.0, 15.0)], taper: :even }), 2, 2),
+    Part { form: :main_stone(at(0.0, 0.0)), kind: "diamond", largest: 2, smallest: 2 },
+    Part { form: :main_stone(at(0.0, 10.0)), kind: "diamond", largest: 2.5, smallest: 2.5 },
+  ]
+  expect spares_in(Design { outline: square_knots(40.0), parts }, 10)
+    == ["D-200 1 1 78", "D-250 1 0 23", "R-200 28 3 9", "Total 30 4 1.3500"]
+}
+
+type SomeSpares = SparePercent where it > 0
+
+test "in any job, spares are taken from what's left of the small packets" (
+  seed: u64,
+  percent: SomeSpares,
+) {
+  (design, plan) = arranged(seed)
+  var expected = requisition_in(sheet.text(design, plan)).0, total = 0
+  var notes: List<Text> = [
+    "Spares are {percent}% for sizes up to 2.00 mm. Unused spares go back to the safe.",
+  ]
+  last = expected.size - 1
+  for edit row in expected[1..last] {
+    // Takes one stone at a time, until there are enough.
+    var spare = 0, short = 0, left = row[4].to_int() else panic("it's a count")
+    while number(row[2]) <= 2.0 and F64(100 * (spare + short)) < F64(percent) * number(row[3]) {
+      if left > 0 { (spare, left) = (spare + 1, left - 1) } else { short += 1 }
+    }
+
+    row[4] = "{left}"
+    row.insert(4, "{spare}")
+    total += spare
+    if short > 0 {
+      notes.push("Too few are left in {row[0]} for its spares: {short} short.")
+    }
+  }
+
+  expected[0].insert(4, "Spare")
+  expected[last].insert(2, "{total}")
+  expect requisition_in(sheet.text(design, plan, percent)) == (expected, notes)
+}
+
+// All of a sheet but what's between two headings.
+fn outside(text: Str, heading: Str, next: Str) -> Text {
+  text.replace(between(text, heading, next)[0], "")
+}
+
+test "in any job, spares change only the stones to issue, and the page has them as the text does" (
+  seed: u64,
+  percent: SomeSpares,
+) {
+  (design, plan) = arranged(seed)
+  (html, text) = (paper.page(design, plan, percent).into_text(), sheet.text(design, plan, percent))
+  expect outside(text, "STONES TO ISSUE", "\nMETAL")
+    == outside(sheet.text(design, plan), "STONES TO ISSUE", "\nMETAL")
+  expect outside(html, "Stones to issue", "<h2>")
+    == outside(paper.page(design, plan).into_text(), "Stones to issue", "<h2>")
+
+  issued = between(html, "Stones to issue", "<h2>")[0]
+  expect (table_rows(issued), between(issued, "<p>", "</p>")) == requisition_in(text)
 }

@@ -10,6 +10,7 @@ import ./outline { Bounds }
 import ./picture { Picture, dots_for_number }
 import ./plan { Plan, Shortage }
 import ./requisition
+import ./spares { SparePercent, Spares, largest_with_spares }
 import ./stock { Carats }
 
 // The first row holds the headings, and the columns in `numeric` are aligned to the right.
@@ -86,46 +87,73 @@ fn warning(index: Size, part: Part, problem: Str) -> Text {
   "Part {index + 1}, {part.kind} {part.form.title()}: {problem}"
 }
 
-pub fn requisition_table(layout: Layout) -> Table {
+// A row's cell in the column of spares, which is left out at 0%.
+pub fn spare_cell(percent: SparePercent, take cell: Text) -> List<Text> {
+  if percent > 0 { [cell] } else { [] }
+}
+
+pub fn requisition_table(layout: Layout, percent: SparePercent) -> Table {
   // Between the headings and the total, there's just a row for each line of the requisition.
   spec issues = requisition.issues(layout)
+  spec left_column = if percent > 0 { 5 } else { 4 }
   claim result.rows.size == issues.size + 2
   claim every index, issue in issues {
     result.rows[index + 1][0] == layout.stock.packets[issue.packet].label
       and result.rows[index + 1][3] == "{issue.count}"
-      and result.rows[index + 1][6] == issue.settings(layout)
+      and result.rows[index + 1][left_column + 2] == issue.settings(layout)
+  }
+
+  // Each row has its packet's spares and what's left after them, as the stock page does.
+  claim every index, issue in issues {
+    spares = Spares.of(layout, issue.packet, percent)
+    result.rows[index + 1][left_column] == "{spares.left}"
+      and (percent == 0 or result.rows[index + 1][4] == "{spares.count}")
   }
 
   claim result.rows[issues.size + 1][3] == "{layout.stones.size}"
 
-  var rows: List<List<Text>> = [
-    ["Packet", "Kind", "Size mm", "Issue", "Left", "Carats", "Settings"],
-  ]
+  var rows = List<List<Text>>(), total_spares = 0
+  rows.push(
+    ["Packet", "Kind", "Size mm", "Issue"]
+      + spare_cell(percent, "Spare")
+      + ["Left", "Carats", "Settings"]
+  )
   for issue in requisition.issues(layout) {
     packet = layout.stock.packets[issue.packet]
-    carats = carats_text(issue.carats(layout))
-    left = packet.count - issue.count
-    rows.push([
-      packet.label,
-      packet.kind,
-      "{packet.diameter}",
-      "{issue.count}",
-      "{left}",
-      carats,
-      issue.settings(layout),
-    ])
+    spares = Spares.of(layout, issue.packet, percent)
+    total_spares += spares.count
+    rows.push(
+      [packet.label, packet.kind, "{packet.diameter}", "{issue.count}"]
+        + spare_cell(percent, "{spares.count}")
+        + ["{spares.left}", carats_text(issue.carats(layout)), issue.settings(layout)]
+    )
   }
 
-  rows.push([
-    "Total",
-    "",
-    "",
-    "{layout.stones.size}",
-    "",
-    carats_text(requisition.total_carats(layout)),
-    "",
-  ])
-  Table { rows, numeric: [2, 3, 4, 5] }
+  rows.push(
+    ["Total", "", "", "{layout.stones.size}"]
+      + spare_cell(percent, "{total_spares}")
+      + ["", carats_text(requisition.total_carats(layout)), ""]
+  )
+  Table { rows, numeric: if percent > 0 { [2, 3, 4, 5, 6] } else { [2, 3, 4, 5] } }
+}
+
+// The lines under the table of stones to issue.
+pub fn spares_notes(layout: Layout, percent: SparePercent) -> List<Text> {
+  if percent == 0 { return [] }
+
+  var notes: List<Text> = [
+    "Spares are {percent}% for sizes up to {largest_with_spares} mm. Unused spares go back to the safe.",
+  ]
+  for index, packet in layout.stock.packets {
+    spares = Spares.of(layout, index, percent)
+    if spares.count < spares.wanted {
+      notes.push(
+        "Too few are left in {packet.label} for its spares: {spares.wanted - spares.count} short."
+      )
+    }
+  }
+
+  notes
 }
 
 fn carats_text(weight: Carats?) -> Text {
@@ -203,7 +231,7 @@ fn map_text(layout: Layout) -> Text {
   frame.text()
 }
 
-pub fn text(design: Design, plan: Plan) -> Text {
+pub fn text(design: Design, plan: Plan, percent: SparePercent = 0) -> Text {
   proved require is_arranged(design, plan)
 
   layout = plan.layout
@@ -211,7 +239,8 @@ pub fn text(design: Design, plan: Plan) -> Text {
   left_out = warnings(design, plan)
   if not left_out.is_empty() { sections.push("NOT SET AS DRAWN\n{left_out.join("\n")}") }
   sections.push("SETTING MAP, FROM THE FRONT\n{map_text(layout)}")
-  sections.push("STONES TO ISSUE\n{requisition_table(layout).text()}")
+  notes = spares_notes(layout, percent).join("\n")
+  sections.push("STONES TO ISSUE\n{requisition_table(layout, percent).text()}{notes}")
   sections.push("METAL\n{metal_table(design, layout).text().trim_end()}\n{metal_note}")
   sections.push("SETTINGS, FROM THE CENTER LINE AND THE TOP\n{settings_table(layout).text()}")
   sections.map(section => "{section.trim_end()}\n").join("\n")

@@ -2,9 +2,9 @@ import ./arrange { arrange }
 import ./design { Cluster, Part }
 import ./samples { at, rubies, square_knots, stock_of }
 
-fn sheet_of(parts: List<Part>, packets: [Str]) -> Text {
+fn sheet_of(parts: List<Part>, packets: [Str], percent: SparePercent = 0) -> Text {
   design = Design { outline: square_knots(20.0), parts }
-  text(design, arrange(design, stock_of(packets)))
+  text(design, arrange(design, stock_of(packets)), percent)
 }
 
 fn section(sheet: Str, heading: Str) -> Text {
@@ -37,6 +37,24 @@ test "the sheet lists the stones to issue, the metal and each setting" {
       3  S       2.00 mm ruby     -5.00    15.00
     """
   expect not sheet.contains("NOT SET")
+}
+
+test "spares have a column and a note, which names each packet that has too few" {
+  parts = [
+    rubies(:main_stone(at(0.0, -4.0)), 6, 6),
+    rubies(:main_stone(at(5.0, 5.0)), 2, 2),
+    rubies(:main_stone(at(2.0, 5.0)), 1, 1),
+  ]
+  sheet = sheet_of(parts, ["T,ruby,1,2", "S,ruby,2,9", "L,ruby,6,1"], 5)
+  expect section(sheet, "STONES TO ISSUE") == """
+    Packet  Kind  Size mm  Issue  Spare  Left   Carats  Settings
+    T       ruby     1.00      2      0     0  unknown  4-5
+    S       ruby     2.00      2      1     6  unknown  2-3
+    L       ruby     6.00      1      0     0  unknown  1
+    Total                      5      1        unknown
+    Spares are 5% for sizes up to 2.00 mm. Unused spares go back to the safe.
+    Too few are left in T for its spares: 1 short.
+    """
 }
 
 test "the sheet says what was left out" {

@@ -6,7 +6,7 @@ import ./stock { Diameter }
 // At 0 there are no spares, and they aren't mentioned.
 pub type SparePercent = Int where 0 <= it <= 25, "must be a whole number from 0 to 25"
 
-const largest_with_spares: Diameter = 2
+pub const largest_with_spares: Diameter = 2
 
 // What becomes of the stones in a packet that aren't set. `count` is fewer than `wanted` if the
 // packet runs out.
