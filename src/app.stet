@@ -10,6 +10,7 @@ import ./layout { Margin }
 import ./plan { Plan }
 import ./reshape
 import ./shapes { Shape }
+import ./spares { SparePercent }
 import ./stock { Mm, Stock }
 
 pub const needs_outline = "Draw the outline first: press o, or O for a ready-made one."
@@ -43,6 +44,7 @@ pub type App {
   pub readonly design: Design,
   pub readonly plan: Frozen<Plan>,
   pub readonly pricing: Pricing?,
+  pub readonly spares: SparePercent,
   pub readonly selected: Target = :outline,
   pub readonly cursor: Spot = Point { x: 0, y: 0 },
   pub readonly mode: Mode = :choosing,
@@ -60,10 +62,15 @@ pub type App {
   // No key changes the stock.
   claim every method { @plan.layout.stock == old @plan.layout.stock }
 
-pub fn App.new(take design: Design, take plan: Plan, take pricing: Pricing?) -> App {
+pub fn App.new(
+  take design: Design,
+  take plan: Plan,
+  take pricing: Pricing?,
+  spares: SparePercent,
+) -> App {
   proved require is_arranged(design, plan)
 
-  App { design, plan: Frozen.of(plan), pricing }
+  App { design, plan: Frozen.of(plan), pricing, spares }
 }
 
 // The cursor stops at the center line, at the edges of the worksheet, and where the point that it's

@@ -6,6 +6,7 @@ import ./arrange { arrange }
 import ./bill { Pricing }
 import ./design { Design }
 import ./rates { Rates }
+import ./spares { SparePercent }
 import ./stock { Stock }
 import ./view
 
@@ -24,9 +25,17 @@ pub const example_design: Str = embed "../examples/drop/design.json"
 
 pub data Desk { app: App, session: ui.Session }
 
-pub fn Desk.new(design: Design, stock: Stock, rates: Rates? = none) -> Desk {
+pub fn Desk.new(
+  design: Design,
+  stock: Stock,
+  rates: Rates? = none,
+  spares: SparePercent = 0,
+) -> Desk {
   pricing = rates.map(given => Pricing { job_name: "drop", rates: given })
-  Desk { app: App.new(design, arrange(design, stock), pricing), session: ui.Session.new((80, 24)) }
+  Desk {
+    app: App.new(design, arrange(design, stock), pricing, spares),
+    session: ui.Session.new((80, 24)),
+  }
 }
 
 pub fn Desk.blank() -> Desk { Desk.new(Design {}, Stock.from_csv(example_stock)) }

@@ -11,6 +11,7 @@ import ./paper
 import ./plan { Plan }
 import ./rates { Rates }
 import ./sheet
+import ./spares { SparePercent }
 import ./stock { Stock, kind_named }
 
 pub data Failure { message: LogLine }
@@ -85,11 +86,11 @@ pub fn save(folder: Path, design: Design) {
   io.save("{folder}/design.json", json.encode(design) + "\n")
 }
 
-pub fn print_sheets(folder: Path, design: Design, plan: Plan) {
+pub fn print_sheets(folder: Path, design: Design, plan: Plan, spares: SparePercent) {
   proved require is_arranged(design, plan)
 
-  io.save("{folder}/sheet.html", paper.page(design, plan).text())
-  io.save("{folder}/sheet.txt", sheet.text(design, plan))
+  io.save("{folder}/sheet.html", paper.page(design, plan, spares).text())
+  io.save("{folder}/sheet.txt", sheet.text(design, plan, spares))
 }
 
 pub fn print_quote(folder: Path, design: Design, plan: Plan, pricing: Pricing) {

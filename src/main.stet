@@ -1,4 +1,4 @@
-// pendant JOB STOCK [--rates FILE]
+// pendant JOB STOCK [--rates FILE] [--spares PERCENT]
 //
 // Lays out the stones of a pendant, and prints its job sheet and its quote.
 import cli
@@ -14,6 +14,7 @@ import ./job { Failure }
 import ./quote { Quote }
 import ./rates { Rates }
 import ./sheet
+import ./spares { SparePercent }
 import ./stock { Stock }
 import ./view
 
@@ -23,12 +24,15 @@ import ./view
 data Options {
   job: cli.File,
   stock: cli.File,
-  rates: cli.File?,  // price the design, from a CSV file with the columns item and value
-  print: Bool,       // print the job sheet instead of opening the design
-  quote: Bool,       // print the quote instead of opening the design
+  rates: cli.File?,          // price the design, from a CSV file with the columns item and value
+  spares: SparePercent = 0,  // issue spares of the small stones, from 0 to 25%
+  print: Bool,               // print the job sheet instead of opening the design
+  quote: Bool,               // print the quote instead of opening the design
 }
 
-Options is cli.Cli { job as "JOB", stock as "STOCK", rates as "--rates FILE" }
+Options is cli.Cli {
+  job as "JOB", stock as "STOCK", rates as "--rates FILE", spares as "--spares PERCENT"
+}
 
 // The design is only saved by the one window that holds the job, and only if what was there could
 // be read. Nothing else writes to it, or to the stock or the rates.
@@ -63,13 +67,16 @@ fn autosave(folder: Path, edit state: State) {
 }
 
 fn print_to_files(folder: Path, edit app: App) {
-  claim before job.print_sheets(_, design, _) { design == old app.design }
+  claim before job.print_sheets(_, design, _, spares) {
+    design == old app.design and spares == old app.spares
+  }
+
   claim before job.print_quote(_, design, _, pricing) {
     design == old app.design and old app.pricing == pricing
   }
 
   if app.design.outline.is_empty() { return app.notice.add(needs_outline) }
-  job.print_sheets(folder, app.design, app.plan.value) catch e {
+  job.print_sheets(folder, app.design, app.plan.value, app.spares) catch e {
     return app.notice.add("Not printed: {e}")
   }
 
@@ -90,7 +97,7 @@ fn print_to_files(folder: Path, edit app: App) {
   }
 }
 
-fn run_editor(folder: Path, stock: Stock, rates: Rates?) -> ui.Ending {
+fn run_editor(folder: Path, stock: Stock, rates: Rates?, spares: SparePercent) -> ui.Ending {
   _lock = job.reserve(folder)
   (design, plan) = job.open(folder, stock)
   pricing = if rates is some(given) {
@@ -99,7 +106,7 @@ fn run_editor(folder: Path, stock: Stock, rates: Rates?) -> ui.Ending {
     none
   }
 
-  var state = State { app: App.new(design, plan, pricing), saved: design }
+  var state = State { app: App.new(design, plan, pricing, spares), saved: design }
   options = ui.Options { uses_mouse: false, uses_alt: false }
   (ending, received) = terminal.full_screen(time_to_stop, screen => with ScreenIo = screen.io() {
     ui.run(edit state, options, (edit draft, edit provider) => with ui.View = edit provider {
@@ -123,13 +130,13 @@ fn run_editor(folder: Path, stock: Stock, rates: Rates?) -> ui.Ending {
 }
 
 // Prints the quote if there are `quoted` rates, and otherwise the job sheet.
-fn print_to_output(folder: Path, stock: Stock, quoted: Rates?) {
+fn print_to_output(folder: Path, stock: Stock, quoted: Rates?, spares: SparePercent) {
   (design, plan) = job.open(folder, stock)
   if design.outline.is_empty() { fail Failure { message: "that job has no outline yet" } }
   text = if quoted is some(rates) {
     Bill.of(design, plan, Pricing { job_name: job.name(folder), rates }).text()
   } else {
-    sheet.text(design, plan)
+    sheet.text(design, plan, spares)
   }
 
   io.write_stdout(text) catch e { fail Failure { message: "can't print: {e}" } }
@@ -145,11 +152,12 @@ fn run(options: Options) -> u8 {
   stock = job.read_stock(options.stock.path())
   rates = if options.rates is some(file) { job.read_rates(file.path()) } else { none }
   if options.print or options.quote {
-    print_to_output(options.job.path(), stock, if options.quote { rates } else { none })
+    quoted = if options.quote { rates } else { none }
+    print_to_output(options.job.path(), stock, quoted, options.spares)
     return 0
   }
 
-  match run_editor(options.job.path(), stock, rates) {
+  match run_editor(options.job.path(), stock, rates, options.spares) {
     :quit => 0
     :interrupted => 130  // as a shell reports Ctrl-C
   }

@@ -130,6 +130,28 @@ test "a bad rate is refused by name, before the job is made" {
   expect main() == 1 and Log.lines.any(line => line.contains(name)) and not io.exists("job")
 }
 
+test "--print has spares only when they're asked for, and at 0 is the same as without" {
+  Fs.files["job/design.json"] = copy example_design.bytes
+  Env.arguments.push("--print")
+  expect main() == 0
+  without = copy Stdout.out
+  Env.arguments.append(["--spares", "0"])
+  expect main() == 0 and Stdout.out == without + without
+  expect not without.lower_ascii().contains("spare")
+
+  Env.arguments[4] = "5"
+  expect main() == 0 and Stdout.out.contains("D-135   diamond     1.35    120      6   114  1.2000")
+}
+
+test "a bad --spares is refused by name, before the job is made" {
+  value = each("26", "-1", "2.5", "abc", "", "5%", "99999999999999999999")
+  more = each("", "--print", "--rates rates.csv --quote")
+  Env.arguments.append(["--spares", value])
+  Env.arguments.append(more.words().map(word => "{word}"))
+  Stdin.after(1s, "q")
+  expect main() == 2 and Log.lines.any(line => line.contains("--spares")) and not io.exists("job")
+}
+
 fn saved_parts() -> Size { job.open("job", job.read_stock("stock.csv")).0.parts.size }
 
 test "the design is saved however the program ends, even just after a key" {
@@ -179,6 +201,44 @@ test "p prints the quote with rates, and without them leaves it alone and says s
   expect main() == 0 and Stdout.out.contains("reprinted") and not Stdout.out.contains("₹")
   expect io.read_text("job/sheet.txt").contains(" mm, 91 stones")
   expect io.read_text("job/quote.html") == page and io.read_text("job/quote.txt") == text
+}
+
+test "p prints the spares of the design as it is, and they aren't saved with the job" {
+  run_as_written()
+  Fs.files["job/design.json"] = copy example_design.bytes
+  Env.arguments.append(["--spares", "5"])
+  Stdin.after(1s, "{back_tab}xpuq")
+  expect main() == 0
+  expect io.read_text("job/sheet.txt").contains("Total                        91      8  ")
+  expect io.read_text("job/sheet.html").contains(`>91</td><td class="number">8</td>`)
+
+  Env.arguments.truncate(2)
+  Stdin.after(1s, "ps")
+  Stdin.after(2s, "qq")
+  expect main() == 0 and Stdout.out.contains("Held") and not Stdout.out.contains("Spare")
+  expect Fs.files.all((_, contents) => not contents.lower_ascii().contains("spare"))
+}
+
+test "spares change neither the total on the screen nor the quote" {
+  run_as_written()
+  Fs.files["job/design.json"] = copy example_design.bytes
+  Env.arguments.append(["--rates", "rates.csv"])
+  Stdin.after(1s, "pq")
+  expect main() == 0
+  (page, text) = (io.read_text("job/quote.html"), io.read_text("job/quote.txt"))
+  for name in ["quote.html", "quote.txt"] { io.remove("job/{name}") }
+
+  Stdout.out.clear()
+  Env.arguments.append(["--spares", "25"])
+  Stdin.after(1s, "p")
+  Stdin.after(2s, "q")
+  expect main() == 0 and Stdout.out.contains("₹2,14,802")
+  expect io.read_text("job/quote.html") == page and io.read_text("job/quote.txt") == text
+  expect io.read_text("job/sheet.txt").contains("Spares are 25%")
+
+  Stdout.out.clear()
+  Env.arguments.push("--quote")
+  expect main() == 0 and Stdout.out == text
 }
 
 test "p says if the quote that it printed has no total" {
