@@ -60,7 +60,7 @@
 - Stones are numbered in the order they were set, with each twin just after its partner, so a change can renumber them. The sheets are as of the last `p`.
 - A seat is a cone through the plate, as wide as its stone at the front and half as wide at the back. Gold weighs 13.1, 15.6 and 17.8 g/cm³ at 14K, 18K and 22K.
 - The stock is read at the start and never changed, so issuing stones is up to the office. Kinds ignore case, and packets' labels must differ. There's no total of carats if a packet that's used has no weight.
-- With `--spares`, each packet of 2.00 mm or smaller has that percentage of its stones that are set as spares, rounded up, or all that it has left if that's fewer. Stones that are left out have none. "Left" is what stays once the spares have gone too. At 0, spares aren't mentioned anywhere.
+- With `--spares`, each packet of 2.00 mm or smaller has that percentage of its stones that are set as spares, rounded up, or all that it has left if that's fewer. Stones that are left out have none. "Left" is what stays once the spares have gone too. At 0, spares aren't mentioned anywhere. With spares, the stock page is wider, and wraps a long kind's name so that the figures stay in view.
 - A `--spares` that isn't a whole number from 0 to 25 is refused with exit code 2, like any mistake in the command line, even with `--quote`.
 - A job can be open in only one window. Undo goes back to when it was opened. Quitting drops a curve that isn't finished. If the design can't be saved on quitting, it's printed instead.
 - The rates are read at the start and never changed. A value that's blank or out of range, an item that's unknown or repeated, and a packet's bad rate are refused by name before the job is opened. A packet's rate is checked even without `--rates`.

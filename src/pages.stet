@@ -5,7 +5,8 @@ import extra/tui { Run }
 import ./app { App, Page }
 import ./bill { Bill }
 import ./layout { Layout }
-import ./sheet { Table }
+import ./sheet { Table, spare_cell }
+import ./spares { SparePercent, Spares }
 
 const help = """
   You work on the right half. The left is its mirror image.
@@ -28,16 +29,24 @@ const help = """
   u U  undo, redo  s    stock        p    print      q  quit
   """
 
-// The quote takes the whole width of the smallest terminal, less its border and its scroll bar.
-const quote_width = 80
-const quote_columns = quote_width - 5
+// The quote and the stock with spares take the whole width of the smallest terminal, less a border
+// and a scroll bar.
+const full_width = 80
+const full_columns = full_width - 5
 const least_item_columns = 12
 
 pub fn show(edit app: App, page: Page) {
   (title, contents, width) = match page {
     :help => ("Keys", copy help, 74)
-    :stock => ("Stock", stock_table(app.plan.layout).text(), 74)
-    :quote => ("Quote", quote_text(app), quote_width)
+    :stock => {
+      listed = stock_table(app.plan.layout, app.spares)
+      if app.spares > 0 {
+        ("Stock", narrowed(listed, 1).text(), full_width)
+      } else {
+        ("Stock", listed.text(), 74)
+      }
+    }
+    :quote => ("Quote", quote_text(app), full_width)
   }
 
   lines = contents.lines()
@@ -55,45 +64,61 @@ pub fn show(edit app: App, page: Page) {
   )
 }
 
-fn stock_table(layout: Layout) -> Table {
-  var rows: List<List<Text>> = [["Packet", "Stone", "Held", "Used", "Left"]]
-  for index, packet in layout.stock.packets {
-    rows.push([
-      packet.label,
-      packet.description(),
-      "{packet.count}",
-      "{layout.used(index)}",
-      "{layout.left(index)}",
-    ])
+fn stock_table(layout: Layout, percent: SparePercent) -> Table {
+  // Each packet's row has its spares and what's left after them, as the job sheet does.
+  claim result.rows.size == layout.stock.packets.size + 1
+  claim every index, packet in layout.stock.packets {
+    spares = Spares.of(layout, index, percent)
+    result.rows[index + 1][0] == packet.label
+      and result.rows[index + 1][if percent > 0 { 5 } else { 4 }] == "{spares.left}"
+      and (percent == 0 or result.rows[index + 1][4] == "{spares.count}")
   }
 
-  Table { rows, numeric: [2, 3, 4] }
+  var rows: List<List<Text>> = [
+    ["Packet", "Stone", "Held", "Used"] + spare_cell(percent, "Spare") + ["Left"],
+  ]
+  for index, packet in layout.stock.packets {
+    spares = Spares.of(layout, index, percent)
+    rows.push(
+      [packet.label, packet.description(), "{packet.count}", "{layout.used(index)}"]
+        + spare_cell(percent, "{spares.count}")
+        + ["{spares.left}"]
+    )
+  }
+
+  Table { rows, numeric: if percent > 0 { [2, 3, 4, 5] } else { [2, 3, 4] } }
 }
 
 // It has no blank lines, so that a usual quote needs no scrolling.
 fn quote_text(app: App) -> Text {
   pricing = app.pricing else panic("the quote is only opened with rates")
   shown = Bill.of(app.design, app.plan.value, pricing)
-  paragraphs = ["{shown.title}. {shown.summary}", narrowed(shown.charges).text()] + shown.notes
+  paragraphs = ["{shown.title}. {shown.summary}", narrowed(shown.charges, 0).text()] + shown.notes
   paragraphs.join("\n")
     .lines()
     .filter(line => line != "")
-    .flat_map(line => wrapped(line, quote_columns))
+    .flat_map(line => wrapped(line, full_columns))
     .join("\n")
 }
 
-// Wraps the first column, so that a kind with a long name doesn't push the amounts out of line.
-fn narrowed(charges: Table) -> Table {
-  figures = Table { rows: charges.rows.map(row => [""] + row[1..]), numeric: charges.numeric }
-  taken = figures.text().lines().map(line => unicode.display_width(line)).max() else 0
+// Wraps one column, so that a kind with a long name doesn't push the figures out of line.
+fn narrowed(whole: Table, column: Size) -> Table {
+  others = Table { ..whole, rows: whole.rows.map(row => row[..column] + [""] + row[column + 1..]) }
+  taken = others.text().lines().map(line => unicode.display_width(line)).max() else 0
   var rows = List<List<Text>>()
-  for row in charges.rows {
-    for index, words in wrapped(row[0], max(quote_columns - taken, least_item_columns)) {
-      rows.push(if index == 0 { [words] + row[1..] } else { [words] })
+  for row in whole.rows {
+    for index, words in wrapped(row[column], max(full_columns - taken, least_item_columns)) {
+      rows.push(
+        if index == 0 {
+          row[..column] + [words] + row[column + 1..]
+        } else {
+          List.filled(column, "") + [words]
+        }
+      )
     }
   }
 
-  Table { ..charges, rows }
+  Table { ..whole, rows }
 }
 
 fn wrapped(text: Str, columns: Size) -> List<Text> {

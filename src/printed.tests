@@ -4,7 +4,7 @@ import math { pi }
 import vectors { vec2 }
 import ./arrange { arrange }
 import ./design { Design, Part, Row }
-import ./desk { example_design, example_stock }
+import ./desk { Desk, example_design, example_stock }
 import ./paper
 import ./plan { Plan }
 import ./ruler
@@ -359,4 +359,21 @@ test "in any job, spares change only the stones to issue, and the page has them 
 
   issued = between(html, "Stones to issue", "<h2>")[0]
   expect (table_rows(issued), between(issued, "<p>", "</p>")) == requisition_in(text)
+}
+
+test "in any job, the stock page has the job sheet's spares and what's left" (
+  seed: u64,
+  percent: SomeSpares,
+) {
+  (design, stock) = any_job(seed)
+  var desk = Desk.new(design, stock, spares: percent)
+  desk.session.resize((80, 60))
+  shown =
+    cells(desk.press("s").lines().filter_map(line => line.strip_prefix("│ ")).map(line => "{line}"))
+  issues = requisition_in(sheet.text(design, desk.app.plan.value, percent)).0
+  for packet in stock.packets {
+    issue = issues.first_where(row => row[0] == packet.label)
+    figures: List<Text> = if issue is some(row) { row[3..6] } else { ["0", "0", "{packet.count}"] }
+    expect shown.any(row => row[0] == packet.label and row[2..6] == ["{packet.count}"] + figures)
+  }
 }

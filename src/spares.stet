@@ -12,10 +12,10 @@ pub const largest_with_spares: Diameter = 2
 // packet runs out.
 pub data Spares { wanted: Size, count: Size, left: Int }
 
-// `packet` is a position in the stock.
-pub fn Spares.of(layout: Layout, packet: Size, percent: SparePercent) -> Spares {
-  spec set = layout.stones.count(stone => stone.packet == packet)
-  spec listed = layout.stock.packets[packet]
+// `index` is the packet's position in the stock.
+pub fn Spares.of(layout: Layout, index: Size, percent: SparePercent) -> Spares {
+  spec set = layout.stones.count(stone => stone.packet == index)
+  spec listed = layout.stock.packets[index]
 
   // A packet of 2 mm or smaller wants the percentage of its stones that are set, rounded up.
   claim if listed.diameter.units <= 200 {
@@ -30,9 +30,9 @@ pub fn Spares.of(layout: Layout, packet: Size, percent: SparePercent) -> Spares 
   // No packet is asked for more than it holds, and each of its stones is set, spare or left.
   claim result.left >= 0 and set + result.count + result.left == listed.count
 
-  is_small = layout.stock.packets[packet].diameter <= largest_with_spares
-  wanted = if is_small { (layout.used(packet) * percent).ceil_div(100) } else { 0 }
-  unset = layout.left(packet)
-  count = min(wanted, unset)
-  Spares { wanted, count, left: unset - count }
+  packet = layout.stock.packets[index]
+  used = layout.used(index)
+  wanted = if packet.diameter <= largest_with_spares { (used * percent).ceil_div(100) } else { 0 }
+  count = min(wanted, packet.count - used)
+  Spares { wanted, count, left: packet.count - used - count }
 }

@@ -42,6 +42,23 @@ test "the stock shows what's used and left, and scrolls" {
   expect not desk.press(escape).contains("S-500")
 }
 
+test "the stock shows the spares, and follows a change and its undoing" {
+  var desk = Desk.new(Desk.example().app.design, Stock.from_csv(example_stock), spares: 5)
+  at_first = desk.press("s")
+  expect at_first.contains("Held  Used  Spare  Left")
+  expect at_first.contains("D-135   1.35 mm diamond    240   120      6   114")
+  expect desk.press("q{back_tab}xs").contains("D-135   1.35 mm diamond    240     0      0   240")
+  expect desk.press("qus").contains("D-135   1.35 mm diamond    240   120      6   114")
+}
+
+test "spares don't push what's left off the stock page, however long a kind's name is" {
+  kind = "x".repeat(each(30..=45))
+  parts = [Part { form: :main_stone(at(0.0, 0.0)), kind, largest: 2, smallest: 2 }]
+  (design, stock) = (Design { outline: square_knots(40.0), parts }, stock_of(["P,{kind},2,999"]))
+  var desk = Desk.new(design, stock, spares: 5)
+  expect desk.press("s").contains("999     1      1   997")
+}
+
 test "the list of keys fits a small terminal, and keys do nothing behind it" {
   var desk = Desk.example()
   screen = desk.press("?m")
