@@ -1,6 +1,7 @@
 #!/usr/bin/env python3
 """Paves a square with the smallest stones, and checks the printed sheet with a ruler.
-Then it quotes that at the highest weight and rates that are allowed.
+Then it asks for spares that the packet can't give, and quotes the job at the highest weight and
+rates that are allowed.
 
 The argument is half of the square's side in millimeters. slow/largest.sh passes the largest.
 """
@@ -46,6 +47,12 @@ for x, y in stones:
         for other in squares.get(near, []):
             assert math.dist((x, y), other) >= SIZE + MARGIN - ROUNDING, (x, y, other)
     squares.setdefault((column, row), []).append((x, y))
+
+spared = subprocess.run(
+    command + ["--spares", "25"], check=True, capture_output=True, encoding="utf-8").stdout
+spare = HELD - len(stones)
+assert re.search(rf"^D +diamond +0.50 +{len(stones)} +{spare} +0 ", spared, re.M)
+assert f"in D for its spares: {math.ceil(len(stones) / 4) - spare} short." in spared
 
 with open("rates.csv", "w") as file:
     file.write("item,value\nwastage_percent,100\ngst_percent,100\n")
