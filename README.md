@@ -7,12 +7,15 @@ A full-screen terminal program that turns a sketch of a pendant into a quote. Yo
     tmp/main examples/drop examples/stock.csv --print    # prints a finished job's sheet
     tmp/main my-job examples/stock.csv --rates examples/rates.csv                  # with the price
     tmp/main examples/drop examples/stock.csv --rates examples/rates.csv --quote   # prints its quote
+    tmp/main my-job examples/stock.csv --spares 5        # with spare stones for breakage
 
 A job is a folder. The design is saved there as you work, and `p` writes `sheet.html`, to print from a browser, and `sheet.txt`. Those are for the setter, and have no money in them. With rates, the screen shows the total, and `p` also writes `quote.html` and `quote.txt` for the customer. The terminal needs braille characters and 80 by 24 cells, and a larger one shows more detail.
 
 For a first pendant, press `O` for a drop, `m` for a main stone, `c` for a halo around it, `k` to make that rubies, `b` for a border, `f` to pavé the rest and `p` to print.
 
 You work on the right half, and the left is its mirror image. A red × marks a stone that had to be left out, and selecting its part says why. A stone that's only short of stock keeps its place, unless it's pavé, so you can quote before the center stone is bought. Its warning gives the sizes to order, and the quote charges it as "to buy". To price a main stone that you don't have yet, list it as a packet with a count of 0, which its keys for kind and size can reach.
+
+To issue spares for breakage, add `--spares PERCENT`, a whole number from 0 to 25, in the editor or with `--print`. It isn't saved with the job. Each packet of 2.00 mm or smaller gets that percentage of its stones that are set, rounded up. The stones to issue and the stock page then have a "Spare" column, and "Left" is what stays once the spares have gone too. A packet that has too few gives what it has left, and the sheet says how many it's short. The customer is neither charged for spares nor told of them, so `--quote` ignores the option.
 
 To draw a Y, a T or an anchor as one row, put two neighboring points on the center line. That stretch is a straight stem of single stones, and the arms meet in the stone at its end. To draw a ring, end a row exactly on its first point.
 
@@ -57,6 +60,8 @@ Of the steps on the way:
 Of the sheets and the editor:
 - The requisition has one line for each packet that's used, with exactly the number of its stones that are set, and the runs of numbers cover exactly those stones.
 - The table of stones to issue has those lines' labels and counts, the table of settings has each stone's number and packet, and the warnings count each part's stones that are left out, for each reason. Laying these out as text and as a page is only tested.
+- A packet of 2.00 mm or smaller has the given percentage of its stones that are set as spares, rounded up, or all that it has left if that's fewer. A larger one has none. Its stones that are set, spare and left add up to what it holds, and what's left is never below 0.
+- The table of stones to issue and the stock page's table both have those spares and that number left for each packet that they list. The total of spares, the notes under the table and drawing the stock page are only tested.
 - The sizes that are worked out for a warning are exactly those of the part's stones that are short of stock, largest first, and their counts add up to its number. Wording the warning is only tested.
 - The stones that the editor holds are always those of its latest design, and a sheet is only made from a design and its own stones. `p` prints the editor's design.
 - The design is only saved after the job's folder has been locked and its design has been read or found missing. It only counts as saved once a save has worked.
@@ -86,6 +91,7 @@ Most of these are tried on jobs drawn at random, with any outline and several ki
 - That the quote's stones are those that the job sheet sets or says are short, that they all fit together, and that its picture has them all.
 - The order of the quote's lines, what it says is lacking, and that it has no packet labels.
 - That rates don't change the stones or the job sheet, and that the total on the screen follows each key.
+- That spares don't change the map, the gold or the quote, and aren't saved.
 - The keys, undo, what the screen draws and that long warnings fit it, reading the stock and the rates, and that saves happen, including with a full disk, a power cut and two windows.
 
 A pendant of a few hundred stones is arranged in about 25 ms. The largest possible, with 140,000, takes about half a minute for each change.
