@@ -42,36 +42,43 @@ The stock is a CSV file with a line for each packet. `carats_each` and `rate_per
 The rates are a CSV file with the columns `item` and `value`, as in examples/rates.csv. `fine_gold_per_gram` is required, and these are 0 unless they're given: `bail_grams`, `wastage_percent`, `making_per_gram`, `least_making`, `setting_per_stone`, `setting_per_main_stone` and `gst_percent`. Money is in rupees. A value or a rate is from 0 to 10,000,000, or 100 for a percentage, with two decimals at most and no commas.
 
 ## What's proved
-For every design and stock, of the stones that are arranged from them:
+These hold for every design and stock. They're about the figures that the program works out. Reading your files, and putting those figures into words, tables and pictures, are only tested.
+
+The stones:
 - Every two stones have at least the chosen margin between them.
-- Every stone is at least that margin from every place on the outline, which is a chain of short straight pieces.
-- Every stone has a twin in the mirrored place, or is on the center line, and stones in mirrored places are from the same packet, so they have the same size and kind.
-- Every stone is at least the margin from every place that's been kept for a missing stone. Those places come in mirrored pairs or are on the center line, and have the margin from one another and from the outline.
+- Every stone is at least that margin from the outline, all the way round. Drawing the outline through your points is only tested.
+- Every stone has a twin in the mirrored place, or is on the center line. Twins are from the same packet, so they have the same size and kind.
 - No packet gives more stones than it holds, counting both sides.
 - Every stone is of its part's kind, and its size is in that part's range. A main stone has exactly its size.
-- Each place that's worked out for a main stone, a row, a border or a cluster has a stone or is reported as left out. Except in a cluster, the stones that are set and reported also add up to exactly the number wanted. Working out the places, and choosing a size for them, is only tested.
-- Each stone that's reported as short of stock has its place kept, at the reported size, unless it's pavé.
-- Unless a tapering row's stem has a warning, it has no room between its stones for another of its smallest. Finding a row's stems is only tested.
 
-Of the steps on the way:
-- Setting a stone is only refused if it has no room, or no packet of its kind and size has enough left. Leaving one out keeps its place whenever it has room. That the parts take these steps when they should is only tested.
-- When a taper's stone steps down for want of stock, no place further from the largest point gets a size that it did without. How far each place is from that point, and the sizes with full packets, are only tested.
+Stones that are left out:
+- Each place in a main stone, a row, a border or a cluster has a stone or is reported as left out. Except in a cluster, the two counts add up to exactly the number of places. Working out the places, and choosing their sizes, is only tested.
+- A stone that's reported as short of stock has its place kept, at the reported size, unless it's pavé.
+- Kept places are mirrored too, and have the margin from every stone, from one another and from the outline.
+- When a part asks for a stone, it's only refused if there's no room, or no packet of that kind and size has enough left. That each part asks for all the stones that it should is only tested.
 
-Of the sheets and the editor:
-- The requisition has one line for each packet that's used, with exactly the number of its stones that are set, and the runs of numbers cover exactly those stones.
-- The table of stones to issue has those lines' labels and counts, the table of settings has each stone's number and packet, and the warnings count each part's stones that are left out, for each reason. Laying these out as text and as a page is only tested.
-- A packet of 2.00 mm or smaller has the given percentage of its stones that are set as spares, rounded up, or all that it has left if that's fewer. A larger one has none. Its stones that are set, spare and left add up to what it holds, and what's left is never below 0.
-- The table of stones to issue and the stock page's table both have those spares and that number left for each packet that they list. The total of spares, the notes under the table and drawing the stock page are only tested.
-- The sizes that are worked out for a warning are exactly those of the part's stones that are short of stock, largest first, and their counts add up to its number. Wording the warning is only tested.
-- The stones that the editor holds are always those of its latest design, and a sheet is only made from a design and its own stones. `p` prints the editor's design.
-- The design is only saved after the job's folder has been locked and its design has been read or found missing. It only counts as saved once a save has worked.
+Tapers:
+- When a stone steps down for want of stock, no stone that's set further from the taper's largest point has a size that it did without. This covers only stones that are set: a place further out may be kept for a larger one, so the finished taper can still grow again (see REVIEWS.md). The order of the places, and their sizes with full packets, are only tested.
+- A tapering row's stem either has a warning, or has no room between its stones for another of its smallest. Finding a row's stems is only tested.
 
-Of the quote:
-- Each stone that's set is counted once, under its packet. So is each that's reported as short of stock, counting both sides, unless it's pavé and there's a later pavé. No other stone is counted. Which packet a stone to buy counts under is only tested.
+The job sheet and the stock page:
+- The stones to issue have one line for each packet that's used, with exactly the count and the numbers of its stones that are set.
+- The table of settings has each stone's number and packet. Its measurements are only tested.
+- The warnings count each part's stones that are left out, for each reason. For those short of stock, they have exactly the missing sizes, largest first, with counts that add up.
+- A packet of 2.00 mm or smaller has the given percentage of its stones that are set as spares, rounded up, or all that it has left if that's fewer. A larger one has none.
+- A packet's stones that are set, spare and left add up to what it holds, and "Left" is never below 0. The job sheet and the stock page have the same spares and "Left" for it. The total of spares and the notes under the table are only tested.
+
+The editor:
+- Its stones are always those of its latest design, and `p` prints that design with those stones.
+- The design is only saved if the job's folder was locked when the job was opened, and its design was read or found missing. It only counts as saved once a save has worked. A folder or design that's replaced while the job is open isn't noticed, and can be saved over (see REVIEWS.md).
+
+The quote:
+- It counts each stone that's set once, under its packet, and each that's short of stock once, as to buy. Missing pavé counts only for the last pavé, and no other stone is counted. Which packet a stone to buy counts under is only tested.
+- That's for today's stock. Sizes are picked afresh when the stock changes, so after you buy those stones the piece may still be short, or cost more (see REVIEWS.md).
 - A line's amount is its packet's rate for the weight of its stones, to the nearest rupee, with a half going up.
 - The two counts for setting add up to the number of stones. Which of them are main stones is only tested.
 - There's a total exactly when every stone that's counted has a packet, a rate and, unless that rate is 0, a weight.
-- The subtotal is the sum of the amounts, and the total is that plus the GST. The table's last column has each of those figures once. Writing them out in rupees, and laying the table out, are only tested.
+- The subtotal is the sum of the amounts, the total is that plus the GST, and the table lists each of them once. The amounts for gold, wastage, making, setting and GST are only tested.
 
 A proof says nothing about a run that stops with an internal error, and it isn't proved that none does.
 
