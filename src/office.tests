@@ -1,10 +1,44 @@
 // These tests run several copies of the program on one simulated machine, and cut its power.
-import server/scenarios { power_loss, run_command, start_command, wait }
-import ./desk { example_stock }
+import io
+import json
+import extra/tui
+import server/scenarios {
+  HostProcess, power_loss, read_file, run_command, start_command, wait, write_file,
+}
+import ./design { Design }
+import ./desk { example_design, example_rates, example_stock }
+import ./gold { Plate }
 import ./main
+import ./shapes { Shape }
 
 fn in_office(scene: fn()) {
-  scenarios.run(main.main, autostart: false, files: [("stock.csv", example_stock)], scene)
+  files = [("stock.csv", example_stock), ("rates.csv", example_rates)]
+  scenarios.run(main.main, autostart: false, files: files.map(x => (x.0, x.1.bytes)), scene)
+}
+
+fn open_window() -> HostProcess {
+  window = start_command("job stock.csv --rates rates.csv", has_terminal: true)
+  wait(1s)
+  window
+}
+
+// Returns the text on the screen a moment later.
+fn press(window: HostProcess, keys: Str) -> Text {
+  window.type_text(keys)
+  wait(1s)
+  var pane = tui.Pane.new(80, 24, 0)
+  _ = pane.push(window.terminal_output().bytes)
+  pane.frame(0).text()
+}
+
+fn quit(window: HostProcess) -> Int? {
+  window.type_text("q")
+  window.wait_for_exit(1s)
+}
+
+fn drop_in_22k() -> Text {
+  drop = json.decode<Design>(example_design)
+  json.encode(Design { ..drop, plate: Plate { ..drop.plate, alloy: :gold_22k } })
 }
 
 test "a job can't be opened in two windows, but can be printed while it's open" with scenarios {
@@ -35,5 +69,38 @@ test "work survives a power cut, and a cut during a save leaves the old design o
 
     printed = run_command("job stock.csv --print").stdout
     expect printed.contains("14 stones,") or (milliseconds < 300 and printed.contains("1 stone,"))
+  })
+}
+
+test "a window whose folder was renamed leaves the new job of that name alone" with scenarios {
+  in_office(() => {
+    write_file("job/design.json", example_design)
+    first = open_window()
+    io.rename("job", "job-old")
+    second = open_window()
+    _ = press(second, "OOb")
+    expect press(first, "ap").contains("Not saved: the job's folder has been replaced")
+    expect quit(first) == 1 and first.terminal_output().contains(drop_in_22k())
+    expect quit(second) == 0
+
+    saved = json.decode<Design>(io.read("job/design.json"))
+    expect saved.outline == Shape.heart.knots() and saved.parts.map(part => part.form) == [:border]
+    expect io.list_names("job") == ["design.json"] and io.list_names("job-old") == ["design.json"]
+    expect read_file("job-old/design.json") == example_design
+  })
+}
+
+test "a design that's copied into an open job is left alone" with scenarios {
+  is_changed = each(true, false)
+  in_office(() => {
+    write_file("job/design.json", example_design)
+    window = open_window()
+    backup = json.encode(Design { outline: Shape.oval.knots() })
+    write_file("job/design.json", backup)
+    if is_changed { window.type_text("a") }
+    expect quit(window) == if is_changed { 1 } else { 0 }
+    expect window.terminal_output().contains(drop_in_22k()) == is_changed
+    expect window.terminal_output().contains(`"outline"`) == is_changed
+    expect read_file("job/design.json") == backup
   })
 }
