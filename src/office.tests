@@ -7,7 +7,7 @@ import server/scenarios {
 }
 import ./design { Design }
 import ./desk { example_design, example_rates, example_stock }
-import ./gold { Plate }
+import ./gold { Alloy, Plate }
 import ./main
 import ./shapes { Shape }
 
@@ -102,5 +102,99 @@ test "a design that's copied into an open job is left alone" with scenarios {
     expect window.terminal_output().contains(drop_in_22k()) == is_changed
     expect window.terminal_output().contains(`"outline"`) == is_changed
     expect read_file("job/design.json") == backup
+  })
+}
+
+// What the designer does in her window, and what the office does to the job meanwhile.
+type Step =
+  | change
+  | print
+  | overwrite(Contents)  // in place, as cp does
+  | swap_in(Contents)    // by a rename, as an editor does
+  | remove_design
+  | move_folder_away
+  | copy_folder_back
+  | move_folder_back
+
+type Contents = same | same_size | other | damaged | empty
+type Steps = List<Step> where it.size <= 8
+
+fn Contents.text(self, seen: Str) -> Text {
+  match self {
+    :same => seen
+    :same_size => seen.replace("7000", "7100")
+    :other => json.encode(Design { outline: Shape.heart.knots() })
+    :damaged => "shopping list"
+    :empty => ""
+  }
+}
+
+// Each file of the job, and of the folder that it was moved to.
+fn job_files() -> List<(Text, Text?)> {
+  var files = List<(Text, Text?)>()
+  for folder in ["job", "moved"] {
+    if not io.exists("./{folder}") { continue }
+    for name in io.list_names("./{folder}") {
+      files.push(("{folder}/{name}", read_file("{folder}/{name}")))
+    }
+  }
+
+  files
+}
+
+test "whatever the office does, a window writes just while the job is the one that it last saw" (
+  steps: Steps,
+) with scenarios {
+  set_time_limit(120s)
+  in_office(() => {
+    var design = Design { outline: Shape.drop.knots() }
+    var seen = json.encode(design), saved = copy design, is_moved = false
+    write_file("job/design.json", seen)
+    window = open_window()
+    for step in steps + [Step.change] {
+      match step {
+        :change | :print => {
+          if step == :change {
+            design.plate.alloy = Alloy.all[(Int(design.plate.alloy) + 1) % Alloy.all.size]
+          }
+
+          (before, found) = (job_files(), read_file("job/design.json"))
+          screen = press(window, if step == :change { "a" } else { "p" })
+          if is_moved or (found is not none and found != seen) {
+            expect job_files() == before
+            expect screen.contains("Not saved: the job's") and not screen.contains("Printed")
+            continue
+          }
+
+          expect not screen.contains("Not saved")
+          if step == :print { expect screen.contains("Printed quote.html") }
+          if design != saved {
+            (seen, saved) = (io.read_text("job/design.json"), copy design)
+            expect json.decode<Design>(seen) == design
+          }
+        }
+        :overwrite(contents) => write_file("job/design.json", contents.text(seen))
+        :swap_in(contents) => {
+          write_file("job/draft", contents.text(seen))
+          io.rename("job/draft", "job/design.json")
+        }
+        :remove_design => io.remove("job/design.json")
+        :move_folder_away => if not is_moved {
+          io.rename("job", "moved")
+          is_moved = true
+        }
+        :copy_folder_back => if is_moved { write_file("job/design.json", seen) }
+        :move_folder_back => if is_moved {
+          io.remove_tree("job")
+          io.rename("moved", "job")
+          is_moved = false
+        }
+      }
+    }
+
+    before = job_files()
+    expect quit(window) == if design == saved { 0 } else { 1 }
+    expect window.terminal_output().contains(json.encode(design)) == (design != saved)
+    expect job_files() == before
   })
 }
