@@ -21,6 +21,7 @@
 15. Rates never change the stones or the job sheet.
 16. Spares never change the map, the gold or the quote.
 17. The job sheet and the stock page give the same spares, and the same number left.
+18. A window never writes over a design that it hasn't read or saved itself.
 
 ## Other rules
 - Every design is mirrored about its vertical center line, so a paisley or a slanted leaf can't be drawn.
@@ -63,6 +64,7 @@
 - With `--spares`, each packet of 2.00 mm or smaller has that percentage of its stones that are set as spares, rounded up, or all that it has left if that's fewer. Stones that are left out have none. "Left" is what stays once the spares have gone too. At 0, spares aren't mentioned anywhere. With spares, the stock page is wider, and wraps a long kind's name so that the figures stay in view.
 - A `--spares` that isn't a whole number from 0 to 25 is refused with exit code 2, like any mistake in the command line, even with `--quote`.
 - A job can be open in only one window. Undo goes back to when it was opened. Quitting drops a curve that isn't finished. If the design can't be saved on quitting, it's printed instead.
+- While a job's folder or saved design isn't the one that a window last read or saved, that window writes no design, sheet or quote. From the next key on, its screen says "Not saved" and why. It carries on if they're put back. A design is told by its contents, so an exact copy isn't a replacement, and one that has only been removed is saved again at the next change. A copy of the folder is a replacement.
 - The rates are read at the start and never changed. A value that's blank or out of range, an item that's unknown or repeated, and a packet's bad rate are refused by name before the job is opened. A packet's rate is checked even without `--rates`.
 - The quote is for the finished piece: the stones that are set, and those short of stock, which are to buy. Stones that don't fit aren't charged, and missing pavé is charged only for the last pavé in the design, even where that doesn't take an earlier one's room.
 - A stone to buy counts under the first listed packet of its kind and size, even an empty one. It's still to buy if that packet has an odd stone left. It's free if that packet's rate is 0. Stones with no packet come last, with a line for each kind and size.

@@ -9,7 +9,7 @@ A full-screen terminal program that turns a sketch of a pendant into a quote. Yo
     tmp/main examples/drop examples/stock.csv --rates examples/rates.csv --quote   # prints its quote
     tmp/main my-job examples/stock.csv --spares 5        # with spare stones for breakage
 
-A job is a folder. The design is saved there as you work, and `p` writes `sheet.html`, to print from a browser, and `sheet.txt`. Those are for the setter, and have no money in them. With rates, the screen shows the total, and `p` also writes `quote.html` and `quote.txt` for the customer. The terminal needs braille characters and 80 by 24 cells, and a larger one shows more detail.
+A job is a folder. The design is saved there as you work, and `p` writes `sheet.html`, to print from a browser, and `sheet.txt`. Those are for the setter, and have no money in them. With rates, the screen shows the total, and `p` also writes `quote.html` and `quote.txt` for the customer. If the folder or its design is replaced while the job is open, the window stops writing there and says so, and prints any unsaved work when you quit. The terminal needs braille characters and 80 by 24 cells, and a larger one shows more detail.
 
 For a first pendant, press `O` for a drop, `m` for a main stone, `c` for a halo around it, `k` to make that rubies, `b` for a border, `f` to pavé the rest and `p` to print.
 
@@ -70,7 +70,8 @@ The job sheet and the stock page:
 
 The editor:
 - Its stones are always those of its latest design, and `p` prints that design with those stones.
-- The design is only saved if the job's folder was locked when the job was opened, and its design was read or found missing. It only counts as saved once a save has worked. A folder or design that's replaced while the job is open isn't noticed, and can be saved over (see REVIEWS.md).
+- The design is only saved if the job's folder was locked when the job was opened, and its design was read or found missing. It only counts as saved once a save has worked.
+- Before each write of a design, a sheet or a quote, the window has checked that the folder is the one that it locked, and that the design there is missing or is one that it read or wrote itself. A replacement in the instant between that check and the write can still be missed. What the screen then says is only tested.
 
 The quote:
 - It counts each stone that's set once, under its packet, and each that's short of stock once, as to buy. Missing pavé counts only for the last pavé, and no other stone is counted. Which packet a stone to buy counts under is only tested.
@@ -99,6 +100,6 @@ Most of these are tried on jobs drawn at random, with any outline and several ki
 - The order of the quote's lines, what it says is lacking, and that it has no packet labels.
 - That rates don't change the stones or the job sheet, and that the total on the screen follows each key.
 - That spares don't change the map, the gold or the quote, and aren't saved.
-- The keys, undo, what the screen draws and that long warnings fit it, reading the stock and the rates, and that saves happen, including with a full disk, a power cut and two windows.
+- The keys, undo, what the screen draws and that long warnings fit it, reading the stock and the rates, and that saves happen, including with a full disk, a power cut, two windows and a job that's replaced while it's open.
 
 A pendant of a few hundred stones is arranged in about 25 ms. The largest possible, with 140,000, takes about half a minute for each change.

@@ -10,7 +10,7 @@ import extra/term_ui as ui
 import ./app { App, needs_outline }
 import ./bill { Bill, Pricing }
 import ./design { Design }
-import ./job { Failure }
+import ./job { Failure, Job }
 import ./quote { Quote }
 import ./rates { Rates }
 import ./sheet
@@ -35,48 +35,54 @@ Options is cli.Cli {
 }
 
 // The design is only saved by the one window that holds the job, and only if what was there could
-// be read. Nothing else writes to it, or to the stock or the rates.
-claim before job.save(_, _) { job.reserve returned _ and job.open returned _ }
-claim never uses files except [files.read, job.reserve, job.save, job.print_sheets, job.print_quote]
+// be read. Every write goes through a Job, which first checks that the job is still this window's.
+claim before Job.save(_, _) { job.reserve returned _ and job.open returned _ }
+claim never uses files except [files.read, job.reserve, Job.save, Job.print]
 
 // How long the program has to finish after a signal such as SIGTERM.
 const time_to_stop = 5s
 
 const save_interval = 250ms
 
-// `saved` is the design that the job's folder holds.
-data State { app: App, saved: Design }
+// `saved` is the design that this window last read or saved.
+data State { app: App, job: Job, saved: Design }
 
-fn save_changes(folder: Path, edit state: State) {
+fn save_changes(edit state: State) {
   // A design only counts as saved once it has been.
   claim if succeeds { state.saved == state.app.design } else { state.saved == old state.saved }
-  claim state.saved == old state.saved or job.save(design: state.saved) returned _
+  claim state.saved == old state.saved or Job.save(design: state.saved) returned _
 
   if state.app.design == state.saved { return }
-  job.save(folder, state.app.design)
+  state.job.save(state.app.design)
   state.saved = state.app.design
 }
 
-// After a failure the designer can go on working, and the save is tried again.
-fn autosave(folder: Path, edit state: State) {
+// After a failure the designer can go on working, and the save is tried again. She's told of a job
+// that has been replaced even if she hasn't changed anything.
+fn autosave(edit state: State) {
   is_behind = state.app.design != state.saved or not state.app.save_problem.is_empty()
-  if is_behind and ui.every("save", save_interval) {
-    state.app.save_problem.clear()
-    save_changes(folder, edit state) catch e { state.app.save_problem = "Not saved: {e}" }
+  if is_behind and not ui.every("save", save_interval) { return }
+
+  state.app.save_problem.clear()
+  {
+    _ = state.job.check()
+    save_changes(edit state)
+  } catch e {
+    state.app.save_problem = "Not saved: {e}"
   }
 }
 
-fn print_to_files(folder: Path, edit app: App) {
-  claim before job.print_sheets(_, design, _, spares) {
+fn print_to_files(open_job: Job, edit app: App) {
+  claim before Job.print_sheets(_, design, _, spares) {
     design == old app.design and spares == old app.spares
   }
 
-  claim before job.print_quote(_, design, _, pricing) {
+  claim before Job.print_quote(_, design, _, pricing) {
     design == old app.design and old app.pricing == pricing
   }
 
   if app.design.outline.is_empty() { return app.notice.add(needs_outline) }
-  job.print_sheets(folder, app.design, app.plan.value, app.spares) catch e {
+  open_job.print_sheets(app.design, app.plan.value, app.spares) catch e {
     return app.notice.add("Not printed: {e}")
   }
 
@@ -87,7 +93,7 @@ fn print_to_files(folder: Path, edit app: App) {
 
   pricing =
     app.pricing else return app.notice.add("\nThe quote wasn't reprinted, since it needs --rates.")
-  job.print_quote(folder, app.design, app.plan.value, pricing) catch e {
+  open_job.print_quote(app.design, app.plan.value, pricing) catch e {
     return app.notice.add("\nThe quote wasn't printed: {e}")
   }
 
@@ -98,21 +104,26 @@ fn print_to_files(folder: Path, edit app: App) {
 }
 
 fn run_editor(folder: Path, stock: Stock, rates: Rates?, spares: SparePercent) -> ui.Ending {
-  _lock = job.reserve(folder)
-  (design, plan) = job.open(folder, stock)
+  (_lock, reserved) = job.reserve(folder)
+  (design, plan, file) = job.open(folder, stock)
   pricing = if rates is some(given) {
     Pricing { job_name: job.name(folder), rates: given }
   } else {
     none
   }
 
-  var state = State { app: App.new(design, plan, pricing, spares), saved: design }
+  var state = State {
+    app: App.new(design, plan, pricing, spares),
+    job: Job.new(folder, reserved, file),
+    saved: design,
+  }
+
   options = ui.Options { uses_mouse: false, uses_alt: false }
   (ending, received) = terminal.full_screen(time_to_stop, screen => with ScreenIo = screen.io() {
     ui.run(edit state, options, (edit draft, edit provider) => with ui.View = edit provider {
       view.show(edit draft.app)
-      if ui.is_pressed(:char('p')) { print_to_files(folder, edit draft.app) }
-      autosave(folder, edit draft)
+      if ui.is_pressed(:char('p')) { print_to_files(draft.job, edit draft.app) }
+      autosave(edit draft)
     })
   }) catch e {
     fail Failure { message: "can't use the terminal: {e}" }
@@ -121,7 +132,7 @@ fn run_editor(folder: Path, stock: Stock, rates: Rates?, spares: SparePercent) -
   // If a signal stopped the program, it exits by that signal once main has returned.
   if received is some(signal) { Signals.exit_with_signal(signal) }
 
-  save_changes(folder, edit state) catch e {
+  save_changes(edit state) catch e {
     Console.print(json.encode(state.app.design))
     fail Failure { message: "can't save the design, so it's printed above: {e}" }
   }
@@ -131,7 +142,7 @@ fn run_editor(folder: Path, stock: Stock, rates: Rates?, spares: SparePercent) -
 
 // Prints the quote if there are `quoted` rates, and otherwise the job sheet.
 fn print_to_output(folder: Path, stock: Stock, quoted: Rates?, spares: SparePercent) {
-  (design, plan) = job.open(folder, stock)
+  (design, plan, _) = job.open(folder, stock)
   if design.outline.is_empty() { fail Failure { message: "that job has no outline yet" } }
   text = if quoted is some(rates) {
     Bill.of(design, plan, Pricing { job_name: job.name(folder), rates }).text()

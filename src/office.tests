@@ -3,7 +3,7 @@ import io
 import json
 import extra/tui
 import server/scenarios {
-  HostProcess, power_loss, read_file, run_command, start_command, wait, write_file,
+  HostProcess, main_host, power_loss, read_file, run_command, start_command, wait, write_file,
 }
 import ./design { Design }
 import ./desk { example_design, example_rates, example_stock }
@@ -102,6 +102,17 @@ test "a design that's copied into an open job is left alone" with scenarios {
     expect window.terminal_output().contains(drop_in_22k()) == is_changed
     expect window.terminal_output().contains(`"outline"`) == is_changed
     expect read_file("job/design.json") == backup
+  })
+}
+
+test "a save that fails at any point isn't then taken for someone else's" with scenarios {
+  passing = each(0..8)
+  in_office(() => {
+    write_file("job/design.json", example_design)
+    window = open_window()
+    main_host().edit_disk(disk => { disk.failing_changes = [passing] })
+    expect not press(window, "a").contains("Not saved")
+    expect quit(window) == 0 and read_file("job/design.json") == drop_in_22k() + "\n"
   })
 }
 
