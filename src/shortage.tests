@@ -3,15 +3,21 @@ import json
 import ./arrange { arrange }
 import ./curve { Knot }
 import ./design { Cluster, Design, Part, Row, Taper }
-import ./desk { Desk, down, example_design, example_stock, right }
+import ./desk { Desk, down, example_design, example_rates, example_stock, right }
 import ./geometry { Point }
 import ./gold
+import ./money
+import ./piece
 import ./plan { Plan }
+import ./quote { Quote }
+import ./rates { Rates }
 import ./requisition
-import ./samples { at, corner, labels, on_plate, on_rectangle, rubies, settings_of, stock_of }
+import ./samples {
+  at, corner, labels, on_plate, on_rectangle, rubies, settings_of, square_knots, stock_of,
+}
 import ./shapes { Shape }
 import ./sheet
-import ./stock { Stock }
+import ./stock { Packet, Stock }
 
 // The center and radius of each stone, in the order of their numbers.
 fn settings(plan: Plan) -> List<(Point, Int)> {
@@ -38,7 +44,7 @@ test "a taper that's short of two sizes gives them both, largest first" {
   row = Row { knots: [corner(8.0, -15.0), corner(8.0, 15.0)], taper: :tail }
   parts: List<Part> = [rubies(:row(row), 3, 2)]
   expect sheet.warnings(Design { parts }, on_plate(parts, ["A,ruby,3,2", "B,ruby,2,4"]))
-    == ["Part 1, ruby row: 20 left out, short of stock (2 of 3.00 mm, 18 of 2.00 mm)"]
+    == ["Part 1, ruby row: 20 left out, short of stock (6 of 3.00 mm, 14 of 2.00 mm)"]
 }
 
 test "pavé gives the size in which its missing stones were counted" {
@@ -168,4 +174,59 @@ test "a stone that steps down for want of room doesn't hold back the rest of its
     ["O,opal,1,2", "A,ruby,2.5,20", "B,ruby,2,{each(40, 2)}", "C,ruby,1.5,40"],
   )
   expect labels(plan).join("").starts_with("OOAABBAA")
+}
+
+// A ruby row down the square that tapers from 3 to 1.25 mm, with the example's weights and rates.
+fn with_rubies(x: F64, reach: F64, taper: Taper, counts: [Size]) -> (Design, Plan) {
+  row = Row { knots: [corner(x, -reach), corner(x, reach)], taper }
+  design = Design { outline: square_knots(40.0), parts: [rubies(:row(row), 3, 1.25)] }
+  listed = Stock.from_csv(example_stock)
+  packets = List.filled_by(3, index => {
+    at = listed.find(["R-300", "R-200", "R-125"][index]) else panic("the example has it")
+    Packet { ..listed.packets[at], count: counts[index] }
+  })
+
+  (design, arrange(design, Stock { packets }))
+}
+
+// The finished piece's diameters on the right half, from the top down. Those to buy are in
+// brackets.
+fn finished(design: Design, plan: Plan) -> Text {
+  piece.gems(design, plan)
+    .filter(gem => gem.place.center.x >= 0)
+    .sorted_by(gem => gem.place.center.y)
+    .map(gem => {
+      size = F64(gem.place.radius) / 500.0
+      if gem.is_to_buy { "[{size}]" } else { "{size}" }
+    })
+    .join(" ")
+}
+
+fn total(design: Design, plan: Plan) -> Text? {
+  money.text(try Quote.of(design, plan, Rates.from_csv(example_rates)).totals?.total)
+}
+
+test "a taper that has to wait for stones keeps its full sizes, and buying those finishes it" {
+  (design, short) = with_rubies(8.0, 15.0, :tail, [2, 4, 4])
+  expect finished(design, short)
+    == "3 [3] 2 2 [2] [2] [2] [2] [2] [2] 1.25 1.25 [1.25] [1.25] [1.25]"
+  expect sheet.warnings(design, short)
+    == ["Part 1, ruby row: 20 left out, short of stock (2 of 3.00 mm, 12 of 2.00 mm, 6 of 1.25 mm)"]
+
+  (_, bought) = with_rubies(8.0, 15.0, :tail, [4, 16, 10])
+  expect bought.layout.stones.size == 30 and sheet.warnings(design, bought).is_empty()
+  expect total(design, short) == "₹3,34,889" and total(design, bought) == "₹3,34,889"
+}
+
+test "a taper still steps down if that sets all of it" {
+  (design, plan) = with_rubies(8.0, 15.0, :tail, [2, 4, 24])
+  expect finished(design, plan) == "3 2 2{" 1.25".repeat(12)}"
+  expect sheet.warnings(design, plan).is_empty()
+}
+
+test "a taper to both ends that has to wait sets the places nearest its middle" {
+  (design, plan) = with_rubies(5.0, 12.0, :ends, [2, 2, 6])
+  expect finished(design, plan) == "1.25 1.25 [2] [2] 2 3 [3] [2] [2] [2] 1.25 [1.25]"
+  expect sheet.problems(plan, 0)
+    == ["14 left out, short of stock (2 of 3.00 mm, 10 of 2.00 mm, 2 of 1.25 mm)"]
 }
