@@ -37,23 +37,28 @@ spec fn has_seat_at(seats: [Seat], center: Vector) -> Bool {
   any seat in seats { identical(seat.center, center) }
 }
 
-// If a seat's stone steps down, no seat that's further from the row's largest point gets a size
-// that it did without. Nor does that further seat get a larger stone than it has with full packets.
+// If a seat's stone steps down, no seat that's further from the row's largest point ends up with a
+// size that it did without, whether that's set or still to buy. Nor does that further seat get a
+// larger stone than it has with full packets.
 spec fn never_grows_again(plan: Plan, part: Size, seats: [Seat]) -> Bool {
   every near in seats {
     every far in seats {
-      near.depth >= far.depth
-        or has_gap(plan, part, near)
-        or has_gap(plan, part, far)
-        or any inner: Radius {
-          any outer: Radius {
-            has_stone(plan, part, near, inner)
-              and has_stone(plan, part, far, outer)
-              and outer <= radius(far.size)
-              and not (inner < outer <= radius(near.size))
-          }
+      near.depth >= far.depth or any inner: Radius {
+        any outer: Radius {
+          ends_up_with(plan, part, near, inner)
+            and ends_up_with(plan, part, far, outer)
+            and outer <= radius(far.size)
+            and not (inner < outer <= radius(near.size))
         }
+      }
     }
+  }
+}
+
+// Whether this seat has a stone of this size, or is reported as missing one.
+spec fn ends_up_with(plan: Plan, part: Size, seat: Seat, wanted: Radius) -> Bool {
+  has_stone(plan, part, seat, wanted) or any gap in plan.gaps {
+    gap.part == part and identical(gap.center, seat.center) and radius(gap.diameter) == wanted
   }
 }
 
@@ -61,10 +66,6 @@ spec fn has_stone(plan: Plan, part: Size, seat: Seat, radius: Radius) -> Bool {
   any stone in plan.layout.stones {
     stone.part == part and Point.near(seat.center) == stone.center and stone.radius == radius
   }
-}
-
-spec fn has_gap(plan: Plan, part: Size, seat: Seat) -> Bool {
-  any gap in plan.gaps { gap.part == part and identical(gap.center, seat.center) }
 }
 
 // Sets each seat in its own size. If the stock can't do that, it sets none and returns false.
@@ -108,7 +109,7 @@ fn set_short(edit plan: Plan, order: Order, seats: [Seat], sizes: [Diameter]) ->
       if given[done] is some(stone) {
         has_stone(plan, order.part, seats[done], stone.radius)
       } else {
-        has_gap(plan, order.part, seats[done])
+        ends_up_with(plan, order.part, seats[done], radius(seats[done].size))
       }
     }
 

@@ -17,6 +17,16 @@ fn Cell.point(self) -> Point { at(F64(@across) * 6.0, F64(@down) * 6.0) }
 // stone with full packets and with short ones.
 data Outcome { center: Point, distance: Int, wanted: Int, given: Int? }
 
+// Its radius once the missing stones are bought.
+fn Outcome.finished(self, short: Plan) -> Int {
+  short.layout.place_at(@center)?.radius else panic("it has room")
+}
+
+// Whether it stepped down from this radius, or is waiting for it.
+fn Outcome.lacks(self, radius: Int) -> Bool {
+  if @given is some(had) { had < radius <= @wanted } else { radius == @wanted }
+}
+
 fn radius_at(plan: Plan, center: Point) -> Int? {
   settings_of(plan, 0).first_where(setting => setting.0 == center)?.1
 }
@@ -67,23 +77,34 @@ test "in any tapering row, short packets serve the places nearest its largest po
   }
 
   outcomes.sort_by(outcome => outcome.distance)
+  is_waiting = not short.layout.waiting.is_empty()
   for rank, near in outcomes {
-    had = near.given else 0
-    expect had <= near.wanted
-    if near.given is none {
-      expect short.layout.place_at(near.center)?.radius == near.wanted
-    }
+    had = near.finished(short)
+    expect had <= near.wanted and (had == near.wanted or not is_waiting)
 
-    // A size that this place did without has no pair left.
+    // A size that this place did without, or is waiting for, has no pair left.
     for index, packet in short.layout.stock.packets[..5] {
-      if had < 5 * packet.diameter.units <= near.wanted { expect short.layout.left(index) < 2 }
+      if near.lacks(5 * packet.diameter.units) { expect short.layout.left(index) < 2 }
     }
 
-    // Nor did it go further out, so the taper doesn't grow again. Beyond a place that's empty, an
-    // odd stone may still go on the center line.
+    // Nor did it go further out. Beyond a place that's waiting, an odd stone may still go on the
+    // center line.
     for far in outcomes[rank + 1..] {
       is_odd_stone = near.given is none and near.center.x != 0 and far.center.x == 0
-      if far.given is some(radius) and not is_odd_stone { expect not (had < radius <= near.wanted) }
+      if far.given is some(radius) and not is_odd_stone { expect not near.lacks(radius) }
+
+      // So the finished taper doesn't grow again.
+      expect not (had < far.finished(short) <= near.wanted)
     }
+  }
+
+  // A row of pairs only waits if, for some size, it has more places of that size or less than there
+  // are pairs to step down to.
+  radii = settings_of(whole, 0).filter(setting => setting.0.x >= 0)
+  if radii.all(setting => setting.0.x > 0) {
+    expect is_waiting == radii.any(((_, limit)) => {
+      held = short.layout.stock.packets[..5].filter(packet => 5 * packet.diameter.units <= limit)
+      radii.count(setting => setting.1 <= limit) > held.sum(packet => packet.count / 2)
+    })
   }
 }
