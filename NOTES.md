@@ -11,7 +11,7 @@
 5. The requisition lists exactly the stones on the map, and the sheet says what had to be left out.
 6. My design isn't lost: it's saved as I work, and a file that can't be read is left alone.
 7. No stone is set in, or within the margin of, a place that's waiting for a stone.
-8. A short packet never makes a taper grow again on the way from its largest point to an end.
+8. A short packet never makes the finished taper grow again on the way from its largest point to an end, counting the stones to buy.
 9. No stretch of a stem that could take another of the smallest stones on it is left bare without a warning.
 10. A short packet never leaves room in a row for another of its stones without a warning. On a stem, rule 9 says which stone counts.
 11. A closed row never reports its own first stone as missing, unless the edge, another part, its twin or the stock keeps that stone out.
@@ -53,8 +53,8 @@
 - Off its stems, if a stone steps down for want of stock and leaves room on the row for another of the smallest that are set in it, the sheet says once that part of the row is bare. The room has to be between two neighbors, which have no left-out place between them, or after a row's only stone. It also counts if it was given up by a third stone, where the row comes back near itself.
 - A row or a stem is judged bare when it's set, so the warning stays if a later part, such as pavé, fills the room.
 - A row of one size, a border and each ring of a cluster take the largest size in their range that leaves nothing out. Failing that, they take the largest of which there are enough, and failing that, the one that fills the most of their places. If no size fills any, they take the one that keeps the most.
-- In a tapering row, a stone that doesn't fit or has run out steps down to a smaller size in the range. One that steps down only for want of room doesn't hold back those beyond it.
-- When a size runs short in a tapering row, its stones go to the places nearest the row's largest point, counted in stones, and the places further out step down. On a tie, the place nearer the row's first point gets the stone. An odd stone isn't used further out than a pair that stepped down for want of its size. The places stay where they are, and one that has no room with full packets stays empty.
+- In a tapering row, a stone that doesn't fit steps down to a smaller size in the range, and doesn't hold back those beyond it. Stones step down for want of stock only if the whole row is then set. Otherwise each place is set in, or kept for, the size that it has with full packets.
+- When a size runs short in a tapering row, its stones go to the places nearest the row's largest point, counted in stones, and the places further out step down or wait. On a tie, the place nearer the row's first point gets the stone. An odd stone isn't used further out than a pair that stepped down for want of its size. The places stay where they are, and one that has no room with full packets stays empty.
 - A cluster's rings never grow in stone size outward. The part of a ring that's left of the center line is neither set nor reported, since the mirror image takes its place. A halo moves with the main stone that its point is on, and with no other. It stays around a missing one just as if that were set, and `c` anywhere on the place adds one.
 - Pavé uses its largest size until there's no room or none left, and then the next.
 - If the selected part's warnings don't fit beside the drawing, they take its room. If they don't fit the whole screen, as with over 35 or so missing sizes, Page Down and Page Up scroll them.

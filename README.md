@@ -58,7 +58,8 @@ Stones that are left out:
 - When a part asks for a stone, it's only refused if there's no room, or no packet of that kind and size has enough left. That each part asks for all the stones that it should is only tested.
 
 Tapers:
-- When a stone steps down for want of stock, no stone that's set further from the taper's largest point has a size that it did without. This covers only stones that are set: a place further out may be kept for a larger one, so the finished taper can still grow again (see REVIEWS.md). The order of the places, and their sizes with full packets, are only tested.
+- When a stone steps down for want of stock, no stone that's further from the taper's largest point, whether it's set or to buy, has a size that it did without. The order of the places, and their sizes with full packets, are only tested.
+- If any place that has room is left without a stone, each such place in that row is set in, or reported at, the size that it has with full packets. That stones do step down where that sets the whole row is only tested.
 - A tapering row's stem either has a warning, or has no room between its stones for another of its smallest. Finding a row's stems is only tested.
 
 The job sheet and the stock page:

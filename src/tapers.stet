@@ -14,7 +14,9 @@ import ./stretches { Stretch }
 pub fn add(edit plan: Plan, order: Order, knots: [Knot], wanted: [Seat], sizes: [Diameter]) {
   claim plan.adds_to(old plan, order, sizes) and plan.keeps_places_since(old plan)
   claim plan.accounts_for(order.part, centers(wanted), (old plan).tally(order.part))
-  claim last seats_with_room returned seats and never_grows_again(plan, order.part, seats)
+  claim last seats_with_room returned seats
+    and never_grows_again(plan, order.part, seats)
+    and is_whole_or_full_size(plan, order.part, seats)
 
   seats = seats_with_room(edit plan, order, wanted, sizes)
   if set_in_full(edit plan, order, seats, sizes) { return }
@@ -55,6 +57,13 @@ spec fn never_grows_again(plan: Plan, part: Size, seats: [Seat]) -> Bool {
   }
 }
 
+// Either every seat has a stone, or each ends up with the size that it has with full packets.
+spec fn is_whole_or_full_size(plan: Plan, part: Size, seats: [Seat]) -> Bool {
+  every seat in seats {
+    any size: Radius { has_stone(plan, part, seat, size) }
+  } or every seat in seats { ends_up_with(plan, part, seat, radius(seat.size)) }
+}
+
 // Whether this seat has a stone of this size, or is reported as missing one.
 spec fn ends_up_with(plan: Plan, part: Size, seat: Seat, wanted: Radius) -> Bool {
   has_stone(plan, part, seat, wanted) or any gap in plan.gaps {
@@ -76,6 +85,7 @@ fn set_in_full(edit plan: Plan, order: Order, seats: [Seat], sizes: [Diameter]) 
       and plan.keeps_places_since(old plan)
       and plan.accounts_for(order.part, centers(seats), (old plan).tally(order.part))
       and never_grows_again(plan, order.part, seats)
+      and is_whole_or_full_size(plan, order.part, seats)
   } else {
     identical(plan, old plan)
   }
@@ -100,8 +110,16 @@ fn set_short(edit plan: Plan, order: Order, seats: [Seat], sizes: [Diameter]) ->
   claim plan.adds_to(old plan, order, sizes) and plan.keeps_places_since(old plan)
   claim plan.accounts_for(order.part, centers(seats), (old plan).tally(order.part))
   claim never_grows_again(plan, order.part, seats)
+  claim is_whole_or_full_size(plan, order.part, seats)
 
-  given = share_out(plan.layout, order, seats, sizes)
+  // A place that waits is kept at its full size, so stones only step down if that sets them all.
+  stepped = share_out(plan.layout, order, seats, sizes, may_step_down: true)
+  given = if stepped.all(stone => stone is not none) {
+    stepped
+  } else {
+    share_out(plan.layout, order, seats, sizes, may_step_down: false)
+  }
+
   for at, seat in seats {
     invariant plan.adds_to(old plan, order, sizes) and plan.keeps_places_since(old plan)
     invariant plan.accounts_for(order.part, centers(seats[..at]), (old plan).tally(order.part))
@@ -160,11 +178,19 @@ fn seats_with_room(edit plan: Plan, order: Order, wanted: [Seat], sizes: [Diamet
 
 // The stone that each seat gets, when they're served from the row's largest point outward. A tie
 // goes to the seat nearer the first point.
-fn share_out(layout: Layout, order: Order, seats: [Seat], sizes: [Diameter]) -> List<Stone?> {
+fn share_out(
+  layout: Layout,
+  order: Order,
+  seats: [Seat],
+  sizes: [Diameter],
+  may_step_down: Bool,
+) -> List<Stone?> {
   claim result.size == seats.size
   claim every at, seat in seats {
     if result[at] is some(stone) {
-      Point.near(seat.center) == stone.center and order.is_met_by(stone, layout.stock, sizes)
+      Point.near(seat.center) == stone.center
+        and order.is_met_by(stone, layout.stock, sizes)
+        and (may_step_down or stone.radius == radius(seat.size))
     }
   }
 
@@ -184,13 +210,15 @@ fn share_out(layout: Layout, order: Order, seats: [Seat], sizes: [Diameter]) -> 
     invariant every size in remaining { sizes.has(size) }
     invariant every done, seat in seats {
       if given[done] is some(stone) {
-        Point.near(seat.center) == stone.center and order.is_met_by(stone, layout.stock, sizes)
+        Point.near(seat.center) == stone.center
+          and order.is_met_by(stone, layout.stock, sizes)
+          and (may_step_down or stone.radius == radius(seat.size))
       }
     }
 
     seat = seats[at]
-    stone =
-      trial.set_first(order, seat.center, remaining.filter(size => size <= seat.size)) else continue
+    offered = remaining.filter(size => size == seat.size or (may_step_down and size < seat.size))
+    stone = trial.set_first(order, seat.center, offered) else continue
     given[at] = stone
 
     // A size that this seat did without may have an odd stone left, which would make the taper grow

@@ -137,7 +137,7 @@ test "a warning of a few sizes leaves the drawing its room" {
   design = Design { outline: square_knots(40.0), parts: [row] }
   var desk = Desk.new(design, stock_of(["A,ruby,3,2", "B,ruby,2,4"]))
   screen = desk.press("\t")
-  expect sidebar_words(screen).contains("20 left out, short of stock (2 of 3.00 mm, 18 of 2.00 mm)")
+  expect sidebar_words(screen).contains("20 left out, short of stock (6 of 3.00 mm, 14 of 2.00 mm)")
   expect screen.lines()[0].cut_text("│").0.char_count() == 46
 }
 
