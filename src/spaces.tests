@@ -1,9 +1,9 @@
-// The warning for a taper whose stones step down so far that there's room between them.
+// Room between a row's stones, which gets another stone or a warning.
 import random
 import vectors { vec2 }
 import ./arrange { arrange }
 import ./curve { Knot }
-import ./design { Design, Part, Row }
+import ./design { Design, Part, Row, Taper }
 import ./desk { Desk, example_stock }
 import ./geometry { Vector }
 import ./plan { Plan }
@@ -70,6 +70,51 @@ test "a stem's stone that steps down can leave room on the arm beside it" {
     ["A,diamond,4,99", "C,diamond,2,99", "D,diamond,1.5,99", "E,diamond,1,99"].map(line => line[..])
   expect sheet.problems(arrange(design, stock_of(packets + ["B,diamond,3,99"])), 0).is_empty()
   expect sheet.problems(arrange(design, stock_of(packets + ["B,diamond,3,2"])), 0) == [bare_row]
+}
+
+fn from_example_stock(
+  knots: List<Knot>,
+  taper: Taper,
+  kind: Text,
+  largest: Diameter,
+  smallest: Diameter,
+) -> Plan {
+  row = Part { form: :row(Row { knots, taper }), kind, largest, smallest }
+  arrange(Design { outline: square_knots(40.0), parts: [row] }, Stock.from_csv(example_stock))
+}
+
+// The diameters on the right half, from the top down.
+fn reading(plan: Plan) -> Text {
+  plan.layout.stones
+    .filter(stone => stone.center.x >= 0)
+    .sorted_by(stone => stone.center.y)
+    .map(stone => "{F64(stone.radius) / 500.0}")
+    .join(" ")
+}
+
+fn upright(length: F64) -> List<Knot> { [smooth(8.0, 0.0), smooth(8.0, length)] }
+
+test "a short taper gets the largest stone that fits between its ends" {
+  (plan, sizes) = each(
+    (from_example_stock(upright(4.5), :ends, "ruby", 3, 1.25), "1.25 2.5 1.25"),
+    (from_example_stock(upright(5.0), :ends, "diamond", 4, 1), "1 2.5 1"),
+    (from_example_stock(upright(4.0), :tail, "ruby", 3, 1.25), "3 1.25 1.25"),
+  )
+  expect reading(plan) == sizes and sheet.problems(plan, 0).is_empty()
+}
+
+test "a short row that doubles back has a pair at its turn" {
+  knots = [corner(0.0, 0.0), corner(3.0, 5.5), corner(3.5, 0.5)]
+  plan = from_example_stock(knots, :even, "ruby", 3, 3)
+  expect plan.layout.stones.size == 5 and sheet.problems(plan, 0).is_empty()
+  expect plan.layout.stones.any(stone => stone.center == at(3.0, 5.5))
+}
+
+test "a turn that's too near its twin is reported" {
+  knots = [corner(2.5, 2.0), corner(1.0, -1.0), corner(0.0, 2.5)]
+  plan = from_example_stock(knots, :even, "diamond", 2, 2)
+  expect sheet.problems(plan, 0) == ["2 left out, too near another stone"]
+  expect plan.gaps.map(gap => gap.center) == [at(1.0, -1.0).vector()]
 }
 
 // A row is tried at positions that are at most this many microns apart.
