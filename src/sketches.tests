@@ -96,6 +96,17 @@ pub fn any_wide_curve(edit rng: Rng) -> List<Knot> {
   maybe_closed(edit rng, knots)
 }
 
+// It fits in a square of 7 mm, which is on the center line, clear of it, or at a plate's edge.
+pub fn any_short_curve(edit rng: Rng) -> List<Knot> {
+  left = [-10, 50, 130][rng.below(3)]
+  knots = List.filled_by(2 + rng.below(3), _ => Knot {
+    at: Point { x: 100 * max(left + rng.below(71), 0), y: 100 * rng.below(71) },
+    is_corner: rng.below(2) == 0,
+  })
+
+  maybe_closed(edit rng, knots)
+}
+
 fn any_part(edit rng: Rng) -> Part {
   form: Form = match rng.below(7) {
     0 => :main_stone(any_knot(edit rng).at)
