@@ -10,6 +10,7 @@ import ./outline { Outline }
 import ./pave
 import ./plan { Order, Plan }
 import ./rows
+import ./spaces
 import ./stock { Diameter, Stock }
 import ./stretches { Stretch }
 import ./tapers
@@ -154,11 +155,19 @@ fn add_row(edit plan: Plan, order: Order, row: Row, sizes: [Diameter]) {
   claim has_no_bare_stem(plan, order.part, :row(row))
 
   margin = plan.layout.margin
-  if row.taper == :even {
-    _ = plan.fill_evenly(order, sizes, size => even_places(row, size, margin))
+  seats = if row.taper == :even {
+    chosen = plan.fill_evenly(order, sizes, size => even_places(row, size, margin))
+    rows.seats(row.knots, [chosen], :even, margin)
   } else {
-    tapers.add(edit plan, order, row.knots, rows.seats(row.knots, sizes, row.taper, margin), sizes)
+    wanted = rows.seats(row.knots, sizes, row.taper, margin)
+    tapers.add(edit plan, order, row.knots, wanted, sizes)
     if has_bare_stem(plan, order, stretches.of(row.knots)) { plan.bare_stems.push(order.part) }
+    wanted
+  }
+
+  is_reported = plan.bare_stems.has(order.part) or plan.bare_rows.has(order.part)
+  if not is_reported and spaces.has_room(plan, order.part, row.knots, seats) {
+    plan.loose_rows.push(order.part)
   }
 }
 

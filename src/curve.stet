@@ -24,6 +24,12 @@ pub fn trace_to(knots: [Knot], index: Size) -> List<Vector> {
   }
 }
 
+pub fn length(path: [Vector]) -> F64 {
+  var total = 0.0
+  for index in 1..path.size { total += (path[index] - path[index - 1]).length() }
+  total
+}
+
 // The direction in which the curve passes through a knot. There's none at a corner or a free end.
 fn heading(knots: [Knot], index: Size) -> Vector? {
   knot = knots[index]

@@ -4,7 +4,7 @@ import ./layout { Layout, Margin, Place, Refusal, Stone }
 import ./stock { Diameter, Stock, microns, radius }
 
 // Proposals leave this many microns to spare, since a center moves when it's rounded to a point.
-const rounding_allowance = 2
+pub const rounding_allowance = 2
 
 // A place that stayed empty, as did its mirror image.
 pub data Gap { center: Vector, diameter: Diameter, reason: Refusal, part: Size }
@@ -22,6 +22,8 @@ pub data Plan {
   bare_stems: List<Size> = [],
   // Those in which an arm could, or a row that has no stem.
   bare_rows: List<Size> = [],
+  // The other rows that have room for another of their smallest stones.
+  loose_rows: List<Size> = [],
 }
 
 // What a stone is set for: a part's position in the design, and its kind of stone.
@@ -42,6 +44,7 @@ pub spec fn Plan.adds_to(self, before: Plan, order: Order, sizes: [Diameter]) ->
     }
     and before.bare_stems.is_prefix_of(@bare_stems)
     and before.bare_rows.is_prefix_of(@bare_rows)
+    and before.loose_rows.is_prefix_of(@loose_rows)
     and before.gaps.size <= @gaps.size
     and every index in 0..before.gaps.size { identical(@gaps[index], before.gaps[index]) }
     and every index in before.gaps.size..@gaps.size {

@@ -88,11 +88,7 @@ fn Track.spare(self, sizes: [Diameter]) -> F64 {
   fits
 }
 
-fn Track.length(self) -> F64 {
-  var length = 0.0
-  for index in 1..@path.size { length += (@path[index] - @path[index - 1]).length() }
-  length
-}
+fn Track.length(self) -> F64 { curve.length(@path) }
 
 fn Track.most_stones(self, fullness: F64) -> Int {
   smallest = @sizes[@sizes.size - 1]

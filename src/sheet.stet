@@ -34,6 +34,7 @@ pub fn summary(layout: Layout) -> Text {
 
 const bare_stem_text = "smaller stones leave part of a stem bare"
 const bare_row_text = "smaller stones leave part of the row bare"
+const loose_row_text = "a wide space leaves part of the row bare"
 
 fn left_out_text(count: Int, refusal: Refusal, shortages: [Shortage]) -> Text {
   text = "{count} left out, {refusal.reason}"
@@ -52,13 +53,15 @@ pub fn problems(plan: Plan, part: Size) -> List<Text> {
 
   claim if plan.bare_stems.has(part) { result.has(bare_stem_text) }
   claim if plan.bare_rows.has(part) { result.has(bare_row_text) }
+  claim if plan.loose_rows.has(part) { result.has(loose_row_text) }
 
   // There's nothing to say of just those parts that have stones, and all that they wanted.
   claim result.is_empty()
     == (plan.layout.stones.any(stone => stone.part == part)
       and not plan.gaps.any(gap => gap.part == part)
       and not plan.bare_stems.has(part)
-      and not plan.bare_rows.has(part))
+      and not plan.bare_rows.has(part)
+      and not plan.loose_rows.has(part))
 
   shortages = plan.shortages(part)
   var found = Refusal.all
@@ -66,6 +69,7 @@ pub fn problems(plan: Plan, part: Size) -> List<Text> {
     .map(refusal => left_out_text(plan.missing(part, refusal), refusal, shortages))
   if plan.bare_stems.has(part) { found.push(bare_stem_text) }
   if plan.bare_rows.has(part) { found.push(bare_row_text) }
+  if plan.loose_rows.has(part) { found.push(loose_row_text) }
   has_nothing = found.is_empty() and not plan.layout.stones.any(stone => stone.part == part)
   if has_nothing { ["no room for any stones"] } else { found }
 }

@@ -1,11 +1,24 @@
-// The spaces between a row's stones. Stones that step down keep their places, so a short packet can
-// leave room in one.
+// The spaces between a row's stones. One can have room for another stone if the row is short or
+// bends sharply, or if its stones step down, since they keep their places.
 import ./curve { Knot }
 import ./geometry { Point, Vector }
 import ./layout { Layout, Margin, Place, Stone, keep_margin }
+import ./plan { Plan, rounding_allowance }
 import ./rows { Seat, float_error }
-import ./stock { Radius, radius }
+import ./stock { Diameter, Radius, microns, radius }
 import ./stretches
+
+// The path from a seat to the next, and the room that's taken on its ends. After an open row's only
+// seat, that's on just the first end.
+data Space { path: List<Vector>, ends: List<Place> }
+
+// Whether a part's row has room between two neighbors for another of its smallest stones.
+pub fn has_room(plan: Plan, part: Size, knots: [Knot], seats: [Seat]) -> Bool {
+  places = taken_at(plan, part, seats)
+  least = places.filter_map(place => place?.radius).min() else return false
+  between(knots, seats, places)
+    .any(found => found is some(space) and space.middle(plan.layout, least) is not none)
+}
 
 // The room that a stone takes up, and the room that it would with full packets.
 data Setting { place: Place, full: Place }
@@ -38,22 +51,51 @@ pub fn is_left_bare(
   least = set.map(setting => setting.place.radius).min() else return false
   course = stretches.of(knots)
 
-  // An open row's last stone has no next one, though if it's the only one, it has a space after it.
-  after_last = if stretches.is_closed(knots) { 0 } else { wanted.size - 1 }
-  for index, space in cut_at(wanted, stretches.joined(course)) {
-    next = if index + 1 < wanted.size { index + 1 } else { after_last }
-    (some(one), some(other)) = (settings[index], settings[next]) else continue
-    if course.any(stretch => space.all(position => stretch.is_stem_through(position))) { continue }
+  for index, found in between(knots, wanted, settings.map(setting => setting?.place)) {
+    space = found else continue
+    if course.any(stretch => space.path.all(position => stretch.is_stem_through(position))) {
+      continue
+    }
 
     // Where a row comes back near itself, the room may have been given up by a third stone.
-    has_shrunk_end = one.has_stepped_down() or other.has_stepped_down()
-    for place in places_along(space, least, [one.place, other.place], layout.margin) {
+    has_shrunk_end =
+      [index, (index + 1) % settings.size].any(end => settings[end]?.has_stepped_down() == true)
+    for (_, place) in space.openings(least, layout.margin) {
       is_for_stock = has_shrunk_end or set.any(setting => setting.gave_up(place, layout.margin))
       if is_for_stock and layout.obstacle(place) is none { return true }
     }
   }
 
   false
+}
+
+// The room that a part has taken at each seat, for a stone that's set or short of stock.
+fn taken_at(plan: Plan, part: Size, seats: [Seat]) -> List<Place?> {
+  set = plan.layout.stones.filter(stone => stone.part == part).map(stone => stone.place())
+  kept = plan.gaps
+    .filter(gap => gap.part == part and gap.reason == :out_of_stock)
+    .filter_map(gap => place_near(gap.center, radius(gap.diameter)))
+  by_center = Map.of(set + kept, place => (place.center, place))
+  seats.map(seat => by_center.get(try Point.near(seat.center)))
+}
+
+fn place_near(position: Vector, radius: Radius) -> Place? {
+  Place { center: try Point.near(position), radius }
+}
+
+// The space after each seat, or none if one of its ends is left out. `places` has the room that's
+// taken at each seat.
+fn between(knots: [Knot], seats: [Seat], places: [Place?]) -> List<Space?> {
+  (path, is_closed) = (stretches.joined(stretches.of(knots)), stretches.is_closed(knots))
+  if seats.size == 1 and not is_closed {
+    return [places[0].map(only => Space { path, ends: [only] })]
+  }
+
+  // An open row's last seat is on the path's end, even if the path has been there before.
+  paths = cut_at(if is_closed { seats } else { seats[..seats.size - 1] }, path)
+  List.filled_by(paths.size, index => {
+    Space { path: paths[index], ends: [try places[index], try places[(index + 1) % places.size]] }
+  })
 }
 
 // The part of the path from each seat to the next, and from the last seat to the path's end.
@@ -77,18 +119,39 @@ fn is_between(from: Vector, position: Vector, to: Vector) -> Bool {
   (position - from).length() + (to - position).length() - (to - from).length() < float_error
 }
 
-// A place at each micron of the path that has the margin from these neighbors.
-fn places_along(path: [Vector], radius: Radius, neighbors: [Place], margin: Margin) -> List<Place> {
-  var places = List<Place>()
-  for end in 1..path.size {
-    (from, to) = (path[end - 1], path[end])
+// Of the positions that have room for this stone, the one that's furthest from the space's ends.
+fn Space.middle(self, layout: Layout, radius: Radius) -> Vector? {
+  @openings(radius, layout.margin)
+    .sorted_by(((position, _)) => -@clearance(position))
+    .first_where(((_, place)) => layout.obstacle(place) is none)?.0
+}
+
+// How far this is from the rim of the nearer end.
+fn Space.clearance(self, position: Vector) -> F64 {
+  var least = F64.infinity()
+  for end in @ends {
+    least = min(least, (position - end.center.vector()).length() - F64(end.radius))
+  }
+
+  least
+}
+
+// Each micron of the path at which a stone has the margin from the space's ends, and its place.
+fn Space.openings(self, radius: Radius, margin: Margin) -> List<(Vector, Place)> {
+  // Most spaces are too short to need searching.
+  needed = @ends.sum(end => end.radius + microns(margin) + radius - rounding_allowance)
+  if curve.length(@path) < F64(needed) { return [] }
+
+  var found = List<(Vector, Place)>()
+  for index in 1..@path.size {
+    (from, to) = (@path[index - 1], @path[index])
     steps = 1 + ((to - from).length().floor().to_int() else panic("a path is finite"))
-    for step in 0..steps {
-      center = Point.near(from.mix(to, F64(step) / F64(steps))) else continue
-      place = Place { center, radius }
-      if neighbors.all(neighbor => keep_margin(neighbor, place, margin)) { places.push(place) }
+    for step in 0..=steps {
+      position = from.mix(to, F64(step) / F64(steps))
+      place = place_near(position, radius) else continue
+      if @ends.all(end => keep_margin(end, place, margin)) { found.push((position, place)) }
     }
   }
 
-  places
+  found
 }
