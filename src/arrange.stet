@@ -9,7 +9,7 @@ import ./layout { Layout, Margin, Stone }
 import ./outline { Outline }
 import ./pave
 import ./plan { Order, Plan }
-import ./rows
+import ./rows { Seat }
 import ./spaces
 import ./stock { Diameter, Stock }
 import ./stretches { Stretch }
@@ -80,7 +80,8 @@ pub spec fn is_as_designed(stone: Stone, design: Design, stock: Stock) -> Bool {
 }
 
 // A row or a border has exactly as many stones set or reported as it has places, in one of its
-// sizes. Pavé has no places of its own, since it takes whatever room is left.
+// sizes. A taper may have more places than its path alone gives it. Pavé has no places of its own,
+// since it takes whatever room is left.
 pub spec fn is_accounted_for(plan: Plan, index: Size, part: Part) -> Bool {
   sizes = part.sizes(plan.layout.stock)
   match part.form {
@@ -97,7 +98,10 @@ spec fn has_row(plan: Plan, index: Size, row: Row, sizes: [Diameter]) -> Bool {
   if row.taper == :even {
     any size in sizes { plan.accounts_for(index, even_places(row, size, margin), 0) }
   } else {
-    plan.accounts_for(index, tapers.centers(rows.seats(row.knots, sizes, row.taper, margin)), 0)
+    drawn = rows.seats(row.knots, sizes, row.taper, margin)
+    any seats: List<Seat> {
+      spaces.includes(seats, drawn) and plan.accounts_for(index, tapers.centers(seats), 0)
+    }
   }
 }
 
@@ -159,7 +163,7 @@ fn add_row(edit plan: Plan, order: Order, row: Row, sizes: [Diameter]) {
     chosen = plan.fill_evenly(order, sizes, size => even_places(row, size, margin))
     rows.seats(row.knots, [chosen], :even, margin)
   } else {
-    wanted = rows.seats(row.knots, sizes, row.taper, margin)
+    wanted = tapers.seats_in(plan.layout, order, row, sizes)
     tapers.add(edit plan, order, row.knots, wanted, sizes)
     if has_bare_stem(plan, order, stretches.of(row.knots)) { plan.bare_stems.push(order.part) }
     wanted

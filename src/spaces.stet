@@ -69,6 +69,95 @@ pub fn is_left_bare(
   false
 }
 
+// Adds a seat wherever two neighbors leave room for a stone, in the largest size that fits and
+// keeps to the taper. `trial` has the part's places kept at the sizes that fit.
+pub fn filled(
+  take trial: Plan,
+  part: Size,
+  knots: [Knot],
+  seats: [Seat],
+  sizes: [Diameter],
+) -> List<Seat> {
+  claim includes(result, seats)
+
+  with_more(knots, seats, taken_at(trial, part, seats), sizes, (space, allowed) => {
+    for size in allowed {
+      center = space.middle(trial.layout, radius(size)) else continue
+      none = trial.layout.keep(try place_near(center, radius(size))) else panic("it has room")
+      return (center, size)
+    }
+
+    none
+  })
+}
+
+// Whether no seat has been lost or moved.
+pub spec fn includes(seats: [Seat], before: [Seat]) -> Bool {
+  every seat in before {
+    any other in seats { identical(other.center, seat.center) }
+  }
+}
+
+// Asks `find` for a stone in each space, and then in the two spaces that the stone leaves. It's
+// given the sizes that wouldn't make the taper grow again, from the largest down.
+fn with_more(
+  knots: [Knot],
+  wanted: [Seat],
+  taken: [Place?],
+  sizes: [Diameter],
+  find: fn(Space, [Diameter]) -> (Vector, Diameter)?,
+) -> List<Seat> {
+  claim includes(result, wanted)
+
+  var seats = copy wanted, places = copy taken, found = between(knots, wanted, taken), index = 0
+  while index < found.size {
+    invariant includes(seats, wanted)
+
+    if found[index] is some(space)
+        and find(space, sizes_after(seats, index, space, sizes)) is some((center, size)) {
+      seats = with_seat_after(seats, index, center, size)
+      places.insert(index + 1, place_near(center, radius(size)))
+      found = between(knots, seats, places)
+    } else {
+      index += 1
+    }
+  }
+
+  seats
+}
+
+// Where a row is largest, in half stones from its first. It's odd if that's between two seats.
+fn peak(seats: [Seat]) -> Int {
+  first = seats.find_min_by(seat => seat.depth) else panic("a row has seats")
+  2 * first + seats.count(seat => seat.depth == seats[first].depth) - 1
+}
+
+// A stone in this space may be no larger than the neighbor that's nearer the row's largest point,
+// and no smaller than both. No stone follows one that's after the last seat.
+fn sizes_after(seats: [Seat], index: Size, space: Space, sizes: [Diameter]) -> List<Diameter> {
+  before = space.ends[0].radius
+  if index == seats.size - 1 { return sizes.filter(size => radius(size) <= before) }
+
+  after = space.ends[1].radius
+  most = match (2 * index + 1 - peak(seats)).sign() {
+    1 => before
+    -1 => after
+    else => radius(sizes[0])
+  }
+
+  sizes.filter(size => min(before, after) <= radius(size) <= most)
+}
+
+// The row is still largest where it was, or at the new seat if that's where it goes.
+fn with_seat_after(seats: [Seat], index: Size, center: Vector, size: Diameter) -> List<Seat> {
+  claim includes(result, seats)
+
+  moved = peak(seats) + 1 + (peak(seats) - 2 * index - 1).sign()
+  var more = copy seats
+  more.insert(index + 1, Seat { center, size, index: 0, depth: 0 })
+  List.filled_by(more.size, at => Seat { ..more[at], index: at, depth: (2 * at - moved).abs() })
+}
+
 // The room that a part has taken at each seat, for a stone that's set or short of stock.
 fn taken_at(plan: Plan, part: Size, seats: [Seat]) -> List<Place?> {
   set = plan.layout.stones.filter(stone => stone.part == part).map(stone => stone.place())

@@ -103,6 +103,29 @@ test "a short taper gets the largest stone that fits between its ends" {
   expect reading(plan) == sizes and sheet.problems(plan, 0).is_empty()
 }
 
+test "a stone that's added to a taper is its largest point, and can be short like any other" {
+  row = rubies(:row(Row { knots: upright(4.5), taper: :ends }), 3, 1.25)
+  packets = ["A,ruby,3,9", "B,ruby,2.5,1", "C,ruby,1.25,4"].map(line => line[..])
+  expect sheet.problems(on_plate([row], packets), 0)
+    == ["2 left out, short of stock (2 of 2.50 mm)"]
+  expect reading(on_plate([row], packets + ["D,ruby,2,2"])) == "1.25 2 1.25"
+}
+
+test "stones that step down beside the edge get more between them" {
+  // It has two seats for 4 mm and four for 1 mm, and gains a stone after each of the first two.
+  knots = [smooth(19.2, 0.0), smooth(19.2, 11.2)]
+  plan = on_plate([rubies(:row(Row { knots, taper: :tail }), 4, 1)], ["A,ruby,4,99", "B,ruby,1,99"])
+  expect reading(plan) == "1{" 1".repeat(7)}" and sheet.problems(plan, 0).is_empty()
+}
+
+test "room that no stone could take without the taper growing again gets a warning" {
+  // A stone of 1 mm would fit in the corner, between two of 4 mm.
+  knots = [corner(5.0, 0.0), corner(5.0, 3.0), corner(18.0, 3.0)]
+  plan = on_plate([rubies(:row(Row { knots, taper: :tail }), 4, 1)], ["A,ruby,4,99", "B,ruby,1,99"])
+  expect plan.layout.place_at(at(5.0, 3.0)) is none
+  expect sheet.problems(plan, 0) == ["a wide space leaves part of the row bare"]
+}
+
 test "a short row that doubles back has a pair at its turn" {
   knots = [corner(0.0, 0.0), corner(3.0, 5.5), corner(3.5, 0.5)]
   plan = from_example_stock(knots, :even, "ruby", 3, 3)

@@ -2,6 +2,7 @@
 part tapers_proofs
 
 import ./curve { Knot }
+import ./design { Row }
 import ./geometry { Point, Vector, worksheet_reach }
 import ./layout { Layout, Place, Stone }
 import ./plan { Order, Plan, stones_at }
@@ -9,6 +10,20 @@ import ./rows { Seat }
 import ./spaces
 import ./stock { Diameter, Radius, Stock, microns, radius }
 import ./stretches { Stretch }
+
+// The seats of a tapering row, with more wherever they would leave room in this layout. That's
+// judged with full packets, so what's in stock doesn't move them.
+pub fn seats_in(layout: Layout, order: Order, row: Row, sizes: [Diameter]) -> List<Seat> {
+  claim spaces.includes(result, rows.seats(row.knots, sizes, row.taper, layout.margin))
+
+  drawn = rows.seats(row.knots, sizes, row.taper, layout.margin)
+  var trial = Plan { layout }
+  for seat in seats_with_room(edit trial, order, drawn, sizes) {
+    trial.gaps.push(trial.leave_out(order, seat.center, [seat.size]))
+  }
+
+  spaces.filled(trial, order.part, row.knots, drawn, sizes)
+}
 
 // `wanted` are the seats of the row through `knots`.
 pub fn add(edit plan: Plan, order: Order, knots: [Knot], wanted: [Seat], sizes: [Diameter]) {
