@@ -1,7 +1,7 @@
 # Notes
 
 ## Open questions about the spec
-- What should happen when a packet has too few left for its spares, as when pavé has used it up? The ticket gives every small packet its percentage, but rule 4 outranks that. So it gives only what it has left, and the sheet says how many it's short. Should the rest come from another packet of that kind and size? They don't.
+- Should a taper be warned of room that only a stone smaller than both its neighbors could take, as in a corner between two large stones? Setting it would break the taper, and rule 19 asks for a warning, so there is one. About one bent taper in 50 gets it.
 
 ## Rules that must always hold
 1. No two stones are closer than the margin that I chose.
@@ -13,7 +13,7 @@
 7. No stone is set in, or within the margin of, a place that's waiting for a stone.
 8. A short packet never makes the finished taper grow again on the way from its largest point to an end, counting the stones to buy.
 9. No stretch of a stem that could take another of the smallest stones on it is left bare without a warning.
-10. A short packet never leaves room in a row for another of its stones without a warning. On a stem, rule 9 says which stone counts.
+10. A short packet never leaves room in a row for another of its stones without a warning. On a stem, rule 9 says which stone counts for that warning, and rule 19 covers any smaller one.
 11. A closed row never reports its own first stone as missing, unless the edge, another part, its twin or the stock keeps that stone out.
 12. The sizes in a warning are those of the stones that are missing, and their counts add up to its number.
 13. Every stone of the finished piece is charged exactly once, and the printed amounts add up to the total.
@@ -22,6 +22,7 @@
 16. Spares never change the map, the gold or the quote.
 17. The job sheet and the stock page give the same spares, and the same number left.
 18. A window never writes over a design that it hasn't read or saved itself.
+19. No stretch of a row that could take another of its smallest stones is left bare without a warning.
 
 ## Other rules
 - Every design is mirrored about its vertical center line, so a paisley or a slanted leaf can't be drawn.
@@ -40,7 +41,9 @@
 - A mirrored pair comes from one packet, so a packet's last odd stone can only go on the center line. Packets of one kind and size are used in the order they're listed.
 - A row has a stone on each end, and spare length is shared among its spaces. After a hairpin, or a corner that's sharper than a right angle, the last space may be wider, and a row with no stem that's too short for two stones has just the first. An end on the center line flows into its mirror image, so a taper to both ends is largest there. A loop with both ends on the center line is largest at its first point.
 - A row whose last point is exactly on its first is closed, and has one stone there, which gets the room before the row's others, even a joint, a stem's stone or a taper's largest. The space that closes it keeps the margin and shares the spare length. A taper that runs one way ends with its smallest stone beside its largest, and one to both ends is largest halfway round if its first point is off the center line. A closed row that's too short for two stones has just the first.
-- A short arm or open row that doubles back should have its far end set or reported. Within about a stone's width of the center line it very rarely gets neither, which the owner has left for another ticket.
+- Where a row doubles back at less than a right angle, and a stone like its smaller neighbor would clear all the row's others on the turn, the turn gets a place, which is set or reported like any other. A nearer stone counts as the turn's. A row of one size picks its size without such places, and picks again with them if that size needs one.
+- With full packets, a taper that has room between two neighbors, or after its only stone, gets another place midway, and its other places stay where they are. That's so for room that's left where stones step down beside the edge or another part too. The stone is the largest that fits, but no larger than the neighbor that's nearer the taper's largest point, and no smaller than the smaller neighbor. One that's added at the largest point may be any larger size in the range.
+- If a row still has room between two neighbors for another of its smallest stones, counting those to buy, and has no other warning of bare metal, the sheet says that a wide space leaves part of it bare. That's the case where only a stone that made the taper grow again would fit, as in a corner between two large ones, and in a row of one size, which gets no more stones except on a turn.
 - A row that's wholly on the center line is never closed, and its way back is reported. So is a stone that doesn't fit at a sharp join, or where a closed row crosses itself, even at its first point.
 - Where a row or a border leaves or reaches the center line at a sharp angle, that space is widened until a stone clears its twin. If that would make it twice as wide, as at under about 15° to the line, the places are spaced as usual, and those that don't fit are reported, with no single stones on the line in their place. A curve that swings to the left of the line is set there, and mirrored as usual.
 - A border can't enter a limb or a point that's too thin for its stones. Where that runs on for more than two stones' length, as in a point sharper than about 30°, its places along there are reported as too near the edge. A thin tab for the bail is reported too.
@@ -61,7 +64,7 @@
 - Stones are numbered in the order they were set, with each twin just after its partner, so a change can renumber them. The sheets are as of the last `p`.
 - A seat is a cone through the plate, as wide as its stone at the front and half as wide at the back. Gold weighs 13.1, 15.6 and 17.8 g/cm³ at 14K, 18K and 22K.
 - The stock is read at the start and never changed, so issuing stones is up to the office. Kinds ignore case, and packets' labels must differ. There's no total of carats if a packet that's used has no weight.
-- With `--spares`, each packet of 2.00 mm or smaller has that percentage of its stones that are set as spares, rounded up, or all that it has left if that's fewer. Stones that are left out have none. "Left" is what stays once the spares have gone too. At 0, spares aren't mentioned anywhere. With spares, the stock page is wider, and wraps a long kind's name so that the figures stay in view.
+- With `--spares`, each packet of 2.00 mm or smaller has that percentage of its stones that are set as spares, rounded up, or all that it has left if that's fewer. The sheet then says how many it's short, and the rest never come from another packet, since lots differ in quality. Stones that are left out have none. "Left" is what stays once the spares have gone too. At 0, spares aren't mentioned anywhere. With spares, the stock page is wider, and wraps a long kind's name so that the figures stay in view.
 - A `--spares` that isn't a whole number from 0 to 25 is refused with exit code 2, like any mistake in the command line, even with `--quote`.
 - A job can be open in only one window. Undo goes back to when it was opened. Quitting drops a curve that isn't finished. If the design can't be saved on quitting, it's printed instead.
 - While a job's folder or saved design isn't the one that a window last read or saved, that window writes no design, sheet or quote. From the next key on, its screen says "Not saved" and why. It carries on if they're put back. A design is told by its contents, so an exact copy isn't a replacement, and one that has only been removed is saved again at the next change. A copy of the folder is a replacement.

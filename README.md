@@ -52,7 +52,7 @@ The stones:
 - Every stone is of its part's kind, and its size is in that part's range. A main stone has exactly its size.
 
 Stones that are left out:
-- Each place in a main stone, a row, a border or a cluster has a stone or is reported as left out. Except in a cluster, the two counts add up to exactly the number of places. Working out the places, and choosing their sizes, is only tested.
+- Each place in a main stone, a row, a border or a cluster has a stone or is reported as left out. Except in a cluster, the two counts add up to exactly the number of places. Working out the places, including those that are added on a turn or in a taper's wide space, and choosing their sizes, is only tested.
 - A stone that's reported as short of stock has its place kept, at the reported size, unless it's pavé.
 - Kept places are mirrored too, and have the margin from every stone, from one another and from the outline.
 - When a part asks for a stone, it's only refused if there's no room, or no packet of that kind and size has enough left. That each part asks for all the stones that it should is only tested.
@@ -90,7 +90,8 @@ Most of these are tried on jobs drawn at random, with any outline and several ki
 - That the reason that's given for leaving a stone out is true, and that a halo stays around a missing stone and moves with its main stone.
 - That a row has a place on each end and all along it, and that a border has places all round, even where they can only be reported.
 - That a closed row has one stone on its first point, and that the space that closes it is like the others.
-- That a short packet that leaves room in a row, off its stems, gets a warning, and that the warning isn't given where there's no room.
+- That a row that has room for another of its smallest stones gets a warning, with full or short packets, and that the warning isn't given where there's no room.
+- That a taper gets the largest stone that fits wherever it has room for one without growing again, and that a row that doubles back has a stone at its turn or reports it.
 - The spacing, the tapers and the choice of sizes.
 - That pavé leaves no room, and reports how many stones would finish it.
 - That a size that runs short goes to the places nearest a taper's largest point.

@@ -160,7 +160,11 @@ fn add_row(edit plan: Plan, order: Order, row: Row, sizes: [Diameter]) {
 
   margin = plan.layout.margin
   seats = if row.taper == :even {
-    chosen = plan.fill_evenly(order, sizes, size => even_places(row, size, margin))
+    chosen = plan.fill_evenly(
+      order,
+      even_sizes(plan, order, row, sizes),
+      size => even_places(row, size, margin),
+    )
     rows.seats(row.knots, [chosen], :even, margin)
   } else {
     wanted = tapers.seats_in(plan.layout, order, row, sizes)
@@ -185,8 +189,28 @@ fn has_bare_stem(plan: Plan, order: Order, course: [Stretch]) -> Bool {
   false
 }
 
+// The sizes that a row of one size picks among. If the size that suits its strung seats reaches
+// every turn, it keeps that, and isn't lured to a larger one by a lone stone on a turn.
+fn even_sizes(plan: Plan, order: Order, row: Row, sizes: [Diameter]) -> List<Diameter> {
+  claim every size in result { sizes.has(size) }
+
+  (knots, margin) = (row.knots[..], plan.layout.margin)
+  best = plan.best_size(
+    order,
+    sizes,
+    size => in_setting_order(rows.strung(knots, [size], :even, margin), margin),
+  )
+  misses_turn =
+    rows.seats(knots, [best], :even, margin) != rows.strung(knots, [best], :even, margin)
+  if misses_turn { sizes } else { [best] }
+}
+
+fn in_setting_order(seats: [Seat], margin: Margin) -> List<Vector> {
+  rows.crowded_last(seats, margin).map(seat => seat.center)
+}
+
 fn even_places(row: Row, size: Diameter, margin: Margin) -> List<Vector> {
-  rows.crowded_last(rows.seats(row.knots, [size], :even, margin), margin).map(seat => seat.center)
+  in_setting_order(rows.seats(row.knots, [size], :even, margin), margin)
 }
 
 fn add_border(edit plan: Plan, order: Order, sizes: [Diameter]) {

@@ -53,9 +53,9 @@ fn finished(plan: Plan) -> List<Disc> {
 }
 
 // Positions that are at most this many microns apart.
-const sample_step = 20.0
+pub const sample_step = 20.0
 
-fn all_along(path: [Vector]) -> List<Vector> {
+pub fn all_along(path: [Vector]) -> List<Vector> {
   var positions = copy path
   for end in 1..path.size {
     (from, to) = (path[end - 1], path[end])
@@ -66,7 +66,7 @@ fn all_along(path: [Vector]) -> List<Vector> {
   positions
 }
 
-fn has_room(plan: Plan, positions: [Vector], radius: F64, metal: F64) -> Bool {
+pub fn has_room(plan: Plan, positions: [Vector], radius: F64, metal: F64) -> Bool {
   taken = ruler.taken(plan.layout)
   positions.any(center => {
     disc = Disc { center, radius }

@@ -1,10 +1,11 @@
 // Rows that end on their first point.
 import random { Rng }
 import ./arrange { arrange }
+import ./bare
 import ./curve { Knot }
 import ./design { Design, Part, Row, Taper }
 import ./desk { example_stock }
-import ./plan { Plan }
+import ./plan { Order, Plan }
 import ./geometry { Edge, Point }
 import ./rows
 import ./ruler { Disc }
@@ -13,6 +14,9 @@ import ./sheet
 import ./sketches { any_slim_curve, any_wide_curve }
 import ./stock { Diameter, Stock }
 import ./stretches
+import ./tapers
+
+const wide_space = "a wide space leaves part of the row bare"
 
 fn ring() -> List<Knot> {
   [smooth(10.0, -5.0), smooth(15.0, 0.0), smooth(10.0, 5.0), smooth(5.0, 0.0), smooth(10.0, -5.0)]
@@ -113,11 +117,22 @@ test "any closed row that has room is set all round, and its last space is like 
   row = Row { knots: any_roomy_loop(edit rng), taper: Taper.all[rng.below(3)] }
   plan =
     on_plate([rubies(:row(row), 2, 1.5)], ["A,ruby,2,999", "B,ruby,1.75,999", "C,ruby,1.5,999"])
-  expect sheet.problems(plan, 0).is_empty()
+
+  // A short arm can have room between two large stones that only a smaller one could take.
+  problems = sheet.problems(plan, 0)
+  if not problems.is_empty() {
+    positions = bare.all_along(stretches.joined(stretches.of(row.knots)))
+    expect problems == [wide_space] and row.taper != :even
+    expect bare.has_room(plan, positions, 750.0, 200.0 - bare.sample_step)
+  }
 
   // The stones, in order along the row.
-  sizes: List<Diameter> = if row.taper == :even { [2] } else { [2, 1.75, 1.5] }
-  seats = rows.seats(row.knots, sizes, row.taper, 0.2)
+  seats = if row.taper == :even {
+    rows.seats(row.knots, [2], :even, 0.2)
+  } else {
+    tapers.seats_in(on_plate([], []).layout, Order { part: 0, kind: "ruby" }, row, [2, 1.75, 1.5])
+  }
+
   round = seats.map(seat => Disc.of(seat.center, seat.size))
   expect plan.layout.stones.filter(stone => stone.center.x >= 0).size == round.size
   for disc in round {
@@ -143,6 +158,22 @@ test "any closed row that has room is set all round, and its last space is like 
   if not is_joint {
     expect closing > before - 1.0 and (closing < before + 1.0 or is_on_point)
   }
+}
+
+test "a taper gets another stone where a sharp point has widened the space that closes it" {
+  knots = [corner(3.783, 0.0), corner(10.0, 8.881), corner(16.217, 0.0), corner(10.0, -8.881)]
+  plan = on_plate(
+    [rubies(:row(Row { knots: knots + [knots[0]], taper: :ends }), 2, 1.5)],
+    ["A,ruby,2,999", "B,ruby,1.75,999", "C,ruby,1.5,999"],
+  )
+  expect plan.layout.stone_at(at(4.8, -1.45))?.radius == 750 and sheet.problems(plan, 0).is_empty()
+}
+
+test "a short arm between two of a taper's largest stones is reported if its smallest would fit" {
+  knots = [(4.3, -8.0), (0.0, -8.0), (0.0, 8.0), (11.0, 8.0), (11.0, -8.0), (4.3, -8.0)]
+  row = Row { knots: knots.map(((x, y)) => corner(x, y)), taper: :tail }
+  plan = on_plate([rubies(:row(row), 2, 1.5)], ["A,ruby,2,999", "C,ruby,1.5,999"])
+  expect plan.layout.place_at(at(2.15, -8.0)) is none and sheet.problems(plan, 0) == [wide_space]
 }
 
 // Whether this is at the top or the bottom of a lozenge.

@@ -237,7 +237,7 @@ pub fn Plan.fill_evenly(
 // The largest size that leaves no gap. Failing that, it's the largest of which there are enough for
 // the places that have room, and failing that, the one that fills the greatest share of its places.
 // If no size fills any, it's the one that keeps the greatest share for stones that are missing.
-fn Plan.best_size(
+pub fn Plan.best_size(
   self,
   order: Order,
   sizes: [Diameter],

@@ -6,6 +6,7 @@ import ./design { Taper }
 import ./geometry { Point, Vector }
 import ./layout { Margin, Place, keep_margin }
 import ./plan { pitch }
+import ./spaces
 import ./stock { Diameter, microns, radius }
 import ./stretches { Stretch }
 
@@ -27,6 +28,12 @@ data Track { path: [Vector], sizes: [Diameter], taper: Taper, margin: Margin, cl
 
 // The seats of a row through these points, from its first to its last.
 pub fn seats(knots: [Knot], sizes: [Diameter], taper: Taper, margin: Margin) -> List<Seat> {
+  spaces.with_turns(knots, strung(knots, sizes, taper, margin), sizes, margin)
+}
+
+// Those that are strung along its path, each a stone's width from the last. They can cut off a
+// turn.
+pub fn strung(knots: [Knot], sizes: [Diameter], taper: Taper, margin: Margin) -> List<Seat> {
   course = stretches.of(knots)
   closes = stretches.is_closed(knots)
   track = Track { path: stretches.joined(course), sizes, taper, margin, closes }

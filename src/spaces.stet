@@ -8,8 +8,8 @@ import ./rows { Seat, float_error }
 import ./stock { Diameter, Radius, microns, radius }
 import ./stretches
 
-// The path from a seat to the next, and the room that's taken on its ends. After an open row's only
-// seat, that's on just the first end.
+// The path from a seat to the next, and the room that's taken on its ends. Where an open row runs
+// on past its last seat, that's on just the first end.
 data Space { path: List<Vector>, ends: List<Place> }
 
 // Whether a part's row has room between two neighbors for another of its smallest stones.
@@ -67,6 +67,36 @@ pub fn is_left_bare(
   }
 
   false
+}
+
+// Adds a seat wherever a row doubles back out of reach of all its others. It goes on the turn even
+// if something else is in the way there, so that its stone is then reported.
+pub fn with_turns(knots: [Knot], seats: [Seat], sizes: [Diameter], margin: Margin) -> List<Seat> {
+  places = seats.map(seat => seat.place())
+  var taken = places.filter_map(place => place)
+  with_more(knots, seats, places, sizes, (space, allowed) => {
+    // A turn already has its stone if one like its smaller neighbor would be too near a seat there.
+    least = try space.ends.map(end => end.radius).min()
+    turn = try space.path
+      .filter(position => space.turns_at(position) and is_clear(position, least, taken, margin))
+      .max_by(position => space.clearance(position))
+    size = try allowed.first_where(other => is_clear(turn, radius(other), taken, margin))
+    taken.push(try place_near(turn, radius(size)))
+    (turn, size)
+  })
+}
+
+// Whether the ways from here to the space's two ends are less than a right angle apart.
+fn Space.turns_at(self, position: Vector) -> Bool {
+  (@ends[0].center.vector() - position).dot(@ends[@ends.size - 1].center.vector() - position) > 0.0
+}
+
+// Whether a stone here would have the margin from these places and their twins.
+fn is_clear(position: Vector, radius: Radius, taken: [Place], margin: Margin) -> Bool {
+  place = place_near(position, radius) else return false
+  taken.all(
+    other => keep_margin(other, place, margin) and keep_margin(other.mirrored(), place, margin)
+  )
 }
 
 // Adds a seat wherever two neighbors leave room for a stone, in the largest size that fits and
@@ -133,7 +163,7 @@ fn peak(seats: [Seat]) -> Int {
 }
 
 // A stone in this space may be no larger than the neighbor that's nearer the row's largest point,
-// and no smaller than both. No stone follows one that's after the last seat.
+// and no smaller than the smaller of the two. After the last seat, it may be as small as it has to.
 fn sizes_after(seats: [Seat], index: Size, space: Space, sizes: [Diameter]) -> List<Diameter> {
   before = space.ends[0].radius
   if index == seats.size - 1 { return sizes.filter(size => radius(size) <= before) }
@@ -176,14 +206,14 @@ fn place_near(position: Vector, radius: Radius) -> Place? {
 // taken at each seat.
 fn between(knots: [Knot], seats: [Seat], places: [Place?]) -> List<Space?> {
   (path, is_closed) = (stretches.joined(stretches.of(knots)), stretches.is_closed(knots))
-  if seats.size == 1 and not is_closed {
-    return [places[0].map(only => Space { path, ends: [only] })]
-  }
 
-  // An open row's last seat is on the path's end, even if the path has been there before.
-  paths = cut_at(if is_closed { seats } else { seats[..seats.size - 1] }, path)
+  // A last seat that's on the path's end has no space after it, even if the path was there before.
+  is_ended = not is_closed and seats.size > 1 and seats.last()?.center == path.last()
+  paths = cut_at(if is_ended { seats[..seats.size - 1] } else { seats }, path)
   List.filled_by(paths.size, index => {
-    Space { path: paths[index], ends: [try places[index], try places[(index + 1) % places.size]] }
+    var ends: List<Place> = [try places[index]]
+    if is_closed or index + 1 < seats.size { ends.push(try places[(index + 1) % seats.size]) }
+    Space { path: paths[index], ends }
   })
 }
 

@@ -140,6 +140,24 @@ test "a turn that's too near its twin is reported" {
   expect plan.gaps.map(gap => gap.center) == [at(1.0, -1.0).vector()]
 }
 
+test "a row of one size takes a smaller size if that lets it reach its turn" {
+  knots = [corner(13.0, 4.5), corner(18.0, 7.0), corner(17.5, 2.5)]
+  plan =
+    on_plate([rubies(:row(Row { knots, taper: :even }), 4, 2.5)], ["A,ruby,4,99", "B,ruby,2.5,99"])
+  expect reading(plan) == "2.5 2.5 2.5 2.5" and sheet.problems(plan, 0).is_empty()
+}
+
+test "a row that reaches its turn keeps its size, though a larger would have a stone just there" {
+  knots = [corner(0.5, 2.5), corner(6.0, 7.0), corner(0.5, 6.0)]
+  expect reading(from_example_stock(knots, :even, "diamond", 4, 1.5)) == "2.5 2.5"
+}
+
+test "a taper's only stone is followed by all that fit, if it steps down for want of room" {
+  knots = [corner(18.0, 4.5), corner(19.0, 2.5), corner(16.5, 6.0)]
+  plan = from_example_stock(knots, :tail, "diamond", 4, 1.2)
+  expect reading(plan) == "1.5 2.5 1.2" and sheet.problems(plan, 0).is_empty()
+}
+
 // A row is tried at positions that are at most this many microns apart.
 const sample_step = 25.0
 

@@ -118,7 +118,7 @@ fn Seat.gives_way_to(self, other: Seat, margin: Margin) -> Bool {
     and not (keep_margin(own, theirs, margin) and keep_margin(own.mirrored(), theirs, margin))
 }
 
-fn Seat.place(self) -> Place? {
+pub fn Seat.place(self) -> Place? {
   Place { center: try Point.near(@center), radius: radius(@size) }
 }
 

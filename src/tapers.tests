@@ -55,10 +55,9 @@ test "in any tapering row, short packets serve the places nearest its largest po
   expect filled
     == settings_of(whole, 0).map(setting => setting.0).filter(center => filled.has(center))
 
-  centers =
-    rows.seats(knots, [3, 2.5, 2, 1.5], taper, 0.2).filter_map(seat => Point.near(seat.center))
-  last = centers.size - 1
-  twice_largest = match cells.map(cell => cell.across)[..] {
+  strung = rows.strung(knots, [3, 2.5, 2, 1.5], taper, 0.2)
+  last = strung.size - 1
+  twice_strung = match cells.map(cell => cell.across)[..] {
     _ if is_tail => 0
     [0, 0, 0] => last
     [0, _, _] => 0
@@ -67,6 +66,17 @@ test "in any tapering row, short packets serve the places nearest its largest po
     else => last
   }
 
+  // Stones that are added on one side don't move the largest point off its place.
+  room = on_plate(copy parts[1..], plenty.map(line => line[..])).layout
+  seats =
+    seats_in(room, Order { part: parts.size, kind: "ruby" }, Row { knots, taper }, [3, 2.5, 2, 1.5])
+  var kept = List<Int>()
+  for index, seat in seats {
+    if strung.get(kept.size)?.center == seat.center { kept.push(index) }
+  }
+
+  twice_largest = kept[twice_strung / 2] + kept[min((twice_strung + 1) / 2, last)]
+  centers = seats.filter_map(seat => Point.near(seat.center))
   var outcomes = List<Outcome>()
   for index, center in centers {
     // Where a row doubles back onto the very same spot, there's no telling whose stone it is.
