@@ -1,4 +1,5 @@
 import json
+import random
 import ./arrange { arrange }
 import ./design { Part }
 import ./desk { example_design, example_rates, example_stock }
@@ -19,6 +20,55 @@ test "the picture has an emerald that's still to buy, just as if it were set" {
   expect html.count("<circle") == 216 and html.contains("₹2,14,802")
   expect html.contains(`cx="0" cy="6000" r="3500" fill="url(#green)"`)
     and html.contains(`id="green"`)
+}
+
+// The color that each stone in the picture is filled with.
+fn fills(html: Str) -> List<Text> {
+  between(html, "<circle ", "/>").map(circle => {
+    id = between(circle, "url(#", ")")[0]
+    gradient = between(html, "<radialGradient id=\"{id}\"", "</radialGradient>")[0]
+    between(gradient, "stop-color=\"", "\"")[1]
+  })
+}
+
+// The page for a stone of each of these kinds, from a stock that lists them in another order.
+fn page_of(kinds: [Text], seed: u64) -> Text {
+  parts = List.filled_by(kinds.size, index => Part {
+    form: :main_stone(at(0.0, 3.0 * F64(index) - 15.0)),
+    kind: kinds[index],
+    largest: 2,
+    smallest: 2,
+  })
+
+  var lines = List.filled_by(kinds.size, index => "P{index},{kinds[index]},2,1")
+  var rng = random.new(seed)
+  rng.shuffle(edit lines)
+  design = Design { outline: square_knots(40.0), parts }
+  pricing = Pricing { job_name: "job", rates: Rates { fine_gold_per_gram: 1 } }
+  page(design, arrange(design, stock_of(lines.map(line => line[..]))), pricing).into_text()
+}
+
+const yellow = "#f2d024"
+const white = "#fafafa"
+const black = "#1c1c1c"
+const red = "#b3123a"
+const gray = "#9a9a9a"
+
+test "a stone has the color in its name, or else is gray, whatever the stock's order" {
+  kinds: List<Text> = [
+    "yellow sapphire", "white cz", "black diamond", "red garnet", "peridot", "coloured glass",
+  ]
+  html = page_of(kinds, u64(each(0..4)))
+  expect fills(html) == [yellow, white, black, red, gray, gray]
+  expect html.contains("colors are only a guide")
+}
+
+test "the drop has the colors of emeralds, diamonds and rubies" {
+  design = json.decode<Design>(example_design)
+  pricing = Pricing { job_name: "drop", rates: Rates.from_csv(example_rates) }
+  colors = fills(page(design, arrange(design, Stock.from_csv(example_stock)), pricing).into_text())
+  expect ["#0b8a52", "#cfe4ee", red].map(color => colors.count(fill => fill == color))
+    == [1, 193, 22]
 }
 
 test "a name can't add markup to the page" {
