@@ -63,6 +63,49 @@ test "a stone has the color in its name, or else is gray, whatever the stock's o
   expect html.contains("colors are only a guide")
 }
 
+// Each list is in the order in which its words count.
+const color_words: List<(Text, Text)> = [
+  ("white", white),
+  ("yellow", yellow),
+  ("orange", "#e8921a"),
+  ("pink", "#f58fb9"),
+  ("red", red),
+  ("green", "#0b8a52"),
+  ("blue", "#1f45b0"),
+  ("purple", "#7d3fb0"),
+  ("brown", "#7b4a24"),
+  ("black", black),
+]
+
+const stone_words: List<(Text, Text)> = [
+  ("diamond", "#cfe4ee"),
+  ("ruby", red),
+  ("emerald", "#0b8a52"),
+  ("sapphire", "#1f45b0"),
+  ("amethyst", "#7d3fb0"),
+  ("citrine", "#e8921a"),
+  ("coral", "#f2837b"),
+  ("pearl", "#c9c5bd"),
+]
+
+test "any kind has its first color word's color, or else its stone's, or else is gray" (seed: u64) {
+  var rng = random.new(seed), kinds = List<Text>(), expected = List<Text>()
+  for _ in 0..8 {
+    colors = color_words.filter(_ => rng.below(12) == 0)
+    stones = stone_words.filter(_ => rng.below(8) == 0)
+
+    // A stone's name counts inside a longer word, and a color's doesn't.
+    var words =
+      colors.map(color => color.0) + stones.map(stone => stone.0 + ["", "s"][rng.below(2)])
+    words.push(["topaz", "coloured", "blackish", "bluebell", "éred", "red2"][rng.below(6)])
+    rng.shuffle(edit words)
+    kinds.push(words.join([" ", "-", "/", " (", "\u{a0}"][rng.below(5)]))
+    expected.push((colors + stones).first()?.1 else gray)
+  }
+
+  expect fills(page_of(kinds, seed)) == expected
+}
+
 test "the drop has the colors of emeralds, diamonds and rubies" {
   design = json.decode<Design>(example_design)
   pricing = Pricing { job_name: "drop", rates: Rates.from_csv(example_rates) }
