@@ -75,5 +75,6 @@
 - Only a part that's a main stone is set at the main stones' charge, and not a cluster's own center. Every charge has its line, even at ₹0.
 - Each amount is worked from the printed figures and rounded to the rupee, with halves going up, and so is `least_making`. Money is written as ₹1,23,456, and a rate shows paise only if it has any.
 - If a charged stone lacks a packet, a rate or a weight, its amount, the subtotal, the GST and the total are unknown, and the quote says what's lacking. A rate of 0 needs no weight.
+- For the picture's colors, a word is a run of letters and digits. If a name has several colors or stones, the earliest in README.md's list counts, so a "blue-green tourmaline" is green.
 - The quote has no packet labels or stock counts. The job's name is that of its folder. There's no quote or total until there's an outline.
 - Without rates, `p` leaves any earlier quote alone, and always says that the quote wasn't reprinted. `--quote` without `--rates`, or with `--print`, is refused with exit code 1.

@@ -15,6 +15,8 @@ For a first pendant, press `O` for a drop, `m` for a main stone, `c` for a halo 
 
 You work on the right half, and the left is its mirror image. A red × marks a stone that had to be left out, and selecting its part says why. A stone that's only short of stock keeps its place, unless it's pavé, so you can quote before the center stone is bought. Its warning gives the sizes to order, and the quote charges it as "to buy". To price a main stone that you don't have yet, list it as a packet with a count of 0, which its keys for kind and size can reach.
 
+The colors in the quote's picture are only a guide, and its page says so. A kind takes the first of these colors that is a whole word in its name: white, yellow, orange, pink, red, green, blue, purple, brown, black. Failing that, a name with diamond, ruby, emerald, sapphire, amethyst, citrine, coral or pearl in it has that stone's usual color. Any other is plain gray. The colors on the screen and the setting map only tell kinds apart.
+
 To issue spares for breakage, add `--spares PERCENT`, a whole number from 0 to 25, in the editor or with `--print`. It isn't saved with the job. Each packet of 2.00 mm or smaller gets that percentage of its stones that are set, rounded up. The stones to issue and the stock page then have a "Spare" column, and "Left" is what stays once the spares have gone too. A packet that has too few gives what it has left, and the sheet says how many it's short. The customer is neither charged for spares nor told of them, so `--quote` ignores the option.
 
 To draw a Y, a T or an anchor as one row, put two neighboring points on the center line. That stretch is a straight stem of single stones, and the arms meet in the stone at its end. To draw a ring, end a row exactly on its first point.
@@ -98,7 +100,7 @@ Most of these are tried on jobs drawn at random, with any outline and several ki
 - That a stem has a stone on each end, and that one in a row of one size has no room for another.
 - That the printed text and page match the stones: both maps and their numbers, the tables, the gold, the carats and the warnings.
 - The quote's gold, wastage, making, setting and GST. Each is worked out again from the printed figures.
-- That the quote's stones are those that the job sheet sets or says are short, that they all fit together, and that its picture has them all.
+- That the quote's stones are those that the job sheet sets or says are short, that they all fit together, and that its picture has them all, in the right colors.
 - The order of the quote's lines, what it says is lacking, and that it has no packet labels.
 - That rates don't change the stones or the job sheet, and that the total on the screen follows each key.
 - That spares don't change the map, the gold or the quote, and aren't saved.

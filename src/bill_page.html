@@ -3,7 +3,9 @@
   body { font: 10.5pt Georgia, serif; color: #2b2418; max-width: 174mm; margin: auto; padding: 4mm; print-color-adjust: exact; }
   header { text-align: center; border-bottom: 2px solid #b8923a; }
   h1 { font-size: 20pt; font-weight: normal; margin-bottom: 0; overflow-wrap: anywhere; }
-  svg { display: block; width: 100%; height: 75mm; margin: 6mm 0; break-inside: avoid; }
+  figure { margin: 6mm 0; break-inside: avoid; }
+  svg { display: block; width: 100%; height: 75mm; }
+  figcaption { text-align: center; font-size: 8.5pt; font-style: italic; }
   table { width: 100%; border-collapse: collapse; font-family: sans-serif; font-size: 9.5pt; }
   tr { break-inside: avoid; }
   th, td { border-bottom: 1px solid #e4dcc6; padding: 2.5pt 6pt; vertical-align: top; }

@@ -3,11 +3,11 @@ import markup
 import ./arrange { is_arranged }
 import ./bill { Bill, Pricing }
 import ./design { Design }
+import ./hue { Hue }
 import ./paper
 import ./piece { Gem }
 import ./plan { Plan }
 import ./stock { Stock }
-import ./tint { Tint }
 
 const style: Html = embed "bill_page.html"
 
@@ -23,7 +23,8 @@ pub fn page(design: Design, plan: Plan, pricing: Pricing) -> Html {
     <title>{shown.title}</title>
     {style}
     <header><h1>{shown.title}</h1><p>{shown.summary}</p></header>
-    {picture(design, plan)}
+    <figure>{picture(design, plan)}
+    <figcaption>The colors are only a guide.</figcaption></figure>
     {paper.table_html(shown.charges)}
     {notes}
     """
@@ -38,22 +39,22 @@ fn picture(design: Design, plan: Plan) -> Html {
     <svg viewBox="{paper.view_box(bounds)}" role="img" aria-label="The finished pendant">
     <defs>
     <linearGradient id="gold" x2="1" y2="1"><stop stop-color="#f6e3a1"/><stop offset="1" stop-color="#cfa23f"/></linearGradient>
-    {Tint.all.map(sparkle)}</defs>
+    {Hue.all.map(sparkle)}</defs>
     <polygon points="{paper.corners(outline)}" fill="url(#gold)" stroke="#9a7420" stroke-width="100"/>
     {stones}</svg>
     """
 }
 
 // A stone's color, lit from the top left.
-fn sparkle(tint: Tint) -> Html {
+fn sparkle(hue: Hue) -> Html {
   """
-    <radialGradient id="{tint.name}" fx="0.35" fy="0.3"><stop stop-color="#fff"/><stop offset="0.8" stop-color="{tint.gem}"/></radialGradient>
+    <radialGradient id="{hue.name}" fx="0.35" fy="0.3"><stop stop-color="#fff"/><stop offset="0.8" stop-color="{hue.fill}"/></radialGradient>
 
     """
 }
 
 fn stone(gem: Gem, stock: Stock) -> Html {
-  fill = "url(#{Tint.of(gem.source.kind_and_size(stock).0, stock).name})"
+  fill = "url(#{Hue.of(gem.source.kind_and_size(stock).0).name})"
   (center, radius) = (gem.place.center, gem.place.radius)
   """
     <circle cx="{center.x}" cy="{center.y}" r="{radius}" fill="{fill}" stroke="#7a5c18" stroke-width="40"/>
