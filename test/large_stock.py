@@ -1,0 +1,63 @@
+#!/usr/bin/env python3
+"""Opens the drop with 5,000 more packets in stock, types into it, and checks that that's quick."""
+import fcntl
+import json
+import os
+import pty
+import resource
+import shutil
+import struct
+import subprocess
+import termios
+import threading
+from pathlib import Path
+
+EXAMPLES = Path(__file__).resolve().parent.parent / "examples"
+RIGHT = "\x1b[C"
+MOST_SECONDS = 2  # Of processor time, so that a busy machine doesn't count against it.
+GIVE_UP_SECONDS = 30
+
+
+def write_job(kind_of, pave):
+    """Each hundredth of the new packets has every tenth of a millimeter from 1.0 to 5.9."""
+    packets = [f"X{n},{kind_of(n)},{(10 + n % 50) / 10},100,0.01,500\n" for n in range(5000)]
+    Path("stock.csv").write_text((EXAMPLES / "stock.csv").read_text() + "".join(packets), "utf-8")
+    design = json.loads((EXAMPLES / "drop/design.json").read_text())
+    design["parts"][-1]["kind"] = pave
+    shutil.rmtree("job", ignore_errors=True)
+    os.mkdir("job")
+    Path("job/design.json").write_text(json.dumps(design))
+
+
+def drain(terminal):
+    try:
+        while os.read(terminal, 65536):
+            pass
+    except OSError:  # The program has closed its end.
+        pass
+
+
+def seconds_for(keys):
+    terminal, its_end = pty.openpty()
+    fcntl.ioctl(terminal, termios.TIOCSWINSZ, struct.pack("HHHH", 24, 80, 0, 0))
+    before = resource.getrusage(resource.RUSAGE_CHILDREN)
+    command = [os.environ["PROGRAM"], "job", "stock.csv", "--rates", EXAMPLES / "rates.csv"]
+    editor = subprocess.Popen(command, stdin=its_end, stdout=its_end, start_new_session=True)
+    os.close(its_end)
+    try:
+        os.read(terminal, 1)  # It has taken over the terminal.
+        threading.Thread(target=drain, args=[terminal], daemon=True).start()
+        os.write(terminal, keys.encode())
+        assert editor.wait(GIVE_UP_SECONDS) == 0
+    finally:
+        editor.kill()
+    after = resource.getrusage(resource.RUSAGE_CHILDREN)
+    return after.ru_utime + after.ru_stime - before.ru_utime - before.ru_stime
+
+
+for pave in ("diamond", "topaz 99"):
+    write_job(lambda n: f"topaz {n // 50}", pave)
+    seconds = seconds_for(20 * RIGHT + "pq")
+    assert seconds < MOST_SECONDS, (pave, seconds)
+    sheet = Path("job/sheet.txt").read_text("utf-8")
+    assert (" 216 stones" if pave == "diamond" else "mm topaz 99") in sheet
