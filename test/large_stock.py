@@ -13,13 +13,13 @@ import threading
 from pathlib import Path
 
 EXAMPLES = Path(__file__).resolve().parent.parent / "examples"
-RIGHT = "\x1b[C"
+RIGHT, BACK_TAB = "\x1b[C", "\x1b[Z"
 MOST_SECONDS = 2  # Of processor time, so that a busy machine doesn't count against it.
 GIVE_UP_SECONDS = 30
 
 
 def write_job(kind_of, pave):
-    """Each hundredth of the new packets has every tenth of a millimeter from 1.0 to 5.9."""
+    """The new packets go round the sizes from 1.0 to 5.9 mm, in tenths."""
     packets = [f"X{n},{kind_of(n)},{(10 + n % 50) / 10},100,0.01,500\n" for n in range(5000)]
     Path("stock.csv").write_text((EXAMPLES / "stock.csv").read_text() + "".join(packets), "utf-8")
     design = json.loads((EXAMPLES / "drop/design.json").read_text())
@@ -61,3 +61,18 @@ for pave in ("diamond", "topaz 99"):
     assert seconds < MOST_SECONDS, (pave, seconds)
     sheet = Path("job/sheet.txt").read_text("utf-8")
     assert (" 216 stones" if pave == "diamond" else "mm topaz 99") in sheet
+
+# Whatever the kinds are called, so is each sort of key: moving, zooming, changing the pavé's kind,
+# undoing, adding a part, the stock page, the quote's page and printing.
+for kind_of in (
+    lambda n: f"sapphire {n // 50}",
+    lambda n: f"yellow cz {n // 50}",
+    lambda n: f"पुखराज {n // 50}",
+    lambda n: f"sapphire {n}",
+    lambda n: f"topaz {n}",
+    lambda n: f"{20 * 'very '}rare spinel {n:04}",
+):
+    write_job(kind_of, kind_of(4950))
+    seconds = seconds_for(5 * RIGHT + "zZ" + BACK_TAB + "kumusq$qpq")
+    assert seconds < MOST_SECONDS, (kind_of(4950), seconds)
+    assert f"mm {kind_of(4950)}" in Path("job/quote.txt").read_text("utf-8")
