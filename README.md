@@ -106,4 +106,4 @@ Most of these are tried on jobs drawn at random, with any outline and several ki
 - That spares don't change the map, the gold or the quote, and aren't saved.
 - The keys, undo, what the screen draws and that long warnings fit it, reading the stock and the rates, and that saves happen, including with a full disk, a power cut, two windows and a job that's replaced while it's open.
 
-A pendant of a few hundred stones is arranged in about 25 ms. The largest possible, with 140,000, takes about half a minute for each change.
+A pendant of a few hundred stones is arranged in about 25 ms, and a stock of 5,000 packets adds a few milliseconds to each key. The largest possible, with 140,000, takes about half a minute for each change.

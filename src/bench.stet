@@ -7,7 +7,7 @@ import ./geometry { Point, Spot, Vector }
 import ./picture { Picture }
 import ./stock { radius }
 import ./stretches
-import ./tint { Tint }
+import ./tint
 
 const metal = Style { color: :yellow }
 const faint = Style { dim: true }
@@ -81,10 +81,10 @@ fn draw_center_line(edit picture: Picture) {
 // The selected part's stones stand out, since the others are dimmed.
 fn draw_stones(edit picture: Picture, app: App) {
   layout = app.plan.layout
-  colors = layout.stock.packets.map(packet => Tint.of(packet.kind, layout.stock).screen)
+  tints = tint.of_stones(layout)
   for index, stone in layout.stones {
     style = Style {
-      color: colors[stone.packet],
+      color: tints[index].screen,
       dim: app.selected is :part(part) and part != stone.part,
     }
 

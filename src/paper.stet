@@ -58,7 +58,8 @@ pub fn corners(outline: Outline) -> Text {
 
 // Its units are microns.
 fn map(layout: Layout, bounds: Bounds) -> Html {
-  stones = List.filled_by(layout.stones.size, index => numbered_stone(layout, index))
+  tints = tint.of_stones(layout)
+  stones = List.filled_by(layout.stones.size, index => numbered_stone(layout, index, tints[index]))
   """
     <svg viewBox="{view_box(bounds)}" font-family="sans-serif" text-anchor="middle">
     <polygon points="{corners(layout.outline)}" fill="#f8e9b5" stroke="#000" stroke-width="60"/>
@@ -66,14 +67,13 @@ fn map(layout: Layout, bounds: Bounds) -> Html {
     """
 }
 
-fn numbered_stone(layout: Layout, index: Size) -> Html {
+fn numbered_stone(layout: Layout, index: Size, color: Tint) -> Html {
   stone = layout.stones[index]
-  tint = Tint.of(layout.stock.packets[stone.packet].kind, layout.stock)
   number = "{index + 1}"
   font_size = min(stone.radius * 14 / (5 * max(number.size, 3)), 1800)
   (x, y) = (stone.center.x, stone.center.y)
   """
-    <circle cx="{x}" cy="{y}" r="{stone.radius}" fill="{tint.paper}" stroke="#000" stroke-width="30"/>
+    <circle cx="{x}" cy="{y}" r="{stone.radius}" fill="{color.paper}" stroke="#000" stroke-width="30"/>
     <text x="{x}" y="{y + font_size * 36 / 100}" font-size="{font_size}">{number}</text>
 
     """

@@ -27,6 +27,14 @@ test "the page says what was left out, and a name can't add markup to it" {
 }
 
 test "kinds that have no usual color get different ones" {
-  stock = stock_of(["A,opal,2,1", "B,burma ruby,2,1", "C,onyx,2,1"])
-  expect stock.kinds().map(kind => Tint.of(kind, stock)) == [:violet, :red, :orange]
+  stock = stock_of(["Z,jade,2,0", "A,opal,2,1", "B,burma ruby,2,1", "C,onyx,2,1"])
+  parts = List.filled_by(3, index => Part {
+    form: :main_stone(at(0.0, 3.0 * F64(index))),
+    kind: stock.kinds()[index],
+    largest: 2,
+    smallest: 2,
+  })
+
+  layout = arrange(Design { outline: square_knots(20.0), parts }, stock).layout
+  expect tint.of_stones(layout) == [:violet, :red, :orange]
 }

@@ -85,12 +85,12 @@ pub fn Stock.find(self, label: Str) -> Size? {
 
 // In the order in which they're listed.
 pub fn Stock.kinds(self, with_empty: Bool = false) -> List<Name> {
-  var kinds = List<Name>()
+  var kinds = Set<Name>()
   for packet in @packets {
-    if with_empty or packet.count > 0 { kinds.push_unique(packet.kind) }
+    if with_empty or packet.count > 0 { kinds.add(packet.kind) }
   }
 
-  kinds
+  kinds.keys()
 }
 
 // The sizes that are in stock for this kind, from the largest down.
