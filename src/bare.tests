@@ -77,7 +77,12 @@ pub fn has_room(plan: Plan, positions: [Vector], radius: F64, metal: F64) -> Boo
 test "any row that has room for another of its smallest stones says so, and no other does" (
   seed: u64,
 ) {
+  // Few rows have such room, so each run tries several.
   var rng = random.new(seed)
+  for _ in 0..8 { check_any_row(edit rng) }
+}
+
+fn check_any_row(edit rng: Rng) {
   knots = match rng.below(4) {
     0 => any_slim_curve(edit rng)
     1 => any_wide_curve(edit rng)
