@@ -245,6 +245,7 @@ pub fn Plan.best_size(
 ) -> Diameter {
   claim sizes.has(result)
 
+  if sizes is [only] { return only }
   var in_stock: Diameter? = none, fullest = sizes[0], best_share = 0.0
   var roomiest = sizes[0], most_kept = 0.0
   for size in sizes {

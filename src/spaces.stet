@@ -78,7 +78,10 @@ pub fn with_turns(knots: [Knot], seats: [Seat], sizes: [Diameter], margin: Margi
     // A turn already has its stone if one like its smaller neighbor would be too near a seat there.
     least = try space.ends.map(end => end.radius).min()
     turn = try space.path
-      .filter(position => space.turns_at(position) and is_clear(position, least, taken, margin))
+      .filter(
+        position => space.turns_at(position) and is_clear(position, least, space.ends, margin)
+      )
+      .filter(position => is_clear(position, least, taken, margin))
       .max_by(position => space.clearance(position))
     size = try allowed.first_where(other => is_clear(turn, radius(other), taken, margin))
     taken.push(try place_near(turn, radius(size)))
