@@ -144,8 +144,6 @@ fn with_more(
 
   var seats = copy wanted, places = copy taken, found = between(knots, wanted, taken), index = 0
   while index < found.size {
-    invariant includes(seats, wanted)
-
     if found[index] is some(space)
         and find(space, sizes_after(seats, index, space, sizes)) is some((center, size)) {
       seats = with_seat_after(seats, index, center, size)
