@@ -74,7 +74,7 @@ The job sheet and the stock page:
 The editor:
 - Its stones are always those of its latest design, and `p` prints that design with those stones.
 - The design is only saved if the job's folder was locked when the job was opened, and its design was read or found missing. It only counts as saved once a save has worked.
-- Before each write of a design, a sheet or a quote, the window has checked that the folder is the one that it locked, and that the design there is missing or is one that it read or wrote itself. A replacement in the instant between that check and the write can still be missed. What the screen then says is only tested.
+- Before each write of a design, a sheet or a quote, the window has checked that the folder is the one that it noted on opening, and that the design there is missing, or is the one that it noted then, or one that it wrote itself. A replacement in the instant between that check and the write can still be missed. Noting those two, and what the screen says of a replacement, are only tested.
 
 The quote:
 - It counts each stone that's set once, under its packet, and each that's short of stock once, as to buy. Missing pavé counts only for the last pavé, and no other stone is counted. Which packet a stone to buy counts under is only tested.
