@@ -1,5 +1,5 @@
 import random
-import ./desk { Desk, backspace, down, escape, example_stock, left, right, up }
+import ./desk { Desk, back_tab, backspace, delete, down, escape, example_stock, left, right, up }
 import ./quote { Quote }
 import ./samples { at, corner, smooth, stock_of }
 import ./sketches { any_priced_job }
@@ -125,6 +125,30 @@ test "the alloy and the plate's thickness can be changed" {
   var desk = Desk.with_oval()
   screen = desk.press("a))(")
   expect screen.contains("22K gold") and screen.contains("plate 1.30 mm")
+}
+
+test "= does what + does, and Delete what x does" {
+  var larger = Desk.example(), fewer = Desk.example()
+  expect larger.press("\t\t{each("=", "+")}").contains("216 stones, 4.5800 ct")
+  expect larger.app.design.parts[1].largest == 2
+  expect fewer.press("{back_tab}{each(delete, "x")}").contains("91 stones")
+}
+
+test "a key that can't be carried out says why, and changes nothing" {
+  (keys, notice) = each(
+    ("x", "Select a part with Tab first."),
+    ("\t3", "Only a cluster has rings."),
+    ("ni", "There's a point here already."),
+  )
+  var desk = Desk.example()
+  expect desk.press(keys).contains(notice) and desk.app.design == Desk.example().app.design
+}
+
+test "the plate stops at its thinnest" {
+  var desk = Desk.example()
+  screen = desk.press("(".repeat(10))
+  expect screen.contains("plate 0.30 mm")
+    and screen.contains("The plate is from 0.3 to 10 mm thick.")
 }
 
 // Every key but q and p, with the arrows in runs, so that the cursor gets somewhere.

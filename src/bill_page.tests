@@ -139,3 +139,22 @@ test "in any job, the page has the text's words, and each stone without a number
   expect between(html, "<circle ", " fill")
     == places.map(place => "cx=\"{place.center.x}\" cy=\"{place.center.y}\" r=\"{place.radius}\"")
 }
+
+test "the setting map's colors tell kinds apart, and the quote's follow their names" {
+  kinds: List<Text> = ["topaz", "opal", "yellow sapphire", "jade", "onyx", "garnet"]
+  parts = List.filled_by(kinds.size, index => Part {
+    form: :main_stone(at(0.0, 5.0 * F64(index) - 15.0)),
+    kind: kinds[index],
+    largest: 4,
+    smallest: 4,
+  })
+
+  design = Design { outline: square_knots(40.0), parts }
+  plan = arrange(design, stock_of(kinds.map(kind => "{kind},{kind},4,1").map(line => line[..])))
+  on_map = between(paper.page(design, plan).into_text(), "<circle ", "/>")
+  expect on_map.flat_map(circle => between(circle, "fill=\"", "\""))
+    == ["#dcbdf2", "#fcd09a", "#b0c6f7", "#fddbe9", "#dddddd", "#dcbdf2"]
+
+  pricing = Pricing { job_name: "job", rates: Rates.from_csv(example_rates) }
+  expect fills(page(design, plan, pricing).into_text()) == [gray, gray, yellow, gray, gray, gray]
+}

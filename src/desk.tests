@@ -16,6 +16,7 @@ pub const right = "\x1b[C"
 pub const left = "\x1b[D"
 pub const page_down = "\x1b[6~"
 pub const backspace = "\x7f"
+pub const delete = "\x1b[3~"
 pub const escape = "\x1b"
 pub const back_tab = "\x1b[Z"
 

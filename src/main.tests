@@ -2,6 +2,7 @@
 import sockets { FakeSignals }
 import system { FakeDisk, FakeEnv, FakeLog, FakeStdin, FakeStdout }
 import unix { FakeTerminal }
+import extra/tui
 import ./desk { back_tab, example_design, example_rates, example_stock }
 
 fn office_disk() -> FakeDisk {
@@ -78,6 +79,16 @@ test "a mistake in the stock is reported with its line" {
   Fs.files["stock.csv"] = copy "packet,kind,size_mm,count\nA,ruby,2,many".bytes
   Stdin.after(1s, "q")
   expect main() == 1 and Log.lines.any(line => line.contains("stock") and line.contains("line 2"))
+}
+
+test "a stock or rates file that doesn't exist is refused by name, before the job is made" {
+  (file, reason) =
+    each(("stock.csv", "can't read the stock"), ("rates.csv", "can't read the rates"))
+  io.remove("./{file}")
+  Env.arguments.append(["--rates", "rates.csv"])
+  Stdin.after(1s, "q")
+  expect main() == 1 and not io.exists("job")
+  expect Log.lines.any(line => line.contains(reason) and line.contains(file))
 }
 
 test "--quote prints the quote under the name of the job's folder, and writes nothing" {
@@ -169,6 +180,18 @@ test "p prints both sheets, and says if stones are left out" {
   expect main() == 0 and Stdout.out.contains("Some stones are left out")
   expect io.read_text("job/sheet.txt").contains("E-700")
     and io.read_text("job/sheet.html").count("<circle") == 1
+}
+
+test "p needs an outline, and a new job that has none leaves its folder empty" {
+  run_as_written()
+  Stdin.after(1s, "p")
+  Stdin.after(2s, "q")
+  expect main() == 0 and io.list_names("job").is_empty()
+  var pane = tui.Pane.new(80, 24, 0)
+  _ = pane.push(Stdout.out.cut_bytes("\x1b[?1049l").0)  // up to where it leaves the screen
+  expect pane.frame(0)
+    .text()
+    .contains("Draw the outline first: press o, or O for a ready-made one.")
 }
 
 test "p prints the design as it is just then, even in a burst of keys" {

@@ -90,6 +90,17 @@ test "a window whose folder was renamed leaves the new job of that name alone" w
   })
 }
 
+test "a window whose folder was renamed says so, and saves once it's put back" with scenarios {
+  in_office(() => {
+    write_file("job/design.json", example_design)
+    window = open_window()
+    io.rename("job", "moved")
+    expect press(window, "a").contains("Not saved: the job's folder has been moved or removed")
+    io.rename("moved", "job")
+    expect quit(window) == 0 and read_file("job/design.json") == drop_in_22k() + "\n"
+  })
+}
+
 test "a design that's copied into an open job is left alone" with scenarios {
   is_changed = each(true, false)
   in_office(() => {

@@ -158,6 +158,33 @@ test "a taper's only stone is followed by all that fit, if it steps down for wan
   expect reading(plan) == "1.5 2.5 1.2" and sheet.problems(plan, 0).is_empty()
 }
 
+test "a row that's bare on its stem and on its arm says both, and a wide space is another row's" {
+  tapering = Row { knots: [corner(0.0, 16.0), corner(0.0, 0.0), corner(10.0, -15.0)], taper: :tail }
+  even = Row { knots: [corner(12.0, 14.0), corner(11.0, 11.0), corner(9.0, 15.0)], taper: :even }
+  parts = [rubies(:row(tapering), 4, 1), Part { ..rubies(:row(even), 2, 2), kind: "diamond" }]
+  plan = on_plate(parts, ["A,ruby,4,1", "B,ruby,1,200", "D,diamond,2,80"])
+  expect plan.layout.stones.size == 26
+  expect sheet.warnings(Design { parts }, plan) == [
+    "Part 1, ruby row: smaller stones leave part of a stem bare",
+    "Part 1, ruby row: smaller stones leave part of the row bare",
+    "Part 2, diamond row: a wide space leaves part of the row bare",
+  ]
+}
+
+test "a wide space in a row of one size gets a warning, which stays when pavé is added" {
+  knots = [corner(10.0, 2.0), corner(6.0, 2.0), corner(10.0, 5.0)]
+  row = Part { ..rubies(:row(Row { knots, taper: :even }), 2, 2), kind: "diamond" }
+  warning = "Part 1, diamond row: a wide space leaves part of the row bare"
+  alone = from_example_stock(knots, :even, "diamond", 2, 2)
+  expect alone.layout.stones.map(stone => stone.center)
+    == knots.flat_map(knot => [knot.at, knot.at.mirrored()])
+  expect sheet.warnings(Design { parts: [row] }, alone) == [warning]
+
+  parts = [row, Part { ..row, form: :pave }]
+  paved = on_plate(parts, ["D,diamond,2,999"])
+  expect paved.layout.stones.size == 329 and sheet.warnings(Design { parts }, paved) == [warning]
+}
+
 // A row is tried at positions that are at most this many microns apart.
 const sample_step = 25.0
 

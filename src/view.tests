@@ -2,6 +2,7 @@ import ./bill { Bill, Pricing }
 import ./design { Design, Part, Row }
 import ./rates { Rates }
 import ./samples { at, corner, rubies, square_knots, stock_of }
+import ./spares { SparePercent }
 import ./stock { Mm, Stock }
 import ./shapes { Shape }
 import ./desk { Desk, back_tab, down, escape, example_stock, left, page_down, right, up }
@@ -57,6 +58,27 @@ test "spares don't push what's left off the stock page, however long a kind's na
   (design, stock) = (Design { outline: square_knots(40.0), parts }, stock_of(["P,{kind},2,999"]))
   var desk = Desk.new(design, stock, spares: 5)
   expect desk.press("s").contains("999     1      1   997")
+}
+
+// The lines of the stock page, from its top border on, with one stone set of a kind with a long
+// name.
+fn stock_page(spares: SparePercent) -> List<Text> {
+  stock = stock_of(["P,customer's unheated burmese pigeon blood ruby,2,999"])
+  var desk = Desk.new(Design { outline: square_knots(40.0) }, stock, spares: spares)
+  lines = desk.press("ms").lines()
+  top = lines.find_where(line => line.contains("Stock (Esc")) else panic("the page is open")
+  lines[top..].map(line => "{line}")
+}
+
+fn dialog_width(top_border: Str) -> Int {
+  top_border.cut_text("╮").0.cut_text("╭").1.map(inside => inside.char_count() + 2) else 0
+}
+
+test "the stock page cuts a long kind's line without spares, and is wider and wraps it with them" {
+  (plain, spared) = (stock_page(0), stock_page(5))
+  expect dialog_width(plain[0]) == 74 and plain[2].contains("999 …") and plain[3].contains("╰")
+  expect dialog_width(spared[0]) == 80 and spared[2].contains("999     1      1   997")
+  expect spared[3].contains("blood ruby")
 }
 
 test "the list of keys fits a small terminal, and keys do nothing behind it" {
