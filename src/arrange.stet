@@ -8,7 +8,7 @@ import ./geometry { Vector }
 import ./layout { Layout, Margin, Stone }
 import ./outline { Outline }
 import ./pave
-import ./plan { Order, Plan }
+import ./plan { BareRow, Order, Plan }
 import ./rows { Seat }
 import ./spaces
 import ./stock { Diameter, Stock }
@@ -114,7 +114,7 @@ spec fn has_border(plan: Plan, index: Size, sizes: [Diameter]) -> Bool {
 pub spec fn has_no_bare_stem(plan: Plan, index: Size, form: Form) -> Bool {
   :row(row) = form else return true
   row.taper == :even
-    or plan.bare_stems.has(index)
+    or plan.is_bare(index, :on_stem)
     or every stretch in stretches.of(row.knots) { tapers.is_full_or_reported(plan, index, stretch) }
 }
 
@@ -169,13 +169,16 @@ fn add_row(edit plan: Plan, order: Order, row: Row, sizes: [Diameter]) {
   } else {
     wanted = tapers.seats_in(plan.layout, order, row, sizes)
     tapers.add(edit plan, order, row.knots, wanted, sizes)
-    if has_bare_stem(plan, order, stretches.of(row.knots)) { plan.bare_stems.push(order.part) }
+    if has_bare_stem(plan, order, stretches.of(row.knots)) {
+      plan.bare_rows.push(BareRow { part: order.part, bareness: :on_stem })
+    }
+
     wanted
   }
 
-  is_reported = plan.bare_stems.has(order.part) or plan.bare_rows.has(order.part)
+  is_reported = plan.bare_rows.any(bare => bare.part == order.part)
   if not is_reported and spaces.has_room(plan, order.part, row.knots, seats) {
-    plan.loose_rows.push(order.part)
+    plan.bare_rows.push(BareRow { part: order.part, bareness: :wide_space })
   }
 }
 

@@ -15,15 +15,19 @@ pub fn Gap.stone_count(self) -> Size {
   if @center.x.round() == 0.0 { 1 } else { 2 }
 }
 
-pub data Plan {
-  layout: Layout,
-  gaps: List<Gap> = [],
-  // The parts whose stones stepped down so far that a stem could take another.
-  bare_stems: List<Size> = [],
-  // Those in which an arm could, or a row that has no stem.
-  bare_rows: List<Size> = [],
-  // The other rows that have room for another of their smallest stones.
-  loose_rows: List<Size> = [],
+// The ways in which a row can have room for another stone.
+pub table Bareness | warning: Str {
+  on_stem          | "smaller stones leave part of a stem bare"
+  stepped_down     | "smaller stones leave part of the row bare"
+  wide_space       | "a wide space leaves part of the row bare"
+}
+
+pub data BareRow { part: Size, bareness: Bareness }
+
+pub data Plan { layout: Layout, gaps: List<Gap> = [], bare_rows: List<BareRow> = [] }
+
+pub fn Plan.is_bare(self, part: Size, bareness: Bareness) -> Bool {
+  @bare_rows.has(BareRow { part, bareness })
 }
 
 // What a stone is set for: a part's position in the design, and its kind of stone.
@@ -42,9 +46,7 @@ pub spec fn Plan.adds_to(self, before: Plan, order: Order, sizes: [Diameter]) ->
     and every index in before.layout.stones.size..@layout.stones.size {
       order.is_met_by(@layout.stones[index], @layout.stock, sizes)
     }
-    and before.bare_stems.is_prefix_of(@bare_stems)
     and before.bare_rows.is_prefix_of(@bare_rows)
-    and before.loose_rows.is_prefix_of(@loose_rows)
     and before.gaps.size <= @gaps.size
     and every index in 0..before.gaps.size { identical(@gaps[index], before.gaps[index]) }
     and every index in before.gaps.size..@gaps.size {

@@ -6,7 +6,7 @@ import ./arrange { arrange }
 import ./design { Design, Part, Row }
 import ./desk { Desk, example_design, example_stock }
 import ./paper
-import ./plan { Plan }
+import ./plan { Bareness, Plan }
 import ./ruler
 import ./samples { at, corner, rubies, square_knots }
 import ./sheet
@@ -137,6 +137,22 @@ fn missing_sizes(design: Design, plan: Plan, index: Size) -> Text {
 }
 
 test "in any job, the warnings count each stone that's left out, and no others" (seed: u64) {
+  check_warnings(seed)
+}
+
+test "the warnings are complete in a job whose row has a wide space" {
+  (design, plan) = arranged(575)
+  expect sheet.text(design, plan).contains("a wide space")
+  check_warnings(575)
+}
+
+table wording(bareness: Bareness) -> Str {
+  :on_stem      => "smaller stones leave part of a stem bare"
+  :stepped_down => "smaller stones leave part of the row bare"
+  :wide_space   => "a wide space leaves part of the row bare"
+}
+
+fn check_warnings(seed: u64) {
   (design, plan) = arranged(seed)
   var expected = List<Text>()
   for index, part in design.parts {
@@ -157,12 +173,8 @@ test "in any job, the warnings count each stone that's left out, and no others" 
       expected.push("{name}: {count} left out, {reason}{sizes}")
     }
 
-    if plan.bare_stems.has(index) {
-      expected.push("{name}: smaller stones leave part of a stem bare")
-    }
-
-    if plan.bare_rows.has(index) {
-      expected.push("{name}: smaller stones leave part of the row bare")
+    for bare in plan.bare_rows {
+      if bare.part == index { expected.push("{name}: {wording(bare.bareness)}") }
     }
 
     if expected.size == before and plan.layout.stones.all(stone => stone.part != index) {

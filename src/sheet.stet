@@ -8,7 +8,7 @@ import ./gold
 import ./layout { Layout, Refusal }
 import ./outline { Bounds }
 import ./picture { Picture, dots_for_number }
-import ./plan { Plan, Shortage }
+import ./plan { Bareness, Plan, Shortage }
 import ./requisition
 import ./spares { SparePercent, Spares, largest_with_spares }
 import ./stock { Carats }
@@ -32,10 +32,6 @@ pub fn summary(layout: Layout) -> Text {
   "{size_text(bounds)}, {layout.stones.size.with_noun("stone", "stones")}, margin {layout.margin} mm"
 }
 
-const bare_stem_text = "smaller stones leave part of a stem bare"
-const bare_row_text = "smaller stones leave part of the row bare"
-const loose_row_text = "a wide space leaves part of the row bare"
-
 fn left_out_text(count: Int, refusal: Refusal, shortages: [Shortage]) -> Text {
   text = "{count} left out, {refusal.reason}"
   if refusal != :out_of_stock { return text }
@@ -51,25 +47,22 @@ pub fn problems(plan: Plan, part: Size) -> List<Text> {
       or result.has(left_out_text(plan.missing(part, gap.reason), gap.reason, plan.shortages(part)))
   }
 
-  claim if plan.bare_stems.has(part) { result.has(bare_stem_text) }
-  claim if plan.bare_rows.has(part) { result.has(bare_row_text) }
-  claim if plan.loose_rows.has(part) { result.has(loose_row_text) }
+  claim every bare in plan.bare_rows { bare.part != part or result.has(bare.bareness.warning) }
 
   // There's nothing to say of just those parts that have stones, and all that they wanted.
   claim result.is_empty()
     == (plan.layout.stones.any(stone => stone.part == part)
       and not plan.gaps.any(gap => gap.part == part)
-      and not plan.bare_stems.has(part)
-      and not plan.bare_rows.has(part)
-      and not plan.loose_rows.has(part))
+      and not plan.bare_rows.any(bare => bare.part == part))
 
   shortages = plan.shortages(part)
   var found = Refusal.all
     .filter(refusal => plan.missing(part, refusal) > 0)
     .map(refusal => left_out_text(plan.missing(part, refusal), refusal, shortages))
-  if plan.bare_stems.has(part) { found.push(bare_stem_text) }
-  if plan.bare_rows.has(part) { found.push(bare_row_text) }
-  if plan.loose_rows.has(part) { found.push(loose_row_text) }
+  for bareness in Bareness.all {
+    if plan.is_bare(part, bareness) { found.push(bareness.warning) }
+  }
+
   has_nothing = found.is_empty() and not plan.layout.stones.any(stone => stone.part == part)
   if has_nothing { ["no room for any stones"] } else { found }
 }

@@ -321,7 +321,7 @@ test "in any taper with short packets, a stem that has room for another stone is
   packets = ["A,ruby,4,{counts[0]}", "B,ruby,3,{counts[1]}", "C,ruby,2,{counts[2]}", "D,ruby,1,200"]
   plan = on_rectangle([row], packets.map(line => line[..]))
   if stems_of(knots).any(stem => has_room_for_another(plan, stem)) {
-    expect plan.bare_stems.has(0) or not plan.gaps.is_empty()
+    expect plan.is_bare(0, :on_stem) or not plan.gaps.is_empty()
   }
 }
 

@@ -5,7 +5,7 @@ import ./curve { Knot }
 import ./design { Row }
 import ./geometry { Point, Vector, worksheet_reach }
 import ./layout { Layout, Place, Stone }
-import ./plan { Order, Plan, stones_at }
+import ./plan { BareRow, Order, Plan, stones_at }
 import ./rows { Seat }
 import ./spaces
 import ./stock { Diameter, Radius, Stock, microns, radius }
@@ -38,7 +38,7 @@ pub fn add(edit plan: Plan, order: Order, knots: [Knot], wanted: [Seat], sizes: 
 
   given = set_short(edit plan, order, seats, sizes)
   if spaces.is_left_bare(plan.layout, knots, wanted, seats, given) {
-    plan.bare_rows.push(order.part)
+    plan.bare_rows.push(BareRow { part: order.part, bareness: :stepped_down })
   }
 }
 
