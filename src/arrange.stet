@@ -1,6 +1,7 @@
 // Turns a design into stones.
 part arrange_proofs
 
+import ./bare { has_no_bare_stem }
 import ./border
 import ./clusters
 import ./design { Design, Form, Part, Row }
@@ -8,7 +9,7 @@ import ./geometry { Vector }
 import ./layout { Layout, Margin, Stone }
 import ./outline { Outline }
 import ./pave
-import ./plan { BareRow, Order, Plan }
+import ./plan { Order, Plan }
 import ./rows { Seat }
 import ./spaces
 import ./stock { Diameter, Stock }
@@ -111,13 +112,6 @@ spec fn has_border(plan: Plan, index: Size, sizes: [Diameter]) -> Bool {
   }
 }
 
-pub spec fn has_no_bare_stem(plan: Plan, index: Size, form: Form) -> Bool {
-  :row(row) = form else return true
-  row.taper == :even
-    or plan.is_bare(index, :on_stem)
-    or every stretch in stretches.of(row.knots) { tapers.is_full_or_reported(plan, index, stretch) }
-}
-
 // Whether this is the plan that the design gives, with the plan's own stock.
 pub spec fn is_arranged(design: Design, plan: Plan) -> Bool {
   arrange(design, plan.layout.stock) returns fresh and identical(fresh, plan)
@@ -159,37 +153,19 @@ fn add_row(edit plan: Plan, order: Order, row: Row, sizes: [Diameter]) {
   claim has_no_bare_stem(plan, order.part, :row(row))
 
   margin = plan.layout.margin
-  seats = if row.taper == :even {
+  (seats, fitted) = if row.taper == :even {
     chosen = plan.fill_evenly(
       order,
       even_sizes(plan, order, row, sizes),
       size => even_places(row, size, margin),
     )
-    rows.seats(row.knots, [chosen], :even, margin)
+    (rows.seats(row.knots, [chosen], :even, margin), List<Seat>())
   } else {
     wanted = tapers.seats_in(plan.layout, order, row, sizes)
-    tapers.add(edit plan, order, row.knots, wanted, sizes)
-    if has_bare_stem(plan, order, stretches.of(row.knots)) {
-      plan.bare_rows.push(BareRow { part: order.part, bareness: :on_stem })
-    }
-
-    wanted
+    (wanted, tapers.add(edit plan, order, wanted, sizes))
   }
 
-  is_reported = plan.bare_rows.any(bare => bare.part == order.part)
-  if not is_reported and spaces.has_room(plan, order.part, row.knots, seats) {
-    plan.bare_rows.push(BareRow { part: order.part, bareness: :wide_space })
-  }
-}
-
-fn has_bare_stem(plan: Plan, order: Order, course: [Stretch]) -> Bool {
-  claim result or every stretch in course { tapers.is_full_or_reported(plan, order.part, stretch) }
-
-  for stretch in course {
-    if tapers.is_left_bare(plan, order, stretch) { return true }
-  }
-
-  false
+  plan.bare_rows.append(bare.warnings(plan, order.part, row, seats, fitted))
 }
 
 // The sizes that a row of one size picks among. If the size that suits its strung seats reaches

@@ -35,11 +35,11 @@ proof fn other_stays(
   claim if has_no_bare_stem(before, other, part.form) { has_no_bare_stem(after, other, part.form) }
 
   prove every stretch: Stretch {
-    if tapers.is_full_or_reported(before, other, stretch) {
-      tapers.is_full_or_reported(after, other, stretch)
+    if bare.is_full_or_reported(before, other, stretch) {
+      bare.is_full_or_reported(after, other, stretch)
     }
   } by {
-    tapers.stays_full(before, after, order, sizes, other, stretch)
+    bare.stays_full(before, after, order, sizes, other, stretch)
   }
 
   tally_stays(before, after, order, sizes, other)

@@ -15,7 +15,7 @@ pub fn Gap.stone_count(self) -> Size {
   if @center.x.round() == 0.0 { 1 } else { 2 }
 }
 
-// The ways in which a row can have room for another stone.
+// The ways in which a row can have room for another stone. bare.stet says which of them a row has.
 pub table Bareness | warning: Str {
   on_stem          | "smaller stones leave part of a stem bare"
   stepped_down     | "smaller stones leave part of the row bare"

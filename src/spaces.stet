@@ -2,7 +2,7 @@
 // bends sharply, or if its stones step down, since they keep their places.
 import ./curve { Knot }
 import ./geometry { Point, Vector }
-import ./layout { Layout, Margin, Place, Stone, keep_margin }
+import ./layout { Layout, Margin, Place, keep_margin }
 import ./plan { Plan, rounding_allowance }
 import ./rows { Seat, float_error }
 import ./stock { Diameter, Radius, microns, radius }
@@ -10,64 +10,7 @@ import ./stretches
 
 // The path from a seat to the next, and the room that's taken on its ends. Where an open row runs
 // on past its last seat, that's on just the first end.
-data Space { path: List<Vector>, ends: List<Place> }
-
-// Whether a part's row has room between two neighbors for another of its smallest stones.
-pub fn has_room(plan: Plan, part: Size, knots: [Knot], seats: [Seat]) -> Bool {
-  places = taken_at(plan, part, seats)
-  least = places.filter_map(place => place?.radius).min() else return false
-  between(knots, seats, places)
-    .any(found => found is some(space) and space.middle(plan.layout, least) is not none)
-}
-
-// The room that a stone takes up, and the room that it would with full packets.
-data Setting { place: Place, full: Place }
-
-fn Setting.has_stepped_down(self) -> Bool { @place.radius < @full.radius }
-
-// Whether stepping down left room here that this stone or its twin would have taken.
-fn Setting.gave_up(self, place: Place, margin: Margin) -> Bool {
-  @has_stepped_down()
-    and not (keep_margin(@full, place, margin) and keep_margin(@full.mirrored(), place, margin))
-}
-
-// Whether stones that stepped down have left room between two neighbors, other than on a stem, for
-// another of the row's smallest. `seats` are those of `wanted` that have room, in the sizes that
-// fit, and `given` has the stone that each of them got.
-pub fn is_left_bare(
-  layout: Layout,
-  knots: [Knot],
-  wanted: [Seat],
-  seats: [Seat],
-  given: [Stone?],
-) -> Bool {
-  var settings = List<Setting?>.filled(wanted.size, none)
-  for at, seat in seats {
-    place = given[at]?.place() else continue
-    settings[seat.index] = Setting { place, full: Place { ..place, radius: radius(seat.size) } }
-  }
-
-  set = settings.filter_map(setting => setting)
-  least = set.map(setting => setting.place.radius).min() else return false
-  course = stretches.of(knots)
-
-  for index, found in between(knots, wanted, settings.map(setting => setting?.place)) {
-    space = found else continue
-    if course.any(stretch => space.path.all(position => stretch.is_stem_through(position))) {
-      continue
-    }
-
-    // Where a row comes back near itself, the room may have been given up by a third stone.
-    has_shrunk_end =
-      [index, (index + 1) % settings.size].any(end => settings[end]?.has_stepped_down() == true)
-    for (_, place) in space.openings(least, layout.margin) {
-      is_for_stock = has_shrunk_end or set.any(setting => setting.gave_up(place, layout.margin))
-      if is_for_stock and layout.obstacle(place) is none { return true }
-    }
-  }
-
-  false
-}
+pub data Space { path: List<Vector>, ends: List<Place> }
 
 // Adds a seat wherever a row doubles back out of reach of all its others. It goes on the turn even
 // if something else is in the way there, so that its stone is then reported.
@@ -190,7 +133,7 @@ fn with_seat_after(seats: [Seat], index: Size, center: Vector, size: Diameter) -
 }
 
 // The room that a part has taken at each seat, for a stone that's set or short of stock.
-fn taken_at(plan: Plan, part: Size, seats: [Seat]) -> List<Place?> {
+pub fn taken_at(plan: Plan, part: Size, seats: [Seat]) -> List<Place?> {
   set = plan.layout.stones.filter(stone => stone.part == part).map(stone => stone.place())
   kept = plan.gaps
     .filter(gap => gap.part == part and gap.reason == :out_of_stock)
@@ -205,7 +148,7 @@ fn place_near(position: Vector, radius: Radius) -> Place? {
 
 // The space after each seat, or none if one of its ends is left out. `places` has the room that's
 // taken at each seat.
-fn between(knots: [Knot], seats: [Seat], places: [Place?]) -> List<Space?> {
+pub fn between(knots: [Knot], seats: [Seat], places: [Place?]) -> List<Space?> {
   (path, is_closed) = (stretches.joined(stretches.of(knots)), stretches.is_closed(knots))
 
   // A last seat that's on the path's end has no space after it, even if the path was there before.
@@ -240,7 +183,7 @@ fn is_between(from: Vector, position: Vector, to: Vector) -> Bool {
 }
 
 // Of the positions that have room for this stone, the one that's furthest from the space's ends.
-fn Space.middle(self, layout: Layout, radius: Radius) -> Vector? {
+pub fn Space.middle(self, layout: Layout, radius: Radius) -> Vector? {
   @openings(radius, layout.margin)
     .sorted_by(((position, _)) => -@clearance(position))
     .first_where(((_, place)) => layout.obstacle(place) is none)?.0
@@ -257,7 +200,7 @@ fn Space.clearance(self, position: Vector) -> F64 {
 }
 
 // Each micron of the path at which a stone has the margin from the space's ends, and its place.
-fn Space.openings(self, radius: Radius, margin: Margin) -> List<(Vector, Place)> {
+pub fn Space.openings(self, radius: Radius, margin: Margin) -> List<(Vector, Place)> {
   // Most spaces are too short to need searching.
   needed = @ends.sum(end => end.radius + microns(margin) + radius - rounding_allowance)
   if curve.length(@path) < F64(needed) { return [] }

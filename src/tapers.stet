@@ -1,15 +1,11 @@
 // Sets the stones of a tapering row, and shares out the sizes that run short.
-part tapers_proofs
-
-import ./curve { Knot }
 import ./design { Row }
-import ./geometry { Point, Vector, worksheet_reach }
-import ./layout { Layout, Place, Stone }
-import ./plan { BareRow, Order, Plan, stones_at }
+import ./geometry { Point, Vector }
+import ./layout { Layout, Stone }
+import ./plan { Order, Plan, stones_at }
 import ./rows { Seat }
 import ./spaces
-import ./stock { Diameter, Radius, Stock, microns, radius }
-import ./stretches { Stretch }
+import ./stock { Diameter, Radius, Stock, radius }
 
 // The seats of a tapering row, with more wherever they would leave room in this layout. That's
 // judged with full packets, so what's in stock doesn't move them.
@@ -25,8 +21,8 @@ pub fn seats_in(layout: Layout, order: Order, row: Row, sizes: [Diameter]) -> Li
   spaces.filled(trial, order.part, row.knots, drawn, sizes)
 }
 
-// `wanted` are the seats of the row through `knots`.
-pub fn add(edit plan: Plan, order: Order, knots: [Knot], wanted: [Seat], sizes: [Diameter]) {
+// Returns those of the seats that have room, each in the size that it has with full packets.
+pub fn add(edit plan: Plan, order: Order, wanted: [Seat], sizes: [Diameter]) -> List<Seat> {
   claim plan.adds_to(old plan, order, sizes) and plan.keeps_places_since(old plan)
   claim plan.accounts_for(order.part, centers(wanted), (old plan).tally(order.part))
   claim last seats_with_room returned seats
@@ -34,12 +30,8 @@ pub fn add(edit plan: Plan, order: Order, knots: [Knot], wanted: [Seat], sizes: 
     and is_whole_or_full_size(plan, order.part, seats)
 
   seats = seats_with_room(edit plan, order, wanted, sizes)
-  if set_in_full(edit plan, order, seats, sizes) { return }
-
-  given = set_short(edit plan, order, seats, sizes)
-  if spaces.is_left_bare(plan.layout, knots, wanted, seats, given) {
-    plan.bare_rows.push(BareRow { part: order.part, bareness: :stepped_down })
-  }
+  if not set_in_full(edit plan, order, seats, sizes) { set_short(edit plan, order, seats, sizes) }
+  seats
 }
 
 pub spec fn centers(seats: [Seat]) -> [Vector] {
@@ -118,9 +110,8 @@ fn set_in_full(edit plan: Plan, order: Order, seats: [Seat], sizes: [Diameter]) 
   true
 }
 
-// Returns the stone that each seat got. The stones are still set in the seats' order, so a short
-// packet doesn't shuffle their numbers.
-fn set_short(edit plan: Plan, order: Order, seats: [Seat], sizes: [Diameter]) -> List<Stone?> {
+// The stones are still set in the seats' order, so a short packet doesn't shuffle their numbers.
+fn set_short(edit plan: Plan, order: Order, seats: [Seat], sizes: [Diameter]) {
   proved require every seat in seats { sizes.has(seat.size) }
   claim plan.adds_to(old plan, order, sizes) and plan.keeps_places_since(old plan)
   claim plan.accounts_for(order.part, centers(seats), (old plan).tally(order.part))
@@ -153,8 +144,6 @@ fn set_short(edit plan: Plan, order: Order, seats: [Seat], sizes: [Diameter]) ->
       plan.gaps.push(plan.leave_out(order, seat.center, [seat.size]))
     }
   }
-
-  given
 }
 
 // The seats that have room, each in the largest size that fits, whatever is in stock. The others
@@ -257,66 +246,4 @@ spec fn is_shared_in_order(stock: Stock, seats: [Seat], given: [Stone?]) -> Bool
         }
     }
   }
-}
-
-// Stones that step down keep their places, so they can leave room between them. Returns whether
-// this is a stem that could take another of its stones, though none is reported as left out of it.
-pub fn is_left_bare(plan: Plan, order: Order, stretch: Stretch) -> Bool {
-  claim result or is_full_or_reported(plan, order.part, stretch)
-
-  if plan.gaps.any(gap => gap.part == order.part and stretch.is_stem_through(gap.center)) {
-    return false
-  }
-
-  stones = plan.layout.stones
-    .filter(stone => stone.part == order.part and stretch.is_stem_through(stone.center.vector()))
-    .sorted_by(stone => stone.center.y)
-  least = stones.map(stone => stone.radius).min() else return false
-  reach = least + microns(plan.layout.margin)
-  for index in 1..stones.size {
-    invariant is_full_between(plan.layout, stones[0], stones[index - 1], least)
-
-    (upper, lower) = (stones[index - 1], stones[index])
-    (top, bottom) = (upper.center.y + upper.radius + reach, lower.center.y - lower.radius - reach)
-    for y in top..bottom + 1 {
-      invariant every above in top..y { not has_room_at(plan.layout, above, least) }
-
-      if plan.layout.obstacle(Place { center: Point { x: 0, y }, radius: least }) is none {
-        return true
-      }
-    }
-
-    proof stones_take_room(plan.layout, upper, least)
-    proof stones_take_room(plan.layout, lower, least)
-  }
-
-  false
-}
-
-// Whether this stem has a stone that's reported as left out, or else has no room for another of its
-// smallest stones anywhere between two of its own.
-pub spec fn is_full_or_reported(plan: Plan, part: Size, stretch: Stretch) -> Bool {
-  opaque
-  own = stones_on(plan.layout, part, stretch)
-  any gap in plan.gaps { gap.part == part and stretch.is_stem_through(gap.center) }
-    or every smallest in own {
-      any other in own { other.radius < smallest.radius } or every upper in own {
-        every lower in own { is_full_between(plan.layout, upper, lower, smallest.radius) }
-      }
-    }
-}
-
-spec fn stones_on(layout: Layout, part: Size, stretch: Stretch) -> [Stone] {
-  layout.stones.filter(
-    stone => stone.part == part and stretch.is_stem_through(stone.center.vector())
-  )
-}
-
-spec fn is_full_between(layout: Layout, upper: Stone, lower: Stone, radius: Radius) -> Bool {
-  every y in upper.center.y..lower.center.y { not has_room_at(layout, y, radius) }
-}
-
-spec fn has_room_at(layout: Layout, y: Int, radius: Radius) -> Bool {
-  -worksheet_reach <= y <= worksheet_reach
-    and layout.has_room_for(Place { center: Point { x: 0, y }, radius })
 }

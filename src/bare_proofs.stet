@@ -1,4 +1,4 @@
-part of tapers
+part of bare
 
 // There's no room on the center line within reach of a stone that's on it.
 proof fn stones_take_room(layout: Layout, stone: Stone, radius: Radius) {
