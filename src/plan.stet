@@ -204,14 +204,37 @@ pub fn Plan.leave_out(edit self, order: Order, center: Vector, sizes: [Diameter]
     @layout == old @layout
   }
 
-  var gap = Gap { center, diameter: sizes[0], reason: :near_edge, part: order.part }
-  point = Point.near(center) else return gap
-  for size in sizes {
-    gap.reason = @layout.keep(Place { center: point, radius: radius(size) })
-      else return Gap { ..gap, diameter: size, reason: :out_of_stock }
+  match keep_first(edit @layout, center, sizes) {
+    :kept(diameter) => Gap { center, diameter, reason: :out_of_stock, part: order.part }
+    :refused(reason) => Gap { center, diameter: sizes[0], reason, part: order.part }
+  }
+}
+
+// The size for which a place was kept, or why not even the last that was tried has room.
+pub type Room = kept(Diameter) | refused(Refusal)
+
+// Keeps the place for the first of these sizes that fits.
+pub fn keep_first(edit layout: Layout, center: Vector, sizes: [Diameter]) -> Room {
+  claim layout.extends(old layout) and layout.stones == old layout.stones
+  claim match result {
+    :kept(kept) => fits(old layout, center, kept)
+      and Point.near(center) is some(point)
+      and layout.waiting.has(Place { center: point, radius: radius(kept) })
+      and any first, size in sizes {
+        size == kept and every other in sizes[..first] { not fits(old layout, center, other) }
+      }
+    :refused(reason) => reason != :out_of_stock
+      and layout == old layout
+      and every size in sizes { not fits(old layout, center, size) }
   }
 
-  gap
+  var reason = Refusal.near_edge
+  point = Point.near(center) else return :refused(reason)
+  for size in sizes {
+    reason = layout.keep(Place { center: point, radius: radius(size) }) else return :kept(size)
+  }
+
+  :refused(reason)
 }
 
 // Fills a row or a ring in one size, and returns that size. `places` says where stones of a size

@@ -46,20 +46,22 @@ fn is_clear(position: Vector, radius: Radius, taken: [Place], margin: Margin) ->
 }
 
 // Adds a seat wherever two neighbors leave room for a stone, in the largest size that fits and
-// keeps to the taper. `trial` has the part's places kept at the sizes that fit.
+// keeps to the taper. `fitted` are the seats that have room, in the sizes that fit, and `trial` has
+// their places kept.
 pub fn filled(
-  take trial: Plan,
-  part: Size,
+  take trial: Layout,
+  fitted: [Seat],
   knots: [Knot],
   seats: [Seat],
   sizes: [Diameter],
 ) -> List<Seat> {
   claim includes(result, seats)
 
-  with_more(knots, seats, taken_at(trial, part, seats), sizes, (space, allowed) => {
+  taken = at_seats(fitted.filter_map(seat => seat.place()), seats)
+  with_more(knots, seats, taken, sizes, (space, allowed) => {
     for size in allowed {
-      center = space.middle(trial.layout, radius(size)) else continue
-      none = trial.layout.keep(try place_near(center, radius(size))) else panic("it has room")
+      center = space.middle(trial, radius(size)) else continue
+      none = trial.keep(try place_near(center, radius(size))) else panic("it has room")
       return (center, size)
     }
 
@@ -138,7 +140,12 @@ pub fn taken_at(plan: Plan, part: Size, seats: [Seat]) -> List<Place?> {
   kept = plan.gaps
     .filter(gap => gap.part == part and gap.reason == :out_of_stock)
     .filter_map(gap => place_near(gap.center, radius(gap.diameter)))
-  by_center = Map.of(set + kept, place => (place.center, place))
+  at_seats(set + kept, seats)
+}
+
+// The one of these places that's on each seat.
+fn at_seats(places: [Place], seats: [Seat]) -> List<Place?> {
+  by_center = Map.of(places, place => (place.center, place))
   seats.map(seat => by_center.get(try Point.near(seat.center)))
 }
 

@@ -2,7 +2,7 @@
 import ./design { Row }
 import ./geometry { Point, Vector }
 import ./layout { Layout, Stone }
-import ./plan { Order, Plan, stones_at }
+import ./plan { Gap, Order, Plan, keep_first, stones_at }
 import ./rows { Seat }
 import ./spaces
 import ./stock { Diameter, Radius, Stock, radius }
@@ -13,23 +13,20 @@ pub fn seats_in(layout: Layout, order: Order, row: Row, sizes: [Diameter]) -> Li
   claim spaces.includes(result, rows.seats(row.knots, sizes, row.taper, layout.margin))
 
   drawn = rows.seats(row.knots, sizes, row.taper, layout.margin)
-  var trial = Plan { layout }
-  for seat in seats_with_room(edit trial, order, drawn, sizes) {
-    trial.gaps.push(trial.leave_out(order, seat.center, [seat.size]))
-  }
-
-  spaces.filled(trial, order.part, row.knots, drawn, sizes)
+  fitting = fit_sizes(layout, order.part, drawn, sizes)
+  spaces.filled(fitting.layout, fitting.seats, row.knots, drawn, sizes)
 }
 
 // Returns those of the seats that have room, each in the size that it has with full packets.
 pub fn add(edit plan: Plan, order: Order, wanted: [Seat], sizes: [Diameter]) -> List<Seat> {
   claim plan.adds_to(old plan, order, sizes) and plan.keeps_places_since(old plan)
   claim plan.accounts_for(order.part, centers(wanted), (old plan).tally(order.part))
-  claim last seats_with_room returned seats
-    and never_grows_again(plan, order.part, seats)
-    and is_whole_or_full_size(plan, order.part, seats)
+  claim last fit_sizes returned fitting
+    and never_grows_again(plan, order.part, fitting.seats)
+    and is_whole_or_full_size(plan, order.part, fitting.seats)
 
-  seats = seats_with_room(edit plan, order, wanted, sizes)
+  Fitting { seats, gaps, .. } = fit_sizes(plan.layout, order.part, wanted, sizes)
+  plan.gaps.extend(gaps)
   if not set_in_full(edit plan, order, seats, sizes) { set_short(edit plan, order, seats, sizes) }
   seats
 }
@@ -146,38 +143,41 @@ fn set_short(edit plan: Plan, order: Order, seats: [Seat], sizes: [Diameter]) {
   }
 }
 
-// The seats that have room, each in the largest size that fits, whatever is in stock. The others
-// are recorded as gaps. The largest get the first pick of the room, and are numbered first, unless
-// they would crowd a stem.
-fn seats_with_room(edit plan: Plan, order: Order, wanted: [Seat], sizes: [Diameter]) -> List<Seat> {
-  claim plan.adds_to(old plan, order, sizes) and plan.keeps_places_since(old plan)
-  claim every seat in result { sizes.has(seat.size) }
-  claim plan.tally(order.part) + stones_in(result)
-    == (old plan).tally(order.part) + stones_in(wanted)
-  claim every seat in wanted {
-    plan.answers(order.part, seat.center) or has_seat_at(result, seat.center)
-  }
+// How a taper would be set with full packets: the seats that have room, each in the largest size
+// that fits, a gap for each of the others, and the layout with those seats' places kept.
+data Fitting { seats: List<Seat> = [], gaps: List<Gap> = [], layout: Layout }
 
-  var trial = Plan { layout: copy plan.layout }, seats = List<Seat>()
-  turns = rows.crowded_last(wanted.sorted_by(other => -other.size.units), plan.layout.margin)
+// The largest seats get the first pick of the room, and are numbered first, unless they would crowd
+// a stem.
+fn fit_sizes(layout: Layout, part: Size, wanted: [Seat], sizes: [Diameter]) -> Fitting {
+  claim result.accounts_for(part, wanted, sizes)
+
+  var fitting = Fitting { layout }
+  turns = rows.crowded_last(wanted.sorted_by(other => -other.size.units), layout.margin)
   for at, seat in turns {
-    invariant plan.adds_to(old plan, order, sizes) and plan.keeps_places_since(old plan)
-    invariant every done in seats { sizes.has(done.size) }
-    invariant plan.tally(order.part) + stones_in(seats)
-      == (old plan).tally(order.part) + stones_in(turns[..at])
-    invariant every done in turns[..at] {
-      plan.answers(order.part, done.center) or has_seat_at(seats, done.center)
-    }
+    invariant fitting.accounts_for(part, turns[..at], sizes)
 
-    gap = trial.leave_out(order, seat.center, sizes.filter(size => size <= seat.size))
-    if gap.reason == :out_of_stock {
-      seats.push(Seat { ..seat, size: gap.diameter })
-    } else {
-      plan.gaps.push(gap)
+    offered = sizes.filter(size => size <= seat.size)
+    match keep_first(edit fitting.layout, seat.center, offered) {
+      :kept(size) => fitting.seats.push(Seat { ..seat, size })
+      :refused(reason) =>
+        fitting.gaps.push(Gap { center: seat.center, diameter: offered[0], reason, part })
     }
   }
 
-  seats
+  fitting
+}
+
+// Whether each of these seats has room in one of these sizes, or else has a gap for want of room.
+spec fn Fitting.accounts_for(self, part: Size, wanted: [Seat], sizes: [Diameter]) -> Bool {
+  every seat in @seats { sizes.has(seat.size) }
+    and every gap in @gaps {
+      gap.part == part and sizes.has(gap.diameter) and gap.reason != :out_of_stock
+    }
+    and stones_in(@seats) + @gaps.sum(gap => stones_at(gap.center)) == stones_in(wanted)
+    and every seat in wanted {
+      has_seat_at(@seats, seat.center) or any gap in @gaps { identical(gap.center, seat.center) }
+    }
 }
 
 // The stone that each seat gets, when they're served from the row's largest point outward. A tie
