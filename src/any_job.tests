@@ -219,7 +219,7 @@ test "in any job, a taper's seats only shrink on the way from its largest point"
   (design, stock) = any_job(seed)
   for part in design.parts {
     :row(row) = part.form else continue
-    seats = rows.seats(row.knots, part.sizes(stock), row.taper, design.margin)
+    seats = rows.seats_with_turns(row.knots, part.sizes(stock), row.taper, design.margin)
     peak = seats.find_min_by(seat => (seat.depth, -seat.size.units)) else panic("a row has seats")
     for side in [seats[..=peak].reversed(), copy seats[peak..]] {
       expect side.map(seat => seat.depth).is_sorted()

@@ -4,17 +4,15 @@ part arrange_proofs
 import ./bare { has_no_bare_stem }
 import ./border
 import ./clusters
-import ./design { Design, Form, Part, Row }
+import ./design { Design, Form, Part }
 import ./geometry { Vector }
-import ./layout { Layout, Margin, Stone }
+import ./layout { Layout, Stone }
 import ./outline { Outline }
 import ./pave
 import ./plan { Order, Plan }
-import ./rows { Seat }
-import ./spaces
+import ./rows
 import ./stock { Diameter, Stock }
 import ./stretches { Stretch }
-import ./tapers
 
 // Fails only if the outline has a flaw. What doesn't fit is recorded in the plan.
 pub fn arrange(design: Design, stock: Stock) -> Plan {
@@ -87,22 +85,10 @@ pub spec fn is_accounted_for(plan: Plan, index: Size, part: Part) -> Bool {
   sizes = part.sizes(plan.layout.stock)
   match part.form {
     :main_stone(center) => plan.accounts_for(index, [center.vector()], 0)
-    :row(row) => has_row(plan, index, row, sizes)
+    :row(row) => rows.is_accounted_for(plan, index, row, sizes)
     :cluster(cluster) => clusters.is_accounted_for(plan, index, cluster, sizes)
     :border => has_border(plan, index, sizes)
     :pave => true
-  }
-}
-
-spec fn has_row(plan: Plan, index: Size, row: Row, sizes: [Diameter]) -> Bool {
-  margin = plan.layout.margin
-  if row.taper == :even {
-    any size in sizes { plan.accounts_for(index, even_places(row, size, margin), 0) }
-  } else {
-    drawn = rows.seats(row.knots, sizes, row.taper, margin)
-    any seats: List<Seat> {
-      spaces.includes(seats, drawn) and plan.accounts_for(index, tapers.centers(seats), 0)
-    }
   }
 }
 
@@ -140,56 +126,11 @@ fn add_part(edit plan: Plan, index: Size, part: Part) {
   sizes = part.sizes(plan.layout.stock)
   match part.form {
     :main_stone(center) => plan.fill(order, center.vector(), sizes)
-    :row(row) => add_row(edit plan, order, row, sizes)
+    :row(row) => rows.add(edit plan, order, row, sizes)
     :cluster(cluster) => clusters.add(edit plan, order, cluster, sizes)
     :border => add_border(edit plan, order, sizes)
     :pave => pave.add(edit plan, order, sizes)
   }
-}
-
-fn add_row(edit plan: Plan, order: Order, row: Row, sizes: [Diameter]) {
-  claim plan.adds_to(old plan, order, sizes) and plan.keeps_places_since(old plan)
-  claim if (old plan).tally(order.part) == 0 { has_row(plan, order.part, row, sizes) }
-  claim has_no_bare_stem(plan, order.part, :row(row))
-
-  margin = plan.layout.margin
-  (seats, fitted) = if row.taper == :even {
-    chosen = plan.fill_evenly(
-      order,
-      even_sizes(plan, order, row, sizes),
-      size => even_places(row, size, margin),
-    )
-    (rows.seats(row.knots, [chosen], :even, margin), List<Seat>())
-  } else {
-    wanted = tapers.seats_in(plan.layout, order, row, sizes)
-    (wanted, tapers.add(edit plan, order, wanted, sizes))
-  }
-
-  plan.bare_rows.append(bare.warnings(plan, order.part, row, seats, fitted))
-}
-
-// The sizes that a row of one size picks among. If the size that suits its strung seats reaches
-// every turn, it keeps that, and isn't lured to a larger one by a lone stone on a turn.
-fn even_sizes(plan: Plan, order: Order, row: Row, sizes: [Diameter]) -> List<Diameter> {
-  claim every size in result { sizes.has(size) }
-
-  (knots, margin) = (row.knots[..], plan.layout.margin)
-  best = plan.best_size(
-    order,
-    sizes,
-    size => in_setting_order(rows.strung(knots, [size], :even, margin), margin),
-  )
-  misses_turn =
-    rows.seats(knots, [best], :even, margin) != rows.strung(knots, [best], :even, margin)
-  if misses_turn { sizes } else { [best] }
-}
-
-fn in_setting_order(seats: [Seat], margin: Margin) -> List<Vector> {
-  rows.crowded_last(seats, margin).map(seat => seat.center)
-}
-
-fn even_places(row: Row, size: Diameter, margin: Margin) -> List<Vector> {
-  in_setting_order(rows.seats(row.knots, [size], :even, margin), margin)
 }
 
 fn add_border(edit plan: Plan, order: Order, sizes: [Diameter]) {

@@ -7,10 +7,10 @@ import ./design { Form, Row }
 import ./geometry { Point, worksheet_reach }
 import ./layout { Layout, Margin, Place, Stone, keep_margin }
 import ./plan { BareRow, Bareness, Order, Plan }
-import ./rows { Seat }
 import ./spaces
 import ./stock { Diameter, Radius, microns, radius }
 import ./stretches { Stretch }
+import ./stringing { Seat }
 
 // The warnings for a row that has just been set. `seats` are all of its seats. If it tapers,
 // `fitted` are those that had room, each in the size that it has with full packets.

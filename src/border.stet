@@ -4,8 +4,8 @@ import ./geometry { Edge, Point, Vector }
 import ./layout { Margin }
 import ./outline { Outline }
 import ./plan { pitch }
-import ./rows
 import ./stock { Diameter, microns, radius }
+import ./stringing
 
 // How closely the path is sampled: in microns along an edge, and in radians around a notch.
 const sample_length = 100.0
@@ -28,7 +28,8 @@ pub fn places(outline: Outline, size: Diameter, margin: Margin) -> List<Vector> 
   [first, .., last] = clear else return []
 
   // The path runs from the center line to the center line.
-  on_path = rows.even_places([vec2(0.0, first.y)] + clear + [vec2(0.0, last.y)], size, margin)
+  on_path =
+    stringing.centers_along([vec2(0.0, first.y)] + clear + [vec2(0.0, last.y)], size, margin)
   on_path + passed_over(samples, on_path + clear, pitch(size, size, margin))
 }
 

@@ -5,7 +5,7 @@ import ./bare
 import ./curve { Knot }
 import ./design { Design, Part, Row, Taper }
 import ./desk { example_stock }
-import ./plan { Order, Plan }
+import ./plan { Plan }
 import ./geometry { Edge, Point }
 import ./rows
 import ./ruler { Disc }
@@ -14,7 +14,6 @@ import ./sheet
 import ./sketches { any_slim_curve, any_wide_curve }
 import ./stock { Diameter, Stock }
 import ./stretches
-import ./tapers
 
 const wide_space = "a wide space leaves part of the row bare"
 
@@ -128,9 +127,9 @@ test "any closed row that has room is set all round, and its last space is like 
 
   // The stones, in order along the row.
   seats = if row.taper == :even {
-    rows.seats(row.knots, [2], :even, 0.2)
+    rows.seats_with_turns(row.knots, [2], :even, 0.2)
   } else {
-    tapers.seats_in(on_plate([], []).layout, Order { part: 0, kind: "ruby" }, row, [2, 1.75, 1.5])
+    rows.seats_with_turns_and_infill(on_plate([], []).layout, 0, row, [2, 1.75, 1.5])
   }
 
   round = seats.map(seat => Disc.of(seat.center, seat.size))

@@ -4,9 +4,9 @@ import ./curve { Knot }
 import ./geometry { Point, Vector }
 import ./layout { Layout, Margin, Place, keep_margin }
 import ./plan { Plan, rounding_allowance }
-import ./rows { Seat, float_error }
 import ./stock { Diameter, Radius, microns, radius }
 import ./stretches
+import ./stringing { Seat, float_error }
 
 // The path from a seat to the next, and the room that's taken on its ends. Where an open row runs
 // on past its last seat, that's on just the first end.

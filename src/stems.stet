@@ -1,6 +1,6 @@
 // Where the stones go in a row that has a stem. The row is one taper, which is dealt out to its
 // stems and arms in turn. Two stretches that meet share the stone that's there.
-part of rows
+part of stringing
 
 // One way to seat a row, and what it's judged by: the stretches that are too short for their end
 // stones, the stones that had to be added to the taper, and the most spare microns in a space.

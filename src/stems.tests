@@ -3,6 +3,7 @@ import ./design { Design, Part, Row, Taper }
 import ./geometry { Edge, Point }
 import ./layout { Stone }
 import ./plan { Plan }
+import ./rows
 import ./ruler
 import ./samples { at, corner, on_rectangle, rubies, smooth }
 import ./sheet
@@ -178,13 +179,13 @@ test "a stem that has no room for a taper's next larger stone takes another of i
 
 test "a taper stays largest in the middle, though a lopsided one would suit its short stem" {
   knots = [smooth(7.5, 2.2), smooth(0.0, 3.3), corner(0.0, 5.5), smooth(10.5, 2.2)]
-  sizes = seats(knots, [2.5, 2, 1.5], :ends, 0.2).map(seat => seat.size)
+  sizes = rows.seats_with_turns(knots, [2.5, 2, 1.5], :ends, 0.2).map(seat => seat.size)
   expect sizes == sizes.reversed() and sizes[sizes.size / 2] == 2.5
 }
 
 test "a taper stays largest in the middle, though a steep arm only has room for small stones" {
   knots = [smooth(1.5, -11.0), smooth(0.0, -12.1), smooth(0.0, -12.1), smooth(1.5, 8.8)]
-  sizes = seats(knots, [2.5, 2, 1.5], :ends, 0.2).map(seat => seat.size)
+  sizes = rows.seats_with_turns(knots, [2.5, 2, 1.5], :ends, 0.2).map(seat => seat.size)
   expect sizes[..(sizes.size + 1) / 2].is_sorted()
     and sizes[sizes.size / 2..].reversed().is_sorted()
 }
@@ -355,8 +356,8 @@ test "any row is one taper, which is largest where a row with no stem would be" 
   knots = cells.map(cell => cell.knot())
   if stems_of(knots).is_empty() { return }
 
-  var sizes =
-    seats(knots, [2.5, 2, 1.5], if is_tail { :tail } else { :ends }, 0.2).map(seat => seat.size)
+  var sizes = rows.seats_with_turns(knots, [2.5, 2, 1.5], if is_tail { :tail } else { :ends }, 0.2)
+    .map(seat => seat.size)
 
   // A closed row's way back from its middle ends in its first stone. One that tapers one way may
   // have room for just that stone.

@@ -1,21 +1,9 @@
 // Sets the stones of a tapering row, and shares out the sizes that run short.
-import ./design { Row }
 import ./geometry { Point, Vector }
 import ./layout { Layout, Stone }
 import ./plan { Gap, Order, Plan, keep_first, stones_at }
-import ./rows { Seat }
-import ./spaces
 import ./stock { Diameter, Radius, Stock, radius }
-
-// The seats of a tapering row, with more wherever they would leave room in this layout. That's
-// judged with full packets, so what's in stock doesn't move them.
-pub fn seats_in(layout: Layout, order: Order, row: Row, sizes: [Diameter]) -> List<Seat> {
-  claim spaces.includes(result, rows.seats(row.knots, sizes, row.taper, layout.margin))
-
-  drawn = rows.seats(row.knots, sizes, row.taper, layout.margin)
-  fitting = fit_sizes(layout, order.part, drawn, sizes)
-  spaces.filled(fitting.layout, fitting.seats, row.knots, drawn, sizes)
-}
+import ./stringing { Seat }
 
 // Returns those of the seats that have room, each in the size that it has with full packets.
 pub fn add(edit plan: Plan, order: Order, wanted: [Seat], sizes: [Diameter]) -> List<Seat> {
@@ -145,15 +133,15 @@ fn set_short(edit plan: Plan, order: Order, seats: [Seat], sizes: [Diameter]) {
 
 // How a taper would be set with full packets: the seats that have room, each in the largest size
 // that fits, a gap for each of the others, and the layout with those seats' places kept.
-data Fitting { seats: List<Seat> = [], gaps: List<Gap> = [], layout: Layout }
+pub data Fitting { seats: List<Seat> = [], gaps: List<Gap> = [], layout: Layout }
 
 // The largest seats get the first pick of the room, and are numbered first, unless they would crowd
 // a stem.
-fn fit_sizes(layout: Layout, part: Size, wanted: [Seat], sizes: [Diameter]) -> Fitting {
+pub fn fit_sizes(layout: Layout, part: Size, wanted: [Seat], sizes: [Diameter]) -> Fitting {
   claim result.accounts_for(part, wanted, sizes)
 
   var fitting = Fitting { layout }
-  turns = rows.crowded_last(wanted.sorted_by(other => -other.size.units), layout.margin)
+  turns = stringing.crowded_last(wanted.sorted_by(other => -other.size.units), layout.margin)
   for at, seat in turns {
     invariant fitting.accounts_for(part, turns[..at], sizes)
 

@@ -55,7 +55,7 @@ test "in any tapering row, short packets serve the places nearest its largest po
   expect filled
     == settings_of(whole, 0).map(setting => setting.0).filter(center => filled.has(center))
 
-  strung = rows.strung(knots, [3, 2.5, 2, 1.5], taper, 0.2)
+  strung = stringing.seats(knots, [3, 2.5, 2, 1.5], taper, 0.2)
   last = strung.size - 1
   twice_strung = match cells.map(cell => cell.across)[..] {
     _ if is_tail => 0
@@ -68,8 +68,7 @@ test "in any tapering row, short packets serve the places nearest its largest po
 
   // Stones that are added on one side don't move the largest point off its place.
   room = on_plate(copy parts[1..], plenty.map(line => line[..])).layout
-  seats =
-    seats_in(room, Order { part: parts.size, kind: "ruby" }, Row { knots, taper }, [3, 2.5, 2, 1.5])
+  seats = rows.seats_with_turns_and_infill(room, parts.size, Row { knots, taper }, [3, 2.5, 2, 1.5])
   var kept = List<Int>()
   for index, seat in seats {
     if strung.get(kept.size)?.center == seat.center { kept.push(index) }
