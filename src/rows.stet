@@ -1,15 +1,15 @@
 // Sets a row, in these steps:
 // 1. Seats are strung along its path (stringing.stet).
-// 2. A turn that they cut off gets a seat, and then so does any room in a taper (spaces.stet).
+// 2. A turn that they cut off gets a seat, and then so does any room in a taper (extra_seats.stet).
 // 3. The stones are set, in one size here, or as a taper (tapers.stet).
 // 4. Any room that's left gets a warning (bare.stet).
 import ./bare { has_no_bare_stem }
 import ./curve { Knot }
 import ./design { Row, Taper }
+import ./extra_seats
 import ./geometry { Vector }
 import ./layout { Layout, Margin }
 import ./plan { Order, Plan }
-import ./spaces
 import ./stock { Diameter }
 import ./stringing { Seat }
 import ./tapers
@@ -44,7 +44,7 @@ pub spec fn is_accounted_for(plan: Plan, part: Size, row: Row, sizes: [Diameter]
   } else {
     drawn = seats_with_turns(row.knots, sizes, row.taper, margin)
     any seats: List<Seat> {
-      spaces.includes(seats, drawn) and plan.accounts_for(part, tapers.centers(seats), 0)
+      extra_seats.includes(seats, drawn) and plan.accounts_for(part, tapers.centers(seats), 0)
     }
   }
 }
@@ -56,7 +56,7 @@ pub fn seats_with_turns(
   taper: Taper,
   margin: Margin,
 ) -> List<Seat> {
-  spaces.with_turns(knots, stringing.seats(knots, sizes, taper, margin), sizes, margin)
+  extra_seats.with_turns(knots, stringing.seats(knots, sizes, taper, margin), sizes, margin)
 }
 
 // Those of a taper, with more wherever they would leave room in this layout. That's judged with
@@ -67,11 +67,11 @@ pub fn seats_with_turns_and_infill(
   row: Row,
   sizes: [Diameter],
 ) -> List<Seat> {
-  claim spaces.includes(result, seats_with_turns(row.knots, sizes, row.taper, layout.margin))
+  claim extra_seats.includes(result, seats_with_turns(row.knots, sizes, row.taper, layout.margin))
 
   drawn = seats_with_turns(row.knots, sizes, row.taper, layout.margin)
   fitting = tapers.fit_sizes(layout, part, drawn, sizes)
-  spaces.filled(fitting.layout, fitting.seats, row.knots, drawn, sizes)
+  extra_seats.with_infill(fitting.layout, fitting.seats, row.knots, drawn, sizes)
 }
 
 // The sizes that a row of one size picks among. If the size that suits its strung seats reaches
