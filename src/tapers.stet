@@ -14,7 +14,12 @@ pub fn add(edit plan: Plan, order: Order, wanted: [Seat], sizes: [Diameter]) -> 
     and is_whole_or_full_size(plan, order.part, fitting.seats)
 
   Fitting { seats, gaps, .. } = fit_sizes(plan.layout, order.part, wanted, sizes)
+  spec before = plan
   plan.gaps.extend(gaps)
+  prove identical(plan.gaps[..], before.gaps + gaps)
+  prove identical(gaps.filter(gap => gap.part == order.part)[..], gaps[..])
+  prove plan.tally(order.part) + stones_in(seats) == before.tally(order.part) + stones_in(wanted)
+
   if not set_in_full(edit plan, order, seats, sizes) { set_short(edit plan, order, seats, sizes) }
   seats
 }
