@@ -114,7 +114,7 @@ test "in any design, a place that's short of its stone still has room for it" (
   }
 
   parts = sketches.map(sketch => sketch.part()) + [Part { ..rubies(:pave, 1, 1), kind: "diamond" }]
-  plan = arrange(Design { outline: heart(), parts }, stock_of(packets.map(line => line[..])))
+  plan = arrange(Design { outline: heart(), parts }, stock_of(packets))
 
   var taken = plan.layout.stones.map(stone => (stone.center, F64(stone.radius)))
   for gap in plan.gaps {
@@ -149,8 +149,8 @@ test "in any design, short packets only leave stones out, and move no others" (
   }
 
   design = Design { outline: heart(), parts }
-  whole = arrange(design, stock_of(plenty.map(line => line[..])))
-  short = arrange(design, stock_of(few.map(line => line[..])))
+  whole = arrange(design, stock_of(plenty))
+  short = arrange(design, stock_of(few))
   for index in 0..parts.size {
     (wanted, given) = (settings_of(whole, index), settings_of(short, index))
     expect given == wanted.filter(setting => given.has(setting))

@@ -40,7 +40,7 @@ fn maybe_opal(edit rng: Rng, knots: [Knot]) -> List<Part> {
 
 fn with_packets(parts: List<Part>, count: fn() -> Int) -> Plan {
   packets = sizes.map(size => "R{size},ruby,{size},{count()}") + ["O,opal,1,2"]
-  on_plate(parts, packets.map(line => line[..]))
+  on_plate(parts, packets)
 }
 
 // The row's stones that are set or to buy, on both sides.

@@ -45,7 +45,7 @@ fn page_of(kinds: [Text], seed: u64) -> Text {
   rng.shuffle(edit lines)
   design = Design { outline: square_knots(40.0), parts }
   pricing = Pricing { job_name: "job", rates: Rates { fine_gold_per_gram: 1 } }
-  page(design, arrange(design, stock_of(lines.map(line => line[..]))), pricing).into_text()
+  page(design, arrange(design, stock_of(lines)), pricing).into_text()
 }
 
 const yellow = "#f2d024"
@@ -150,7 +150,7 @@ test "the setting map's colors tell kinds apart, and the quote's follow their na
   })
 
   design = Design { outline: square_knots(40.0), parts }
-  plan = arrange(design, stock_of(kinds.map(kind => "{kind},{kind},4,1").map(line => line[..])))
+  plan = arrange(design, stock_of(kinds.map(kind => "{kind},{kind},4,1")))
   on_map = between(paper.page(design, plan).into_text(), "<circle ", "/>")
   expect on_map.flat_map(circle => between(circle, "fill=\"", "\""))
     == ["#dcbdf2", "#fcd09a", "#b0c6f7", "#fddbe9", "#dddddd", "#dcbdf2"]

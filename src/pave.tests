@@ -2,7 +2,7 @@ import ./arrange { arrange }
 import ./design { Design, Part }
 import ./samples { at, rubies, square_knots, stock_of }
 
-fn on_small_plate(parts: List<Part>, packets: [Str]) -> Plan {
+fn on_small_plate(parts: List<Part>, packets: [Text]) -> Plan {
   arrange(Design { outline: square_knots(14.0), parts }, stock_of(packets))
 }
 

@@ -3,7 +3,7 @@ import ./design { Part }
 import ./samples { at, rubies, square_knots, stock_of }
 import ./sketches { any_job }
 
-fn on_plate(parts: List<Part>, packets: [Str]) -> List<Gem> {
+fn on_plate(parts: List<Part>, packets: [Text]) -> List<Gem> {
   design = Design { outline: square_knots(14.0), parts }
   gems(design, arrange(design, stock_of(packets)))
 }

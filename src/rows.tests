@@ -3,7 +3,7 @@ import ./design { Part, Row }
 import ./plan { Plan }
 import ./samples { at, corner, on_plate, rubies, smooth }
 
-const plenty = ["A,ruby,3,99", "B,ruby,2,99", "C,ruby,1,99"]
+const plenty: List<Text> = ["A,ruby,3,99", "B,ruby,2,99", "C,ruby,1,99"]
 
 fn row(knots: List<Knot>, taper: Taper) -> Part { rubies(:row(Row { knots, taper }), 3, 1) }
 

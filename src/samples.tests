@@ -23,7 +23,7 @@ pub fn square_knots(side: F64) -> List<Knot> {
 pub fn square(side: F64) -> Outline { Outline.through(square_knots(side)) }
 
 // Each line is a packet's label, kind, size and count.
-pub fn stock_of(lines: [Str]) -> Stock {
+pub fn stock_of(lines: [Text]) -> Stock {
   Stock.from_csv("packet,kind,size_mm,count\n" + lines.join("\n"))
 }
 
@@ -32,12 +32,12 @@ pub fn rubies(form: Form, largest: Diameter, smallest: Diameter) -> Part {
 }
 
 // Arranges the parts on a plate of 40 by 40 mm, with a margin of 0.2 mm.
-pub fn on_plate(parts: List<Part>, packets: [Str]) -> Plan {
+pub fn on_plate(parts: List<Part>, packets: [Text]) -> Plan {
   arrange(Design { outline: square_knots(40.0), margin: 0.2, parts }, stock_of(packets))
 }
 
 // The same on a plate of 30 by 40 mm.
-pub fn on_rectangle(parts: List<Part>, packets: [Str]) -> Plan {
+pub fn on_rectangle(parts: List<Part>, packets: [Text]) -> Plan {
   arrange(Design { outline: [corner(15.0, -20.0), corner(15.0, 20.0)], parts }, stock_of(packets))
 }
 

@@ -2,7 +2,7 @@ import ./arrange { arrange }
 import ./design { Cluster, Part }
 import ./samples { at, rubies, square_knots, stock_of }
 
-fn sheet_of(parts: List<Part>, packets: [Str], percent: SparePercent = 0) -> Text {
+fn sheet_of(parts: List<Part>, packets: [Text], percent: SparePercent = 0) -> Text {
   design = Design { outline: square_knots(20.0), parts }
   text(design, arrange(design, stock_of(packets)), percent)
 }

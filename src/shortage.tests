@@ -89,7 +89,7 @@ test "c anywhere on a missing main stone's place adds a halo, and the place keep
 
 test "a missing stone that wouldn't fit keeps no place, whether or not its packet is listed" {
   pave = Part { form: :pave, kind: "diamond", largest: 3, smallest: 3 }
-  packets = ["D,diamond,3,999", each("R,ruby,6,0", "R,ruby,5,9")]
+  packets: List<Text> = ["D,diamond,3,999", each("R,ruby,6,0", "R,ruby,5,9")]
   plan = on_rectangle([rubies(:main_stone(at(13.0, 0.0)), 6, 6), pave], packets)
   expect plan.missing(0, :near_edge) == 2 and plan.missing(0, :out_of_stock) == 0
   expect settings(plan) == settings(on_rectangle([pave], packets))
@@ -97,7 +97,7 @@ test "a missing stone that wouldn't fit keeps no place, whether or not its packe
 
 test "pavé that has run out keeps no place from the next" {
   diamonds = Part { form: :pave, kind: "diamond", largest: 3, smallest: 3 }
-  packets = ["R,ruby,3,9", "D,diamond,3,999"]  // The rubies fill just the top line.
+  packets: List<Text> = ["R,ruby,3,9", "D,diamond,3,999"]  // The rubies fill just the top line.
   plan = on_rectangle([rubies(:pave, 3, 3), diamonds], packets)
   expect settings_of(plan, 0).size == 9 and plan.layout.waiting.is_empty()
   expect settings(plan) == settings(on_rectangle([diamonds], packets))

@@ -66,8 +66,7 @@ test "a row's only stone can leave room after it" {
 
 test "a stem's stone that steps down can leave room on the arm beside it" {
   design = taper_through([corner(9.0, -9.0), corner(0.0, 18.0), corner(0.0, -6.0)])
-  packets =
-    ["A,diamond,4,99", "C,diamond,2,99", "D,diamond,1.5,99", "E,diamond,1,99"].map(line => line[..])
+  packets: List<Text> = ["A,diamond,4,99", "C,diamond,2,99", "D,diamond,1.5,99", "E,diamond,1,99"]
   expect sheet.problems(arrange(design, stock_of(packets + ["B,diamond,3,99"])), 0).is_empty()
   expect sheet.problems(arrange(design, stock_of(packets + ["B,diamond,3,2"])), 0) == [bare_row]
 }
@@ -105,7 +104,7 @@ test "a short taper gets the largest stone that fits between its ends" {
 
 test "a stone that's added to a taper is its largest point, and can be short like any other" {
   row = rubies(:row(Row { knots: upright(4.5), taper: :ends }), 3, 1.25)
-  packets = ["A,ruby,3,9", "B,ruby,2.5,1", "C,ruby,1.25,4"].map(line => line[..])
+  packets: List<Text> = ["A,ruby,3,9", "B,ruby,2.5,1", "C,ruby,1.25,4"]
   expect sheet.problems(on_plate([row], packets), 0)
     == ["2 left out, short of stock (2 of 2.50 mm)"]
   expect reading(on_plate([row], packets + ["D,ruby,2,2"])) == "1.25 2 1.25"
@@ -224,8 +223,8 @@ test "in any taper, room that short packets leave for another stone has a warnin
   others = ["E,ruby,1,{[999, 999, 1 + rng.below(40)][rng.below(3)]}", "O,opal,2,2"]
   few = packets.map(packet => "{packet},{[999, 1 + rng.below(9), 1][rng.below(3)]}") + others
   plenty = packets.map(packet => "{packet},999") + ["E,ruby,1,999", "O,opal,2,2"]
-  short = on_plate(parts, few.map(line => line[..]))
-  whole = on_plate(parts, plenty.map(line => line[..]))
+  short = on_plate(parts, few)
+  whole = on_plate(parts, plenty)
   expect not sheet.problems(whole, 0).has(bare_row)
 
   least = settings_of(short, 0).map(setting => setting.1).min() else return

@@ -2,7 +2,7 @@ import ./design { Row }
 import ./samples { at, corner, on_plate, rubies }
 
 // A row that has room for 14 pairs of 2 mm.
-fn row_from(packets: [Str], size: Diameter = 2) -> Layout {
+fn row_from(packets: [Text], size: Diameter = 2) -> Layout {
   row = Row { knots: [corner(8.0, -15.0), corner(8.0, 15.0)], taper: :even }
   on_plate([rubies(:row(row), size, size)], packets).layout
 }

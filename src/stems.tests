@@ -8,7 +8,7 @@ import ./ruler
 import ./samples { at, corner, on_rectangle, rubies, smooth }
 import ./sheet
 
-const plenty = ["A,ruby,2.5,200", "B,ruby,2,200", "C,ruby,1.5,200"]
+const plenty: List<Text> = ["A,ruby,2.5,200", "B,ruby,2,200", "C,ruby,1.5,200"]
 
 fn even_row(knots: List<Knot>) -> Part { rubies(:row(Row { knots, taper: :even }), 2, 2) }
 
@@ -160,7 +160,7 @@ test "a row may have several stems" {
   expect on_right(plan).size == 8 and plan.gaps.is_empty()
 }
 
-const wide_range = ["A,ruby,4,200", "B,ruby,3,200", "C,ruby,2,200", "D,ruby,1,200"]
+const wide_range: List<Text> = ["A,ruby,4,200", "B,ruby,3,200", "C,ruby,2,200", "D,ruby,1,200"]
 
 test "a stem that has no room for a taper's next larger stone takes another of its own" {
   knots = [
@@ -190,7 +190,7 @@ test "a taper stays largest in the middle, though a steep arm only has room for 
     and sizes[sizes.size / 2..].reversed().is_sorted()
 }
 
-fn warnings_of(parts: List<Part>, packets: [Str]) -> List<Text> {
+fn warnings_of(parts: List<Part>, packets: [Text]) -> List<Text> {
   sheet.warnings(Design { parts }, on_rectangle(parts, packets))
 }
 
@@ -220,7 +220,7 @@ test "a stem isn't bare where a main stone takes the room that its stones gave u
   knots = [corner(0.0, 16.0), corner(0.0, 11.8), corner(10.0, -15.0)]
   row = rubies(:row(Row { knots, taper: :tail }), 4, 1)
   opal = Part { ..rubies(:main_stone(at(0.0, 13.9)), 2, 2), kind: "opal" }
-  packets = ["A,ruby,4,200", "D,ruby,1,200", "O,opal,2,2"]
+  packets: List<Text> = ["A,ruby,4,200", "D,ruby,1,200", "O,opal,2,2"]
   expect stones_on(on_rectangle([row, opal], packets), [11_800, 16_000]).map(stone => stone.radius)
     == [500, 1000, 500]
   expect warnings_of([row, opal], packets).is_empty()
@@ -320,7 +320,7 @@ test "in any taper with short packets, a stem that has room for another stone is
   knots = cells.map(cell => cell.knot())
   row = rubies(:row(Row { knots, taper: if is_tail { :tail } else { :ends } }), 4, 1)
   packets = ["A,ruby,4,{counts[0]}", "B,ruby,3,{counts[1]}", "C,ruby,2,{counts[2]}", "D,ruby,1,200"]
-  plan = on_rectangle([row], packets.map(line => line[..]))
+  plan = on_rectangle([row], packets)
   if stems_of(knots).any(stem => has_room_for_another(plan, stem)) {
     expect plan.is_bare(0, :on_stem) or not plan.gaps.is_empty()
   }

@@ -47,8 +47,8 @@ test "in any tapering row, short packets serve the places nearest its largest po
   packets = ["A,ruby,3", "B,ruby,2.5", "C,ruby,2", "D,ruby,2", "E,ruby,1.5"]
   plenty = packets.map(packet => "{packet},999") + ["O,opal,1,2"]
   few = List.filled_by(5, index => "{packets[index]},{counts[index]}") + ["O,opal,1,2"]
-  whole = on_plate(parts, plenty.map(line => line[..]))
-  short = on_plate(parts, few.map(line => line[..]))
+  whole = on_plate(parts, plenty)
+  short = on_plate(parts, few)
 
   // The stones that are set are in the same places, and numbered in the same order.
   filled = settings_of(short, 0).map(setting => setting.0)
@@ -67,7 +67,7 @@ test "in any tapering row, short packets serve the places nearest its largest po
   }
 
   // Stones that are added on one side don't move the largest point off its place.
-  room = on_plate(copy parts[1..], plenty.map(line => line[..])).layout
+  room = on_plate(copy parts[1..], plenty).layout
   seats = rows.seats_with_turns_and_infill(room, parts.size, Row { knots, taper }, [3, 2.5, 2, 1.5])
   var kept = List<Int>()
   for index, seat in seats {

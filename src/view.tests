@@ -116,11 +116,8 @@ fn short_of_sizes(count: Int, rates: Rates? = none) -> Desk {
   ].map(((x, y)) => corner(x, y))
   row = rubies(:row(Row { knots, taper: :tail }), 5, 1)
   packets = List.filled_by(count, index => "R{index},ruby,{Mm.units(100 + 400 * index / count)},2")
-  var desk = Desk.new(
-    Design { outline: square_knots(196.0), parts: [row] },
-    stock_of(packets.map(line => line[..])),
-    rates,
-  )
+  var desk =
+    Desk.new(Design { outline: square_knots(196.0), parts: [row] }, stock_of(packets), rates)
   _ = desk.press("\t")
   desk
 }
