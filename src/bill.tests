@@ -2,6 +2,7 @@ import json
 import ./arrange { arrange }
 import ./design { Part }
 import ./desk { example_design, example_rates, example_stock }
+import ./reader { cells, section }
 import ./samples { at, square_knots }
 import ./sketches { any_priced_job }
 import ./stock { Stock }
@@ -18,12 +19,8 @@ fn drop_from(packets: Str) -> Text {
   )
 }
 
-// The cells of each line of the table that aren't empty. Two spaces set them apart.
-fn cells(text: Str) -> List<List<Text>> {
-  table_text = text.split_text("\n\n").get(1) else panic("the table comes after the heading")
-  table_text.lines()[1..]
-    .map(line => line.split_text("  ").map(cell => "{cell.trim()}").filter(cell => cell != ""))
-}
+// The table's rows, after its headings.
+fn charge_rows(text: Str) -> List<List<Text>> { cells(section(text, " Amount")) }
 
 test "the example's quote has its name, its size, its lines and a note" {
   expect drop_from(example_stock) == """
@@ -64,8 +61,8 @@ test "the quote says what's lacking, and which amounts are unknown for that" {
     ("400,0.005,30000", "400,,", 0, "no rate or weight is listed for the 1.00 mm diamond."),
   )
   text = drop_from(example_stock.replace(listed, changed))
-  unknown = cells(text).filter(found => found.last() == "unknown").map(found => found[0])
-  expect unknown == [cells(text)[line][0], "Subtotal", "GST", "Total"]
+  unknown = charge_rows(text).filter(found => found.last() == "unknown").map(found => found[0])
+  expect unknown == [charge_rows(text)[line][0], "Subtotal", "GST", "Total"]
   expect text.contains(note) and text.count("Price unknown") == 1 and text.contains("₹79,065")
 }
 
@@ -78,7 +75,7 @@ test "stones with no packet come last, and a free stone needs no weight" {
   stock = Stock.from_csv("packet,kind,size_mm,count,rate_per_carat\nC,own,2,2,0")
   text =
     quoted(Design { outline: square_knots(20.0), parts }, stock, Rates { fine_gold_per_gram: 1 })
-  expect cells(text)[..2] == [
+  expect charge_rows(text)[..2] == [
     ["2.00 mm own", "2", "0", "-", "₹0/ct", "₹0"],
     ["3.00 mm opal", "2", "2", "unknown", "unknown", "unknown"],
   ]
@@ -99,7 +96,7 @@ fn nearest(numerator: i128, denominator: i128) -> i128 {
 test "in any job, the customer can work out each amount from the printed figures" (seed: u64) {
   (design, stock, rates) = any_priced_job(seed)
   text = quoted(design, stock, rates)
-  rows = cells(text)
+  rows = charge_rows(text)
   stones = rows[..rows.size - 8]
   [gold, wastage, making, mains, others, subtotal, gst, total] =
     rows[rows.size - 8..] else panic("those are eight rows")
@@ -143,7 +140,7 @@ test "in any job, the customer can work out each amount from the printed figures
 // Each kind and size that's charged, with how many stones of it.
 fn charged(text: Str) -> Map<Text, Int> {
   var counts = Map<Text, Int>()
-  for line in cells(text) {
+  for line in charge_rows(text) {
     if line[0].contains(" mm ") { counts.get_or_insert(line[0], 0) += Int(figure(line[1], 0)) }
   }
 
@@ -173,7 +170,7 @@ test "in any job, the quote charges the job sheet's stones and those that it say
     }
   }
 
-  rows = cells(text)
+  rows = charge_rows(text)
   expect charged(text) == expected
     and rows[rows.size - 5][..2] == ["Setting, main stones", "{mains}"]
   expect rows[..rows.size - 8].sum(line => Int(figure(line[2], 0))) == to_buy

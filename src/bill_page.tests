@@ -4,13 +4,9 @@ import ./arrange { arrange }
 import ./design { Part }
 import ./desk { example_design, example_rates, example_stock }
 import ./rates { Rates }
+import ./reader { between }
 import ./samples { at, square_knots, stock_of }
 import ./sketches { any_priced_job }
-
-// The text between each `open` and the `close` after it.
-fn between(text: Str, open: Str, close: Str) -> List<Text> {
-  text.split_text(open).list()[1..].map(rest => "{rest.cut_text(close).0}")
-}
 
 test "the picture has an emerald that's still to buy, just as if it were set" {
   design = json.decode<Design>(example_design)

@@ -7,6 +7,7 @@ import ./design { Design, Part, Row }
 import ./desk { Desk, example_design, example_stock }
 import ./paper
 import ./plan { Bareness, Plan }
+import ./reader { between, cells, section }
 import ./ruler
 import ./samples { at, corner, rubies, square_knots }
 import ./sheet
@@ -17,22 +18,6 @@ import ./stock { Carats, Stock }
 fn arranged(seed: u64) -> (Design, Plan) {
   (design, stock) = any_job(seed)
   (design, arrange(design, stock))
-}
-
-// The text between each `open` and the `close` after it.
-fn between(text: Str, open: Str, close: Str) -> List<Text> {
-  text.split_text(open).list()[1..].map(rest => "{rest.cut_text(close).0}")
-}
-
-// The lines under a heading, or none if there's no such section.
-fn section(text: Str, heading: Str) -> List<Text> {
-  body = between(text, "{heading}\n", "\n\n").first() else return []
-  body.lines().map(line => "{line}")
-}
-
-// The cells of each line that aren't empty. Two spaces set them apart.
-fn cells(lines: [Text]) -> List<List<Text>> {
-  lines.map(line => line.split_text("  ").map(cell => "{cell.trim()}").filter(cell => cell != ""))
 }
 
 fn number(text: Str) -> F64 { text.to_float() else panic("{text} isn't a number") }

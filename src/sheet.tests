@@ -1,5 +1,6 @@
 import ./arrange { arrange }
 import ./design { Cluster, Part }
+import ./reader { section }
 import ./samples { at, rubies, square_knots, stock_of }
 
 fn sheet_of(parts: List<Part>, packets: [Text], percent: SparePercent = 0) -> Text {
@@ -7,22 +8,18 @@ fn sheet_of(parts: List<Part>, packets: [Text], percent: SparePercent = 0) -> Te
   text(design, arrange(design, stock_of(packets)), percent)
 }
 
-fn section(sheet: Str, heading: Str) -> Text {
-  (_, some(rest)) = sheet.cut_text("{heading}\n") else panic("there's no {heading}")
-  rest.cut_text("\n\n").0.trim_end()
-}
-
 test "the sheet lists the stones to issue, the metal and each setting" {
   parts = [rubies(:main_stone(at(0.0, -4.0)), 6, 6), rubies(:main_stone(at(5.0, 5.0)), 2, 2)]
   sheet = sheet_of(parts, ["S,ruby,2,9", "L,ruby,6,1"])
-  expect section(sheet, "PENDANT JOB SHEET") == "20.00 by 20.00 mm, 3 stones, margin 0.20 mm"
-  expect section(sheet, "STONES TO ISSUE") == """
+  expect section(sheet, "PENDANT JOB SHEET").join("\n")
+    == "20.00 by 20.00 mm, 3 stones, margin 0.20 mm"
+  expect section(sheet, "STONES TO ISSUE").join("\n") == """
     Packet  Kind  Size mm  Issue  Left   Carats  Settings
     S       ruby     2.00      2     7  unknown  2-3
     L       ruby     6.00      1     0  unknown  1
     Total                      3        unknown
     """
-  expect section(sheet, "METAL") == """
+  expect section(sheet, "METAL").join("\n") == """
     18K gold, 15.6 g/cm³               Grams
     Plate of 400.0 mm², 1.20 mm thick  7.488
     Less the seats                     0.377
@@ -30,7 +27,7 @@ test "the sheet lists the stones to issue, the metal and each setting" {
     Fine gold in that                  5.333
     The bail, collets and wastage are not included.
     """
-  expect section(sheet, "AND THE TOP") == """
+  expect section(sheet, "AND THE TOP").join("\n") == """
     No.  Packet  Stone         Right mm  Down mm
       1  L       6.00 mm ruby      0.00     6.00
       2  S       2.00 mm ruby      5.00    15.00
@@ -46,7 +43,7 @@ test "spares have a column and a note, which names each packet that has too few"
     rubies(:main_stone(at(2.0, 5.0)), 1, 1),
   ]
   sheet = sheet_of(parts, ["T,ruby,1,2", "S,ruby,2,9", "L,ruby,6,1"], 5)
-  expect section(sheet, "STONES TO ISSUE") == """
+  expect section(sheet, "STONES TO ISSUE").join("\n") == """
     Packet  Kind  Size mm  Issue  Spare  Left   Carats  Settings
     T       ruby     1.00      2      0     0  unknown  4-5
     S       ruby     2.00      2      1     6  unknown  2-3
@@ -63,7 +60,7 @@ test "the sheet says what was left out" {
     rubies(:main_stone(at(9.5, 0.0)), 2, 2),
     rubies(:border, 30, 30),
   ]
-  expect section(sheet_of(parts, ["S,ruby,2,4"]), "NOT SET AS DRAWN") == """
+  expect section(sheet_of(parts, ["S,ruby,2,4"]), "NOT SET AS DRAWN").join("\n") == """
     Part 1, ruby cluster: 3 left out, short of stock (3 of 2.00 mm)
     Part 2, ruby main stone: 2 left out, outside the outline or too near its edge
     Part 3, ruby border: no room for any stones
