@@ -4,15 +4,14 @@ import ./arrange { arrange }
 import ./bare
 import ./curve { Knot }
 import ./design { Design, Part, Row, Taper }
-import ./desk { example_stock }
-import ./plan { Plan }
 import ./geometry { Edge, Point }
 import ./rows
 import ./ruler { Disc }
-import ./samples { at, corner, on_plate, rubies, smooth, square_knots, stock_of }
+import ./samples {
+  at, corner, from_example_stock, on_plate, one_row, rubies, smooth, square_knots, stock_of,
+}
 import ./sheet
 import ./sketches { any_slim_curve, any_wide_curve }
-import ./stock { Diameter, Stock }
 import ./stretches
 
 const wide_space = "a wide space leaves part of the row bare"
@@ -20,13 +19,6 @@ const wide_space = "a wide space leaves part of the row bare"
 fn ring() -> List<Knot> {
   [smooth(10.0, -5.0), smooth(15.0, 0.0), smooth(10.0, 5.0), smooth(5.0, 0.0), smooth(10.0, -5.0)]
 }
-
-fn diamonds(knots: List<Knot>, taper: Taper, largest: Diameter, smallest: Diameter) -> Design {
-  row = Part { form: :row(Row { knots, taper }), kind: "diamond", largest, smallest }
-  Design { outline: square_knots(40.0), parts: [row] }
-}
-
-fn from_example_stock(design: Design) -> Plan { arrange(design, Stock.from_csv(example_stock)) }
 
 test "a ring, an infinity sign and a window have one stone on their first point, and no warning" {
   infinity: List<Knot> = [
@@ -44,20 +36,20 @@ test "a ring, an infinity sign and a window have one stone on their first point,
     corner(0.0, -5.0),
   ]
   (knots, count) = each((ring(), 28), (infinity, 31), (window, 27))
-  plan = from_example_stock(diamonds(knots, :even, 2, 2))
+  plan = from_example_stock(one_row(knots, :even, "diamond", 2, 2))
   expect plan.layout.stones.size == count and plan.layout.stones[0].center == knots[0].at
   expect sheet.problems(plan, 0).is_empty()
 }
 
 test "a ring near the edge takes the largest size that fits" {
   outline = [corner(16.0, -12.0), corner(16.0, 12.0)]
-  plan = from_example_stock(Design { ..diamonds(ring(), :even, 2, 1), outline })
+  plan = from_example_stock(Design { ..one_row(ring(), :even, "diamond", 2, 1), outline })
   expect plan.layout.stones.map(stone => stone.radius) == List.filled(36, 750)
   expect sheet.problems(plan, 0).is_empty()
 }
 
 test "a ring that tapers to its last point ends with its smallest stone beside its largest" {
-  plan = from_example_stock(diamonds(ring(), :tail, 2.5, 1))
+  plan = from_example_stock(one_row(ring(), :tail, "diamond", 2.5, 1))
   expect sheet.problems(plan, 0).is_empty()
 
   // Clockwise from the top.
@@ -222,13 +214,13 @@ test "a first point that's just past a sharp corner keeps the margin from the la
   (top, side) = (corner(10.0, -8.0), corner(15.6, 0.0))
   start = top.at.vector().mix(side.at.vector(), F64(each(1..10)) / 50.0) / 1000.0
   knots = [corner(start.x, start.y), side, corner(10.0, 8.0), corner(4.4, 0.0), top]
-  plan = from_example_stock(diamonds(knots + [knots[0]], :even, 2, 2))
+  plan = from_example_stock(one_row(knots + [knots[0]], :even, "diamond", 2, 2))
   expect sheet.problems(plan, 0).is_empty()
 }
 
 test "a stone that doesn't fit at a sharp join is still reported" {
   knots = [corner(10.0, -10.0), corner(14.0, 10.0), corner(6.0, 10.0), corner(10.0, -10.0)]
-  plan = from_example_stock(diamonds(knots, :even, 2, 2))
+  plan = from_example_stock(one_row(knots, :even, "diamond", 2, 2))
   expect plan.layout.stones[0].center == at(10.0, -10.0)
   expect sheet.problems(plan, 0) == ["4 left out, too near another stone"]
 }
@@ -236,7 +228,7 @@ test "a stone that doesn't fit at a sharp join is still reported" {
 test "a closed row that's too short for three stones has two, or just its first" {
   (length, count) = each((0.0, 2), (2.0, 2), (2.5, 4), (3.3, 4), (4.0, 4))
   knots = [corner(8.0, 0.0), corner(8.0, length), corner(8.0, 0.0)]
-  plan = from_example_stock(diamonds(knots, each(Taper.all), 2, 2))
+  plan = from_example_stock(one_row(knots, each(Taper.all), "diamond", 2, 2))
   expect plan.layout.stones.size == count and sheet.problems(plan, 0).is_empty()
 }
 
@@ -255,7 +247,7 @@ test "a loop that's too thin for its stones reports them, and isn't just its fir
 
 test "a row that's wholly on the center line still reports its way back" {
   knots = [corner(0.0, 0.0), corner(0.0, 10.0), corner(0.0, 0.0)]
-  plan = from_example_stock(diamonds(knots, :even, 2, 2))
+  plan = from_example_stock(one_row(knots, :even, "diamond", 2, 2))
   expect plan.gaps.any(gap => gap.center == at(0.0, 0.0).vector())
 }
 
@@ -267,7 +259,8 @@ test "a closed row's first stone gets the room before a joint that's beside it" 
     corner(0.0, 1.0),
     corner(0.0, 0.0),
   ]
-  plan = from_example_stock(diamonds(each(knots, knots.reversed()), each(Taper.all), 2, 2))
+  plan =
+    from_example_stock(one_row(each(knots, knots.reversed()), each(Taper.all), "diamond", 2, 2))
   expect plan.layout.stones[0].center == at(0.0, 0.0)
   expect plan.gaps.any(gap => gap.center == at(0.0, 1.0).vector())
 }

@@ -4,7 +4,8 @@ import ./curve { Knot }
 import ./geometry { Point }
 import ./outline { Outline }
 import ./arrange { arrange }
-import ./design { Design, Form, Part }
+import ./design { Design, Form, Part, Row, Taper }
+import ./desk { example_stock }
 import ./plan { Plan }
 import ./stock { Diameter, Stock }
 
@@ -31,6 +32,20 @@ pub fn rubies(form: Form, largest: Diameter, smallest: Diameter) -> Part {
   Part { form, kind: "ruby", largest, smallest }
 }
 
+// A design that's just one row, on a plate of 40 by 40 mm.
+pub fn one_row(
+  knots: List<Knot>,
+  taper: Taper,
+  kind: Text,
+  largest: Diameter,
+  smallest: Diameter,
+) -> Design {
+  row = Part { form: :row(Row { knots, taper }), kind, largest, smallest }
+  Design { outline: square_knots(40.0), parts: [row] }
+}
+
+pub fn from_example_stock(design: Design) -> Plan { arrange(design, Stock.from_csv(example_stock)) }
+
 // Arranges the parts on a plate of 40 by 40 mm, with a margin of 0.2 mm.
 pub fn on_plate(parts: List<Part>, packets: [Text]) -> Plan {
   arrange(Design { outline: square_knots(40.0), margin: 0.2, parts }, stock_of(packets))
@@ -50,4 +65,13 @@ pub fn settings_of(plan: Plan, part: Size) -> List<(Point, Int)> {
   plan.layout.stones
     .filter(stone => stone.part == part)
     .map(stone => (stone.center, Int(stone.radius)))
+}
+
+// The diameters on the right half, from the top down, and then from the outside in.
+pub fn reading(plan: Plan) -> Text {
+  plan.layout.stones
+    .filter(stone => stone.center.x >= 0)
+    .sorted_by(stone => (stone.center.y, -stone.center.x))
+    .map(stone => "{F64(stone.radius) / 500.0}")
+    .join(" ")
 }

@@ -13,7 +13,7 @@ import ./quote { Quote }
 import ./rates { Rates }
 import ./requisition
 import ./samples {
-  at, corner, labels, on_plate, on_rectangle, rubies, settings_of, square_knots, stock_of,
+  at, corner, labels, on_plate, on_rectangle, reading, rubies, settings_of, square_knots, stock_of,
 }
 import ./shapes { Shape }
 import ./sheet
@@ -125,15 +125,6 @@ fn ruby_row(from: Knot, to: Knot, taper: Taper) -> Part {
 
 fn with_two_mm(count: Int, row: Part) -> Plan {
   on_rectangle([row], ["A,ruby,2.5,20", "B,ruby,2,{count}", "C,ruby,1.5,40"])
-}
-
-// The diameters on the right half, from the top down, and then from the outside in.
-fn reading(plan: Plan) -> Text {
-  plan.layout.stones
-    .filter(stone => stone.center.x >= 0)
-    .sorted_by(stone => (stone.center.y, -stone.center.x))
-    .map(stone => "{F64(stone.radius) / 500.0}")
-    .join(" ")
 }
 
 test "a short size goes beside the largest stones, and on a tie, nearer the first point" {

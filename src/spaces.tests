@@ -4,11 +4,13 @@ import vectors { vec2 }
 import ./arrange { arrange }
 import ./curve { Knot }
 import ./design { Design, Part, Row, Taper }
-import ./desk { Desk, example_stock }
+import ./desk { Desk }
 import ./geometry { Vector }
 import ./plan { Plan }
 import ./ruler { Disc }
-import ./samples { at, corner, on_plate, rubies, settings_of, smooth, square_knots, stock_of }
+import ./samples {
+  at, corner, from_example_stock, on_plate, one_row, reading, rubies, settings_of, smooth, stock_of,
+}
 import ./sheet
 import ./sketches { any_slim_curve, any_wide_curve }
 import ./stock { Diameter, Stock }
@@ -18,8 +20,7 @@ const bare_row = "smaller stones leave part of the row bare"
 
 // A row that tapers from 4 mm to its last point, on a plate of 40 by 40 mm.
 fn taper_through(knots: List<Knot>, smallest: Diameter = 1) -> Design {
-  row = Part { form: :row(Row { knots, taper: :tail }), kind: "diamond", largest: 4, smallest }
-  Design { outline: square_knots(40.0), parts: [row] }
+  one_row(knots, :tail, "diamond", 4, smallest)
 }
 
 fn with_large(count: Int) -> Stock { stock_of(["L,diamond,4,{count}", "S,diamond,1,400"]) }
@@ -45,7 +46,7 @@ test "the arms of a Y get that warning too" {
 
 test "stones that step down and leave no room for another get no warning" {
   design = taper_through([smooth(8.0, -15.0), smooth(8.0, 15.0)], 1.5)
-  plan = arrange(design, Stock.from_csv(example_stock))
+  plan = from_example_stock(design)
   expect plan.layout.stones.size == 24 and sheet.warnings(design, plan).is_empty()
 }
 
@@ -71,33 +72,13 @@ test "a stem's stone that steps down can leave room on the arm beside it" {
   expect sheet.problems(arrange(design, stock_of(packets + ["B,diamond,3,2"])), 0) == [bare_row]
 }
 
-fn from_example_stock(
-  knots: List<Knot>,
-  taper: Taper,
-  kind: Text,
-  largest: Diameter,
-  smallest: Diameter,
-) -> Plan {
-  row = Part { form: :row(Row { knots, taper }), kind, largest, smallest }
-  arrange(Design { outline: square_knots(40.0), parts: [row] }, Stock.from_csv(example_stock))
-}
-
-// The diameters on the right half, from the top down.
-fn reading(plan: Plan) -> Text {
-  plan.layout.stones
-    .filter(stone => stone.center.x >= 0)
-    .sorted_by(stone => stone.center.y)
-    .map(stone => "{F64(stone.radius) / 500.0}")
-    .join(" ")
-}
-
 fn upright(length: F64) -> List<Knot> { [smooth(8.0, 0.0), smooth(8.0, length)] }
 
 test "a short taper gets the largest stone that fits between its ends" {
   (plan, sizes) = each(
-    (from_example_stock(upright(4.5), :ends, "ruby", 3, 1.25), "1.25 2.5 1.25"),
-    (from_example_stock(upright(5.0), :ends, "diamond", 4, 1), "1 2.5 1"),
-    (from_example_stock(upright(4.0), :tail, "ruby", 3, 1.25), "3 1.25 1.25"),
+    (from_example_stock(one_row(upright(4.5), :ends, "ruby", 3, 1.25)), "1.25 2.5 1.25"),
+    (from_example_stock(one_row(upright(5.0), :ends, "diamond", 4, 1)), "1 2.5 1"),
+    (from_example_stock(one_row(upright(4.0), :tail, "ruby", 3, 1.25)), "3 1.25 1.25"),
   )
   expect reading(plan) == sizes and sheet.problems(plan, 0).is_empty()
 }
@@ -127,14 +108,14 @@ test "room that no stone could take without the taper growing again gets a warni
 
 test "a short row that doubles back has a pair at its turn" {
   knots = [corner(0.0, 0.0), corner(3.0, 5.5), corner(3.5, 0.5)]
-  plan = from_example_stock(knots, :even, "ruby", 3, 3)
+  plan = from_example_stock(one_row(knots, :even, "ruby", 3, 3))
   expect plan.layout.stones.size == 5 and sheet.problems(plan, 0).is_empty()
   expect plan.layout.stones.any(stone => stone.center == at(3.0, 5.5))
 }
 
 test "a turn that's too near its twin is reported" {
   knots = [corner(2.5, 2.0), corner(1.0, -1.0), corner(0.0, 2.5)]
-  plan = from_example_stock(knots, :even, "diamond", 2, 2)
+  plan = from_example_stock(one_row(knots, :even, "diamond", 2, 2))
   expect sheet.problems(plan, 0) == ["2 left out, too near another stone"]
   expect plan.gaps.map(gap => gap.center) == [at(1.0, -1.0).vector()]
 }
@@ -148,12 +129,12 @@ test "a row of one size takes a smaller size if that lets it reach its turn" {
 
 test "a row that reaches its turn keeps its size, though a larger would have a stone just there" {
   knots = [corner(0.5, 2.5), corner(6.0, 7.0), corner(0.5, 6.0)]
-  expect reading(from_example_stock(knots, :even, "diamond", 4, 1.5)) == "2.5 2.5"
+  expect reading(from_example_stock(one_row(knots, :even, "diamond", 4, 1.5))) == "2.5 2.5"
 }
 
 test "a taper's only stone is followed by all that fit, if it steps down for want of room" {
   knots = [corner(18.0, 4.5), corner(19.0, 2.5), corner(16.5, 6.0)]
-  plan = from_example_stock(knots, :tail, "diamond", 4, 1.2)
+  plan = from_example_stock(one_row(knots, :tail, "diamond", 4, 1.2))
   expect reading(plan) == "1.5 2.5 1.2" and sheet.problems(plan, 0).is_empty()
 }
 
@@ -174,7 +155,7 @@ test "a wide space in a row of one size gets a warning, which stays when pavé i
   knots = [corner(10.0, 2.0), corner(6.0, 2.0), corner(10.0, 5.0)]
   row = Part { ..rubies(:row(Row { knots, taper: :even }), 2, 2), kind: "diamond" }
   warning = "Part 1, diamond row: a wide space leaves part of the row bare"
-  alone = from_example_stock(knots, :even, "diamond", 2, 2)
+  alone = from_example_stock(one_row(knots, :even, "diamond", 2, 2))
   expect alone.layout.stones.map(stone => stone.center)
     == knots.flat_map(knot => [knot.at, knot.at.mirrored()])
   expect sheet.warnings(Design { parts: [row] }, alone) == [warning]
