@@ -7,7 +7,7 @@ import ./design { Design, Part, Row, Taper }
 import ./geometry { Vector }
 import ./plan { Plan }
 import ./rows
-import ./ruler { Disc, hair }
+import ./ruler { Disc, all_along, hair }
 import ./samples { on_plate, rubies, settings_of, stock_of }
 import ./sheet
 import ./sketches { any_job, any_slim_curve, any_spindly_outline }
@@ -90,18 +90,6 @@ fn on_right(position: Vector) -> Vector { vec2(position.x.abs(), position.y) }
 
 fn is_near(places: [Vector], position: Vector, distance: F64) -> Bool {
   places.any(place => (place - on_right(position)).length() < distance)
-}
-
-// A path's positions, with more between them, since a straight piece may be long.
-fn all_along(path: [Vector]) -> List<Vector> {
-  var positions = copy path
-  for end in 1..path.size {
-    for step in 1..10 {
-      positions.push(path[end - 1].mix(path[end], F64(step) / 10.0))
-    }
-  }
-
-  positions
 }
 
 test "in any job, each part is set or reported wherever it was drawn" (seed: u64) {

@@ -1,11 +1,9 @@
 // No row is left bare without a word, however short or bent it is, and whatever is in its way.
 import random { Rng }
-import vectors { vec2 }
 import ./curve { Knot }
 import ./design { Part, Row, Taper }
-import ./geometry { Vector }
 import ./plan { Plan }
-import ./ruler { Disc }
+import ./ruler { Disc, all_along, clear_margin, may_have_room, with_room }
 import ./samples { at, on_plate, rubies }
 import ./sheet
 import ./sketches { any_short_curve, any_slim_curve, any_wide_curve }
@@ -13,9 +11,6 @@ import ./stock { Diameter }
 import ./stretches
 
 const sizes: List<Diameter> = [4, 3, 2.5, 2, 1.5, 1]
-
-// A center moves by up to a micron when it's rounded.
-const clear_margin = 202.0
 
 fn any_row(edit rng: Rng, knots: List<Knot>, taper: Taper) -> Part {
   (one, other) = (sizes[rng.below(3)], sizes[rng.below(6)])
@@ -52,28 +47,6 @@ fn finished(plan: Plan) -> List<Disc> {
   })
 }
 
-// Positions that are at most this many microns apart.
-pub const sample_step = 20.0
-
-pub fn all_along(path: [Vector]) -> List<Vector> {
-  var positions = copy path
-  for end in 1..path.size {
-    (from, to) = (path[end - 1], path[end])
-    steps = ((to - from).length() / sample_step).ceil().to_int() else panic("a path is finite")
-    for step in 1..steps { positions.push(from.mix(to, F64(step) / F64(steps))) }
-  }
-
-  positions
-}
-
-pub fn has_room(plan: Plan, positions: [Vector], radius: F64, metal: F64) -> Bool {
-  taken = ruler.taken(plan.layout)
-  positions.any(center => {
-    disc = Disc { center, radius }
-    disc.metal_among(taken) >= metal and disc.metal_to_edge(plan.layout.outline) >= metal
-  })
-}
-
 test "any row that has room for another of its smallest stones says so, and no other does" (
   seed: u64,
 ) {
@@ -96,11 +69,9 @@ fn check_any_row(edit rng: Rng) {
   least = finished(plan).map(disc => disc.radius).min_by(radius => radius) else return
   positions = all_along(stretches.joined(stretches.of(knots)))
   if sheet.problems(plan, 0).any(problem => problem.ends_with(" bare")) {
-    // The room may be between two samples, or just for a single stone on the center line.
-    centered = positions.filter(near => near.x.abs() < sample_step).map(near => vec2(0.0, near.y))
-    expect has_room(plan, positions + centered, least, 200.0 - sample_step)
+    expect may_have_room(plan.layout, positions, least)
   } else if plan.gaps.all(gap => gap.part != 0 or gap.reason == :out_of_stock) {
-    expect not has_room(plan, positions, least, clear_margin)
+    expect with_room(plan.layout, positions, least, clear_margin).is_empty()
   }
 }
 
@@ -119,7 +90,7 @@ test "any straight taper is filled as far as it can be without growing again" (s
   for index in 1..row.size {
     (upper, lower) = (row[index - 1], row[index])
     between = all_along([upper.center, lower.center])
-    expect not has_room(plan, between, min(upper.radius, lower.radius), clear_margin)
+    expect with_room(plan.layout, between, min(upper.radius, lower.radius), clear_margin).is_empty()
   }
 
   if x > 8.0 or parts.size > 1 { return }

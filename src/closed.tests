@@ -1,12 +1,11 @@
 // Rows that end on their first point.
 import random { Rng }
 import ./arrange { arrange }
-import ./bare
 import ./curve { Knot }
 import ./design { Design, Part, Row, Taper }
 import ./geometry { Edge, Point }
 import ./rows
-import ./ruler { Disc }
+import ./ruler { Disc, all_along, sample_step, with_room }
 import ./samples {
   at, corner, from_example_stock, on_plate, one_row, rubies, smooth, square_knots, stock_of,
 }
@@ -112,9 +111,9 @@ test "any closed row that has room is set all round, and its last space is like 
   // A short arm can have room between two large stones that only a smaller one could take.
   problems = sheet.problems(plan, 0)
   if not problems.is_empty() {
-    positions = bare.all_along(stretches.joined(stretches.of(row.knots)))
+    positions = all_along(stretches.joined(stretches.of(row.knots)))
     expect problems == [wide_space] and row.taper != :even
-    expect bare.has_room(plan, positions, 750.0, 200.0 - bare.sample_step)
+    expect not with_room(plan.layout, positions, 750.0, 200.0 - sample_step).is_empty()
   }
 
   // The stones, in order along the row.

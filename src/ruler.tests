@@ -66,3 +66,37 @@ pub fn Disc.metal_among(self, others: [Disc]) -> F64 {
   for other in others { least = min(least, @metal_to(other)) }
   least
 }
+
+// Positions that are at most this many microns apart.
+pub const sample_step = 20.0
+
+pub fn all_along(path: [Vector]) -> List<Vector> {
+  var positions = copy path
+  for end in 1..path.size {
+    (from, to) = (path[end - 1], path[end])
+    steps = ((to - from).length() / sample_step).ceil().to_int() else panic("a path is finite")
+    for step in 1..steps { positions.push(from.mix(to, F64(step) / F64(steps))) }
+  }
+
+  positions
+}
+
+// Those of these positions where a stone and its twin would have this much metal all round.
+pub fn with_room(layout: Layout, positions: [Vector], radius: F64, metal: F64) -> List<Vector> {
+  others = taken(layout)
+  positions.filter(center => {
+    disc = Disc { center, radius }
+    disc.metal_among(others) >= metal and disc.metal_to_edge(layout.outline) >= metal
+  })
+}
+
+// Metal that's sure to keep a margin of 0.2 mm, though a center moves by up to a micron when it's
+// rounded.
+pub const clear_margin = 202.0
+
+// Whether a stone could have a margin of 0.2 mm somewhere along these samples. The room may be
+// between two of them, or just for a single stone on the center line.
+pub fn may_have_room(layout: Layout, samples: [Vector], radius: F64) -> Bool {
+  centered = samples.filter(near => near.x.abs() < sample_step).map(near => vec2(0.0, near.y))
+  not with_room(layout, samples + centered, radius, 200.0 - sample_step).is_empty()
+}

@@ -1,13 +1,11 @@
 // Room between a row's stones, which gets another stone or a warning.
 import random
-import vectors { vec2 }
 import ./arrange { arrange }
 import ./curve { Knot }
 import ./design { Design, Part, Row, Taper }
 import ./desk { Desk }
 import ./geometry { Vector }
-import ./plan { Plan }
-import ./ruler { Disc }
+import ./ruler { all_along, clear_margin, may_have_room, with_room }
 import ./samples {
   at, corner, from_example_stock, on_plate, one_row, reading, rubies, settings_of, smooth, stock_of,
 }
@@ -165,30 +163,9 @@ test "a wide space in a row of one size gets a warning, which stays when pavé i
   expect paved.layout.stones.size == 329 and sheet.warnings(Design { parts }, paved) == [warning]
 }
 
-// A row is tried at positions that are at most this many microns apart.
-const sample_step = 25.0
-
 // Positions all along a row, except on its stems.
 fn off_stems(knots: [Knot]) -> List<Vector> {
-  var positions = List<Vector>()
-  for stretch in stretches.of(knots).filter(stretch => not stretch.is_stem) {
-    for end in 1..stretch.path.size {
-      (from, to) = (stretch.path[end - 1], stretch.path[end])
-      steps = ((to - from).length() / sample_step).ceil().to_int() else panic("a path is finite")
-      positions.append(List.filled_by(steps, step => from.mix(to, (F64(step) + 0.5) / F64(steps))))
-    }
-  }
-
-  positions
-}
-
-// Those of these positions where a stone and its twin would have this much metal all round.
-fn with_room(plan: Plan, positions: [Vector], radius: Int, metal: F64) -> List<Vector> {
-  taken = ruler.taken(plan.layout)
-  positions.filter(center => {
-    disc = Disc { center, radius: F64(radius) }
-    disc.metal_among(taken) >= metal and disc.metal_to_edge(plan.layout.outline) >= metal
-  })
+  stretches.of(knots).filter(stretch => not stretch.is_stem).flat_map(arm => all_along(arm.path))
 }
 
 test "in any taper, room that short packets leave for another stone has a warning" (seed: u64) {
@@ -211,12 +188,9 @@ test "in any taper, room that short packets leave for another stone has a warnin
   least = settings_of(short, 0).map(setting => setting.1).min() else return
   (positions, problems) = (off_stems(knots), sheet.problems(short, 0))
   if problems.has(bare_row) {
-    // The room may be between two samples, or just for a single stone on the center line.
-    centered = positions.filter(near => near.x.abs() < sample_step).map(near => vec2(0.0, near.y))
-    expect not with_room(short, positions + centered, least, 200.0 - sample_step).is_empty()
+    expect may_have_room(short.layout, positions, F64(least))
   } else if short.gaps.all(gap => gap.part != 0) {
-    // A center moves by up to a micron when it's rounded.
-    room = with_room(short, positions, least, 202.0)
-    expect with_room(whole, room, least, 198.0) == room
+    room = with_room(short.layout, positions, F64(least), clear_margin)
+    expect with_room(whole.layout, room, F64(least), 198.0) == room
   }
 }
