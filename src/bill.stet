@@ -6,7 +6,8 @@ import ./money { Rupees }
 import ./plan { Plan }
 import ./quote { Line, Quote }
 import ./rates { Percent, Rates }
-import ./sheet { Table }
+import ./sheet
+import ./tables { Table }
 
 // What a quote needs besides a design and its stones.
 pub data Pricing { job_name: Text, rates: Rates }

@@ -25,7 +25,7 @@ pub fn page(design: Design, plan: Plan, pricing: Pricing) -> Html {
     <header><h1>{shown.title}</h1><p>{shown.summary}</p></header>
     <figure>{picture(design, plan)}
     <figcaption>The colors are only a guide.</figcaption></figure>
-    {paper.table_html(shown.charges)}
+    {shown.charges.html()}
     {notes}
     """
 }

@@ -5,8 +5,9 @@ import extra/tui { Run }
 import ./app { App, Page }
 import ./bill { Bill }
 import ./layout { Layout }
-import ./sheet { Table, spare_cell }
+import ./sheet { spare_cell }
 import ./spares { SparePercent, Spares }
+import ./tables { Table }
 
 const help = """
   You work on the right half. The left is its mirror image.

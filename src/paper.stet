@@ -5,7 +5,7 @@ import ./design { Design }
 import ./layout { Layout }
 import ./outline { Bounds, Outline }
 import ./plan { Plan }
-import ./sheet { Table }
+import ./sheet
 import ./spares { SparePercent }
 import ./tint { Tint }
 
@@ -38,12 +38,12 @@ pub fn page(design: Design, plan: Plan, percent: SparePercent = 0) -> Html {
     <h2>Setting map, from the front</h2>
     {drawing}
     <h2>Stones to issue</h2>
-    {table_html(sheet.requisition_table(layout, percent))}{notes}
+    {sheet.requisition_table(layout, percent).html()}{notes}
     <h2>Metal</h2>
-    {table_html(sheet.metal_table(design, layout))}
+    {sheet.metal_table(design, layout).html()}
     <p>{sheet.metal_note}</p>
     <h2>Settings, from the center line and the top</h2>
-    {table_html(sheet.settings_table(layout))}
+    {sheet.settings_table(layout).html()}
     """
 }
 
@@ -77,25 +77,4 @@ fn numbered_stone(layout: Layout, index: Size, color: Tint) -> Html {
     <text x="{x}" y="{y + font_size * 36 / 100}" font-size="{font_size}">{number}</text>
 
     """
-}
-
-pub fn table_html(contents: Table) -> Html {
-  var rows = List<Html>()
-  for index, row in contents.rows {
-    var cells = List<Html>()
-    for column, cell in row {
-      class = if contents.numeric.has(column) { "number" } else { "words" }
-      cells.push(
-        if index == 0 {
-          "<th class=\"{class}\">{cell}</th>"
-        } else {
-          "<td class=\"{class}\">{cell}</td>"
-        }
-      )
-    }
-
-    rows.push("<tr>{cells}</tr>\n")
-  }
-
-  "<table>\n{rows}</table>"
 }

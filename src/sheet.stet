@@ -1,5 +1,4 @@
 // The job sheet: the setting map, the stones to issue and the metal estimate.
-import unicode
 import vectors { vec2 }
 import extra/tui { Frame, Style }
 import ./arrange { is_arranged }
@@ -12,9 +11,7 @@ import ./plan { Bareness, Plan, Shortage }
 import ./requisition
 import ./spares { SparePercent, Spares, largest_with_spares }
 import ./stock { Carats }
-
-// The first row holds the headings, and the columns in `numeric` are aligned to the right.
-pub data Table { rows: List<List<Text>>, numeric: List<Size> }
+import ./tables { Table }
 
 pub const metal_note = "The bail, collets and wastage are not included."
 
@@ -195,14 +192,6 @@ pub fn settings_table(layout: Layout) -> Table {
   }
 
   Table { rows, numeric: [0, 3, 4] }
-}
-
-pub fn Table.text(self) -> Text {
-  unicode.format_table(@rows, List.filled_by(@rows[0].size, column => if @numeric.has(column) {
-    unicode.Align.right
-  } else {
-    :left
-  }))
 }
 
 // The pendant from the front, large enough for every stone to show its number.
