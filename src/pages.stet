@@ -5,7 +5,6 @@ import extra/tui { Run }
 import ./app { App, Page }
 import ./bill { Bill }
 import ./layout { Layout }
-import ./sheet { spare_cell }
 import ./spares { SparePercent, Spares }
 import ./tables { Table }
 
@@ -30,24 +29,18 @@ const help = """
   u U  undo, redo  s    stock        p    print      q  quit
   """
 
-// The quote and the stock with spares take the whole width of the smallest terminal, less a border
-// and a scroll bar.
+// A page leaves the pendant showing on each side, unless it needs the whole width of the smallest
+// terminal. Its text then has all of that but a border and a scroll bar.
+const usual_width = 74
 const full_width = 80
 const full_columns = full_width - 5
 const least_item_columns = 12
 
 pub fn show(edit app: App, page: Page) {
-  (title, contents, width) = match page {
-    :help => ("Keys", copy help, 74)
-    :stock => {
-      listed = stock_table(app.plan.layout, app.spares)
-      if app.spares > 0 {
-        ("Stock", narrowed(listed, 1).text(), full_width)
-      } else {
-        ("Stock", listed.text(), 74)
-      }
-    }
-    :quote => ("Quote", quote_text(app), full_width)
+  (title, (contents, width)) = match page {
+    :help => ("Keys", (copy help, usual_width))
+    :stock => ("Stock", stock_text_and_width(app.plan.layout, app.spares))
+    :quote => ("Quote", (quote_text(app), full_width))
   }
 
   lines = contents.lines()
@@ -65,29 +58,38 @@ pub fn show(edit app: App, page: Page) {
   )
 }
 
+// The column of spares would push what's left out of view, so the page makes room for it.
+fn stock_text_and_width(layout: Layout, percent: SparePercent) -> (Text, Int) {
+  listed = stock_table(layout, percent)
+  if percent > 0 { (narrowed(listed, 1).text(), full_width) } else { (listed.text(), usual_width) }
+}
+
 fn stock_table(layout: Layout, percent: SparePercent) -> Table {
   // Each packet's row has its spares and what's left after them, as the job sheet does.
   claim result.rows.size == layout.stock.packets.size + 1
   claim every index, packet in layout.stock.packets {
     spares = Spares.of(layout, index, percent)
-    result.rows[index + 1][0] == packet.label
-      and result.rows[index + 1][if percent > 0 { 5 } else { 4 }] == "{spares.left}"
-      and (percent == 0 or result.rows[index + 1][4] == "{spares.count}")
+    result.cell(index + 1, "Packet") == packet.label
+      and result.cell(index + 1, "Left") == "{spares.left}"
+      and (percent == 0 or result.cell(index + 1, "Spare") == "{spares.count}")
   }
 
-  var rows: List<List<Text>> = [
-    ["Packet", "Stone", "Held", "Used"] + spare_cell(percent, "Spare") + ["Left"],
-  ]
+  claim percent > 0 or result.columns_called("Spare") == 0
+
+  var rows: List<List<Text>> = [["Packet", "Stone", "Held", "Used", "Spare", "Left"]]
   for index, packet in layout.stock.packets {
     spares = Spares.of(layout, index, percent)
-    rows.push(
-      [packet.label, packet.description(), "{packet.count}", "{layout.used(index)}"]
-        + spare_cell(percent, "{spares.count}")
-        + ["{spares.left}"]
-    )
+    rows.push([
+      packet.label,
+      packet.description(),
+      "{packet.count}",
+      "{layout.used(index)}",
+      "{spares.count}",
+      "{spares.left}",
+    ])
   }
 
-  Table { rows, numeric: if percent > 0 { [2, 3, 4, 5] } else { [2, 3, 4] } }
+  spares.as_shown(Table { rows, numeric: [2, 3, 4, 5] }, percent)
 }
 
 // It has no blank lines, so that a usual quote needs no scrolling.

@@ -81,54 +81,47 @@ fn warning(index: Size, part: Part, problem: Str) -> Text {
   "Part {index + 1}, {part.kind} {part.form.title()}: {problem}"
 }
 
-// A row's cell in the column of spares, which is left out at 0%.
-pub fn spare_cell(percent: SparePercent, take cell: Text) -> List<Text> {
-  if percent > 0 { [cell] } else { [] }
-}
-
 pub fn requisition_table(layout: Layout, percent: SparePercent) -> Table {
   // Between the headings and the total, there's just a row for each line of the requisition.
   spec issues = requisition.issues(layout)
-  spec left_column = if percent > 0 { 5 } else { 4 }
   claim result.rows.size == issues.size + 2
   claim every index, issue in issues {
-    result.rows[index + 1][0] == layout.stock.packets[issue.packet].label
-      and result.rows[index + 1][3] == "{issue.count}"
-      and result.rows[index + 1][left_column + 2] == issue.settings(layout)
+    result.cell(index + 1, "Packet") == layout.stock.packets[issue.packet].label
+      and result.cell(index + 1, "Issue") == "{issue.count}"
+      and result.cell(index + 1, "Settings") == issue.settings(layout)
   }
 
   // Each row has its packet's spares and what's left after them, as the stock page does.
   claim every index, issue in issues {
     spares = Spares.of(layout, issue.packet, percent)
-    result.rows[index + 1][left_column] == "{spares.left}"
-      and (percent == 0 or result.rows[index + 1][4] == "{spares.count}")
+    result.cell(index + 1, "Left") == "{spares.left}"
+      and (percent == 0 or result.cell(index + 1, "Spare") == "{spares.count}")
   }
 
-  claim result.rows[issues.size + 1][3] == "{layout.stones.size}"
+  claim percent > 0 or result.columns_called("Spare") == 0
+  claim result.cell(issues.size + 1, "Issue") == "{layout.stones.size}"
 
   var rows = List<List<Text>>(), total_spares = 0
-  rows.push(
-    ["Packet", "Kind", "Size mm", "Issue"]
-      + spare_cell(percent, "Spare")
-      + ["Left", "Carats", "Settings"]
-  )
+  rows.push(["Packet", "Kind", "Size mm", "Issue", "Spare", "Left", "Carats", "Settings"])
   for issue in requisition.issues(layout) {
     packet = layout.stock.packets[issue.packet]
     spares = Spares.of(layout, issue.packet, percent)
     total_spares += spares.count
-    rows.push(
-      [packet.label, packet.kind, "{packet.diameter}", "{issue.count}"]
-        + spare_cell(percent, "{spares.count}")
-        + ["{spares.left}", carats_text(issue.carats(layout)), issue.settings(layout)]
-    )
+    rows.push([
+      packet.label,
+      packet.kind,
+      "{packet.diameter}",
+      "{issue.count}",
+      "{spares.count}",
+      "{spares.left}",
+      carats_text(issue.carats(layout)),
+      issue.settings(layout),
+    ])
   }
 
-  rows.push(
-    ["Total", "", "", "{layout.stones.size}"]
-      + spare_cell(percent, "{total_spares}")
-      + ["", carats_text(requisition.total_carats(layout)), ""]
-  )
-  Table { rows, numeric: if percent > 0 { [2, 3, 4, 5, 6] } else { [2, 3, 4, 5] } }
+  total_carats = carats_text(requisition.total_carats(layout))
+  rows.push(["Total", "", "", "{layout.stones.size}", "{total_spares}", "", total_carats, ""])
+  spares.as_shown(Table { rows, numeric: [2, 3, 4, 5, 6] }, percent)
 }
 
 // The lines under the table of stones to issue.

@@ -2,6 +2,7 @@
 // only the job sheet and the stock page ask for them.
 import ./layout { Layout }
 import ./stock { Diameter }
+import ./tables { Table }
 
 // At 0 there are no spares, and they aren't mentioned.
 pub type SparePercent = Int where 0 <= it <= 25, "must be a whole number from 0 to 25"
@@ -35,4 +36,18 @@ pub fn Spares.of(layout: Layout, index: Size, percent: SparePercent) -> Spares {
   wanted = if packet.diameter <= largest_with_spares { (used * percent).ceil_div(100) } else { 0 }
   count = min(wanted, packet.count - used)
   Spares { wanted, count, left: packet.count - used - count }
+}
+
+// A table that has a column of spares, as it's shown. At 0% they aren't mentioned.
+pub fn as_shown(take whole: Table, percent: SparePercent) -> Table {
+  claim result.rows.size == (old whole).rows.size
+  claim percent > 0 or result.columns_called("Spare") == (old whole).columns_called("Spare") - 1
+  claim every row in 0..result.rows.size {
+    every heading: Str {
+      (percent == 0 and heading == "Spare")
+        or result.cell(row, heading) == (old whole).cell(row, heading)
+    }
+  }
+
+  if percent > 0 { whole } else { whole.without("Spare") }
 }
