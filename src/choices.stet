@@ -20,12 +20,14 @@ pub fn new_part(take form: Form, layout: Layout) -> Part? {
   held = List.filled_by(packets.size, index => index).filter(index => packets[index].count > 0)
   if form is :main_stone(center) {
     packet = packets[
-      try held.max_by(index => (layout.left(index) >= stones_for(center), packets[index].diameter))
+      try held.max_by(
+        index => (layout.unused(index) >= stones_for(center), packets[index].diameter)
+      )
     ]
     return Part { form, kind: packet.kind, largest: packet.diameter, smallest: packet.diameter }
   }
 
-  of_kind(form, packets[try held.max_by(index => layout.left(index))].kind, layout.stock)
+  of_kind(form, packets[try held.max_by(index => layout.unused(index))].kind, layout.stock)
 }
 
 // Returns none if the stock has none of this kind.

@@ -141,7 +141,7 @@ pub fn stones_for(center: Point) -> Size {
 
 pub fn Layout.used(self, packet: Size) -> Size { @stones.count(stone => stone.packet == packet) }
 
-pub fn Layout.left(self, packet: Size) -> Int { @stock.packets[packet].count - @used(packet) }
+pub fn Layout.unused(self, packet: Size) -> Int { @stock.packets[packet].count - @used(packet) }
 
 // The stone that covers this point.
 pub fn Layout.stone_at(self, point: Point) -> Stone? {
@@ -183,7 +183,7 @@ pub fn Layout.set(edit self, center: Point, packet: Size, part: Size) -> Refusal
 
   stone = Stone { center, radius: radius(@stock.packets[packet].diameter), packet, part }
   if @obstacle(stone.place()) is some(refusal) { return refusal }
-  if @left(packet) < stones_for(center) { return :out_of_stock }
+  if @unused(packet) < stones_for(center) { return :out_of_stock }
 
   @stones.push(stone)
   if not center.is_on_center_line() { @stones.push(Stone { ..stone, center: center.mirrored() }) }

@@ -36,14 +36,14 @@ test "a stone keeps the margin from the edge, and can't be outside" {
 test "the last stone of a packet can't make a pair, but can go on the center line" {
   var layout = plate()
   expect layout.set(at(4.0, 0.0), 0, 0) is none and layout.set(at(4.0, 4.0), 0, 0) is none
-  expect layout.set(at(4.0, 8.0), 0, 0) == :out_of_stock and layout.left(0) == 1
-  expect layout.set(at(0.0, 8.0), 0, 0) is none and layout.left(0) == 0
+  expect layout.set(at(4.0, 8.0), 0, 0) == :out_of_stock and layout.unused(0) == 1
+  expect layout.set(at(0.0, 8.0), 0, 0) is none and layout.unused(0) == 0
 }
 
 test "a place that's kept has the margin around it on both sides, and uses no stock" {
   var layout = plate()
   expect layout.keep(Place { center: at(4.0, 0.0), radius: 1000 }) is none
-  expect layout.stones.is_empty() and layout.left(0) == 5
+  expect layout.stones.is_empty() and layout.unused(0) == 5
   side = each(4.0, -4.0)
   expect layout.set(at(side, 1.799), 1, 0) == :near_stone
   expect layout.keep(Place { center: at(side, 1.799), radius: 500 }) == :near_stone

@@ -93,7 +93,7 @@ test "in any tapering row, short packets serve the places nearest its largest po
 
     // A size that this place did without, or is waiting for, has no pair left.
     for index, packet in short.layout.stock.packets[..5] {
-      if near.lacks(5 * packet.diameter.units) { expect short.layout.left(index) < 2 }
+      if near.lacks(5 * packet.diameter.units) { expect short.layout.unused(index) < 2 }
     }
 
     // Nor did it go further out. Beyond a place that's waiting, an odd stone may still go on the
