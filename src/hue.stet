@@ -1,6 +1,6 @@
 // The color of a stone in the customer's picture, which follows from its kind's name alone.
 import unicode
-import ./tint
+import ./species { Species }
 
 pub table Hue | fill: Str {
   white       | "#fafafa"
@@ -33,9 +33,20 @@ const by_name: List<Hue> = [
   :black,
 ]
 
+table usual_hue(species: Species) -> Hue {
+  :diamond  => :ice
+  :ruby     => :red
+  :emerald  => :green
+  :sapphire => :blue
+  :amethyst => :purple
+  :citrine  => :orange
+  :coral    => :coral
+  :pearl    => :pearl
+}
+
 pub fn Hue.of(kind: Str) -> Hue {
   words = kind.char_list()
     .split_where(char => not (unicode.is_letter(char) or unicode.is_digit(char)))
     .map(word => word.map(char => "{char}").join(""))
-  by_name.first_where(hue => words.has(hue.name)) else tint.named(kind)?.gem else :gray
+  by_name.first_where(hue => words.has(hue.name)) else Species.of(kind).map(usual_hue) else :gray
 }

@@ -1,30 +1,44 @@
-// The colors that tell one kind of stone from another, on the screen and on paper.
+// The colors that tell one kind of stone from another, on the screen and on the setting map.
 import extra/tui { Color }
-import ./hue { Hue }
 import ./layout { Layout }
+import ./species { Species }
 import ./stock { Stock }
 
-// The colors on paper are pale, so that a number can be read on them. `gem` is the stone's own
-// color, for the customer's picture.
-pub table Tint | stone: Str | screen: Color  | paper: Str | gem: Hue {
-  ice          | "diamond"  | :cyan          | "#eaf7fb"  | :ice
-  red          | "ruby"     | :red           | "#f7b4bf"  | :red
-  green        | "emerald"  | :green         | "#a9e3c0"  | :green
-  blue         | "sapphire" | :numbered(33)  | "#b0c6f7"  | :blue
-  violet       | "amethyst" | :magenta       | "#dcbdf2"  | :purple
-  orange       | "citrine"  | :numbered(208) | "#fcd09a"  | :orange
-  pink         | "coral"    | :numbered(211) | "#fddbe9"  | :coral
-  gray         | "pearl"    | :numbered(246) | "#dddddd"  | :pearl
+// The colors on paper are pale, so that a number can be read on them.
+pub table Tint | screen: Color  | paper: Str {
+  ice          | :cyan          | "#eaf7fb"
+  red          | :red           | "#f7b4bf"
+  green        | :green         | "#a9e3c0"
+  blue         | :numbered(33)  | "#b0c6f7"
+  violet       | :magenta       | "#dcbdf2"
+  orange       | :numbered(208) | "#fcd09a"
+  pink         | :numbered(211) | "#fddbe9"
+  gray         | :numbered(246) | "#dddddd"
 }
 
-// The tint of each kind that's in stock. A kind whose name has one of the stones above gets its
-// color, and the other kinds share the last four.
+table usual_tint(species: Species) -> Tint {
+  :diamond  => :ice
+  :ruby     => :red
+  :emerald  => :green
+  :sapphire => :blue
+  :amethyst => :violet
+  :citrine  => :orange
+  :coral    => :pink
+  :pearl    => :gray
+}
+
+// The kinds that have no usual tint take these in turn, in the stock's order.
+const for_others: List<Tint> = [:violet, :orange, :pink, :gray]
+
+// The tint of each kind that's in stock.
 fn by_kind(stock: Stock) -> Map<Text, Tint> {
   var tints = Map<Text, Tint>(), others = 0
   for kind in stock.kinds() {
-    tints[kind] = named(kind) else {
+    if Species.of(kind) is some(species) {
+      tints[kind] = usual_tint(species)
+    } else {
+      tints[kind] = for_others[others % for_others.size]
       others += 1
-      Tint.all[4 + (others - 1) % 4]
     }
   }
 
@@ -38,5 +52,3 @@ pub fn of_stones(layout: Layout) -> List<Tint> {
     stone => tints.get(layout.stock.packets[stone.packet].kind) else panic("its packet has stones")
   )
 }
-
-pub fn named(kind: Str) -> Tint? { Tint.all.first_where(tint => kind.contains(tint.stone)) }
