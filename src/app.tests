@@ -1,7 +1,7 @@
 import random
 import ./desk { Desk, back_tab, backspace, delete, down, escape, example_stock, left, right, up }
 import ./quote { Quote }
-import ./samples { at, corner, smooth, stock_of }
+import ./samples { at, corner, smooth, stock_of, stone_at }
 import ./sketches { any_priced_job }
 
 // Moves the cursor by this many half millimeters.
@@ -100,8 +100,8 @@ test "a row is drawn from the cursor, and its kind, sizes and taper can be chang
     and desk.last_part() == ("diamond", 2, 1)
   expect desk.press("k++]t").contains("tapers to both ends")
     and desk.last_part() == ("ruby", 3, 1.5)
-  expect desk.app.plan.layout.stone_at(at(0.0, 0.0))?.radius == 1500
-  expect desk.app.plan.layout.stone_at(at(-8.0, -4.0))?.radius == 750
+  expect stone_at(desk.app.plan.layout, at(0.0, 0.0))?.radius == 1500
+  expect stone_at(desk.app.plan.layout, at(-8.0, -4.0))?.radius == 750
   _ = desk.press("-----")
   expect desk.last_part() == ("ruby", 1.25, 1.25)
 }

@@ -8,6 +8,7 @@ import ./rows
 import ./ruler { Disc, all_along, sample_step, with_room }
 import ./samples {
   at, corner, from_example_stock, on_plate, one_row, rubies, smooth, square_knots, stock_of,
+  stone_at,
 }
 import ./sheet
 import ./sketches { any_slim_curve, any_wide_curve }
@@ -127,7 +128,7 @@ test "any closed row that has room is set all round, and its last space is like 
   expect plan.layout.stones.filter(stone => stone.center.x >= 0).size == round.size
   for disc in round {
     expect Point.near(disc.center) is some(center)
-      and plan.layout.stone_at(center)?.radius == disc.radius.to_int()
+      and stone_at(plan.layout, center)?.radius == disc.radius.to_int()
   }
 
   [first, .., last_but_one, last] = round else panic("it has stones")
@@ -156,7 +157,7 @@ test "a taper gets another stone where a sharp point has widened the space that 
     [rubies(:row(Row { knots: knots + [knots[0]], taper: :ends }), 2, 1.5)],
     ["A,ruby,2,999", "B,ruby,1.75,999", "C,ruby,1.5,999"],
   )
-  expect plan.layout.stone_at(at(4.8, -1.45))?.radius == 750 and sheet.problems(plan, 0).is_empty()
+  expect stone_at(plan.layout, at(4.8, -1.45))?.radius == 750 and sheet.problems(plan, 0).is_empty()
 }
 
 test "a short arm between two of a taper's largest stones is reported if its smallest would fit" {

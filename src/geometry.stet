@@ -4,8 +4,6 @@ part geometry_proofs
 
 import vectors { Vec2, vec2 }
 
-pub const microns_per_mm = 1000
-
 // The worksheet reaches 100 mm from its middle in each direction.
 pub const worksheet_reach = 100_000
 

@@ -143,11 +143,6 @@ pub fn Layout.used(self, packet: Size) -> Size { @stones.count(stone => stone.pa
 
 pub fn Layout.unused(self, packet: Size) -> Int { @stock.packets[packet].count - @used(packet) }
 
-// The stone that covers this point.
-pub fn Layout.stone_at(self, point: Point) -> Stone? {
-  @stones.first_where(stone => stone.place().covers(point))
-}
-
 // All the room that's taken, by stones that are set or missing.
 pub fn Layout.places(self) -> List<Place> { @stones.map(stone => stone.place()) + @waiting }
 

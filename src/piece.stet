@@ -20,14 +20,14 @@ pub fn gems(design: Design, plan: Plan) -> List<Gem> {
 
   claim every source: Source {
     result.count(gem => gem.source == source and gem.is_to_buy)
-      == stones_for(design, plan.layout.stock, plan.gaps, source)
+      == stones_to_buy(design, plan.layout.stock, plan.gaps, source)
   }
 
   var found = plan.layout.stones.map(stone => as_set(design, stone))
   for at, gap in plan.gaps {
     invariant every source: Source {
       found.count(gem => gem.source == source and gem.is_to_buy)
-        == stones_for(design, plan.layout.stock, plan.gaps[..at], source)
+        == stones_to_buy(design, plan.layout.stock, plan.gaps[..at], source)
     }
 
     if not is_to_buy(design, gap) { continue }
@@ -47,7 +47,7 @@ pub fn gems(design: Design, plan: Plan) -> List<Gem> {
 }
 
 // How many stones have to be bought from this source to fill these gaps, counting both sides.
-spec fn stones_for(design: Design, stock: Stock, gaps: [Gap], source: Source) -> Int {
+spec fn stones_to_buy(design: Design, stock: Stock, gaps: [Gap], source: Source) -> Int {
   gaps.sum(gap => if is_to_buy(design, gap) and source_for(design, stock, gap) == source {
     stones_at(gap.center)
   } else {

@@ -1,7 +1,7 @@
 import random
 import ./arrange { arrange }
 import ./desk { Desk, down, escape, left, right, up }
-import ./samples { at, corner, rubies, smooth, square_knots, stock_of }
+import ./samples { at, corner, rubies, smooth, square_knots, stock_of, stone_at }
 
 fn selected_knots(desk: Desk) -> List<Knot> { desk.app.design.knots(desk.app.selected) }
 
@@ -91,7 +91,7 @@ test "moving any main stone moves the halos around it and nothing else, even if 
   after = centers(desk)
   for index, part in parts {
     if index == 2 { continue }
-    under = stones.stone_at(before[index]).map(stone => stone.part)
+    under = stone_at(stones, before[index]).map(stone => stone.part)
     is_on_main_stone = under is some(owner) and parts[owner].form is :main_stone(_)
 
     // A main stone that has no room still has a halo that's centered on it, if no other has.

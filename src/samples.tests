@@ -2,6 +2,7 @@
 import vectors { vec2 }
 import ./curve { Knot }
 import ./geometry { Point }
+import ./layout { Layout, Stone }
 import ./outline { Outline }
 import ./arrange { arrange }
 import ./design { Design, Form, Part, Row, Taper }
@@ -54,6 +55,11 @@ pub fn on_plate(parts: List<Part>, packets: [Text]) -> Plan {
 // The same on a plate of 30 by 40 mm.
 pub fn on_rectangle(parts: List<Part>, packets: [Text]) -> Plan {
   arrange(Design { outline: [corner(15.0, -20.0), corner(15.0, 20.0)], parts }, stock_of(packets))
+}
+
+// The stone that covers this point.
+pub fn stone_at(layout: Layout, point: Point) -> Stone? {
+  layout.stones.first_where(stone => stone.place().covers(point))
 }
 
 pub fn labels(plan: Plan) -> List<Text> {

@@ -173,8 +173,10 @@ fn with_rubies(x: F64, reach: F64, taper: Taper, counts: [Size]) -> (Design, Pla
   design = Design { outline: square_knots(40.0), parts: [rubies(:row(row), 3, 1.25)] }
   listed = Stock.from_csv(example_stock)
   packets = List.filled_by(3, index => {
-    at = listed.find(["R-300", "R-200", "R-125"][index]) else panic("the example has it")
-    Packet { ..listed.packets[at], count: counts[index] }
+    label = ["R-300", "R-200", "R-125"][index]
+    packet =
+      listed.packets.first_where(other => other.label == label) else panic("the example has it")
+    Packet { ..packet, count: counts[index] }
   })
 
   (design, arrange(design, Stock { packets }))

@@ -79,10 +79,6 @@ pub fn Stock.from_csv(text: Str) -> Stock {
   Stock { packets }
 }
 
-pub fn Stock.find(self, label: Str) -> Size? {
-  @packets.find_where(packet => packet.label == label)
-}
-
 // In the order in which they're listed.
 pub fn Stock.kinds(self, with_empty: Bool = false) -> List<Name> {
   var kinds = Set<Name>()
