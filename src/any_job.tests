@@ -9,7 +9,7 @@ import ./plan { Plan }
 import ./rows
 import ./ruler { Disc, all_along, hair }
 import ./samples { on_plate, rubies, settings_of, stock_of }
-import ./sheet
+import ./sheet_text
 import ./sketches { any_job, any_slim_curve, any_spindly_outline }
 import ./stock { Packet, Stock }
 import ./stretches
@@ -135,7 +135,7 @@ test "a border on any outline is set or reported all round, thin limbs included"
   plan = arrange(design, stock_of(["B,ruby,1.25,999", "C,ruby,1,999"]))
   places = places_of(plan, 0)
   if places.is_empty() {
-    expect sheet.problems(plan, 0) == ["no room for any stones"]
+    expect sheet_text.problems(plan, 0) == ["no room for any stones"]
     return
   }
 
@@ -184,7 +184,10 @@ test "in any job, a stem that has room for another of its stones has a warning" 
   (taken, margin) = (ruler.taken(plan.layout), ruler.length(design.margin))
   for index, part in design.parts {
     :row(row) = part.form else continue
-    if sheet.problems(plan, index).any(problem => not problem.ends_with("row bare")) { continue }
+    if sheet_text.problems(plan, index).any(problem => not problem.ends_with("row bare")) {
+      continue
+    }
+
     own = plan.layout.stones.filter(stone => stone.part == index and stone.center.x == 0)
     for stem in row.knots.split_where(knot => knot.at.x != 0) {
       if stem.size < 2 or stem.size == row.knots.size { continue }

@@ -1,6 +1,5 @@
 // The state of the editor, and what the designer can do to it. There's no screen or file here.
 import ./arrange { arrange, is_arranged }
-import ./bill { Pricing }
 import ./choices
 import ./curve { Knot }
 import ./design { Cluster, Design, Form, Part, Row, Target }
@@ -8,6 +7,7 @@ import ./geometry { Point, Spot, worksheet_reach }
 import ./gold { Alloy, Plate, Thickness }
 import ./layout { Margin }
 import ./plan { Plan }
+import ./quote_text { Pricing }
 import ./reshape
 import ./shapes { Shape }
 import ./spares { SparePercent }
@@ -36,9 +36,9 @@ pub type Purpose = outline | row
 // before it was picked up.
 pub data Grip { index: Size, halos: List<Size>, before: Design }
 
-pub type Page = help | stock | quote
+pub type Dialog = help | stock | quote
 
-pub type Mode = choosing | drawing(Sketch) | moving(Grip) | reading(Page)
+pub type Mode = choosing | drawing(Sketch) | moving(Grip) | reading(Dialog)
 
 pub type App {
   pub readonly design: Design,
@@ -186,12 +186,12 @@ pub fn App.finish_drawing(edit self) {
   @mode = :choosing
 }
 
-pub fn App.open_page(edit self, page: Page) { @mode = :reading(page) }
+pub fn App.open_dialog(edit self, dialog: Dialog) { @mode = :reading(dialog) }
 
 pub fn App.open_quote(edit self) {
   if @pricing is none { return @notice.add(needs_rates) }
   if @design.outline.is_empty() { return @notice.add(needs_outline) }
-  @open_page(:quote)
+  @open_dialog(:quote)
 }
 
 pub fn App.cancel(edit self) {

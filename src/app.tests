@@ -192,7 +192,7 @@ test "after each key in any job, the screen has the totals of the design as it i
     expect screen.contains("│ {fresh.layout.stones.size} stone")
       and screen.contains("gold, {grams} g")
     expect screen.contains(
-      "total {bill.amount_text(Quote.of(design, fresh, rates).totals?.total)} "
+      "total {quote_text.amount_text(Quote.of(design, fresh, rates).totals?.total)} "
     )
     expect design.parts.all(
       part => part.form is not :main_stone(_) or part.smallest == part.largest

@@ -5,7 +5,7 @@ import ./design { Part, Row, Taper }
 import ./plan { Plan }
 import ./ruler { Disc, all_along, clear_margin, may_have_room, with_room }
 import ./samples { at, on_plate, rubies }
-import ./sheet
+import ./sheet_text
 import ./sketches { any_short_curve, any_slim_curve, any_wide_curve }
 import ./stock { Diameter }
 import ./stretches
@@ -68,7 +68,7 @@ fn check_any_row(edit rng: Rng) {
   plan = with_packets(parts, () => if is_full or rng.below(2) == 0 { 999 } else { rng.below(6) })
   least = finished(plan).map(disc => disc.radius).min_by(radius => radius) else return
   positions = all_along(stretches.joined(stretches.of(knots)))
-  if sheet.problems(plan, 0).any(problem => problem.ends_with(" bare")) {
+  if sheet_text.problems(plan, 0).any(problem => problem.ends_with(" bare")) {
     expect may_have_room(plan.layout, positions, least)
   } else if plan.gaps.all(gap => gap.part != 0 or gap.reason == :out_of_stock) {
     expect with_room(plan.layout, positions, least, clear_margin).is_empty()

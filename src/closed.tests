@@ -10,7 +10,7 @@ import ./samples {
   at, corner, from_example_stock, on_plate, one_row, rubies, smooth, square_knots, stock_of,
   stone_at,
 }
-import ./sheet
+import ./sheet_text
 import ./sketches { any_slim_curve, any_wide_curve }
 import ./stretches
 
@@ -38,19 +38,19 @@ test "a ring, an infinity sign and a window have one stone on their first point,
   (knots, count) = each((ring(), 28), (infinity, 31), (window, 27))
   plan = from_example_stock(one_row(knots, :even, "diamond", 2, 2))
   expect plan.layout.stones.size == count and plan.layout.stones[0].center == knots[0].at
-  expect sheet.problems(plan, 0).is_empty()
+  expect sheet_text.problems(plan, 0).is_empty()
 }
 
 test "a ring near the edge takes the largest size that fits" {
   outline = [corner(16.0, -12.0), corner(16.0, 12.0)]
   plan = from_example_stock(Design { ..one_row(ring(), :even, "diamond", 2, 1), outline })
   expect plan.layout.stones.map(stone => stone.radius) == List.filled(36, 750)
-  expect sheet.problems(plan, 0).is_empty()
+  expect sheet_text.problems(plan, 0).is_empty()
 }
 
 test "a ring that tapers to its last point ends with its smallest stone beside its largest" {
   plan = from_example_stock(one_row(ring(), :tail, "diamond", 2.5, 1))
-  expect sheet.problems(plan, 0).is_empty()
+  expect sheet_text.problems(plan, 0).is_empty()
 
   // Clockwise from the top.
   round = ruler.stones(plan.layout)
@@ -110,7 +110,7 @@ test "any closed row that has room is set all round, and its last space is like 
     on_plate([rubies(:row(row), 2, 1.5)], ["A,ruby,2,999", "B,ruby,1.75,999", "C,ruby,1.5,999"])
 
   // A short arm can have room between two large stones that only a smaller one could take.
-  problems = sheet.problems(plan, 0)
+  problems = sheet_text.problems(plan, 0)
   if not problems.is_empty() {
     positions = all_along(stretches.joined(stretches.of(row.knots)))
     expect problems == [wide_space] and row.taper != :even
@@ -157,14 +157,16 @@ test "a taper gets another stone where a sharp point has widened the space that 
     [rubies(:row(Row { knots: knots + [knots[0]], taper: :ends }), 2, 1.5)],
     ["A,ruby,2,999", "B,ruby,1.75,999", "C,ruby,1.5,999"],
   )
-  expect stone_at(plan.layout, at(4.8, -1.45))?.radius == 750 and sheet.problems(plan, 0).is_empty()
+  expect stone_at(plan.layout, at(4.8, -1.45))?.radius == 750
+    and sheet_text.problems(plan, 0).is_empty()
 }
 
 test "a short arm between two of a taper's largest stones is reported if its smallest would fit" {
   knots = [(4.3, -8.0), (0.0, -8.0), (0.0, 8.0), (11.0, 8.0), (11.0, -8.0), (4.3, -8.0)]
   row = Row { knots: knots.map(((x, y)) => corner(x, y)), taper: :tail }
   plan = on_plate([rubies(:row(row), 2, 1.5)], ["A,ruby,2,999", "C,ruby,1.5,999"])
-  expect plan.layout.place_at(at(2.15, -8.0)) is none and sheet.problems(plan, 0) == [wide_space]
+  expect plan.layout.place_at(at(2.15, -8.0)) is none
+    and sheet_text.problems(plan, 0) == [wide_space]
 }
 
 // Whether this is at the top or the bottom of a lozenge.
@@ -215,21 +217,21 @@ test "a first point that's just past a sharp corner keeps the margin from the la
   start = top.at.vector().mix(side.at.vector(), F64(each(1..10)) / 50.0) / 1000.0
   knots = [corner(start.x, start.y), side, corner(10.0, 8.0), corner(4.4, 0.0), top]
   plan = from_example_stock(one_row(knots + [knots[0]], :even, "diamond", 2, 2))
-  expect sheet.problems(plan, 0).is_empty()
+  expect sheet_text.problems(plan, 0).is_empty()
 }
 
 test "a stone that doesn't fit at a sharp join is still reported" {
   knots = [corner(10.0, -10.0), corner(14.0, 10.0), corner(6.0, 10.0), corner(10.0, -10.0)]
   plan = from_example_stock(one_row(knots, :even, "diamond", 2, 2))
   expect plan.layout.stones[0].center == at(10.0, -10.0)
-  expect sheet.problems(plan, 0) == ["4 left out, too near another stone"]
+  expect sheet_text.problems(plan, 0) == ["4 left out, too near another stone"]
 }
 
 test "a closed row that's too short for three stones has two, or just its first" {
   (length, count) = each((0.0, 2), (2.0, 2), (2.5, 4), (3.3, 4), (4.0, 4))
   knots = [corner(8.0, 0.0), corner(8.0, length), corner(8.0, 0.0)]
   plan = from_example_stock(one_row(knots, each(Taper.all), "diamond", 2, 2))
-  expect plan.layout.stones.size == count and sheet.problems(plan, 0).is_empty()
+  expect plan.layout.stones.size == count and sheet_text.problems(plan, 0).is_empty()
 }
 
 test "a loop that's too thin for its stones reports them, and isn't just its first stone" {
@@ -280,6 +282,6 @@ test "a short packet can leave room in the space that closes a row" {
     [rubies(:row(Row { knots, taper: :tail }), 4, 1), opal],
     ["A,ruby,4,1", "B,ruby,1,99", "O,opal,1,2"],
   )
-  expect sheet.problems(plan, 0)
+  expect sheet_text.problems(plan, 0)
     == ["2 left out, too near another stone", "smaller stones leave part of the row bare"]
 }

@@ -3,8 +3,8 @@ import json
 import extra/term_ui as ui
 import ./app { App }
 import ./arrange { arrange }
-import ./bill { Pricing }
 import ./design { Design }
+import ./quote_text { Pricing }
 import ./rates { Rates }
 import ./spares { SparePercent }
 import ./stock { Stock }

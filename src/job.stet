@@ -5,13 +5,13 @@ import json
 import printf
 import system
 import ./arrange { arrange, is_arranged }
-import ./bill { Bill, Pricing }
-import ./bill_page
 import ./design { Design }
-import ./paper
 import ./plan { Plan }
+import ./quote_page
+import ./quote_text { Pricing, QuoteText }
 import ./rates { Rates }
-import ./sheet
+import ./sheet_page
+import ./sheet_text
 import ./spares { SparePercent }
 import ./stock { Stock, kind_named }
 
@@ -156,15 +156,15 @@ pub fn Job.save(edit self, design: Design) {
 pub fn Job.print_sheets(self, design: Design, plan: Plan, spares: SparePercent) {
   proved require is_arranged(design, plan)
 
-  @print("{@folder}/sheet.html", paper.page(design, plan, spares).text())
-  @print("{@folder}/sheet.txt", sheet.text(design, plan, spares))
+  @print("{@folder}/sheet.html", sheet_page.page(design, plan, spares).text())
+  @print("{@folder}/sheet.txt", sheet_text.text(design, plan, spares))
 }
 
 pub fn Job.print_quote(self, design: Design, plan: Plan, pricing: Pricing) {
   proved require is_arranged(design, plan)
 
-  @print("{@folder}/quote.html", bill_page.page(design, plan, pricing).text())
-  @print("{@folder}/quote.txt", Bill.of(design, plan, pricing).text())
+  @print("{@folder}/quote.html", quote_page.page(design, plan, pricing).text())
+  @print("{@folder}/quote.txt", QuoteText.of(design, plan, pricing).text())
 }
 
 fn Job.print(self, file: Path, text: Str) {

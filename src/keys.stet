@@ -76,9 +76,9 @@ fn choose(edit app: App, key: Key, mods: Mods) {
     :char(')') => app.add_to_thickness(0.1)
     :char('(') => app.add_to_thickness(-0.1)
     :char('a') => app.next_alloy()
-    :char('s') => app.open_page(:stock)
+    :char('s') => app.open_dialog(:stock)
     :char('$') => app.open_quote()
-    :char('?') => app.open_page(:help)
+    :char('?') => app.open_dialog(:help)
     :char('u') => app.undo()
     :char('U') => app.redo()
     else => {}

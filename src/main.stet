@@ -8,12 +8,12 @@ import screen_io { ScreenIo }
 import terminal
 import extra/term_ui as ui
 import ./app { App, needs_outline }
-import ./bill { Bill, Pricing }
 import ./design { Design }
 import ./job { Failure, Job }
 import ./quote { Quote }
+import ./quote_text { Pricing, QuoteText }
 import ./rates { Rates }
-import ./sheet
+import ./sheet_text
 import ./spares { SparePercent }
 import ./stock { Stock }
 import ./view
@@ -87,7 +87,7 @@ fn print_to_files(open_job: Job, edit app: App) {
   }
 
   app.notice.add("Printed sheet.html and sheet.txt in the job's folder.")
-  if not sheet.warnings(app.design, app.plan.value).is_empty() {
+  if not sheet_text.warnings(app.design, app.plan.value).is_empty() {
     app.notice.add(" Some stones are left out.")
   }
 
@@ -145,9 +145,9 @@ fn print_to_output(folder: Path, stock: Stock, quoted: Rates?, spares: SparePerc
   (design, plan, _) = job.open(folder, stock)
   if design.outline.is_empty() { fail Failure { message: "that job has no outline yet" } }
   text = if quoted is some(rates) {
-    Bill.of(design, plan, Pricing { job_name: job.name(folder), rates }).text()
+    QuoteText.of(design, plan, Pricing { job_name: job.name(folder), rates }).text()
   } else {
-    sheet.text(design, plan, spares)
+    sheet_text.text(design, plan, spares)
   }
 
   io.write_stdout(text) catch e { fail Failure { message: "can't print: {e}" } }

@@ -5,12 +5,12 @@ import vectors { vec2 }
 import ./arrange { arrange }
 import ./design { Design, Part, Row }
 import ./desk { Desk, example_design, example_stock }
-import ./paper
 import ./plan { Bareness, Plan }
 import ./reader { between, cells, section }
 import ./ruler
 import ./samples { at, corner, rubies, square_knots }
-import ./sheet
+import ./sheet_page
+import ./sheet_text
 import ./sketches { any_job }
 import ./spares { SparePercent }
 import ./stock { Carats, Stock }
@@ -37,7 +37,7 @@ fn numbers_in(runs: Str) -> List<Int> {
 test "in any job, the list of settings has each stone, with its packet and its place" (seed: u64) {
   (design, plan) = arranged(seed)
   layout = plan.layout
-  rows = cells(section(sheet.text(design, plan), "AND THE TOP"))[1..]
+  rows = cells(section(sheet_text.text(design, plan), "AND THE TOP"))[1..]
   top = layout.outline.edges.map(edge => edge.from.y).min() else panic("a job has an outline")
   expect rows.size == layout.stones.size
   for index, stone in layout.stones {
@@ -50,7 +50,7 @@ test "in any job, the list of settings has each stone, with its packet and its p
 
 test "in any job, the stones to issue are exactly those in the list of settings" (seed: u64) {
   (design, plan) = arranged(seed)
-  text = sheet.text(design, plan)
+  text = sheet_text.text(design, plan)
   settings = cells(section(text, "AND THE TOP"))[1..]
   issues = cells(section(text, "STONES TO ISSUE"))[1..]
 
@@ -75,7 +75,7 @@ fn weight_text(carats: Carats?) -> Text { carats.map(weight => "{weight}") else 
 
 test "in any job, the gold is a plate less a cone for each stone that's listed" (seed: u64) {
   (design, plan) = arranged(seed)
-  text = sheet.text(design, plan)
+  text = sheet_text.text(design, plan)
   (karats, density) = [(14.0, 13.1), (18.0, 15.6), (22.0, 17.8)][Int(design.plate.alloy)]
   thickness = ruler.length(design.plate.thickness) / 1000.0
 
@@ -127,7 +127,7 @@ test "in any job, the warnings count each stone that's left out, and no others" 
 
 test "the warnings are complete in a job whose row has a wide space" {
   (design, plan) = arranged(575)
-  expect sheet.text(design, plan).contains("a wide space")
+  expect sheet_text.text(design, plan).contains("a wide space")
   check_warnings(575)
 }
 
@@ -167,7 +167,7 @@ fn check_warnings(seed: u64) {
     }
   }
 
-  expect section(sheet.text(design, plan), "NOT SET AS DRAWN").sorted() == expected.sorted()
+  expect section(sheet_text.text(design, plan), "NOT SET AS DRAWN").sorted() == expected.sorted()
 }
 
 // A number on the map in text, and the column and row of its middle.
@@ -203,7 +203,7 @@ fn read_map(lines: [Text]) -> (List<Label>, List<Int>, List<Int>) {
 
 test "in any job, the map in text has each stone's number once, on that stone" (seed: u64) {
   (design, plan) = arranged(seed)
-  map = between(sheet.text(design, plan), "FROM THE FRONT\n", "STONES TO ISSUE")[0]
+  map = between(sheet_text.text(design, plan), "FROM THE FRONT\n", "STONES TO ISSUE")[0]
   (labels, columns, rows) = read_map(map.lines().map(line => "{line}"))
   stones = plan.layout.stones
   expect labels.map(label => label.number).sorted()
@@ -226,7 +226,7 @@ fn attribute(element: Str, name: Str) -> F64 { number(between(element, " {name}=
 
 test "in any job, the map on the page has the outline, and each stone with its number" (seed: u64) {
   (design, plan) = arranged(seed)
-  (html, layout) = (paper.page(design, plan).into_text(), plan.layout)
+  (html, layout) = (sheet_page.page(design, plan).into_text(), plan.layout)
   [left, top, width, height] =
     between(html, "viewBox=\"", "\"")[0].words().map(number) else panic("a box has four numbers")
   corners = layout.outline.edges.map(edge => edge.from)
@@ -251,11 +251,11 @@ fn table_rows(html: Str) -> List<List<Text>> {
 
 test "in any job, the page has the same tables and warnings as the text" (seed: u64) {
   (design, plan) = arranged(seed)
-  (html, text) = (paper.page(design, plan).into_text(), sheet.text(design, plan))
+  (html, text) = (sheet_page.page(design, plan).into_text(), sheet_text.text(design, plan))
   expect between(html, "<li>", "</li>") == section(text, "NOT SET AS DRAWN")
-  expect between(html, "<p>", "</p>") == [text.lines()[1], sheet.metal_note]
+  expect between(html, "<p>", "</p>") == [text.lines()[1], sheet_text.metal_note]
 
-  metal = section(text, "\nMETAL").filter(line => line != sheet.metal_note)
+  metal = section(text, "\nMETAL").filter(line => line != sheet_text.metal_note)
   expect table_rows(html)
     == cells(section(text, "STONES TO ISSUE") + metal + section(text, "AND THE TOP"))
 }
@@ -269,7 +269,7 @@ fn requisition_in(text: Str) -> (List<List<Text>>, List<Text>) {
 
 // Each packet's label, with its numbers to issue, spare and left, and then the totals.
 fn spares_in(design: Design, percent: SparePercent) -> List<Text> {
-  text = sheet.text(design, arrange(design, Stock.from_csv(example_stock)), percent)
+  text = sheet_text.text(design, arrange(design, Stock.from_csv(example_stock)), percent)
   requisition_in(text).0[1..]
     .map(row => if row[0] == "Total" { row.join(" ") } else { "{row[0]} {row[3..6].join(" ")}" })
 }
@@ -313,7 +313,7 @@ test "in any job, spares are taken from what's left of the small packets" (
   percent: SomeSpares,
 ) {
   (design, plan) = arranged(seed)
-  var expected = requisition_in(sheet.text(design, plan)).0, total = 0
+  var expected = requisition_in(sheet_text.text(design, plan)).0, total = 0
   var notes: List<Text> = [
     "Spares are {percent}% for sizes up to 2.00 mm. Unused spares go back to the safe.",
   ]
@@ -335,7 +335,7 @@ test "in any job, spares are taken from what's left of the small packets" (
 
   expected[0].insert(4, "Spare")
   expected[last].insert(2, "{total}")
-  expect requisition_in(sheet.text(design, plan, percent)) == (expected, notes)
+  expect requisition_in(sheet_text.text(design, plan, percent)) == (expected, notes)
 }
 
 // All of a sheet but what's between two headings.
@@ -348,11 +348,12 @@ test "in any job, spares change only the stones to issue, and the page has them 
   percent: SomeSpares,
 ) {
   (design, plan) = arranged(seed)
-  (html, text) = (paper.page(design, plan, percent).into_text(), sheet.text(design, plan, percent))
+  (html, text) =
+    (sheet_page.page(design, plan, percent).into_text(), sheet_text.text(design, plan, percent))
   expect outside(text, "STONES TO ISSUE", "\nMETAL")
-    == outside(sheet.text(design, plan), "STONES TO ISSUE", "\nMETAL")
+    == outside(sheet_text.text(design, plan), "STONES TO ISSUE", "\nMETAL")
   expect outside(html, "Stones to issue", "<h2>")
-    == outside(paper.page(design, plan).into_text(), "Stones to issue", "<h2>")
+    == outside(sheet_page.page(design, plan).into_text(), "Stones to issue", "<h2>")
 
   issued = between(html, "Stones to issue", "<h2>")[0]
   expect (table_rows(issued), between(issued, "<p>", "</p>")) == requisition_in(text)
@@ -367,7 +368,7 @@ test "in any job, the stock page has the job sheet's spares and what's left" (
   desk.session.resize((80, 60))
   shown =
     cells(desk.press("s").lines().filter_map(line => line.strip_prefix("│ ")).map(line => "{line}"))
-  issues = requisition_in(sheet.text(design, desk.app.plan.value, percent)).0
+  issues = requisition_in(sheet_text.text(design, desk.app.plan.value, percent)).0
   for packet in stock.packets {
     issue = issues.first_where(row => row[0] == packet.label)
     figures: List<Text> = if issue is some(row) { row[3..6] } else { ["0", "0", "{packet.count}"] }

@@ -4,9 +4,9 @@ import ./design { Part, Row }
 import ./desk { example_design, example_rates, example_stock }
 import ./gold { Plate }
 import ./samples { at, corner, rubies, square_knots }
+import ./sheet_page
+import ./sheet_text
 import ./sketches { any_priced_job }
-import ./sheet
-import ./paper
 
 const header = "packet,kind,size_mm,count,carats_each,rate_per_carat\n"
 
@@ -124,6 +124,6 @@ test "in any job, rates change neither the stones nor the job sheet" (seed: u64)
   (design, stock, _) = any_priced_job(seed)
   (with_rates, without) = (arrange(design, stock), arrange(design, sketches.any_job(seed).1))
   expect with_rates.layout.stones == without.layout.stones and with_rates.gaps == without.gaps
-  expect sheet.text(design, with_rates) == sheet.text(design, without)
-  expect paper.page(design, with_rates).text() == paper.page(design, without).text()
+  expect sheet_text.text(design, with_rates) == sheet_text.text(design, without)
+  expect sheet_page.page(design, with_rates).text() == sheet_page.page(design, without).text()
 }

@@ -16,7 +16,7 @@ import ./samples {
   at, corner, labels, on_plate, on_rectangle, reading, rubies, settings_of, square_knots, stock_of,
 }
 import ./shapes { Shape }
-import ./sheet
+import ./sheet_text
 import ./stock { Packet, Stock }
 
 // The center and radius of each stone, in the order of their numbers.
@@ -35,22 +35,22 @@ test "the example drop without its emerald has the other 215 stones where they w
   expect short.layout.stones.size == 215 and settings(short) == settings(whole)[1..]
   expect requisition.total_carats(short.layout) == 3.241
   expect gold.estimate(short.layout, design.plate).net.to_fixed(3) == "8.705"
-  expect sheet.warnings(design, short)
+  expect sheet_text.warnings(design, short)
     == ["Part 1, emerald main stone: 1 left out, short of stock (1 of 7.00 mm)"]
-  expect not sheet.text(design, short).contains("E-700")
+  expect not sheet_text.text(design, short).contains("E-700")
 }
 
 test "a taper that's short of two sizes gives them both, largest first" {
   row = Row { knots: [corner(8.0, -15.0), corner(8.0, 15.0)], taper: :tail }
   parts: List<Part> = [rubies(:row(row), 3, 2)]
-  expect sheet.warnings(Design { parts }, on_plate(parts, ["A,ruby,3,2", "B,ruby,2,4"]))
+  expect sheet_text.warnings(Design { parts }, on_plate(parts, ["A,ruby,3,2", "B,ruby,2,4"]))
     == ["Part 1, ruby row: 20 left out, short of stock (6 of 3.00 mm, 14 of 2.00 mm)"]
 }
 
 test "pavé gives the size in which its missing stones were counted" {
   pave = Part { form: :pave, kind: "sapphire", largest: 2, smallest: 1.5 }
   design = Design { ..json.decode<Design>(example_design), parts: [pave] }
-  expect sheet.warnings(design, arrange(design, Stock.from_csv(example_stock)))
+  expect sheet_text.warnings(design, arrange(design, Stock.from_csv(example_stock)))
     == ["Part 1, sapphire pavé: 103 left out, short of stock (103 of 1.50 mm)"]
 }
 
@@ -203,23 +203,23 @@ test "a taper that has to wait for stones keeps its full sizes, and buying those
   (design, short) = with_rubies(8.0, 15.0, :tail, [2, 4, 4])
   expect finished(design, short)
     == "3 [3] 2 2 [2] [2] [2] [2] [2] [2] 1.25 1.25 [1.25] [1.25] [1.25]"
-  expect sheet.warnings(design, short)
+  expect sheet_text.warnings(design, short)
     == ["Part 1, ruby row: 20 left out, short of stock (2 of 3.00 mm, 12 of 2.00 mm, 6 of 1.25 mm)"]
 
   (_, bought) = with_rubies(8.0, 15.0, :tail, [4, 16, 10])
-  expect bought.layout.stones.size == 30 and sheet.warnings(design, bought).is_empty()
+  expect bought.layout.stones.size == 30 and sheet_text.warnings(design, bought).is_empty()
   expect total(design, short) == "₹3,34,889" and total(design, bought) == "₹3,34,889"
 }
 
 test "a taper still steps down if that sets all of it" {
   (design, plan) = with_rubies(8.0, 15.0, :tail, [2, 4, 24])
   expect finished(design, plan) == "3 2 2{" 1.25".repeat(12)}"
-  expect sheet.warnings(design, plan).is_empty()
+  expect sheet_text.warnings(design, plan).is_empty()
 }
 
 test "a taper to both ends that has to wait sets the places nearest its middle" {
   (design, plan) = with_rubies(5.0, 12.0, :ends, [2, 2, 6])
   expect finished(design, plan) == "1.25 1.25 [2] [2] 2 3 [3] [2] [2] [2] 1.25 [1.25]"
-  expect sheet.problems(plan, 0)
+  expect sheet_text.problems(plan, 0)
     == ["14 left out, short of stock (2 of 3.00 mm, 10 of 2.00 mm, 2 of 1.25 mm)"]
 }

@@ -6,7 +6,7 @@ import ./plan { Plan }
 import ./rows
 import ./ruler
 import ./samples { at, corner, on_rectangle, rubies, smooth }
-import ./sheet
+import ./sheet_text
 
 const plenty: List<Text> = ["A,ruby,2.5,200", "B,ruby,2,200", "C,ruby,1.5,200"]
 
@@ -191,7 +191,7 @@ test "a taper stays largest in the middle, though a steep arm only has room for 
 }
 
 fn warnings_of(parts: List<Part>, packets: [Text]) -> List<Text> {
-  sheet.warnings(Design { parts }, on_rectangle(parts, packets))
+  sheet_text.warnings(Design { parts }, on_rectangle(parts, packets))
 }
 
 const bare_warning = "Part 1, ruby row: smaller stones leave part of a stem bare"
@@ -232,7 +232,7 @@ test "a stem isn't bare where its own arms take the room beside it" {
   plan = on_rectangle([row], ["A,ruby,4,1", "B,ruby,3,1", "D,ruby,1,200"])
   stem = stems_of(knots)[0]
   expect has_bare_stretch(stones_on(plan, stem)) and not has_room_for_another(plan, stem)
-  expect sheet.problems(plan, 0) == ["smaller stones leave part of the row bare"]
+  expect sheet_text.problems(plan, 0) == ["smaller stones leave part of the row bare"]
 }
 
 // Half of the points are on the center line. A step down is half of what a 2 mm stone takes up, so

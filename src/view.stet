@@ -3,14 +3,14 @@ import extra/term_ui as ui
 import extra/tui { Run, Style }
 import ./app { App }
 import ./bench { trouble }
-import ./bill
 import ./design { Part }
+import ./dialogs
 import ./gold
 import ./keys
-import ./pages
 import ./quote { Quote }
+import ./quote_text
 import ./requisition
-import ./sheet { mm_text }
+import ./sheet_text { mm_text }
 
 const sidebar_width = 32
 const divider_width = 3
@@ -35,7 +35,7 @@ pub fn show(edit app: App) {
   if not app.save_problem.is_empty() { ui.label(app.save_problem, style: trouble) }
   status_line(app)
   ui.column(height: :fixed(2), () => ui.text(keys.hints(app), style: muted))
-  if app.mode is :reading(page) { pages.show(edit app, page) }
+  if app.mode is :reading(dialog) { dialogs.show(edit app, dialog) }
 }
 
 // It takes room from the drawing if the selected part's outcome wouldn't otherwise fit, and scrolls
@@ -90,7 +90,7 @@ fn details(app: App, paragraphs: [Run]) {
 fn part_line(app: App, index: Size) {
   part = app.design.parts[index]
   count = app.plan.layout.stones.count(stone => stone.part == index)
-  is_whole = sheet.problems(app.plan, index).is_empty()
+  is_whole = sheet_text.problems(app.plan, index).is_empty()
   ui.row(() => {
     ui.label("{index + 1} {part.kind} {part.form.title()}", width: :fill)
     if is_whole { ui.label(" {count}") } else { ui.label(" × {count}", style: trouble) }
@@ -122,7 +122,7 @@ fn outcome(app: App, index: Size) -> List<Run> {
     if stone.part == index { counts.increment(2 * stone.radius) }
   }
 
-  problems = sheet.problems(app.plan, index).map(text => Run { text, style: trouble })
+  problems = sheet_text.problems(app.plan, index).map(text => Run { text, style: trouble })
   if counts.size == 0 { return problems }
 
   [Run { text: "set: {counts.map((size, count) => "{count}×{mm_text(size)}").join(" ")}" }]
@@ -138,7 +138,7 @@ fn totals(app: App) {
   ui.label("{layout.stones.size.with_noun("stone", "stones")}{carats}", style: heading)
   if app.pricing is some(pricing) and layout.outline.is_drawn() {
     total = Quote.of(app.design, app.plan, pricing.rates).totals?.total
-    setting("total {bill.amount_text(total)}", "$")
+    setting("total {quote_text.amount_text(total)}", "$")
   }
 }
 
@@ -146,7 +146,7 @@ fn status_line(app: App) {
   if not app.notice.is_empty() { return ui.text(app.notice, style: heading) }
   place = "cursor {mm_text(app.cursor.x)}, {mm_text(app.cursor.y)}"
   size = if app.plan.layout.outline.bounds() is some(bounds) {
-    "   pendant {sheet.size_text(bounds)}"
+    "   pendant {sheet_text.size_text(bounds)}"
   } else {
     ""
   }

@@ -1,11 +1,11 @@
-import ./bill { Bill, Pricing }
 import ./design { Design, Part, Row }
+import ./desk { Desk, back_tab, down, escape, example_stock, left, page_down, right, up }
+import ./quote_text { Pricing, QuoteText }
 import ./rates { Rates }
 import ./samples { at, corner, rubies, square_knots, stock_of }
+import ./shapes { Shape }
 import ./spares { SparePercent }
 import ./stock { Mm, Stock }
-import ./shapes { Shape }
-import ./desk { Desk, back_tab, down, escape, example_stock, left, page_down, right, up }
 
 test "the screen shows the parts and the totals" {
   var desk = Desk.example()
@@ -134,7 +134,7 @@ fn sidebar_words(screen: Str) -> Text {
 test "all of the selected part's warnings can be read at 80 by 24, even with dozens of sizes" {
   count = each(1..=36)
   var desk = short_of_sizes(count)
-  (words, problems) = (sidebar_words(desk.press("")), sheet.problems(desk.app.plan.value, 0))
+  (words, problems) = (sidebar_words(desk.press("")), sheet_text.problems(desk.app.plan.value, 0))
   expect problems.size >= 3 and problems.all(problem => words.contains(problem))
   expect words.contains("1 ruby row") and words.contains("largest 5.00 mm")
   if count <= 20 {
@@ -144,7 +144,7 @@ test "all of the selected part's warnings can be read at 80 by 24, even with doz
 
 test "a warning that's too long for the whole screen can be scrolled to its end" {
   var desk = short_of_sizes(90)
-  problems = sheet.problems(desk.app.plan.value, 0)
+  problems = sheet_text.problems(desk.app.plan.value, 0)
   at_first = sidebar_words(desk.press(""))
   expect not problems.all(problem => at_first.contains(problem))
   words = sidebar_words(desk.press(page_down))
@@ -183,14 +183,14 @@ test "there's no total or quote without rates, or without an outline" {
   expect desk.app.mode == :choosing and blank.app.mode == :choosing
 }
 
-fn Desk.bill(self) -> Bill {
-  Bill.of(@app.design, @app.plan.value, @app.pricing else panic("it has rates"))
+fn Desk.quoted(self) -> QuoteText {
+  QuoteText.of(@app.design, @app.plan.value, @app.pricing else panic("it has rates"))
 }
 
 test "$ shows all of the example's quote at once at 80 by 24" {
   var desk = Desk.priced()
   screen = desk.press("$")
-  expect desk.bill().text().lines().all(line => screen.contains(line))
+  expect desk.quoted().text().lines().all(line => screen.contains(line))
   expect not desk.press(escape).contains("Subtotal")
 }
 
@@ -217,7 +217,7 @@ test "nothing is cut from a quote that has long names, large amounts and many li
   var seen = desk.press("$")
   for _ in 0..15 { seen.add(desk.press(page_down)) }
   expect not seen.contains("…") and seen.contains("Weights are estimates")
-  expect desk.bill().charges.rows.all(row => row[1..].all(cell => seen.contains(cell)))
+  expect desk.quoted().charges.rows.all(row => row[1..].all(cell => seen.contains(cell)))
   expect seen.contains(kind[kind.size - 4..])
 }
 
@@ -225,6 +225,6 @@ test "the total leaves the selected part's warnings readable at 80 by 24" {
   count = each(1, 8, 14, 20, 36)
   var desk = short_of_sizes(count, Rates { fine_gold_per_gram: 1 })
   words = sidebar_words(desk.press(""))
-  expect sheet.problems(desk.app.plan.value, 0).all(problem => words.contains(problem))
+  expect sheet_text.problems(desk.app.plan.value, 0).all(problem => words.contains(problem))
   expect words.contains("1 ruby row") and (count > 20 or words.ends_with("total unknown $"))
 }

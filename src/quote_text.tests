@@ -8,7 +8,7 @@ import ./sketches { any_priced_job }
 import ./stock { Stock }
 
 fn quoted(design: Design, stock: Stock, rates: Rates) -> Text {
-  Bill.of(design, arrange(design, stock), Pricing { job_name: "drop", rates }).text()
+  QuoteText.of(design, arrange(design, stock), Pricing { job_name: "drop", rates }).text()
 }
 
 fn drop_from(packets: Str) -> Text {
@@ -153,7 +153,7 @@ test "in any job, the quote charges the job sheet's stones and those that it say
   (design, stock, rates) = any_priced_job(seed)
   (plan, text) = (arrange(design, stock), quoted(design, stock, rates))
   var expected = Map<Text, Int>(), to_buy = 0, mains = 0
-  for setting in sheet.settings_table(plan.layout).rows[1..] { expected.increment(setting[2]) }
+  for setting in sheet_text.settings_table(plan.layout).rows[1..] { expected.increment(setting[2]) }
   for index, part in design.parts {
     if part.form == :pave and design.parts[index + 1..].any(later => later.form == :pave) {
       continue
@@ -175,7 +175,7 @@ test "in any job, the quote charges the job sheet's stones and those that it say
     and rows[rows.size - 5][..2] == ["Setting, main stones", "{mains}"]
   expect rows[..rows.size - 8].sum(line => Int(figure(line[2], 0))) == to_buy
   if to_buy == 0 {
-    on_sheet = sheet.metal_table(design, plan.layout).rows[3][1]
+    on_sheet = sheet_text.metal_table(design, plan.layout).rows[3][1]
     expect figure(rows[rows.size - 8][1], 3) == figure(on_sheet, 3) + rates.bail_grams.units
   }
 }

@@ -1,10 +1,10 @@
-// The pages that open over the pendant: the stock, the quote and the list of keys.
+// The dialogs that open over the pendant: the stock page, the quote and the list of keys.
 import unicode
 import extra/term_ui as ui
 import extra/tui { Run }
-import ./app { App, Page }
-import ./bill { Bill }
+import ./app { App, Dialog }
 import ./layout { Layout }
+import ./quote_text { QuoteText }
 import ./spares { SparePercent, Spares }
 import ./tables { Table }
 
@@ -29,23 +29,23 @@ const help = """
   u U  undo, redo  s    stock        p    print      q  quit
   """
 
-// A page leaves the pendant showing on each side, unless it needs the whole width of the smallest
+// A dialog leaves the pendant showing on each side, unless it needs the whole width of the smallest
 // terminal. Its text then has all of that but a border and a scroll bar.
 const usual_width = 74
 const full_width = 80
 const full_columns = full_width - 5
 const least_item_columns = 12
 
-pub fn show(edit app: App, page: Page) {
-  (title, (contents, width)) = match page {
+pub fn show(edit app: App, dialog: Dialog) {
+  (title, (contents, width)) = match dialog {
     :help => ("Keys", (copy help, usual_width))
-    :stock => ("Stock", stock_text_and_width(app.plan.layout, app.spares))
-    :quote => ("Quote", (quote_text(app), full_width))
+    :stock => ("Stock", stock_contents_and_width(app.plan.layout, app.spares))
+    :quote => ("Quote", (quote_contents(app), full_width))
   }
 
   lines = contents.lines()
   ui.dialog(
-    page.name,
+    dialog.name,
     "{title} (Esc closes, arrows scroll)",
     width: :fixed(width),
     height: :at_most(lines.size + 2),
@@ -59,7 +59,7 @@ pub fn show(edit app: App, page: Page) {
 }
 
 // The column of spares would push what's left out of view, so the page makes room for it.
-fn stock_text_and_width(layout: Layout, percent: SparePercent) -> (Text, Int) {
+fn stock_contents_and_width(layout: Layout, percent: SparePercent) -> (Text, Int) {
   listed = stock_table(layout, percent)
   if percent > 0 { (narrowed(listed, 1).text(), full_width) } else { (listed.text(), usual_width) }
 }
@@ -93,9 +93,9 @@ fn stock_table(layout: Layout, percent: SparePercent) -> Table {
 }
 
 // It has no blank lines, so that a usual quote needs no scrolling.
-fn quote_text(app: App) -> Text {
+fn quote_contents(app: App) -> Text {
   pricing = app.pricing else panic("the quote is only opened with rates")
-  shown = Bill.of(app.design, app.plan.value, pricing)
+  shown = QuoteText.of(app.design, app.plan.value, pricing)
   paragraphs = ["{shown.title}. {shown.summary}", narrowed(shown.charges, 0).text()] + shown.notes
   paragraphs.join("\n")
     .lines()

@@ -5,11 +5,11 @@ import ./design { Design }
 import ./layout { Layout }
 import ./outline { Bounds, Outline }
 import ./plan { Plan }
-import ./sheet
+import ./sheet_text
 import ./spares { SparePercent }
 import ./tint { Tint }
 
-const style: Html = embed "paper.html"
+const style: Html = embed "sheet_page.html"
 
 // The blank space around the outline, in microns.
 const padding = 1000
@@ -18,7 +18,7 @@ pub fn page(design: Design, plan: Plan, percent: SparePercent = 0) -> Html {
   proved require is_arranged(design, plan)
 
   layout = plan.layout
-  left_out: List<Html> = sheet.warnings(design, plan).map(line => "<li>{line}</li>")
+  left_out: List<Html> = sheet_text.warnings(design, plan).map(line => "<li>{line}</li>")
   warnings: Html = if left_out.is_empty() {
     ""
   } else {
@@ -26,24 +26,24 @@ pub fn page(design: Design, plan: Plan, percent: SparePercent = 0) -> Html {
   }
 
   drawing: Html = if layout.outline.bounds() is some(bounds) { map(layout, bounds) } else { "" }
-  notes: List<Html> = sheet.spares_notes(layout, percent).map(line => "\n<p>{line}</p>")
+  notes: List<Html> = sheet_text.spares_notes(layout, percent).map(line => "\n<p>{line}</p>")
   """
     <!doctype html>
     <meta charset="utf-8">
     <title>Pendant job sheet</title>
     {style}
     <h1>Pendant job sheet</h1>
-    <p>{sheet.summary(layout)}</p>
+    <p>{sheet_text.summary(layout)}</p>
     {warnings}
     <h2>Setting map, from the front</h2>
     {drawing}
     <h2>Stones to issue</h2>
-    {sheet.requisition_table(layout, percent).html()}{notes}
+    {sheet_text.requisition_table(layout, percent).html()}{notes}
     <h2>Metal</h2>
-    {sheet.metal_table(design, layout).html()}
-    <p>{sheet.metal_note}</p>
+    {sheet_text.metal_table(design, layout).html()}
+    <p>{sheet_text.metal_note}</p>
     <h2>Settings, from the center line and the top</h2>
-    {sheet.settings_table(layout).html()}
+    {sheet_text.settings_table(layout).html()}
     """
 }
 

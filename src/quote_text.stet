@@ -6,24 +6,24 @@ import ./money { Rupees }
 import ./plan { Plan }
 import ./quote { Line, Quote }
 import ./rates { Percent, Rates }
-import ./sheet
+import ./sheet_text
 import ./tables { Table }
 
 // What a quote needs besides a design and its stones.
 pub data Pricing { job_name: Text, rates: Rates }
 
-pub data Bill { title: Text, summary: Text, charges: Table, notes: List<Text> }
+pub data QuoteText { title: Text, summary: Text, charges: Table, notes: List<Text> }
 
 const weights_note = "Weights are estimates, and the finished piece may differ a little."
 
-pub fn Bill.of(design: Design, plan: Plan, pricing: Pricing) -> Bill {
+pub fn QuoteText.of(design: Design, plan: Plan, pricing: Pricing) -> QuoteText {
   proved require is_arranged(design, plan)
 
   priced = Quote.of(design, plan, pricing.rates)
   bounds = plan.layout.outline.bounds() else panic("there's no quote without an outline")
-  Bill {
+  QuoteText {
     title: "Quote for {pricing.job_name}",
-    summary: "Pendant, {sheet.size_text(bounds)}",
+    summary: "Pendant, {sheet_text.size_text(bounds)}",
     charges: charges(priced, pricing.rates, design.plate.alloy),
     notes: priced.lines.flat_map(lacking) + [copy weights_note],
   }
@@ -117,6 +117,6 @@ fn lacking(line: Line) -> List<Text> {
   ["Price unknown: no {what} is listed for the {stones_text(line)}."]
 }
 
-pub fn Bill.text(self) -> Text {
+pub fn QuoteText.text(self) -> Text {
   "{@title}\n{@summary}\n\n{@charges.text().trim_end()}\n\n{@notes.join("\n")}\n"
 }

@@ -125,7 +125,7 @@ test "a name can't add markup to the page" {
 test "in any job, the page has the text's words, and each stone without a number" (seed: u64) {
   (design, stock, rates) = any_priced_job(seed)
   (plan, pricing) = (arrange(design, stock), Pricing { job_name: "job", rates })
-  (html, shown) = (page(design, plan, pricing).into_text(), Bill.of(design, plan, pricing))
+  (html, shown) = (page(design, plan, pricing).into_text(), QuoteText.of(design, plan, pricing))
   expect between(html, "<h1>", "</h1>") == [shown.title]
   expect between(html, "<p>", "</p>") == [shown.summary] + shown.notes
   expect between(html, "<tr>", "</tr>").map(row => between(row, "\">", "</t")) == shown.charges.rows
@@ -147,7 +147,7 @@ test "the setting map's colors tell kinds apart, and the quote's follow their na
 
   design = Design { outline: square_knots(40.0), parts }
   plan = arrange(design, stock_of(kinds.map(kind => "{kind},{kind},4,1")))
-  on_map = between(paper.page(design, plan).into_text(), "<circle ", "/>")
+  on_map = between(sheet_page.page(design, plan).into_text(), "<circle ", "/>")
   expect on_map.flat_map(circle => between(circle, "fill=\"", "\""))
     == ["#dcbdf2", "#fcd09a", "#b0c6f7", "#fddbe9", "#dddddd", "#dcbdf2"]
 

@@ -1,20 +1,20 @@
 // The quote as a page for the customer, with a picture of the finished piece.
 import markup
 import ./arrange { is_arranged }
-import ./bill { Bill, Pricing }
 import ./design { Design }
 import ./hue { Hue }
-import ./paper
 import ./piece { Gem }
 import ./plan { Plan }
+import ./quote_text { Pricing, QuoteText }
+import ./sheet_page
 import ./stock { Stock }
 
-const style: Html = embed "bill_page.html"
+const style: Html = embed "quote_page.html"
 
 pub fn page(design: Design, plan: Plan, pricing: Pricing) -> Html {
   proved require is_arranged(design, plan)
 
-  shown = Bill.of(design, plan, pricing)
+  shown = QuoteText.of(design, plan, pricing)
   notes: List<Html> = shown.notes.map(note => "<p>{note}</p>\n")
   """
     <!doctype html>
@@ -36,11 +36,11 @@ fn picture(design: Design, plan: Plan) -> Html {
   bounds = outline.bounds() else panic("there's no quote without an outline")
   stones = piece.gems(design, plan).map(gem => stone(gem, plan.layout.stock))
   """
-    <svg viewBox="{paper.view_box(bounds)}" role="img" aria-label="The finished pendant">
+    <svg viewBox="{sheet_page.view_box(bounds)}" role="img" aria-label="The finished pendant">
     <defs>
     <linearGradient id="gold" x2="1" y2="1"><stop stop-color="#f6e3a1"/><stop offset="1" stop-color="#cfa23f"/></linearGradient>
     {Hue.all.map(sparkle)}</defs>
-    <polygon points="{paper.corners(outline)}" fill="url(#gold)" stroke="#9a7420" stroke-width="100"/>
+    <polygon points="{sheet_page.corners(outline)}" fill="url(#gold)" stroke="#9a7420" stroke-width="100"/>
     {stones}</svg>
     """
 }
