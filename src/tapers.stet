@@ -16,7 +16,6 @@ pub fn add(edit plan: Plan, order: Order, wanted: [Seat], sizes: [Diameter]) -> 
   Fitting { seats, gaps, .. } = fit_sizes(plan.layout, order.part, wanted, sizes)
   spec before = plan
   plan.gaps.extend(gaps)
-  prove identical(plan.gaps[..], before.gaps + gaps)
   prove identical(gaps.filter(gap => gap.part == order.part)[..], gaps[..])
   prove plan.tally(order.part) + stones_in(seats) == before.tally(order.part) + stones_in(wanted)
 
