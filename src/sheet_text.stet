@@ -103,7 +103,15 @@ pub fn requisition_table(layout: Layout, percent: SparePercent) -> Table {
 
   var rows = List<List<Text>>(), total_spares = 0
   rows.push(["Packet", "Kind", "Size mm", "Issue", "Spare", "Left", "Carats", "Settings"])
-  for issue in requisition.issues(layout) {
+  for at, issue in requisition.issues(layout) {
+    invariant rows.size == at + 1
+    invariant every index, done in issues[..at] {
+      rows[index + 1].size == 8
+        and rows[index + 1][0] == layout.stock.packets[done.packet].label
+        and rows[index + 1][3] == "{done.count}"
+        and rows[index + 1][7] == done.settings(layout)
+    }
+
     packet = layout.stock.packets[issue.packet]
     spares = Spares.of(layout, issue.packet, percent)
     total_spares += spares.count
