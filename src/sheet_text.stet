@@ -109,6 +109,8 @@ pub fn requisition_table(layout: Layout, percent: SparePercent) -> Table {
       rows[index + 1].size == 8
         and rows[index + 1][0] == layout.stock.packets[done.packet].label
         and rows[index + 1][3] == "{done.count}"
+        and rows[index + 1][4] == "{Spares.of(layout, done.packet, percent).count}"
+        and rows[index + 1][5] == "{Spares.of(layout, done.packet, percent).left}"
         and rows[index + 1][7] == done.settings(layout)
     }
 
