@@ -34,7 +34,7 @@
 - A warning of short stock ends with the count of each size, largest first and counting both sides. Missing pavé is counted in the smallest size that the part picks among.
 
 ### Rows and borders
-- A row has a stone on each end, and shares its spare length among its spaces. After a hairpin, or a corner that's sharper than a right angle, the last space may be wider. A row with no stem that's too short for two stones has just the first.
+- A row has a stone on each end, and shares its spare length among its spaces. After a hairpin, or a corner that's sharper than a right angle, the last space may be wider. A row that's closed or has no stem, and is too short for two stones, has just the first.
 - Where a row doubles back at less than a right angle, the turn gets a place, if a stone like its smaller neighbor would clear all the row's others there. A row of one size picks its size without such places, and picks again with them if that size needs one.
 - Where a row or a border meets the center line at a sharp angle, that space is widened until a stone clears its twin. If that would double it, as at under about 15°, the places are spaced as usual, and those that don't fit are reported. A curve that swings to the left of the line is set there, and mirrored.
 - A closed row has one stone on its first point, which gets the room before all the row's others. The space that closes it shares the spare length. A stone that doesn't fit at a sharp join, or where the row crosses itself, is reported, even at the first point.
@@ -47,7 +47,7 @@
 - Where a stem or an arm is too short, or an arm folds back onto a stem, the stone where the arms meet gets the room first, then the stem, then the arms. A stem that doubles back has a stone where it turns. What doesn't fit is reported as too near another stone.
 
 ### Tapers
-- A taper that runs one way is largest at its first point, so a closed one ends with its smallest stone beside its largest. One to both ends is largest at an end that's on the center line, which is the first if both are, and otherwise halfway along.
+- A taper that runs one way is largest at its first point, so a closed one ends with its smallest stone beside its largest. One to both ends is largest halfway along. But an end on the center line flows into its mirror image, so the taper is largest there, at the first if both are, unless the row is wholly on that line.
 - A stone that doesn't fit steps down to a smaller size in the range, and doesn't hold back those beyond it.
 - Wherever a taper would have room between two neighbors with full packets, or after its only stone, it gets another place midway, and the others don't move. That stone is the largest that fits, but no larger than the neighbor that's nearer the largest point, and no smaller than the smaller neighbor. At the largest point, it may be any larger size in the range.
 - Short packets never move or add a place. Stones step down for want of stock only if the whole row is then set, and otherwise each place is set in, or kept for, the size that it has with full packets.
